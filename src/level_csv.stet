@@ -1,0 +1,66 @@
+// Reads and writes a level as text: a line for each row, with commas between its tile numbers.
+import ./level { Level, Side, Tile, max_side }
+
+pub type BadLevel =
+  | empty
+  | too_large
+  | bad_tile(line: Int, column: Int)
+  | uneven(line: Int, found: Int, expected: Int)
+
+pub BadLevel is Shown {
+  fn text(self) -> LogLine {
+    match self {
+      :empty => "there are no tiles"
+      :too_large => "a level can't be more than {max_side} tiles wide or high"
+      :bad_tile(line, column) => "line {line}, tile {column}: expected a signed 32-bit number"
+      :uneven(line, found, expected) => "line {line}: expected {expected} tiles, but found {found}"
+    }
+  }
+}
+
+const byte_order_mark = "\u{feff}"
+
+pub fn parse(name: Str, text: [u8]) -> Level fails BadLevel {
+  body = (text.strip_prefix(byte_order_mark) else text).trim_end()
+  if body.is_empty() { fail :empty }
+
+  var tiles = List<Tile>(), columns = 0
+  lines = body.lines()
+  for index, line in lines {
+    found = parse_row(line, index + 1, edit tiles)
+    if index == 0 { columns = found }
+    if found != columns { fail :uneven(index + 1, found, columns) }
+  }
+
+  width = Side.of(columns) else fail :too_large
+  height = Side.of(lines.size) else fail :too_large
+  Level { name, width, height, tiles }
+}
+
+// Adds the row's tiles, and returns how many there were. Some editors end a row with a comma.
+fn parse_row(line: [u8], line_number: Int, edit tiles: List<Tile>) -> Int fails BadLevel {
+  row = line.trim()
+  var column = 0
+  for field in (row.strip_suffix(",") else row).split(',') {
+    column += 1
+    number = field.trim().to_int() else fail :bad_tile(line_number, column)
+    tiles.push(i32.of(number) else fail :bad_tile(line_number, column))
+  }
+
+  column
+}
+
+pub fn format_row(row: [Tile], edit text: Text) {
+  for x, tile in row {
+    if x > 0 { text.push(',') }
+    text.add_int(tile)
+  }
+
+  text.push('\n')
+}
+
+pub fn format(level: Level) -> Text {
+  var text = ""
+  for row in level.tiles.chunks(level.width) { format_row(row, edit text) }
+  text
+}
