@@ -1,0 +1,57 @@
+# The pack format
+
+| Part | Size |
+|-|-|
+| `TMU1` | 4 bytes |
+| The size of the front in bytes | unsigned LEB128 |
+| The front: palette, rule table and directory | bits, padded with zeros to a whole byte |
+| The body: every level, back to back | bits, padded likewise |
+| The CRC-32 of all the above | 4 bytes, little-endian |
+
+Bits run from the lowest of each byte, and a field's lowest bit comes first.
+
+- `index(n)` is one of n choices, in the fewest bits that can hold n − 1.
+- `number(k)` is an Exp-Golomb code of order k. Add 2^k to the value, and say that b bits follow the
+  sum's top bit. The code is b − k zeros, a one, and those b bits.
+
+## The front
+
+    number(0)    T, how many tiles there are, up to 65,535
+    number(0)    the lowest tile, as 0, -1, 1, -2… for 0, 1, 2, 3…
+    number(0)    for each later tile, how many numbers were skipped
+    number(0)    K, how many kinds there are, up to T
+    number(0)    the order of the runs' kind codes
+    for each kind:
+      index(T)   its usual tile, which every shape gives unless it's listed next
+      number(0)  how many shapes are listed, each as:
+        number(1)  how many shapes were skipped
+        index(T)   its tile
+      number(0)  how many exact rules there are, each as:
+        eight neighbors in reading order, each as one of:
+          0                  this kind
+          1 0                the last one that this rule named, or at first the outside
+          1 1 index(K + 1)   a kind, where K is the outside
+        index(T)   its tile
+    number(0)    how many levels there are, each as:
+      number(3)  the size of its name, and then its UTF-8 bytes
+      number(5)  its width − 1
+      number(5)  its height − 1
+      number(12) how many bits of the body it takes
+
+## A level
+
+    runs, which go on from one row to the next until they've covered the level, each as:
+      number(the kinds' order)  its kind. The kinds with most runs have the lowest numbers
+      number(2)                 its length − 1
+    number(0)    E, how many exceptions there are, each as:
+      number(g)  how many cells were skipped, where g is log2(cells / E), rounded down
+      index(T)   its tile
+
+## Choosing a cell's tile
+
+An exception wins. Otherwise it's the exact rule for the nine kinds around the cell, if there is
+one, and otherwise its kind's rule for its shape.
+
+To find the shape, make a mask with a bit for each neighbor, lowest first in reading order. Set it
+if the neighbor has the cell's kind or is outside the level. Then clear each corner's bit unless
+both sides next to it are set. That leaves 47 possible masks, which are numbered in rising order.

@@ -1,0 +1,178 @@
+// Writes the complete pack for one grouping of the tiles.
+import crc
+import leb128
+import cursor/low_bits { Writer }
+import ./codes { Order, bits_written, number_bits, put_index, put_number }
+import ./format
+import ./grouping { Grouping }
+import ./learn { KindRules, Uses, learn, uses_of }
+import ./level { Tile }
+import ./pattern { Kind, Pattern, center, neighbors, outside, west }
+import ./survey { Survey, SurveyedLevel, TileId }
+
+data LearnedKind { kind: Kind, uses: List<Uses>, rules: KindRules, runs: Int }
+
+// All that the writer needs to know about the cell at the center of a window.
+data Cell { kind: Kind, tile: TileId, is_exception: Bool }
+
+pub fn encode(survey: Survey, grouping: Grouping) -> List<u8> {
+  kinds = learn_kinds(survey, grouping)
+  kind_order = best_kind_order(kinds)
+  cells = describe_cells(kinds, survey.window_count)
+
+  var front = Writer.new(), body = Writer.new()
+  put_palette(edit front, survey.palette)
+  put_number(edit front, kinds.size)
+  put_number(edit front, kind_order)
+  put_rule_table(edit front, kinds, survey.palette.size)
+  put_number(edit front, survey.levels.size)
+  for level in survey.levels {
+    start = bits_written(body)
+    put_level(edit body, level.windows, cells, kind_order, survey.palette.size)
+    put_directory_entry(edit front, level, bits_written(body) - start)
+  }
+
+  var packed = copy format.magic.bytes
+  front_bytes = front.finish()
+  leb128.put(edit packed, u64(front_bytes.size))
+  packed.append(front_bytes)
+  packed.append(body.finish())
+  packed.put_le32(crc.crc32(0, packed))
+  packed
+}
+
+// Counts a kind's runs as if each row began a new one.
+pub fn count_runs(kind: [Uses]) -> Int {
+  kind.sum(uses => {
+    uses.sightings.sum(seen => if seen.pattern[west] == seen.pattern[center] {
+      0
+    } else {
+      seen.cells
+    })
+  })
+}
+
+// Returns the kinds in the order that the pack numbers them.
+fn learn_kinds(survey: Survey, grouping: Grouping) -> List<LearnedKind> {
+  var kinds = List<LearnedKind>()
+  for kind, tiles in grouping.members() {
+    if tiles.is_empty() { continue }
+    uses = uses_of(tiles, survey, grouping)
+    kinds.push(LearnedKind { kind: u16(kind), rules: learn(uses), runs: count_runs(uses), uses })
+  }
+
+  kinds.sort_by(learned => (-learned.runs, learned.rules.usual))
+  kinds
+}
+
+fn best_kind_order(kinds: [LearnedKind]) -> Order {
+  var bits_by_order = [0; 16]
+  for number, learned in kinds {
+    for order, edit bits in bits_by_order { bits += learned.runs * number_bits(number, order) }
+  }
+
+  bits_by_order.find_min_by(bits => bits) else panic("the array isn't empty")
+}
+
+fn describe_cells(kinds: [LearnedKind], window_count: Size) -> List<Cell> {
+  var cells = List.filled(window_count, Cell { kind: 0, tile: 0, is_exception: false })
+  for number, learned in kinds {
+    for uses in learned.uses {
+      for sighting in uses.sightings {
+        is_exception = learned.rules.tile_for(sighting) != uses.tile
+        cells[sighting.window] = Cell { kind: u16(number), tile: uses.tile, is_exception }
+      }
+    }
+  }
+
+  cells
+}
+
+fn put_palette(edit writer: Writer, palette: [Tile]) {
+  put_number(edit writer, palette.size)
+  for at, tile in palette {
+    code = if at == 0 { Int(leb128.zigzag(tile)) } else { Int(tile) - palette[at - 1] - 1 }
+    put_number(edit writer, code)
+  }
+}
+
+fn put_rule_table(edit writer: Writer, kinds: [LearnedKind], tile_count: Size) {
+  var numbers = Map.of_pairs([(outside, kinds.size)])
+  for number, learned in kinds { numbers[learned.kind] = number }
+
+  for learned in kinds {
+    put_shape_rules(edit writer, learned.rules, tile_count)
+    put_number(edit writer, learned.rules.exact.size)
+    for pattern, tile in learned.rules.exact {
+      put_neighbors(edit writer, pattern, numbers)
+      put_index(edit writer, tile, tile_count)
+    }
+  }
+}
+
+fn put_shape_rules(edit writer: Writer, rules: KindRules, tile_count: Size) {
+  put_index(edit writer, rules.usual, tile_count)
+  put_number(edit writer, rules.by_shape.count(tile => tile != rules.usual))
+  var next = 0
+  for shape, tile in rules.by_shape {
+    if tile == rules.usual { continue }
+    put_number(edit writer, shape - next, format.shape_gap_order)
+    put_index(edit writer, tile, tile_count)
+    next = shape + 1
+  }
+}
+
+// `numbers` has the pack's number for each kind, and for the outside.
+fn put_neighbors(edit writer: Writer, pattern: Pattern, numbers: Map<Kind, Int>) {
+  var last_named = outside
+  for place in neighbors {
+    kind = pattern[place]
+    if kind == pattern[center] {
+      writer.put(0b0, 1)
+    } else if kind == last_named {
+      writer.put(0b01, 2)
+    } else {
+      writer.put(0b11, 2)
+      put_index(edit writer, numbers.get(kind) else panic("every kind has a number"), numbers.size)
+      last_named = kind
+    }
+  }
+}
+
+fn put_directory_entry(edit writer: Writer, level: SurveyedLevel, bits: Int) {
+  put_number(edit writer, level.name.size, format.name_order)
+  for byte in level.name.bytes { writer.put(byte, 8) }
+  put_number(edit writer, level.width - 1, format.side_order)
+  put_number(edit writer, level.height - 1, format.side_order)
+  put_number(edit writer, bits, format.level_bits_order)
+}
+
+fn put_level(
+  edit writer: Writer,
+  windows: [u32],
+  cells: [Cell],
+  kind_order: Order,
+  tile_count: Size,
+) {
+  var exceptions = List<Int>(), at = 0
+  while at < windows.size {
+    start = at
+    kind = cells[windows[at]].kind
+    while at < windows.size and cells[windows[at]].kind == kind {
+      if cells[windows[at]].is_exception { exceptions.push(at) }
+      at += 1
+    }
+
+    put_number(edit writer, kind, kind_order)
+    put_number(edit writer, at - start - 1, format.run_order)
+  }
+
+  put_number(edit writer, exceptions.size)
+  gap_order = format.exception_gap_order(windows.size, exceptions.size)
+  var next = 0
+  for position in exceptions {
+    put_number(edit writer, position - next, gap_order)
+    put_index(edit writer, cells[windows[position]].tile, tile_count)
+    next = position + 1
+  }
+}
