@@ -34,13 +34,16 @@ pub inline fn mask_of(pattern: Pattern) -> u8 {
 pub inline fn shape_of(pattern: Pattern) -> Shape { shape_by_mask[mask_of(pattern)] }
 
 // The shapes are numbered in the order of their masks.
-pub const shape_by_mask: [Shape; 256] = number_shapes()
+pub const shape_by_mask: [Shape; 256] = number_shapes() else panic("there are only 47 shapes")
 
-fn number_shapes() -> [Shape; 256] {
+fn number_shapes() -> [Shape; 256]? {
   masks = List.filled_by(256, mask => without_loose_corners(u8(mask)))
   distinct = Set.of(masks).keys().sorted()
   var shapes: [Shape; 256] = [0; 256]
-  for mask, kept in masks { shapes[mask] = u8(distinct.count(other => other < kept)) }
+  for mask, kept in masks {
+    shapes[mask] = try Shape.of(try u8.of(try distinct.find(kept)))
+  }
+
   shapes
 }
 

@@ -1,5 +1,9 @@
 // Helpers that several modules' tests share.
 import crc
+import ./grouping { Grouping }
+import ./level { Level }
+import ./pack { Pack }
+import ./unpack { spare_size, unpack }
 
 // Turns digits into bits, in the order that they're written. Spaces are only for the reader.
 pub fn bits(digits: Str) -> List<u8> {
@@ -17,4 +21,37 @@ pub fn with_checksum(bytes: [u8]) -> List<u8> { concat([bytes, crc.crc32(0, byte
 // Builds a pack from the digits of a short front and of a body.
 pub fn pack_of(front: Str, body: Str) -> List<u8> {
   with_checksum(concat(["TMU1", [u8(bits(front).size)], bits(front), bits(body)]))
+}
+
+// Unpacks every level as a game might, into arrays that hold leftovers.
+pub fn unpack_all(packed: [u8]) -> List<Level> {
+  pack = Pack.open(packed)
+  pack.levels.map(entry => {
+    var tiles = List.filled(entry.width * entry.height, i32(12345))
+    var spare = List.filled(spare_size(entry.width), u16(12345))
+    _ = unpack(pack, entry, edit tiles, edit spare)
+    Level { name: entry.name, width: entry.width, height: entry.height, tiles }
+  })
+}
+
+// A small level whose few tiles repeat, so that the same patterns come up again and again.
+pub data Doodle { width: DoodleSide, height: DoodleSide, first: DoodleTile, rest: List<DoodleTile> }
+pub type DoodleSide = Int where 1 <= it <= 20
+pub type DoodleTile = Int where 0 <= it < 6
+pub const doodle_tiles = [i32(0), 1, 2, -1, 2147483647, -2147483648]
+
+pub fn levels_of(doodles: [Doodle]) -> List<Level> {
+  var levels = List<Level>()
+  for number, doodle in doodles.first_items(4) {
+    motif = [doodle.first] + doodle.rest
+    tiles = List.filled_by(doodle.width * doodle.height, at => doodle_tiles[motif[at % motif.size]])
+    levels.push(Level { name: "level {number}", width: doodle.width, height: doodle.height, tiles })
+  }
+
+  levels
+}
+
+// Any grouping of a palette of doodle tiles.
+pub fn grouping_of(choices: [DoodleTile; 6], tile_count: Size) -> Grouping {
+  Grouping { kinds: List.filled_by(tile_count, tile => u16(choices[tile] % tile_count)) }
 }
