@@ -9,6 +9,8 @@ pub const outside: u16 = 0xffff
 pub type Pattern = [Kind; 9]
 pub const center = 4
 pub const west = 3
+pub const east = 5
+pub const south = 7
 pub const neighbors = [0, 1, 2, 3, 5, 6, 7, 8]
 
 // A shape says which neighbors continue the cell's terrain. A corner only counts if both of the

@@ -1,0 +1,130 @@
+// Groups the tiles into terrain kinds by trying merges, the most promising first.
+import parallel
+import ./best { Best }
+import ./encode { count_runs }
+import ./estimate { Prices, estimate_bits }
+import ./grouping { Grouping }
+import ./learn { uses_of }
+import ./pattern { center, east, outside, south }
+import ./survey { Survey, TileId }
+
+// An edge tile touches its own terrain often, so a kind is only tried with those it touches most.
+const partners_per_kind = 8
+
+// How often two tiles are side by side, or one above the other.
+data Contact { first: TileId, second: TileId, count: Int }
+
+// Kinds are named by one of their tiles, so that this still makes sense after other merges.
+data Merge { first: TileId, second: TileId }
+
+// The grouping as a round sees it, with each kind's tiles and estimated bits.
+data Round { grouping: Grouping, members: List<List<TileId>>, bits: List<F64>, prices: Prices }
+
+// The order of the merges decides where they get stuck, so the search is made once for each plan. A
+// plan says what a run is taken to cost, stage by stage. The true cost, about 3 bits, is best if
+// one terrain has no edge tiles, and so could swallow its neighbors'. A high cost joins each edge
+// to its terrain early, which is best if they all have edges.
+const plans: List<List<F64>> = [[3.0, 20.0], [8.0, 20.0], [20.0]]
+
+pub fn search(survey: Survey) -> Best {
+  contacts = find_contacts(survey)
+  outcomes = parallel.map(plans, plan => follow_plan(plan, survey, contacts))
+  outcomes.min_by(best => best.packed.size) else panic("there's at least one plan")
+}
+
+fn follow_plan(plan: [F64], survey: Survey, contacts: [Contact]) -> Best {
+  var best = Best.new(survey)
+  for run_bits in plan {
+    while run_round(edit best, survey, contacts, run_bits) {}
+  }
+
+  best
+}
+
+// Returns whether any merge was made.
+fn run_round(edit best: Best, survey: Survey, contacts: [Contact], run_bits: F64) -> Bool {
+  var round = Round.new(survey, best.grouping, run_bits)
+  merges = likely_merges(round, contacts)
+  gains = parallel.map(merges, merge => round.gain(merge, survey))
+
+  // Once a merge is made, those that promise under half as much wait for the next round. By then a
+  // better partner may have grown, and a merge that's made too early can't be undone.
+  var bar = 0.0
+  for index in gains.sorted_indexes((a, b) => a > b) {
+    if gains[index] <= bar { break }
+    merge = merges[index]
+    if bar > 0.0 and round.gain(merge, survey) <= bar { continue }
+    if best.offer(round.merged(merge)) {
+      round.apply(merge, survey)
+      bar = max(bar, gains[index] / 2.0)
+    }
+  }
+
+  bar > 0.0
+}
+
+fn find_contacts(survey: Survey) -> List<Contact> {
+  var counts = Map<(TileId, TileId), Int>()
+  for windows in survey.windows_of {
+    for window in windows {
+      for other in [window.tiles[east], window.tiles[south]] {
+        if other != outside {
+          counts.get_or_insert((window.tiles[center], other), 0) += window.cells
+        }
+      }
+    }
+  }
+
+  counts.map(((first, second), count) => Contact { first, second, count })
+}
+
+fn likely_merges(round: Round, contacts: [Contact]) -> List<Merge> {
+  var touching = List.filled(round.members.size, Map<u16, Int>())
+  for contact in contacts {
+    first = round.grouping.kind_of(contact.first)
+    second = round.grouping.kind_of(contact.second)
+    if first == second { continue }
+    touching[first].get_or_insert(second, 0) += contact.count
+    touching[second].get_or_insert(first, 0) += contact.count
+  }
+
+  var merges = Set<Merge>()
+  for kind, counts in touching {
+    for partner in counts.entry_list()
+        .sorted_by(entry => -entry.value)
+        .first_items(partners_per_kind) {
+      (a, b) = (round.members[kind][0], round.members[partner.key][0])
+      merges.add(Merge { first: min(a, b), second: max(a, b) })
+    }
+  }
+
+  merges.keys()
+}
+
+fn Round.new(survey: Survey, grouping: Grouping, run_bits: F64) -> Round {
+  members = grouping.members()
+  total_runs = parallel.map(members, tiles => count_runs(uses_of(tiles, survey, grouping))).sum()
+  prices = Prices { run_bits, total_runs }
+  bits = parallel.map(members, tiles => estimate_bits(tiles, survey, grouping, prices))
+  Round { grouping, members, bits, prices }
+}
+
+fn Round.merged(self, merge: Merge) -> Grouping {
+  @grouping.with_moved(@members[@grouping.kind_of(merge.second)], @grouping.kind_of(merge.first))
+}
+
+// Estimates how many bits the merge would save.
+fn Round.gain(self, merge: Merge, survey: Survey) -> F64 {
+  (first, second) = (@grouping.kind_of(merge.first), @grouping.kind_of(merge.second))
+  if first == second { return 0.0 }
+
+  tiles = (@members[first] + @members[second]).sorted()
+  @bits[first] + @bits[second] - estimate_bits(tiles, survey, @merged(merge), @prices)
+}
+
+fn Round.apply(edit self, merge: Merge, survey: Survey) {
+  kind = @grouping.kind_of(merge.first)
+  @grouping = @merged(merge)
+  @members = @grouping.members()
+  @bits[kind] = estimate_bits(@members[kind], survey, @grouping, @prices)
+}

@@ -1,0 +1,46 @@
+import ./encode { encode }
+import ./level { Level }
+import ./samples { Doodle, levels_of, unpack_all }
+import ./worlds { Style, paint_world }
+
+// Counts the cells of each terrain in each kind, as (terrain, kind).
+fn overlap(survey: Survey, grouping: Grouping) -> Map<(Int, u16), Int> {
+  var cells = Map<(Int, u16), Int>()
+  for id, tile in survey.palette {
+    cells.get_or_insert((Int(tile) / 100, grouping.kinds[id]), 0) += survey.windows_of[id].sum(
+      window => window.cells
+    )
+  }
+
+  cells
+}
+
+test "the search finds the terrain beneath the edges and corners" {
+  set_time_limit(120s)
+  levels = paint_world(each(Style.all), 6, 1)
+  survey = Survey.of(levels)
+  best = search(survey)
+  expect unpack_all(best.packed) == levels
+
+  // Each terrain is a kind of its own, apart from a few rare tiles.
+  largest = overlap(survey, best.grouping).entry_list().sorted_by(entry => -entry.value)[..3]
+  expect Set.of(largest.map(entry => entry.key.0)).size == 3
+  expect Set.of(largest.map(entry => entry.key.1)).size == 3
+  expect largest.sum(entry => entry.value) * 100 >= levels.sum(level => level.tiles.size) * 99
+}
+
+test "terrains that a rule can't tell apart stay apart" {
+  // Merging these stripes would save a few runs, and make half of the cells exceptions.
+  tiles = List.filled_by(400, at => i32(at % 20 / 10))
+  survey = Survey.of([Level { name: "a", width: 20, height: 20, tiles }])
+  expect search(survey).grouping == Grouping.apart(2)
+}
+
+test "the search loses nothing, and never makes a pack larger" (doodles: List<Doodle>) {
+  levels = levels_of(doodles)
+  survey = Survey.of(levels)
+  best = search(survey)
+  apart = Grouping.apart(survey.palette.size)
+  expect unpack_all(best.packed) == levels
+  expect best.grouping == apart or best.packed.size < encode(survey, apart).size
+}
