@@ -4,6 +4,7 @@ import io
 import system
 import ./damaged { Damaged }
 import ./format
+import ./inspect
 import ./level { Level }
 import ./level_csv
 import ./pack { Pack }
@@ -11,8 +12,10 @@ import ./packer { pack_levels, unpack_level }
 
 // Packs a game's tile maps into one small file, by finding the terrain beneath their edge tiles.
 type Command =
-  | pack(levels: LevelFiles, Packing)  // pack levels, each a CSV file of tile numbers
-  | unpack(pack: cli.File, Unpacking)  // write a pack's levels into a folder
+  | pack(levels: LevelFiles, Packing)     // pack levels, each a CSV file of tile numbers
+  | unpack(pack: cli.File, Unpacking)     // write a pack's levels into a folder
+  | info(pack: cli.File)                  // list a pack's terrain kinds and levels
+  | terrain(pack: cli.File, level: Text)  // print the kind of each of a level's cells
 
 type LevelFiles = List<cli.File> where it.size > 0
 
@@ -86,10 +89,27 @@ fn run_unpack(file: Path, folder: Path, is_forced: Bool) {
   }
 }
 
+fn run_info(file: Path) {
+  packed = io.read(file)
+  text = inspect.describe(Pack.open(packed))
+  io.with_stdout(add => add(text))
+}
+
+fn run_terrain(file: Path, name: Str) {
+  packed = io.read(file)
+  pack = Pack.open(packed)
+  entry = pack.levels.first_where(entry => entry.name == name)
+    else fail Refused { message: "the pack has no level named {name}" }
+  text = level_csv.format(inspect.terrain_of(pack, entry))
+  io.with_stdout(add => add(text))
+}
+
 fn run(command: Command) {
   match command {
     :pack(levels, options) => run_pack(levels, options.out.path())
     :unpack(file, options) => run_unpack(file.path(), options.out.path(), options.force)
+    :info(file) => run_info(file.path())
+    :terrain(file, name) => run_terrain(file.path(), name)
   }
 }
 

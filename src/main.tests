@@ -88,6 +88,31 @@ test "a level's name can't lead out of the folder" with scenarios {
   })
 }
 
+test "info and terrain show what was found" with scenarios {
+  with_tool(() => {
+    // Tile 21 is the left edge of tile 20, whatever it's beside, and 29 was placed by hand.
+    write_file(
+      "lake.csv",
+      "1,1,21,20,20\n".repeat(9) + "1,1,21,29,20\n" + "2,2,21,20,20\n".repeat(10),
+    )
+    expect run_command("pack lake.csv -o lake.pack").exit_code == 0
+    expect run_command("terrain lake.pack lake.csv")
+      == CommandResult { stdout: "1,1,0,0,0\n".repeat(10) + "2,2,0,0,0\n".repeat(10) }
+    expect run_command("info lake.pack").stdout == """
+      kind  cells  tiles  commonest
+         0     60      3  20 21 29
+         1     20      1  1
+         2     20      1  2
+
+      level     size  exceptions  bytes
+      lake.csv  5x20           1     27
+
+      """
+    expect run_command("terrain lake.pack hall.csv")
+      == refusal("the pack has no level named hall.csv")
+  })
+}
+
 test "whatever fails, the pack is the old one or the new one" with scenarios {
   with_tool(() => check_all_or_nothing("pack hall.csv -o game.pack"))
 }
