@@ -1,0 +1,73 @@
+// Checks finished packs against the plain reader.
+import ./encode { encode }
+import ./plain { plain_shape, read_plainly }
+import ./samples { Doodle, DoodleTile, grouping_of, levels_of, unpack_all, with_checksum }
+import ./worlds { Style, paint_world }
+
+fn is_commonest(tile: Int, counts: Map<Int, Int>) -> Bool {
+  counts.all((_, count) => count <= (counts.get(tile) else 0))
+}
+
+// Counts the tiles afresh, cell by cell, and compares them with the rules that the pack holds.
+fn check_pack(packed: [u8], levels: [Level]) {
+  pack = read_plainly(packed)
+  expect pack.levels.map(found => found.level) == levels
+
+  var by_shape = Map<(Int, Int), Map<Int, Int>>(), by_pattern = Map<List<Int>, Map<Int, Int>>()
+  for found in pack.levels {
+    for at, tile in found.level.tiles {
+      pattern = found.pattern(at)
+      by_shape.get_or_insert((pattern[4], plain_shape(pattern)), Map()).increment(tile)
+      by_pattern.get_or_insert(pattern, Map()).increment(tile)
+    }
+  }
+
+  for (kind, shape), counts in by_shape {
+    expect is_commonest(pack.shape_rules[kind][shape], counts)
+  }
+
+  for pattern, _ in pack.exact_rules { expect by_pattern.has(pattern) }
+  for pattern, counts in by_pattern {
+    shapes_tile = pack.shape_rules[pattern[4]][plain_shape(pattern)]
+    is_worth_a_rule = counts.any((_, count) => count >= (counts.get(shapes_tile) else 0) + 3)
+    expect pack.exact_rules.has(pattern) == is_worth_a_rule
+    if pack.exact_rules.get(pattern) is some(tile) { expect is_commonest(tile, counts) }
+  }
+}
+
+test "each rule names the commonest tile, however the tiles are grouped" (
+  doodles: List<Doodle>,
+  choices: [DoodleTile; 6],
+) {
+  levels = levels_of(doodles)
+  survey = Survey.of(levels)
+  check_pack(encode(survey, grouping_of(choices, survey.palette.size)), levels)
+}
+
+test "each rule names the commonest tile, in painted worlds" {
+  set_time_limit(120s)
+  levels = paint_world(each(Style.all), 3, 2)
+  check_pack(pack_levels(levels), levels)
+}
+
+// Someone who forges a pack can mend its checksum, so the reader has to check everything else.
+test "a forged pack is refused, or unpacks as the format says" {
+  set_time_limit(120s)
+  shores = [i32(-9), 20, -9].repeat(6) + [i32(5), 30, 5].repeat(3) + [i32(5), 31, 20]
+  levels = [
+    Level { name: "a", width: 30, height: 4, tiles: shores.repeat(4) },
+    Level { name: "b", width: 2, height: 2, tiles: [5, 20, 30, -9] },
+  ]
+  packed = encode(Survey.of(levels), grouping_of([0, 1, 2, 2, 2, 0], 5))
+  var accepted = 0
+  for bit in 32..8 * (packed.size - 4) {
+    var contents = copy packed[..packed.size - 4]
+    contents[bit / 8] ^= u8(1) << (bit % 8)
+    forged = with_checksum(contents)
+    unpacked = unpack_all(forged) catch _ { continue }
+    expect unpacked == read_plainly(forged).levels.map(found => found.level)
+    accepted += 1
+  }
+
+  expect accepted > 0
+}
