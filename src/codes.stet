@@ -56,10 +56,15 @@ pub inline fn put_number(edit writer: Writer, number: Number, order: Order = 0) 
 }
 
 pub inline fn read_number(edit reader: Reader, order: Order = 0) -> Number fails Damaged {
-  zeros = Int(reader.peek().trailing_zeros())
+  word = reader.peek()
+  zeros = Int(word.trailing_zeros())
   bits = zeros + order
   if bits > max_bits + 1 { fail :malformed }
+
+  // Nearly every code lies within the 57 bits that were just loaded.
   reader.skip(zeros + 1) catch _ { fail :malformed }
-  low = reader.unsigned(bits) catch _ { fail :malformed }
+  rest = if zeros + 1 + bits <= 57 { word >> (zeros + 1) } else { reader.peek() }
+  reader.skip(bits) catch _ { fail :malformed }
+  low = Int(rest & ((u64(1) << bits) - 1))
   Number.of((1 << bits) + low - (1 << order)) else fail :malformed
 }

@@ -9,6 +9,8 @@ import ./format
 import ./pack { Entry, Pack }
 import ./pattern { Kind }
 
+const short_run = 32
+
 pub type Terrain {
   reader: Reader,
   kind_order: Order,
@@ -43,7 +45,14 @@ pub fn Terrain.read_row(edit self, edit row: [Kind]) fails Damaged {
     }
 
     length = min(@left, row.size - x)
-    row[x..x + length].fill(@kind)
+
+    // Filling a fixed count needs no loop to mispredict, and the next run writes over the excess.
+    if length <= short_run and x + short_run <= row.size {
+      row[x..x + short_run].fill(@kind)
+    } else {
+      row[x..x + length].fill(@kind)
+    }
+
     @left -= length
     x += length
   }
