@@ -57,7 +57,7 @@ fn learn_kinds(survey: Survey, grouping: Grouping) -> List<LearnedKind> {
   var kinds = List<LearnedKind>()
   for kind, tiles in grouping.members() {
     if tiles.is_empty() { continue }
-    uses = uses_of(tiles, survey, grouping)
+    uses = uses_of(tiles, survey.windows_of, grouping)
     kinds.push(LearnedKind { kind: u16(kind), rules: learn(uses), runs: count_runs(uses), uses })
   }
 

@@ -4,7 +4,7 @@
 import ./encode { count_runs }
 import ./grouping { Grouping }
 import ./learn { learn, uses_of }
-import ./survey { Survey, TileId }
+import ./survey { TileId, Window }
 
 // Typical sizes in bits, leaving out any index of a tile or code of a kind.
 const kind_header_bits = 4.0
@@ -17,13 +17,18 @@ pub data Prices {
   total_runs: Int,  // the greater a kind's share of these, the shorter its code
 }
 
-pub fn estimate_bits(tiles: [TileId], survey: Survey, grouping: Grouping, prices: Prices) -> F64 {
+pub fn estimate_bits(
+  tiles: [TileId],
+  windows_of: [List<Window>],
+  grouping: Grouping,
+  prices: Prices,
+) -> F64 {
   if tiles.is_empty() { return 0.0 }
 
-  uses = uses_of(tiles, survey, grouping)
+  uses = uses_of(tiles, windows_of, grouping)
   rules = learn(uses)
   runs = F64(count_runs(uses))
-  tile_bits = F64((survey.palette.size - 1).bit_width())
+  tile_bits = F64((windows_of.size - 1).bit_width())
   listed_shapes = rules.by_shape.count(tile => tile != rules.usual)
 
   kind_header_bits

@@ -1,7 +1,7 @@
 // Learns which tile each pattern of neighboring kinds usually produces, for one kind at a time.
 import ./grouping { Grouping }
 import ./pattern { Pattern, Shape, shape_count, shape_of }
-import ./survey { Survey, TileId }
+import ./survey { TileId, Window }
 
 // An exact rule takes about as much room as two and a half exceptions.
 const min_exact_gain = 3
@@ -26,10 +26,10 @@ fn Leader.challenge(edit self, tile: TileId, cells: Int) {
   if cells > @cells { self = Leader { tile, cells } }
 }
 
-pub fn uses_of(tiles: [TileId], survey: Survey, grouping: Grouping) -> List<Uses> {
+pub fn uses_of(tiles: [TileId], windows_of: [List<Window>], grouping: Grouping) -> List<Uses> {
   tiles.map(tile => Uses {
     tile,
-    sightings: survey.windows_of[tile].map(window => {
+    sightings: windows_of[tile].map(window => {
       pattern = grouping.pattern_of(window)
       Sighting { pattern, shape: shape_of(pattern), cells: window.cells, window: window.id }
     }),

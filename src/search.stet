@@ -5,8 +5,8 @@ import ./encode { count_runs }
 import ./estimate { Prices, estimate_bits }
 import ./grouping { Grouping }
 import ./learn { uses_of }
-import ./pattern { center, east, outside, south }
-import ./survey { Survey, TileId }
+import ./pattern { Pattern, center, east, outside, south }
+import ./survey { Survey, TileId, Window }
 
 // An edge tile touches its own terrain often, so a kind is only tried with those it touches most.
 const partners_per_kind = 8
@@ -18,7 +18,13 @@ data Contact { first: TileId, second: TileId, count: Int }
 data Merge { first: TileId, second: TileId }
 
 // The grouping as a round sees it, with each kind's tiles and estimated bits.
-data Round { grouping: Grouping, members: List<List<TileId>>, bits: List<F64>, prices: Prices }
+data Round {
+  grouping: Grouping,
+  members: List<List<TileId>>,
+  windows_of: List<List<Window>>,
+  bits: List<F64>,
+  prices: Prices,
+}
 
 // The order of the merges decides where they get stuck, so the search is made once for each plan. A
 // plan says what a run is taken to cost, stage by stage. The true cost, about 3 bits, is best if
@@ -45,7 +51,7 @@ fn follow_plan(plan: [F64], survey: Survey, contacts: [Contact]) -> Best {
 fn run_round(edit best: Best, survey: Survey, contacts: [Contact], run_bits: F64) -> Bool {
   var round = Round.new(survey, best.grouping, run_bits)
   merges = likely_merges(round, contacts)
-  gains = parallel.map(merges, merge => round.gain(merge, survey))
+  gains = parallel.map(merges, merge => round.gain(merge))
 
   // Once a merge is made, those that promise under half as much wait for the next round. By then a
   // better partner may have grown, and a merge that's made too early can't be undone.
@@ -53,9 +59,9 @@ fn run_round(edit best: Best, survey: Survey, contacts: [Contact], run_bits: F64
   for index in gains.sorted_indexes((a, b) => a > b) {
     if gains[index] <= bar { break }
     merge = merges[index]
-    if bar > 0.0 and round.gain(merge, survey) <= bar { continue }
+    if bar > 0.0 and round.gain(merge) <= bar { continue }
     if best.offer(round.merged(merge)) {
-      round.apply(merge, survey)
+      round.apply(merge)
       bar = max(bar, gains[index] / 2.0)
     }
   }
@@ -103,10 +109,24 @@ fn likely_merges(round: Round, contacts: [Contact]) -> List<Merge> {
 
 fn Round.new(survey: Survey, grouping: Grouping, run_bits: F64) -> Round {
   members = grouping.members()
-  total_runs = parallel.map(members, tiles => count_runs(uses_of(tiles, survey, grouping))).sum()
+  windows_of = parallel.map(survey.windows_of, windows => combine_alike(windows, grouping))
+  total_runs = members.sum(tiles => count_runs(uses_of(tiles, windows_of, grouping)))
   prices = Prices { run_bits, total_runs }
-  bits = parallel.map(members, tiles => estimate_bits(tiles, survey, grouping, prices))
-  Round { grouping, members, bits, prices }
+  bits = parallel.map(members, tiles => estimate_bits(tiles, windows_of, grouping, prices))
+  Round { grouping, members, windows_of, bits, prices }
+}
+
+// Kinds are never split, so windows whose kinds are alike stay so, and one can stand for them all.
+fn combine_alike(windows: [Window], grouping: Grouping) -> List<Window> {
+  var combined = Map<Pattern, Window>()
+  for window in windows {
+    combined.get_or_insert(grouping.pattern_of(window), Window {
+      ..window,
+      cells: 0,
+    }).cells += window.cells
+  }
+
+  combined.values()
 }
 
 fn Round.merged(self, merge: Merge) -> Grouping {
@@ -114,17 +134,17 @@ fn Round.merged(self, merge: Merge) -> Grouping {
 }
 
 // Estimates how many bits the merge would save.
-fn Round.gain(self, merge: Merge, survey: Survey) -> F64 {
+fn Round.gain(self, merge: Merge) -> F64 {
   (first, second) = (@grouping.kind_of(merge.first), @grouping.kind_of(merge.second))
   if first == second { return 0.0 }
 
   tiles = (@members[first] + @members[second]).sorted()
-  @bits[first] + @bits[second] - estimate_bits(tiles, survey, @merged(merge), @prices)
+  @bits[first] + @bits[second] - estimate_bits(tiles, @windows_of, @merged(merge), @prices)
 }
 
-fn Round.apply(edit self, merge: Merge, survey: Survey) {
+fn Round.apply(edit self, merge: Merge) {
   kind = @grouping.kind_of(merge.first)
   @grouping = @merged(merge)
   @members = @grouping.members()
-  @bits[kind] = estimate_bits(@members[kind], survey, @grouping, @prices)
+  @bits[kind] = estimate_bits(@members[kind], @windows_of, @grouping, @prices)
 }
