@@ -7,7 +7,7 @@ import ./survey { TileId, Window }
 const min_exact_gain = 3
 
 // A window, as it looks under some grouping.
-pub data Sighting { pattern: Pattern, shape: Shape, cells: Int, window: u32 }
+pub data Sighting { pattern: Pattern, shape: Shape, cells: Size, window: u32 }
 
 // Everywhere that one tile appears.
 pub data Uses { tile: TileId, sightings: List<Sighting> }
@@ -40,21 +40,46 @@ pub fn KindRules.tile_for(self, sighting: Sighting) -> TileId {
   @exact.get(sighting.pattern) else @by_shape[sighting.shape]
 }
 
+spec fn times_seen(sightings: [Sighting], shape: Int) -> Int {
+  claim result >= 0
+
+  sightings.sum(sighting => if sighting.shape == shape { Int(sighting.cells) } else { 0 })
+}
+
+// Whether no other tile of the kind is seen more often with this shape.
+spec fn is_commonest(tile: TileId, kind: [Uses], shape: Int) -> Bool {
+  any winner in kind {
+    winner.tile == tile and every rival in kind {
+      times_seen(rival.sightings, shape) <= times_seen(winner.sightings, shape)
+    }
+  }
+}
+
 // `kind` has the uses of each of the kind's tiles.
 pub fn learn(kind: [Uses]) -> KindRules {
   require kind.size > 0
+  claim every shape in 0..shape_count { is_commonest(result.by_shape[shape], kind, shape) }
 
   var usual = Leader { tile: kind[0].tile, cells: 0 }, misses = 0
   for uses in kind {
+    invariant any member in kind { member.tile == usual.tile }
+
     cells = uses.sightings.sum(sighting => sighting.cells)
     usual.challenge(uses.tile, cells)
     misses += cells
   }
 
   var by_shape = [usual.tile; shape_count]
-  for shape, leader in shape_leaders(kind, usual.tile) {
+  leaders = shape_leaders(kind, usual.tile)
+  for shape, leader in leaders {
+    invariant every done in 0..shape { by_shape[done] == leaders[done].tile }
+
     by_shape[shape] = leader.tile
     misses -= leader.cells
+  }
+
+  prove every shape in 0..shape_count { is_commonest(by_shape[shape], kind, shape) } by {
+    leader_is_commonest(leaders[shape], kind, shape, usual.tile)
   }
 
   var exact = Map<Pattern, TileId>()
@@ -68,19 +93,48 @@ pub fn learn(kind: [Uses]) -> KindRules {
   KindRules { usual: usual.tile, by_shape, exact, misses }
 }
 
+// Either the leader has been seen at least as often as any other tile, or no tile has this shape.
+spec fn leads(leader: Leader, kind: [Uses], shape: Int, usual: TileId) -> Bool {
+  (every rival in kind { times_seen(rival.sightings, shape) <= leader.cells })
+    and ((leader.tile == usual and leader.cells == 0) or any winner in kind {
+      winner.tile == leader.tile and times_seen(winner.sightings, shape) == leader.cells
+    })
+}
+
+proof fn leader_is_commonest(leader: Leader, kind: [Uses], shape: Int, usual: TileId) {
+  require leads(leader, kind, shape, usual), any member in kind { member.tile == usual }
+  claim is_commonest(leader.tile, kind, shape)
+}
+
 fn shape_leaders(kind: [Uses], usual: TileId) -> [Leader; shape_count] {
+  claim every shape in 0..shape_count { leads(result[shape], kind, shape, usual) }
+
   var leaders = [Leader { tile: usual, cells: 0 }; shape_count]
-  for uses in kind {
+  for at, uses in kind {
+    invariant every shape in 0..shape_count { leads(leaders[shape], kind[..at], shape, usual) }
+
     counts = count_shapes(uses.sightings)
-    for shape in 0..shape_count { leaders[shape].challenge(uses.tile, counts[shape]) }
+    for shape in 0..shape_count {
+      invariant every done in 0..shape { leads(leaders[done], kind[..at + 1], done, usual) }
+      invariant every left in shape..shape_count { leads(leaders[left], kind[..at], left, usual) }
+
+      leaders[shape].challenge(uses.tile, counts[shape])
+    }
   }
 
   leaders
 }
 
 fn count_shapes(sightings: [Sighting]) -> [Int; shape_count] {
+  claim every shape in 0..shape_count { result[shape] == times_seen(sightings, shape) }
+
   var counts = [0; shape_count]
-  for sighting in sightings { counts[sighting.shape] += sighting.cells }
+  for at, sighting in sightings {
+    invariant every shape in 0..shape_count { counts[shape] == times_seen(sightings[..at], shape) }
+
+    counts[sighting.shape] += sighting.cells
+  }
+
   counts
 }
 

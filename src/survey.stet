@@ -9,7 +9,7 @@ pub type TileId = u16
 pub const max_tiles = Int(outside)
 
 // A block of tiles in reading order, and how many cells are at the center of one like it.
-pub data Window { tiles: [TileId; 9], cells: Int, id: u32 }
+pub data Window { tiles: [TileId; 9], cells: Size, id: u32 }
 
 // A level with each cell replaced by the id of its window.
 pub data SurveyedLevel { name: Text, width: Side, height: Side, windows: List<u32> }
