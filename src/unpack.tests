@@ -1,6 +1,8 @@
 import ./encode { encode }
 import ./samples { Doodle, DoodleTile, grouping_of, levels_of, pack_of, unpack_all, with_checksum }
-import ./survey { Survey }
+import ./grouping { Grouping }
+import ./level { Level }
+import ./survey { Survey, max_tiles }
 
 test "every level comes back, however its tiles are grouped" (
   doodles: List<Doodle>,
@@ -25,4 +27,11 @@ test "a level that breaks the format is refused" {
     "1 100 010 01100 011 10 01 10 01",  // more of them
   )
   expect unpack_all(pack_of(front, body)) fails Damaged.malformed
+}
+
+test "the most tiles and kinds that a pack can name come back" {
+  set_time_limit(120s)
+  tiles = List.filled_by(max_tiles, at => i32(at * 65536 - (1 << 31)))
+  levels = [Level { name: "a", width: 255, height: 257, tiles }]
+  expect unpack_all(encode(Survey.of(levels), Grouping.apart(max_tiles))) == levels
 }
