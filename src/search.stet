@@ -17,6 +17,9 @@ data Contact { first: TileId, second: TileId, count: Int }
 // Kinds are named by one of their tiles, so that this still makes sense after other merges.
 data Merge { first: TileId, second: TileId }
 
+// A stage doesn't try a merge that was refused again, until one of its kinds has grown.
+data Attempt { merge: Merge, tile_count: Int }
+
 // The grouping as a round sees it, with each kind's tiles and estimated bits.
 data Round {
   grouping: Grouping,
@@ -26,11 +29,23 @@ data Round {
   prices: Prices,
 }
 
-// The order of the merges decides where they get stuck, so the search is made once for each plan. A
-// plan says what a run is taken to cost, stage by stage. The true cost, about 3 bits, is best if
-// one terrain has no edge tiles, and so could swallow its neighbors'. A high cost joins each edge
-// to its terrain early, which is best if they all have edges.
-const plans: List<List<F64>> = [[3.0, 20.0], [8.0, 20.0], [20.0]]
+// How a stage of the search ranks the merges. A run really costs about 3 bits, but overrating it
+// joins each edge to its terrain early. Holding the commonest tile back stops a backdrop that has
+// no edges of its own, as grass often hasn't, from swallowing its neighbors'.
+table Stage  | run_bits: F64 | holds_backdrop: Bool {
+  careful    | 3.0           | false
+  brisk      | 8.0           | false
+  eager      | 20.0          | false
+  foreground | 20.0          | true
+}
+
+// The order of the merges decides where they get stuck, so the search is made once for each plan.
+const plans: List<List<Stage>> = [
+  [:careful, :eager],
+  [:brisk, :eager],
+  [:eager],
+  [:foreground, :careful, :eager],
+]
 
 pub fn search(survey: Survey) -> Best {
   contacts = find_contacts(survey)
@@ -38,19 +53,29 @@ pub fn search(survey: Survey) -> Best {
   outcomes.min_by(best => best.packed.size) else panic("there's at least one plan")
 }
 
-fn follow_plan(plan: [F64], survey: Survey, contacts: [Contact]) -> Best {
+fn follow_plan(plan: [Stage], survey: Survey, contacts: [Contact]) -> Best {
   var best = Best.new(survey)
-  for run_bits in plan {
-    while run_round(edit best, survey, contacts, run_bits) {}
+  for stage in plan {
+    var refused = Set<Attempt>()
+    while run_round(edit best, edit refused, contacts, stage) {}
   }
 
   best
 }
 
 // Returns whether any merge was made.
-fn run_round(edit best: Best, survey: Survey, contacts: [Contact], run_bits: F64) -> Bool {
-  var round = Round.new(survey, best.grouping, run_bits)
-  merges = likely_merges(round, contacts)
+fn run_round(
+  edit best: Best,
+  edit refused: Set<Attempt>,
+  contacts: [Contact],
+  stage: Stage,
+) -> Bool {
+  var round = Round.new(best.survey, best.grouping, stage.run_bits)
+  var merges = likely_merges(round, contacts).filter(merge => not refused.has(round.attempt(merge)))
+  if stage.holds_backdrop and commonest_tile(best.survey) is some(backdrop) {
+    merges.retain(merge => not round.involves(merge, backdrop))
+  }
+
   gains = parallel.map(merges, merge => round.gain(merge))
 
   // Once a merge is made, those that promise under half as much wait for the next round. By then a
@@ -63,10 +88,16 @@ fn run_round(edit best: Best, survey: Survey, contacts: [Contact], run_bits: F64
     if best.offer(round.merged(merge)) {
       round.apply(merge)
       bar = max(bar, gains[index] / 2.0)
+    } else {
+      refused.add(round.attempt(merge))
     }
   }
 
   bar > 0.0
+}
+
+fn commonest_tile(survey: Survey) -> TileId? {
+  u16(try survey.windows_of.find_max_by(windows => windows.sum(window => window.cells)))
 }
 
 fn find_contacts(survey: Survey) -> List<Contact> {
@@ -127,6 +158,15 @@ fn combine_alike(windows: [Window], grouping: Grouping) -> List<Window> {
   }
 
   combined.values()
+}
+
+fn Round.involves(self, merge: Merge, tile: TileId) -> Bool {
+  [merge.first, merge.second].any(member => @grouping.kind_of(member) == @grouping.kind_of(tile))
+}
+
+fn Round.attempt(self, merge: Merge) -> Attempt {
+  tile_count = [merge.first, merge.second].sum(tile => @members[@grouping.kind_of(tile)].size)
+  Attempt { merge, tile_count }
 }
 
 fn Round.merged(self, merge: Merge) -> Grouping {

@@ -1,7 +1,12 @@
 import ./encode { encode }
 import ./level { Level }
+import ./level_csv
 import ./samples { Doodle, levels_of, unpack_all }
 import ./worlds { Style, paint_world }
+
+const lakes: [u8] = embed "../examples/lakes.csv"
+const meadow: [u8] = embed "../examples/meadow.csv"
+const ruins: [u8] = embed "../examples/ruins.csv"
 
 // Counts the cells of each terrain in each kind, as (terrain, kind).
 fn overlap(survey: Survey, grouping: Grouping) -> Map<(Int, u16), Int> {
@@ -27,6 +32,19 @@ test "the search finds the terrain beneath the edges and corners" {
   expect Set.of(largest.map(entry => entry.key.0)).size == 3
   expect Set.of(largest.map(entry => entry.key.1)).size == 3
   expect largest.sum(entry => entry.value) * 100 >= levels.sum(level => level.tiles.size) * 99
+}
+
+test "plain grass doesn't swallow the shores of a few small levels" {
+  levels = [("lakes", lakes), ("meadow", meadow), ("ruins", ruins)].map(
+    ((name, text)) => level_csv.parse(name, text)
+  )
+  survey = Survey.of(levels)
+  kinds = search(survey).grouping.kinds
+  grass = kinds[survey.palette.find(46) else panic("the grass is tile 46")]
+  for id, tile in survey.palette {
+    is_common = survey.windows_of[id].sum(window => window.cells) >= 5
+    if tile >= 100 and is_common { expect kinds[id] != grass }
+  }
 }
 
 test "terrains that a rule can't tell apart stay apart" {
