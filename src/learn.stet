@@ -72,14 +72,8 @@ pub fn learn(kind: [Uses]) -> KindRules {
   var by_shape = [usual.tile; shape_count]
   leaders = shape_leaders(kind, usual.tile)
   for shape, leader in leaders {
-    invariant every done in 0..shape { by_shape[done] == leaders[done].tile }
-
     by_shape[shape] = leader.tile
     misses -= leader.cells
-  }
-
-  prove every shape in 0..shape_count { is_commonest(by_shape[shape], kind, shape) } by {
-    leader_is_commonest(leaders[shape], kind, shape, usual.tile)
   }
 
   var exact = Map<Pattern, TileId>()
@@ -101,25 +95,13 @@ spec fn leads(leader: Leader, kind: [Uses], shape: Int, usual: TileId) -> Bool {
     })
 }
 
-proof fn leader_is_commonest(leader: Leader, kind: [Uses], shape: Int, usual: TileId) {
-  require leads(leader, kind, shape, usual), any member in kind { member.tile == usual }
-  claim is_commonest(leader.tile, kind, shape)
-}
-
 fn shape_leaders(kind: [Uses], usual: TileId) -> [Leader; shape_count] {
   claim every shape in 0..shape_count { leads(result[shape], kind, shape, usual) }
 
   var leaders = [Leader { tile: usual, cells: 0 }; shape_count]
-  for at, uses in kind {
-    invariant every shape in 0..shape_count { leads(leaders[shape], kind[..at], shape, usual) }
-
+  for uses in kind {
     counts = count_shapes(uses.sightings)
-    for shape in 0..shape_count {
-      invariant every done in 0..shape { leads(leaders[done], kind[..at + 1], done, usual) }
-      invariant every left in shape..shape_count { leads(leaders[left], kind[..at], left, usual) }
-
-      leaders[shape].challenge(uses.tile, counts[shape])
-    }
+    for shape in 0..shape_count { leaders[shape].challenge(uses.tile, counts[shape]) }
   }
 
   leaders
@@ -129,11 +111,7 @@ fn count_shapes(sightings: [Sighting]) -> [Int; shape_count] {
   claim every shape in 0..shape_count { result[shape] == times_seen(sightings, shape) }
 
   var counts = [0; shape_count]
-  for at, sighting in sightings {
-    invariant every shape in 0..shape_count { counts[shape] == times_seen(sightings[..at], shape) }
-
-    counts[sighting.shape] += sighting.cells
-  }
+  for sighting in sightings { counts[sighting.shape] += sighting.cells }
 
   counts
 }

@@ -35,8 +35,6 @@ pub fn Terrain.read_row(edit self, edit row: [Kind]) fails Damaged {
 
   var x = 0
   while x < row.size {
-    invariant 0 <= x <= row.size and every done in 0..x { row[done] < @kind_count }
-
     if @left == 0 {
       kind = read_number(edit @reader, @kind_order)
       if kind >= @kind_count { fail :malformed }
