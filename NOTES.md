@@ -5,7 +5,7 @@
   *shape* is a cell's kind and which of its eight neighbors share that kind, as in the usual 47-tile
   sets. An *exact pattern* is all nine kinds. Every shape has a rule. An exact pattern gets its own,
   which wins, only if that paints at least three more cells correctly. In a trial, giving a rule to
-  every exact pattern stopped the merges early, and left packs up to four times as large.
+  every exact pattern stopped the merges early, and left packs about twice as large.
 - **What does a level file look like?** The spec doesn't say. It's CSV, as the Tiled editor exports
   one layer, and a tile is any signed 32-bit number, so that -1 and flipped tiles survive.
 
@@ -18,3 +18,16 @@
 6. Packing never writes over one of my levels, or leaves half a pack.
 
 ## Other rules
+- A level is stored under its file's name, without the folder. Two with the same name are refused.
+- A level's rows all have the same length, and it has at least one tile. Spaces, CR LF, a comma at
+  the end of a row, a byte-order mark and blank lines at the end are accepted. The tiles come back,
+  but that spelling doesn't.
+- The format holds up to 65,535 different tiles, and levels up to 16,777,216 tiles wide or high.
+- In a shape, a neighbor beyond the border counts as the cell's own kind. In an exact pattern, it's
+  a kind apart.
+- If two tiles tie for a rule, the lower number wins.
+- A merge that leaves the size in bytes the same isn't made. Only kinds that touch are tried.
+- The same levels, in the same order, always give the same pack.
+- `pack` replaces its output only if that's a pack or is empty.
+- `unpack` writes nothing if one of its files is already there, unless it's given `--force`. It never
+  replaces the pack itself, or writes outside its folder.
