@@ -1,5 +1,3 @@
-import arrays
-
 // Kind 1 is in the center, and wherever the mask has a bit.
 fn pattern_with(mask: Int) -> Pattern {
   var pattern: Pattern = [1; 9]
@@ -12,7 +10,7 @@ fn pattern_with(mask: Int) -> Pattern {
 
 // What an artist would draw: which sides are joined, and which corners are filled in.
 fn look(pattern: Pattern) -> [Bool; 8] {
-  [nw, n, ne, w, _, e, sw, s, se] = arrays.map(pattern, kind => kind == 1)
+  [nw, n, ne, w, _, e, sw, s, se] = pattern.map(kind => kind == 1) else panic("there are nine")
   [n, w, e, s, n and w and nw, n and e and ne, s and w and sw, s and e and se]
 }
 
