@@ -5,3 +5,7 @@ limits src/main.stet
   may read args
   may edit $--out
   only src/main may use files
+
+limits bench/game.stet
+  may read args
+  only bench/game may use files
