@@ -21,7 +21,7 @@ pub type Choices = Int where 0 <= it <= 1 << 16
 
 pub fn bits_written(writer: Writer) -> Int { 8 * writer.out.size + writer.pending }
 
-fn index_bits(count: Choices) -> Int {
+pub fn index_bits(count: Choices) -> Int {
   claim 0 <= result <= 16
 
   if count == 0 { 0 } else { (count - 1).bit_width() }

@@ -3,20 +3,21 @@ import unicode
 import ./level { Level, Tile }
 import ./pack { Entry, Pack }
 import ./packer { unpack_level }
-import ./terrain { Terrain }
+import ./terrain { Terrain, overrun }
 
 const tiles_shown = 6
 
 // Returns the level with each cell's kind in place of its tile.
 pub fn terrain_of(pack: Pack, entry: Entry) -> Level {
-  var terrain = Terrain.open(pack, entry), kinds = List.filled(entry.width * entry.height, u16(0))
-  terrain.read_row(edit kinds)
-  _ = terrain.finish()
+  cells = entry.width * entry.height
+  var terrain = Terrain.open(entry), kinds = List.filled(cells + overrun, u16(0))
+  terrain.read_row(pack, edit kinds)
+  _ = terrain.finish(pack)
   Level {
     name: entry.name,
     width: entry.width,
     height: entry.height,
-    tiles: kinds.map(kind => i32(kind)),
+    tiles: kinds[..cells].map(kind => i32(kind)),
   }
 }
 

@@ -10,8 +10,10 @@ import ./codes { Order, read_index, read_number }
 import ./damaged { Damaged }
 import ./format
 import ./level { Side, Tile }
+import ./paint_tables { PaintTables }
 import ./pattern { outside }
 import ./rule_table { RuleTable, read_rule_table }
+import ./run_table { RunTable }
 
 // A level's line in the directory. `start` and `end` count bits of the body.
 pub data Entry { name: Text, width: Side, height: Side, start: Size, end: Size }
@@ -21,6 +23,8 @@ pub type Pack {
   pub readonly palette: List<Tile>,
   pub readonly kind_order: Order,
   pub readonly rules: RuleTable,
+  pub readonly runs: RunTable,
+  pub readonly paint_tables: PaintTables,
   pub readonly levels: List<Entry>,
   pub readonly body: [u8],
 } where palette.size <= outside and rules.by_shape.size <= outside
@@ -38,7 +42,9 @@ pub fn Pack.open(packed: [u8]) -> Pack fails Damaged {
   rules = read_rule_table(edit reader, u16(kind_count), palette)
   levels = read_directory(edit reader, body.size)
   if reader.remaining() >= 8 { fail :malformed }
-  Pack { palette, kind_order, rules, levels, body }
+  paint_tables = PaintTables(rules)
+  runs = RunTable(u16(kind_count), kind_order)
+  Pack { palette, kind_order, paint_tables, rules, runs, levels, body }
 }
 
 // Returns what's between the magic number and the checksum.

@@ -9,11 +9,9 @@ import ./format
 import ./level { Tile }
 import ./pattern { Kind, Pattern, center, neighbors, outside, shape_count, shape_of }
 
-// The flags let nearly every cell skip the search for an exact rule.
 pub data ShapeRule {
   tile: Tile,
-  has_exact: Bool = false,        // some pattern of this shape has an exact rule
-  has_inner_exact: Bool = false,  // and one of those has no neighbor outside the level
+  has_exact: Bool = false,  // some pattern of this shape has an exact rule
 }
 
 pub type RuleTable {
@@ -39,9 +37,7 @@ pub fn read_rule_table(edit reader: Reader, kind_count: u16, palette: [Tile]) ->
     for _ in 0..read_number(edit reader) {
       pattern = read_pattern(edit reader, u16(kind), kind_count)
       exact[pattern] = read_tile(edit reader, palette)
-      edit rule = rules[shape_of(pattern)]
-      rule.has_exact = true
-      if not pattern.has(outside) { rule.has_inner_exact = true }
+      rules[shape_of(pattern)].has_exact = true
     }
 
     by_shape.push(rules)

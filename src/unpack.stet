@@ -1,20 +1,22 @@
-// Unpacks a level into the game's own array. It keeps three rows of terrain, paints the middle one
-// by the rules, and moves down. Last, it writes the exceptions over what it painted.
+// Unpacks a level into the game's own array. It keeps four rows of terrain. While it paints the
+// second by the rules, it reads the fourth, and then it moves down. Last, it writes the exceptions
+// over what it painted.
 
 must not panic
 
-import cursor/low_bits { Reader }
-import ./codes { read_number }
 import ./damaged { Damaged }
-import ./format
-import ./level { Side, Tile, max_side }
+import ./exceptions { place_exceptions }
+import ./level { Side, Tile }
 import ./pack { Entry, Pack }
-import ./pattern { Kind, Pattern, mask_of, outside, shape_by_mask }
-import ./rule_table { RuleTable, read_tile }
-import ./terrain { Terrain }
+import ./painter { Painter, Strip, paint_untabled, strip_reach, strip_size }
+import ./pattern { Kind, outside }
+import ./terrain { Terrain, overrun }
 
-// The spare memory is three rows of kinds and one of masks, each with a cell more at both ends.
-pub fn spare_size(width: Side) -> Size { 4 * (width + 2) }
+// The spare memory is four rows of kinds.
+pub fn spare_size(width: Side) -> Size { 4 * row_size(width) }
+
+// A row has a cell of margin, whole strips, and room for a run to be written past its end.
+fn row_size(width: Side) -> Size { 1 + width.ceil_div(strip_size) * strip_size + overrun }
 
 // Fills `tiles` row by row, and returns how many of them were exceptions. What `tiles` and `spare`
 // held before doesn't matter, and if it fails, neither holds anything useful.
@@ -24,10 +26,10 @@ pub fn unpack(pack: Pack, entry: Entry, edit tiles: [Tile], edit spare: [Kind]) 
   claim never allocates
   claim terminates
 
-  var terrain = Terrain.open(pack, entry)
-  n = entry.width + 2
+  var terrain = Terrain.open(entry)
+  n = row_size(entry.width)
   paint(
-    pack.rules,
+    pack,
     entry,
     edit terrain,
     edit tiles,
@@ -37,112 +39,117 @@ pub fn unpack(pack: Pack, entry: Entry, edit tiles: [Tile], edit spare: [Kind]) 
     edit spare[3 * n..4 * n],
   )
 
-  var reader = terrain.finish()
-  exceptions = place_exceptions(edit reader, pack.palette, edit tiles)
+  var reader = terrain.finish(pack)
+  exceptions = place_exceptions(pack, edit reader, edit tiles)
   if reader.position != entry.end { fail :malformed }
   exceptions
 }
 
-fn paint(
-  rules: RuleTable,
+// The row to paint, between its neighbors.
+data Rows { above: [Kind], row: [Kind], below: [Kind], width: Side }
+  where row.size == row_size(width) and above.size == row.size and below.size == row.size
+
+simd fn paint(
+  pack: Pack,
   entry: Entry,
   edit terrain: Terrain,
   edit tiles: [Tile],
-  edit above: [Kind],
-  edit row: [Kind],
-  edit below: [Kind],
-  edit masks: [u16],
+  edit a: [Kind],
+  edit b: [Kind],
+  edit c: [Kind],
+  edit d: [Kind],
 ) fails Damaged {
-  require tiles.size == entry.width * entry.height, terrain.kind_count == rules.by_shape.size
-  require row.size == entry.width + 2,
-    above.size == row.size,
-    below.size == row.size,
-    masks.size == row.size
+  require tiles.size == entry.width * entry.height
+  require a.size == row_size(entry.width), b.size == a.size, c.size == a.size, d.size == a.size
 
   width = entry.width
-  row.fill(outside)
-  below.fill(outside)
-  terrain.read_row(edit below[1..width + 1])
+  a.fill(outside)
+  terrain.read_row(pack, edit b[1..1 + width + overrun])
+  frame(edit b, width)
+  second_width = if entry.height > 1 { width } else { 0 }
+  terrain.read_row(pack, edit c[1..1 + second_width + overrun])
+  frame(edit c, second_width)
+
+  var painter = Painter.new()
   for y in 0..entry.height {
-    invariant y == entry.height or every x in 1..width + 1 { below[x] < rules.by_shape.size }
+    edit out = tiles[y * width..]
+    has_next = y + 2 < entry.height
 
-    above.copy_from(row)
-    row.copy_from(below)
-    is_last = y == entry.height - 1
-    if is_last { below.fill(outside) } else { terrain.read_row(edit below[1..width + 1]) }
-
-    edit out = tiles[y * width..(y + 1) * width]
-    if y == 0 or is_last {
-      for x in 0..width { out[x] = rules.tile_for(pattern_at(above, row, below, x)) }
-    } else {
-      find_masks(above, row, below, edit masks)
-      paint_inner_row(rules, above, row, below, masks, edit out)
+    // The rows take turns, so that none has to be copied.
+    match y % 4 {
+      0 => step(pack, rows(a, b, c, width), has_next, edit d, edit terrain, edit painter, edit out)
+      1 => step(pack, rows(b, c, d, width), has_next, edit a, edit terrain, edit painter, edit out)
+      2 => step(pack, rows(c, d, a, width), has_next, edit b, edit terrain, edit painter, edit out)
+      else =>
+        step(pack, rows(d, a, b, width), has_next, edit c, edit terrain, edit painter, edit out)
     }
   }
 }
 
-// The rows have a cell of margin, so the pattern of the level's column x starts at x.
-inline fn pattern_at(above: [Kind], row: [Kind], below: [Kind], x: Int) -> Pattern {
-  require 0 <= x < row.size - 2, above.size == row.size, below.size == row.size
+inline fn rows(above: [Kind], row: [Kind], below: [Kind], width: Side) -> Rows {
+  require row.size == row_size(width), above.size == row.size, below.size == row.size
 
-  [
-    above[x],
-    above[x + 1],
-    above[x + 2],
-    row[x],
-    row[x + 1],
-    row[x + 2],
-    below[x],
-    below[x + 1],
-    below[x + 2],
-  ]
+  Rows { above, row, below, width }
 }
 
-simd fn find_masks(above: [Kind], row: [Kind], below: [Kind], edit masks: [u16]) {
-  require above.size == row.size, below.size == row.size, masks.size == row.size
+// Puts the outside around a row's cells. A row that's below the level has none.
+inline fn frame(edit row: [Kind], cells: Size) {
+  require cells + 2 <= row.size
 
-  for x in 0..row.size - 2 { masks[x] = mask_of(pattern_at(above, row, below, x)) }
+  if cells == 0 { row.fill(outside) } else { (row[0], row[cells + 1]) = (outside, outside) }
 }
 
-// Paints a row that's neither the first nor the last, so that only its ends touch the outside.
-fn paint_inner_row(
-  rules: RuleTable,
-  above: [Kind],
-  row: [Kind],
-  below: [Kind],
-  masks: [u16],
+// Paints a row at the start of `out`, and reads `next`, the one that's two below it.
+simd fn step(
+  pack: Pack,
+  rows: Rows,
+  has_next: Bool,
+  edit next: [Kind],
+  edit terrain: Terrain,
+  edit painter: Painter,
   edit out: [Tile],
-) {
-  require out.size > 0, row.size == out.size + 2
-  require above.size == row.size, below.size == row.size, masks.size == row.size
-  proved require every x in 1..out.size + 1 { row[x] < rules.by_shape.size }
+) fails Damaged {
+  require next.size == rows.row.size, out.size >= rows.width
 
-  last = out.size - 1
-  for x in 1..last {
-    rule = rules.by_shape[row[x + 1]][shape_by_mask[u8.wrap(masks[x])]]
-    out[x] = if rule.has_inner_exact {
-      rules.tile_for(pattern_at(above, row, below, x))
-    } else {
-      rule.tile
+  next_width = if has_next { rows.width } else { 0 }
+  edit cells = next[1..1 + next_width + overrun]
+  (body, tables) = (pack.body, pack.paint_tables)
+  var reading = terrain  // A local stays in registers.
+  reading.begin_row(edit cells)
+  for start in 0..rows.width by strip_size {
+    strip = Strip {
+      above: rows.above[start..start + strip_reach],
+      row: rows.row[start..start + strip_reach],
+      below: rows.below[start..start + strip_reach],
+      size: min(rows.width - start, strip_size),
     }
+
+    // The painter writes past a strip's end, over cells that it will come to later.
+    if start + strip_size > out.size {
+      paint_last(pack, strip, edit painter, edit out[start..start + strip.size])
+      continue
+    }
+
+    edit strip_out = out[start..start + strip_size]
+    painter.paint(tables, strip, edit strip_out, () => {
+      _ = reading.read_some(body, pack.runs, edit cells)
+    })
+
+    paint_untabled(pack.rules, tables.tabled_kinds, strip, edit strip_out)
   }
 
-  out[0] = rules.tile_for(pattern_at(above, row, below, 0))
-  out[last] = rules.tile_for(pattern_at(above, row, below, last))
+  reading.finish_row(pack, edit cells)
+  terrain = reading
+  frame(edit next, next_width)
 }
 
-fn place_exceptions(edit reader: Reader, palette: [Tile], edit tiles: [Tile]) -> Int fails Damaged {
-  require palette.size <= outside, tiles.size <= max_side * max_side
+// Paints a strip that's too near the end of the game's array to be painted in place.
+simd fn paint_last(pack: Pack, strip: Strip, edit painter: Painter, edit out: [Tile])
+    fails Damaged {
+  require out.size == strip.size
 
-  count = read_number(edit reader)
-  gap_order = format.exception_gap_order(tiles.size, count)
-  var next = 0
-  for _ in 0..count {
-    position = next + read_number(edit reader, gap_order)
-    if position >= tiles.size { fail :malformed }
-    tiles[position] = read_tile(edit reader, palette)
-    next = position + 1
-  }
-
-  count
+  var tiles = [i32(0); strip_size]
+  painter.paint(pack.paint_tables, strip, edit tiles, () => {})
+  paint_untabled(pack.rules, pack.paint_tables.tabled_kinds, strip, edit tiles)
+  out.copy_from(tiles[..strip.size])
 }
