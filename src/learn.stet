@@ -4,7 +4,7 @@ import ./pattern { Pattern, Shape, shape_count, shape_of }
 import ./survey { TileId, Window }
 
 // An exact rule takes about as much room as two and a half exceptions.
-const min_exact_gain = 3
+pub const min_exact_gain = 3
 
 // A window, as it looks under some grouping.
 pub data Sighting { pattern: Pattern, shape: Shape, cells: Size, window: u32 }

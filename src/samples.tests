@@ -1,8 +1,11 @@
 // Helpers that several modules' tests share.
 import crc
+import random
+import ./census { Census }
 import ./grouping { Grouping }
 import ./level { Level }
 import ./pack { Pack }
+import ./pattern { Kind }
 import ./unpack { spare_size, unpack }
 
 // Turns digits into bits, in the order that they're written. Spaces are only for the reader.
@@ -54,4 +57,40 @@ pub fn levels_of(doodles: [Doodle]) -> List<Level> {
 // Any grouping of a palette of doodle tiles.
 pub fn grouping_of(choices: [DoodleTile; 6], tile_count: Size) -> Grouping {
   Grouping { kinds: List.filled_by(tile_count, tile => u16(choices[tile] % tile_count)) }
+}
+
+// Small levels of blocks, each with a left edge, and stray tiles. Patterns repeat, often with
+// different tiles, so that there are ties, exact rules and exceptions.
+pub fn scribbles(edit rng: random.Rng) -> List<Level> {
+  (tile_count, noise) = (2 + rng.below(12), 2 + rng.below(40))
+  List.filled_by(1 + rng.below(3), number => {
+    (width, height) = (1 + rng.below(24), 1 + rng.below(16))
+    var tiles = List.filled(width * height, i32(0))
+    for _ in 0..rng.below(20) {
+      (tile, left, top) = (rng.below(tile_count), rng.below(width), rng.below(height))
+      right = min(left + 1 + rng.below(6), width)
+      for y in top..min(top + 1 + rng.below(8), height) {
+        tiles[y * width + left..y * width + right].fill(i32(tile))
+        tiles[y * width + left] = i32((tile + 1) % tile_count)
+      }
+    }
+
+    for edit tile in tiles {
+      if rng.below(noise) == 0 { tile = i32(rng.below(tile_count)) }
+    }
+
+    Level { name: "level {number}", width, height, tiles }
+  })
+}
+
+// Every pair of kinds that touch.
+pub fn touching(census: Census) -> List<(Kind, Kind)> {
+  var pairs = List<(Kind, Kind)>()
+  for kind, count in census.kinds {
+    for other, _ in count.borders {
+      if kind < other { pairs.push((u16(kind), other)) }
+    }
+  }
+
+  pairs
 }

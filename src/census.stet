@@ -1,0 +1,239 @@
+// What the rules would be under the current grouping. It's kept up to date through each merge, by
+// visiting only the groups that have the lighter of the two kinds in their patterns.
+import ./groups { GroupId, Groups, Tally, Vote }
+import ./pattern { Kind, center, east, neighbors, outside, shape_count, south, west }
+import ./prices { Cost, RulePrices, has_exact_rule }
+import ./survey { Survey, TileId }
+import ./trial { Trial }
+
+pub const no_leader = Tally { tile: outside, cells: 0 }
+
+// The groups of one kind that have one shape.
+pub data ShapeCount {
+  leader: Tally = no_leader,
+  bits: Int = 0,
+  orphan_bits: Int = 0,
+  groups: List<GroupId> = [],  // some of these may have been pooled, or have changed their shape
+}
+
+pub data KindCount {
+  tiles: List<TileId>,  // none, once it has joined another kind
+  usual: Tally,
+  runs: Int = 0,    // counted as if each row began a new one
+  weight: Int = 0,  // how many windows it's in
+  exact_rules: Int = 0,
+  counts: List<Int>,  // cells by shape, and then by the tile's place in `tiles`
+  shapes: List<ShapeCount>,
+  borders: Map<Kind, u32>,  // places in the census's `borders`
+}
+
+// Where two kinds meet.
+pub data Border {
+  side_by_side: Int = 0,  // pairs of cells in one row
+  contacts: Int = 0,  // those, and pairs in one column
+  first_contact: Int = Int.max_value(),  // ranks borders that have as many contacts
+  groups: List<GroupId> = [],  // those of either kind that see the other. Some may have been pooled
+}
+
+// A kind has the number of one of its tiles.
+pub type Census {
+  pub readonly prices: RulePrices,
+  pub readonly groups: Groups,
+  pub readonly kinds: List<KindCount>,
+  pub readonly borders: List<Border>,
+  pub readonly kind_of: List<Kind>,                       // by tile
+  pub readonly place_of: List<u16>,                       // by tile, its place among its kind's
+  pub readonly shape_tiles: List<[TileId; shape_count]>,  // by kind, its shapes' leaders again
+}
+
+// Starts with every tile in a kind of its own.
+pub fn Census.of(survey: Survey) -> Census {
+  tile_count = survey.palette.size
+  var census = Census {
+    prices: RulePrices { tile_bits: u8(max(tile_count - 1, 0).bit_width()) },
+    groups: Groups.of(survey.windows_of),
+    kinds: List.filled_by(tile_count, tile => lone_tile(u16(tile))),
+    borders: [],
+    kind_of: List.filled_by(tile_count, tile => u16(tile)),
+    place_of: List.filled(tile_count, u16(0)),
+    shape_tiles: List.filled_by(tile_count, tile => [u16(tile); shape_count]),
+  }
+
+  census.count_shapes(survey)
+  census.find_borders(survey)
+  census
+}
+
+fn lone_tile(tile: TileId) -> KindCount {
+  KindCount {
+    tiles: [tile],
+    usual: Tally { tile, cells: 0 },
+    counts: List.filled(shape_count, 0),
+    shapes: List.filled(shape_count, ShapeCount { leader: Tally { tile, cells: 0 } }),
+    borders: Map(),
+  }
+}
+
+fn Census.count_shapes(edit self, survey: Survey) {
+  var id = u32(0)
+  for tile, windows in survey.windows_of {
+    edit kind = @kinds[tile]
+    for window in windows {
+      shape = @groups.all[id].shape()
+      kind.usual.cells += window.cells
+      kind.counts[shape] += window.cells
+      if window.tiles[west] != tile { kind.runs += window.cells }
+      edit count = kind.shapes[shape]
+      count.leader.cells += window.cells
+      count.orphan_bits += @prices.of_orphan(@groups.vote(@groups.all[id], u16(tile)))
+      count.groups.push(id)
+      id += 1
+    }
+  }
+}
+
+fn Census.find_borders(edit self, survey: Survey) {
+  unknown = u32.max_value()
+  var id = u32(0), border_with = List.filled(@kinds.size, unknown)
+  for tile, windows in survey.windows_of {
+    for other, border in @kinds[tile].borders { border_with[other] = border }
+    for window in windows {
+      for place in neighbors {
+        other = window.tiles[place]
+        if other == tile or other == outside { continue }
+        if border_with[other] == unknown { border_with[other] = @add_border(u16(tile), other) }
+        edit border = @borders[border_with[other]]
+        if border.groups.last() != id { border.groups.push(id) }
+        if place == east { border.side_by_side += window.cells }
+        if place == east or place == south {
+          border.contacts += window.cells
+          border.first_contact = min(border.first_contact, 9 * Int(id) + place)
+        }
+      }
+
+      id += 1
+    }
+
+    for other, _ in @kinds[tile].borders { border_with[other] = unknown }
+  }
+
+  for tile, edit kind in @kinds {
+    kind.weight = survey.windows_of[tile].size
+    for _, border in kind.borders { kind.weight += @borders[border].groups.size }
+  }
+}
+
+fn Census.add_border(edit self, first: Kind, second: Kind) -> u32 {
+  border = u32(@borders.size)
+  @borders.push(Border {})
+  @kinds[first].borders[second] = border
+  @kinds[second].borders[first] = border
+  border
+}
+
+pub fn Census.border(self, first: Kind, second: Kind) -> read Border {
+  @borders[@kinds[first].borders.get(second) else panic("only kinds that touch are merged")]
+}
+
+pub fn Census.cost(self, kind: Kind) -> Cost {
+  count = @kinds[kind]
+  listed = count.shapes.count(shape => is_listed(shape.leader, count.usual))
+  rule_bits = @prices.of_shapes(listed) + count.shapes.sum(shape => shape.bits)
+  Cost { rule_bits, runs: count.runs }
+}
+
+// Whether a shape needs a rule of its own in the pack.
+pub inline fn is_listed(leader: Tally, usual: Tally) -> Bool {
+  (leader.cells > 0) & (leader.tile != usual.tile)
+}
+
+// Makes the merge that's on trial, which has to have been extended to the neighbors.
+pub fn Census.merge(edit self, trial: Trial) {
+  @join_borders(trial.from, trial.into)
+  for pool in trial.pools {
+    // A neighboring kind's group that's only renamed costs the same as before.
+    is_repriced = pool.key.kind == trial.into or not trial.is_alone(pool)
+    if is_repriced { trial.each_part(pool, id => @take_out(id)) }
+
+    kept = trial.first_part(pool)
+    if not pool.was_there {
+      group = copy @groups.all[kept]
+      if group.kind == trial.from or group.shape() != pool.shape() {
+        @kinds[pool.key.kind].shapes[pool.shape()].groups.push(kept)
+      }
+
+      @groups.rename(kept, pool.key, pool.mask)
+    }
+
+    if not trial.is_alone(pool) {
+      trial.each_part(pool, id => if id != kept { @groups.pool(id, kept) })
+    }
+
+    if is_repriced { @add_prices(pool.key.kind, pool.shape(), pool.vote, 1) }
+  }
+
+  @join_tiles(trial)
+}
+
+inline fn Census.take_out(edit self, id: GroupId) {
+  group = copy @groups.all[id]
+  vote = @groups.vote(group, @shape_tiles[group.kind][group.shape()])
+  @add_prices(group.kind, group.shape(), vote, -1)
+}
+
+inline fn Census.add_prices(edit self, kind: Kind, shape: Int, vote: Vote, sign: Int) {
+  @kinds[kind].exact_rules += sign * Int(has_exact_rule(vote))
+  edit count = @kinds[kind].shapes[shape]
+  count.bits += sign * @prices.of_group(vote)
+  count.orphan_bits += sign * @prices.of_orphan(vote)
+}
+
+// Call this while the groups still have their old patterns.
+fn Census.join_borders(edit self, from: Kind, into: Kind) {
+  for other, place in replace(edit @kinds[from].borders, Map()) {
+    @kinds[other].borders.swap_remove(from)
+    if other == into {
+      @borders[place].groups = []
+    } else if @kinds[into].borders.get(other) is some(kept) {
+      @join_border(place, copy kept, other, into)
+    } else {
+      @kinds[into].borders[other] = place
+      @kinds[other].borders[into] = place
+    }
+  }
+}
+
+fn Census.join_border(edit self, place: u32, kept: u32, other: Kind, into: Kind) {
+  given = replace(edit @borders[place], Border {})
+  edit border = @borders[kept]
+  border.side_by_side += given.side_by_side
+  border.contacts += given.contacts
+  border.first_contact = min(border.first_contact, given.first_contact)
+  for id in given.groups {
+    group = @groups.all[id]
+    is_there = group.kind == other and group.neighbors.has(into)
+    if @groups.is_live(id) and not is_there { border.groups.push(id) }
+  }
+}
+
+fn Census.join_tiles(edit self, trial: Trial) {
+  var counts = List<Int>()
+  for shape in 0..shape_count { trial.append_counts(self, shape, edit counts) }
+
+  edit from = @kinds[trial.from]
+  (tiles, weight) = (from.tiles.take(), from.weight)
+  (from.counts, from.shapes) = ([], [])
+
+  edit into = @kinds[trial.into]
+  for tile in tiles {
+    (@kind_of[tile], @place_of[tile]) = (trial.into, u16(into.tiles.size))
+    into.tiles.push(tile)
+  }
+
+  (into.usual, into.runs, into.counts) = (trial.usual, trial.runs, counts)
+  into.weight += weight
+  for shape, leader in trial.leaders {
+    into.shapes[shape].leader = leader
+    @shape_tiles[trial.into][shape] = leader.tile
+  }
+}

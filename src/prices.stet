@@ -1,0 +1,55 @@
+// Guesses how many bits one kind adds to the pack. A merge mostly affects just its own two kinds,
+// so this ranks merges without sizing a pack for each. A bad guess can only cost time or miss a
+// gain.
+import ./groups { Vote }
+import ./learn { min_exact_gain }
+import ./survey { TileId }
+
+// Typical sizes in bits, leaving out any index of a tile or code of a kind.
+const kind_header_bits = 4
+const shape_rule_bits = 3
+const exact_rule_bits = 26
+const exception_bits = 8
+
+pub inline fn has_exact_rule(vote: Vote) -> Bool { vote.top.cells - vote.hits >= min_exact_gain }
+
+// The tile that the rules give a group.
+pub inline fn painted_tile(vote: Vote, shapes_tile: TileId) -> TileId {
+  if has_exact_rule(vote) { vote.top.tile } else { shapes_tile }
+}
+
+pub data RulePrices { tile_bits: u8 }
+
+pub inline fn RulePrices.of_exceptions(self, cells: Int) -> Int {
+  cells * (exception_bits + Int(@tile_bits))
+}
+
+// What a group's exact rule and exceptions cost. More cells never make it less.
+pub inline fn RulePrices.of_group(self, vote: Vote) -> Int {
+  if has_exact_rule(vote) {
+    exact_rule_bits + Int(@tile_bits) + @of_exceptions(vote.cells - vote.top.cells)
+  } else {
+    @of_exceptions(vote.cells - vote.hits)
+  }
+}
+
+// What it would cost if its shape's tile were none of its own.
+pub inline fn RulePrices.of_orphan(self, vote: Vote) -> Int { @of_group(Vote { ..vote, hits: 0 }) }
+
+// What a kind costs, apart from its groups and its runs.
+pub fn RulePrices.of_shapes(self, listed_shapes: Int) -> Int {
+  kind_header_bits + Int(@tile_bits) + listed_shapes * (shape_rule_bits + Int(@tile_bits))
+}
+
+// `runs` are counted as if each row began a new one.
+pub data Cost { rule_bits: Int, runs: Int }
+
+pub data RunPrices {
+  run_bits: F64,    // what a run costs, apart from its kind's code
+  total_runs: Int,  // the greater a kind's share of these, the shorter its code
+}
+
+pub fn RunPrices.bits(self, cost: Cost) -> F64 {
+  runs = F64(cost.runs)
+  F64(cost.rule_bits) + runs * (@run_bits + (F64(@total_runs) / runs).log2())
+}

@@ -1,0 +1,33 @@
+import random
+import ./estimate { Prices, estimate_bits }
+import ./grouping { Grouping }
+import ./prices { RunPrices }
+import ./samples { scribbles, touching }
+import ./survey { Survey }
+
+const run_prices = RunPrices { run_bits: 3.0, total_runs: 9999 }
+
+fn plain_bits(survey: Survey, grouping: Grouping, kind: Kind) -> F64 {
+  plain_prices = Prices { run_bits: run_prices.run_bits, total_runs: run_prices.total_runs }
+  estimate_bits(grouping.members()[kind], survey.windows_of, grouping, plain_prices)
+}
+
+test "through any merges, trials and the census agree with learning afresh" (seed: u64) {
+  var rng = random.new(seed)
+  survey = Survey.of(scribbles(edit rng))
+  var census = Census.of(survey), trial = Trial.new(survey.palette.size)
+  while rng.choice(touching(census)) is some((first, second)) {
+    grouping = Grouping { kinds: census.kind_of }
+    merged = grouping.with_moved(census.kinds[second].tiles, first)
+    cost = trial.weigh(census, first, second)
+    expect run_prices.bits(cost) == plain_bits(survey, merged, first)
+    if rng.below(2) == 0 { continue }
+
+    trial.extend_to_neighbors(census)
+    census.merge(trial)
+    for kind in Set.of(census.kind_of) {
+      expect run_prices.bits(census.cost(kind))
+        == plain_bits(survey, Grouping { kinds: census.kind_of }, kind)
+    }
+  }
+}
