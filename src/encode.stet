@@ -17,7 +17,7 @@ data Cell { kind: Kind, tile: TileId, is_exception: Bool }
 
 pub fn encode(survey: Survey, grouping: Grouping) -> List<u8> {
   kinds = learn_kinds(survey, grouping)
-  kind_order = best_kind_order(kinds)
+  kind_order = best_kind_order(kinds.map(learned => learned.runs))
   cells = describe_cells(kinds, survey.window_count)
 
   var front = Writer.new(), body = Writer.new()
@@ -29,7 +29,8 @@ pub fn encode(survey: Survey, grouping: Grouping) -> List<u8> {
   for level in survey.levels {
     start = bits_written(body)
     put_level(edit body, level.windows, cells, kind_order, survey.palette.size)
-    put_directory_entry(edit front, level, bits_written(body) - start)
+    put_name_and_sides(edit front, level)
+    put_number(edit front, bits_written(body) - start, format.level_bits_order)
   }
 
   var packed = copy format.magic.bytes
@@ -65,13 +66,36 @@ fn learn_kinds(survey: Survey, grouping: Grouping) -> List<LearnedKind> {
   kinds
 }
 
-fn best_kind_order(kinds: [LearnedKind]) -> Order {
+// `runs` has each kind's, in the pack's order.
+pub fn best_kind_order(runs: [Int]) -> Order {
+  var from_here = List.filled(runs.size + 1, 0)
+  for number in reverse 0..runs.size { from_here[number] = from_here[number + 1] + runs[number] }
+
+  // A code grows by two bits at each number that's 2^order short of a power of two.
   var bits_by_order = [0; 16]
-  for number, learned in kinds {
-    for order, edit bits in bits_by_order { bits += learned.runs * number_bits(number, order) }
+  for order, edit bits in bits_by_order {
+    bits = (order + 1) * from_here[0]
+    for power in order + 1..=17 {
+      if from_here.get((1 << power) - (1 << order)) is some(longer) { bits += 2 * longer }
+    }
   }
 
   bits_by_order.find_min_by(bits => bits) else panic("the array isn't empty")
+}
+
+// The size of a pack in bytes.
+pub fn pack_size(front_bits: Int, body_bits: Int) -> Int {
+  front = front_bits.ceil_div(8)
+  format.magic.size + front.bit_width().ceil_div(7) + front + body_bits.ceil_div(8) + 4
+}
+
+// The bits of the front that don't depend on the grouping.
+pub fn fixed_front_bits(survey: Survey) -> Int {
+  var front = Writer.new()
+  put_palette(edit front, survey.palette)
+  put_number(edit front, survey.levels.size)
+  for level in survey.levels { put_name_and_sides(edit front, level) }
+  bits_written(front)
 }
 
 fn describe_cells(kinds: [LearnedKind], window_count: Size) -> List<Cell> {
@@ -139,12 +163,11 @@ fn put_neighbors(edit writer: Writer, pattern: Pattern, numbers: Map<Kind, Int>)
   }
 }
 
-fn put_directory_entry(edit writer: Writer, level: SurveyedLevel, bits: Int) {
+fn put_name_and_sides(edit writer: Writer, level: SurveyedLevel) {
   put_number(edit writer, level.name.size, format.name_order)
   for byte in level.name.bytes { writer.put(byte, 8) }
   put_number(edit writer, level.width - 1, format.side_order)
   put_number(edit writer, level.height - 1, format.side_order)
-  put_number(edit writer, bits, format.level_bits_order)
 }
 
 fn put_level(

@@ -1,3 +1,4 @@
+import ./codes { number_bits }
 import ./level { Level }
 import ./samples { pack_of }
 
@@ -18,4 +19,13 @@ test "a pack, worked by hand from FORMAT.md" {
   ]
   expect encode(Survey.of([level]), Grouping { kinds: [0, 1, 1] })
     == pack_of(front.join(""), body.join(""))
+}
+
+test "the kinds' order gives their codes the fewest bits" (counts: List<u8>, copies: u8) {
+  runs = counts.flat_map(count => List.filled(copies, Int(count)))
+  bits_by_order = List.filled_by(16, order => {
+    List.filled_by(runs.size, number => runs[number] * number_bits(number, order)).sum()
+  })
+
+  expect best_kind_order(runs) == bits_by_order.find_min_by(bits => bits)
 }

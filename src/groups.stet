@@ -91,6 +91,16 @@ fn Groups.add_mix(edit self, tile: TileId, cells: Size) -> Int {
 
 pub inline fn Groups.is_live(self, id: GroupId) -> Bool { (@gone[id >> 6] >> (id & 63)) & 1 == 0 }
 
+// Visits the numbers that a group's windows started with.
+pub inline fn Groups.each_window(self, id: GroupId, visit: fn(GroupId)) {
+  var window = id
+  loop {
+    visit(window)
+    window = @all[window].next
+    if window == id { break }
+  }
+}
+
 pub inline fn Groups.each_tally(self, group: Group, visit: fn(Tally)) {
   if group.is_mixed {
     for tally in @mixes[group.amount].tallies { visit(tally) }

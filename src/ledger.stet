@@ -1,0 +1,265 @@
+// The exact size of the complete pack, without writing it. This follows encode.stet bit for bit,
+// and changes only what a merge changes.
+import ./census { Census, is_listed }
+import ./codes { Order, index_bits, number_bits }
+import ./encode { best_kind_order, fixed_front_bits, pack_size }
+import ./format
+import ./gaps { Gaps }
+import ./groups { GroupId, Key, Tally }
+import ./pattern { Kind, neighbors, outside }
+import ./places { Places }
+import ./prices { has_exact_rule, painted_tile }
+import ./survey { Survey, TileId }
+import ./trial { Trial }
+
+// How many runs a kind has in one level.
+data LevelRuns { level: Int, runs: Int }
+
+// A kind, in the order that the pack numbers them.
+data Ranked { kind: Kind, usual: TileId, runs: Int, code_bits: Int = 0 }
+
+fn Ranked.key(self) -> (Int, TileId) { (-@runs, @usual) }
+
+// The part of the ledger that a trial replaces whole.
+data Totals {
+  ranking: List<Ranked>,
+  kind_order: Order = 0,
+  kind_code_bits: List<Int>,  // by level
+  rule_bits: Int,             // of the rule table, apart from the indexes of kinds
+  kinds_named: Int = 0,       // how many of those indexes there are
+}
+
+pub type Ledger {
+  pub readonly size: Int = 0,  // in bytes
+  fixed_bits: Int,
+  tile_bits: Int,
+  totals: Totals,
+  runs_of: List<List<LevelRuns>>,  // by kind
+  run_ends: Gaps,
+  exceptions: Gaps,
+}
+
+// Starts with every tile in a kind of its own, as the census has to be.
+pub fn Ledger.new(survey: Survey, places: Places, census: Census) -> Ledger {
+  tile_bits = index_bits(survey.palette.size)
+  var ranking = List<Ranked>()
+  for kind, count in census.kinds {
+    ranking.push(Ranked { kind: u16(kind), usual: u16(kind), runs: count.runs })
+  }
+
+  var ledger = Ledger {
+    fixed_bits: fixed_front_bits(survey),
+    tile_bits,
+    totals: Totals {
+      ranking: [],
+      kind_code_bits: List.filled(survey.levels.size, 0),
+      rule_bits: survey.palette.size * (tile_bits + 2 * number_bits(0, 0)),
+    },
+    runs_of: List.filled(survey.palette.size, List<LevelRuns>()),
+    run_ends: Gaps(places.layout, format.run_order),
+    exceptions: Gaps(places.layout, none),
+  }
+
+  ledger.find_runs(survey, places)
+  ledger.totals.ranking = ranking.sorted_by(ranked => ranked.key())
+  ledger.totals.assign_codes(ledger.runs_of)
+  ledger.size = ledger.size_with(ledger.totals)
+  ledger
+}
+
+fn Ledger.find_runs(edit self, survey: Survey, places: Places) {
+  for at, level in survey.levels {
+    var tile = places.tile_of[level.windows[0]]
+    for cell in 0..level.windows.size {
+      next = if level.windows.get(cell + 1) is some(id) { places.tile_of[id] } else { outside }
+      if next == tile { continue }
+      @run_ends.flip(places.layout, places.layout.levels[at].start + cell)
+      if edit @runs_of[tile].last() is some(last) and last.level == at {
+        last.runs += 1
+      } else {
+        @runs_of[tile].push(LevelRuns { level: at, runs: 1 })
+      }
+
+      tile = next
+    }
+  }
+
+  @run_ends.settle(places.layout)
+  @run_ends.keep(places.layout)
+}
+
+// Gives each kind the code for its rank.
+fn Totals.assign_codes(edit self, runs_of: [List<LevelRuns>]) {
+  @kind_order = best_kind_order(@ranking.map(ranked => ranked.runs))
+  for number, edit ranked in @ranking {
+    more = number_bits(number, @kind_order) - ranked.code_bits
+    if more == 0 { continue }
+    ranked.code_bits += more
+    for count in runs_of[ranked.kind] { @kind_code_bits[count.level] += more * count.runs }
+  }
+}
+
+fn Ledger.size_with(self, totals: Totals) -> Int {
+  kind_count = totals.ranking.size
+  var body = 0, front = @fixed_bits + totals.rule_bits
+  front += number_bits(kind_count, 0) + number_bits(totals.kind_order, 0)
+  front += totals.kinds_named * index_bits(kind_count + 1)
+  for at, exceptions in @exceptions.levels {
+    bits = totals.kind_code_bits[at]
+      + @run_ends.levels[at].bits
+      + number_bits(exceptions.marks, 0)
+      + exceptions.bits
+      + exceptions.marks * @tile_bits
+    front += number_bits(bits, format.level_bits_order)
+    body += bits
+  }
+
+  pack_size(front, body)
+}
+
+// Enters the merge that's on trial if the pack would then be smaller than `limit` bytes, and
+// returns whether it did. The trial has to have been extended to the neighbors.
+pub fn Ledger.enter(edit self, places: Places, census: Census, trial: Trial, limit: Int) -> Bool {
+  claim if result { @size < limit } else { @size == old @size }
+
+  var totals = copy @totals
+  @change_rules(edit totals, places, census, trial)
+
+  // The merged kind starts with no code, and takes the place of both.
+  for ranked in totals.ranking {
+    if ranked.kind != trial.from and ranked.kind != trial.into { continue }
+    for count in @runs_of[ranked.kind] {
+      totals.kind_code_bits[count.level] -= ranked.code_bits * count.runs
+    }
+  }
+
+  totals.ranking.retain(ranked => ranked.kind != trial.from and ranked.kind != trial.into)
+  merged = Ranked { kind: trial.into, usual: trial.usual.tile, runs: trial.runs }
+  totals.ranking.insert(totals.ranking.partition_point(other => other.key() < merged.key()), merged)
+  joined = @join_runs(places, census, trial)
+  unjoined = replace(edit @runs_of[trial.into], joined)
+  totals.assign_codes(@runs_of)
+
+  @run_ends.settle(places.layout)
+  @exceptions.settle(places.layout)
+  size = @size_with(totals)
+  if size >= limit {
+    @runs_of[trial.into] = unjoined
+    @run_ends.undo(places.layout)
+    @exceptions.undo(places.layout)
+    return false
+  }
+
+  (@size, @totals, @runs_of[trial.from]) = (size, totals, [])
+  @run_ends.keep(places.layout)
+  @exceptions.keep(places.layout)
+  true
+}
+
+// Joins the runs that meet, and returns those of the merged kind.
+fn Ledger.join_runs(edit self, places: Places, census: Census, trial: Trial) -> List<LevelRuns> {
+  var windows = List<GroupId>()
+  for id in census.border(trial.from, trial.into).groups {
+    if not census.groups.is_live(id) { continue }
+    group = census.groups.all[id]
+    other = if group.kind == trial.from { trial.into } else { trial.from }
+    if group.neighbors.west() == other {
+      census.groups.each_window(id, window => windows.push(window))
+    }
+  }
+
+  var runs = @run_ends.levels.map(level => -level.marks)
+  places.each_cell(windows, position => @run_ends.flip(places.layout, position - 1))
+  for tile in census.kinds[trial.from].tiles {
+    for wrap in places.wraps[tile] {
+      if census.kind_of[wrap.other] == trial.into { @run_ends.flip(places.layout, wrap.last_cell) }
+    }
+  }
+
+  for kind in [trial.from, trial.into] {
+    for count in @runs_of[kind] { runs[count.level] += count.runs }
+  }
+
+  var joined = List<LevelRuns>()
+  for level, ends in @run_ends.levels {
+    count = runs[level] + ends.marks
+    if count > 0 { joined.push(LevelRuns { level, runs: count }) }
+  }
+
+  joined
+}
+
+// Changes the rule table, and the exceptions wherever that paints another tile.
+fn Ledger.change_rules(
+  edit self,
+  edit totals: Totals,
+  places: Places,
+  census: Census,
+  trial: Trial,
+) {
+  for kind in [trial.from, trial.into] {
+    count = census.kinds[kind]
+    totals.rule_bits -= @shape_rule_bits(count.shapes.map(shape => shape.leader), count.usual)
+  }
+
+  totals.rule_bits += @shape_rule_bits(trial.leaders, trial.usual)
+  totals.rule_bits -= number_bits(census.kinds[trial.from].exact_rules, 0)
+  var more_rules = Map<Kind, Int>(), windows = List<GroupId>()
+  for pool in trial.pools {
+    var more = Int(has_exact_rule(pool.vote))
+    if more == 1 { totals.add_exact_rule(pool.key, @tile_bits, 1) }
+    painted = painted_tile(pool.vote, pool.shapes_tile)
+    trial.each_part(pool, id => {
+      group = census.groups.all[id]
+      shapes_tile = census.shape_tiles[group.kind][group.shape()]
+      vote = census.groups.vote(group, shapes_tile)
+      if has_exact_rule(vote) {
+        totals.add_exact_rule(group.key(), @tile_bits, -1)
+        if group.kind != trial.from { more -= 1 }
+      }
+
+      was_painted = painted_tile(vote, shapes_tile)
+      if was_painted != painted {
+        census.groups.each_window(id, window => {
+          tile = census.groups.all[window].tile
+          if tile == was_painted or tile == painted { windows.push(window) }
+        })
+      }
+    })
+
+    if more != 0 { more_rules.get_or_insert(pool.key.kind, 0) += more }
+  }
+
+  for kind, more in more_rules {
+    had = census.kinds[kind].exact_rules
+    totals.rule_bits += number_bits(had + more, 0) - number_bits(had, 0)
+  }
+
+  places.each_cell(windows, position => @exceptions.flip(places.layout, position))
+}
+
+fn Ledger.shape_rule_bits(self, leaders: [Tally], usual: Tally) -> Int {
+  var bits = @tile_bits, listed = 0, next = 0
+  for shape, leader in leaders {
+    if not is_listed(leader, usual) { continue }
+    bits += number_bits(shape - next, format.shape_gap_order) + @tile_bits
+    (listed, next) = (listed + 1, shape + 1)
+  }
+
+  bits + number_bits(listed, 0)
+}
+
+fn Totals.add_exact_rule(edit self, key: Key, tile_bits: Int, sign: Int) {
+  pattern = key.neighbors.around(key.kind)
+  var last_named = outside
+  for place in neighbors {
+    kind = pattern[place]
+    @rule_bits += sign * if kind == key.kind { 1 } else { 2 }
+    if kind != key.kind and kind != last_named {
+      @kinds_named += sign
+      last_named = kind
+    }
+  }
+
+  @rule_bits += sign * tile_bits
+}

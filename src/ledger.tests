@@ -1,0 +1,47 @@
+import random
+import ./encode { encode }
+import ./grouping { Grouping }
+import ./level { Level }
+import ./samples { scribbles, touching }
+import ./worlds { Style, paint_world }
+
+// Makes merges at random, good or bad, until `count` have been made or there's one kind.
+fn check_sizes(levels: [Level], count: Int, edit rng: random.Rng) {
+  survey = Survey.of(levels)
+  places = Places.of(survey)
+  var census = Census.of(survey), trial = Trial.new(survey.palette.size)
+  var ledger = Ledger(survey, places, census)
+  expect ledger.size == encode(survey, Grouping.apart(survey.palette.size)).size
+  for _ in 0..count {
+    (first, second) = rng.choice(touching(census)) else return
+    merged = Grouping { kinds: census.kind_of }.with_moved(census.kinds[second].tiles, first)
+    size = encode(survey, merged).size
+    _ = trial.weigh(census, first, second)
+    trial.extend_to_neighbors(census)
+
+    // A merge that only ties is refused, and leaves no trace.
+    before = ledger.size
+    expect not ledger.enter(places, census, trial, size) and ledger.size == before
+    if rng.below(3) == 0 { continue }
+    expect ledger.enter(places, census, trial, size + 1) and ledger.size == size
+    census.merge(trial)
+  }
+}
+
+test "the ledger has the written pack's size, through any merges" (seed: u64) {
+  var rng = random.new(seed)
+  check_sizes(scribbles(edit rng), 99, edit rng)
+}
+
+test "the ledger has the written pack's size, in painted worlds" {
+  set_time_limit(120s)
+  var rng = random.new(1)
+  check_sizes(paint_world(each(Style.all), 2, 3), 999, edit rng)
+}
+
+test "the ledger follows long spans, and runs that go on into the next row" {
+  var rng = random.new(each(u64(1), 2, 3))
+  tiles = List.filled_by(2400, at => i32(at / 700 + Int(at % 301 == 0)))
+  width = each(1, 600, 2400)
+  check_sizes([Level { name: "a", width, height: 2400 / width, tiles }], 99, edit rng)
+}
