@@ -1,33 +1,23 @@
 // Groups the tiles into terrain kinds by trying merges, the most promising first.
 import parallel
-import ./best { Best }
-import ./encode { count_runs }
-import ./estimate { Prices, estimate_bits }
+import ./census { Census }
+import ./encode { encode }
 import ./grouping { Grouping }
-import ./learn { uses_of }
-import ./pattern { Pattern, center, east, outside, south }
-import ./survey { Survey, TileId, Window }
+import ./ledger { Ledger }
+import ./pattern { Kind }
+import ./places { Places }
+import ./prices { Cost, RunPrices }
+import ./survey { Survey, TileId }
+import ./trial { Trial }
 
 // An edge tile touches its own terrain often, so a kind is only tried with those it touches most.
 const partners_per_kind = 8
-
-// How often two tiles are side by side, or one above the other.
-data Contact { first: TileId, second: TileId, count: Int }
 
 // Kinds are named by one of their tiles, so that this still makes sense after other merges.
 data Merge { first: TileId, second: TileId }
 
 // A stage doesn't try a merge that was refused again, until one of its kinds has grown.
 data Attempt { merge: Merge, tile_count: Int }
-
-// The grouping as a round sees it, with each kind's tiles and estimated bits.
-data Round {
-  grouping: Grouping,
-  members: List<List<TileId>>,
-  windows_of: List<List<Window>>,
-  bits: List<F64>,
-  prices: Prices,
-}
 
 // How a stage of the search ranks the merges. A run really costs about 3 bits, but overrating it
 // joins each edge to its terrain early. Holding the commonest tile back stops a backdrop that has
@@ -47,144 +37,162 @@ const plans: List<List<Stage>> = [
   [:foreground, :careful, :eager],
 ]
 
-pub fn search(survey: Survey) -> Best {
-  contacts = find_contacts(survey)
-  outcomes = parallel.map(plans, plan => follow_plan(plan, survey, contacts))
-  outcomes.min_by(best => best.packed.size) else panic("there's at least one plan")
+pub data Found { grouping: Grouping, packed: List<u8> }
+
+data Outcome { grouping: Grouping, size: Int }
+
+pub fn search(survey: Survey) -> Found {
+  best =
+    follow_plans(survey).min_by(outcome => outcome.size) else panic("there's at least one plan")
+  packed = encode(survey, best.grouping)
+  if packed.size != best.size { panic("the pack isn't the size that the search worked out") }
+  Found { grouping: best.grouping, packed }
 }
 
-fn follow_plan(plan: [Stage], survey: Survey, contacts: [Contact]) -> Best {
-  var best = Best.new(survey)
-  for stage in plan {
-    var refused = Set<Attempt>()
-    while run_round(edit best, edit refused, contacts, stage) {}
-  }
+fn follow_plans(survey: Survey) -> List<Outcome> {
+  (census, places) = parallel.both_complete(() => Census.of(survey), () => Places.of(survey))
+  ledger = Ledger(survey, places, census)
+  backdrop = census.kinds.find_max_by(kind => kind.usual.cells).map(tile => u16(tile))
+  parallel.map(plans, plan => {
+    var search = Search {
+      census,
+      ledger,
+      trial: Trial(census.kinds.size),
+      labels: census.kind_of,
+      refused: Set(),
+    }
 
-  best
+    for stage in plan {
+      search.refused.clear()
+      held_back = if stage.holds_backdrop { backdrop } else { none }
+      while search.run_round(places, stage.run_bits, held_back) {}
+    }
+
+    kinds = search.census.kind_of.map(kind => search.labels[kind])
+    Outcome { grouping: Grouping { kinds }, size: search.ledger.size }
+  })
+}
+
+// One plan's progress.
+type Search {
+  census: Census,
+  ledger: Ledger,
+  trial: Trial,
+  labels: List<Kind>,  // by the census's number for a kind, the grouping's. Ties go by these
+  refused: Set<Attempt>,
+}
+
+// Each kind's estimated bits. During a round, only those of a kind that grows are estimated again.
+data Round { prices: RunPrices, bits: List<F64> }
+
+fn Round.new(census: Census, run_bits: F64) -> Round {
+  total_runs = census.kinds.sum(kind => if kind.tiles.is_empty() { 0 } else { kind.runs })
+  prices = RunPrices { run_bits, total_runs }
+  bits = List.filled_by(census.kinds.size, kind => {
+    if census.kinds[kind].tiles.is_empty() { 0.0 } else { prices.bits(census.cost(u16(kind))) }
+  })
+
+  Round { prices, bits }
+}
+
+// Estimates how many bits the merge that's on trial would save.
+fn Round.gain(self, trial: Trial, cost: Cost) -> F64 {
+  @bits[trial.from] + @bits[trial.into] - @prices.bits(cost)
 }
 
 // Returns whether any merge was made.
-fn run_round(
-  edit best: Best,
-  edit refused: Set<Attempt>,
-  contacts: [Contact],
-  stage: Stage,
-) -> Bool {
-  var round = Round.new(best.survey, best.grouping, stage.run_bits)
-  var merges = likely_merges(round, contacts).filter(merge => not refused.has(round.attempt(merge)))
-  if stage.holds_backdrop and commonest_tile(best.survey) is some(backdrop) {
-    merges.retain(merge => not round.involves(merge, backdrop))
-  }
+fn Search.run_round(edit self, places: Places, run_bits: F64, held_back: TileId?) -> Bool {
+  var round = Round.new(@census, run_bits)
+  merges = @likely_merges().filter(merge => {
+    (first, second) = @kinds_of(merge)
+    is_held = held_back is some(tile) and [first, second].has(@census.kind_of[tile])
+    not is_held and not @refused.has(@attempt(merge))
+  })
 
-  gains = parallel.map(merges, merge => round.gain(merge))
+  gains = merges.map(merge => @weigh(round, merge))
 
   // Once a merge is made, those that promise under half as much wait for the next round. By then a
   // better partner may have grown, and a merge that's made too early can't be undone.
   var bar = 0.0
   for index in gains.sorted_indexes((a, b) => a > b) {
     if gains[index] <= bar { break }
-    merge = merges[index]
-    if bar > 0.0 and round.gain(merge) <= bar { continue }
-    if best.offer(round.merged(merge)) {
-      round.apply(merge)
+    if @weigh(round, merges[index]) > bar and @offer(places, merges[index]) {
+      round.bits[@trial.into] = round.prices.bits(@census.cost(@trial.into))
       bar = max(bar, gains[index] / 2.0)
-    } else {
-      refused.add(round.attempt(merge))
     }
   }
 
   bar > 0.0
 }
 
-fn commonest_tile(survey: Survey) -> TileId? {
-  u16(try survey.windows_of.find_max_by(windows => windows.sum(window => window.cells)))
+fn Search.kinds_of(self, merge: Merge) -> (Kind, Kind) {
+  (@census.kind_of[merge.first], @census.kind_of[merge.second])
 }
 
-fn find_contacts(survey: Survey) -> List<Contact> {
-  var counts = Map<(TileId, TileId), Int>()
-  for windows in survey.windows_of {
-    for window in windows {
-      for other in [window.tiles[east], window.tiles[south]] {
-        if other != outside {
-          counts.get_or_insert((window.tiles[center], other), 0) += window.cells
-        }
+fn Search.attempt(self, merge: Merge) -> Attempt {
+  (first, second) = @kinds_of(merge)
+  Attempt { merge, tile_count: @census.kinds[first].tiles.size + @census.kinds[second].tiles.size }
+}
+
+// Puts a merge on trial, and returns its estimated gain.
+fn Search.weigh(edit self, round: Round, merge: Merge) -> F64 {
+  (first, second) = @kinds_of(merge)
+  if first == second { return 0.0 }
+  cost = @trial.weigh(@census, first, second)
+  round.gain(@trial, cost)
+}
+
+// Makes the merge that's on trial if the complete pack is smaller with it. Returns whether it did.
+fn Search.offer(edit self, places: Places, merge: Merge) -> Bool {
+  claim if result { @ledger.size < old @ledger.size } else { identical(@census, old @census) }
+
+  @trial.extend_to_neighbors(@census)
+  size = @ledger.size
+  if not @ledger.enter(places, @census, @trial, size) {
+    @refused.add(@attempt(merge))
+    return false
+  }
+
+  @labels[@trial.into] = @labels[@census.kind_of[merge.first]]
+  @census.merge(@trial)
+  true
+}
+
+// How much a kind touches another.
+data Partner { kind: Kind, contacts: Int, first_contact: Int }
+
+inline fn Partner.outranks(self, other: Partner) -> Bool {
+  @contacts > other.contacts
+    or (@contacts == other.contacts and @first_contact < other.first_contact)
+}
+
+fn Search.likely_merges(self) -> List<Merge> {
+  lowest_tiles = @census.kinds.map(kind => kind.tiles.min() else 0)
+  var merges = Set<Merge>(), partners = List<Partner>()
+  for kind in @labels.sorted_indexes((a, b) => a < b) {
+    partners.clear()
+    for other, place in @census.kinds[kind].borders {
+      border = @census.borders[place]
+      if border.contacts == 0 { continue }
+      partner = Partner {
+        kind: other,
+        contacts: border.contacts,
+        first_contact: border.first_contact,
       }
+
+      if partners.size == partners_per_kind {
+        if not partner.outranks(partners[partners_per_kind - 1]) { continue }
+        partners.pop()
+      }
+
+      partners.insert(partners.partition_point(better => better.outranks(partner)), partner)
     }
-  }
 
-  counts.map(((first, second), count) => Contact { first, second, count })
-}
-
-fn likely_merges(round: Round, contacts: [Contact]) -> List<Merge> {
-  var touching = List.filled(round.members.size, Map<u16, Int>())
-  for contact in contacts {
-    first = round.grouping.kind_of(contact.first)
-    second = round.grouping.kind_of(contact.second)
-    if first == second { continue }
-    touching[first].get_or_insert(second, 0) += contact.count
-    touching[second].get_or_insert(first, 0) += contact.count
-  }
-
-  var merges = Set<Merge>()
-  for kind, counts in touching {
-    for partner in counts.entry_list()
-        .sorted_by(entry => -entry.value)
-        .first_items(partners_per_kind) {
-      (a, b) = (round.members[kind][0], round.members[partner.key][0])
+    for partner in partners {
+      (a, b) = (lowest_tiles[kind], lowest_tiles[partner.kind])
       merges.add(Merge { first: min(a, b), second: max(a, b) })
     }
   }
 
   merges.keys()
-}
-
-fn Round.new(survey: Survey, grouping: Grouping, run_bits: F64) -> Round {
-  members = grouping.members()
-  windows_of = parallel.map(survey.windows_of, windows => combine_alike(windows, grouping))
-  total_runs = members.sum(tiles => count_runs(uses_of(tiles, windows_of, grouping)))
-  prices = Prices { run_bits, total_runs }
-  bits = parallel.map(members, tiles => estimate_bits(tiles, windows_of, grouping, prices))
-  Round { grouping, members, windows_of, bits, prices }
-}
-
-// Kinds are never split, so windows whose kinds are alike stay so, and one can stand for them all.
-fn combine_alike(windows: [Window], grouping: Grouping) -> List<Window> {
-  var combined = Map<Pattern, Window>()
-  for window in windows {
-    combined.get_or_insert(grouping.pattern_of(window), Window {
-      ..window,
-      cells: 0,
-    }).cells += window.cells
-  }
-
-  combined.values()
-}
-
-fn Round.involves(self, merge: Merge, tile: TileId) -> Bool {
-  [merge.first, merge.second].any(member => @grouping.kind_of(member) == @grouping.kind_of(tile))
-}
-
-fn Round.attempt(self, merge: Merge) -> Attempt {
-  tile_count = [merge.first, merge.second].sum(tile => @members[@grouping.kind_of(tile)].size)
-  Attempt { merge, tile_count }
-}
-
-fn Round.merged(self, merge: Merge) -> Grouping {
-  @grouping.with_moved(@members[@grouping.kind_of(merge.second)], @grouping.kind_of(merge.first))
-}
-
-// Estimates how many bits the merge would save.
-fn Round.gain(self, merge: Merge) -> F64 {
-  (first, second) = (@grouping.kind_of(merge.first), @grouping.kind_of(merge.second))
-  if first == second { return 0.0 }
-
-  tiles = (@members[first] + @members[second]).sorted()
-  @bits[first] + @bits[second] - estimate_bits(tiles, @windows_of, @merged(merge), @prices)
-}
-
-fn Round.apply(edit self, merge: Merge) {
-  kind = @grouping.kind_of(merge.first)
-  @grouping = @merged(merge)
-  @members = @grouping.members()
-  @bits[kind] = estimate_bits(@members[kind], @windows_of, @grouping, @prices)
 }

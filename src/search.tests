@@ -1,7 +1,8 @@
-import ./encode { encode }
+import random
 import ./level { Level }
 import ./level_csv
-import ./samples { Doodle, levels_of, unpack_all }
+import ./plain_search { Best, plain_search }
+import ./samples { Doodle, levels_of, scribbles, unpack_all }
 import ./worlds { Style, paint_world }
 
 const lakes: [u8] = embed "../examples/lakes.csv"
@@ -61,4 +62,37 @@ test "the search loses nothing, and never makes a pack larger" (doodles: List<Do
   apart = Grouping.apart(survey.palette.size)
   expect unpack_all(best.packed) == levels
   expect best.grouping == apart or best.packed.size < encode(survey, apart).size
+}
+
+test "the plain search adopts a grouping if the pack gets smaller, and not if it ties or grows" {
+  // Tile 2 is the left edge of tile 1.
+  tiles = [i32(0), 0, 0, 0, 2, 1, 1, 1].repeat(20)
+  survey = Survey.of([Level { name: "a", width: 8, height: 20, tiles }])
+  var best = Best.new(survey)
+  expect best.offer(Grouping { kinds: [0, 1, 1] })
+
+  packed = copy best.packed
+  expect not best.offer(Grouping { kinds: [0, 2, 2] })
+  expect not best.offer(Grouping { kinds: [0, 0, 0] })
+  expect best.packed == packed and best.grouping.kinds == [0, 1, 1]
+}
+
+fn check_same_as_plain(levels: [Level]) {
+  survey = Survey.of(levels)
+  (found, plain) = (search(survey), plain_search(survey))
+  expect found.grouping == plain.grouping and found.packed == plain.packed
+}
+
+test "the search makes the plain search's pack" (seed: u64) {
+  var rng = random.new(seed)
+  check_same_as_plain(scribbles(edit rng))
+}
+
+test "the search makes the plain search's pack of painted worlds" {
+  set_time_limit(120s)
+  check_same_as_plain(paint_world(each(Style.all), 2, 4))
+}
+
+test "the search makes the plain search's pack of the examples" {
+  check_same_as_plain([lakes, meadow, ruins].map(text => level_csv.parse("a", text)))
 }

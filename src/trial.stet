@@ -212,7 +212,7 @@ fn Trial.pool_moving(edit self, census: Census, staying: Int) {
   @clear_slots(@moving.size)
   for at in 0..@moving.size {
     id = @moving[at]
-    @add_part(census, census.groups.all[id], id, at < staying)
+    @add_part(census.groups.all[id], id, at < staying)
   }
 
   for at in start..@pools.size {
@@ -232,7 +232,7 @@ fn Trial.clear_slots(edit self, most_pools: Size) {
   @slots.grow_by(3 * most_pools + 1, 0)
 }
 
-inline fn Trial.add_part(edit self, census: Census, group: Group, id: GroupId, is_staying: Bool) {
+inline fn Trial.add_part(edit self, group: Group, id: GroupId, is_staying: Bool) {
   is_merging = (group.kind == @from) | (group.kind == @into)
   key = Key {
     neighbors: group.neighbors.replacing(@from, @into),

@@ -1,5 +1,5 @@
 import random
-import ./estimate { Prices, estimate_bits }
+import ./plain_estimate { Prices, estimate_bits }
 import ./grouping { Grouping }
 import ./prices { RunPrices }
 import ./samples { scribbles, touching }

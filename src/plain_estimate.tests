@@ -1,6 +1,4 @@
-// Guesses how many bits one kind adds to the pack. A merge mostly affects just its own two kinds,
-// so this ranks merges without writing a pack for each. A bad guess can only cost time or miss a
-// gain.
+// The estimate of prices.stet, from rules that are learned afresh.
 import ./encode { count_runs }
 import ./grouping { Grouping }
 import ./learn { learn, uses_of }

@@ -1,0 +1,207 @@
+// The search as it was before it was tuned, to check the real one against. It learns the rules
+// afresh for every estimate, and writes the whole pack for every merge that it tries.
+import parallel
+import ./encode { count_runs, encode }
+import ./plain_estimate { Prices, estimate_bits }
+import ./grouping { Grouping }
+import ./learn { uses_of }
+import ./pattern { Pattern, center, east, outside, south }
+import ./survey { Survey, TileId, Window }
+
+// An edge tile touches its own terrain often, so a kind is only tried with those it touches most.
+const partners_per_kind = 8
+
+// The smallest pack so far.
+pub data Best { survey: read Survey, grouping: Grouping, packed: List<u8> }
+
+// Starts with every tile in a kind of its own.
+pub fn Best.new(survey: Survey) -> Best {
+  grouping = Grouping.apart(survey.palette.size)
+  Best { survey, packed: encode(survey, grouping), grouping }
+}
+
+// Returns whether the proposal was adopted.
+pub fn Best.offer(edit self, proposal: Grouping) -> Bool {
+  packed = encode(@survey, proposal)
+  if packed.size >= @packed.size { return false }
+  self = Best { survey: @survey, grouping: proposal, packed }
+  true
+}
+
+// How often two tiles are side by side, or one above the other.
+data Contact { first: TileId, second: TileId, count: Int }
+
+// Kinds are named by one of their tiles, so that this still makes sense after other merges.
+data Merge { first: TileId, second: TileId }
+
+// A stage doesn't try a merge that was refused again, until one of its kinds has grown.
+data Attempt { merge: Merge, tile_count: Int }
+
+// The grouping as a round sees it, with each kind's tiles and estimated bits.
+data Round {
+  grouping: Grouping,
+  members: List<List<TileId>>,
+  windows_of: List<List<Window>>,
+  bits: List<F64>,
+  prices: Prices,
+}
+
+// How a stage of the search ranks the merges. A run really costs about 3 bits, but overrating it
+// joins each edge to its terrain early. Holding the commonest tile back stops a backdrop that has
+// no edges of its own, as grass often hasn't, from swallowing its neighbors'.
+table Stage  | run_bits: F64 | holds_backdrop: Bool {
+  careful    | 3.0           | false
+  brisk      | 8.0           | false
+  eager      | 20.0          | false
+  foreground | 20.0          | true
+}
+
+// The order of the merges decides where they get stuck, so the search is made once for each plan.
+const plans: List<List<Stage>> = [
+  [:careful, :eager],
+  [:brisk, :eager],
+  [:eager],
+  [:foreground, :careful, :eager],
+]
+
+pub fn plain_search(survey: Survey) -> Best {
+  contacts = find_contacts(survey)
+  outcomes = parallel.map(plans, plan => follow_plan(plan, survey, contacts))
+  outcomes.min_by(best => best.packed.size) else panic("there's at least one plan")
+}
+
+fn follow_plan(plan: [Stage], survey: Survey, contacts: [Contact]) -> Best {
+  var best = Best.new(survey)
+  for stage in plan {
+    var refused = Set<Attempt>()
+    while run_round(edit best, edit refused, contacts, stage) {}
+  }
+
+  best
+}
+
+// Returns whether any merge was made.
+fn run_round(
+  edit best: Best,
+  edit refused: Set<Attempt>,
+  contacts: [Contact],
+  stage: Stage,
+) -> Bool {
+  var round = Round.new(best.survey, best.grouping, stage.run_bits)
+  var merges = likely_merges(round, contacts).filter(merge => not refused.has(round.attempt(merge)))
+  if stage.holds_backdrop and commonest_tile(best.survey) is some(backdrop) {
+    merges.retain(merge => not round.involves(merge, backdrop))
+  }
+
+  gains = parallel.map(merges, merge => round.gain(merge))
+
+  // Once a merge is made, those that promise under half as much wait for the next round. By then a
+  // better partner may have grown, and a merge that's made too early can't be undone.
+  var bar = 0.0
+  for index in gains.sorted_indexes((a, b) => a > b) {
+    if gains[index] <= bar { break }
+    merge = merges[index]
+    if bar > 0.0 and round.gain(merge) <= bar { continue }
+    if best.offer(round.merged(merge)) {
+      round.apply(merge)
+      bar = max(bar, gains[index] / 2.0)
+    } else {
+      refused.add(round.attempt(merge))
+    }
+  }
+
+  bar > 0.0
+}
+
+fn commonest_tile(survey: Survey) -> TileId? {
+  u16(try survey.windows_of.find_max_by(windows => windows.sum(window => window.cells)))
+}
+
+fn find_contacts(survey: Survey) -> List<Contact> {
+  var counts = Map<(TileId, TileId), Int>()
+  for windows in survey.windows_of {
+    for window in windows {
+      for other in [window.tiles[east], window.tiles[south]] {
+        if other != outside {
+          counts.get_or_insert((window.tiles[center], other), 0) += window.cells
+        }
+      }
+    }
+  }
+
+  counts.map(((first, second), count) => Contact { first, second, count })
+}
+
+fn likely_merges(round: Round, contacts: [Contact]) -> List<Merge> {
+  var touching = List.filled(round.members.size, Map<u16, Int>())
+  for contact in contacts {
+    first = round.grouping.kind_of(contact.first)
+    second = round.grouping.kind_of(contact.second)
+    if first == second { continue }
+    touching[first].get_or_insert(second, 0) += contact.count
+    touching[second].get_or_insert(first, 0) += contact.count
+  }
+
+  var merges = Set<Merge>()
+  for kind, counts in touching {
+    for partner in counts.entry_list()
+        .sorted_by(entry => -entry.value)
+        .first_items(partners_per_kind) {
+      (a, b) = (round.members[kind][0], round.members[partner.key][0])
+      merges.add(Merge { first: min(a, b), second: max(a, b) })
+    }
+  }
+
+  merges.keys()
+}
+
+fn Round.new(survey: Survey, grouping: Grouping, run_bits: F64) -> Round {
+  members = grouping.members()
+  windows_of = parallel.map(survey.windows_of, windows => combine_alike(windows, grouping))
+  total_runs = members.sum(tiles => count_runs(uses_of(tiles, windows_of, grouping)))
+  prices = Prices { run_bits, total_runs }
+  bits = parallel.map(members, tiles => estimate_bits(tiles, windows_of, grouping, prices))
+  Round { grouping, members, windows_of, bits, prices }
+}
+
+// Kinds are never split, so windows whose kinds are alike stay so, and one can stand for them all.
+fn combine_alike(windows: [Window], grouping: Grouping) -> List<Window> {
+  var combined = Map<Pattern, Window>()
+  for window in windows {
+    combined.get_or_insert(grouping.pattern_of(window), Window {
+      ..window,
+      cells: 0,
+    }).cells += window.cells
+  }
+
+  combined.values()
+}
+
+fn Round.involves(self, merge: Merge, tile: TileId) -> Bool {
+  [merge.first, merge.second].any(member => @grouping.kind_of(member) == @grouping.kind_of(tile))
+}
+
+fn Round.attempt(self, merge: Merge) -> Attempt {
+  tile_count = [merge.first, merge.second].sum(tile => @members[@grouping.kind_of(tile)].size)
+  Attempt { merge, tile_count }
+}
+
+fn Round.merged(self, merge: Merge) -> Grouping {
+  @grouping.with_moved(@members[@grouping.kind_of(merge.second)], @grouping.kind_of(merge.first))
+}
+
+// Estimates how many bits the merge would save.
+fn Round.gain(self, merge: Merge) -> F64 {
+  (first, second) = (@grouping.kind_of(merge.first), @grouping.kind_of(merge.second))
+  if first == second { return 0.0 }
+
+  tiles = (@members[first] + @members[second]).sorted()
+  @bits[first] + @bits[second] - estimate_bits(tiles, @windows_of, @merged(merge), @prices)
+}
+
+fn Round.apply(edit self, merge: Merge) {
+  kind = @grouping.kind_of(merge.first)
+  @grouping = @merged(merge)
+  @members = @grouping.members()
+  @bits[kind] = estimate_bits(@members[kind], @windows_of, @grouping, @prices)
+}
