@@ -109,20 +109,54 @@ fn Search.run_round(edit self, places: Places, run_bits: F64, held_back: TileId?
     not is_held and not @refused.has(@attempt(merge))
   })
 
-  gains = merges.map(merge => @weigh(round, merge))
+  // Most merges are never weighed, since the most that they could gain leaves them under the bar.
+  ceilings = most_gains(@census, round, merges)
+  var unweighed = Heap.of(ceilings, Promise.outranks), weighed = Heap<Promise>()
 
   // Once a merge is made, those that promise under half as much wait for the next round. By then a
   // better partner may have grown, and a merge that's made too early can't be undone.
   var bar = 0.0
-  for index in gains.sorted_indexes((a, b) => a > b) {
-    if gains[index] <= bar { break }
-    if @weigh(round, merges[index]) > bar and @offer(places, merges[index]) {
+  loop {
+    // Merges are ranked by their gains before any was made, so weigh all that may yet be wanted.
+    while bar == 0.0
+        and unweighed.peek() is some(next)
+        and next.gain > max(weighed.peek()?.gain else 0.0, 0.0) / 2.0 {
+      index = next.index
+      unweighed.pop(Promise.outranks)
+      weighed.push(Promise { gain: @weigh(round, merges[index]), index }, Promise.outranks)
+    }
+
+    best = weighed.pop(Promise.outranks) else break
+    if best.gain <= bar { break }
+    if @weigh(round, merges[best.index]) > bar and @offer(places, merges[best.index]) {
       round.bits[@trial.into] = round.prices.bits(@census.cost(@trial.into))
-      bar = max(bar, gains[index] / 2.0)
+      bar = max(bar, best.gain / 2.0)
     }
   }
 
   bar > 0.0
+}
+
+// `index` is the merge's place among the round's. The earlier wins a tie.
+data Promise { gain: F64, index: Int }
+
+fn Promise.outranks(self, other: Promise) -> Bool {
+  @gain > other.gain or (@gain == other.gain and @index < other.index)
+}
+
+// Returns the most that each merge could gain. Cores that have finished their own plans join in.
+fn most_gains(census: Census, round: Round, merges: [Merge]) -> List<Promise> {
+  var ceilings = List.filled(merges.size, Promise { gain: 0.0, index: 0 })
+  ceilings.parallel_chunks(merges.size / 16 + 1, (start, edit part) => {
+    var trial = Trial(census.kinds.size)
+    for at, edit ceiling in part {
+      merge = merges[start + at]
+      cost = trial.least_cost(census, census.kind_of[merge.first], census.kind_of[merge.second])
+      ceiling = Promise { gain: round.gain(trial, cost), index: start + at }
+    }
+  })
+
+  ceilings
 }
 
 fn Search.kinds_of(self, merge: Merge) -> (Kind, Kind) {

@@ -2,6 +2,7 @@
 // again, for the sake of its lists.
 import ./census { Census, is_listed, no_leader }
 import ./groups { Group, GroupId, Key, Tally, Vote }
+import ./neighbors { Neighbors }
 import ./pattern { Kind, Shape, shape_by_mask, shape_count }
 import ./prices { Cost }
 import ./survey { TileId }
@@ -97,6 +98,80 @@ pub fn Trial.weigh(edit self, census: Census, first: Kind, second: Kind) -> Cost
   }
 
   @cost(census, bits)
+}
+
+// Returns at most what `weigh` would, and usually little less, in a fraction of the time. More
+// cells never make a group cheaper, and pooling the two kinds' groups never costs less than both
+// did. So the only pools that have to be found are those where a cell on the border misses its
+// shape's tile.
+pub fn Trial.least_cost(edit self, census: Census, first: Kind, second: Kind) -> Cost {
+  @elect_leaders(census, first, second)
+  var bits = 0
+  for shape in 0..shape_count {
+    bits += @least_for_shape(census, @from, shape) + @least_for_shape(census, @into, shape)
+  }
+
+  @moving.clear()
+  for id in census.border(first, second).groups {
+    if not census.groups.is_live(id) { continue }
+    group = census.groups.all[id]
+    bits -= @least_for_group(census, group)
+    vote = census.groups.vote(group, @leaders[shape_by_mask[@merged_mask(group)]].tile)
+    if vote.hits < vote.cells { @moving.push(id) }
+  }
+
+  @clear_slots(@moving.size + 1)
+  for at in 0..@moving.size {
+    @add_part(census.groups.all[@moving[at]], @moving[at], false)
+  }
+
+  // The kinds' interiors have most of their cells, so pooling those too is worth a lookup.
+  interior = Key { neighbors: Neighbors.all(@into), kind: @into }
+  if not @pools.any(pool => pool.key == interior) {
+    @pools.push(Pool {
+      key: interior,
+      hash: interior.hash(),
+      first: no_part,
+      mask: 0xff,
+      was_there: false,
+    })
+  }
+
+  for at in 0..@pools.size {
+    key = copy @pools[at].key
+    for known in [key, Key { neighbors: key.neighbors.replacing(@into, @from), kind: @from }] {
+      id = census.groups.find(known, known.hash()) else continue
+      bits -= @least_for_group(census, census.groups.all[id])
+      @put_first(at, id)
+    }
+
+    if @pools[at].first == no_part { continue }
+    @take_vote(census, at)
+    bits += census.prices.of_group(@pools[at].vote)
+  }
+
+  @cost(census, bits)
+}
+
+// The least that a group could cost under the new leader of its present shape. If that isn't the
+// old leader, each of its cells can save at most an exception.
+inline fn Trial.least_for_group(self, census: Census, group: Group) -> Int {
+  leader = @leaders[group.shape()].tile
+  vote = census.groups.vote(group, leader)
+  if leader == census.shape_tiles[group.kind][group.shape()] {
+    census.prices.of_group(vote)
+  } else {
+    census.prices.of_orphan(vote) - census.prices.of_exceptions(vote.hits)
+  }
+}
+
+// The sum of `least_for_group` over a kind's groups of one shape.
+inline fn Trial.least_for_shape(self, census: Census, kind: Kind, shape: Int) -> Int {
+  (count, leader) = (census.kinds[kind], @leaders[shape].tile)
+  if leader == count.shapes[shape].leader.tile { return count.shapes[shape].bits }
+  place = shape * count.tiles.size + census.place_of[leader]
+  hits = if census.kind_of[leader] == kind { count.counts[place] } else { 0 }
+  count.shapes[shape].orphan_bits - census.prices.of_exceptions(hits)
 }
 
 // After `weigh`, adds the pools that would change in other kinds.
