@@ -131,8 +131,14 @@ fn Census.add_border(edit self, first: Kind, second: Kind) -> u32 {
   border
 }
 
-pub fn Census.border(self, first: Kind, second: Kind) -> read Border {
-  @borders[@kinds[first].borders.get(second) else panic("only kinds that touch are merged")]
+// Returns its place in `borders`. As kinds merge, that only ever stands for more of their tiles.
+pub fn Census.border_of(self, first: Kind, second: Kind) -> u32 {
+  @kinds[first].borders.get(second) else panic("only kinds that touch are merged")
+}
+
+// How many runs two kinds would have as one.
+pub fn Census.runs_together(self, first: Kind, second: Kind) -> Int {
+  @kinds[first].runs + @kinds[second].runs - @borders[@border_of(first, second)].side_by_side
 }
 
 pub fn Census.cost(self, kind: Kind) -> Cost {

@@ -33,12 +33,13 @@ pub inline fn Group.key(self) -> Key { Key { neighbors: @neighbors, kind: @kind 
 
 pub inline fn Group.shape(self) -> Shape { shape_by_mask[@mask] }
 
-// The tiles of a group that has several, or too many cells for `amount`.
-data Mix { tallies: List<Tally>, cells: Size, top: Tally }
-
 pub type Groups {
   pub readonly all: List<Group>,
-  mixes: List<Mix>,
+
+  // The tiles of each group that has several, or too many cells for `amount`. A *mix* begins with
+  // how many tiles and cells it has. Its tallies follow, the top one first, in room for a power
+  // of 2.
+  mixes: List<Tally>,
   gone: List<u64>,  // a bit for each group that has been pooled into another
   live_count: Size,
 
@@ -84,44 +85,53 @@ pub fn Groups.of(windows_of: [List<Window>]) -> Groups {
 
 // Returns its place.
 fn Groups.add_mix(edit self, tile: TileId, cells: Size) -> Int {
-  top = Tally { tile, cells }
-  @mixes.push(Mix { tallies: [top], cells, top })
-  @mixes.size - 1
+  @mixes.extend([Tally { tile: 1, cells }, Tally { tile, cells }, Tally { tile, cells: 0 }])
+  @mixes.size - 3
 }
+
+inline fn Groups.tallies(self, mix: u32) -> [Tally] { @mixes[mix + 1..mix + 1 + @mixes[mix].tile] }
 
 pub inline fn Groups.is_live(self, id: GroupId) -> Bool { (@gone[id >> 6] >> (id & 63)) & 1 == 0 }
 
-// Visits the numbers that a group's windows started with.
-pub inline fn Groups.each_window(self, id: GroupId, visit: fn(GroupId)) {
-  var window = id
-  loop {
-    visit(window)
-    window = @all[window].next
-    if window == id { break }
+// Visits each window of some groups, with its group's place among them. Following the rings side by
+// side lets their loads overlap.
+pub inline fn Groups.each_window(self, ids: [GroupId], visit: fn(Int, GroupId)) {
+  var walks = List.filled_by(ids.size, at => (at, ids[at]))
+  while not walks.is_empty() {
+    var going_on = 0
+    for step in 0..walks.size {
+      (at, window) = walks[step]
+      visit(at, window)
+      next = @all[window].next
+      @all.prefetch(next)
+      walks[going_on] = (at, next)
+      going_on += Int(next != ids[at])
+    }
+
+    walks.truncate(going_on)
   }
 }
 
 pub inline fn Groups.each_tally(self, group: Group, visit: fn(Tally)) {
   if group.is_mixed {
-    for tally in @mixes[group.amount].tallies { visit(tally) }
+    for tally in @tallies(group.amount) { visit(tally) }
   } else {
     visit(Tally { tile: group.tile, cells: group.amount })
   }
 }
 
 pub inline fn Groups.vote(self, group: Group, shapes_tile: TileId) -> Vote {
-  if group.is_mixed { return @mixes[group.amount].vote(shapes_tile) }
+  if group.is_mixed {
+    tallies = @tallies(group.amount)
+    hits = tallies.first_where(tally => tally.tile == shapes_tile)?.cells else 0
+    return Vote { cells: @mixes[group.amount].cells, top: tallies[0], hits }
+  }
+
   Vote {
     cells: group.amount,
     top: Tally { tile: group.tile, cells: group.amount },
     hits: if group.tile == shapes_tile { group.amount } else { 0 },
   }
-}
-
-fn Mix.vote(self, shapes_tile: TileId) -> Vote {
-  if @top.tile == shapes_tile { return Vote { cells: @cells, top: @top, hits: @top.cells } }
-  hits = @tallies.first_where(tally => tally.tile == shapes_tile)?.cells else 0
-  Vote { cells: @cells, top: @top, hits }
 }
 
 pub inline fn Key.hash(self) -> u64 {
@@ -134,7 +144,20 @@ inline fn Groups.home(self, hash: u64) -> Int { Int(hash.mul_high(u64(@slots.siz
 
 inline fn Groups.tag(self, hash: u64) -> u32 { u32.wrap(hash) & ~@id_mask }
 
-pub inline fn Groups.prefetch(self, hash: u64) { @slots.prefetch(@home(hash)) }
+// A lookup waits for memory three times, so a batch of them is fetched in these three stages.
+pub inline fn Groups.prefetch_slot(self, hash: u64) { @slots.prefetch(@home(hash)) }
+
+pub inline fn Groups.prefetch_match(self, hash: u64) {
+  var at = @home(hash)
+  while @slots[at] != 0 {
+    if @slots[at] & ~@id_mask == @tag(hash) { @all.prefetch(Int(@slots[at] & @id_mask) - 1) }
+    at = if at + 1 == @slots.size { 0 } else { at + 1 }
+  }
+}
+
+pub inline fn Groups.prefetch_tallies(self, group: Group) {
+  if group.is_mixed { @mixes.prefetch(group.amount) }
+}
 
 pub inline fn Groups.find(self, key: Key, hash: u64) -> GroupId? {
   var at = @home(hash)
@@ -164,7 +187,7 @@ fn Groups.make_table(edit self) {
   @slots = []
   (@slots, @slots_used) = (List.filled(5 * @live_count / 2 + 8, u32(0)), 0)
   for id in 0..@all.size {
-    if @all.get(id + 16) is some(later) { @prefetch(later.key().hash()) }
+    if @all.get(id + 16) is some(later) { @prefetch_slot(later.key().hash()) }
     if @is_live(u32(id)) { @enter(u32(id), @all[id].key().hash()) }
   }
 }
@@ -189,18 +212,33 @@ pub fn Groups.pool(edit self, from: GroupId, into: GroupId) {
     return
   }
 
-  place = if taker.is_mixed { Int(taker.amount) } else { @add_mix(taker.tile, taker.amount) }
-  (@all[into].is_mixed, @all[into].amount) = (true, u32(place))
+  var mix = if taker.is_mixed { Int(taker.amount) } else { @add_mix(taker.tile, taker.amount) }
   if giver.is_mixed {
-    for tally in @mixes[giver.amount].tallies.take() { @mixes[place].add(tally) }
+    for at in 0..@tallies(giver.amount).size { @add_to_mix(edit mix, @tallies(giver.amount)[at]) }
   } else {
-    @mixes[place].add(Tally { tile: giver.tile, cells: giver.amount })
+    @add_to_mix(edit mix, Tally { tile: giver.tile, cells: giver.amount })
   }
+
+  (@all[into].is_mixed, @all[into].amount) = (true, u32(mix))
 }
 
-fn Mix.add(edit self, more: Tally) {
-  at = @tallies.find_where(tally => tally.tile == more.tile) else @tallies.size
-  if at == @tallies.size { @tallies.push(more) } else { @tallies[at].cells += more.cells }
-  @cells += more.cells
-  if @tallies[at].beats(@top) { @top = @tallies[at] }
+// A mix that's full is moved.
+fn Groups.add_to_mix(edit self, edit mix: Int, more: Tally) {
+  size = Int(@mixes[mix].tile)
+  place = @tallies(u32(mix)).find_where(tally => tally.tile == more.tile) else size
+  if place == size {
+    if size > 1 and size.is_power_of_two() {
+      moved = @mixes.size
+      @mixes.grow_by(1 + 2 * size, more)
+      @mixes.copy_items(mix, moved, 1 + size)
+      mix = moved
+    }
+
+    @mixes[mix].tile += 1
+    @mixes[mix + 1 + place] = Tally { tile: more.tile, cells: 0 }
+  }
+
+  @mixes[mix].cells += more.cells
+  @mixes[mix + 1 + place].cells += more.cells
+  if @mixes[mix + 1 + place].beats(@mixes[mix + 1]) { @mixes.swap(mix + 1, mix + 1 + place) }
 }

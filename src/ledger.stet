@@ -158,16 +158,14 @@ pub fn Ledger.enter(edit self, places: Places, census: Census, trial: Trial, lim
 
 // Joins the runs that meet, and returns those of the merged kind.
 fn Ledger.join_runs(edit self, places: Places, census: Census, trial: Trial) -> List<LevelRuns> {
-  var windows = List<GroupId>()
-  for id in census.border(trial.from, trial.into).groups {
-    if not census.groups.is_live(id) { continue }
+  var beginnings = List<GroupId>(), windows = List<GroupId>()
+  for id in trial.border {
     group = census.groups.all[id]
     other = if group.kind == trial.from { trial.into } else { trial.from }
-    if group.neighbors.west() == other {
-      census.groups.each_window(id, window => windows.push(window))
-    }
+    if group.neighbors.west() == other { beginnings.push(id) }
   }
 
+  census.groups.each_window(beginnings, (_, window) => windows.push(window))
   var runs = @run_ends.levels.map(level => -level.marks)
   places.each_cell(windows, position => @run_ends.flip(places.layout, position - 1))
   for tile in census.kinds[trial.from].tiles {
@@ -204,7 +202,7 @@ fn Ledger.change_rules(
 
   totals.rule_bits += @shape_rule_bits(trial.leaders, trial.usual)
   totals.rule_bits -= number_bits(census.kinds[trial.from].exact_rules, 0)
-  var more_rules = Map<Kind, Int>(), windows = List<GroupId>()
+  var more_rules = Map<Kind, Int>(), repainted = List<GroupId>(), tiles = List<(TileId, TileId)>()
   for pool in trial.pools {
     var more = Int(has_exact_rule(pool.vote))
     if more == 1 { totals.add_exact_rule(pool.key, @tile_bits, 1) }
@@ -220,10 +218,8 @@ fn Ledger.change_rules(
 
       was_painted = painted_tile(vote, shapes_tile)
       if was_painted != painted {
-        census.groups.each_window(id, window => {
-          tile = census.groups.all[window].tile
-          if tile == was_painted or tile == painted { windows.push(window) }
-        })
+        repainted.push(id)
+        tiles.push((was_painted, painted))
       }
     })
 
@@ -234,6 +230,12 @@ fn Ledger.change_rules(
     had = census.kinds[kind].exact_rules
     totals.rule_bits += number_bits(had + more, 0) - number_bits(had, 0)
   }
+
+  var windows = List<GroupId>()
+  census.groups.each_window(repainted, (at, window) => {
+    tile = census.groups.all[window].tile
+    if tile == tiles[at].0 or tile == tiles[at].1 { windows.push(window) }
+  })
 
   places.each_cell(windows, position => @exceptions.flip(places.layout, position))
 }

@@ -77,10 +77,12 @@ fn find_wraps(survey: Survey, layout: Layout, tile_of: [TileId]) -> List<List<Wr
 
 // Visits the position of each cell of the windows that started as these groups.
 pub inline fn Places.each_cell(self, windows: [GroupId], visit: fn(Size)) {
-  for window in windows {
-    id = @window_ids[window]
-    start = if id == 0 { 0 } else { @span_ends[id - 1] }
-    for span in @spans[start..@span_ends[id]] {
+  // Each of these loops has loads that don't wait for one another.
+  ids = windows.map(window => @window_ids[window])
+  ranges = ids.map(id => (if id == 0 { 0 } else { @span_ends[id - 1] }, @span_ends[id]))
+  for at, (start, end) in ranges {
+    if ranges.get(at + 16) is some(later) { @spans.prefetch(later.0) }
+    for span in @spans[start..end] {
       first = Int(span / longest_span)
       for position in first..=first + Int(span % longest_span) { visit(position) }
     }

@@ -60,6 +60,7 @@ fn follow_plans(survey: Survey) -> List<Outcome> {
       trial: Trial(census.kinds.size),
       labels: census.kind_of,
       refused: Set(),
+      conflicts: List.filled(census.borders.size, 0),
     }
 
     for stage in plan {
@@ -80,6 +81,7 @@ type Search {
   trial: Trial,
   labels: List<Kind>,  // by the census's number for a kind, the grouping's. Ties go by these
   refused: Set<Attempt>,
+  conflicts: List<Int>,  // by border, the most that a trial has found
 }
 
 // Each kind's estimated bits. During a round, only those of a kind that grows are estimated again.
@@ -95,9 +97,9 @@ fn Round.new(census: Census, run_bits: F64) -> Round {
   Round { prices, bits }
 }
 
-// Estimates how many bits the merge that's on trial would save.
-fn Round.gain(self, trial: Trial, cost: Cost) -> F64 {
-  @bits[trial.from] + @bits[trial.into] - @prices.bits(cost)
+// Estimates how many bits a merge would save.
+fn Round.gain(self, first: Kind, second: Kind, cost: Cost) -> F64 {
+  @bits[first] + @bits[second] - @prices.bits(cost)
 }
 
 // Returns whether any merge was made.
@@ -110,7 +112,7 @@ fn Search.run_round(edit self, places: Places, run_bits: F64, held_back: TileId?
   })
 
   // Most merges are never weighed, since the most that they could gain leaves them under the bar.
-  ceilings = most_gains(@census, round, merges)
+  ceilings = @most_gains(round, merges)
   var unweighed = Heap.of(ceilings, Promise.outranks), weighed = Heap<Promise>()
 
   // Once a merge is made, those that promise under half as much wait for the next round. By then a
@@ -144,19 +146,39 @@ fn Promise.outranks(self, other: Promise) -> Bool {
   @gain > other.gain or (@gain == other.gain and @index < other.index)
 }
 
-// Returns the most that each merge could gain. Cores that have finished their own plans join in.
-fn most_gains(census: Census, round: Round, merges: [Merge]) -> List<Promise> {
-  var ceilings = List.filled(merges.size, Promise { gain: 0.0, index: 0 })
-  ceilings.parallel_chunks(merges.size / 16 + 1, (start, edit part) => {
+// Returns the most that each merge could gain, leaving out those that are known to lose.
+fn Search.most_gains(edit self, round: Round, merges: [Merge]) -> List<Promise> {
+  var ceilings = List<Ceiling>()
+  for index, merge in merges {
+    (first, second) = @kinds_of(merge)
+    border = @census.border_of(first, second)
+    rule_bits = @census.prices.of_exceptions(@conflicts[border])
+    gain = round.gain(first, second, Cost { rule_bits, runs: @census.runs_together(first, second) })
+    if gain > 0.0 {
+      ceilings.push(Ceiling { first, second, border, promise: Promise { gain, index } })
+    }
+  }
+
+  lower_ceilings(@census, round, edit ceilings)
+  for ceiling in ceilings {
+    @conflicts[ceiling.border] = max(@conflicts[ceiling.border], ceiling.conflicts)
+  }
+
+  ceilings.map(ceiling => ceiling.promise)
+}
+
+data Ceiling { first: Kind, second: Kind, border: u32, promise: Promise, conflicts: Int = 0 }
+
+// Cores that have finished their own plans join in.
+fn lower_ceilings(census: Census, round: Round, edit ceilings: [Ceiling]) {
+  ceilings.parallel_chunks(ceilings.size / 16 + 1, (_, edit part) => {
     var trial = Trial(census.kinds.size)
-    for at, edit ceiling in part {
-      merge = merges[start + at]
-      cost = trial.least_cost(census, census.kind_of[merge.first], census.kind_of[merge.second])
-      ceiling = Promise { gain: round.gain(trial, cost), index: start + at }
+    for edit ceiling in part {
+      cost = trial.least_cost(census, ceiling.first, ceiling.second)
+      ceiling.promise.gain = round.gain(ceiling.first, ceiling.second, cost)
+      ceiling.conflicts = trial.conflicts()
     }
   })
-
-  ceilings
 }
 
 fn Search.kinds_of(self, merge: Merge) -> (Kind, Kind) {
@@ -173,7 +195,7 @@ fn Search.weigh(edit self, round: Round, merge: Merge) -> F64 {
   (first, second) = @kinds_of(merge)
   if first == second { return 0.0 }
   cost = @trial.weigh(@census, first, second)
-  round.gain(@trial, cost)
+  round.gain(first, second, cost)
 }
 
 // Makes the merge that's on trial if the complete pack is smaller with it. Returns whether it did.

@@ -24,7 +24,7 @@ data Part { group: GroupId, next: u32 }
 const no_part = u32.max_value()
 
 // How far ahead of its loop a group or a slot is fetched.
-const lookahead = 12
+const lookahead = 24
 
 pub type Trial {
   // The lighter kind joins the heavier. The fields below describe the kind that they'd make.
@@ -38,6 +38,7 @@ pub type Trial {
   counts: List<Int> = [],
   recounted: u64 = 0,
 
+  pub readonly border: List<GroupId> = [],  // the groups of either kind that see the other
   pub readonly pools: List<Pool> = [],
   parts: List<Part> = [],
   moving: List<GroupId> = [],
@@ -77,7 +78,10 @@ pub fn Trial.weigh(edit self, census: Census, first: Kind, second: Kind) -> Cost
   }
 
   staying = @moving.size
-  select(edit @moving, census, census.border(@from, @into).groups, group => group.kind == @into)
+  for id in @border {
+    if census.groups.all[id].kind == @into { @moving.push(id) }
+  }
+
   for shape, count in from.shapes {
     select(edit @moving, census, count.groups, group => group.shape() == shape)
   }
@@ -112,8 +116,7 @@ pub fn Trial.least_cost(edit self, census: Census, first: Kind, second: Kind) ->
   }
 
   @moving.clear()
-  for id in census.border(first, second).groups {
-    if not census.groups.is_live(id) { continue }
+  for id in @border {
     group = census.groups.all[id]
     bits -= @least_for_group(census, group)
     vote = census.groups.vote(group, @leaders[shape_by_mask[@merged_mask(group)]].tile)
@@ -137,12 +140,20 @@ pub fn Trial.least_cost(edit self, census: Census, first: Kind, second: Kind) ->
     })
   }
 
+  @find_residents(census, 0)
   for at in 0..@pools.size {
-    key = copy @pools[at].key
-    for known in [key, Key { neighbors: key.neighbors.replacing(@into, @from), kind: @from }] {
-      id = census.groups.find(known, known.hash()) else continue
-      bits -= @least_for_group(census, census.groups.all[id])
-      @put_first(at, id)
+    pool = copy @pools[at]
+    if pool.was_there {
+      bits -= @least_for_group(census, census.groups.all[@first_part(pool)])
+    }
+
+    // The lighter kind may have the same pattern too.
+    if census.kinds[@from].shapes[pool.shape()].leader.cells > 0 {
+      key = Key { neighbors: pool.key.neighbors.replacing(@into, @from), kind: @from }
+      if census.groups.find(key, key.hash()) is some(id) {
+        bits -= @least_for_group(census, census.groups.all[id])
+        @put_first(at, id)
+      }
     }
 
     if @pools[at].first == no_part { continue }
@@ -152,6 +163,10 @@ pub fn Trial.least_cost(edit self, census: Census, first: Kind, second: Kind) ->
 
   @cost(census, bits)
 }
+
+// How many of the pools' cells no rule could paint. Later merges only pool more cells, so the two
+// kinds together will always have at least this many exceptions.
+pub fn Trial.conflicts(self) -> Int { @pools.sum(pool => pool.vote.cells - pool.vote.top.cells) }
 
 // The least that a group could cost under the new leader of its present shape. If that isn't the
 // old leader, each of its cells can save at most an exception.
@@ -201,18 +216,19 @@ fn Trial.elect_leaders(edit self, census: Census, first: Kind, second: Kind) {
   is_lighter = census.kinds[first].weight < census.kinds[second].weight
   (@from, @into) = if is_lighter { (first, second) } else { (second, first) }
   (from, into) = (census.kinds[@from], census.kinds[@into])
-  border = census.border(first, second)
+  border = census.borders[census.border_of(first, second)]
   @usual = if from.usual.beats(into.usual) { from.usual } else { into.usual }
-  @runs = from.runs + into.runs - border.side_by_side
+  @runs = census.runs_together(first, second)
   @pools.clear()
   @parts.clear()
 
   size = into.tiles.size + from.tiles.size
   @counts.grow_to(shape_count * size, 0)
   @recounted = 0
-  for at, id in border.groups {
-    if border.groups.get(at + lookahead) is some(later) { census.groups.all.prefetch(later) }
-    if not census.groups.is_live(id) { continue }
+  @border.clear()
+  select(edit @border, census, border.groups, _ => true)
+  for at in 0..@border.size {
+    id = @border[at]
     group = census.groups.all[id]
     (before, after) = (Int(group.shape()), Int(shape_by_mask[@merged_mask(group)]))
     wanted = (u64(1) << before) | (u64(1) << after)
@@ -274,10 +290,25 @@ inline fn select(
   ids: [GroupId],
   is_wanted: fn(Group) -> Bool,
 ) {
-  for at, id in ids {
-    if ids.get(at + lookahead) is some(later) { census.groups.all.prefetch(later) }
-    if census.groups.is_live(id) and is_wanted(census.groups.all[id]) { chosen.push(id) }
+  start = chosen.size
+  var end = start
+  chosen.grow_by(ids.size, 0)
+  for id in ids {
+    chosen[end] = id
+    end += Int(census.groups.is_live(id))
   }
+
+  for id in chosen[start..min(start + lookahead, end)] { census.groups.all.prefetch(id) }
+  var kept = start
+  for at in start..end {
+    if at + lookahead < end { census.groups.all.prefetch(chosen[at + lookahead]) }
+    group = census.groups.all[chosen[at]]
+    census.groups.prefetch_tallies(group)
+    chosen[kept] = chosen[at]
+    kept += Int(is_wanted(group))
+  }
+
+  chosen.truncate(kept)
 }
 
 // Sorts the moving groups into new pools, and takes each pool's vote. The first `staying` of them
@@ -290,15 +321,20 @@ fn Trial.pool_moving(edit self, census: Census, staying: Int) {
     @add_part(census.groups.all[id], id, at < staying)
   }
 
-  for at in start..@pools.size {
-    if @pools.get(at + lookahead) is some(later) { census.groups.prefetch(later.hash) }
-    if not @pools[at].was_there
-        and census.groups.find(@pools[at].key, @pools[at].hash) is some(id) {
-      @put_first(at, id)
-      @pools[at].was_there = true
-    }
+  @find_residents(census, start)
+  for at in start..@pools.size { @take_vote(census, at) }
+}
 
-    @take_vote(census, at)
+// Adds the groups that have the new pools' patterns already.
+fn Trial.find_residents(edit self, census: Census, start: Int) {
+  for pool in @pools[start..] { census.groups.prefetch_slot(pool.hash) }
+  for pool in @pools[start..] { census.groups.prefetch_match(pool.hash) }
+  for at in start..@pools.size {
+    if @pools[at].was_there { continue }
+    id = census.groups.find(@pools[at].key, @pools[at].hash) else continue
+    census.groups.prefetch_tallies(census.groups.all[id])
+    @put_first(at, id)
+    @pools[at].was_there = true
   }
 }
 
