@@ -1,6 +1,7 @@
 // What the rules would be under the current grouping. It's kept up to date through each merge, by
 // visiting only the groups that have the lighter of the two kinds in their patterns.
-import ./groups { GroupId, Groups, Tally, Vote }
+import ./election { Election }
+import ./groups { Group, GroupId, Groups, Tally, Vote }
 import ./pattern { Kind, center, east, neighbors, outside, shape_count, south, west }
 import ./prices { Cost, RulePrices, has_exact_rule }
 import ./survey { Survey, TileId }
@@ -10,7 +11,8 @@ pub const no_leader = Tally { tile: outside, cells: 0 }
 
 // The groups of one kind that have one shape.
 pub data ShapeCount {
-  leader: Tally = no_leader,
+  leader: Tally,
+  runner_up: Int = -1,  // the most cells that any other tile has
   bits: Int = 0,
   orphan_bits: Int = 0,
   groups: List<GroupId> = [],  // some of these may have been pooled, or have changed their shape
@@ -22,7 +24,6 @@ pub data KindCount {
   runs: Int = 0,    // counted as if each row began a new one
   weight: Int = 0,  // how many windows it's in
   exact_rules: Int = 0,
-  counts: List<Int>,  // cells by shape, and then by the tile's place in `tiles`
   shapes: List<ShapeCount>,
   borders: Map<Kind, u32>,  // places in the census's `borders`
 }
@@ -41,6 +42,7 @@ pub type Census {
   pub readonly groups: Groups,
   pub readonly kinds: List<KindCount>,
   pub readonly borders: List<Border>,
+  pub readonly counts: List<[Int; shape_count]>,          // cells by tile and shape
   pub readonly kind_of: List<Kind>,                       // by tile
   pub readonly place_of: List<u16>,                       // by tile, its place among its kind's
   pub readonly shape_tiles: List<[TileId; shape_count]>,  // by kind, its shapes' leaders again
@@ -54,6 +56,7 @@ pub fn Census.of(survey: Survey) -> Census {
     groups: Groups.of(survey.windows_of),
     kinds: List.filled_by(tile_count, tile => lone_tile(u16(tile))),
     borders: [],
+    counts: List.filled(tile_count, [0; shape_count]),
     kind_of: List.filled_by(tile_count, tile => u16(tile)),
     place_of: List.filled(tile_count, u16(0)),
     shape_tiles: List.filled_by(tile_count, tile => [u16(tile); shape_count]),
@@ -68,7 +71,6 @@ fn lone_tile(tile: TileId) -> KindCount {
   KindCount {
     tiles: [tile],
     usual: Tally { tile, cells: 0 },
-    counts: List.filled(shape_count, 0),
     shapes: List.filled(shape_count, ShapeCount { leader: Tally { tile, cells: 0 } }),
     borders: Map(),
   }
@@ -81,7 +83,7 @@ fn Census.count_shapes(edit self, survey: Survey) {
     for window in windows {
       shape = @groups.all[id].shape()
       kind.usual.cells += window.cells
-      kind.counts[shape] += window.cells
+      @counts[tile][shape] += window.cells
       if window.tiles[west] != tile { kind.runs += window.cells }
       edit count = kind.shapes[shape]
       count.leader.cells += window.cells
@@ -148,50 +150,107 @@ pub fn Census.cost(self, kind: Kind) -> Cost {
   Cost { rule_bits, runs: count.runs }
 }
 
+// How many cells of a tile have a shape, or 0 if the tile is of another kind.
+pub inline fn Census.cells_with(self, kind: Kind, tile: TileId, shape: Int) -> Int {
+  if @kind_of[tile] == kind { @counts[tile][shape] } else { 0 }
+}
+
+pub inline fn Census.vote(self, group: Group) -> Vote {
+  @groups.vote(group, @shape_tiles[group.kind][group.shape()])
+}
+
+// Returns what a group costs, and what it would as an orphan.
+pub inline fn Census.price_both_ways(self, group: Group, shapes_tile: TileId) -> (Int, Int) {
+  if group.is_mixed {
+    vote = @groups.vote(group, shapes_tile)
+    return (@prices.of_group(vote), @prices.of_orphan(vote))
+  }
+
+  orphan_bits = @prices.of_plain_orphan(group.amount)
+  (Int(group.tile != shapes_tile) * orphan_bits, orphan_bits)
+}
+
 // Whether a shape needs a rule of its own in the pack.
 pub inline fn is_listed(leader: Tally, usual: Tally) -> Bool {
   (leader.cells > 0) & (leader.tile != usual.tile)
 }
 
 // Makes the merge that's on trial, which has to have been extended to the neighbors.
-pub fn Census.merge(edit self, trial: Trial) {
-  @join_borders(trial.from, trial.into)
-  for pool in trial.pools {
-    // A neighboring kind's group that's only renamed costs the same as before.
-    is_repriced = pool.key.kind == trial.into or not trial.is_alone(pool)
-    if is_repriced { trial.each_part(pool, id => @take_out(id)) }
-
-    kept = trial.first_part(pool)
-    if not pool.was_there {
-      group = copy @groups.all[kept]
-      if group.kind == trial.from or group.shape() != pool.shape() {
-        @kinds[pool.key.kind].shapes[pool.shape()].groups.push(kept)
-      }
-
-      @groups.rename(kept, pool.key, pool.mask)
+pub simd fn Census.merge(edit self, trial: Trial) {
+  election = trial.election
+  @join_borders(election.from, election.into)
+  @change_leaders(election)
+  for batch in trial.moving.chunks(batch_size) {
+    var hashes = [u64(0); batch_size]
+    for at, id in batch {
+      hashes[at] = @groups.all[id].merged_key(election.from, election.into).hash()
+      @groups.prefetch_slot(hashes[at])
     }
 
-    if not trial.is_alone(pool) {
-      trial.each_part(pool, id => if id != kept { @groups.pool(id, kept) })
-    }
-
-    if is_repriced { @add_prices(pool.key.kind, pool.shape(), pool.vote, 1) }
+    for hash in hashes[..batch.size] { @groups.prefetch_match(hash) }
+    for at, id in batch { @move(id, hashes[at], election) }
   }
 
-  @join_tiles(trial)
+  @join_tiles(election)
 }
 
-inline fn Census.take_out(edit self, id: GroupId) {
+const batch_size = 128
+
+fn Census.change_leaders(edit self, election: Election) {
+  var groups = List<GroupId>()
+  for shape, leader in election.leaders {
+    before = replace(edit @shape_tiles[election.into][shape], leader.tile)
+    if before == leader.tile { continue }
+    groups.clear()
+    listed = @kinds[election.into].shapes[shape].groups
+    @groups.select(listed, edit groups, group => group.shape() == shape)
+    for id in groups {
+      group = copy @groups.all[id]
+      if not group.may_have(before, leader.tile) { continue }
+      @add_prices(group, @groups.vote(group, before), -1)
+      @add_prices(group, @vote(group), 1)
+    }
+
+    @kinds[election.into].shapes[shape].groups = groups
+  }
+}
+
+// Gives a group its new pattern, or pools it with the one that has it.
+inline fn Census.move(edit self, id: GroupId, hash: u64, election: Election) {
   group = copy @groups.all[id]
-  vote = @groups.vote(group, @shape_tiles[group.kind][group.shape()])
-  @add_prices(group.kind, group.shape(), vote, -1)
+  key = group.merged_key(election.from, election.into)
+  if @groups.find(key, hash) is some(resident) {
+    @add_prices(group, @vote(group), -1)
+    @reprice(resident, -1)
+    @groups.pool(id, resident)
+    @reprice(resident, 1)
+  } else if key.kind == election.into {
+    @add_prices(group, @vote(group), -1)
+    @groups.rename(id, key, election.merged_mask(group))
+    @reprice(id, 1)
+    shape = @groups.all[id].shape()
+    if group.kind != key.kind or group.shape() != shape {
+      @kinds[key.kind].shapes[shape].groups.push(id)
+    }
+  } else {
+    @groups.rename(id, key, group.mask)
+    if has_exact_rule(@vote(group)) { @groups.note_rule(hash) }
+  }
 }
 
-inline fn Census.add_prices(edit self, kind: Kind, shape: Int, vote: Vote, sign: Int) {
-  @kinds[kind].exact_rules += sign * Int(has_exact_rule(vote))
-  edit count = @kinds[kind].shapes[shape]
+inline fn Census.reprice(edit self, id: GroupId, sign: Int) {
+  group = copy @groups.all[id]
+  @add_prices(group, @vote(group), sign)
+}
+
+inline fn Census.add_prices(edit self, group: Group, vote: Vote, sign: Int) {
+  edit count = @kinds[group.kind].shapes[group.shape()]
   count.bits += sign * @prices.of_group(vote)
   count.orphan_bits += sign * @prices.of_orphan(vote)
+  if has_exact_rule(vote) {
+    @kinds[group.kind].exact_rules += sign
+    if sign == 1 { @groups.note_rule(group.key().hash()) }
+  }
 }
 
 // Call this while the groups still have their old patterns.
@@ -222,24 +281,26 @@ fn Census.join_border(edit self, place: u32, kept: u32, other: Kind, into: Kind)
   }
 }
 
-fn Census.join_tiles(edit self, trial: Trial) {
-  var counts = List<Int>()
-  for shape in 0..shape_count { trial.append_counts(self, shape, edit counts) }
+fn Census.join_tiles(edit self, election: Election) {
+  (tiles, weight) = (@kinds[election.from].tiles.take(), @kinds[election.from].weight)
+  @kinds[election.from].shapes = []
 
-  edit from = @kinds[trial.from]
-  (tiles, weight) = (from.tiles.take(), from.weight)
-  (from.counts, from.shapes) = ([], [])
-
-  edit into = @kinds[trial.into]
+  edit into = @kinds[election.into]
   for tile in tiles {
-    (@kind_of[tile], @place_of[tile]) = (trial.into, u16(into.tiles.size))
+    (@kind_of[tile], @place_of[tile]) = (election.into, u16(into.tiles.size))
     into.tiles.push(tile)
   }
 
-  (into.usual, into.runs, into.counts) = (trial.usual, trial.runs, counts)
+  (into.usual, into.runs) = (election.usual, election.runs)
   into.weight += weight
-  for shape, leader in trial.leaders {
-    into.shapes[shape].leader = leader
-    @shape_tiles[trial.into][shape] = leader.tile
+  for shape, edit count in into.shapes {
+    (count.leader, count.runner_up) = (election.leaders[shape], -1)
+  }
+
+  for member, tile in into.tiles {
+    for shape, edit count in into.shapes {
+      @counts[tile][shape] += election.shifts[member][shape]
+      if tile != count.leader.tile { count.runner_up = max(count.runner_up, @counts[tile][shape]) }
+    }
   }
 }

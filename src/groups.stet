@@ -1,10 +1,12 @@
 // A *group* is all the cells that have one pattern of kinds. At first each window is a group, and
 // has the same number. As kinds merge, groups whose patterns become alike are pooled.
 import ./neighbors { Neighbors }
-import ./pattern { Kind, Shape, center, mask_of, shape_by_mask }
+import ./pattern { Kind, Shape, center, mask_of, outside, shape_by_mask }
 import ./survey { TileId, Window }
 
 pub type GroupId = u32
+
+const lookahead = 32
 
 // A pattern of kinds.
 pub data Key { neighbors: Neighbors, kind: Kind }
@@ -19,17 +21,43 @@ pub inline fn Tally.beats(self, other: Tally) -> Bool {
 // All that decides which tile the rules give a group. `hits` are the cells that have its shape's.
 pub data Vote { cells: Size, top: Tally, hits: Size }
 
+pub inline fn Vote.challenge(edit self, tally: Tally) {
+  if tally.beats(@top) { @top = tally }
+}
+
+// Adds a tile that hasn't been counted yet.
+pub inline fn Vote.add(edit self, tally: Tally, shapes_tile: TileId) {
+  @cells += tally.cells
+  if tally.tile == shapes_tile { @hits = tally.cells }
+  @challenge(tally)
+}
+
 pub type Group {
   pub readonly neighbors: Neighbors,
-  amount: u32,                 // how many cells there are, or if it's mixed, its place in `mixes`
+  pub readonly amount: u32,    // how many cells there are, or if it's mixed, its place in `mixes`
   pub readonly next: GroupId,  // the windows that have been pooled form a ring
   pub readonly kind: Kind,
-  pub readonly tile: TileId,  // of the window with this number
-  pub readonly mask: u8,      // of the neighbors that continue its terrain
-  is_mixed: Bool,
+  pub readonly tile: TileId,      // of the window with this number
+  pub readonly mask: u8,          // of the neighbors that continue its terrain
+  pub readonly is_at_edge: Bool,  // whether a neighbor is outside the level
+  pub readonly is_mixed: Bool,
 }
 
 pub inline fn Group.key(self) -> Key { Key { neighbors: @neighbors, kind: @kind } }
+
+// Its pattern once one kind has joined another.
+pub inline fn Group.merged_key(self, from: Kind, into: Kind) -> Key {
+  Key {
+    neighbors: @neighbors.replacing(from, into),
+    kind: if @kind == from { into } else { @kind },
+  }
+}
+
+pub inline fn Group.has_only(self, tile: TileId) -> Bool { (@tile == tile) & (not @is_mixed) }
+
+pub inline fn Group.may_have(self, first: TileId, second: TileId) -> Bool {
+  (@tile == first) | (@tile == second) | @is_mixed
+}
 
 pub inline fn Group.shape(self) -> Shape { shape_by_mask[@mask] }
 
@@ -42,6 +70,7 @@ pub type Groups {
   mixes: List<Tally>,
   gone: List<u64>,  // a bit for each group that has been pooled into another
   live_count: Size,
+  ruled: List<u64>,  // a bit by hash, which is set for every pattern that has had an exact rule
 
   // A hash table. Each slot is 0, or has a group's number + 1 under some bits of its hash. A slot
   // is left behind when its group changes, until there are so many that the table is made again.
@@ -57,6 +86,7 @@ pub fn Groups.of(windows_of: [List<Window>]) -> Groups {
     mixes: [],
     gone: List.filled(count.ceil_div(64), u64(0)),
     live_count: count,
+    ruled: List.filled(1 << (count / 64).bit_width(), u64(0)),
     slots: [],
     slots_used: 0,
     id_mask: u32((1 << count.bit_width()) - 1),
@@ -66,14 +96,16 @@ pub fn Groups.of(windows_of: [List<Window>]) -> Groups {
   for windows in windows_of {
     for window in windows {
       tile = window.tiles[center]
+      neighbors = Neighbors.of(window.tiles)
       is_mixed = window.cells > u32.max_value()
       groups.all.push(Group {
-        neighbors: Neighbors.of(window.tiles),
+        neighbors,
         amount: u32(if is_mixed { groups.add_mix(tile, window.cells) } else { window.cells }),
         next: u32(groups.all.size),
         kind: tile,
         tile,
         mask: mask_of(window.tiles),
+        is_at_edge: neighbors.has(outside),
         is_mixed,
       })
     }
@@ -92,6 +124,35 @@ fn Groups.add_mix(edit self, tile: TileId, cells: Size) -> Int {
 inline fn Groups.tallies(self, mix: u32) -> [Tally] { @mixes[mix + 1..mix + 1 + @mixes[mix].tile] }
 
 pub inline fn Groups.is_live(self, id: GroupId) -> Bool { (@gone[id >> 6] >> (id & 63)) & 1 == 0 }
+
+// Appends the wanted ones of some groups, leaving out those that have been pooled. They're far
+// apart in memory, so each is fetched well before it's read.
+pub inline fn Groups.select(
+  self,
+  ids: [GroupId],
+  edit chosen: List<GroupId>,
+  is_wanted: fn(Group) -> Bool,
+) {
+  start = chosen.size
+  var end = start
+  chosen.extend(ids)
+  for id in ids {
+    chosen[end] = id
+    end += Int(@is_live(id))
+  }
+
+  for id in chosen[start..min(start + lookahead, end)] { @all.prefetch(id) }
+  var kept = start
+  for at in start..end {
+    if at + lookahead < end { @all.prefetch(chosen[at + lookahead]) }
+    group = @all[chosen[at]]
+    @prefetch_tallies(group)
+    chosen[kept] = chosen[at]
+    kept += Int(is_wanted(group))
+  }
+
+  chosen.truncate(kept)
+}
 
 // Visits each window of some groups, with its group's place among them. Following the rings side by
 // side lets their loads overlap.
@@ -148,15 +209,16 @@ inline fn Groups.tag(self, hash: u64) -> u32 { u32.wrap(hash) & ~@id_mask }
 pub inline fn Groups.prefetch_slot(self, hash: u64) { @slots.prefetch(@home(hash)) }
 
 pub inline fn Groups.prefetch_match(self, hash: u64) {
-  var at = @home(hash)
-  while @slots[at] != 0 {
-    if @slots[at] & ~@id_mask == @tag(hash) { @all.prefetch(Int(@slots[at] & @id_mask) - 1) }
-    at = if at + 1 == @slots.size { 0 } else { at + 1 }
+  var found = u32(0)
+  for slot in @slots[@home(hash)..].first_items(4) {
+    found |= if slot & ~@id_mask == @tag(hash) { slot & @id_mask } else { 0 }
   }
+
+  @all.prefetch(max(Int(found) - 1, 0))
 }
 
 pub inline fn Groups.prefetch_tallies(self, group: Group) {
-  if group.is_mixed { @mixes.prefetch(group.amount) }
+  @mixes.prefetch(Int(group.is_mixed) * group.amount)
 }
 
 pub inline fn Groups.find(self, key: Key, hash: u64) -> GroupId? {
@@ -171,6 +233,16 @@ pub inline fn Groups.find(self, key: Key, hash: u64) -> GroupId? {
   }
 
   none
+}
+
+inline fn Groups.ruled_word(self, hash: u64) -> Int { Int(hash >> 20) & (@ruled.size - 1) }
+
+pub inline fn Groups.may_have_rule(self, hash: u64) -> Bool {
+  (@ruled[@ruled_word(hash)] >> ((hash >> 14) & 63)) & 1 == 1
+}
+
+pub fn Groups.note_rule(edit self, hash: u64) {
+  @ruled[@ruled_word(hash)] |= u64(1) << ((hash >> 14) & 63)
 }
 
 inline fn Groups.enter(edit self, id: GroupId, hash: u64) {
@@ -193,7 +265,7 @@ fn Groups.make_table(edit self) {
 }
 
 // Gives a group a pattern that no other has.
-pub fn Groups.rename(edit self, id: GroupId, key: Key, mask: u8) {
+pub inline fn Groups.rename(edit self, id: GroupId, key: Key, mask: u8) {
   edit group = @all[id]
   (group.neighbors, group.kind, group.mask) = (key.neighbors, key.kind, mask)
   if 10 * @slots_used < 7 * @slots.size { @enter(id, key.hash()) } else { @make_table() }

@@ -2,6 +2,7 @@
 // and changes only what a merge changes.
 import ./census { Census, is_listed }
 import ./codes { Order, index_bits, number_bits }
+import ./election { Election }
 import ./encode { best_kind_order, fixed_front_bits, pack_size }
 import ./format
 import ./gaps { Gaps }
@@ -122,59 +123,67 @@ fn Ledger.size_with(self, totals: Totals) -> Int {
 pub fn Ledger.enter(edit self, places: Places, census: Census, trial: Trial, limit: Int) -> Bool {
   claim if result { @size < limit } else { @size == old @size }
 
+  election = trial.election
   var totals = copy @totals
   @change_rules(edit totals, places, census, trial)
 
   // The merged kind starts with no code, and takes the place of both.
   for ranked in totals.ranking {
-    if ranked.kind != trial.from and ranked.kind != trial.into { continue }
+    if ranked.kind != election.from and ranked.kind != election.into { continue }
     for count in @runs_of[ranked.kind] {
       totals.kind_code_bits[count.level] -= ranked.code_bits * count.runs
     }
   }
 
-  totals.ranking.retain(ranked => ranked.kind != trial.from and ranked.kind != trial.into)
-  merged = Ranked { kind: trial.into, usual: trial.usual.tile, runs: trial.runs }
+  totals.ranking.retain(ranked => ranked.kind != election.from and ranked.kind != election.into)
+  merged = Ranked { kind: election.into, usual: election.usual.tile, runs: election.runs }
   totals.ranking.insert(totals.ranking.partition_point(other => other.key() < merged.key()), merged)
-  joined = @join_runs(places, census, trial)
-  unjoined = replace(edit @runs_of[trial.into], joined)
+  joined = @join_runs(places, census, election)
+  unjoined = replace(edit @runs_of[election.into], joined)
   totals.assign_codes(@runs_of)
 
   @run_ends.settle(places.layout)
   @exceptions.settle(places.layout)
   size = @size_with(totals)
   if size >= limit {
-    @runs_of[trial.into] = unjoined
+    @runs_of[election.into] = unjoined
     @run_ends.undo(places.layout)
     @exceptions.undo(places.layout)
     return false
   }
 
-  (@size, @totals, @runs_of[trial.from]) = (size, totals, [])
+  (@size, @totals, @runs_of[election.from]) = (size, totals, [])
   @run_ends.keep(places.layout)
   @exceptions.keep(places.layout)
   true
 }
 
 // Joins the runs that meet, and returns those of the merged kind.
-fn Ledger.join_runs(edit self, places: Places, census: Census, trial: Trial) -> List<LevelRuns> {
+fn Ledger.join_runs(
+  edit self,
+  places: Places,
+  census: Census,
+  election: Election,
+) -> List<LevelRuns> {
   var beginnings = List<GroupId>(), windows = List<GroupId>()
-  for id in trial.border {
+  for id in election.border {
     group = census.groups.all[id]
-    other = if group.kind == trial.from { trial.into } else { trial.from }
+    other = if group.kind == election.from { election.into } else { election.from }
     if group.neighbors.west() == other { beginnings.push(id) }
   }
 
   census.groups.each_window(beginnings, (_, window) => windows.push(window))
   var runs = @run_ends.levels.map(level => -level.marks)
   places.each_cell(windows, position => @run_ends.flip(places.layout, position - 1))
-  for tile in census.kinds[trial.from].tiles {
+  for tile in census.kinds[election.from].tiles {
     for wrap in places.wraps[tile] {
-      if census.kind_of[wrap.other] == trial.into { @run_ends.flip(places.layout, wrap.last_cell) }
+      if census.kind_of[wrap.other] == election.into {
+        @run_ends.flip(places.layout, wrap.last_cell)
+      }
     }
   }
 
-  for kind in [trial.from, trial.into] {
+  for kind in [election.from, election.into] {
     for count in @runs_of[kind] { runs[count.level] += count.runs }
   }
 
@@ -195,13 +204,14 @@ fn Ledger.change_rules(
   census: Census,
   trial: Trial,
 ) {
-  for kind in [trial.from, trial.into] {
+  election = trial.election
+  for kind in [election.from, election.into] {
     count = census.kinds[kind]
     totals.rule_bits -= @shape_rule_bits(count.shapes.map(shape => shape.leader), count.usual)
   }
 
-  totals.rule_bits += @shape_rule_bits(trial.leaders, trial.usual)
-  totals.rule_bits -= number_bits(census.kinds[trial.from].exact_rules, 0)
+  totals.rule_bits += @shape_rule_bits(election.leaders, election.usual)
+  totals.rule_bits -= number_bits(census.kinds[election.from].exact_rules, 0)
   var more_rules = Map<Kind, Int>(), repainted = List<GroupId>(), tiles = List<(TileId, TileId)>()
   for pool in trial.pools {
     var more = Int(has_exact_rule(pool.vote))
@@ -213,7 +223,7 @@ fn Ledger.change_rules(
       vote = census.groups.vote(group, shapes_tile)
       if has_exact_rule(vote) {
         totals.add_exact_rule(group.key(), @tile_bits, -1)
-        if group.kind != trial.from { more -= 1 }
+        if group.kind != election.from { more -= 1 }
       }
 
       was_painted = painted_tile(vote, shapes_tile)

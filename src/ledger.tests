@@ -16,7 +16,8 @@ fn check_sizes(levels: [Level], count: Int, edit rng: random.Rng) {
     (first, second) = rng.choice(touching(census)) else return
     merged = Grouping { kinds: census.kind_of }.with_moved(census.kinds[second].tiles, first)
     size = encode(survey, merged).size
-    _ = trial.weigh(census, first, second)
+    _ = trial.begin(census, first, second)
+    _ = trial.weigh(census)
     trial.extend_to_neighbors(census)
 
     // A merge that only ties is refused, and leaves no trace.

@@ -36,6 +36,12 @@ pub inline fn RulePrices.of_group(self, vote: Vote) -> Int {
 // What it would cost if its shape's tile were none of its own.
 pub inline fn RulePrices.of_orphan(self, vote: Vote) -> Int { @of_group(Vote { ..vote, hits: 0 }) }
 
+// What it would cost if all of its cells had one tile.
+pub inline fn RulePrices.of_plain_orphan(self, cells: Int) -> Int {
+  (rule, exceptions) = (exact_rule_bits + Int(@tile_bits), @of_exceptions(cells))
+  if cells >= min_exact_gain { rule } else { exceptions }
+}
+
 // What a kind costs, apart from its groups and its runs.
 pub fn RulePrices.of_shapes(self, listed_shapes: Int) -> Int {
   kind_header_bits + Int(@tile_bits) + listed_shapes * (shape_rule_bits + Int(@tile_bits))

@@ -111,73 +111,121 @@ fn Search.run_round(edit self, places: Places, run_bits: F64, held_back: TileId?
     not is_held and not @refused.has(@attempt(merge))
   })
 
-  // Most merges are never weighed, since the most that they could gain leaves them under the bar.
-  ceilings = @most_gains(round, merges)
-  var unweighed = Heap.of(ceilings, Promise.outranks), weighed = Heap<Promise>()
+  var queue = Heap.of(@first_guesses(round, merges), Candidate.outranks)
 
   // Once a merge is made, those that promise under half as much wait for the next round. By then a
   // better partner may have grown, and a merge that's made too early can't be undone.
-  var bar = 0.0
-  loop {
-    // Merges are ranked by their gains before any was made, so weigh all that may yet be wanted.
-    while bar == 0.0
-        and unweighed.peek() is some(next)
-        and next.gain > max(weighed.peek()?.gain else 0.0, 0.0) / 2.0 {
-      index = next.index
-      unweighed.pop(Promise.outranks)
-      weighed.push(Promise { gain: @weigh(round, merges[index]), index }, Promise.outranks)
-    }
+  first = @find_first_merge(places, round, edit queue) else return false
+  bar = first.gain / 2.0
 
-    best = weighed.pop(Promise.outranks) else break
-    if best.gain <= bar { break }
-    if @weigh(round, merges[best.index]) > bar and @offer(places, merges[best.index]) {
-      round.bits[@trial.into] = round.prices.bits(@census.cost(@trial.into))
-      bar = max(bar, best.gain / 2.0)
-    }
+  // The others are ranked by their gains before any merge was made.
+  var others = queue.into_list().filter(candidate => candidate.gain > bar)
+  sharpen_all(@census, round, edit others, :exact, bar)
+  @make(edit round, first.merge)
+  others.sort_with(Candidate.outranks)
+  for other in others {
+    if other.gain <= bar { break }
+    var again = Candidate { ..other, step: :unseen, gain: F64.infinity() }
+    again.sharpen(@census, round, edit @trial, :exact, bar)
+    if again.gain > bar and @offer(places, other.merge) { @make(edit round, other.merge) }
   }
 
-  bar > 0.0
+  true
 }
 
-// `index` is the merge's place among the round's. The earlier wins a tie.
-data Promise { gain: F64, index: Int }
-
-fn Promise.outranks(self, other: Promise) -> Bool {
-  @gain > other.gain or (@gain == other.gain and @index < other.index)
+// Offers the merges in the order of their gains, and returns the first that the ledger enters.
+fn Search.find_first_merge(
+  edit self,
+  places: Places,
+  round: Round,
+  edit queue: Heap<Candidate>,
+) -> Candidate? {
+  loop {
+    var next = try queue.pop(Candidate.outranks)
+    if next.gain <= 0.0 { return none }
+    if next.step is :exact { next.step = :unseen }
+    rival = queue.peek()?.gain else 0.0
+    next.sharpen(@census, round, edit @trial, :exact, rival / 2.0)
+    if next.step is not :exact or queue.peek() is some(other) and other.outranks(next) {
+      queue.push(next, Candidate.outranks)
+    } else if next.gain > 0.0 and @offer(places, next.merge) {
+      return next
+    }
+  }
 }
 
-// Returns the most that each merge could gain, leaving out those that are known to lose.
-fn Search.most_gains(edit self, round: Round, merges: [Merge]) -> List<Promise> {
-  var ceilings = List<Ceiling>()
+// Returns a ceiling on each merge's gain, leaving out those that are known to lose.
+fn Search.first_guesses(edit self, round: Round, merges: [Merge]) -> List<Candidate> {
+  var candidates = List<Candidate>()
   for index, merge in merges {
     (first, second) = @kinds_of(merge)
     border = @census.border_of(first, second)
     rule_bits = @census.prices.of_exceptions(@conflicts[border])
     gain = round.gain(first, second, Cost { rule_bits, runs: @census.runs_together(first, second) })
-    if gain > 0.0 {
-      ceilings.push(Ceiling { first, second, border, promise: Promise { gain, index } })
-    }
+    if gain > 0.0 { candidates.push(Candidate { merge, index, border, gain }) }
   }
 
-  lower_ceilings(@census, round, edit ceilings)
-  for ceiling in ceilings {
-    @conflicts[ceiling.border] = max(@conflicts[ceiling.border], ceiling.conflicts)
+  sharpen_all(@census, round, edit candidates, :rough, 0.0)
+  for candidate in candidates {
+    @conflicts[candidate.border] = max(@conflicts[candidate.border], candidate.conflicts)
   }
 
-  ceilings.map(ceiling => ceiling.promise)
+  candidates.filter(candidate => candidate.gain > 0.0)
 }
 
-data Ceiling { first: Kind, second: Kind, border: u32, promise: Promise, conflicts: Int = 0 }
+// How well a merge's gain is known. Until it's exact, it's a ceiling.
+type Step = unseen | rough | close | exact
+
+data Candidate {
+  merge: Merge,
+  index: Int,  // among the round's merges. The earlier wins a tie
+  border: u32,
+  gain: F64,
+  step: Step = :unseen,
+  conflicts: Int = 0,
+}
+
+fn Candidate.outranks(self, other: Candidate) -> Bool {
+  @gain > other.gain or (@gain == other.gain and @index < other.index)
+}
+
+// Works out the gain as far as `last`, but stops once it's known not to be over the bar.
+fn Candidate.sharpen(
+  edit self,
+  census: Census,
+  round: Round,
+  edit trial: Trial,
+  last: Step,
+  bar: F64,
+) {
+  if Int(@step) >= Int(last) { return }
+  (first, second) = (census.kind_of[@merge.first], census.kind_of[@merge.second])
+  if first == second {
+    (@gain, @step) = (0.0, :exact)
+    return
+  }
+
+  is_known = @step is :unseen and last is :exact
+  rough = trial.begin(census, first, second)
+  @conflicts = trial.election.interior_vote.cells - trial.election.interior_vote.top.cells
+  if @step is :unseen {
+    (@gain, @step) = (min(@gain, round.gain(first, second, rough)), :rough)
+  }
+
+  if last is :rough or @gain <= bar { return }
+  if @step is :rough and not is_known {
+    (@gain, @step) = (min(@gain, round.gain(first, second, trial.least_cost(census))), :close)
+    if @gain <= bar { return }
+  }
+
+  (@gain, @step) = (round.gain(first, second, trial.weigh(census)), :exact)
+}
 
 // Cores that have finished their own plans join in.
-fn lower_ceilings(census: Census, round: Round, edit ceilings: [Ceiling]) {
-  ceilings.parallel_chunks(ceilings.size / 16 + 1, (_, edit part) => {
+fn sharpen_all(census: Census, round: Round, edit candidates: [Candidate], last: Step, bar: F64) {
+  candidates.parallel_chunks(candidates.size / 8 + 1, (_, edit part) => {
     var trial = Trial(census.kinds.size)
-    for edit ceiling in part {
-      cost = trial.least_cost(census, ceiling.first, ceiling.second)
-      ceiling.promise.gain = round.gain(ceiling.first, ceiling.second, cost)
-      ceiling.conflicts = trial.conflicts()
-    }
+    for edit candidate in part { candidate.sharpen(census, round, edit trial, last, bar) }
   })
 }
 
@@ -190,28 +238,24 @@ fn Search.attempt(self, merge: Merge) -> Attempt {
   Attempt { merge, tile_count: @census.kinds[first].tiles.size + @census.kinds[second].tiles.size }
 }
 
-// Puts a merge on trial, and returns its estimated gain.
-fn Search.weigh(edit self, round: Round, merge: Merge) -> F64 {
-  (first, second) = @kinds_of(merge)
-  if first == second { return 0.0 }
-  cost = @trial.weigh(@census, first, second)
-  round.gain(first, second, cost)
-}
-
-// Makes the merge that's on trial if the complete pack is smaller with it. Returns whether it did.
+// Enters the merge that's on trial in the ledger, if the complete pack is smaller with it. Returns
+// whether it did.
 fn Search.offer(edit self, places: Places, merge: Merge) -> Bool {
-  claim if result { @ledger.size < old @ledger.size } else { identical(@census, old @census) }
+  claim if result { @ledger.size < old @ledger.size } else { @ledger.size == old @ledger.size }
 
   @trial.extend_to_neighbors(@census)
   size = @ledger.size
-  if not @ledger.enter(places, @census, @trial, size) {
-    @refused.add(@attempt(merge))
-    return false
-  }
+  if @ledger.enter(places, @census, @trial, size) { return true }
+  @refused.add(@attempt(merge))
+  false
+}
 
-  @labels[@trial.into] = @labels[@census.kind_of[merge.first]]
+// Makes the merge that the ledger has just entered.
+fn Search.make(edit self, edit round: Round, merge: Merge) {
+  into = @trial.election.into
+  @labels[into] = @labels[@census.kind_of[merge.first]]
   @census.merge(@trial)
-  true
+  round.bits[into] = round.prices.bits(@census.cost(into))
 }
 
 // How much a kind touches another.

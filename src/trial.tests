@@ -19,9 +19,9 @@ test "through any merges, trials and the census agree with learning afresh" (see
   while rng.choice(touching(census)) is some((first, second)) {
     grouping = Grouping { kinds: census.kind_of }
     merged = grouping.with_moved(census.kinds[second].tiles, first)
-    least = trial.least_cost(census, first, second)
-    cost = trial.weigh(census, first, second)
-    expect least.rule_bits <= cost.rule_bits and least.runs == cost.runs
+    floors = [trial.begin(census, first, second), trial.least_cost(census)]
+    cost = trial.weigh(census)
+    expect floors.all(floor => floor.rule_bits <= cost.rule_bits and floor.runs == cost.runs)
     expect run_prices.bits(cost) == plain_bits(survey, merged, first)
     if rng.below(2) == 0 { continue }
 
