@@ -2,7 +2,7 @@
 // visiting only the groups that have the lighter of the two kinds in their patterns.
 import ./election { Election }
 import ./groups { Group, GroupId, Groups, Tally, Vote }
-import ./pattern { Kind, center, east, neighbors, outside, shape_count, south, west }
+import ./pattern { Kind, center, east, neighbors, outside, shape_count, shape_of, south, west }
 import ./prices { Cost, RulePrices, has_exact_rule }
 import ./survey { Survey, TileId }
 import ./trial { Trial }
@@ -48,12 +48,12 @@ pub type Census {
   pub readonly shape_tiles: List<[TileId; shape_count]>,  // by kind, its shapes' leaders again
 }
 
-// Starts with every tile in a kind of its own.
-pub fn Census.of(survey: Survey) -> Census {
+// Starts with every tile in a kind of its own. `numbers` is from `number_windows`.
+pub fn Census.of(survey: Survey, numbers: [GroupId]) -> Census {
   tile_count = survey.palette.size
   var census = Census {
     prices: RulePrices { tile_bits: u8(max(tile_count - 1, 0).bit_width()) },
-    groups: Groups.of(survey.windows_of),
+    groups: Groups.of(survey.windows_of, numbers),
     kinds: List.filled_by(tile_count, tile => lone_tile(u16(tile))),
     borders: [],
     counts: List.filled(tile_count, [0; shape_count]),
@@ -62,8 +62,8 @@ pub fn Census.of(survey: Survey) -> Census {
     shape_tiles: List.filled_by(tile_count, tile => [u16(tile); shape_count]),
   }
 
-  census.count_shapes(survey)
-  census.find_borders(survey)
+  census.count_shapes(survey, numbers)
+  census.find_borders(survey, numbers)
   census
 }
 
@@ -76,30 +76,29 @@ fn lone_tile(tile: TileId) -> KindCount {
   }
 }
 
-fn Census.count_shapes(edit self, survey: Survey) {
-  var id = u32(0)
+fn Census.count_shapes(edit self, survey: Survey, numbers: [GroupId]) {
   for tile, windows in survey.windows_of {
     edit kind = @kinds[tile]
     for window in windows {
-      shape = @groups.all[id].shape()
+      shape = shape_of(window.tiles)
       kind.usual.cells += window.cells
       @counts[tile][shape] += window.cells
       if window.tiles[west] != tile { kind.runs += window.cells }
       edit count = kind.shapes[shape]
       count.leader.cells += window.cells
-      count.orphan_bits += @prices.of_orphan(@groups.vote(@groups.all[id], u16(tile)))
-      count.groups.push(id)
-      id += 1
+      count.orphan_bits += @prices.of_plain_orphan(window.cells)
+      count.groups.push(numbers[window.id])
     }
   }
 }
 
-fn Census.find_borders(edit self, survey: Survey) {
+fn Census.find_borders(edit self, survey: Survey, numbers: [GroupId]) {
   unknown = u32.max_value()
-  var id = u32(0), border_with = List.filled(@kinds.size, unknown)
+  var border_with = List.filled(@kinds.size, unknown)
   for tile, windows in survey.windows_of {
     for other, border in @kinds[tile].borders { border_with[other] = border }
     for window in windows {
+      id = numbers[window.id]
       for place in neighbors {
         other = window.tiles[place]
         if other == tile or other == outside { continue }
@@ -109,11 +108,10 @@ fn Census.find_borders(edit self, survey: Survey) {
         if place == east { border.side_by_side += window.cells }
         if place == east or place == south {
           border.contacts += window.cells
-          border.first_contact = min(border.first_contact, 9 * Int(id) + place)
+          border.first_contact =
+            min(border.first_contact, (tile << 36) + 9 * Int(window.id) + place)
         }
       }
-
-      id += 1
     }
 
     for other, _ in @kinds[tile].borders { border_with[other] = unknown }

@@ -36,18 +36,19 @@ pub type Gaps {
   pub readonly levels: List<LevelGaps>,
   words: List<u64>,
   kept_levels: List<LevelGaps>,
-  kept_words: List<u64>,
+  flipped: List<Size> = [],
 }
 
 pub fn Gaps.new(layout: Layout, fixed_order: Order?) -> Gaps {
   levels = List.filled(layout.levels.size, LevelGaps { order: fixed_order else 0 })
   words = List.filled(layout.level_of_word.size, u64(0))
-  Gaps { fixed_order, levels, words, kept_levels: levels, kept_words: words }
+  Gaps { fixed_order, levels, words, kept_levels: levels }
 }
 
 // Marks a cell, or unmarks it. Call `settle` before reading the levels' bits.
 pub inline fn Gaps.flip(edit self, layout: Layout, position: Size) {
   @words[position >> 6] ^= u64(1) << (position & 63)
+  @flipped.push(position)
   sign = 2 * Int((@words[position >> 6] >> (position & 63)) & 1) - 1
   extent = layout.levels[layout.level_of(position)]
   edit level = @levels[layout.level_of(position)]
@@ -118,24 +119,13 @@ inline fn count_bits(words: [u64], order: Order) -> Int {
   bits
 }
 
-pub fn Gaps.keep(edit self, layout: Layout) {
-  for at, edit level in @levels {
-    if level.effort == 0 { continue }
-    level.effort = 0
-    @kept_levels[at] = level
-    copy_level(layout.levels[at], @words, edit @kept_words)
-  }
+pub fn Gaps.keep(edit self) {
+  for edit level in @levels { level.effort = 0 }
+  @kept_levels.copy_from(@levels)
+  @flipped = []
 }
 
-pub fn Gaps.undo(edit self, layout: Layout) {
-  for at, edit level in @levels {
-    if level.effort == 0 { continue }
-    level = @kept_levels[at]
-    copy_level(layout.levels[at], @kept_words, edit @words)
-  }
-}
-
-fn copy_level(extent: Extent, from: [u64], edit to: [u64]) {
-  (first, end) = (extent.first_word(), extent.end_word())
-  to[first..end].copy_from(from[first..end])
+pub fn Gaps.undo(edit self) {
+  @levels.copy_from(@kept_levels)
+  for position in @flipped.take() { @words[position >> 6] ^= u64(1) << (position & 63) }
 }

@@ -31,9 +31,9 @@ test "a level's bits are those of its gaps, through flips that are kept or undon
     expect gaps.levels.map(level => level.bits)
       == marks.map(level => plain_bits(level, fixed_order))
     if rng.below(3) == 0 {
-      gaps.undo(layout)
+      gaps.undo()
     } else {
-      gaps.keep(layout)
+      gaps.keep()
       kept = marks
     }
   }

@@ -1,5 +1,5 @@
-// A *group* is all the cells that have one pattern of kinds. At first each window is a group, and
-// has the same number. As kinds merge, groups whose patterns become alike are pooled.
+// A *group* is all the cells that have one pattern of kinds. At first each window is a group of
+// its own. As kinds merge, groups whose patterns become alike are pooled.
 import ./neighbors { Neighbors }
 import ./pattern { Kind, Shape, center, mask_of, outside, shape_by_mask }
 import ./survey { TileId, Window }
@@ -79,10 +79,55 @@ pub type Groups {
   id_mask: u32,
 }
 
-pub fn Groups.of(windows_of: [List<Window>]) -> Groups {
-  count = windows_of.sum(windows => windows.size)
+// Returns the group that each window starts as, by the window's id. Most merges are of rare tiles,
+// so windows with the same rarest tile are put together, where they're read with fewer cache
+// misses.
+pub fn number_windows(windows_of: [List<Window>]) -> List<GroupId> {
+  by_rarity =
+    windows_of.map(windows => windows.sum(window => window.cells)).sorted_indexes((a, b) => a < b)
+  var ranks = List.filled(1 << 16, u16(0))
+  ranks[outside] = outside
+  for rank, tile in by_rarity { ranks[tile] = u16(rank) }
+
+  var numbers = List.filled(windows_of.sum(windows => windows.size), u32(0))
+  var next_by_rank = List.filled(windows_of.size, u32(0)), total = u32(0)
+  for windows in windows_of {
+    for window in windows { next_by_rank[least_rank(window, ranks)] += 1 }
+  }
+
+  for edit next in next_by_rank { (next, total) = (total, total + next) }
+  for windows in windows_of {
+    for window in windows {
+      edit next = next_by_rank[least_rank(window, ranks)]
+      numbers[window.id] = next
+      next += 1
+    }
+  }
+
+  numbers
+}
+
+inline fn least_rank(window: Window, ranks: [u16]) -> u16 {
+  var least = outside
+  for tile in window.tiles { least = min(least, ranks[tile]) }
+  least
+}
+
+const blank = Group {
+  neighbors: Neighbors { low: 0, high: 0 },
+  amount: 0,
+  next: 0,
+  kind: 0,
+  tile: 0,
+  mask: 0,
+  is_at_edge: false,
+  is_mixed: false,
+}
+
+pub fn Groups.of(windows_of: [List<Window>], numbers: [GroupId]) -> Groups {
+  count = numbers.size
   var groups = Groups {
-    all: [],
+    all: List.filled(count, blank),
     mixes: [],
     gone: List.filled(count.ceil_div(64), u64(0)),
     live_count: count,
@@ -92,22 +137,21 @@ pub fn Groups.of(windows_of: [List<Window>]) -> Groups {
     id_mask: u32((1 << count.bit_width()) - 1),
   }
 
-  groups.all.reserve_exact(count)
   for windows in windows_of {
     for window in windows {
       tile = window.tiles[center]
       neighbors = Neighbors.of(window.tiles)
       is_mixed = window.cells > u32.max_value()
-      groups.all.push(Group {
+      groups.all[numbers[window.id]] = Group {
         neighbors,
         amount: u32(if is_mixed { groups.add_mix(tile, window.cells) } else { window.cells }),
-        next: u32(groups.all.size),
+        next: numbers[window.id],
         kind: tile,
         tile,
         mask: mask_of(window.tiles),
         is_at_edge: neighbors.has(outside),
         is_mixed,
-      })
+      }
     }
   }
 

@@ -4,13 +4,19 @@ fn window(tile: TileId, around: TileId, cells: Size) -> Window {
   Window { tiles, cells, id: 0 }
 }
 
+// Numbers the windows in the order that they're given.
+fn groups_of(take windows: List<Window>) -> Groups {
+  for id, edit window in windows { window.id = u32(id) }
+  Groups.of([windows], windows.map(window => window.id))
+}
+
 fn Groups.lookup(self, kind: Kind, around: Kind) -> GroupId? {
   key = Key { neighbors: Neighbors.all(around), kind }
   @find(key, key.hash())
 }
 
 test "a group is found by its latest pattern, however often it's renamed" {
-  var groups = Groups.of([[window(0, 0, 1), window(0, 1, 1)], [window(1, 0, 1)]])
+  var groups = groups_of([window(0, 0, 1), window(0, 1, 1), window(1, 0, 1)])
   for around in u16(2)..99 {
     groups.rename(1, Key { neighbors: Neighbors.all(around), kind: 0 }, 0)
     expect groups.lookup(0, around) == 1 and groups.lookup(0, around - 1) is none
@@ -20,7 +26,7 @@ test "a group is found by its latest pattern, however often it's renamed" {
 
 test "pooled groups add up their tiles, even past 32 bits" {
   n = each(5, (1 << 32) - 1, 1 << 40)
-  var groups = Groups.of([[window(0, 0, n), window(0, 1, n)], [window(1, 0, n), window(1, 1, n)]])
+  var groups = groups_of([window(0, 0, n), window(0, 1, n), window(1, 0, n), window(1, 1, n)])
   groups.pool(3, 2)
   groups.pool(1, 2)
   expect groups.vote(groups.all[2], 0)

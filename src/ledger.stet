@@ -7,7 +7,7 @@ import ./encode { best_kind_order, fixed_front_bits, pack_size }
 import ./format
 import ./gaps { Gaps }
 import ./groups { GroupId, Key, Tally }
-import ./pattern { Kind, neighbors, outside }
+import ./pattern { Kind, neighbors, outside, west }
 import ./places { Places }
 import ./prices { has_exact_rule, painted_tile }
 import ./survey { Survey, TileId }
@@ -40,12 +40,13 @@ pub type Ledger {
   exceptions: Gaps,
 }
 
-// Starts with every tile in a kind of its own, as the census has to be.
-pub fn Ledger.new(survey: Survey, places: Places, census: Census) -> Ledger {
+// Starts with every tile in a kind of its own.
+pub fn Ledger.new(survey: Survey, places: Places) -> Ledger {
   tile_bits = index_bits(survey.palette.size)
   var ranking = List<Ranked>()
-  for kind, count in census.kinds {
-    ranking.push(Ranked { kind: u16(kind), usual: u16(kind), runs: count.runs })
+  for tile, windows in survey.windows_of {
+    runs = windows.sum(window => if window.tiles[west] == tile { 0 } else { window.cells })
+    ranking.push(Ranked { kind: u16(tile), usual: u16(tile), runs })
   }
 
   var ledger = Ledger {
@@ -86,7 +87,7 @@ fn Ledger.find_runs(edit self, survey: Survey, places: Places) {
   }
 
   @run_ends.settle(places.layout)
-  @run_ends.keep(places.layout)
+  @run_ends.keep()
 }
 
 // Gives each kind the code for its rank.
@@ -147,14 +148,14 @@ pub fn Ledger.enter(edit self, places: Places, census: Census, trial: Trial, lim
   size = @size_with(totals)
   if size >= limit {
     @runs_of[election.into] = unjoined
-    @run_ends.undo(places.layout)
-    @exceptions.undo(places.layout)
+    @run_ends.undo()
+    @exceptions.undo()
     return false
   }
 
   (@size, @totals, @runs_of[election.from]) = (size, totals, [])
-  @run_ends.keep(places.layout)
-  @exceptions.keep(places.layout)
+  @run_ends.keep()
+  @exceptions.keep()
   true
 }
 

@@ -1,6 +1,7 @@
 import random
 import ./encode { encode }
 import ./grouping { Grouping }
+import ./groups { number_windows }
 import ./level { Level }
 import ./samples { scribbles, touching }
 import ./worlds { Style, paint_world }
@@ -8,9 +9,10 @@ import ./worlds { Style, paint_world }
 // Makes merges at random, good or bad, until `count` have been made or there's one kind.
 fn check_sizes(levels: [Level], count: Int, edit rng: random.Rng) {
   survey = Survey.of(levels)
-  places = Places.of(survey)
-  var census = Census.of(survey), trial = Trial.new(survey.palette.size)
-  var ledger = Ledger(survey, places, census)
+  numbers = number_windows(survey.windows_of)
+  places = Places.of(survey, numbers)
+  var census = Census.of(survey, numbers), trial = Trial.new(survey.palette.size)
+  var ledger = Ledger(survey, places)
   expect ledger.size == encode(survey, Grouping.apart(survey.palette.size)).size
   for _ in 0..count {
     (first, second) = rng.choice(touching(census)) else return

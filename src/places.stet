@@ -14,39 +14,35 @@ pub type Places {
   pub readonly layout: Layout,
   pub readonly tile_of: List<TileId>,    // by a window's id
   pub readonly wraps: List<List<Wrap>>,  // by tile
-  window_ids: List<u32>,                 // by the number of the group that a window starts as
-  span_ends: List<Size>,                 // by a window's id, where its spans end
+  span_ends: List<Size>,                 // by the group that a window starts as
   spans: List<u64>,
 }
 
-pub fn Places.of(survey: Survey) -> Places {
+pub fn Places.of(survey: Survey, numbers: [GroupId]) -> Places {
   layout = Layout(survey.levels.map(level => level.windows.size))
-  var tile_of = List.filled(survey.window_count, u16(0)), window_ids = List<u32>()
-  window_ids.reserve_exact(survey.window_count)
+  var tile_of = List.filled(survey.window_count, u16(0))
   for windows in survey.windows_of {
-    for window in windows {
-      tile_of[window.id] = window.tiles[center]
-      window_ids.push(window.id)
-    }
+    for window in windows { tile_of[window.id] = window.tiles[center] }
   }
 
   // This is a counting sort, so `span_ends` first has the counts, and then the starts.
   var span_ends = List<Size>.filled(survey.window_count, 0), total = 0
   for level in survey.levels {
-    each_span(level.windows, (id, _, _) => { span_ends[id] += 1 })
+    each_span(level.windows, (id, _, _) => { span_ends[numbers[id]] += 1 })
   }
 
   for edit end in span_ends { (end, total) = (total, total + end) }
   var spans = List.filled(total, u64(0))
   for at, level in survey.levels {
     each_span(level.windows, (id, start, length) => {
-      spans[span_ends[id]] = u64(layout.levels[at].start + start) * longest_span + u64(length - 1)
-      span_ends[id] += 1
+      edit end = span_ends[numbers[id]]
+      spans[end] = u64(layout.levels[at].start + start) * longest_span + u64(length - 1)
+      end += 1
     })
   }
 
   wraps = find_wraps(survey, layout, tile_of)
-  Places { layout, tile_of, wraps, window_ids, span_ends, spans }
+  Places { layout, tile_of, wraps, span_ends, spans }
 }
 
 inline fn each_span(windows: [u32], visit: fn(u32, Int, Int)) {
@@ -77,9 +73,8 @@ fn find_wraps(survey: Survey, layout: Layout, tile_of: [TileId]) -> List<List<Wr
 
 // Visits the position of each cell of the windows that started as these groups.
 pub inline fn Places.each_cell(self, windows: [GroupId], visit: fn(Size)) {
-  // Each of these loops has loads that don't wait for one another.
-  ids = windows.map(window => @window_ids[window])
-  ranges = ids.map(id => (if id == 0 { 0 } else { @span_ends[id - 1] }, @span_ends[id]))
+  // A loop of its own lets these loads overlap.
+  ranges = windows.map(id => (if id == 0 { 0 } else { @span_ends[id - 1] }, @span_ends[id]))
   for at, (start, end) in ranges {
     if ranges.get(at + 16) is some(later) { @spans.prefetch(later.0) }
     for span in @spans[start..end] {

@@ -3,6 +3,7 @@ import parallel
 import ./census { Census }
 import ./encode { encode }
 import ./grouping { Grouping }
+import ./groups { number_windows }
 import ./ledger { Ledger }
 import ./pattern { Kind }
 import ./places { Places }
@@ -50,27 +51,30 @@ pub fn search(survey: Survey) -> Found {
 }
 
 fn follow_plans(survey: Survey) -> List<Outcome> {
-  (census, places) = parallel.both_complete(() => Census.of(survey), () => Places.of(survey))
-  ledger = Ledger(survey, places, census)
-  backdrop = census.kinds.find_max_by(kind => kind.usual.cells).map(tile => u16(tile))
-  parallel.map(plans, plan => {
-    var search = Search {
-      census,
-      ledger,
-      trial: Trial(census.kinds.size),
-      labels: census.kind_of,
-      refused: Set(),
-      conflicts: List.filled(census.borders.size, 0),
-    }
+  numbers = number_windows(survey.windows_of)
+  (census, (places, ledger)) = parallel.both_complete(
+    () => Census.of(survey, numbers),
+    () => {
+      found = Places.of(survey, numbers)
+      start = Ledger(survey, found)
+      (found, start)
+    },
+  )
 
-    for stage in plan {
+  backdrop = census.kinds.find_max_by(kind => kind.usual.cells).map(tile => u16(tile))
+  var searches = parallel.filled_by(plans.size - 1, _ => Search.new(census, ledger))
+  searches.push(Search.new(census, ledger))
+  searches.parallel_each((at, edit search) => {
+    for stage in plans[at] {
       search.refused.clear()
       held_back = if stage.holds_backdrop { backdrop } else { none }
       while search.run_round(places, stage.run_bits, held_back) {}
     }
+  })
 
-    kinds = search.census.kind_of.map(kind => search.labels[kind])
-    Outcome { grouping: Grouping { kinds }, size: search.ledger.size }
+  searches.map(search => Outcome {
+    grouping: Grouping { kinds: search.census.kind_of.map(kind => search.labels[kind]) },
+    size: search.ledger.size,
   })
 }
 
@@ -82,6 +86,17 @@ type Search {
   labels: List<Kind>,  // by the census's number for a kind, the grouping's. Ties go by these
   refused: Set<Attempt>,
   conflicts: List<Int>,  // by border, the most that a trial has found
+}
+
+fn Search.new(take census: Census, take ledger: Ledger) -> Search {
+  Search {
+    trial: Trial(census.kinds.size),
+    labels: census.kind_of,
+    refused: Set(),
+    conflicts: List.filled(census.borders.size, 0),
+    census,
+    ledger,
+  }
 }
 
 // Each kind's estimated bits. During a round, only those of a kind that grows are estimated again.

@@ -1,4 +1,5 @@
 import random
+import ./groups { number_windows }
 import ./plain_estimate { Prices, estimate_bits }
 import ./grouping { Grouping }
 import ./prices { RunPrices }
@@ -15,7 +16,8 @@ fn plain_bits(survey: Survey, grouping: Grouping, kind: Kind) -> F64 {
 test "through any merges, trials and the census agree with learning afresh" (seed: u64) {
   var rng = random.new(seed)
   survey = Survey.of(scribbles(edit rng))
-  var census = Census.of(survey), trial = Trial.new(survey.palette.size)
+  var census = Census.of(survey, number_windows(survey.windows_of))
+  var trial = Trial.new(survey.palette.size)
   while rng.choice(touching(census)) is some((first, second)) {
     grouping = Grouping { kinds: census.kind_of }
     merged = grouping.with_moved(census.kinds[second].tiles, first)
