@@ -173,12 +173,35 @@ pub inline fn is_listed(leader: Tally, usual: Tally) -> Bool {
   (leader.cells > 0) & (leader.tile != usual.tile)
 }
 
-// Makes the merge that's on trial, which has to have been extended to the neighbors.
-pub simd fn Census.merge(edit self, trial: Trial) {
+// Makes the merge that's on trial, which has to have been weighed.
+pub fn Census.merge(edit self, trial: Trial) {
   election = trial.election
-  @join_borders(election.from, election.into)
   @change_leaders(election)
-  for batch in trial.moving.chunks(batch_size) {
+  @move_all(trial.moving, election)
+  var moving = List<GroupId>()
+  for other, place in replace(edit @kinds[election.from].borders, Map()) {
+    @kinds[other].borders.swap_remove(election.from)
+    if other == election.into {
+      @borders[place].groups = []
+    } else {
+      @join_border(place, other, election.into, edit moving)
+    }
+
+    if moving.size >= batch_size {
+      @move_all(moving, election)
+      moving.clear()
+    }
+  }
+
+  @move_all(moving, election)
+  @join_tiles(election)
+}
+
+// Each of a batch's lookups is fetched while the others are.
+const batch_size = 128
+
+simd fn Census.move_all(edit self, ids: [GroupId], election: Election) {
+  for batch in ids.chunks(batch_size) {
     var hashes = [u64(0); batch_size]
     for at, id in batch {
       hashes[at] = @groups.all[id].merged_key(election.from, election.into).hash()
@@ -188,11 +211,7 @@ pub simd fn Census.merge(edit self, trial: Trial) {
     for hash in hashes[..batch.size] { @groups.prefetch_match(hash) }
     for at, id in batch { @move(id, hashes[at], election) }
   }
-
-  @join_tiles(election)
 }
-
-const batch_size = 128
 
 fn Census.change_leaders(edit self, election: Election) {
   var groups = List<GroupId>()
@@ -204,7 +223,7 @@ fn Census.change_leaders(edit self, election: Election) {
     @groups.select(listed, edit groups, group => group.shape() == shape)
     for id in groups {
       group = copy @groups.all[id]
-      if not group.may_have(before, leader.tile) { continue }
+      if not @groups.has_either(group, before, leader.tile) { continue }
       @add_prices(group, @groups.vote(group, before), -1)
       @add_prices(group, @vote(group), 1)
     }
@@ -251,32 +270,36 @@ inline fn Census.add_prices(edit self, group: Group, vote: Vote, sign: Int) {
   }
 }
 
-// Call this while the groups still have their old patterns.
-fn Census.join_borders(edit self, from: Kind, into: Kind) {
-  for other, place in replace(edit @kinds[from].borders, Map()) {
-    @kinds[other].borders.swap_remove(from)
-    if other == into {
-      @borders[place].groups = []
-    } else if @kinds[into].borders.get(other) is some(kept) {
-      @join_border(place, copy kept, other, into)
-    } else {
-      @kinds[into].borders[other] = place
-      @kinds[other].borders[into] = place
-    }
-  }
-}
-
-fn Census.join_border(edit self, place: u32, kept: u32, other: Kind, into: Kind) {
+// Hands a border with `other` over to the merged kind, and lists the groups of `other` on it.
+simd fn Census.join_border(
+  edit self,
+  place: u32,
+  other: Kind,
+  into: Kind,
+  edit moving: List<GroupId>,
+) {
   given = replace(edit @borders[place], Border {})
+  kept = copy @kinds[into].borders.get_or_insert(other, place)
+  @kinds[other].borders[into] = kept
+
   edit border = @borders[kept]
   border.side_by_side += given.side_by_side
   border.contacts += given.contacts
   border.first_contact = min(border.first_contact, given.first_contact)
-  for id in given.groups {
+
+  start = moving.size
+  @groups.select(given.groups, edit moving, _ => true)
+  var end = start
+  for at in start..moving.size {
+    id = moving[at]
     group = @groups.all[id]
-    is_there = group.kind == other and group.neighbors.has(into)
-    if @groups.is_live(id) and not is_there { border.groups.push(id) }
+    is_listed_already = (group.kind == other) & group.neighbors.has(into)
+    if not is_listed_already { border.groups.push(id) }
+    moving[end] = id
+    end += Int(group.kind == other)
   }
+
+  moving.truncate(end)
 }
 
 fn Census.join_tiles(edit self, election: Election) {

@@ -55,10 +55,6 @@ pub inline fn Group.merged_key(self, from: Kind, into: Kind) -> Key {
 
 pub inline fn Group.has_only(self, tile: TileId) -> Bool { (@tile == tile) & (not @is_mixed) }
 
-pub inline fn Group.may_have(self, first: TileId, second: TileId) -> Bool {
-  (@tile == first) | (@tile == second) | @is_mixed
-}
-
 pub inline fn Group.shape(self) -> Shape { shape_by_mask[@mask] }
 
 pub type Groups {
@@ -222,6 +218,14 @@ pub inline fn Groups.each_tally(self, group: Group, visit: fn(Tally)) {
     for tally in @tallies(group.amount) { visit(tally) }
   } else {
     visit(Tally { tile: group.tile, cells: group.amount })
+  }
+}
+
+pub inline fn Groups.has_either(self, group: Group, first: TileId, second: TileId) -> Bool {
+  if group.is_mixed {
+    @tallies(group.amount).any(tally => tally.tile == first or tally.tile == second)
+  } else {
+    (group.tile == first) | (group.tile == second)
   }
 }
 

@@ -23,7 +23,7 @@ const no_part = u32.max_value()
 
 pub type Trial {
   pub readonly election: Election,
-  pub readonly moving: List<GroupId> = [],  // the groups whose patterns would change
+  pub readonly moving: List<GroupId> = [],  // the two kinds' groups that would change patterns
   pub readonly pools: List<Pool> = [],      // all that could change a rule or an exception
   parts: List<Part> = [],
   chosen: List<GroupId> = [],
@@ -110,7 +110,9 @@ pub simd fn Trial.weigh(edit self, census: Census) -> Cost {
     (before, after) = (count.leader.tile, @election.leaders[shape].tile)
     if before == after { continue }
     census.groups.select(count.groups, edit @chosen, group => {
-      group.may_have(before, after) and group.shape() == shape and not group.neighbors.has(from)
+      census.groups.has_either(group, before, after)
+        and group.shape() == shape
+        and not group.neighbors.has(from)
     })
   }
 
@@ -135,16 +137,18 @@ pub simd fn Trial.weigh(edit self, census: Census) -> Cost {
   @election.cost(census, bits)
 }
 
-// After `weigh`, adds the groups and the pools that would change in other kinds.
+// After `weigh`, adds the pools that would change in other kinds.
 pub simd fn Trial.extend_to_neighbors(edit self, census: Census) {
   first_moving = @moving.size
   for other, border in census.kinds[@election.from].borders {
-    if other == @election.into { continue }
+    // A kind of one tile has no rules to change.
+    if other == @election.into or census.kinds[other].tiles.size == 1 { continue }
     census.groups.select(census.borders[border].groups, edit @moving, group => group.kind == other)
   }
 
   @clear_slots(@moving.size - first_moving)
   @pool_moving(census, first_moving, @pools.size)
+  @moving.truncate(first_moving)
 }
 
 // Pools the moving groups from `first_moving` on, and takes the votes from `first_pool` on.
@@ -161,9 +165,7 @@ simd fn Trial.pool_moving(edit self, census: Census, first_moving: Int, first_po
     var is_quiet = group.has_only(census.shape_tiles[group.kind][group.shape()]), mask = group.mask
     if key.kind == into {
       mask = @election.merged_mask(group)
-      shape = shape_by_mask[mask]
-      is_quiet &= group.has_only(census.shape_tiles[into][shape])
-        & group.has_only(@election.leaders[shape].tile)
+      is_quiet &= group.has_only(@election.leaders[shape_by_mask[mask]].tile)
     }
 
     if is_quiet { @chosen.push(id) } else { @add_part(census, id, key, mask, true) }
