@@ -27,8 +27,12 @@ pub fn parse(name: Str, text: [u8]) -> Level fails BadLevel {
   var tiles = List<Tile>(), columns = 0
   lines = body.lines()
   for index, line in lines {
-    found = parse_row(line, index + 1, edit tiles)
-    if index == 0 { columns = found }
+    found = parse_simple_row(line, edit tiles) else parse_row(line, index + 1, edit tiles)
+    if index == 0 {
+      columns = found
+      tiles.reserve_exact(min(columns * (lines.size - 1), body.size / 2))
+    }
+
     if found != columns { fail :uneven(index + 1, found, columns) }
   }
 
@@ -48,6 +52,44 @@ fn parse_row(line: [u8], line_number: Int, edit tiles: List<Tile>) -> Int fails 
   }
 
   column
+}
+
+// Does what `parse_row` does, for a row of nothing but short numbers with commas between them.
+// For any other, it adds no tiles and returns none.
+fn parse_simple_row(line: [u8], edit tiles: List<Tile>) -> Int? {
+  start = tiles.size
+  var at = 0
+  while at <= line.size {
+    var word = u64(0)
+    if at + 8 <= line.size {
+      word = line.load_le64(at)
+    } else {
+      for place, byte in line[at..] { word |= u64(byte) << (8 * place) }
+    }
+
+    (number, digits) = leading_number(word)
+    at += digits + 1
+    if not 1 <= digits <= 7 or (at <= line.size and line[at - 1] != ',') {
+      tiles.truncate(start)
+      return none
+    }
+
+    tiles.push(i32(number))
+  }
+
+  tiles.size - start
+}
+
+// Returns the number that eight bytes begin with, and how many digits it has, with no branch.
+inline fn leading_number(word: u64) -> (u32, Int) {
+  // A byte gets its top bit unless it's a digit. One may carry into the next, but never back.
+  values = word ^ 0x3030_3030_3030_3030
+  digits =
+    (((values +% 0x7676_7676_7676_7676) | values) & 0x8080_8080_8080_8080).trailing_zeros() / 8
+  ones = values <<% ((64 - 8 * digits) & 63)
+  pairs = ((ones *% (1 + (10 << 8))) >> 8) & 0x00ff_00ff_00ff_00ff
+  fours = ((pairs *% (1 + (100 << 16))) >> 16) & 0x0000_ffff_0000_ffff
+  (u32((fours *% (1 + (10_000 << 32))) >> 32), digits)
 }
 
 pub fn format_row(row: [Tile], edit text: Text) {

@@ -25,3 +25,23 @@ test "a level that's written reads back the same" (first: [Tile; 3], rest: List<
   level = Level { name: "a", width: 3, height: 1 + rest.size, tiles }
   expect parse("a", format(level)) == level
 }
+
+type Piece = Int where 0 <= it < 14
+
+test "the quick reader of a row agrees with the full one, or leaves it" (pieces: List<Piece>) {
+  spellings = ["0", "9", "42", "1234567", ",", ",", "7,", "305,", " ", "-", "+", "/", ":", "é"]
+  line = pieces.map(piece => spellings[piece]).join("")
+  var quick: List<Tile> = [5], full: List<Tile> = [5]
+  if parse_simple_row(line, edit quick) is some(count) {
+    expect parse_row(line, 1, edit full) == count
+  }
+
+  expect quick == full
+}
+
+test "the quick reader takes rows of numbers up to seven digits long" {
+  var tiles = List<Tile>()
+  expect parse_simple_row("0,12,345,6789,10000,007,9999999,1", edit tiles) == 8
+  expect parse_simple_row(each("", "1,", "12345678", "1,-2", "1,2 "), edit tiles) is none
+  expect tiles == [0, 12, 345, 6789, 10000, 7, 9999999, 1]
+}

@@ -2,7 +2,8 @@
 // tries thousands of groupings, and levels repeat themselves, so it counts *windows*, the distinct
 // 3 by 3 blocks of tiles, in place of cells.
 import ./level { Level, Side, Tile }
-import ./pattern { center, outside }
+import ./pattern { outside }
+import ./window_table { WindowTable }
 
 // A tile's position in the palette. `outside` is never one.
 pub type TileId = u16
@@ -28,49 +29,79 @@ pub TooManyTiles is Shown {
 }
 
 pub fn Survey.of(levels: [Level]) -> Survey fails TooManyTiles {
-  var used = Set<Tile>()
-  for level in levels { used.extend(level.tiles) }
-  if used.size > max_tiles { fail TooManyTiles {} }
+  palette = find_palette(levels)
+  var ids = TileIds(palette), found = WindowTable()
+  surveyed = levels.map(level => survey_level(level, edit ids, edit found))
 
-  palette = used.keys().sorted()
-  var ids = Map<Tile, TileId>()
-  for id, tile in palette { ids[tile] = u16(id) }
-
-  var found = Map<[TileId; 9], Window>()
-  surveyed = levels.map(level => survey_level(level, ids, edit found))
-
+  var counts = List<Size>.filled(palette.size, 0)
+  for block in found.blocks { counts[block.tile()] += 1 }
   var windows_of = List.filled(palette.size, List<Window>())
-  for tiles, window in found { windows_of[tiles[center]].push(window) }
-  Survey { palette, windows_of, window_count: found.size, levels: surveyed }
+  for tile, edit windows in windows_of { windows.reserve_exact(counts[tile]) }
+  for id, block in found.blocks {
+    windows_of[block.tile()].push(Window { tiles: block.tiles(), cells: block.cells, id: u32(id) })
+  }
+
+  Survey { palette, windows_of, window_count: found.blocks.size, levels: surveyed }
 }
 
-fn survey_level(
-  level: Level,
-  ids: Map<Tile, TileId>,
-  edit found: Map<[TileId; 9], Window>,
-) -> SurveyedLevel {
+// Tiles are usually small numbers, so a table by their low bits saves nearly every hash.
+const recent_count = 4096
+
+inline fn recent_place(tile: Tile) -> Int { Int(tile) & (recent_count - 1) }
+
+fn find_palette(levels: [Level]) -> List<Tile> fails TooManyTiles {
+  var used = Set<Tile>(), recent = List<Tile?>.filled(recent_count, none)
+  for level in levels {
+    for tile in level.tiles {
+      if recent[recent_place(tile)] == tile { continue }
+      recent[recent_place(tile)] = tile
+      used.add(tile)
+    }
+  }
+
+  if used.size > max_tiles { fail TooManyTiles {} }
+  used.keys().sorted()
+}
+
+// Each entry of `recent` is some tile and its id.
+data TileIds { all: Map<Tile, TileId>, recent: List<(Tile, TileId)> }
+
+fn TileIds.new(palette: [Tile]) -> TileIds {
+  var all = Map<Tile, TileId>()
+  for id, tile in palette { all[tile] = u16(id) }
+  TileIds { all, recent: List.filled(recent_count, (palette.first() else 0, u16(0))) }
+}
+
+fn TileIds.translate(edit self, tiles: [Tile], edit ids: [TileId]) {
+  require ids.size == tiles.size
+
+  for x, tile in tiles {
+    edit recent = @recent[recent_place(tile)]
+    if recent.0 != tile {
+      recent = (tile, @all.get(tile) else panic("the palette has every tile"))
+    }
+
+    ids[x] = recent.1
+  }
+}
+
+fn survey_level(level: Level, edit ids: TileIds, edit found: WindowTable) -> SurveyedLevel {
   // A frame of `outside` gives every cell eight neighbors.
-  stride = level.width + 2
-  var framed = List.filled(stride * (level.height + 2), outside)
+  width = level.width
+  var above = List.filled(width + 2, outside), row = copy above, below = copy above
+  var windows = List.filled(level.tiles.size, u32(0))
+  ids.translate(level.tiles[..width], edit below[1..=width])
   for y in 0..level.height {
-    for x, tile in level.tiles.chunk(y, level.width) {
-      framed[(y + 1) * stride + x + 1] = ids.get(tile) else panic("the palette has every tile")
+    swap(edit above, edit row)
+    swap(edit row, edit below)
+    if y + 1 == level.height {
+      below.fill(outside)
+    } else {
+      ids.translate(level.tiles.chunk(y + 1, width), edit below[1..=width])
     }
+
+    found.add_row(above, row, below, edit windows.chunk(y, width))
   }
 
-  var windows = List<u32>()
-  for y in 0..level.height {
-    for x in 0..level.width {
-      var tiles = [outside; 9]
-      for place in 0..9 {
-        tiles[place] = framed[(y + place / 3) * stride + x + place % 3]
-      }
-
-      edit window = found.get_or_insert(tiles, Window { tiles, cells: 0, id: u32(found.size) })
-      window.cells += 1
-      windows.push(window.id)
-    }
-  }
-
-  SurveyedLevel { name: level.name, width: level.width, height: level.height, windows }
+  SurveyedLevel { name: level.name, width, height: level.height, windows }
 }

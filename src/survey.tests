@@ -1,3 +1,8 @@
+import random
+import ./plain_survey { plain_survey }
+import ./samples { Doodle, levels_of, scribbles }
+import ./worlds { paint_world }
+
 test "cells with the same surroundings share a window" {
   levels = [
     Level { name: "a", width: 5, height: 1, tiles: [7, 7, 7, 7, -1] },
@@ -17,4 +22,17 @@ test "cells with the same surroundings share a window" {
 test "more tiles than a pack can name are refused" {
   level = Level { name: "a", width: 256, height: 256, tiles: List.filled_by(1 << 16, n => i32(n)) }
   expect Survey.of([level]) fails TooManyTiles {}
+}
+
+test "the survey is the plain one" (doodles: List<Doodle>, seed: u64) {
+  var rng = random.new(seed)
+  levels = levels_of(doodles) + scribbles(edit rng)
+  expect Survey.of(levels) == plain_survey(levels)
+}
+
+test "the survey of wide levels, and of tiles with the same low bits, is the plain one" {
+  width = each(255, 256, 257, 700)
+  tiles = List.filled_by(4 * width, at => i32(at * at / 999 % 7 * 4096 - 8192))
+  levels = paint_world(:corners, 2, 1) + [Level { name: "a", width, height: 4, tiles }]
+  expect Survey.of(levels) == plain_survey(levels)
 }

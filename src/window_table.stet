@@ -1,0 +1,119 @@
+// Counts the distinct 3 by 3 blocks of tiles, and numbers them as they first appear.
+
+// Each column has its three tiles, from the top in the lowest 16 bits.
+pub data Block { columns: [u64; 3], cells: Size }
+
+pub fn Block.tile(self) -> u16 { u16.wrap(@columns[1] >> 16) }
+
+// In reading order.
+pub inline fn Block.tiles(self) -> [u16; 9] {
+  var tiles = [u16(0); 9]
+  for place in 0..9 {
+    tiles[place] = u16.wrap(@columns[place % 3] >> (16 * (place / 3)))
+  }
+
+  tiles
+}
+
+inline fn hash_of(first: u64, second: u64, third: u64) -> u64 {
+  mixed = (first *% 0x9e37_79b9_7f4a_7c15).rotate_left(21)
+    +% (second *% 0xa409_3822_299f_31d1).rotate_left(42)
+    +% third
+  (mixed ^ (mixed >> 29)) *% 0xd6e8_feb8_6659_fd93
+}
+
+pub type WindowTable {
+  pub readonly blocks: List<Block>,
+  slots: List<u32>,  // a hash table of places in `blocks`, plus 1
+
+  // For one batch of cells.
+  columns: [u64; batch_size + 2] = [0; batch_size + 2],
+  starts: [Int; batch_size + 1] = [0; batch_size + 1],  // of the stretches that have one block
+  homes: [Int; batch_size] = [0; batch_size],
+}
+
+// A lookup waits for memory twice, so each of a batch's is fetched while the others are.
+const batch_size = 256
+
+pub fn WindowTable.new() -> WindowTable {
+  WindowTable { blocks: [], slots: List.filled(4 * batch_size, u32(0)) }
+}
+
+inline fn WindowTable.home(self, first: u64, second: u64, third: u64) -> Int {
+  Int(hash_of(first, second, third).mul_high(u64(@slots.size)))
+}
+
+// Sets each cell's id. The three rows have a cell of margin at both ends.
+pub simd fn WindowTable.add_row(
+  edit self,
+  above: [u16],
+  row: [u16],
+  below: [u16],
+  edit ids: [u32],
+) {
+  require row.size == ids.size + 2, above.size == row.size, below.size == row.size
+
+  for first in 0..ids.size by batch_size {
+    size = min(ids.size - first, batch_size)
+    if 2 * (@blocks.size + size) > @slots.size { @grow() }
+    for x in 0..size + 2 {
+      at = first + x
+      @columns[x] = u64(above[at]) | (u64(row[at]) << 16) | (u64(below[at]) << 32)
+    }
+
+    @add_batch(edit ids[first..first + size])
+  }
+}
+
+inline fn WindowTable.add_batch(edit self, edit ids: [u32]) {
+  require 1 <= ids.size <= batch_size
+
+  var count = 1
+  for x in 1..ids.size {
+    column = @columns[x]
+    @starts[count] = x
+    count += Int(
+      (@columns[x - 1] ^ column) | (@columns[x + 1] ^ column) | (@columns[x + 2] ^ column) != 0
+    )
+  }
+
+  @starts[count] = ids.size
+  for at in 0..count {
+    x = @starts[at]
+    @homes[at] = @home(@columns[x], @columns[x + 1], @columns[x + 2])
+    @slots.prefetch(@homes[at])
+  }
+
+  for home in @homes[..count] { @blocks.prefetch(max(Int(@slots[home]) - 1, 0)) }
+  for at in 0..count {
+    (x, end) = (@starts[at], @starts[at + 1])
+    id = @find_or_add([@columns[x], @columns[x + 1], @columns[x + 2]], @homes[at])
+    @blocks[id].cells += end - x
+    ids[x] = id
+    if end > x + 1 { ids[x..end].fill(id) }
+  }
+}
+
+inline fn WindowTable.find_or_add(edit self, columns: [u64; 3], home: Int) -> u32 {
+  var at = home
+  while @slots[at] != 0 {
+    if @blocks[@slots[at] - 1].columns == columns { return @slots[at] - 1 }
+    at = if at + 1 == @slots.size { 0 } else { at + 1 }
+  }
+
+  @blocks.push(Block { columns, cells: 0 })
+  @slots[at] = u32(@blocks.size)
+  u32(@blocks.size - 1)
+}
+
+fn WindowTable.grow(edit self) {
+  @slots = List.filled(4 * @slots.size, u32(0))
+  for id, block in @blocks {
+    var at = @home(block.columns[0], block.columns[1], block.columns[2])
+    while @slots[at] != 0 {
+      at = if at + 1 == @slots.size { 0 } else { at + 1 }
+    }
+
+    @slots[at] = u32(id + 1)
+  }
+}
