@@ -1,10 +1,11 @@
 // What the rules would be under the current grouping. It's kept up to date through each merge, by
 // visiting only the groups that have the lighter of the two kinds in their patterns.
+import parallel
 import ./election { Election }
 import ./groups { Group, GroupId, Groups, Tally, Vote }
 import ./pattern { Kind, center, east, neighbors, outside, shape_count, shape_of, south, west }
 import ./prices { Cost, RulePrices, has_exact_rule }
-import ./survey { Survey, TileId }
+import ./survey { Survey, TileId, Window }
 import ./trial { Trial }
 
 pub const no_leader = Tally { tile: outside, cells: 0 }
@@ -51,84 +52,101 @@ pub type Census {
 // Starts with every tile in a kind of its own. `numbers` is from `number_windows`.
 pub fn Census.of(survey: Survey, numbers: [GroupId]) -> Census {
   tile_count = survey.palette.size
-  var census = Census {
-    prices: RulePrices { tile_bits: u8(max(tile_count - 1, 0).bit_width()) },
-    groups: Groups.of(survey.windows_of, numbers),
-    kinds: List.filled_by(tile_count, tile => lone_tile(u16(tile))),
-    borders: [],
-    counts: List.filled(tile_count, [0; shape_count]),
+  (groups, (kinds, borders)) = parallel.both_complete(
+    () => Groups.of(survey.windows_of, numbers),
+    () => {
+      var found = List.filled_by(tile_count, tile => lone_tile(survey, u16(tile), numbers))
+      found_borders = find_borders(survey, numbers, edit found)
+      (found, found_borders)
+    },
+  )
+
+  var counts = List.filled(tile_count, [0; shape_count])
+  for tile, kind in kinds {
+    for shape, count in kind.shapes { counts[tile][shape] = count.leader.cells }
+  }
+
+  Census {
+    prices: RulePrices(tile_count),
+    groups,
+    kinds,
+    borders,
+    counts,
     kind_of: List.filled_by(tile_count, tile => u16(tile)),
     place_of: List.filled(tile_count, u16(0)),
     shape_tiles: List.filled_by(tile_count, tile => [u16(tile); shape_count]),
   }
-
-  census.count_shapes(survey, numbers)
-  census.find_borders(survey, numbers)
-  census
 }
 
-fn lone_tile(tile: TileId) -> KindCount {
-  KindCount {
+fn lone_tile(survey: Survey, tile: TileId, numbers: [GroupId]) -> KindCount {
+  prices = RulePrices(survey.palette.size)
+  var kind = KindCount {
     tiles: [tile],
     usual: Tally { tile, cells: 0 },
+    weight: survey.windows_of[tile].size,
     shapes: List.filled(shape_count, ShapeCount { leader: Tally { tile, cells: 0 } }),
     borders: Map(),
   }
-}
 
-fn Census.count_shapes(edit self, survey: Survey, numbers: [GroupId]) {
-  for tile, windows in survey.windows_of {
-    edit kind = @kinds[tile]
-    for window in windows {
-      shape = shape_of(window.tiles)
-      kind.usual.cells += window.cells
-      @counts[tile][shape] += window.cells
-      if window.tiles[west] != tile { kind.runs += window.cells }
-      edit count = kind.shapes[shape]
-      count.leader.cells += window.cells
-      count.orphan_bits += @prices.of_plain_orphan(window.cells)
-      count.groups.push(numbers[window.id])
-    }
+  for window in survey.windows_of[tile] {
+    kind.usual.cells += window.cells
+    if window.tiles[west] != tile { kind.runs += window.cells }
+    edit count = kind.shapes[shape_of(window.tiles)]
+    count.leader.cells += window.cells
+    count.orphan_bits += prices.of_plain_orphan(window.cells)
+    count.groups.push(numbers[window.id])
   }
+
+  for edit count in kind.shapes { count.groups.shrink_to_fit() }
+  kind
 }
 
-fn Census.find_borders(edit self, survey: Survey, numbers: [GroupId]) {
-  unknown = u32.max_value()
-  var border_with = List.filled(@kinds.size, unknown)
+const no_border = u32.max_value()
+
+// Also lists each border in its two kinds.
+fn find_borders(survey: Survey, numbers: [GroupId], edit kinds: [KindCount]) -> List<Border> {
+  var borders = List<Border>(), border_with = List.filled(kinds.size, no_border)
   for tile, windows in survey.windows_of {
-    for other, border in @kinds[tile].borders { border_with[other] = border }
-    for window in windows {
+    for other, border in kinds[tile].borders { border_with[other] = border }
+    for at, window in windows {
+      if windows.get(at + 16) is some(later) { numbers.prefetch(later.id) }
       id = numbers[window.id]
       for place in neighbors {
         other = window.tiles[place]
         if other == tile or other == outside { continue }
-        if border_with[other] == unknown { border_with[other] = @add_border(u16(tile), other) }
-        edit border = @borders[border_with[other]]
-        if border.groups.last() != id { border.groups.push(id) }
-        if place == east { border.side_by_side += window.cells }
-        if place == east or place == south {
-          border.contacts += window.cells
-          border.first_contact =
-            min(border.first_contact, (tile << 36) + 9 * Int(window.id) + place)
+        if border_with[other] == no_border {
+          border_with[other] = u32(borders.size)
+          kinds[tile].borders[other] = u32(borders.size)
+          kinds[other].borders[u16(tile)] = u32(borders.size)
+          borders.push(Border {})
         }
+
+        borders[border_with[other]].add(window, id, place)
       }
     }
 
-    for other, _ in @kinds[tile].borders { border_with[other] = unknown }
+    for other, _ in kinds[tile].borders { border_with[other] = no_border }
   }
 
-  for tile, edit kind in @kinds {
-    kind.weight = survey.windows_of[tile].size
-    for _, border in kind.borders { kind.weight += @borders[border].groups.size }
+  for edit border in borders { border.groups.shrink_to_fit() }
+  for edit kind in kinds {
+    for _, border in kind.borders { kind.weight += borders[border].groups.size }
   }
+
+  borders
 }
 
-fn Census.add_border(edit self, first: Kind, second: Kind) -> u32 {
-  border = u32(@borders.size)
-  @borders.push(Border {})
-  @kinds[first].borders[second] = border
-  @kinds[second].borders[first] = border
-  border
+// Adds a window that has the border's other kind at `place`.
+inline fn Border.add(edit self, window: Window, id: GroupId, place: Int) {
+  if @groups.last() != id { @groups.push(id) }
+  if place == east { @side_by_side += window.cells }
+  if place == east or place == south {
+    @contacts += window.cells
+
+    // Contacts are in the order of their first tiles, and then of where they first appear.
+    order = (Int(window.tiles[center]) << 36) + 9 * Int(window.id) + place
+    @first_contact = min(@first_contact, order)
+  }
 }
 
 // Returns its place in `borders`. As kinds merge, that only ever stands for more of their tiles.

@@ -1,6 +1,7 @@
 // Writes the complete pack for one grouping of the tiles.
 import crc
 import leb128
+import parallel
 import cursor/low_bits { Writer }
 import ./codes { Order, bits_written, number_bits, put_index, put_number }
 import ./format
@@ -55,12 +56,16 @@ pub fn count_runs(kind: [Uses]) -> Int {
 
 // Returns the kinds in the order that the pack numbers them.
 fn learn_kinds(survey: Survey, grouping: Grouping) -> List<LearnedKind> {
-  var kinds = List<LearnedKind>()
-  for kind, tiles in grouping.members() {
-    if tiles.is_empty() { continue }
+  members = grouping.members().filter(tiles => not tiles.is_empty())
+  var kinds = parallel.map(members, tiles => {
     uses = uses_of(tiles, survey.windows_of, grouping)
-    kinds.push(LearnedKind { kind: u16(kind), rules: learn(uses), runs: count_runs(uses), uses })
-  }
+    LearnedKind {
+      kind: grouping.kind_of(tiles[0]),
+      rules: learn(uses),
+      runs: count_runs(uses),
+      uses,
+    }
+  })
 
   kinds.sort_by(learned => (-learned.runs, learned.rules.usual))
   kinds

@@ -14,7 +14,8 @@ pub type Places {
   pub readonly layout: Layout,
   pub readonly tile_of: List<TileId>,    // by a window's id
   pub readonly wraps: List<List<Wrap>>,  // by tile
-  span_ends: List<Size>,                 // by the group that a window starts as
+  window_ids: List<u32>,  // by the group that a window starts as
+  span_ends: List<Size>,  // by a window's id
   spans: List<u64>,
 }
 
@@ -28,21 +29,23 @@ pub fn Places.of(survey: Survey, numbers: [GroupId]) -> Places {
   // This is a counting sort, so `span_ends` first has the counts, and then the starts.
   var span_ends = List<Size>.filled(survey.window_count, 0), total = 0
   for level in survey.levels {
-    each_span(level.windows, (id, _, _) => { span_ends[numbers[id]] += 1 })
+    each_span(level.windows, (id, _, _) => { span_ends[id] += 1 })
   }
 
   for edit end in span_ends { (end, total) = (total, total + end) }
   var spans = List.filled(total, u64(0))
   for at, level in survey.levels {
     each_span(level.windows, (id, start, length) => {
-      edit end = span_ends[numbers[id]]
+      edit end = span_ends[id]
       spans[end] = u64(layout.levels[at].start + start) * longest_span + u64(length - 1)
       end += 1
     })
   }
 
+  var window_ids = List.filled(numbers.size, u32(0))
+  for id, number in numbers { window_ids[number] = u32(id) }
   wraps = find_wraps(survey, layout, tile_of)
-  Places { layout, tile_of, wraps, span_ends, spans }
+  Places { layout, tile_of, wraps, window_ids, span_ends, spans }
 }
 
 inline fn each_span(windows: [u32], visit: fn(u32, Int, Int)) {
@@ -73,8 +76,9 @@ fn find_wraps(survey: Survey, layout: Layout, tile_of: [TileId]) -> List<List<Wr
 
 // Visits the position of each cell of the windows that started as these groups.
 pub inline fn Places.each_cell(self, windows: [GroupId], visit: fn(Size)) {
-  // A loop of its own lets these loads overlap.
-  ranges = windows.map(id => (if id == 0 { 0 } else { @span_ends[id - 1] }, @span_ends[id]))
+  // Loops of their own let these loads overlap.
+  ids = windows.map(window => @window_ids[window])
+  ranges = ids.map(id => (if id == 0 { 0 } else { @span_ends[id - 1] }, @span_ends[id]))
   for at, (start, end) in ranges {
     if ranges.get(at + 16) is some(later) { @spans.prefetch(later.0) }
     for span in @spans[start..end] {

@@ -1,6 +1,7 @@
 // Guesses how many bits one kind adds to the pack. A merge mostly affects just its own two kinds,
 // so this ranks merges without sizing a pack for each. A bad guess can only cost time or miss a
 // gain.
+import ./codes { index_bits }
 import ./groups { Vote }
 import ./learn { min_exact_gain }
 import ./survey { TileId }
@@ -19,6 +20,10 @@ pub inline fn painted_tile(vote: Vote, shapes_tile: TileId) -> TileId {
 }
 
 pub data RulePrices { tile_bits: u8 }
+
+pub fn RulePrices.new(tile_count: Size) -> RulePrices {
+  RulePrices { tile_bits: u8(index_bits(tile_count)) }
+}
 
 pub inline fn RulePrices.of_exceptions(self, cells: Int) -> Int {
   cells * (exception_bits + Int(@tile_bits))
