@@ -21,6 +21,9 @@ pub inline fn Tally.beats(self, other: Tally) -> Bool {
 // All that decides which tile the rules give a group. `hits` are the cells that have its shape's.
 pub data Vote { cells: Size, top: Tally, hits: Size }
 
+// How many of the cells no rule could paint. Merges only pool more cells, so they never get fewer.
+pub fn Vote.conflicts(self) -> Int { @cells - @top.cells }
+
 pub inline fn Vote.challenge(edit self, tally: Tally) {
   if tally.beats(@top) { @top = tally }
 }

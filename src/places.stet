@@ -14,8 +14,8 @@ pub type Places {
   pub readonly layout: Layout,
   pub readonly tile_of: List<TileId>,    // by a window's id
   pub readonly wraps: List<List<Wrap>>,  // by tile
-  window_ids: List<u32>,  // by the group that a window starts as
-  span_ends: List<Size>,  // by a window's id
+  window_ids: List<u32>,                 // by the group that a window starts as
+  span_ends: List<Size>,                 // by a window's id
   spans: List<u64>,
 }
 

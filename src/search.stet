@@ -85,6 +85,7 @@ type Search {
   trial: Trial,
   labels: List<Kind>,  // by the census's number for a kind, the grouping's. Ties go by these
   refused: Set<Attempt>,
+  bar: F64 = 0.0,        // the last round's, which is a guess at the next one's
   conflicts: List<Int>,  // by border, the most that a trial has found
 }
 
@@ -126,26 +127,47 @@ fn Search.run_round(edit self, places: Places, run_bits: F64, held_back: TileId?
     not is_held and not @refused.has(@attempt(merge))
   })
 
-  var queue = Heap.of(@first_guesses(round, merges), Candidate.outranks)
+  // Most merges are never weighed, since a ceiling on their gain leaves them under the bar.
+  var candidates = @candidates(round, merges)
+  sharpen_all(@census, round, edit candidates, :rough, @bar / 2.0)
+  var queue = Heap.of(@worth_keeping(candidates, 0.0), Candidate.outranks)
 
   // Once a merge is made, those that promise under half as much wait for the next round. By then a
   // better partner may have grown, and a merge that's made too early can't be undone.
   first = @find_first_merge(places, round, edit queue) else return false
-  bar = first.gain / 2.0
+  @bar = first.gain / 2.0
 
   // The others are ranked by their gains before any merge was made.
-  var others = queue.into_list().filter(candidate => candidate.gain > bar)
-  sharpen_all(@census, round, edit others, :exact, bar)
+  var others = queue.into_list().filter(candidate => candidate.gain > @bar)
+  sharpen_all(@census, round, edit others, :exact, @bar)
   @make(edit round, first.merge)
-  others.sort_with(Candidate.outranks)
-  for other in others {
-    if other.gain <= bar { break }
-    var again = Candidate { ..other, step: :unseen, gain: F64.infinity() }
-    again.sharpen(@census, round, edit @trial, :exact, bar)
-    if again.gain > bar and @offer(places, other.merge) { @make(edit round, other.merge) }
+  for other in @worth_keeping(others, copy @bar).sorted_by(other => (-other.gain, other.index)) {
+    if @still_clears(round, other.merge, copy @bar) and @offer(places, other.merge) {
+      @make(edit round, other.merge)
+    }
   }
 
   true
+}
+
+// Gives each merge a first ceiling, from the conflicts that earlier rounds found.
+fn Search.candidates(self, round: Round, merges: [Merge]) -> List<Candidate> {
+  List.filled_by(merges.size, index => {
+    (first, second) = @kinds_of(merges[index])
+    border = @census.border_of(first, second)
+    rule_bits = @census.prices.of_exceptions(@conflicts[border])
+    gain = round.gain(first, second, Cost { rule_bits, runs: @census.runs_together(first, second) })
+    Candidate { merge: merges[index], index, border, gain }
+  })
+}
+
+// Notes the candidates' conflicts, and returns those that are over a bar.
+fn Search.worth_keeping(edit self, candidates: [Candidate], bar: F64) -> List<Candidate> {
+  for candidate in candidates {
+    @conflicts[candidate.border] = max(@conflicts[candidate.border], candidate.conflicts)
+  }
+
+  candidates.filter(candidate => candidate.gain > bar)
 }
 
 // Offers the merges in the order of their gains, and returns the first that the ledger enters.
@@ -157,35 +179,24 @@ fn Search.find_first_merge(
 ) -> Candidate? {
   loop {
     var next = try queue.pop(Candidate.outranks)
-    if next.gain <= 0.0 { return none }
-    if next.step is :exact { next.step = :unseen }
-    rival = queue.peek()?.gain else 0.0
-    next.sharpen(@census, round, edit @trial, :exact, rival / 2.0)
-    if next.step is not :exact or queue.peek() is some(other) and other.outranks(next) {
+    is_on_trial = next.step is not :exact
+    next.sharpen(@census, round, edit @trial, :exact, (queue.peek()?.gain else 0.0) / 2.0)
+    if next.gain <= 0.0 { continue }
+    if queue.peek() is some(rival) and rival.outranks(next) {
       queue.push(next, Candidate.outranks)
-    } else if next.gain > 0.0 and @offer(places, next.merge) {
+    } else if (is_on_trial or @still_clears(round, next.merge, 0.0))
+        and @offer(places, next.merge) {
       return next
     }
   }
 }
 
-// Returns a ceiling on each merge's gain, leaving out those that are known to lose.
-fn Search.first_guesses(edit self, round: Round, merges: [Merge]) -> List<Candidate> {
-  var candidates = List<Candidate>()
-  for index, merge in merges {
-    (first, second) = @kinds_of(merge)
-    border = @census.border_of(first, second)
-    rule_bits = @census.prices.of_exceptions(@conflicts[border])
-    gain = round.gain(first, second, Cost { rule_bits, runs: @census.runs_together(first, second) })
-    if gain > 0.0 { candidates.push(Candidate { merge, index, border, gain }) }
-  }
-
-  sharpen_all(@census, round, edit candidates, :rough, 0.0)
-  for candidate in candidates {
-    @conflicts[candidate.border] = max(@conflicts[candidate.border], candidate.conflicts)
-  }
-
-  candidates.filter(candidate => candidate.gain > 0.0)
+// Puts a merge on trial, and returns whether its gain is over the bar as things stand.
+fn Search.still_clears(edit self, round: Round, merge: Merge, bar: F64) -> Bool {
+  (first, second) = @kinds_of(merge)
+  first != second
+    and round.gain(first, second, @trial.begin(@census, first, second)) > bar
+    and round.gain(first, second, @trial.weigh(@census)) > bar
 }
 
 // How well a merge's gain is known. Until it's exact, it's a ceiling.
@@ -213,23 +224,18 @@ fn Candidate.sharpen(
   last: Step,
   bar: F64,
 ) {
-  if Int(@step) >= Int(last) { return }
+  if @step == last or @gain <= bar { return }
   (first, second) = (census.kind_of[@merge.first], census.kind_of[@merge.second])
-  if first == second {
-    (@gain, @step) = (0.0, :exact)
-    return
-  }
-
-  is_known = @step is :unseen and last is :exact
   rough = trial.begin(census, first, second)
-  @conflicts = trial.election.interior_vote.cells - trial.election.interior_vote.top.cells
   if @step is :unseen {
     (@gain, @step) = (min(@gain, round.gain(first, second, rough)), :rough)
+    @conflicts = trial.election.interior_vote.conflicts()
+    if last is :rough or @gain <= bar { return }
   }
 
-  if last is :rough or @gain <= bar { return }
-  if @step is :rough and not is_known {
+  if @step is :rough {
     (@gain, @step) = (min(@gain, round.gain(first, second, trial.least_cost(census))), :close)
+    @conflicts += trial.pools.sum(pool => pool.vote.conflicts())
     if @gain <= bar { return }
   }
 
