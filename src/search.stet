@@ -120,6 +120,9 @@ fn Round.gain(self, first: Kind, second: Kind, cost: Cost) -> F64 {
 
 // Returns whether any merge was made.
 fn Search.run_round(edit self, places: Places, run_bits: F64, held_back: TileId?) -> Bool {
+  // Kinds are only merged once the ledger has found that the complete pack shrinks.
+  claim before Census.merge(_, _) { last Search.offer returned true }
+
   var round = Round.new(@census, run_bits)
   merges = @likely_merges().filter(merge => {
     (first, second) = @kinds_of(merge)
