@@ -21,37 +21,52 @@ request is refused, and 2 for a wrong command line or a file that can't be read 
 
 | Levels | Tiles | `xz -9e` of the CSV | Pack | Time to pack | Time to unpack a level |
 |-|-:|-:|-:|-:|-:|
-| The three in examples/ | 51 | 672 bytes | 355 bytes | 20 ms | 8 µs |
-| 50 generated ones, of 200 by 100 | 392 | 229,272 bytes | 111,340 bytes | 23 s | 110 µs |
+| The three in examples/ | 51 | 672 bytes | 355 bytes | 10 ms | 4 µs |
+| 100 generated ones, of 200 by 100 | 482 | 473,164 bytes | 448,508 bytes | 2.5 s | 60 µs |
 
-Packing writes the whole pack for every merge that it tries, so its time grows with the cells times
-the different tiles. It's meant for hundreds of tiles: 5,000 that never repeat take half a minute,
-and tens of thousands take far longer. The search is greedy, so a rare tile may stay a kind of its
-own, and with only one small level it may miss the best grouping.
+Those times are from an x86-64 machine with four cores. Packing uses them all, and unpacking uses
+one. To time the second row yourself:
+
+    python3 bench/levels.py tmp/load
+    tmp/unpaint pack tmp/load/*.csv -o tmp/load.pack
+    stet build bench/game.stet -o tmp/game
+    tmp/game tmp/load.pack
+
+Packing those levels takes about 210 MB. It's meant for hundreds of tiles: 5,000 that never repeat
+take a second and 100 MB, and 65,535 take 40 s and 1.2 GB. The search is greedy, so a rare tile may
+stay a kind of its own, and with only one small level it may miss the best grouping.
 
 ## In a game
 
-Call `Pack.open` (src/pack.stet) once, on the packed bytes. Then `unpack` (src/unpack.stet) fills
-your own array of 32-bit tiles with any level, using four spare rows of 16-bit numbers that you lend
-it. `unpack_level` in src/packer.stet shows the call. A few bytes can describe a huge level, so look
-at its width and height before you allocate for a stranger's pack. For a reader in another language,
-see [FORMAT.md](FORMAT.md).
+Call `Pack.open` (src/pack.stet) once, on the packed bytes. For the levels above, it takes about a
+millisecond, and builds 0.3 MB of tables. Then `unpack` (src/unpack.stet) fills your own array of
+32-bit tiles with any level, using four spare rows of 16-bit numbers that you lend it. The rows are
+padded, so ask `spare_size` how much to lend. `unpack_level` in src/packer.stet shows the call.
+
+A few bytes can describe a huge level, so look at its width and height before you allocate for a
+stranger's pack. For a reader in another language, see [FORMAT.md](FORMAT.md).
 
 ## How sure it is
 
 Proved:
-- The search adopts a new grouping only if the complete pack is smaller with it.
+- The search merges kinds only if the last merge that it tried shrank the size that it works out for
+  the complete pack. That it then makes that same merge, and that this size is the one that a
+  written pack would have, are only tested.
 - Among the uses of tiles that were collected for a kind, each shape's rule names a tile that's seen
   most often with that shape. Collecting those uses and storing the rules are only tested.
 - No bytes can make opening a pack or unpacking a level panic, given arrays of the right sizes and
-  short of running out of memory. Unpacking a level always ends, and never allocates.
+  short of running out of memory. `stet release` proves that. Unpacking a level always ends, and
+  never allocates.
 
 Checked on every run of `pack`, before anything is saved:
 - The pack gives back every level, tile for tile.
+- The pack has exactly the size that the search worked out.
 
 Only tested:
 - A plain reader, written from FORMAT.md, gets the same levels. Counting their cells afresh gives
   the same shape rules and exact rules, apart from ties.
+- The search makes the same pack as a plain one, which writes the whole pack for each merge that it
+  tries. Through random merges, the size that it works out is the written pack's.
 - The search finds the terrain under five styles of edges, and in a game of 400,000 cells.
 - A pack that's cut short or has a flipped bit is refused.
 - `pack` never replaces a level, and a crash leaves the old pack or the new one.
