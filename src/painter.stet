@@ -80,6 +80,7 @@ inline fn Painter.find_edges(
 
   var count = 0, at = 0, offsets = u64(0)
   while at < strip.size {
+    // A cell is listed at most once, so the list never gets ahead of the cells.
     invariant at % lanes == 0 and 0 <= count <= at <= strip_size
 
     meanwhile()
