@@ -39,7 +39,28 @@ pub type Gaps {
   flipped: List<Size> = [],
 }
 
+// The words as they were before these flips.
+spec fn unflipped(words: [u64], flipped: [Size]) -> [u64] {
+  claim result.size == words.size
+
+  position = flipped.last() else return words
+  word = words.get(position >> 6) else return words
+  before = words.with_item_at(position >> 6, word ^ (u64(1) << (position & 63)))
+  unflipped(before, flipped[..flipped.size - 1])
+}
+
+proof fn flipping_twice(word: u64, bit: u64) { claim word ^ bit ^ bit == word }
+
+// The gaps as they were last kept.
+pub spec fn Gaps.as_kept(self) -> Gaps {
+  Gaps { ..self, levels: @kept_levels, words: unflipped(@words, @flipped), flipped: [] }
+}
+
+pub spec fn Gaps.is_kept(self) -> Bool { identical(self, @as_kept()) }
+
 pub fn Gaps.new(layout: Layout, fixed_order: Order?) -> Gaps {
+  claim result.is_kept()
+
   levels = List.filled(layout.levels.size, LevelGaps { order: fixed_order else 0 })
   words = List.filled(layout.level_of_word.size, u64(0))
   Gaps { fixed_order, levels, words, kept_levels: levels }
@@ -47,8 +68,11 @@ pub fn Gaps.new(layout: Layout, fixed_order: Order?) -> Gaps {
 
 // Marks a cell, or unmarks it. Call `settle` before reading the levels' bits.
 pub inline fn Gaps.flip(edit self, layout: Layout, position: Size) {
+  claim identical(@as_kept(), (old self).as_kept())
+
   @words[position >> 6] ^= u64(1) << (position & 63)
   @flipped.push(position)
+  proof flipping_twice((old @words)[position >> 6], u64(1) << (position & 63))
   sign = 2 * Int((@words[position >> 6] >> (position & 63)) & 1) - 1
   extent = layout.levels[layout.level_of(position)]
   edit level = @levels[layout.level_of(position)]
@@ -93,6 +117,8 @@ inline fn next_mark(words: [u64], extent: Extent, position: Size) -> Int? {
 }
 
 pub simd fn Gaps.settle(edit self, layout: Layout) {
+  claim identical(@as_kept(), (old self).as_kept())
+
   for at, edit level in @levels {
     if level.effort == 0 { continue }
     extent = layout.levels[at]
@@ -120,12 +146,21 @@ inline fn count_bits(words: [u64], order: Order) -> Int {
 }
 
 pub fn Gaps.keep(edit self) {
+  claim @is_kept()
+
   for edit level in @levels { level.effort = 0 }
   @kept_levels.copy_from(@levels)
   @flipped = []
 }
 
 pub fn Gaps.undo(edit self) {
+  claim identical(self, (old self).as_kept())
+
   @levels.copy_from(@kept_levels)
-  for position in @flipped.take() { @words[position >> 6] ^= u64(1) << (position & 63) }
+  flipped = @flipped.take()
+  for at, position in reverse flipped {
+    invariant unflipped(@words, flipped[..at]) == unflipped(old @words, flipped)
+
+    @words[position >> 6] ^= u64(1) << (position & 63)
+  }
 }

@@ -40,8 +40,13 @@ pub type Ledger {
   exceptions: Gaps,
 }
 
+// Whether no changes are on trial.
+pub spec fn Ledger.is_at_rest(self) -> Bool { @run_ends.is_kept() and @exceptions.is_kept() }
+
 // Starts with every tile in a kind of its own.
 pub fn Ledger.new(survey: Survey, places: Places) -> Ledger {
+  claim result.is_at_rest()
+
   tile_bits = index_bits(survey.palette.size)
   var ranking = List<Ranked>()
   for tile, windows in survey.windows_of {
@@ -122,7 +127,9 @@ fn Ledger.size_with(self, totals: Totals) -> Int {
 // Enters the merge that's on trial if the pack would then be smaller than `limit` bytes, and
 // returns whether it did. The trial has to have been extended to the neighbors.
 pub fn Ledger.enter(edit self, places: Places, census: Census, trial: Trial, limit: Int) -> Bool {
-  claim if result { @size < limit } else { @size == old @size }
+  proved require @is_at_rest()
+  claim @is_at_rest()
+  claim if result { @size < limit } else { identical(self, old self) }
 
   election = trial.election
   var totals = copy @totals
@@ -166,6 +173,8 @@ fn Ledger.join_runs(
   census: Census,
   election: Election,
 ) -> List<LevelRuns> {
+  claim identical(@run_ends.as_kept(), (old @run_ends).as_kept())
+
   var beginnings = List<GroupId>(), windows = List<GroupId>()
   for id in election.border {
     group = census.groups.all[id]
@@ -205,6 +214,8 @@ fn Ledger.change_rules(
   census: Census,
   trial: Trial,
 ) {
+  claim identical(@exceptions.as_kept(), (old @exceptions).as_kept())
+
   election = trial.election
   for kind in [election.from, election.into] {
     count = census.kinds[kind]

@@ -88,8 +88,11 @@ type Search {
   bar: F64 = 0.0,        // the last round's, which is a guess at the next one's
   conflicts: List<Int>,  // by border, the most that a trial has found
 }
+  claim @ledger.is_at_rest()
 
 fn Search.new(take census: Census, take ledger: Ledger) -> Search {
+  proved require ledger.is_at_rest()
+
   Search {
     trial: Trial(census.kinds.size),
     labels: census.kind_of,
@@ -265,7 +268,7 @@ fn Search.attempt(self, merge: Merge) -> Attempt {
 // Enters the merge that's on trial in the ledger, if the complete pack is smaller with it. Returns
 // whether it did.
 fn Search.offer(edit self, places: Places, merge: Merge) -> Bool {
-  claim if result { @ledger.size < old @ledger.size } else { @ledger.size == old @ledger.size }
+  claim if result { @ledger.size < old @ledger.size } else { identical(@ledger, old @ledger) }
 
   @trial.extend_to_neighbors(@census)
   size = @ledger.size
