@@ -2,6 +2,7 @@
 // visiting only the groups that have the lighter of the two kinds in their patterns.
 import parallel
 import ./election { Election }
+import ./grouping { Grouping, are_apart, join, joined }
 import ./groups { Group, GroupId, Groups, Tally, Vote }
 import ./pattern { Kind, center, east, neighbors, outside, shape_count, shape_of, south, west }
 import ./prices { Cost, RulePrices, has_exact_rule }
@@ -51,6 +52,8 @@ pub type Census {
 
 // Starts with every tile in a kind of its own. `numbers` is from `number_windows`.
 pub fn Census.of(survey: Survey, numbers: [GroupId]) -> Census {
+  claim result.kind_of.size == survey.palette.size and are_apart(result.kind_of)
+
   tile_count = survey.palette.size
   (groups, (kinds, borders)) = parallel.both_complete(
     () => Groups.of(survey.windows_of, numbers),
@@ -72,7 +75,7 @@ pub fn Census.of(survey: Survey, numbers: [GroupId]) -> Census {
     kinds,
     borders,
     counts,
-    kind_of: List.filled_by(tile_count, tile => u16(tile)),
+    kind_of: Grouping.apart(tile_count).kinds,
     place_of: List.filled(tile_count, u16(0)),
     shape_tiles: List.filled_by(tile_count, tile => [u16(tile); shape_count]),
   }
@@ -193,6 +196,8 @@ pub inline fn is_listed(leader: Tally, usual: Tally) -> Bool {
 
 // Makes the merge that's on trial, which has to have been weighed.
 pub fn Census.merge(edit self, trial: Trial) {
+  claim @kind_of == joined(old @kind_of, trial.election.from, trial.election.into)
+
   election = trial.election
   @change_leaders(election)
   @move_all(trial.moving, election)
@@ -323,10 +328,11 @@ simd fn Census.join_border(
 fn Census.join_tiles(edit self, election: Election) {
   (tiles, weight) = (@kinds[election.from].tiles.take(), @kinds[election.from].weight)
   @kinds[election.from].shapes = []
+  join(edit @kind_of, election.from, election.into)
 
   edit into = @kinds[election.into]
   for tile in tiles {
-    (@kind_of[tile], @place_of[tile]) = (election.into, u16(into.tiles.size))
+    @place_of[tile] = u16(into.tiles.size)
     into.tiles.push(tile)
   }
 

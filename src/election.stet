@@ -38,6 +38,10 @@ pub type Election {
 
 pub fn Election.new() -> Election { Election {} }
 
+pub spec fn Election.is_between(self, first: Kind, second: Kind) -> Bool {
+  (@from == first and @into == second) or (@from == second and @into == first)
+}
+
 pub fn Election.cost(self, census: Census, group_bits: Int) -> Cost {
   listed = @leaders.count(leader => is_listed(leader, @usual))
   Cost { rule_bits: census.prices.of_shapes(listed) + group_bits, runs: @runs }
@@ -53,6 +57,8 @@ pub inline fn is_interior(group: Group, merged_mask: u8) -> Bool {
 }
 
 pub simd fn Election.hold(edit self, census: Census, first: Kind, second: Kind) {
+  claim @is_between(first, second)
+
   is_lighter = census.kinds[first].weight < census.kinds[second].weight
   (@from, @into) = if is_lighter { (first, second) } else { (second, first) }
   @border.clear()

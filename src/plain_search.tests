@@ -12,19 +12,19 @@ import ./survey { Survey, TileId, Window }
 const partners_per_kind = 8
 
 // The smallest pack so far.
-pub data Best { survey: read Survey, grouping: Grouping, packed: List<u8> }
+pub data PlainBest { survey: read Survey, grouping: Grouping, packed: List<u8> }
 
 // Starts with every tile in a kind of its own.
-pub fn Best.new(survey: Survey) -> Best {
+pub fn PlainBest.new(survey: Survey) -> PlainBest {
   grouping = Grouping.apart(survey.palette.size)
-  Best { survey, packed: encode(survey, grouping), grouping }
+  PlainBest { survey, packed: encode(survey, grouping), grouping }
 }
 
 // Returns whether the proposal was adopted.
-pub fn Best.offer(edit self, proposal: Grouping) -> Bool {
+pub fn PlainBest.offer(edit self, proposal: Grouping) -> Bool {
   packed = encode(@survey, proposal)
   if packed.size >= @packed.size { return false }
-  self = Best { survey: @survey, grouping: proposal, packed }
+  self = PlainBest { survey: @survey, grouping: proposal, packed }
   true
 }
 
@@ -64,14 +64,14 @@ const plans: List<List<Stage>> = [
   [:foreground, :careful, :eager],
 ]
 
-pub fn plain_search(survey: Survey) -> Best {
+pub fn plain_search(survey: Survey) -> PlainBest {
   contacts = find_contacts(survey)
   outcomes = parallel.map(plans, plan => follow_plan(plan, survey, contacts))
   outcomes.min_by(best => best.packed.size) else panic("there's at least one plan")
 }
 
-fn follow_plan(plan: [Stage], survey: Survey, contacts: [Contact]) -> Best {
-  var best = Best.new(survey)
+fn follow_plan(plan: [Stage], survey: Survey, contacts: [Contact]) -> PlainBest {
+  var best = PlainBest.new(survey)
   for stage in plan {
     var refused = Set<Attempt>()
     while run_round(edit best, edit refused, contacts, stage) {}
@@ -82,7 +82,7 @@ fn follow_plan(plan: [Stage], survey: Survey, contacts: [Contact]) -> Best {
 
 // Returns whether any merge was made.
 fn run_round(
-  edit best: Best,
+  edit best: PlainBest,
   edit refused: Set<Attempt>,
   contacts: [Contact],
   stage: Stage,

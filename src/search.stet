@@ -1,8 +1,9 @@
 // Groups the tiles into terrain kinds by trying merges, the most promising first.
 import parallel
+import ./best { Best }
 import ./census { Census }
 import ./encode { encode }
-import ./grouping { Grouping }
+import ./grouping { Grouping, Merge, are_apart }
 import ./groups { number_windows }
 import ./ledger { Ledger }
 import ./pattern { Kind }
@@ -13,9 +14,6 @@ import ./trial { Trial }
 
 // An edge tile touches its own terrain often, so a kind is only tried with those it touches most.
 const partners_per_kind = 8
-
-// Kinds are named by one of their tiles, so that this still makes sense after other merges.
-data Merge { first: TileId, second: TileId }
 
 // A stage doesn't try a merge that was refused again, until one of its kinds has grown.
 data Attempt { merge: Merge, tile_count: Int }
@@ -40,17 +38,15 @@ const plans: List<List<Stage>> = [
 
 pub data Found { grouping: Grouping, packed: List<u8> }
 
-data Outcome { grouping: Grouping, size: Int }
-
 pub fn search(survey: Survey) -> Found {
   best =
-    follow_plans(survey).min_by(outcome => outcome.size) else panic("there's at least one plan")
+    follow_plans(survey).min_by(plan => plan.ledger.size) else panic("there's at least one plan")
   packed = encode(survey, best.grouping)
-  if packed.size != best.size { panic("the pack isn't the size that the search worked out") }
+  if packed.size != best.ledger.size { panic("the pack isn't the size that the search worked out") }
   Found { grouping: best.grouping, packed }
 }
 
-fn follow_plans(survey: Survey) -> List<Outcome> {
+fn follow_plans(survey: Survey) -> List<Best> {
   numbers = number_windows(survey.windows_of)
   (census, (places, ledger)) = parallel.both_complete(
     () => Census.of(survey, numbers),
@@ -72,34 +68,35 @@ fn follow_plans(survey: Survey) -> List<Outcome> {
     }
   })
 
-  searches.map(search => Outcome {
-    grouping: Grouping { kinds: search.census.kind_of.map(kind => search.labels[kind]) },
-    size: search.ledger.size,
-  })
+  searches.map(search => search.best)
 }
 
 // One plan's progress.
 type Search {
+  best: Best,
   census: Census,
-  ledger: Ledger,
   trial: Trial,
-  labels: List<Kind>,  // by the census's number for a kind, the grouping's. Ties go by these
+  is_census_behind: ProofOnly<Bool> = proof_only(false),  // between an offer and making its merge
   refused: Set<Attempt>,
   bar: F64 = 0.0,        // the last round's, which is a guess at the next one's
   conflicts: List<Int>,  // by border, the most that a trial has found
 }
-  claim @ledger.is_at_rest()
+  claim if @is_census_behind {
+    @best.will_agree_with(@census, @trial)
+  } else {
+    @best.agrees_with(@census)
+  }
 
 fn Search.new(take census: Census, take ledger: Ledger) -> Search {
-  proved require ledger.is_at_rest()
+  proved require ledger.is_at_rest(), are_apart(census.kind_of)
+  claim not result.is_census_behind
 
   Search {
     trial: Trial(census.kinds.size),
-    labels: census.kind_of,
+    best: Best(census.kind_of.size, ledger),
     refused: Set(),
     conflicts: List.filled(census.borders.size, 0),
     census,
-    ledger,
   }
 }
 
@@ -123,6 +120,9 @@ fn Round.gain(self, first: Kind, second: Kind, cost: Cost) -> F64 {
 
 // Returns whether any merge was made.
 fn Search.run_round(edit self, places: Places, run_bits: F64, held_back: TileId?) -> Bool {
+  proved require not @is_census_behind
+  claim not @is_census_behind
+
   // Kinds are only merged once the ledger has found that the complete pack shrinks.
   claim before Census.merge(_, _) { last Search.offer returned true }
 
@@ -146,10 +146,10 @@ fn Search.run_round(edit self, places: Places, run_bits: F64, held_back: TileId?
   // The others are ranked by their gains before any merge was made.
   var others = queue.into_list().filter(candidate => candidate.gain > @bar)
   sharpen_all(@census, round, edit others, :exact, @bar)
-  @make(edit round, first.merge)
+  @make(edit round)
   for other in @worth_keeping(others, copy @bar).sorted_by(other => (-other.gain, other.index)) {
     if @still_clears(round, other.merge, copy @bar) and @offer(places, other.merge) {
-      @make(edit round, other.merge)
+      @make(edit round)
     }
   }
 
@@ -183,10 +183,13 @@ fn Search.find_first_merge(
   round: Round,
   edit queue: Heap<Candidate>,
 ) -> Candidate? {
+  proved require not @is_census_behind
+  claim @is_census_behind == (result is not none)
+
   loop {
     var next = try queue.pop(Candidate.outranks)
-    is_on_trial = next.step is not :exact
-    next.sharpen(@census, round, edit @trial, :exact, (queue.peek()?.gain else 0.0) / 2.0)
+    is_on_trial =
+      next.sharpen(@census, round, edit @trial, :exact, (queue.peek()?.gain else 0.0) / 2.0)
     if next.gain <= 0.0 { continue }
     if queue.peek() is some(rival) and rival.outranks(next) {
       queue.push(next, Candidate.outranks)
@@ -199,6 +202,9 @@ fn Search.find_first_merge(
 
 // Puts a merge on trial, and returns whether its gain is over the bar as things stand.
 fn Search.still_clears(edit self, round: Round, merge: Merge, bar: F64) -> Bool {
+  proved require not @is_census_behind
+  claim if result { @trial.is_of(merge, @census) }
+
   (first, second) = @kinds_of(merge)
   first != second
     and round.gain(first, second, @trial.begin(@census, first, second)) > bar
@@ -222,6 +228,7 @@ fn Candidate.outranks(self, other: Candidate) -> Bool {
 }
 
 // Works out the gain as far as `last`, but stops once it's known not to be over the bar.
+// Returns whether it has left the merge on trial, and weighed.
 fn Candidate.sharpen(
   edit self,
   census: Census,
@@ -229,30 +236,33 @@ fn Candidate.sharpen(
   edit trial: Trial,
   last: Step,
   bar: F64,
-) {
-  if @step == last or @gain <= bar { return }
+) -> Bool {
+  claim if result { trial.is_of(@merge, census) }
+
+  if @step == last or @gain <= bar { return false }
   (first, second) = (census.kind_of[@merge.first], census.kind_of[@merge.second])
   rough = trial.begin(census, first, second)
   if @step is :unseen {
     (@gain, @step) = (min(@gain, round.gain(first, second, rough)), :rough)
     @conflicts = trial.election.interior_vote.conflicts()
-    if last is :rough or @gain <= bar { return }
+    if last is :rough or @gain <= bar { return false }
   }
 
   if @step is :rough {
     (@gain, @step) = (min(@gain, round.gain(first, second, trial.least_cost(census))), :close)
     @conflicts += trial.pools.sum(pool => pool.vote.conflicts())
-    if @gain <= bar { return }
+    if @gain <= bar { return false }
   }
 
   (@gain, @step) = (round.gain(first, second, trial.weigh(census)), :exact)
+  true
 }
 
 // Cores that have finished their own plans join in.
 fn sharpen_all(census: Census, round: Round, edit candidates: [Candidate], last: Step, bar: F64) {
   candidates.parallel_chunks(candidates.size / 8 + 1, (_, edit part) => {
     var trial = Trial(census.kinds.size)
-    for edit candidate in part { candidate.sharpen(census, round, edit trial, last, bar) }
+    for edit candidate in part { _ = candidate.sharpen(census, round, edit trial, last, bar) }
   })
 }
 
@@ -265,23 +275,29 @@ fn Search.attempt(self, merge: Merge) -> Attempt {
   Attempt { merge, tile_count: @census.kinds[first].tiles.size + @census.kinds[second].tiles.size }
 }
 
-// Enters the merge that's on trial in the ledger, if the complete pack is smaller with it. Returns
-// whether it did.
+// Adopts the merge that's on trial, if the complete pack is smaller with it. Returns whether it
+// did.
 fn Search.offer(edit self, places: Places, merge: Merge) -> Bool {
-  claim if result { @ledger.size < old @ledger.size } else { identical(@ledger, old @ledger) }
+  proved require not @is_census_behind, @trial.is_of(merge, @census)
+  claim @is_census_behind == result
+  claim if result { @best.ledger.size < old @best.ledger.size } else { identical(@best, old @best) }
+  claim identical(@census, old @census)
 
   @trial.extend_to_neighbors(@census)
-  size = @ledger.size
-  if @ledger.enter(places, @census, @trial, size) { return true }
-  @refused.add(@attempt(merge))
-  false
+  is_adopted = @best.offer(merge, places, @census, @trial)
+  @is_census_behind = proof_only(is_adopted)
+  if not is_adopted { @refused.add(@attempt(merge)) }
+  is_adopted
 }
 
-// Makes the merge that the ledger has just entered.
-fn Search.make(edit self, edit round: Round, merge: Merge) {
+// Brings the census up to date with the merge that has just been adopted.
+fn Search.make(edit self, edit round: Round) {
+  proved require @is_census_behind
+  claim not @is_census_behind
+
   into = @trial.election.into
-  @labels[into] = @labels[@census.kind_of[merge.first]]
   @census.merge(@trial)
+  @is_census_behind = proof_only(false)
   round.bits[into] = round.prices.bits(@census.cost(into))
 }
 
@@ -296,7 +312,9 @@ inline fn Partner.outranks(self, other: Partner) -> Bool {
 fn Search.likely_merges(self) -> List<Merge> {
   lowest_tiles = @census.kinds.map(kind => kind.tiles.min() else 0)
   var merges = Set<Merge>(), partners = List<Partner>()
-  for kind in @labels.sorted_indexes((a, b) => a < b) {
+
+  // The census names each kind by one of its tiles. Ties go by the grouping's names.
+  for kind in @best.grouping.kinds.sorted_indexes((a, b) => a < b) {
     partners.clear()
     for other, place in @census.kinds[kind].borders {
       border = @census.borders[place]

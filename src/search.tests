@@ -1,7 +1,7 @@
 import random
 import ./level { Level }
 import ./level_csv
-import ./plain_search { Best, plain_search }
+import ./plain_search { PlainBest, plain_search }
 import ./samples { Doodle, levels_of, scribbles, unpack_all }
 import ./worlds { Style, paint_world }
 
@@ -68,7 +68,7 @@ test "the plain search adopts a grouping if the pack gets smaller, and not if it
   // Tile 2 is the left edge of tile 1.
   tiles = [i32(0), 0, 0, 0, 2, 1, 1, 1].repeat(20)
   survey = Survey.of([Level { name: "a", width: 8, height: 20, tiles }])
-  var best = Best.new(survey)
+  var best = PlainBest.new(survey)
   expect best.offer(Grouping { kinds: [0, 1, 1] })
 
   packed = copy best.packed

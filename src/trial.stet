@@ -2,6 +2,7 @@
 // again and again, for the sake of its lists.
 import ./census { Census, no_leader }
 import ./election { Election, is_interior }
+import ./grouping { Merge }
 import ./groups { Group, GroupId, Key, Tally, Vote }
 import ./pattern { Kind, Shape, shape_by_mask }
 import ./prices { Cost }
@@ -43,8 +44,15 @@ pub inline fn Trial.each_part(self, pool: Pool, visit: fn(GroupId)) {
   }
 }
 
+pub spec fn Trial.is_of(self, merge: Merge, census: Census) -> Bool {
+  max(merge.first, merge.second) < census.kind_of.size
+    and @election.is_between(census.kind_of[merge.first], census.kind_of[merge.second])
+}
+
 // Puts a merge on trial, and returns a floor under what the merged kind would cost.
 pub fn Trial.begin(edit self, census: Census, first: Kind, second: Kind) -> Cost {
+  claim @election.is_between(first, second)
+
   @election.hold(census, first, second)
   @election.cost(census, @election.least_group_bits)
 }
