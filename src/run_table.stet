@@ -3,8 +3,12 @@
 
 must not panic
 
-import cursor/low_bits
-import ./codes { Order, read_number }
+part proofs/run_table
+
+import cursor/low_bits { low_mask, word_matches }
+import ./codes {
+  Order, code_at, code_matches, code_size, code_value, read_number, zeros_in, zeros_match,
+}
 import ./format
 
 // A run's *head* has room for its kind, and for the zeros and the one that begin its length.
@@ -29,8 +33,14 @@ pub data RunTable {
 }
 
 pub fn RunTable.new(kind_count: u16, kind_order: Order) -> RunTable {
+  claim result.is_for(kind_count, kind_order)
+
   var table = RunTable {}
   for head in 0..1 << head_bits {
+    invariant every any_head in 0..1 << head_bits {
+      table.run_bits[any_head] == 0 or is_head_right(table, any_head, kind_count, kind_order)
+    }
+
     bytes = u64(head).le_bytes()
     var reader = low_bits.reader(bytes)
     kind = read_number(edit reader, kind_order) catch _ { continue }
@@ -38,6 +48,8 @@ pub fn RunTable.new(kind_count: u16, kind_order: Order) -> RunTable {
     _ = read_number(edit reader, format.run_order) catch _ { continue }
     is_short = kind_bits <= reader.position <= min(max_run_bits, kind_bits + max_length_bits)
     if is_short and kind < kind_count {
+      proof bytes_match(u64(head), bytes, 0, kind_order)
+      proof bytes_match(u64(head), bytes, kind_bits, format.run_order)
       table.run_bits[head] = u8(reader.position)
       table.kind_bits[head] = u8(kind_bits)
       table.kinds[head] = u16(kind)
@@ -45,11 +57,15 @@ pub fn RunTable.new(kind_count: u16, kind_order: Order) -> RunTable {
   }
 
   for code in 0..1 << max_length_bits {
+    invariant every earlier in 0..code { is_length_right(table, earlier) }
+
     bytes = u64(code).le_bytes()
+    proof bytes_match(u64(code), bytes, 0, format.run_order)
     var reader = low_bits.reader(bytes)
     length = 1 + (read_number(edit reader, format.run_order) catch _ { continue })
     if length <= longest_short_run { table.lengths[code] = u8(length) }
   }
 
+  proof unfold table.is_for(kind_count, kind_order)
   table
 }
