@@ -33,6 +33,10 @@ const east_bits: u16 = 0b1001_0100
 pub data Strip { above: [Kind], row: [Kind], below: [Kind], size: StripSize }
   where above.size == strip_reach and row.size == strip_reach and below.size == strip_reach
 
+pub spec fn Strip.has_kinds_below(self, count: Int) -> Bool {
+  every x in 1..@size + 1 { @row[x] < count }
+}
+
 // What one pass leaves for the next. The lists have room for 8 bytes to be stored at their ends.
 pub type Painter {
   keys: [u16; strip_size] = [0; strip_size],
@@ -209,6 +213,8 @@ inline fn Painter.paint_suspects(
 pub inline fn paint_untabled(rules: RuleTable, tabled_kinds: Size, strip: Strip, edit out: [Tile])
     fails Damaged {
   require out.size == strip_size
+  proved require strip.has_kinds_below(rules.by_shape.size)
+  claim never fails
 
   if tabled_kinds == rules.by_shape.size { return }
   for x in 0..strip.size {

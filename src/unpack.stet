@@ -4,13 +4,16 @@
 
 must not panic
 
+part proofs/unpack
+
 import ./damaged { Damaged }
 import ./exceptions { place_exceptions }
 import ./level { Side, Tile }
+import ./meaning { has_runs, kind_near }
 import ./pack { Entry, Pack }
 import ./painter { Painter, Strip, paint_untabled, strip_reach, strip_size }
 import ./pattern { Kind, outside }
-import ./terrain { Terrain, overrun }
+import ./terrain { Place, Terrain, fewer_runs, overrun }
 
 // The spare memory is four rows of kinds.
 pub fn spare_size(width: Side) -> Size { 4 * row_size(width) }
@@ -61,27 +64,34 @@ simd fn paint(
 ) fails Damaged {
   require tiles.size == entry.width * entry.height
   require a.size == row_size(entry.width), b.size == a.size, c.size == a.size, d.size == a.size
+  proved require is_past_rows(terrain, pack, entry, 0)
+  claim succeeds == has_runs(pack, entry.start, entry.height * entry.width)
+  claim if succeeds { is_past_rows(terrain, pack, entry, entry.height) }
 
   width = entry.width
   a.fill(outside)
-  terrain.read_row(pack, edit b[1..1 + width + overrun])
-  frame(edit b, width)
-  second_width = if entry.height > 1 { width } else { 0 }
-  terrain.read_row(pack, edit c[1..1 + second_width + overrun])
-  frame(edit c, second_width)
+  read_framed_row(pack, entry, 0, edit terrain, edit b)
+  read_framed_row(pack, entry, 1, edit terrain, edit c)
 
   var painter = Painter.new()
   for y in 0..entry.height {
+    invariant is_past_rows(terrain, pack, entry, y + 2)
+    invariant match y % 4 {
+      0 => are_around(a, b, c, pack, entry, y)
+      1 => are_around(b, c, d, pack, entry, y)
+      2 => are_around(c, d, a, pack, entry, y)
+      else => are_around(d, a, b, pack, entry, y)
+    }
+
     edit out = tiles[y * width..]
-    has_next = y + 2 < entry.height
 
     // The rows take turns, so that none has to be copied.
     match y % 4 {
-      0 => step(pack, rows(a, b, c, width), has_next, edit d, edit terrain, edit painter, edit out)
-      1 => step(pack, rows(b, c, d, width), has_next, edit a, edit terrain, edit painter, edit out)
-      2 => step(pack, rows(c, d, a, width), has_next, edit b, edit terrain, edit painter, edit out)
+      0 => step(pack, entry, y, rows(a, b, c, width), edit d, edit terrain, edit painter, edit out)
+      1 => step(pack, entry, y, rows(b, c, d, width), edit a, edit terrain, edit painter, edit out)
+      2 => step(pack, entry, y, rows(c, d, a, width), edit b, edit terrain, edit painter, edit out)
       else =>
-        step(pack, rows(d, a, b, width), has_next, edit c, edit terrain, edit painter, edit out)
+        step(pack, entry, y, rows(d, a, b, width), edit c, edit terrain, edit painter, edit out)
     }
   }
 }
@@ -92,7 +102,33 @@ inline fn rows(above: [Kind], row: [Kind], below: [Kind], width: Side) -> Rows {
   Rows { above, row, below, width }
 }
 
-// Puts the outside around a row's cells. A row that's below the level has none.
+// A row that's below the level has no cells.
+inline fn cells_in_row(entry: Entry, y: Size) -> Size {
+  if y < entry.height { entry.width } else { 0 }
+}
+
+inline fn read_framed_row(
+  pack: Pack,
+  entry: Entry,
+  y: Size,
+  edit terrain: Terrain,
+  edit row: [Kind],
+) fails Damaged {
+  require row.size == row_size(entry.width)
+  proved require is_past_rows(terrain, pack, entry, y)
+  claim if succeeds {
+    is_past_rows(terrain, pack, entry, y + 1) and is_row(row, pack, entry, y)
+  }
+
+  claim if fails { not has_runs(pack, entry.start, entry.height * entry.width) }
+
+  cells = cells_in_row(entry, y)
+  proof next_row(pack, entry, y)
+  terrain.read_row(pack, edit row[1..1 + cells + overrun])
+  frame(edit row, cells)
+}
+
+// Puts the outside around a row's cells.
 inline fn frame(edit row: [Kind], cells: Size) {
   require cells + 2 <= row.size
 
@@ -102,21 +138,35 @@ inline fn frame(edit row: [Kind], cells: Size) {
 // Paints a row at the start of `out`, and reads `next`, the one that's two below it.
 simd fn step(
   pack: Pack,
+  entry: Entry,
+  y: Size,
   rows: Rows,
-  has_next: Bool,
   edit next: [Kind],
   edit terrain: Terrain,
   edit painter: Painter,
   edit out: [Tile],
 ) fails Damaged {
-  require next.size == rows.row.size, out.size >= rows.width
+  require next.size == rows.row.size,
+    out.size >= rows.width,
+    rows.width == entry.width,
+    y < entry.height
+  proved require are_around(rows.above, rows.row, rows.below, pack, entry, y)
+  proved require is_past_rows(terrain, pack, entry, y + 2)
+  claim if succeeds {
+    is_past_rows(terrain, pack, entry, y + 3) and is_row(next, pack, entry, y + 2)
+  }
 
-  next_width = if has_next { rows.width } else { 0 }
+  claim if fails { not has_runs(pack, entry.start, entry.height * entry.width) }
+
+  next_width = cells_in_row(entry, y + 2)
+  proof next_row(pack, entry, y + 2)
   edit cells = next[1..1 + next_width + overrun]
-  (body, tables) = (pack.body, pack.paint_tables)
+  tables = pack.paint_tables
   var reading = terrain  // A local stays in registers.
-  reading.begin_row(edit cells)
+  reading.begin_row(proof_only(pack), edit cells)
   for start in 0..rows.width by strip_size {
+    invariant reading.is_within_row(pack, cells) and reading.place == terrain.place
+
     strip = Strip {
       above: rows.above[start..start + strip_reach],
       row: rows.row[start..start + strip_reach],
@@ -132,7 +182,9 @@ simd fn step(
 
     edit strip_out = out[start..start + strip_size]
     painter.paint(tables, strip, edit strip_out, () => {
-      _ = reading.read_some(body, pack.runs, edit cells)
+      invariant reading.is_within_row(pack, cells) and reading.place == terrain.place
+
+      _ = reading.read_some(pack, edit cells)
     })
 
     paint_untabled(pack.rules, tables.tabled_kinds, strip, edit strip_out)
@@ -147,6 +199,8 @@ simd fn step(
 simd fn paint_last(pack: Pack, strip: Strip, edit painter: Painter, edit out: [Tile])
     fails Damaged {
   require out.size == strip.size
+  proved require strip.has_kinds_below(pack.rules.by_shape.size)
+  claim never fails
 
   var tiles = [i32(0); strip_size]
   painter.paint(pack.paint_tables, strip, edit tiles, () => {})

@@ -1,0 +1,40 @@
+// What the spare rows hold as the unpacker moves down a level.
+part of unpack
+
+spec fn is_past_rows(terrain: Terrain, pack: Pack, entry: Entry, count: Int) -> Bool {
+  cells = min(count, entry.height) * entry.width
+  terrain.is_between_rows(pack)
+    and terrain.place == Place { start: entry.start, row_start: cells }
+    and has_runs(pack, entry.start, cells)
+}
+
+// Whether a spare row has a row's kinds, between cells of margin.
+spec fn is_row(row: [Kind], pack: Pack, entry: Entry, y: Int) -> Bool {
+  row.size >= entry.width + 2 and every at in 0..entry.width + 2 {
+    row[at] == kind_near(pack, entry, at - 1, y)
+      and if 0 <= y < entry.height and 1 <= at <= entry.width { row[at] < pack.rules.by_shape.size }
+  }
+}
+
+spec fn are_around(
+  above: [Kind],
+  row: [Kind],
+  below: [Kind],
+  pack: Pack,
+  entry: Entry,
+  y: Int,
+) -> Bool {
+  is_row(above, pack, entry, y - 1)
+    and is_row(row, pack, entry, y)
+    and is_row(below, pack, entry, y + 1)
+}
+
+proof fn next_row(pack: Pack, entry: Entry, y: Size) {
+  spec cells = min(y + 1, entry.height) * entry.width
+  claim cells == min(y, entry.height) * entry.width + cells_in_row(entry, y)
+  claim if has_runs(pack, entry.start, entry.height * entry.width) {
+    has_runs(pack, entry.start, cells)
+  }
+
+  fewer_runs(pack, entry.start, cells, entry.height * entry.width)
+}
