@@ -29,6 +29,7 @@ pub type Pack {
   pub readonly body: [u8],
 } where palette.size <= outside and rules.by_shape.size <= outside
   claim @runs.is_for(@rules.by_shape.size, @kind_order)
+  claim @paint_tables.is_for(@rules)
 
 pub fn Pack.open(packed: [u8]) -> Pack fails Damaged {
   var sections = cursor.new(checked_contents(packed))

@@ -18,9 +18,24 @@ pub type RuleTable {
   pub readonly by_shape: List<[ShapeRule; shape_count]>,  // by kind
   pub readonly exact: Map<Pattern, Tile>,
 }
+  claim is_marked(@by_shape, @exact)
+
+// Whether each exact rule is noted in its shape's.
+spec fn is_marked(by_shape: [[ShapeRule; shape_count]], exact: Map<Pattern, Tile>) -> Bool {
+  every pattern, _ in exact {
+    pattern[center] < by_shape.size and by_shape[pattern[center]][shape_of(pattern)].has_exact
+  }
+}
+
+// The tile of a pattern's exact rule, or else of its shape's.
+pub spec fn RuleTable.ruled_tile(self, pattern: Pattern) -> Tile {
+  if pattern[center] >= @by_shape.size { return 0 }
+  @exact.get(pattern) else @by_shape[pattern[center]][shape_of(pattern)].tile
+}
 
 pub fn RuleTable.tile_for(self, pattern: Pattern) -> Tile {
   require pattern[center] < @by_shape.size
+  claim result == @ruled_tile(pattern)
 
   rule = @by_shape[pattern[center]][shape_of(pattern)]
   if rule.has_exact { @exact.get(pattern) else rule.tile } else { rule.tile }
@@ -33,8 +48,12 @@ pub fn read_rule_table(edit reader: Reader, kind_count: u16, palette: [Tile]) ->
 
   var by_shape = List<[ShapeRule; shape_count]>(), exact = Map<Pattern, Tile>()
   for kind in 0..Int(kind_count) {
+    invariant by_shape.size == kind and is_marked(by_shape, exact)
+
     var rules = read_shape_rules(edit reader, palette)
     for _ in 0..read_number(edit reader) {
+      invariant is_marked(by_shape + [rules], exact)
+
       pattern = read_pattern(edit reader, u16(kind), kind_count)
       exact[pattern] = read_tile(edit reader, palette)
       rules[shape_of(pattern)].has_exact = true
@@ -68,6 +87,8 @@ fn read_shape_rules(edit reader: Reader, palette: [Tile]) -> [ShapeRule; shape_c
 }
 
 fn read_pattern(edit reader: Reader, kind: Kind, kind_count: u16) -> Pattern fails Damaged {
+  claim if succeeds { result[center] == kind }
+
   var pattern = [kind; 9], last_named = outside
   for place in neighbors {
     if read_index(edit reader, 2) == 0 { continue }
