@@ -165,7 +165,7 @@ pub fn hash_of(pattern: Pattern) -> u16 {
   var key = pattern[center] <<% 8, sums = [u16(0); 2]
   for bit in 0..8 {
     neighbor = pattern[neighbors[bit]]
-    if neighbor == pattern[center] { key |= u16(1) << bit }
+    if neighbor == pattern[center] { key +%= u16(1) << bit }
     sums[sum_of_neighbor[bit]] = sums[sum_of_neighbor[bit]] +% neighbor
   }
 

@@ -174,6 +174,8 @@ simd fn step(
       size: min(rows.width - start, strip_size),
     }
 
+    proof strip_is_framed(rows, strip, start, pack, entry, y)
+
     // The painter writes past a strip's end, over cells that it will come to later.
     if start + strip_size > out.size {
       paint_last(pack, strip, edit painter, edit out[start..start + strip.size])
@@ -181,7 +183,7 @@ simd fn step(
     }
 
     edit strip_out = out[start..start + strip_size]
-    painter.paint(tables, strip, edit strip_out, () => {
+    painter.paint(proof_only(pack.rules), tables, strip, edit strip_out, () => {
       invariant reading.is_within_row(pack, cells) and reading.place == terrain.place
 
       _ = reading.read_some(pack, edit cells)
@@ -199,11 +201,11 @@ simd fn step(
 simd fn paint_last(pack: Pack, strip: Strip, edit painter: Painter, edit out: [Tile])
     fails Damaged {
   require out.size == strip.size
-  proved require strip.has_kinds_below(pack.rules.by_shape.size)
+  proved require strip.is_framed(), strip.has_kinds_below(pack.rules.by_shape.size)
   claim never fails
 
   var tiles = [i32(0); strip_size]
-  painter.paint(pack.paint_tables, strip, edit tiles, () => {})
+  painter.paint(proof_only(pack.rules), pack.paint_tables, strip, edit tiles, () => {})
   paint_untabled(pack.rules, pack.paint_tables.tabled_kinds, strip, edit tiles)
   out.copy_from(tiles[..strip.size])
 }

@@ -38,3 +38,12 @@ proof fn next_row(pack: Pack, entry: Entry, y: Size) {
 
   fewer_runs(pack, entry.start, cells, entry.height * entry.width)
 }
+
+proof fn strip_is_framed(rows: Rows, strip: Strip, start: Size, pack: Pack, entry: Entry, y: Size) {
+  require are_around(rows.above, rows.row, rows.below, pack, entry, y), y < entry.height
+  require start + strip.size <= entry.width, start + strip_reach <= rows.row.size
+  require strip.above == rows.above[start..start + strip_reach]
+  require strip.row == rows.row[start..start + strip_reach]
+  require strip.below == rows.below[start..start + strip_reach]
+  claim strip.is_framed() and strip.has_kinds_below(pack.rules.by_shape.size)
+}
