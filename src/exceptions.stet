@@ -2,11 +2,17 @@
 
 must not panic
 
-import cursor/low_bits { Reader }
-import ./codes { Number, Order, index_bits, read_number }
+part proofs/exceptions
+
+import cursor/low_bits { Reader, low_mask, word_matches }
+import ./codes {
+  Choices, Number, Order, code_at, code_matches, code_size, code_value, data_of, has_code_at,
+  has_index_at, index_at, index_bits, read_number,
+}
 import ./damaged { Damaged }
 import ./format
 import ./level { Tile, max_side }
+import ./meaning { Exceptions, exceptions_at, has_exceptions, nth_exception, with_exceptions }
 import ./pack { Pack }
 import ./rule_table { read_tile }
 
@@ -19,15 +25,37 @@ data Progress { left: Number, next: Number }  // `next` is the cell after the la
 pub simd fn place_exceptions(pack: Pack, edit reader: Reader, edit tiles: [Tile]) -> Int
     fails Damaged {
   require tiles.size <= max_side * max_side
+  proved require data_of(reader) == pack.body
+  spec list = exceptions_at(pack, old reader.position, tiles.size)
+  claim succeeds
+    == (has_code_at(pack.body, old reader.position, 0) and has_exceptions(pack, list, list.count))
+  claim if succeeds {
+    tiles == with_exceptions(old tiles, pack, list, list.count)
+      and result == list.count
+      and reader.position == nth_exception(pack, list, list.count - 1).end
+  }
 
   count = read_number(edit reader)
   gap_order = format.exception_gap_order(tiles.size, count)
   var progress = Progress { left: count, next: 0 }
   while progress.left > 0 {
-    end = place_short(pack, reader.position, gap_order, edit progress, edit tiles)
+    invariant data_of(reader) == pack.body
+    invariant progress.is_at(reader.position, pack, list)
+    invariant tiles == with_exceptions(old tiles, pack, list, list.count - progress.left)
+
+    end = place_short(
+      pack,
+      proof_only(list),
+      proof_only(old tiles),
+      reader.position,
+      gap_order,
+      edit progress,
+      edit tiles,
+    )
     reader.skip(end - reader.position) catch _ { fail :malformed }
     if progress.left == 0 { break }
 
+    proof next_exception(pack, list, list.count - progress.left)
     at = progress.next + read_number(edit reader, gap_order)
     if at >= tiles.size { fail :malformed }
     tiles[at] = read_tile(edit reader, pack.palette)
@@ -40,22 +68,44 @@ pub simd fn place_exceptions(pack: Pack, edit reader: Reader, edit tiles: [Tile]
 // Stops before a long exception, or near the end of them or of the pack. Returns the bit it's at.
 inline fn place_short(
   pack: Pack,
+  list: ProofOnly<Exceptions>,
+  ruled: ProofOnly<List<Tile>>,
   start: Int,
   gap_order: Order,
   edit progress: Progress,
   edit tiles: [Tile],
 ) -> Int fails Damaged {
   require start >= 0, tiles.size <= max_side * max_side
+  proved require list.gap_order == gap_order,
+    list.cells == tiles.size,
+    progress.is_at(start, pack, list)
+  proved require tiles == with_exceptions(ruled, pack, list, list.count - progress.left)
   claim progress.left <= old progress.left
-  claim if succeeds { result >= start }
+  claim if succeeds {
+    result >= start
+      and progress.is_at(result, pack, list)
+      and tiles == with_exceptions(ruled, pack, list, list.count - progress.left)
+  } else {
+    not has_exceptions(pack, list, list.count)
+  }
 
   (body, palette) = (pack.body, pack.palette[..])
   tile_bits = index_bits(palette.size)
   fewest_bits = 1 + gap_order + tile_bits
   var position = start
   while progress.left >= 2 and position >> 3 <= body.size - 8 {
+    invariant progress.is_at(position, pack, list)
+    invariant tiles == with_exceptions(ruled, pack, list, list.count - progress.left)
+
     var word = body.load_le64(position >> 3) >> (position & 7)
-    for _ in 0..2 {
+    proof low_bits.shifted_load_matches(body, position)
+    for done in 0..2 {
+      spec valid = 57 - done * short_bits
+
+      invariant progress.is_at(position, pack, list) and progress.left >= 2 - done
+      invariant tiles == with_exceptions(ruled, pack, list, list.count - progress.left)
+      invariant word_matches(word, body, position, 0, valid) and position + valid <= 8 * body.size
+
       zeros = word.trailing_zeros()
       size = 2 * zeros + fewest_bits
       if size > short_bits { return position }
@@ -64,6 +114,12 @@ inline fn place_short(
       rest = word >> (zeros + 1)
       at = progress.next + Int(rest & ((u64(1) << bits) - 1)) + (1 << bits) - (1 << gap_order)
       index = Int((rest >> bits) & ((u64(1) << tile_bits) - 1))
+      proof {
+        short_exception(word, body, position, valid, gap_order, palette.size)
+        next_exception(pack, list, list.count - progress.left)
+        low_bits.right_shift_matches(word, body, position, valid, size)
+      }
+
       if at >= tiles.size or index >= palette.size { fail :malformed }
       tiles[at] = palette[index]
       progress = Progress { left: progress.left - 1, next: at + 1 }

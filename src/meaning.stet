@@ -1,9 +1,51 @@
 // What a level's bits mean. This is the second half of FORMAT.md, for the unpacker's claims to use.
 // Cells are numbered row by row, and `start` is the bit of the body where the level begins.
-import ./codes { code_at, has_code_at }
+import ./codes { Order, code_at, has_code_at, has_index_at, index_at }
 import ./format
+import ./level { Tile }
 import ./pack { Entry, Pack }
-import ./pattern { Kind, outside }
+import ./pattern { Kind, Pattern, outside }
+
+// Whether a level's bits follow the format.
+pub spec fn is_valid(pack: Pack, entry: Entry) -> Bool {
+  cells = entry.width * entry.height
+  last_run = run_over(pack, entry.start, cells - 1)
+  list = exceptions_at(pack, last_run.end, cells)
+  has_runs(pack, entry.start, cells)
+    and last_run.cells == cells
+    and has_code_at(pack.body, last_run.end, 0)
+    and has_exceptions(pack, list, list.count)
+    and nth_exception(pack, list, list.count - 1).end == entry.end
+}
+
+// A valid level's tiles. An exception wins, and otherwise the rules choose.
+pub spec fn tiles_of(pack: Pack, entry: Entry) -> [Tile] {
+  cells = entry.width * entry.height
+  list = exceptions_at(pack, run_over(pack, entry.start, cells - 1).end, cells)
+  with_exceptions(ruled_tiles(pack, entry), pack, list, list.count)
+}
+
+pub spec fn ruled_tiles(pack: Pack, entry: Entry) -> [Tile] {
+  range_list(0, entry.width * entry.height).map(cell => {
+    pack.rules.ruled_tile(pattern_at(pack, entry, cell % entry.width, cell / entry.width))
+  })
+}
+
+pub spec fn pattern_at(pack: Pack, entry: Entry, x: Int, y: Int) -> Pattern {
+  opaque
+
+  [
+    kind_near(pack, entry, x - 1, y - 1),
+    kind_near(pack, entry, x, y - 1),
+    kind_near(pack, entry, x + 1, y - 1),
+    kind_near(pack, entry, x - 1, y),
+    kind_near(pack, entry, x, y),
+    kind_near(pack, entry, x + 1, y),
+    kind_near(pack, entry, x - 1, y + 1),
+    kind_near(pack, entry, x, y + 1),
+    kind_near(pack, entry, x + 1, y + 1),
+  ]
+}
 
 // `cells` counts from the start of the level to the end of the run, and `end` is the next bit.
 pub spec data Run { kind: Int, cells: Int, end: Int }
@@ -47,4 +89,54 @@ pub spec fn kind_near(pack: Pack, entry: Entry, x: Int, y: Int) -> Kind {
   if not (0 <= x < entry.width and 0 <= y < entry.height) { return outside }
   kind = kind_at(pack, entry.start, y * entry.width + x)
   if 0 <= kind < outside { u16(kind) } else { outside }
+}
+
+// The exceptions of a level of so many cells. `start` is the bit where the first begins.
+pub spec data Exceptions { cells: Int, count: Int, gap_order: Order, start: Int }
+
+pub spec fn exceptions_at(pack: Pack, position: Int, cells: Int) -> Exceptions {
+  count = code_at(pack.body, position, 0)
+  fits = 0 <= cells <= 1 << 48 and count.value <= 1 << 48
+  gap_order = if fits { format.exception_gap_order(cells, count.value) } else { 0 }
+  Exceptions { cells, count: count.value, gap_order, start: count.end }
+}
+
+// `index` is its tile's place in the palette.
+pub spec data Exception { cell: Int, index: Int, end: Int }
+
+pub spec fn nth_exception(pack: Pack, list: Exceptions, n: Int) -> Exception {
+  decreases n + 1
+
+  if n < 0 { return Exception { cell: -1, index: 0, end: list.start } }
+  last = nth_exception(pack, list, n - 1)
+  gap = code_at(pack.body, last.end, list.gap_order)
+  index = index_at(pack.body, gap.end, pack.palette.size)
+  Exception { cell: last.cell + 1 + gap.value, index: index.value, end: index.end }
+}
+
+// Whether the first exceptions follow the format.
+pub spec fn has_exceptions(pack: Pack, list: Exceptions, count: Int) -> Bool {
+  decreases count
+
+  if count <= 0 { return true }
+  position = nth_exception(pack, list, count - 2).end
+  has_exceptions(pack, list, count - 1)
+    and has_code_at(pack.body, position, list.gap_order)
+    and has_index_at(pack.body, code_at(pack.body, position, list.gap_order).end, pack.palette.size)
+    and nth_exception(pack, list, count - 1).cell < list.cells
+}
+
+// Writes the first exceptions over some tiles.
+pub spec fn with_exceptions(tiles: [Tile], pack: Pack, list: Exceptions, count: Int) -> [Tile] {
+  decreases count
+  claim result.size == tiles.size
+
+  if count <= 0 { return tiles }
+  before = with_exceptions(tiles, pack, list, count - 1)
+  last = nth_exception(pack, list, count - 1)
+  if 0 <= last.cell < tiles.size and pack.palette.get(last.index) is some(tile) {
+    before.with_item_at(last.cell, tile)
+  } else {
+    before
+  }
 }

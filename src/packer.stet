@@ -1,5 +1,6 @@
 // Packs and unpacks whole levels, for callers that don't mind allocating.
 import ./level { Level }
+import ./meaning { is_valid, tiles_of }
 import ./pack { Entry, Pack }
 import ./search { search }
 import ./survey { Survey }
@@ -7,6 +8,9 @@ import ./unpack { spare_size, unpack }
 
 pub fn pack_levels(levels: [Level]) -> List<u8> {
   claim if succeeds { comes_back(result, levels) }
+  claim if succeeds {
+    Pack.open(result) returns pack and holds_levels(pack, levels)
+  }
 
   survey = Survey.of(levels)
   packed = search(survey).packed
@@ -14,9 +18,24 @@ pub fn pack_levels(levels: [Level]) -> List<u8> {
   packed
 }
 
+// Whether the format makes these the pack's levels, so that `unpack` gives them in any array.
+spec fn holds_levels(pack: Pack, levels: [Level]) -> Bool {
+  pack.levels.size == levels.size and every at, entry in pack.levels {
+    level = levels[at]
+    entry.name == level.name
+      and entry.width == level.width
+      and entry.height == level.height
+      and is_valid(pack, entry)
+      and tiles_of(pack, entry) == level.tiles
+  }
+}
+
 pub data Unpacked { level: Level, exceptions: Int }
 
 pub fn unpack_level(pack: Pack, entry: Entry) -> Unpacked {
+  claim succeeds == is_valid(pack, entry)
+  claim if succeeds { result.level.tiles == tiles_of(pack, entry) }
+
   var tiles = List.filled(entry.width * entry.height, i32(0))
   var spare = List.filled(spare_size(entry.width), u16(0))
   exceptions = unpack(pack, entry, edit tiles, edit spare)
@@ -25,6 +44,10 @@ pub fn unpack_level(pack: Pack, entry: Entry) -> Unpacked {
 }
 
 fn comes_back(packed: [u8], levels: [Level]) -> Bool {
+  claim if result {
+    Pack.open(packed) returns pack and holds_levels(pack, levels)
+  }
+
   pack = Pack.open(packed) catch _ { return false }
   if pack.levels.size != levels.size { return false }
   for at, entry in pack.levels {

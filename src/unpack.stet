@@ -9,7 +9,7 @@ part proofs/unpack
 import ./damaged { Damaged }
 import ./exceptions { place_exceptions }
 import ./level { Side, Tile }
-import ./meaning { has_runs, kind_near }
+import ./meaning { has_runs, is_valid, kind_near, pattern_at, ruled_tiles, tiles_of }
 import ./pack { Entry, Pack }
 import ./painter { Painter, Strip, paint_untabled, strip_reach, strip_size }
 import ./pattern { Kind, outside }
@@ -26,6 +26,11 @@ fn row_size(width: Side) -> Size { 1 + width.ceil_div(strip_size) * strip_size +
 pub fn unpack(pack: Pack, entry: Entry, edit tiles: [Tile], edit spare: [Kind]) -> Int
     fails Damaged {
   require tiles.size == entry.width * entry.height, spare.size >= spare_size(entry.width)
+
+  // It gives the tiles that the format says, and refuses just the levels that break the format.
+  // Neither depends on what `tiles` and `spare` held before.
+  claim succeeds == is_valid(pack, entry)
+  claim if succeeds { tiles == tiles_of(pack, entry) }
   claim never allocates
   claim terminates
 
@@ -67,6 +72,7 @@ simd fn paint(
   proved require is_past_rows(terrain, pack, entry, 0)
   claim succeeds == has_runs(pack, entry.start, entry.height * entry.width)
   claim if succeeds { is_past_rows(terrain, pack, entry, entry.height) }
+  claim if succeeds { tiles == ruled_tiles(pack, entry) }
 
   width = entry.width
   a.fill(outside)
@@ -76,6 +82,7 @@ simd fn paint(
   var painter = Painter.new()
   for y in 0..entry.height {
     invariant is_past_rows(terrain, pack, entry, y + 2)
+    invariant every cell in 0..y * width { tiles[cell] == ruled_tiles(pack, entry)[cell] }
     invariant match y % 4 {
       0 => are_around(a, b, c, pack, entry, y)
       1 => are_around(b, c, d, pack, entry, y)
@@ -83,6 +90,7 @@ simd fn paint(
       else => are_around(d, a, b, pack, entry, y)
     }
 
+    proof row_of_cells(pack, entry, y)
     edit out = tiles[y * width..]
 
     // The rows take turns, so that none has to be copied.
@@ -157,6 +165,7 @@ simd fn step(
   }
 
   claim if fails { not has_runs(pack, entry.start, entry.height * entry.width) }
+  claim if succeeds { is_painted(out, pack, entry, y, entry.width) }
 
   next_width = cells_in_row(entry, y + 2)
   proof next_row(pack, entry, y + 2)
@@ -166,6 +175,7 @@ simd fn step(
   reading.begin_row(proof_only(pack), edit cells)
   for start in 0..rows.width by strip_size {
     invariant reading.is_within_row(pack, cells) and reading.place == terrain.place
+    invariant is_painted(out, pack, entry, y, min(start, entry.width))
 
     strip = Strip {
       above: rows.above[start..start + strip_reach],
@@ -203,6 +213,7 @@ simd fn paint_last(pack: Pack, strip: Strip, edit painter: Painter, edit out: [T
   require out.size == strip.size
   proved require strip.is_framed(), strip.has_kinds_below(pack.rules.by_shape.size)
   claim never fails
+  claim every x in 0..strip.size { out[x] == pack.rules.ruled_tile(strip.pattern(x)) }
 
   var tiles = [i32(0); strip_size]
   painter.paint(proof_only(pack.rules), pack.paint_tables, strip, edit tiles, () => {})

@@ -46,4 +46,30 @@ proof fn strip_is_framed(rows: Rows, strip: Strip, start: Size, pack: Pack, entr
   require strip.row == rows.row[start..start + strip_reach]
   require strip.below == rows.below[start..start + strip_reach]
   claim strip.is_framed() and strip.has_kinds_below(pack.rules.by_shape.size)
+  claim every x in start..start + strip.size {
+    strip.pattern(x - start) == pattern_at(pack, entry, x, y)
+  } by {
+    unfold pattern_at(pack, entry, x, y)
+  }
+}
+
+// Whether the first cells of a row have their rules' tiles.
+spec fn is_painted(out: [Tile], pack: Pack, entry: Entry, y: Int, count: Int) -> Bool {
+  count <= out.size and every x in 0..count {
+    out[x] == pack.rules.ruled_tile(pattern_at(pack, entry, x, y))
+  }
+}
+
+proof fn row_of_cells(pack: Pack, entry: Entry, y: Size) {
+  spec first = y * entry.width
+
+  require y < entry.height
+
+  claim first + entry.width <= entry.width * entry.height
+  claim every cell in first..first + entry.width {
+    ruled_tiles(pack, entry)[cell]
+      == pack.rules.ruled_tile(pattern_at(pack, entry, cell - first, y))
+  } by {
+    prove cell / entry.width == y and cell % entry.width == cell - first
+  }
 }
