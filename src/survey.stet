@@ -1,9 +1,13 @@
 // Reads the levels once, and keeps what doesn't depend on how the tiles are grouped. The search
 // tries thousands of groupings, and levels repeat themselves, so it counts *windows*, the distinct
 // 3 by 3 blocks of tiles, in place of cells.
+part proofs/survey
+
 import ./level { Level, Side, Tile }
-import ./pattern { outside }
-import ./window_table { WindowTable }
+import ./pattern { center, outside }
+import ./window_table {
+  Block, WindowTable, block_in, blocks_along, cells_with, counts_more, tiles_in,
+}
 
 // A tile's position in the palette. `outside` is never one.
 pub type TileId = u16
@@ -22,6 +26,69 @@ pub data Survey {
   levels: List<SurveyedLevel>,
 }
 
+// A tile's position in a palette.
+pub spec fn id_of(tile: Tile, palette: [Tile]) -> TileId {
+  if palette.find(tile) is some(id) and id < outside { u16(id) } else { outside }
+}
+
+pub spec fn id_near(level: Level, palette: [Tile], x: Int, y: Int) -> TileId {
+  cell = y * level.width + x
+  is_inside = 0 <= x < level.width and 0 <= y < level.height
+  if is_inside and level.tiles.get(cell) is some(tile) { id_of(tile, palette) } else { outside }
+}
+
+pub spec fn block_at(level: Level, palette: [Tile], x: Int, y: Int) -> [TileId; 9] {
+  opaque
+
+  [
+    id_near(level, palette, x - 1, y - 1),
+    id_near(level, palette, x, y - 1),
+    id_near(level, palette, x + 1, y - 1),
+    id_near(level, palette, x - 1, y),
+    id_near(level, palette, x, y),
+    id_near(level, palette, x + 1, y),
+    id_near(level, palette, x - 1, y + 1),
+    id_near(level, palette, x, y + 1),
+    id_near(level, palette, x + 1, y + 1),
+  ]
+}
+
+// The block of tiles around each of a level's cells.
+pub spec fn blocks_in(level: Level, palette: [Tile]) -> [[TileId; 9]] {
+  range_list(0, level.tiles.size)
+    .map(cell => block_at(level, palette, cell % level.width, cell / level.width))
+}
+
+pub spec fn all_blocks(levels: [Level], palette: [Tile]) -> [[TileId; 9]] {
+  levels.flat_map(level => blocks_in(level, palette))
+}
+
+pub spec fn cells_like(windows: [Window], tiles: [TileId; 9]) -> Int {
+  windows.sum(window => if window.tiles == tiles { Int(window.cells) } else { 0 })
+}
+
+// Whether the palette rises and has every tile, and the windows count each cell just once.
+pub spec fn Survey.is_of(self, levels: [Level]) -> Bool {
+  is_palette_of(@palette, levels)
+    and @windows_of.size == @palette.size
+    and every tile, windows in @windows_of {
+      every tiles: [TileId; 9] {
+        cells_like(windows, tiles)
+          == if tiles[center] == tile { all_blocks(levels, @palette).count_of(tiles) } else { 0 }
+      }
+    }
+}
+
+pub spec fn is_palette_of(palette: [Tile], levels: [Level]) -> Bool {
+  palette.size <= max_tiles
+    and (every later in 0..palette.size {
+      every at in 0..later { palette[at] < palette[later] }
+    })
+    and every level in levels {
+      every tile in level.tiles { palette.has(tile) }
+    }
+}
+
 pub type TooManyTiles {}
 
 pub TooManyTiles is Shown {
@@ -29,19 +96,35 @@ pub TooManyTiles is Shown {
 }
 
 pub fn Survey.of(levels: [Level]) -> Survey fails TooManyTiles {
-  palette = find_palette(levels)
-  var ids = TileIds(palette), found = WindowTable()
-  surveyed = levels.map(level => survey_level(level, edit ids, edit found))
+  claim if succeeds { result.is_of(levels) }
 
-  var counts = List<Size>.filled(palette.size, 0)
-  for block in found.blocks { counts[block.tile()] += 1 }
-  var windows_of = List.filled(palette.size, List<Window>())
+  palette = find_palette(levels)
+  var ids = TileIds(palette), found = WindowTable(), surveyed = List<SurveyedLevel>()
+  for at, level in levels {
+    invariant ids.palette == palette
+      and counts_more(found.blocks, [], all_blocks(levels[..at], palette))
+
+    surveyed.push(survey_level(level, edit ids, edit found))
+  }
+
+  windows_of = sort_by_tile(found.blocks, palette.size)
+  Survey { palette, windows_of, window_count: found.blocks.size, levels: surveyed }
+}
+
+fn sort_by_tile(blocks: [Block], tile_count: Size) -> List<List<Window>> {
+  claim result.size == tile_count and are_sorted_from(result, blocks)
+
+  var counts = List<Size>.filled(tile_count, 0)
+  for block in blocks { counts[block.tile()] += 1 }
+  var windows_of = List.filled(tile_count, List<Window>())
   for tile, edit windows in windows_of { windows.reserve_exact(counts[tile]) }
-  for id, block in found.blocks {
+  for id, block in blocks {
+    invariant windows_of.size == tile_count and are_sorted_from(windows_of, blocks[..id])
+
     windows_of[block.tile()].push(Window { tiles: block.tiles(), cells: block.cells, id: u32(id) })
   }
 
-  Survey { palette, windows_of, window_count: found.blocks.size, levels: surveyed }
+  windows_of
 }
 
 // Tiles are usually small numbers, so a table by their low bits saves nearly every hash.
@@ -50,9 +133,26 @@ const recent_count = 4096
 inline fn recent_place(tile: Tile) -> Int { Int(tile) & (recent_count - 1) }
 
 fn find_palette(levels: [Level]) -> List<Tile> fails TooManyTiles {
+  claim if succeeds { is_palette_of(result, levels) }
+
   var used = Set<Tile>(), recent = List<Tile?>.filled(recent_count, none)
-  for level in levels {
-    for tile in level.tiles {
+  for at, level in levels {
+    invariant every entry in recent {
+      if entry is some(tile) { used.has(tile) }
+    }
+
+    invariant every earlier in levels[..at] {
+      every tile in earlier.tiles { used.has(tile) }
+    }
+
+    spec before = used
+    for done, tile in level.tiles {
+      invariant every entry in recent {
+        if entry is some(other) { used.has(other) }
+      }
+
+      invariant used.has_all(before) and every other in level.tiles[..done] { used.has(other) }
+
       if recent[recent_place(tile)] == tile { continue }
       recent[recent_place(tile)] = tile
       used.add(tile)
@@ -63,19 +163,40 @@ fn find_palette(levels: [Level]) -> List<Tile> fails TooManyTiles {
   used.keys().sorted()
 }
 
-// Each entry of `recent` is some tile and its id.
-data TileIds { all: Map<Tile, TileId>, recent: List<(Tile, TileId)> }
+// Finds tiles in a palette.
+pub type TileIds {
+  pub readonly palette: ProofOnly<List<Tile>>,
+  all: Map<Tile, TileId>,
+  recent: List<(Tile, TileId)>,
+}
+  claim every tile, id in @all { id == id_of(tile, @palette) }
+  claim @palette.is_empty() or every entry in @recent { entry.1 == id_of(entry.0, @palette) }
 
-fn TileIds.new(palette: [Tile]) -> TileIds {
+pub fn TileIds.new(palette: [Tile]) -> TileIds {
+  proved require is_palette_of(palette, [])
+  claim result.palette == palette
+
   var all = Map<Tile, TileId>()
-  for id, tile in palette { all[tile] = u16(id) }
-  TileIds { all, recent: List.filled(recent_count, (palette.first() else 0, u16(0))) }
+  for id, tile in palette {
+    invariant every other, its_id in all { its_id == id_of(other, palette) }
+
+    all[tile] = u16(id)
+  }
+
+  recent = List.filled(recent_count, (palette.first() else 0, u16(0)))
+  TileIds { palette: proof_only(palette), all, recent }
 }
 
-fn TileIds.translate(edit self, tiles: [Tile], edit ids: [TileId]) {
+pub fn TileIds.translate(edit self, tiles: [Tile], edit ids: [TileId]) {
   require ids.size == tiles.size
+  proved require not @palette.is_empty()
+  claim @palette == old @palette
+  claim every x, tile in tiles { ids[x] == id_of(tile, @palette) }
 
   for x, tile in tiles {
+    invariant every entry in @recent { entry.1 == id_of(entry.0, @palette) }
+    invariant every done in 0..x { ids[done] == id_of(tiles[done], @palette) }
+
     edit recent = @recent[recent_place(tile)]
     if recent.0 != tile {
       recent = (tile, @all.get(tile) else panic("the palette has every tile"))
@@ -86,12 +207,22 @@ fn TileIds.translate(edit self, tiles: [Tile], edit ids: [TileId]) {
 }
 
 fn survey_level(level: Level, edit ids: TileIds, edit found: WindowTable) -> SurveyedLevel {
+  spec palette = old ids.palette
+  proved require not ids.palette.is_empty()
+  claim ids.palette == palette
+  claim counts_more(found.blocks, old found.blocks, blocks_in(level, palette))
+
   // A frame of `outside` gives every cell eight neighbors.
   width = level.width
   var above = List.filled(width + 2, outside), row = copy above, below = copy above
   var windows = List.filled(level.tiles.size, u32(0))
   ids.translate(level.tiles[..width], edit below[1..=width])
   for y in 0..level.height {
+    invariant ids.palette == palette and above.size == width + 2
+    invariant above[0] == outside and above[width + 1] == outside
+    invariant is_row(row, level, palette, y - 1) and is_row(below, level, palette, y)
+    invariant counts_more(found.blocks, old found.blocks, blocks_in(level, palette)[..y * width])
+
     swap(edit above, edit row)
     swap(edit row, edit below)
     if y + 1 == level.height {
@@ -100,6 +231,8 @@ fn survey_level(level: Level, edit ids: TileIds, edit found: WindowTable) -> Sur
       ids.translate(level.tiles.chunk(y + 1, width), edit below[1..=width])
     }
 
+    prove is_row(below, level, palette, y + 1)
+    proof next_row(level, palette, y, above, row, below)
     found.add_row(above, row, below, edit windows.chunk(y, width))
   }
 

@@ -1,4 +1,5 @@
 // Counts the distinct 3 by 3 blocks of tiles, and numbers them as they first appear.
+part proofs/window_table
 
 // Each column has its three tiles, from the top in the lowest 16 bits.
 pub data Block { columns: [u64; 3], cells: Size }
@@ -7,6 +8,8 @@ pub fn Block.tile(self) -> u16 { u16.wrap(@columns[1] >> 16) }
 
 // In reading order.
 pub inline fn Block.tiles(self) -> [u16; 9] {
+  claim result == tiles_in(@columns)
+
   var tiles = [u16(0); 9]
   for place in 0..9 {
     tiles[place] = u16.wrap(@columns[place % 3] >> (16 * (place / 3)))
@@ -35,7 +38,26 @@ pub type WindowTable {
 // A lookup waits for memory twice, so each of a batch's is fetched while the others are.
 const batch_size = 256
 
+// How many cells with this block have been counted.
+pub spec fn cells_with(blocks: [Block], tiles: [u16; 9]) -> Int {
+  blocks.sum(block => if tiles_in(block.columns) == tiles { Int(block.cells) } else { 0 })
+}
+
+// The block around each cell of a row.
+pub spec fn blocks_along(above: [u16], row: [u16], below: [u16]) -> [[u16; 9]] {
+  require above.size == row.size, below.size == row.size
+
+  range_list(0, row.size - 2).map(x => block_in(above, row, below, x))
+}
+
+pub spec fn block_in(a: [u16], b: [u16], c: [u16], x: Int) -> [u16; 9] {
+  if not 0 <= x < min(a.size, min(b.size, c.size)) - 2 { return [0; 9] }
+  [a[x], a[x + 1], a[x + 2], b[x], b[x + 1], b[x + 2], c[x], c[x + 1], c[x + 2]]
+}
+
 pub fn WindowTable.new() -> WindowTable {
+  claim result.blocks.is_empty()
+
   WindowTable { blocks: [], slots: List.filled(4 * batch_size, u32(0)) }
 }
 
@@ -52,32 +74,45 @@ pub simd fn WindowTable.add_row(
   edit ids: [u32],
 ) {
   require row.size == ids.size + 2, above.size == row.size, below.size == row.size
+  spec seen = blocks_along(above, row, below)
+  claim counts_more(@blocks, old @blocks, seen)
 
-  for first in 0..ids.size by batch_size {
+  var first = 0
+  while first < ids.size {
+    invariant 0 <= first <= ids.size and counts_more(@blocks, old @blocks, seen[..first])
+
     size = min(ids.size - first, batch_size)
     if 2 * (@blocks.size + size) > @slots.size { @grow() }
     for x in 0..size + 2 {
+      invariant every done in 0..x {
+        @columns[done] == column_of(above[first + done], row[first + done], below[first + done])
+      }
+
       at = first + x
-      @columns[x] = u64(above[at]) | (u64(row[at]) << 16) | (u64(below[at]) << 32)
+      @columns[x] = column_of(above[at], row[at], below[at])
     }
 
+    prove every x in 0..size { tiles_from(@columns, x) == seen[first + x] } by {
+      columns_are_block(@columns, x, above, row, below, first + x)
+    }
+
+    prove batch_of(@columns, size) == seen[first..first + size]
+    prove seen[..first + size] == seen[..first] + seen[first..first + size]
     @add_batch(edit ids[first..first + size])
+    first += size
   }
+}
+
+inline fn column_of(above: u16, middle: u16, below: u16) -> u64 {
+  u64(above) | (u64(middle) << 16) | (u64(below) << 32)
 }
 
 inline fn WindowTable.add_batch(edit self, edit ids: [u32]) {
   require 1 <= ids.size <= batch_size
+  spec seen = batch_of(old @columns, ids.size)
+  claim counts_more(@blocks, old @blocks, seen)
 
-  var count = 1
-  for x in 1..ids.size {
-    column = @columns[x]
-    @starts[count] = x
-    count += Int(
-      (@columns[x - 1] ^ column) | (@columns[x + 1] ^ column) | (@columns[x + 2] ^ column) != 0
-    )
-  }
-
-  @starts[count] = ids.size
+  count = @find_stretches(ids.size)
   for at in 0..count {
     x = @starts[at]
     @homes[at] = @home(@columns[x], @columns[x + 1], @columns[x + 2])
@@ -86,7 +121,11 @@ inline fn WindowTable.add_batch(edit self, edit ids: [u32]) {
 
   for home in @homes[..count] { @blocks.prefetch(max(Int(@slots[home]) - 1, 0)) }
   for at in 0..count {
+    invariant counts_more(@blocks, old @blocks, seen[..@starts[at]])
+
     (x, end) = (@starts[at], @starts[at + 1])
+    prove every other in x..end { seen[other] == seen[x] }
+    proof count_stretch(seen, x, end)
     id = @find_or_add([@columns[x], @columns[x + 1], @columns[x + 2]], @homes[at])
     @blocks[id].cells += end - x
     ids[x] = id
@@ -94,7 +133,34 @@ inline fn WindowTable.add_batch(edit self, edit ids: [u32]) {
   }
 }
 
+// Sets `starts`, and returns how many stretches there are.
+inline fn WindowTable.find_stretches(edit self, size: Int) -> Int {
+  require 1 <= size <= batch_size
+  claim 1 <= result <= size and @starts[0] == 0 and @starts[result] == size
+  claim every at in 0..result { is_stretch(@columns, @starts[at], @starts[at + 1], size) }
+
+  var count = 1
+  @starts[0] = 0
+  for x in 1..size {
+    invariant 1 <= count <= x and @starts[0] == 0
+    invariant every at in 0..count - 1 { is_stretch(@columns, @starts[at], @starts[at + 1], size) }
+    invariant is_stretch(@columns, @starts[count - 1], x, size)
+
+    column = @columns[x]
+    @starts[count] = x
+    count += Int(
+      (@columns[x - 1] ^ column) | (@columns[x + 1] ^ column) | (@columns[x + 2] ^ column) != 0
+    )
+  }
+
+  @starts[count] = size
+  count
+}
+
 inline fn WindowTable.find_or_add(edit self, columns: [u64; 3], home: Int) -> u32 {
+  claim result < @blocks.size and @blocks[result].columns == columns
+  claim counts_more(@blocks, old @blocks, [])
+
   var at = home
   while @slots[at] != 0 {
     if @blocks[@slots[at] - 1].columns == columns { return @slots[at] - 1 }
