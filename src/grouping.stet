@@ -67,10 +67,29 @@ pub fn Grouping.with_moved(self, tiles: [TileId], into: Kind) -> Grouping {
   Grouping { kinds }
 }
 
+pub spec fn are_members(tiles: [TileId], kinds: [Kind], kind: Int) -> Bool {
+  (every later in 0..tiles.size {
+    every at in 0..later { tiles[at] < tiles[later] }
+  })
+    and (every tile in tiles { kinds.get(tile) == kind })
+    and every tile in 0..kinds.size {
+      kinds[tile] != kind or any member in tiles { member == tile }
+    }
+}
+
 // Returns the tiles of each kind number, in rising order.
 pub fn Grouping.members(self) -> List<List<TileId>> {
+  claim result.size == @kinds.size
+  claim every kind, tiles in result { are_members(tiles, @kinds, kind) }
+
   var members = List.filled(@kinds.size, List<TileId>())
-  for tile, kind in @kinds { members[kind].push(u16(tile)) }
+  for tile, kind in @kinds {
+    invariant members.size == @kinds.size
+    invariant every any_kind, tiles in members { are_members(tiles, @kinds[..tile], any_kind) }
+
+    members[kind].push(u16(tile))
+  }
+
   members
 }
 
@@ -78,7 +97,19 @@ pub inline fn Grouping.kind_of(self, tile: TileId) -> Kind {
   if tile == outside { outside } else { @kinds[tile] }
 }
 
+// The kinds of a block of tiles.
+pub spec fn pattern_under(kinds: [Kind], tiles: [TileId; 9]) -> Pattern {
+  var pattern = [outside; 9]
+  for place in 0..9 {
+    if tiles[place] != outside { pattern[place] = kinds.get(tiles[place]) else outside }
+  }
+
+  pattern
+}
+
 pub inline fn Grouping.pattern_of(self, window: Window) -> Pattern {
+  claim result == pattern_under(@kinds, window.tiles)
+
   var pattern = [outside; 9]
   for place in 0..9 { pattern[place] = @kind_of(window.tiles[place]) }
   pattern

@@ -1,7 +1,7 @@
 // Learns which tile each pattern of neighboring kinds usually produces, for one kind at a time.
 part proofs/learn
 
-import ./grouping { Grouping }
+import ./grouping { Grouping, pattern_under }
 import ./pattern { Pattern, Shape, shape_count, shape_of }
 import ./survey { TileId, Window }
 
@@ -29,7 +29,27 @@ fn Leader.challenge(edit self, tile: TileId, cells: Int) {
   if cells > @cells { self = Leader { tile, cells } }
 }
 
+// Whether each tile has a sighting for each of its windows.
+pub spec fn are_uses(
+  kind: [Uses],
+  tiles: [TileId],
+  windows_of: [List<Window>],
+  grouping: Grouping,
+) -> Bool {
+  kind.size == tiles.size and every at, uses in kind {
+    uses.tile == tiles[at]
+      and windows_of.get(uses.tile) is some(windows)
+      and uses.sightings.size == windows.size
+      and every place, seen in uses.sightings {
+        seen.pattern == pattern_under(grouping.kinds, windows[place].tiles)
+          and seen.cells == windows[place].cells
+      }
+  }
+}
+
 pub fn uses_of(tiles: [TileId], windows_of: [List<Window>], grouping: Grouping) -> List<Uses> {
+  claim are_uses(result, tiles, windows_of, grouping)
+
   tiles.map(tile => Uses {
     tile,
     sightings: windows_of[tile].map(window => {

@@ -2,6 +2,7 @@
 import ./level { Level }
 import ./meaning { is_valid, tiles_of }
 import ./pack { Entry, Pack }
+import ./recount { has_commonest_rules, passes_recount }
 import ./search { search }
 import ./survey { Survey }
 import ./unpack { spare_size, unpack }
@@ -12,9 +13,14 @@ pub fn pack_levels(levels: [Level]) -> List<u8> {
     Pack.open(result) returns pack and holds_levels(pack, levels)
   }
 
+  claim if succeeds {
+    Pack.open(result) returns pack and has_commonest_rules(pack, levels)
+  }
+
   survey = Survey.of(levels)
   packed = search(survey).packed
   if not comes_back(packed, levels) { panic("the pack doesn't give back its levels") }
+  if not has_right_rules(packed, levels, survey) { panic("the pack's rules don't pass a recount") }
   packed
 }
 
@@ -56,6 +62,16 @@ fn comes_back(packed: [u8], levels: [Level]) -> Bool {
   }
 
   true
+}
+
+fn has_right_rules(packed: [u8], levels: [Level], survey: Survey) -> Bool {
+  proved require survey.is_of(levels)
+  claim if result {
+    Pack.open(packed) returns pack and has_commonest_rules(pack, levels)
+  }
+
+  pack = Pack.open(packed) catch _ { return false }
+  passes_recount(pack, levels, survey)
 }
 
 test "the last check notices any difference" {

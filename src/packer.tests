@@ -4,8 +4,10 @@ import ./plain { plain_shape, read_plainly }
 import ./samples { Doodle, DoodleTile, grouping_of, levels_of, unpack_all, with_checksum }
 import ./worlds { Style, paint_world }
 
+// The lower tile wins a tie.
 fn is_commonest(tile: Int, counts: Map<Int, Int>) -> Bool {
-  counts.all((_, count) => count <= (counts.get(tile) else 0))
+  cells = counts.get(tile) else 0
+  counts.all((rival, count) => count < cells or (count == cells and tile <= rival))
 }
 
 // Counts the tiles afresh, cell by cell, and compares them with the rules that the pack holds.
