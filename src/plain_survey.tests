@@ -16,7 +16,13 @@ pub fn plain_survey(levels: [Level]) -> Survey {
 
   var windows_of = List.filled(palette.size, List<Window>())
   for tiles, window in found { windows_of[tiles[center]].push(window) }
-  Survey { palette, windows_of, window_count: found.size, levels: surveyed }
+  Survey {
+    palette,
+    windows_of,
+    windows: proof_only([]),
+    window_count: found.size,
+    levels: surveyed,
+  }
 }
 
 fn survey_level(

@@ -13,8 +13,8 @@ import ./pack { Entry, Pack }
 import ./pattern { Kind, Pattern, center, outside, shape_count, shape_of }
 import ./rule_table { RuleTable }
 import ./survey {
-  Survey, TileId, TileIds, Window, all_blocks, block_at, blocks_in, cells_like, id_near, id_of,
-  is_palette_of,
+  Survey, TileId, TileIds, Window, all_are_blocks, all_blocks, block_at, blocks_in, cells_like,
+  id_near, id_of, is_palette_of,
 }
 import ./terrain { Terrain, overrun }
 

@@ -4,9 +4,10 @@
 part proofs/survey
 
 import ./level { Level, Side, Tile }
-import ./pattern { center, outside }
+import ./pattern { center, outside, west }
 import ./window_table {
-  Block, WindowTable, block_in, blocks_along, cells_with, counts_more, tiles_in,
+  Block, WindowTable, are_distinct, are_ids_of, block_in, blocks_along, cells_with, counts_more,
+  extends, tiles_differ, tiles_in,
 }
 
 // A tile's position in the palette. `outside` is never one.
@@ -20,8 +21,9 @@ pub data Window { tiles: [TileId; 9], cells: Size, id: u32 }
 pub data SurveyedLevel { name: Text, width: Side, height: Side, windows: List<u32> }
 
 pub data Survey {
-  palette: List<Tile>,             // every tile that's used, in rising order
-  windows_of: List<List<Window>>,  // by the tile at their center
+  palette: List<Tile>,               // every tile that's used, in rising order
+  windows_of: List<List<Window>>,    // by the tile at their center
+  windows: ProofOnly<List<Window>>,  // the same, by their ids
   window_count: Size,
   levels: List<SurveyedLevel>,
 }
@@ -89,6 +91,41 @@ pub spec fn is_palette_of(palette: [Tile], levels: [Level]) -> Bool {
     }
 }
 
+// Whether its parts agree with each other.
+pub spec fn Survey.is_sound(self) -> Bool {
+  @windows_of.size == @palette.size <= max_tiles
+    and @window_count == @windows.size
+    and are_windows(@windows, @palette.size)
+    and (every tile, windows in @windows_of {
+      windows == @windows.filter(window => window.tiles[center] == tile)
+    })
+    and every level in @levels { level.fits(@windows) }
+}
+
+// Whether each has its id, some cells, and a block of the palette's tiles that no other has.
+pub spec fn are_windows(windows: [Window], tile_count: Int) -> Bool {
+  every id, window in windows {
+    window.id == id
+      and window.cells > 0
+      and is_block(window.tiles, tile_count)
+      and every earlier in 0..id { windows[earlier].tiles != window.tiles }
+  }
+}
+
+pub spec fn is_block(tiles: [TileId; 9], tile_count: Int) -> Bool {
+  tiles[center] < tile_count and every tile in tiles { tile < tile_count or tile == outside }
+}
+
+// Whether each cell has a window, which agrees with the one to its west.
+pub spec fn SurveyedLevel.fits(self, windows: [Window]) -> Bool {
+  @windows.size == @width * @height
+    and (every id in @windows { id < windows.size })
+    and every cell, id in @windows {
+      windows[id].tiles[west]
+        == if cell % @width == 0 { outside } else { windows[@windows[cell - 1]].tiles[center] }
+    }
+}
+
 pub type TooManyTiles {}
 
 pub TooManyTiles is Shown {
@@ -96,23 +133,36 @@ pub TooManyTiles is Shown {
 }
 
 pub fn Survey.of(levels: [Level]) -> Survey fails TooManyTiles {
-  claim if succeeds { result.is_of(levels) }
+  claim if succeeds { result.is_of(levels) and result.is_sound() }
 
   palette = find_palette(levels)
   var ids = TileIds(palette), found = WindowTable(), surveyed = List<SurveyedLevel>()
   for at, level in levels {
     invariant ids.palette == palette
       and counts_more(found.blocks, [], all_blocks(levels[..at], palette))
+    invariant found.is_sound() and surveyed.size == at
+    invariant every done in 0..at {
+      is_surveyed(surveyed[done], levels[done], found.blocks, palette)
+    }
 
     surveyed.push(survey_level(level, edit ids, edit found))
   }
 
   windows_of = sort_by_tile(found.blocks, palette.size)
-  Survey { palette, windows_of, window_count: found.blocks.size, levels: surveyed }
+  proof blocks_are_windows(found.blocks, levels, palette)
+  prove every at, level in surveyed { level.fits(windows_from(found.blocks)) } by {
+    level_fits(level, levels[at], found.blocks, palette)
+  }
+
+  windows: ProofOnly<List<Window>> = proof_only(windows_from(found.blocks))
+  Survey { palette, windows_of, windows, window_count: found.blocks.size, levels: surveyed }
 }
 
 fn sort_by_tile(blocks: [Block], tile_count: Size) -> List<List<Window>> {
   claim result.size == tile_count and are_sorted_from(result, blocks)
+  claim every tile, windows in result {
+    windows == windows_from(blocks).filter(window => window.tiles[center] == tile)
+  }
 
   var counts = List<Size>.filled(tile_count, 0)
   for block in blocks { counts[block.tile()] += 1 }
@@ -120,6 +170,9 @@ fn sort_by_tile(blocks: [Block], tile_count: Size) -> List<List<Window>> {
   for tile, edit windows in windows_of { windows.reserve_exact(counts[tile]) }
   for id, block in blocks {
     invariant windows_of.size == tile_count and are_sorted_from(windows_of, blocks[..id])
+    invariant every tile, windows in windows_of {
+      windows == windows_from(blocks)[..id].filter(window => window.tiles[center] == tile)
+    }
 
     windows_of[block.tile()].push(Window { tiles: block.tiles(), cells: block.cells, id: u32(id) })
   }
@@ -208,8 +261,9 @@ pub fn TileIds.translate(edit self, tiles: [Tile], edit ids: [TileId]) {
 
 fn survey_level(level: Level, edit ids: TileIds, edit found: WindowTable) -> SurveyedLevel {
   spec palette = old ids.palette
-  proved require not ids.palette.is_empty()
-  claim ids.palette == palette
+  proved require not ids.palette.is_empty(), found.is_sound()
+  claim ids.palette == palette and found.is_sound() and extends(found.blocks, old found.blocks)
+  claim is_surveyed(result, level, found.blocks, palette)
   claim counts_more(found.blocks, old found.blocks, blocks_in(level, palette))
 
   // A frame of `outside` gives every cell eight neighbors.
@@ -222,6 +276,10 @@ fn survey_level(level: Level, edit ids: TileIds, edit found: WindowTable) -> Sur
     invariant above[0] == outside and above[width + 1] == outside
     invariant is_row(row, level, palette, y - 1) and is_row(below, level, palette, y)
     invariant counts_more(found.blocks, old found.blocks, blocks_in(level, palette)[..y * width])
+    invariant found.is_sound()
+      and extends(found.blocks, old found.blocks)
+      and windows.size == level.tiles.size
+    invariant are_ids_of(windows[..y * width], found.blocks, blocks_in(level, palette)[..y * width])
 
     swap(edit above, edit row)
     swap(edit row, edit below)

@@ -24,15 +24,22 @@ test "more tiles than a pack can name are refused" {
   expect Survey.of([level]) fails TooManyTiles {}
 }
 
+// Code can't compare the field that's only for proofs.
+fn check_same_as_plain(levels: [Level]) {
+  (survey, plain) = (Survey.of(levels), plain_survey(levels))
+  expect survey.palette == plain.palette and survey.windows_of == plain.windows_of
+  expect survey.window_count == plain.window_count and survey.levels == plain.levels
+}
+
 test "the survey is the plain one" (doodles: List<Doodle>, seed: u64) {
   var rng = random.new(seed)
   levels = levels_of(doodles) + scribbles(edit rng)
-  expect Survey.of(levels) == plain_survey(levels)
+  check_same_as_plain(levels)
 }
 
 test "the survey of wide levels, and of tiles with the same low bits, is the plain one" {
   width = each(255, 256, 257, 700)
   tiles = List.filled_by(4 * width, at => i32(at * at / 999 % 7 * 4096 - 8192))
   levels = paint_world(:corners, 2, 1) + [Level { name: "a", width, height: 4, tiles }]
-  expect Survey.of(levels) == plain_survey(levels)
+  check_same_as_plain(levels)
 }

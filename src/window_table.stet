@@ -1,6 +1,8 @@
 // Counts the distinct 3 by 3 blocks of tiles, and numbers them as they first appear.
 part proofs/window_table
 
+import ./probing { all_are_passed, entering, finds, is_passed, reaches }
+
 // Each column has its three tiles, from the top in the lowest 16 bits.
 pub data Block { columns: [u64; 3], cells: Size }
 
@@ -56,13 +58,13 @@ pub spec fn block_in(a: [u16], b: [u16], c: [u16], x: Int) -> [u16; 9] {
 }
 
 pub fn WindowTable.new() -> WindowTable {
-  claim result.blocks.is_empty()
+  claim result.blocks.is_empty() and result.is_sound()
 
   WindowTable { blocks: [], slots: List.filled(4 * batch_size, u32(0)) }
 }
 
-inline fn WindowTable.home(self, first: u64, second: u64, third: u64) -> Int {
-  Int(hash_of(first, second, third).mul_high(u64(@slots.size)))
+inline fn home_of(columns: [u64; 3], slot_count: Size) -> Int {
+  Int(hash_of(columns[0], columns[1], columns[2]).mul_high(u64(slot_count)))
 }
 
 // Sets each cell's id. The three rows have a cell of margin at both ends.
@@ -75,11 +77,16 @@ pub simd fn WindowTable.add_row(
 ) {
   require row.size == ids.size + 2, above.size == row.size, below.size == row.size
   spec seen = blocks_along(above, row, below)
-  claim counts_more(@blocks, old @blocks, seen)
+  proved require @is_sound()
+  claim @is_sound() and extends(@blocks, old @blocks)
+  claim counts_more(@blocks, old @blocks, seen) and are_ids_of(ids, @blocks, seen)
 
   var first = 0
   while first < ids.size {
     invariant 0 <= first <= ids.size and counts_more(@blocks, old @blocks, seen[..first])
+    invariant @is_sound()
+      and extends(@blocks, old @blocks)
+      and are_ids_of(ids[..first], @blocks, seen[..first])
 
     size = min(ids.size - first, batch_size)
     if 2 * (@blocks.size + size) > @slots.size { @grow() }
@@ -96,6 +103,7 @@ pub simd fn WindowTable.add_row(
       columns_are_block(@columns, x, above, row, below, first + x)
     }
 
+    prove every x in 0..size + 2 { @columns[x] < 1 << 48 }
     prove batch_of(@columns, size) == seen[first..first + size]
     prove seen[..first + size] == seen[..first] + seen[first..first + size]
     @add_batch(edit ids[first..first + size])
@@ -110,24 +118,31 @@ inline fn column_of(above: u16, middle: u16, below: u16) -> u64 {
 inline fn WindowTable.add_batch(edit self, edit ids: [u32]) {
   require 1 <= ids.size <= batch_size
   spec seen = batch_of(old @columns, ids.size)
-  claim counts_more(@blocks, old @blocks, seen)
+  proved require @is_sound(), every x in 0..ids.size + 2 { @columns[x] < 1 << 48 }
+  claim @is_sound() and extends(@blocks, old @blocks)
+  claim counts_more(@blocks, old @blocks, seen) and are_ids_of(ids, @blocks, seen)
 
   count = @find_stretches(ids.size)
   for at in 0..count {
+    invariant every done in 0..at {
+      @homes[done] == home_of(columns_from(@columns, @starts[done]), @slots.size)
+    }
+
     x = @starts[at]
-    @homes[at] = @home(@columns[x], @columns[x + 1], @columns[x + 2])
+    @homes[at] = home_of([@columns[x], @columns[x + 1], @columns[x + 2]], @slots.size)
     @slots.prefetch(@homes[at])
   }
 
   for home in @homes[..count] { @blocks.prefetch(max(Int(@slots[home]) - 1, 0)) }
   for at in 0..count {
     invariant counts_more(@blocks, old @blocks, seen[..@starts[at]])
+    invariant @is_sound() and extends(@blocks, old @blocks) and @slots.size == old @slots.size
+    invariant are_ids_of(ids[..@starts[at]], @blocks, seen[..@starts[at]])
 
     (x, end) = (@starts[at], @starts[at + 1])
     prove every other in x..end { seen[other] == seen[x] }
     proof count_stretch(seen, x, end)
-    id = @find_or_add([@columns[x], @columns[x + 1], @columns[x + 2]], @homes[at])
-    @blocks[id].cells += end - x
+    id = @count_cells([@columns[x], @columns[x + 1], @columns[x + 2]], @homes[at], end - x)
     ids[x] = id
     if end > x + 1 { ids[x..end].fill(id) }
   }
@@ -157,29 +172,63 @@ inline fn WindowTable.find_stretches(edit self, size: Int) -> Int {
   count
 }
 
-inline fn WindowTable.find_or_add(edit self, columns: [u64; 3], home: Int) -> u32 {
+// Returns the block's place.
+inline fn WindowTable.count_cells(edit self, columns: [u64; 3], home: Int, cells: Size) -> u32 {
+  proved require @is_sound(), home == home_of(columns, @slots.size), cells > 0
+  proved require every column in columns { column < 1 << 48 }
+  claim @is_sound() and extends(@blocks, old @blocks) and @slots.size == old @slots.size
   claim result < @blocks.size and @blocks[result].columns == columns
-  claim counts_more(@blocks, old @blocks, [])
+  claim every tiles: [u16; 9] {
+    cells_with(@blocks, tiles)
+      == cells_with(old @blocks, tiles) + if tiles == tiles_in(columns) { cells } else { 0 }
+  }
 
   var at = home
   while @slots[at] != 0 {
-    if @blocks[@slots[at] - 1].columns == columns { return @slots[at] - 1 }
+    invariant identical(self, old self) and reaches(@slots, home, at)
+    invariant every slot, entry in @slots {
+      if is_passed(slot, home, at) { @blocks.get(Int(entry) - 1)?.columns != columns }
+    }
+
+    id = @slots[at] - 1
+    if @blocks[id].columns == columns {
+      @blocks[id].cells += cells
+      return id
+    }
+
     at = if at + 1 == @slots.size { 0 } else { at + 1 }
   }
 
-  @blocks.push(Block { columns, cells: 0 })
-  @slots[at] = u32(@blocks.size)
-  u32(@blocks.size - 1)
+  proof all_are_passed(@slots, home, at)
+  prove every id, block in @blocks { block.columns != columns } by {
+    prove finds(@slots, home_of(block.columns, @slots.size), u32(id + 1))
+  }
+
+  @blocks.push(Block { columns, cells })
+  entry = u32(@blocks.size)
+  proof entering(@slots, home, at, entry)
+  @slots[at] = entry
+  entry - 1
 }
 
 fn WindowTable.grow(edit self) {
+  proved require @slots.size > 0
+  claim finds_all(@slots, @blocks)
+
   @slots = List.filled(4 * @slots.size, u32(0))
   for id, block in @blocks {
-    var at = @home(block.columns[0], block.columns[1], block.columns[2])
+    invariant finds_all(@slots, @blocks[..id])
+
+    home = home_of(block.columns, @slots.size)
+    var at = home
     while @slots[at] != 0 {
+      invariant reaches(@slots, home, at)
+
       at = if at + 1 == @slots.size { 0 } else { at + 1 }
     }
 
-    @slots[at] = u32(id + 1)
+    entry = u32(id + 1)
+    proof entering(@slots, home, at, entry)
+    @slots[at] = entry
   }
 }

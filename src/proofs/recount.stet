@@ -110,21 +110,6 @@ proof fn cells_are_blocks(pack: Pack, levels: [Level], kinds: [Kind], palette: [
   }
 }
 
-proof fn centers_are_tiles(levels: [Level], palette: [Tile]) {
-  decreases levels.size
-  require is_palette_of(palette, levels)
-  claim every tiles in all_blocks(levels, palette) { tiles[center] < palette.size }
-
-  if levels.last() is some(level) {
-    centers_are_tiles(levels[..levels.size - 1], palette)
-    prove every cell in 0..level.tiles.size {
-      blocks_in(level, palette)[cell][center] < palette.size
-    } by {
-      center_is_tile(level, palette, cell)
-    }
-  }
-}
-
 // If windows have as many cells of each block as a list has, they have as many of any sort of
 // block.
 proof fn windows_count_blocks(
@@ -204,7 +189,7 @@ proof fn tile_has_votes(
   claim votes(uses, situation, id)
     == times(cells_under(kinds, palette, blocks), kind, situation, palette[id])
 
-  centers_are_tiles(levels, palette)
+  all_are_blocks(levels, palette)
   prove times(cells_under(kinds, palette, blocks), kind, situation, palette[id])
     == blocks.count(block => kinds[id] == kind and is_vote(block, kinds, situation, id))
   if tiles.find(id) is some(at) {
@@ -244,7 +229,7 @@ proof fn votes_are_cells(
 
   claim are_votes(uses, cells, kind, palette)
 
-  centers_are_tiles(levels, palette)
+  all_are_blocks(levels, palette)
   prove every situation: Situation {
     every id: TileId {
       if id < palette.size {

@@ -38,3 +38,83 @@ spec fn are_sorted_from(windows_of: [List<Window>], blocks: [Block]) -> Bool {
     }
   }
 }
+
+spec fn windows_from(blocks: [Block]) -> [Window] {
+  range_list(0, blocks.size).map(id => Window {
+    tiles: tiles_in(blocks[id].columns),
+    cells: blocks[id].cells,
+    id: u32.wrap(id),
+  })
+}
+
+spec fn is_surveyed(
+  surveyed: SurveyedLevel,
+  level: Level,
+  blocks: [Block],
+  palette: [Tile],
+) -> Bool {
+  surveyed.width == level.width
+    and surveyed.height == level.height
+    and are_ids_of(surveyed.windows, blocks, blocks_in(level, palette))
+}
+
+proof fn cell_has_block(level: Level, palette: [Tile], cell: Int) {
+  spec tiles = blocks_in(level, palette)[cell]
+
+  require 0 <= cell < level.tiles.size
+
+  claim tiles[center] == id_of(level.tiles[cell], palette)
+  claim tiles[west]
+    == if cell % level.width == 0 { outside } else { id_of(level.tiles[cell - 1], palette) }
+  claim every tile in tiles { tile < palette.size or tile == outside }
+
+  prove cell / level.width < level.height
+  unfold block_at(level, palette, cell % level.width, cell / level.width)
+}
+
+pub proof fn all_are_blocks(levels: [Level], palette: [Tile]) {
+  decreases levels.size
+  require is_palette_of(palette, levels)
+  claim every tiles in all_blocks(levels, palette) { is_block(tiles, palette.size) }
+
+  if levels.last() is some(level) {
+    all_are_blocks(levels[..levels.size - 1], palette)
+    prove every cell in 0..level.tiles.size {
+      is_block(blocks_in(level, palette)[cell], palette.size)
+    } by {
+      cell_has_block(level, palette, cell)
+    }
+  }
+}
+
+proof fn blocks_are_windows(blocks: [Block], levels: [Level], palette: [Tile]) {
+  require are_distinct(blocks), blocks.size <= u32.max_value(), is_palette_of(palette, levels)
+  require counts_more(blocks, [], all_blocks(levels, palette))
+  claim are_windows(windows_from(blocks), palette.size)
+
+  all_are_blocks(levels, palette)
+  prove every block in blocks { all_blocks(levels, palette).has(tiles_in(block.columns)) } by {
+    prove cells_with(blocks, tiles_in(block.columns)) >= block.cells
+  }
+
+  prove every id, block in blocks {
+    every earlier in 0..id { tiles_in(blocks[earlier].columns) != tiles_in(block.columns) }
+  } by {
+    tiles_differ(blocks[earlier].columns, block.columns)
+  }
+}
+
+proof fn level_fits(surveyed: SurveyedLevel, level: Level, blocks: [Block], palette: [Tile]) {
+  spec seen = blocks_in(level, palette)
+
+  require is_surveyed(surveyed, level, blocks, palette)
+
+  claim surveyed.fits(windows_from(blocks))
+
+  prove every cell in 0..level.tiles.size {
+    seen[cell][west] == if cell % level.width == 0 { outside } else { seen[cell - 1][center] }
+  } by {
+    cell_has_block(level, palette, cell)
+    if cell > 0 { cell_has_block(level, palette, cell - 1) }
+  }
+}

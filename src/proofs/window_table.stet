@@ -23,8 +23,46 @@ pub spec fn counts_more(blocks: [Block], before: [Block], seen: [[u16; 9]]) -> B
   }
 }
 
+// Whether the table finds each block, and has none twice or with no cells.
+pub spec fn WindowTable.is_sound(self) -> Bool {
+  finds_all(@slots, @blocks) and are_distinct(@blocks)
+}
+
+spec fn finds_all(slots: [u32], blocks: [Block]) -> Bool {
+  0 < slots.size <= 1 << 56
+    and blocks.size <= u32.max_value()
+    and every id, block in blocks { finds(slots, home_of(block.columns, slots.size), id + 1) }
+}
+
+pub spec fn are_distinct(blocks: [Block]) -> Bool {
+  every id, block in blocks {
+    block.cells > 0
+      and (every column in block.columns { column < 1 << 48 })
+      and every earlier in 0..id { blocks[earlier].columns != block.columns }
+  }
+}
+
+pub proof fn tiles_differ(first: [u64; 3], second: [u64; 3]) {
+  require every k in 0..3 { first[k] < 1 << 48 and second[k] < 1 << 48 }
+  claim if tiles_in(first) == tiles_in(second) { first == second }
+}
+
+pub spec fn extends(blocks: [Block], before: [Block]) -> Bool {
+  before.size <= blocks.size and every id, block in before { blocks[id].columns == block.columns }
+}
+
+// Whether each id is that of its cell's block.
+pub spec fn are_ids_of(ids: [u32], blocks: [Block], seen: [[u16; 9]]) -> Bool {
+  ids.size == seen.size
+    and every x, id in ids { id < blocks.size and tiles_in(blocks[id].columns) == seen[x] }
+}
+
+spec fn columns_from(columns: [u64; batch_size + 2], x: Int) -> [u64; 3] {
+  if 0 <= x < batch_size { [columns[x], columns[x + 1], columns[x + 2]] } else { [0; 3] }
+}
+
 spec fn tiles_from(columns: [u64; batch_size + 2], x: Int) -> [u16; 9] {
-  if 0 <= x < batch_size { tiles_in([columns[x], columns[x + 1], columns[x + 2]]) } else { [0; 9] }
+  tiles_in(columns_from(columns, x))
 }
 
 spec fn batch_of(columns: [u64; batch_size + 2], size: Int) -> [[u16; 9]] {
