@@ -1,15 +1,22 @@
 // Writes the complete pack for one grouping of the tiles.
+part proofs/encode
+
 import crc
 import leb128
 import parallel
 import cursor/low_bits { Writer }
 import ./codes { Order, bits_written, number_bits, put_index, put_number }
 import ./format
-import ./grouping { Grouping }
-import ./learn { KindRules, Uses, learn, uses_of }
+import ./grouping { Grouping, are_members }
+import ./learn {
+  KindRules, Situation, Uses, are_uses, cells_in, gain, is_usual, learn, min_exact_gain, outvotes,
+  uses_of, votes, votes_of_one,
+}
 import ./level { Tile }
-import ./pattern { Kind, Pattern, center, neighbors, outside, west }
+import ./pattern { Kind, Pattern, center, neighbors, outside, shape_of, west }
+import ./sums { have_no_repeats, sum_by_keys }
 import ./survey { Survey, SurveyedLevel, TileId }
+import ./view { View, patterns_are_under, view_of }
 
 data LearnedKind { kind: Kind, uses: List<Uses>, rules: KindRules, runs: Int }
 
@@ -17,6 +24,8 @@ data LearnedKind { kind: Kind, uses: List<Uses>, rules: KindRules, runs: Int }
 data Cell { kind: Kind, tile: TileId, is_exception: Bool }
 
 pub fn encode(survey: Survey, grouping: Grouping) -> List<u8> {
+  proved require survey.is_sound()
+
   kinds = learn_kinds(survey, grouping)
   kind_order = best_kind_order(kinds.map(learned => learned.runs))
   cells = describe_cells(kinds, survey.window_count)
@@ -45,6 +54,8 @@ pub fn encode(survey: Survey, grouping: Grouping) -> List<u8> {
 
 // Counts a kind's runs as if each row began a new one.
 pub fn count_runs(kind: [Uses]) -> Int {
+  claim result == kind.sum(uses => beginnings_in(uses))
+
   kind.sum(uses => {
     uses.sightings.sum(seen => if seen.pattern[west] == seen.pattern[center] {
       0
@@ -56,19 +67,49 @@ pub fn count_runs(kind: [Uses]) -> Int {
 
 // Returns the kinds in the order that the pack numbers them.
 fn learn_kinds(survey: Survey, grouping: Grouping) -> List<LearnedKind> {
-  members = grouping.members().filter(tiles => not tiles.is_empty())
-  var kinds = parallel.map(members, tiles => {
-    uses = uses_of(tiles, survey.windows_of, grouping)
-    LearnedKind {
-      kind: grouping.kind_of(tiles[0]),
-      rules: learn(uses),
-      runs: count_runs(uses),
-      uses,
-    }
-  })
+  spec view = view_of(survey, grouping.kinds)
+  require grouping.kinds.size == survey.palette.size
+  proved require survey.is_sound()
+  claim view.is_sound() and view.is_ranking(result.map(learned => learned.kind))
+  claim every learned in result { learned.is_of(survey, grouping) }
 
+  members = grouping.members()
+  var used = List<Kind>()
+  for kind, tiles in members {
+    invariant every any_kind: Kind {
+      used.count_of(any_kind) == Int(any_kind < kind and view.has_kind(any_kind))
+    }
+
+    if not tiles.is_empty() { used.push(u16(kind)) }
+  }
+
+  var kinds = parallel.map(used, kind => learn_kind(survey, grouping, kind, members[kind]))
+  spec unsorted = kinds
+  prove unsorted.map(learned => learned.kind) == used
+  prove every learned in kinds { learned.is_of(survey, grouping) }
   kinds.sort_by(learned => (-learned.runs, learned.rules.usual))
+  proof permutation_map(kinds, unsorted, learned => learned.kind)
+  proof sorted_is_ranking(view, used, kinds.map(learned => learned.kind))
   kinds
+}
+
+fn learn_kind(survey: Survey, grouping: Grouping, kind: Kind, tiles: [TileId]) -> LearnedKind {
+  spec view = view_of(survey, grouping.kinds)
+  claim result.kind == kind
+  claim if survey.is_sound() and view.is_sound() and are_members(tiles, grouping.kinds, kind) {
+    result.is_of(survey, grouping)
+  }
+
+  uses = uses_of(tiles, survey.windows_of, grouping)
+  rules = learn(uses)
+  proof if survey.is_sound() and view.is_sound() and are_members(tiles, grouping.kinds, kind) {
+    prove uses.map(of_tile => of_tile.tile) == tiles
+    uses_have_votes(survey, grouping, kind, tiles, uses)
+    rules_are_views(rules, uses, view, kind)
+    runs_are_views(survey, grouping, kind, tiles, uses)
+  }
+
+  LearnedKind { kind, rules, runs: count_runs(uses), uses }
 }
 
 // `runs` has each kind's, in the pack's order.

@@ -79,7 +79,7 @@ pub spec fn are_members(tiles: [TileId], kinds: [Kind], kind: Int) -> Bool {
 
 // Returns the tiles of each kind number, in rising order.
 pub fn Grouping.members(self) -> List<List<TileId>> {
-  claim result.size == @kinds.size
+  claim result.size == @kinds.size and every kind in @kinds { kind < @kinds.size }
   claim every kind, tiles in result { are_members(tiles, @kinds, kind) }
 
   var members = List.filled(@kinds.size, List<TileId>())

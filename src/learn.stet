@@ -43,6 +43,7 @@ pub spec fn are_uses(
       and every place, seen in uses.sightings {
         seen.pattern == pattern_under(grouping.kinds, windows[place].tiles)
           and seen.cells == windows[place].cells
+          and seen.window == windows[place].id
       }
   }
 }
@@ -78,11 +79,12 @@ spec fn is_commonest(tile: TileId, kind: [Uses], shape: Int) -> Bool {
   }
 }
 
-// What a rule can be for.
-pub spec type Situation = shape(Int) | pattern(Pattern)
+// Where a tile's cells are counted.
+pub spec type Situation = anywhere | shape(Int) | pattern(Pattern)
 
 pub spec fn Situation.covers(self, pattern: Pattern) -> Bool {
   match self {
+    :anywhere => true
     :shape(shape) => shape_of(pattern) == shape
     :pattern(wanted) => pattern == wanted
   }
@@ -140,17 +142,32 @@ pub spec fn KindRules.follow_votes(self, kind: [Uses]) -> Bool {
     }
 }
 
+// Whether it's the kind's commonest tile, or its first if it has no cells at all.
+pub spec fn is_usual(tile: TileId, kind: [Uses]) -> Bool {
+  (votes(kind, :anywhere, tile) > 0 or kind.first()?.tile == tile)
+    and every rival: TileId { outvotes(kind, :anywhere, tile, rival) }
+}
+
 // `kind` has the uses of each of the kind's tiles.
 pub fn learn(kind: [Uses]) -> KindRules {
   require kind.size > 0
   claim every shape in 0..shape_count { is_commonest(result.by_shape[shape], kind, shape) }
   claim if is_rising(kind) { result.follow_votes(kind) }
+  claim if is_rising(kind) { is_usual(result.usual, kind) }
+  claim every shape, tile in result.by_shape {
+    if is_rising(kind) and votes(kind, :shape(shape), tile) == 0 { tile == result.usual }
+  }
 
   var usual = Leader { tile: kind[0].tile, cells: 0 }, misses = 0
-  for uses in kind {
+  for at, uses in kind {
     invariant any member in kind { member.tile == usual.tile }
+    invariant if is_rising(kind) {
+      is_ahead(usual, kind[..at], :anywhere) and (usual.cells > 0 or usual.tile == kind[0].tile)
+    }
 
     cells = uses.sightings.sum(sighting => sighting.cells)
+    prove cells == cells_in(uses.sightings, :anywhere)
+    proof if is_rising(kind) { next_votes(kind, at) }
     usual.challenge(uses.tile, cells)
     misses += cells
   }
@@ -195,12 +212,14 @@ spec fn leads(leader: Leader, kind: [Uses], shape: Int, usual: TileId) -> Bool {
 
 fn shape_leaders(kind: [Uses], usual: TileId) -> [Leader; shape_count] {
   claim every shape in 0..shape_count { leads(result[shape], kind, shape, usual) }
+  claim every leader in result { leader.cells > 0 or leader.tile == usual }
   claim if is_rising(kind) {
     every shape in 0..shape_count { is_ahead(result[shape], kind, :shape(shape)) }
   }
 
   var leaders = [Leader { tile: usual, cells: 0 }; shape_count]
   for at, uses in kind {
+    invariant every leader in leaders { leader.cells > 0 or leader.tile == usual }
     invariant every shape in 0..shape_count { leads(leaders[shape], kind[..at], shape, usual) }
     invariant if is_rising(kind) {
       every shape in 0..shape_count { is_ahead(leaders[shape], kind[..at], :shape(shape)) }

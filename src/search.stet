@@ -39,6 +39,8 @@ const plans: List<List<Stage>> = [
 pub data Found { grouping: Grouping, packed: List<u8> }
 
 pub fn search(survey: Survey) -> Found {
+  proved require survey.is_sound()
+
   best =
     follow_plans(survey).min_by(plan => plan.ledger.size) else panic("there's at least one plan")
   packed = encode(survey, best.grouping)

@@ -74,3 +74,11 @@ spec fn challenged(leader: Leader?, tile: TileId, cells: Int) -> Count? {
     less(leader, 0)
   }
 }
+
+pub proof fn votes_of_one(uses: [Uses], at: Int, situation: Situation) {
+  decreases uses.size
+  require is_rising(uses), 0 <= at < uses.size
+  claim votes(uses, situation, uses[at].tile) == cells_in(uses[at].sightings, situation)
+
+  if at < uses.size - 1 { votes_of_one(uses[..uses.size - 1], at, situation) }
+}

@@ -159,14 +159,6 @@ spec fn are_votes(uses: [Uses], cells: [Cell], kind: Int, palette: [Tile]) -> Bo
   }
 }
 
-proof fn votes_of_one(uses: [Uses], at: Int, situation: Situation) {
-  decreases uses.size
-  require is_rising(uses), 0 <= at < uses.size
-  claim votes(uses, situation, uses[at].tile) == cells_in(uses[at].sightings, situation)
-
-  if at < uses.size - 1 { votes_of_one(uses[..uses.size - 1], at, situation) }
-}
-
 proof fn tile_has_votes(
   survey: Survey,
   levels: [Level],
