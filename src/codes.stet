@@ -74,6 +74,7 @@ pub fn index_bits(count: Choices) -> Int {
 
 pub fn put_index(edit writer: Writer, index: Int, count: Choices) {
   require 0 <= index < count
+  claim writer.position() == (old writer).position() + index_bits(count)
 
   writer.put(index, index_bits(count))
 }
@@ -92,16 +93,31 @@ pub inline fn read_index(edit reader: Reader, count: Choices) -> Int fails Damag
   index
 }
 
+// The size of a number's code.
+pub spec fn bits_for(number: Int, order: Order) -> Int {
+  opaque
+
+  if 0 <= number <= 1 << max_bits { 2 * (number + (1 << order)).bit_width() - 1 - order } else { 0 }
+}
+
 pub fn number_bits(number: Number, order: Order) -> Int {
+  claim result == bits_for(number, order) by { unfold bits_for(number, order) }
+
   2 * (number + (1 << order)).bit_width() - 1 - order
 }
 
 pub inline fn put_number(edit writer: Writer, number: Number, order: Order = 0) {
+  claim writer.position() == (old writer).position() + bits_for(number, order) by {
+    unfold bits_for(number, order)
+  }
+
   code = number + (1 << order)
   bits = code.bit_width() - 1
-  writer.unary(u32(bits - order))
+  zeros = bits - order
 
   // A Writer takes at most 32 bits at a time.
+  if zeros > 31 { writer.put(0, zeros - 31) }
+  writer.put(1 << min(zeros, 31), min(zeros, 31) + 1)
   writer.put(code, min(bits, 32))
   if bits > 32 { writer.put(code >> 32, bits - 32) }
 }
