@@ -33,7 +33,7 @@ test "a level's bits are those of its gaps, through flips that are kept or undon
     if rng.below(3) == 0 {
       gaps.undo()
     } else {
-      gaps.keep()
+      gaps.keep(proof_only(layout))
       kept = marks
     }
   }

@@ -92,7 +92,7 @@ fn Ledger.find_runs(edit self, survey: Survey, places: Places) {
   }
 
   @run_ends.settle(places.layout)
-  @run_ends.keep()
+  @run_ends.keep(proof_only(places.layout))
 }
 
 // Gives each kind the code for its rank.
@@ -161,8 +161,8 @@ pub fn Ledger.enter(edit self, places: Places, census: Census, trial: Trial, lim
   }
 
   (@size, @totals, @runs_of[election.from]) = (size, totals, [])
-  @run_ends.keep()
-  @exceptions.keep()
+  @run_ends.keep(proof_only(places.layout))
+  @exceptions.keep(proof_only(places.layout))
   true
 }
 

@@ -51,3 +51,15 @@ proof fn peek_matches(reader: Reader) {
     64 - (reader.position & 7),
   )
 }
+
+pub proof fn lowest_bit(word: u64) {
+  require word != 0
+  claim zeros_in(word) < 64 and has_bit(word, zeros_in(word))
+  claim every bit in 0..64 {
+    if bit < zeros_in(word) { not has_bit(word, bit) }
+  }
+
+  claim every bit in 0..64 {
+    has_bit(word & (word - 1), bit) == (bit > zeros_in(word) and has_bit(word, bit))
+  }
+}
