@@ -2,7 +2,7 @@
 // its own. As kinds merge, groups whose patterns become alike are pooled.
 import ./neighbors { Neighbors }
 import ./pattern { Kind, Shape, center, mask_of, outside, shape_by_mask }
-import ./survey { TileId, Window }
+import ./survey { Survey, TileId, Window }
 
 pub type GroupId = u32
 
@@ -78,10 +78,43 @@ pub type Groups {
   id_mask: u32,
 }
 
+// Whether each number below the count is there once.
+pub spec fn is_numbering(numbers: [GroupId], count: Int) -> Bool {
+  numbers.size == count
+    and (every id, number in numbers {
+      number < count and every earlier in 0..id { numbers[earlier] != number }
+    })
+    and every number in 0..count {
+      any id in 0..count { numbers[id] == number }
+    }
+}
+
 // Returns the group that each window starts as, by the window's id. Most merges are of rare tiles,
 // so windows with the same rarest tile are put together, where they're read with fewer cache
 // misses.
-pub fn number_windows(windows_of: [List<Window>]) -> List<GroupId> {
+pub fn number_windows(survey: Survey) -> List<GroupId> {
+  claim is_numbering(result, survey.window_count)
+
+  numbers = number_by_rarity(survey.windows_of)
+  var is_taken = List.filled(survey.window_count, false)
+  for id, number in numbers {
+    invariant is_taken.size == survey.window_count
+    invariant every other, is_other_taken in is_taken {
+      is_other_taken == any earlier in 0..id { numbers[earlier] == other }
+    }
+
+    invariant every at in 0..id {
+      numbers[at] < is_taken.size and every earlier in 0..at { numbers[earlier] != numbers[at] }
+    }
+
+    if replace(edit is_taken[number], true) { panic("no two windows have one number") }
+  }
+
+  if numbers.size != is_taken.size or is_taken.has(false) { panic("every number has a window") }
+  numbers
+}
+
+fn number_by_rarity(windows_of: [List<Window>]) -> List<GroupId> {
   by_rarity =
     windows_of.map(windows => windows.sum(window => window.cells)).sorted_indexes((a, b) => a < b)
   var ranks = List.filled(1 << 16, u16(0))

@@ -184,22 +184,17 @@ fn Ledger.join_runs(
 
   census.groups.each_window(beginnings, (_, window) => windows.push(window))
   var runs = @run_ends.levels.map(level => -level.marks)
-  places.each_cell(windows, position => @run_ends.flip(places.layout, position - 1))
-  for tile in census.kinds[election.from].tiles {
-    for wrap in places.wraps[tile] {
-      if census.kind_of[wrap.other] == election.into {
-        @run_ends.flip(places.layout, wrap.last_cell)
-      }
-    }
-  }
+  var ends = places.cells_of(windows, 1)
+  places.add_wraps(census.kinds[election.from].tiles, census.kind_of, election.into, edit ends)
+  @run_ends.flip_all(places.layout, ends)
 
   for kind in [election.from, election.into] {
     for count in @runs_of[kind] { runs[count.level] += count.runs }
   }
 
   var joined = List<LevelRuns>()
-  for level, ends in @run_ends.levels {
-    count = runs[level] + ends.marks
+  for level, left in @run_ends.levels {
+    count = runs[level] + left.marks
     if count > 0 { joined.push(LevelRuns { level, runs: count }) }
   }
 
@@ -259,7 +254,7 @@ fn Ledger.change_rules(
     if tile == tiles[at].0 or tile == tiles[at].1 { windows.push(window) }
   })
 
-  places.each_cell(windows, position => @exceptions.flip(places.layout, position))
+  @exceptions.flip_all(places.layout, places.cells_of(windows, 0))
 }
 
 fn Ledger.shape_rule_bits(self, leaders: [Tally], usual: Tally) -> Int {

@@ -9,7 +9,7 @@ import ./worlds { Style, paint_world }
 // Makes merges at random, good or bad, until `count` have been made or there's one kind.
 fn check_sizes(levels: [Level], count: Int, edit rng: random.Rng) {
   survey = Survey.of(levels)
-  numbers = number_windows(survey.windows_of)
+  numbers = number_windows(survey)
   places = Places.of(survey, numbers)
   var census = Census.of(survey, numbers), trial = Trial.new(survey.palette.size)
   var ledger = Ledger(survey, places)

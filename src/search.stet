@@ -49,7 +49,9 @@ pub fn search(survey: Survey) -> Found {
 }
 
 fn follow_plans(survey: Survey) -> List<Best> {
-  numbers = number_windows(survey.windows_of)
+  proved require survey.is_sound()
+
+  numbers = number_windows(survey)
   (census, (places, ledger)) = parallel.both_complete(
     () => Census.of(survey, numbers),
     () => {

@@ -16,7 +16,7 @@ fn plain_bits(survey: Survey, grouping: Grouping, kind: Kind) -> F64 {
 test "through any merges, trials and the census agree with learning afresh" (seed: u64) {
   var rng = random.new(seed)
   survey = Survey.of(scribbles(edit rng))
-  var census = Census.of(survey, number_windows(survey.windows_of))
+  var census = Census.of(survey, number_windows(survey))
   var trial = Trial.new(survey.palette.size)
   while rng.choice(touching(census)) is some((first, second)) {
     grouping = Grouping { kinds: census.kind_of }

@@ -118,3 +118,36 @@ proof fn level_fits(surveyed: SurveyedLevel, level: Level, blocks: [Block], pale
     if cell > 0 { cell_has_block(level, palette, cell - 1) }
   }
 }
+
+// A tile's list has just the windows with that tile at their center.
+pub proof fn Survey.lists_windows(self, tile: Int) {
+  require @is_sound(), 0 <= tile < @palette.size
+  claim every window in @windows_of[tile] {
+    window.tiles[center] == tile and @windows.get(window.id) == window
+  }
+
+  claim every window in @windows {
+    if window.tiles[center] == tile { @windows_of[tile].has(window) }
+  }
+
+  claim every later in 0..@windows_of[tile].size {
+    every at in 0..later { @windows_of[tile][at].id < @windows_of[tile][later].id }
+  }
+
+  ids_rise(@windows, tile)
+}
+
+proof fn ids_rise(windows: [Window], tile: Int) {
+  decreases windows.size
+
+  spec kept = windows.filter(window => window.tiles[center] == tile)
+
+  require every id, window in windows { window.id == id }
+
+  claim every window in kept { window.id < windows.size }
+  claim every later in 0..kept.size {
+    every at in 0..later { kept[at].id < kept[later].id }
+  }
+
+  if windows.size > 0 { ids_rise(windows[..windows.size - 1], tile) }
+}
