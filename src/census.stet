@@ -8,6 +8,7 @@ import ./pattern { Kind, center, east, neighbors, outside, shape_count, shape_of
 import ./prices { Cost, RulePrices, has_exact_rule }
 import ./survey { Survey, TileId, Window }
 import ./trial { Trial }
+import ./rule_filter
 
 pub const no_leader = Tally { tile: outside, cells: 0 }
 
@@ -42,6 +43,7 @@ pub data Border {
 pub type Census {
   pub readonly prices: RulePrices,
   pub readonly groups: Groups,
+  pub readonly ruled: rule_filter.RuleFilter,
   pub readonly kinds: List<KindCount>,
   pub readonly borders: List<Border>,
   pub readonly counts: List<[Int; shape_count]>,          // cells by tile and shape
@@ -56,7 +58,7 @@ pub fn Census.of(survey: Survey, numbers: [GroupId]) -> Census {
 
   tile_count = survey.palette.size
   (groups, (kinds, borders)) = parallel.both_complete(
-    () => Groups.of(survey.windows_of, numbers),
+    () => Groups.of(survey.windows_of, survey.windows, numbers),
     () => {
       var found = List.filled_by(tile_count, tile => lone_tile(survey, u16(tile), numbers))
       found_borders = find_borders(survey, numbers, edit found)
@@ -72,6 +74,7 @@ pub fn Census.of(survey: Survey, numbers: [GroupId]) -> Census {
   Census {
     prices: RulePrices(tile_count),
     groups,
+    ruled: rule_filter.RuleFilter(numbers.size),
     kinds,
     borders,
     counts,
@@ -274,7 +277,7 @@ inline fn Census.move(edit self, id: GroupId, hash: u64, election: Election) {
     }
   } else {
     @groups.rename(id, key, group.mask)
-    if has_exact_rule(@vote(group)) { @groups.note_rule(hash) }
+    if has_exact_rule(@vote(group)) { @ruled.note_rule(hash) }
   }
 }
 
@@ -289,7 +292,7 @@ inline fn Census.add_prices(edit self, group: Group, vote: Vote, sign: Int) {
   count.orphan_bits += sign * @prices.of_orphan(vote)
   if has_exact_rule(vote) {
     @kinds[group.kind].exact_rules += sign
-    if sign == 1 { @groups.note_rule(group.key().hash()) }
+    if sign == 1 { @ruled.note_rule(group.key().hash()) }
   }
 }
 

@@ -7,7 +7,7 @@ fn window(tile: TileId, around: TileId, cells: Size) -> Window {
 // Numbers the windows in the order that they're given.
 fn groups_of(take windows: List<Window>) -> Groups {
   for id, edit window in windows { window.id = u32(id) }
-  Groups.of([windows], windows.map(window => window.id))
+  Groups.of([windows], proof_only(windows), windows.map(window => window.id))
 }
 
 fn Groups.lookup(self, kind: Kind, around: Kind) -> GroupId? {

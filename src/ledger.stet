@@ -6,7 +6,7 @@ import ./election { Election }
 import ./encode { best_kind_order, fixed_front_bits, pack_size }
 import ./format
 import ./gaps { Gaps }
-import ./groups { GroupId, Key, Tally }
+import ./groups { GroupId, Key, Pick, Tally }
 import ./pattern { Kind, neighbors, outside, west }
 import ./places { Places }
 import ./prices { has_exact_rule, painted_tile }
@@ -175,14 +175,14 @@ fn Ledger.join_runs(
 ) -> List<LevelRuns> {
   claim identical(@run_ends.as_kept(), (old @run_ends).as_kept())
 
-  var beginnings = List<GroupId>(), windows = List<GroupId>()
+  var beginnings = List<Pick>()
   for id in election.border {
     group = census.groups.all[id]
     other = if group.kind == election.from { election.into } else { election.from }
-    if group.neighbors.west() == other { beginnings.push(id) }
+    if group.neighbors.west() == other { beginnings.push(Pick { group: id }) }
   }
 
-  census.groups.each_window(beginnings, (_, window) => windows.push(window))
+  windows = census.groups.pick_windows(beginnings)
   var runs = @run_ends.levels.map(level => -level.marks)
   var ends = places.cells_of(windows, 1)
   places.add_wraps(census.kinds[election.from].tiles, census.kind_of, election.into, edit ends)
@@ -219,7 +219,7 @@ fn Ledger.change_rules(
 
   totals.rule_bits += @shape_rule_bits(election.leaders, election.usual)
   totals.rule_bits -= number_bits(census.kinds[election.from].exact_rules, 0)
-  var more_rules = Map<Kind, Int>(), repainted = List<GroupId>(), tiles = List<(TileId, TileId)>()
+  var more_rules = Map<Kind, Int>(), repainted = List<Pick>()
   for pool in trial.pools {
     var more = Int(has_exact_rule(pool.vote))
     if more == 1 { totals.add_exact_rule(pool.key, @tile_bits, 1) }
@@ -235,8 +235,7 @@ fn Ledger.change_rules(
 
       was_painted = painted_tile(vote, shapes_tile)
       if was_painted != painted {
-        repainted.push(id)
-        tiles.push((was_painted, painted))
+        repainted.push(Pick { group: id, tiles: (was_painted, painted) })
       }
     })
 
@@ -248,12 +247,7 @@ fn Ledger.change_rules(
     totals.rule_bits += number_bits(had + more, 0) - number_bits(had, 0)
   }
 
-  var windows = List<GroupId>()
-  census.groups.each_window(repainted, (at, window) => {
-    tile = census.groups.all[window].tile
-    if tile == tiles[at].0 or tile == tiles[at].1 { windows.push(window) }
-  })
-
+  windows = census.groups.pick_windows(repainted)
   @exceptions.flip_all(places.layout, places.cells_of(windows, 0))
 }
 

@@ -1,5 +1,7 @@
 // The kinds of a cell's eight neighbors, packed four to a word so that they're compared together.
-import ./pattern { Kind, Pattern, center, neighbors }
+part proofs/neighbors
+
+import ./pattern { Kind, Pattern, center, joined_pattern, mask_for, neighbors, sees, west }
 
 // In reading order, from the lowest 16 bits of `low`.
 pub data Neighbors { low: u64, high: u64 }
@@ -7,7 +9,47 @@ pub data Neighbors { low: u64, high: u64 }
 const ones: u64 = 0x0001_0001_0001_0001
 const low_bits: u64 = 0x7fff_7fff_7fff_7fff
 
+// A product with this has each lane's bits 0 and 4 at their places in its top byte.
+const gathering: u64 = 0x0100_0200_0400_0800
+
+spec fn lane_of(word: u64, lane: Int) -> Kind {
+  require 0 <= lane < 4
+
+  u16.wrap(word >> (16 * lane))
+}
+
+spec fn packed(a: Kind, b: Kind, c: Kind, d: Kind) -> u64 {
+  u64(a) | (u64(b) << 16) | (u64(c) << 32) | (u64(d) << 48)
+}
+
+pub spec fn neighbors_of(p: Pattern) -> Neighbors {
+  opaque
+
+  Neighbors { low: packed(p[0], p[1], p[2], p[3]), high: packed(p[5], p[6], p[7], p[8]) }
+}
+
+pub spec fn Neighbors.pattern(self, kind: Kind) -> Pattern {
+  opaque
+
+  claim result[center] == kind and neighbors_of(result) == self by { unfold neighbors_of(result) }
+
+  (a, b) = (@low, @high)
+  [
+    lane_of(a, 0),
+    lane_of(a, 1),
+    lane_of(a, 2),
+    lane_of(a, 3),
+    kind,
+    lane_of(b, 0),
+    lane_of(b, 1),
+    lane_of(b, 2),
+    lane_of(b, 3),
+  ]
+}
+
 pub inline fn Neighbors.of(pattern: Pattern) -> Neighbors {
+  claim result.pattern(pattern[center]) == pattern by { unfold result.pattern(pattern[center]) }
+
   var low = u64(0), high = u64(0)
   for lane in 0..4 {
     low |= u64(pattern[neighbors[lane]]) << (16 * lane)
@@ -22,6 +64,8 @@ pub inline fn Neighbors.all(kind: Kind) -> Neighbors {
 }
 
 pub fn Neighbors.around(self, kind: Kind) -> Pattern {
+  claim result == @pattern(kind) by { unfold @pattern(kind) }
+
   var pattern = [kind; 9]
   for lane in 0..4 {
     pattern[neighbors[lane]] = u16.wrap(@low >> (16 * lane))
@@ -31,30 +75,78 @@ pub fn Neighbors.around(self, kind: Kind) -> Pattern {
   pattern
 }
 
-pub inline fn Neighbors.west(self) -> Kind { u16(@low >> 48) }
+pub inline fn Neighbors.west(self) -> Kind {
+  claim every own: Kind { result == @pattern(own)[west] } by { unfold @pattern(own) }
+
+  u16(@low >> 48)
+}
 
 // Has a 1 in each lane that holds the kind.
 inline fn lanes_with(word: u64, kind: Kind) -> u64 {
-  different = word ^ (u64(kind) * ones)
+  claim result == flags_of(word, kind)
+
+  different = word ^ in_every_lane(kind)
+  proof zero_lanes(different)
+  proof equal_lanes(word, kind)
   (~(((different & low_bits) +% low_bits) | different) >> 15) & ones
+}
+
+inline fn in_every_lane(kind: Kind) -> u64 {
+  claim result == packed(kind, kind, kind, kind)
+
+  u64(kind) * ones
 }
 
 // Has a bit for each neighbor of this kind, lowest first.
 pub inline fn Neighbors.mask_of(self, kind: Kind) -> u8 {
-  // The product moves each lane's bits 0 and 4 to their places in the top byte.
+  claim every own: Kind { result == mask_for(@pattern(own), kind) }
+
+  proof @gathering_flags(kind)
   lanes = lanes_with(@low, kind) | (lanes_with(@high, kind) <<% 4)
-  u8((lanes *% 0x0100_0200_0400_0800) >> 56)
+  u8((lanes *% gathering) >> 56)
 }
 
 pub inline fn Neighbors.has(self, kind: Kind) -> Bool {
+  claim every own: Kind { result == sees(@pattern(own), kind) }
+
+  proof @gathering_flags(kind)
   lanes_with(@low, kind) | lanes_with(@high, kind) != 0
 }
 
 pub inline fn Neighbors.replacing(self, from: Kind, to: Kind) -> Neighbors {
-  Neighbors {
-    low: @low ^ (lanes_with(@low, from) *% u64(from ^ to)),
-    high: @high ^ (lanes_with(@high, from) *% u64(from ^ to)),
+  claim every own: Kind {
+    result.pattern(if own == from { to } else { own }) == joined_pattern(@pattern(own), from, to)
+  } by {
+    unfold @pattern(own)
+    unfold result.pattern(if own == from { to } else { own })
+    unfold joined_pattern(@pattern(own), from, to)
   }
+
+  Neighbors { low: replace_lanes(@low, from, to), high: replace_lanes(@high, from, to) }
+}
+
+inline fn replace_lanes(word: u64, from: Kind, to: Kind) -> u64 {
+  claim every lane in 0..4 {
+    lane_of(result, lane) == if lane_of(word, lane) == from { to } else { lane_of(word, lane) }
+  } by {
+    cases lane == 0, lane == 1, lane == 2
+  }
+
+  proof flags_times(
+    lane_of(word, 0) == from,
+    lane_of(word, 1) == from,
+    lane_of(word, 2) == from,
+    lane_of(word, 3) == from,
+    from ^ to,
+  )
+  proof xor_lanes(
+    word,
+    change_of(word, 0, from, to),
+    change_of(word, 1, from, to),
+    change_of(word, 2, from, to),
+    change_of(word, 3, from, to),
+  )
+  word ^ (lanes_with(word, from) *% u64(from ^ to))
 }
 
 type Choice = Int where 0 <= it < 6

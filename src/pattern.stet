@@ -35,6 +35,61 @@ pub inline fn mask_of(pattern: Pattern) -> u8 {
 
 pub inline fn shape_of(pattern: Pattern) -> Shape { shape_by_mask[mask_of(pattern)] }
 
+// Whether a neighbor has this kind.
+pub spec fn sees(p: Pattern, kind: Kind) -> Bool {
+  opaque
+
+  p[0] == kind
+    or p[1] == kind
+    or p[2] == kind
+    or p[3] == kind
+    or p[5] == kind
+    or p[6] == kind
+    or p[7] == kind
+    or p[8] == kind
+}
+
+// Has a bit for each neighbor of this kind.
+pub spec fn mask_for(p: Pattern, kind: Kind) -> u8 {
+  var mask = u8(0)
+  for bit in 0..8 {
+    mask |= if p[neighbors[bit]] == kind { u8(1) << bit } else { 0 }
+  }
+
+  mask
+}
+
+// A pattern once one kind has joined another.
+pub spec fn joined_pattern(pattern: Pattern, from: Kind, into: Kind) -> Pattern {
+  opaque
+
+  claim result[center] == if pattern[center] == from { into } else { pattern[center] }
+  claim from == into
+      or (result == pattern) == (pattern[center] != from and not sees(pattern, from)) by {
+    unfold sees(pattern, from)
+  }
+
+  claim every kind: Kind {
+    sees(result, kind)
+      == if kind == into {
+        sees(pattern, from) or sees(pattern, into)
+      } else {
+        kind != from and sees(pattern, kind)
+      }
+  } by {
+    unfold sees(result, kind)
+    unfold sees(pattern, kind)
+    unfold sees(pattern, from)
+  }
+
+  var joined = pattern
+  for place in 0..9 {
+    joined[place] = if pattern[place] == from { into } else { pattern[place] }
+  }
+
+  joined
+}
+
 // The shapes are numbered in the order of their masks.
 pub const shape_by_mask: [Shape; 256] = number_shapes() else panic("there are only 47 shapes")
 

@@ -182,7 +182,7 @@ simd fn Trial.pool_moving(edit self, census: Census, first_moving: Int, first_po
   for at in 0..@chosen.size {
     group = census.groups.all[@chosen[at]]
     key = group.merged_key(from, into)
-    may_have_rule = census.groups.may_have_rule(key.hash())
+    may_have_rule = census.ruled.may_have_rule(key.hash())
     if may_have_rule | (@slots[@home(key.hash())] != 0) {
       mask = if key.kind == into { @election.merged_mask(group) } else { group.mask }
       @add_part(census, @chosen[at], key, mask, may_have_rule)

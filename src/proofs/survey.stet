@@ -151,3 +151,20 @@ proof fn ids_rise(windows: [Window], tile: Int) {
 
   if windows.size > 0 { ids_rise(windows[..windows.size - 1], tile) }
 }
+
+// Whether each tile's list has just the windows with that tile at their center.
+pub spec fn are_listed(windows_of: [List<Window>], windows: [Window]) -> Bool {
+  (every window in windows {
+    windows_of.get(window.tiles[center]) is some(of_tile) and of_tile.has(window)
+  })
+    and every tile, of_tile in windows_of {
+      every window in of_tile {
+        window.tiles[center] == tile and windows.get(window.id) == window
+      }
+    }
+}
+
+pub proof fn Survey.lists_all_windows(self) {
+  require @is_sound()
+  claim are_listed(@windows_of, @windows)
+}

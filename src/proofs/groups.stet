@@ -1,0 +1,318 @@
+// What the groups' rings, mixes and hash table hold.
+part of groups
+
+spec fn is_gone(gone: [u64], id: Int) -> Bool {
+  id < 0 or has_bit(gone.get(id / 64) else 0, id % 64)
+}
+
+// By a window's number: its group, and how many steps along the ring it is from that. A group's own
+// number also gives the length of its ring.
+pub spec data Rings { owners: List<Int>, places: List<Int>, lengths: List<Int> }
+
+spec fn Rings.apart(count: Int) -> Rings {
+  numbers = range_list(0, count)
+  Rings { owners: numbers, places: numbers.map(_ => 0), lengths: numbers.map(_ => 1) }
+}
+
+// Swapping two groups' links puts the giver's ring, with its own window last, after the taker's
+// window.
+spec fn Rings.pooled(self, from: Int, into: Int) -> Rings {
+  require @places.size == @owners.size, @lengths.size == @owners.size
+  require 0 <= from < @owners.size, 0 <= into < @owners.size
+
+  Rings {
+    owners: @owners.map(owner => if owner == from { into } else { owner }),
+    places: range_list(0, @owners.size).map(window => {
+      is_later = window == from or (@owners[window] == into and window != into)
+      @places[window] + if is_later { @lengths[from] } else { 0 }
+    }),
+    lengths: @lengths.with_item_at(into, @lengths[into] + @lengths[from]),
+  }
+}
+
+spec fn Rings.link(self, all: [Group], gone: [u64]) -> Bool {
+  opaque
+
+  @owners.size == all.size
+    and @places.size == all.size
+    and @lengths.size == all.size
+    and (every window, owner in @owners {
+      (next, place) = (all[window].next, @places[window])
+      0 <= owner < all.size
+        and not is_gone(gone, owner)
+        and (owner == window or is_gone(gone, window))
+        and 0 <= place < @lengths[owner]
+        and (place == 0) == (owner == window)
+        and next < all.size
+        and @owners[next] == owner
+        and @places[next] == if place + 1 == @lengths[owner] { 0 } else { place + 1 }
+    })
+    and every window, owner in @owners {
+      every other in 0..window { @owners[other] != owner or @places[other] != @places[window] }
+    }
+}
+
+spec fn have_same_links(all: [Group], before: [Group]) -> Bool {
+  all.size == before.size and every id, group in all { group.next == before[id].next }
+}
+
+proof fn rings_stay(rings: Rings, all: [Group], before: [Group], gone: [u64]) {
+  require rings.link(before, gone), have_same_links(all, before)
+  claim rings.link(all, gone)
+
+  unfold rings.link(before, gone)
+  unfold rings.link(all, gone)
+}
+
+proof fn rings_join(
+  rings: Rings,
+  all: [Group],
+  gone: [u64],
+  before: [Group],
+  was_gone: [u64],
+  from: Int,
+  into: Int,
+) {
+  require rings.link(before, was_gone), all.size == before.size, from != into
+  require 0 <= from < all.size,
+    0 <= into < all.size,
+    not is_gone(was_gone, from),
+    not is_gone(was_gone, into)
+  require every id, group in all {
+    group.next == before[if id == from { into } else if id == into { from } else { id }].next
+      and is_gone(gone, id) == (id == from or is_gone(was_gone, id))
+  }
+
+  claim rings.owners.size == all.size
+    and rings.places.size == all.size
+    and rings.lengths.size == all.size
+    and rings.pooled(from, into).link(all, gone)
+
+  unfold rings.link(before, was_gone)
+  unfold rings.pooled(from, into).link(all, gone)
+}
+
+spec fn tallies_in(group: Group, mixes: [Tally]) -> [Tally] {
+  if group.is_mixed {
+    mix_tallies(mixes, group.amount)
+  } else {
+    [Tally { tile: group.tile, cells: group.amount }]
+  }
+}
+
+spec fn total_in(group: Group, mixes: [Tally]) -> Int {
+  if group.is_mixed { mixes.get(group.amount)?.cells else 0 } else { group.amount }
+}
+
+// Whether each mixed group has a mix to itself.
+spec fn have_mixes(all: [Group], mixes: [Tally]) -> Bool {
+  every id, group in all {
+    not group.is_mixed
+      or (is_mix(mixes, group.amount) and every other, rival in all {
+        other == id
+          or not rival.is_mixed
+          or mix_end(mixes, group.amount) <= rival.amount
+          or mix_end(mixes, rival.amount) <= group.amount
+      })
+  }
+}
+
+// Whether all but one of the groups have the cells that they had.
+spec fn keep_cells(
+  all: [Group],
+  mixes: [Tally],
+  before: [Group],
+  old_mixes: [Tally],
+  changed: Int,
+) -> Bool {
+  all.size == before.size and every id, group in all {
+    id == changed
+      or (tallies_in(group, mixes) == tallies_in(before[id], old_mixes)
+        and total_in(group, mixes) == total_in(before[id], old_mixes))
+  }
+}
+
+// One group's mix may grow or move, or it may get a first one, without touching the others.
+proof fn mixes_stay(before: [Group], old_mixes: [Tally], id: Int, group: Group, mixes: [Tally]) {
+  spec all = before.with_item_at(id, group)
+
+  require have_mixes(before, old_mixes),
+    0 <= id < before.size,
+    not group.is_mixed or is_mix(mixes, group.amount)
+  require if group.is_mixed and before[id].is_mixed {
+    spares_others(mixes, group.amount, old_mixes, before[id].amount)
+  } else {
+    old_mixes.is_prefix_of(mixes) and (not group.is_mixed or group.amount >= old_mixes.size)
+  }
+
+  claim have_mixes(all, mixes) and keep_cells(all, mixes, before, old_mixes, id)
+
+  prove every other, kept in before {
+    if other != id and kept.is_mixed {
+      mixes[kept.amount] == old_mixes[kept.amount]
+        and mix_tallies(mixes, kept.amount) == mix_tallies(old_mixes, kept.amount)
+    }
+  }
+}
+
+// Whether a group is just this window.
+spec fn is_alone(group: Group, mixes: [Tally], window: Window, number: Int) -> Bool {
+  group.pattern() == window.tiles
+    and group.mask == mask_of(window.tiles)
+    and group.next == number
+    and group.tile == window.tiles[center]
+    and tallies_in(group, mixes) == [Tally { tile: group.tile, cells: window.cells }]
+    and total_in(group, mixes) == window.cells
+}
+
+spec fn owner_in(owners: [Int], numbers: [GroupId], window: Window) -> Int {
+  if numbers.get(window.id) is some(number) { owners.get(number) else -1 } else { -1 }
+}
+
+// The cells of a group's windows that have a tile, or with none, all of them.
+spec fn owned_cells(
+  windows: [Window],
+  owners: [Int],
+  numbers: [GroupId],
+  id: Int,
+  tile: Int?,
+) -> Int {
+  windows.sum(window => if owner_in(owners, numbers, window) == id {
+    cells_in(window, tile)
+  } else {
+    0
+  })
+}
+
+pub spec fn cells_in(window: Window, tile: Int?) -> Int {
+  if tile is none or tile == window.tiles[center] { window.cells } else { 0 }
+}
+
+spec fn counted_cells(group: Group, mixes: [Tally], tile: Int?) -> Int {
+  if tile is some(wanted) {
+    cells_of(tallies_in(group, mixes), wanted)
+  } else {
+    total_in(group, mixes)
+  }
+}
+
+proof fn owned_alone(windows: [Window], owners: [Int], numbers: [GroupId], at: Int, tile: Int?) {
+  require is_numbering(numbers, windows.size),
+    owners == range_list(0, windows.size),
+    0 <= at < windows.size
+  require every id, window in windows { window.id == id }
+  claim owned_cells(windows, owners, numbers, numbers[at], tile) == cells_in(windows[at], tile)
+
+  sum_differs_at(
+    windows,
+    at,
+    window => if owner_in(owners, numbers, window) == numbers[at] {
+      cells_in(window, tile)
+    } else {
+      0
+    },
+    _ => 0,
+  )
+}
+
+proof fn owned_together(
+  windows: [Window],
+  owners: [Int],
+  numbers: [GroupId],
+  from: Int,
+  into: Int,
+  id: Int,
+  tile: Int?,
+) {
+  spec pooled = owners.map(owner => if owner == from { into } else { owner })
+
+  require from != into, id != from, min(from, min(into, id)) >= 0
+
+  claim owned_cells(windows, pooled, numbers, id, tile)
+    == owned_cells(windows, owners, numbers, id, tile)
+      + if id == into { owned_cells(windows, owners, numbers, from, tile) } else { 0 }
+}
+
+spec fn Table.has(self, id: Int, key: Key) -> Bool {
+  0 <= id < @id_mask and finds(@slots, @home(key.hash()), @tag(key.hash()) | u32(id + 1))
+}
+
+spec fn Table.is_for(self, count: Int) -> Bool {
+  @slots.size > 0 and count <= @id_mask and @id_mask & (@id_mask +% 1) == 0
+}
+
+spec fn Table.has_all(self, all: [Group], gone: [u64]) -> Bool {
+  every id, group in all { is_gone(gone, id) or @has(id, group.key()) }
+}
+
+proof fn entry_splits(hash: u64, id_mask: u32) {
+  spec tag = u32.wrap(hash) & ~id_mask
+
+  require id_mask & (id_mask +% 1) == 0
+
+  claim every number: u32 {
+    if number <= id_mask {
+      (tag | number) & id_mask == number and (tag | number) & ~id_mask == tag
+    }
+  }
+}
+
+// Whether a walk has yet to come to a window that it wants.
+spec fn Walk.will_pick(self, groups: Groups, window: Int) -> Bool {
+  @pick.takes(groups, window)
+    and (groups.rings.places.get(@window) else 0) <= (groups.rings.places.get(window) else 0)
+}
+
+proof fn walk_goes_on(groups: Groups, walk: Walk) {
+  spec next = groups.all[walk.window].next
+
+  require walk.window < groups.all.size, groups.rings.owners.get(walk.window) == walk.pick.group
+
+  claim next < groups.all.size and groups.rings.owners.get(next) == walk.pick.group
+  claim every window in 0..groups.all.size {
+    Int(walk.will_pick(groups, window))
+      == Int(window == walk.window and walk.pick.wants(groups.all[window].tile))
+        + Int(next != walk.pick.group and Walk { ..walk, window: next }.will_pick(groups, window))
+  }
+
+  unfold groups.rings.link(groups.all, groups.gone)
+}
+
+// Each window is in a live group, and each live group has its own window.
+pub proof fn Groups.windows_have_owners(self) {
+  claim @rings.owners.size == @all.size
+    and @rings.places.size == @all.size
+    and @rings.lengths.size == @all.size
+  claim every window in @windows { @has(@owner(window)) }
+  claim every id in 0..@all.size {
+    @rings.places[id] >= 0 and if @has(id) { @rings.owners[id] == id and @rings.places[id] == 0 }
+  }
+
+  claim every id in 0..@all.size {
+    if @has(id) {
+      any window in @windows { @owner(window) == id }
+    }
+  } by {
+    unfold @rings.link(@all, @gone)
+    if @numbers.find(u32(id)) is some(at) { prove @owner(@windows[at]) == id }
+  }
+
+  unfold @rings.link(@all, @gone)
+}
+
+// The cells of some groups are those of their windows.
+pub proof fn Groups.cells_add_up(self, ids: [GroupId], tile: Int?) {
+  decreases ids.size
+  require every id in ids { @has(id) and ids.count_of(id) == 1 }
+  claim ids.sum(id => @cells(id, tile))
+    == @windows.sum(window => if any id in ids { id == @owner(window) } {
+      cells_in(window, tile)
+    } else {
+      0
+    })
+
+  if ids.last() is some(last) {
+    @cells_add_up(ids[..ids.size - 1], tile)
+    prove @cells(last, tile) == owned_cells(@windows, @rings.owners, @numbers, last, tile)
+  }
+}
