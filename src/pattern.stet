@@ -51,12 +51,14 @@ pub spec fn sees(p: Pattern, kind: Kind) -> Bool {
 
 // Has a bit for each neighbor of this kind.
 pub spec fn mask_for(p: Pattern, kind: Kind) -> u8 {
-  var mask = u8(0)
-  for bit in 0..8 {
-    mask |= if p[neighbors[bit]] == kind { u8(1) << bit } else { 0 }
-  }
-
-  mask
+  u8(p[0] == kind)
+    | (u8(p[1] == kind) << 1)
+    | (u8(p[2] == kind) << 2)
+    | (u8(p[3] == kind) << 3)
+    | (u8(p[5] == kind) << 4)
+    | (u8(p[6] == kind) << 5)
+    | (u8(p[7] == kind) << 6)
+    | (u8(p[8] == kind) << 7)
 }
 
 // A pattern once one kind has joined another.

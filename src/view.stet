@@ -85,6 +85,12 @@ pub spec fn View.shape_tile(self, kind: Int, shape: Int) -> Int {
   if @votes(:shape(shape), winner) > 0 { winner } else { @usual(kind) }
 }
 
+pub spec fn View.tile_for_shape_of(self, pattern: Pattern) -> Int {
+  opaque
+
+  @shape_tile(pattern[center], shape_of(pattern))
+}
+
 pub spec fn View.has_exact_rule(self, pattern: Pattern) -> Bool {
   opaque
 
@@ -190,6 +196,31 @@ pub proof fn View.voter_has_kind(self, pattern: Pattern, tile: Int) {
   claim if @votes(:pattern(pattern), tile) > 0 { @kinds.get(tile) == pattern[center] }
 
   @votes_have_window(:pattern(pattern), tile)
+}
+
+// An exact rule names the commonest tile, if that's common enough, whatever kinds the tiles are of.
+pub proof fn View.rule_follows_votes(self, pattern: Pattern) {
+  spec hits = @votes(:pattern(pattern), @tile_for_shape_of(pattern))
+
+  require @is_sound()
+
+  claim if @has_exact_rule(pattern) {
+    @votes(:pattern(pattern), @painted(pattern)) - hits >= min_exact_gain
+      and every tile: Int { @beats(:pattern(pattern), @painted(pattern), tile) }
+  } else {
+    @painted(pattern) == @tile_for_shape_of(pattern)
+      and every tile: Int { @votes(:pattern(pattern), tile) - hits < min_exact_gain }
+  }
+
+  prove every tile: Int {
+    @votes(:pattern(pattern), tile) == 0 or @kinds.get(tile) == pattern[center]
+  } by {
+    @voter_has_kind(pattern, tile)
+  }
+
+  unfold @has_exact_rule(pattern)
+  unfold @painted(pattern)
+  unfold @tile_for_shape_of(pattern)
 }
 
 pub proof fn patterns_are_under(view: View) {
