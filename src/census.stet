@@ -9,6 +9,7 @@ import ./prices { Cost, RulePrices, has_exact_rule }
 import ./survey { Survey, TileId, Window }
 import ./trial { Trial }
 import ./rule_filter
+import ./borders
 
 pub const no_leader = Tally { tile: outside, cells: 0 }
 
@@ -28,15 +29,6 @@ pub data KindCount {
   weight: Int = 0,  // how many windows it's in
   exact_rules: Int = 0,
   shapes: List<ShapeCount>,
-  borders: Map<Kind, u32>,  // places in the census's `borders`
-}
-
-// Where two kinds meet.
-pub data Border {
-  side_by_side: Int = 0,  // pairs of cells in one row
-  contacts: Int = 0,  // those, and pairs in one column
-  first_contact: Int = Int.max_value(),  // ranks borders that have as many contacts
-  groups: List<GroupId> = [],  // those of either kind that see the other. Some may have been pooled
 }
 
 // A kind has the number of one of its tiles.
@@ -45,7 +37,7 @@ pub type Census {
   pub readonly groups: Groups,
   pub readonly ruled: rule_filter.RuleFilter,
   pub readonly kinds: List<KindCount>,
-  pub readonly borders: List<Border>,
+  pub readonly borders: borders.Borders,
   pub readonly counts: List<[Int; shape_count]>,          // cells by tile and shape
   pub readonly kind_of: List<Kind>,                       // by tile
   pub readonly place_of: List<u16>,                       // by tile, its place among its kind's
@@ -61,7 +53,13 @@ pub fn Census.of(survey: Survey, numbers: [GroupId]) -> Census {
     () => Groups.of(survey.windows_of, survey.windows, numbers),
     () => {
       var found = List.filled_by(tile_count, tile => lone_tile(survey, u16(tile), numbers))
-      found_borders = find_borders(survey, numbers, edit found)
+      found_borders = borders.Borders.of(survey, numbers)
+      for tile, edit kind in found {
+        for _, place in found_borders.places[tile] {
+          kind.weight += found_borders.all[place].groups.size
+        }
+      }
+
       (found, found_borders)
     },
   )
@@ -91,7 +89,6 @@ fn lone_tile(survey: Survey, tile: TileId, numbers: [GroupId]) -> KindCount {
     usual: Tally { tile, cells: 0 },
     weight: survey.windows_of[tile].size,
     shapes: List.filled(shape_count, ShapeCount { leader: Tally { tile, cells: 0 } }),
-    borders: Map(),
   }
 
   for window in survey.windows_of[tile] {
@@ -107,62 +104,9 @@ fn lone_tile(survey: Survey, tile: TileId, numbers: [GroupId]) -> KindCount {
   kind
 }
 
-const no_border = u32.max_value()
-
-// Also lists each border in its two kinds.
-fn find_borders(survey: Survey, numbers: [GroupId], edit kinds: [KindCount]) -> List<Border> {
-  var borders = List<Border>(), border_with = List.filled(kinds.size, no_border)
-  for tile, windows in survey.windows_of {
-    for other, border in kinds[tile].borders { border_with[other] = border }
-    for at, window in windows {
-      if windows.get(at + 16) is some(later) { numbers.prefetch(later.id) }
-      id = numbers[window.id]
-      for place in neighbors {
-        other = window.tiles[place]
-        if other == tile or other == outside { continue }
-        if border_with[other] == no_border {
-          border_with[other] = u32(borders.size)
-          kinds[tile].borders[other] = u32(borders.size)
-          kinds[other].borders[u16(tile)] = u32(borders.size)
-          borders.push(Border {})
-        }
-
-        borders[border_with[other]].add(window, id, place)
-      }
-    }
-
-    for other, _ in kinds[tile].borders { border_with[other] = no_border }
-  }
-
-  for edit border in borders { border.groups.shrink_to_fit() }
-  for edit kind in kinds {
-    for _, border in kind.borders { kind.weight += borders[border].groups.size }
-  }
-
-  borders
-}
-
-// Adds a window that has the border's other kind at `place`.
-inline fn Border.add(edit self, window: Window, id: GroupId, place: Int) {
-  if @groups.last() != id { @groups.push(id) }
-  if place == east { @side_by_side += window.cells }
-  if place == east or place == south {
-    @contacts += window.cells
-
-    // Contacts are in the order of their first tiles, and then of where they first appear.
-    order = (Int(window.tiles[center]) << 36) + 9 * Int(window.id) + place
-    @first_contact = min(@first_contact, order)
-  }
-}
-
-// Returns its place in `borders`. As kinds merge, that only ever stands for more of their tiles.
-pub fn Census.border_of(self, first: Kind, second: Kind) -> u32 {
-  @kinds[first].borders.get(second) else panic("only kinds that touch are merged")
-}
-
 // How many runs two kinds would have as one.
 pub fn Census.runs_together(self, first: Kind, second: Kind) -> Int {
-  @kinds[first].runs + @kinds[second].runs - @borders[@border_of(first, second)].side_by_side
+  @kinds[first].runs + @kinds[second].runs - @borders.all[@borders.find(first, second)].side_by_side
 }
 
 pub fn Census.cost(self, kind: Kind) -> Cost {
@@ -202,23 +146,9 @@ pub fn Census.merge(edit self, trial: Trial) {
   claim @kind_of == joined(old @kind_of, trial.election.from, trial.election.into)
 
   election = trial.election
+  moving = @borders.join(election.from, election.into, @groups)
   @change_leaders(election)
   @move_all(trial.moving, election)
-  var moving = List<GroupId>()
-  for other, place in replace(edit @kinds[election.from].borders, Map()) {
-    @kinds[other].borders.swap_remove(election.from)
-    if other == election.into {
-      @borders[place].groups = []
-    } else {
-      @join_border(place, other, election.into, edit moving)
-    }
-
-    if moving.size >= batch_size {
-      @move_all(moving, election)
-      moving.clear()
-    }
-  }
-
   @move_all(moving, election)
   @join_tiles(election)
 }
@@ -294,38 +224,6 @@ inline fn Census.add_prices(edit self, group: Group, vote: Vote, sign: Int) {
     @kinds[group.kind].exact_rules += sign
     if sign == 1 { @ruled.note_rule(group.key().hash()) }
   }
-}
-
-// Hands a border with `other` over to the merged kind, and lists the groups of `other` on it.
-simd fn Census.join_border(
-  edit self,
-  place: u32,
-  other: Kind,
-  into: Kind,
-  edit moving: List<GroupId>,
-) {
-  given = replace(edit @borders[place], Border {})
-  kept = copy @kinds[into].borders.get_or_insert(other, place)
-  @kinds[other].borders[into] = kept
-
-  edit border = @borders[kept]
-  border.side_by_side += given.side_by_side
-  border.contacts += given.contacts
-  border.first_contact = min(border.first_contact, given.first_contact)
-
-  start = moving.size
-  @groups.select(given.groups, edit moving, _ => true)
-  var end = start
-  for at in start..moving.size {
-    id = moving[at]
-    group = @groups.all[id]
-    is_listed_already = (group.kind == other) & group.neighbors.has(into)
-    if not is_listed_already { border.groups.push(id) }
-    moving[end] = id
-    end += Int(group.kind == other)
-  }
-
-  moving.truncate(end)
 }
 
 fn Census.join_tiles(edit self, election: Election) {

@@ -63,7 +63,7 @@ pub simd fn Election.hold(edit self, census: Census, first: Kind, second: Kind) 
   (@from, @into) = if is_lighter { (first, second) } else { (second, first) }
   @border.clear()
   census.groups.select(
-    census.borders[census.border_of(first, second)].groups,
+    census.borders.all[census.borders.find(first, second)].groups,
     edit @border,
     _ => true,
   )

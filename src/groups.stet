@@ -109,6 +109,8 @@ pub type Groups {
 // Whether this is a group that hasn't been pooled.
 pub spec fn Groups.has(self, id: Int) -> Bool { id < @all.size and not is_gone(@gone, id) }
 
+pub spec fn Groups.pattern(self, id: Int) -> Pattern { @all.get(id)?.pattern() else [outside; 9] }
+
 pub spec fn Groups.owner(self, window: Window) -> Int { owner_in(@rings.owners, @numbers, window) }
 
 pub spec fn Groups.tallies_of(self, group: Group) -> [Tally] { tallies_in(group, @mixes) }

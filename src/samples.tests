@@ -86,8 +86,8 @@ pub fn scribbles(edit rng: random.Rng) -> List<Level> {
 // Every pair of kinds that touch.
 pub fn touching(census: Census) -> List<(Kind, Kind)> {
   var pairs = List<(Kind, Kind)>()
-  for kind, count in census.kinds {
-    for other, _ in count.borders {
+  for kind, places in census.borders.places {
+    for other, _ in places {
       if kind < other { pairs.push((u16(kind), other)) }
     }
   }

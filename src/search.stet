@@ -99,7 +99,7 @@ fn Search.new(take census: Census, take ledger: Ledger) -> Search {
     trial: Trial(census.kinds.size),
     best: Best(census.kind_of.size, ledger),
     refused: Set(),
-    conflicts: List.filled(census.borders.size, 0),
+    conflicts: List.filled(census.borders.all.size, 0),
     census,
   }
 }
@@ -164,7 +164,7 @@ fn Search.run_round(edit self, places: Places, run_bits: F64, held_back: TileId?
 fn Search.candidates(self, round: Round, merges: [Merge]) -> List<Candidate> {
   List.filled_by(merges.size, index => {
     (first, second) = @kinds_of(merges[index])
-    border = @census.border_of(first, second)
+    border = @census.borders.find(first, second)
     rule_bits = @census.prices.of_exceptions(@conflicts[border])
     gain = round.gain(first, second, Cost { rule_bits, runs: @census.runs_together(first, second) })
     Candidate { merge: merges[index], index, border, gain }
@@ -320,8 +320,8 @@ fn Search.likely_merges(self) -> List<Merge> {
   // The census names each kind by one of its tiles. Ties go by the grouping's names.
   for kind in @best.grouping.kinds.sorted_indexes((a, b) => a < b) {
     partners.clear()
-    for other, place in @census.kinds[kind].borders {
-      border = @census.borders[place]
+    for other, place in @census.borders.places[kind] {
+      border = @census.borders.all[place]
       if border.contacts == 0 { continue }
       partner = Partner {
         kind: other,

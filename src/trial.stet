@@ -148,10 +148,14 @@ pub simd fn Trial.weigh(edit self, census: Census) -> Cost {
 // After `weigh`, adds the pools that would change in other kinds.
 pub simd fn Trial.extend_to_neighbors(edit self, census: Census) {
   first_moving = @moving.size
-  for other, border in census.kinds[@election.from].borders {
+  for other, border in census.borders.places[@election.from] {
     // A kind of one tile has no rules to change.
     if other == @election.into or census.kinds[other].tiles.size == 1 { continue }
-    census.groups.select(census.borders[border].groups, edit @moving, group => group.kind == other)
+    census.groups.select(
+      census.borders.all[border].groups,
+      edit @moving,
+      group => group.kind == other,
+    )
   }
 
   @clear_slots(@moving.size - first_moving)
