@@ -1,15 +1,16 @@
 // What the rules would be under the current grouping. It's kept up to date through each merge, by
 // visiting only the groups that have the lighter of the two kinds in their patterns.
 import parallel
+import ./borders { Borders }
 import ./election { Election }
 import ./grouping { Grouping, are_apart, join, joined }
 import ./groups { Group, GroupId, Groups, Tally, Vote }
 import ./pattern { Kind, center, east, neighbors, outside, shape_count, shape_of, south, west }
 import ./prices { Cost, RulePrices, has_exact_rule }
+import ./rule_filter { RuleFilter }
+import ./shelves { Shelves }
 import ./survey { Survey, TileId, Window }
 import ./trial { Trial }
-import ./rule_filter
-import ./borders
 
 pub const no_leader = Tally { tile: outside, cells: 0 }
 
@@ -19,7 +20,6 @@ pub data ShapeCount {
   runner_up: Int = -1,  // the most cells that any other tile has
   bits: Int = 0,
   orphan_bits: Int = 0,
-  groups: List<GroupId> = [],  // some of these may have been pooled, or have changed their shape
 }
 
 pub data KindCount {
@@ -35,9 +35,10 @@ pub data KindCount {
 pub type Census {
   pub readonly prices: RulePrices,
   pub readonly groups: Groups,
-  pub readonly ruled: rule_filter.RuleFilter,
+  pub readonly ruled: RuleFilter,
   pub readonly kinds: List<KindCount>,
-  pub readonly borders: borders.Borders,
+  pub readonly borders: Borders,
+  pub readonly shelves: Shelves,
   pub readonly counts: List<[Int; shape_count]>,          // cells by tile and shape
   pub readonly kind_of: List<Kind>,                       // by tile
   pub readonly place_of: List<u16>,                       // by tile, its place among its kind's
@@ -49,11 +50,11 @@ pub fn Census.of(survey: Survey, numbers: [GroupId]) -> Census {
   claim result.kind_of.size == survey.palette.size and are_apart(result.kind_of)
 
   tile_count = survey.palette.size
-  (groups, (kinds, borders)) = parallel.both_complete(
-    () => Groups.of(survey.windows_of, survey.windows, numbers),
+  ((groups, shelves), (kinds, borders)) = parallel.both_complete(
+    () => (Groups.of(survey.windows_of, survey.windows, numbers), Shelves.of(survey, numbers)),
     () => {
-      var found = List.filled_by(tile_count, tile => lone_tile(survey, u16(tile), numbers))
-      found_borders = borders.Borders.of(survey, numbers)
+      var found = List.filled_by(tile_count, tile => lone_tile(survey, u16(tile)))
+      found_borders = Borders.of(survey, numbers)
       for tile, edit kind in found {
         for _, place in found_borders.places[tile] {
           kind.weight += found_borders.all[place].groups.size
@@ -72,9 +73,10 @@ pub fn Census.of(survey: Survey, numbers: [GroupId]) -> Census {
   Census {
     prices: RulePrices(tile_count),
     groups,
-    ruled: rule_filter.RuleFilter(numbers.size),
+    ruled: RuleFilter(numbers.size),
     kinds,
     borders,
+    shelves,
     counts,
     kind_of: Grouping.apart(tile_count).kinds,
     place_of: List.filled(tile_count, u16(0)),
@@ -82,7 +84,7 @@ pub fn Census.of(survey: Survey, numbers: [GroupId]) -> Census {
   }
 }
 
-fn lone_tile(survey: Survey, tile: TileId, numbers: [GroupId]) -> KindCount {
+fn lone_tile(survey: Survey, tile: TileId) -> KindCount {
   prices = RulePrices(survey.palette.size)
   var kind = KindCount {
     tiles: [tile],
@@ -97,10 +99,8 @@ fn lone_tile(survey: Survey, tile: TileId, numbers: [GroupId]) -> KindCount {
     edit count = kind.shapes[shape_of(window.tiles)]
     count.leader.cells += window.cells
     count.orphan_bits += prices.of_plain_orphan(window.cells)
-    count.groups.push(numbers[window.id])
   }
 
-  for edit count in kind.shapes { count.groups.shrink_to_fit() }
   kind
 }
 
@@ -147,6 +147,7 @@ pub fn Census.merge(edit self, trial: Trial) {
 
   election = trial.election
   moving = @borders.join(election.from, election.into, @groups)
+  @shelves.clear(election.from)
   @change_leaders(election)
   @move_all(trial.moving, election)
   @move_all(moving, election)
@@ -170,21 +171,16 @@ simd fn Census.move_all(edit self, ids: [GroupId], election: Election) {
 }
 
 fn Census.change_leaders(edit self, election: Election) {
-  var groups = List<GroupId>()
   for shape, leader in election.leaders {
     before = replace(edit @shape_tiles[election.into][shape], leader.tile)
     if before == leader.tile { continue }
-    groups.clear()
-    listed = @kinds[election.into].shapes[shape].groups
-    @groups.select(listed, edit groups, group => group.shape() == shape)
-    for id in groups {
+    @shelves.tidy(election.into, shape, @groups)
+    for id in copy @shelves.at(election.into, shape) {
       group = copy @groups.all[id]
       if not @groups.has_either(group, before, leader.tile) { continue }
       @add_prices(group, @groups.vote(group, before), -1)
       @add_prices(group, @vote(group), 1)
     }
-
-    @kinds[election.into].shapes[shape].groups = groups
   }
 }
 
@@ -202,9 +198,7 @@ inline fn Census.move(edit self, id: GroupId, hash: u64, election: Election) {
     @groups.rename(id, key, election.merged_mask(group))
     @reprice(id, 1)
     shape = @groups.all[id].shape()
-    if group.kind != key.kind or group.shape() != shape {
-      @kinds[key.kind].shapes[shape].groups.push(id)
-    }
+    if group.kind != key.kind or group.shape() != shape { @shelves.put(id, key.kind, shape) }
   } else {
     @groups.rename(id, key, group.mask)
     if has_exact_rule(@vote(group)) { @ruled.note_rule(hash) }

@@ -4,7 +4,7 @@ import ./census { Census, no_leader }
 import ./election { Election, is_interior }
 import ./grouping { Merge }
 import ./groups { Group, GroupId, Key, Tally, Vote }
-import ./pattern { Kind, Shape, shape_by_mask }
+import ./pattern { Kind, Shape, shape_by_mask, shape_count }
 import ./prices { Cost }
 import ./survey { TileId }
 
@@ -108,8 +108,12 @@ pub simd fn Trial.weigh(edit self, census: Census) -> Cost {
     if census.groups.all[id].kind == into { @moving.push(id) }
   }
 
-  for shape, count in census.kinds[from].shapes {
-    census.groups.select(count.groups, edit @moving, group => group.shape() == shape)
+  for shape in 0..shape_count {
+    census.groups.select(
+      census.shelves.at(from, shape),
+      edit @moving,
+      group => group.shape() == shape,
+    )
   }
 
   // Where a shape has a new leader, a group that stays may gain hits or lose them.
@@ -117,7 +121,7 @@ pub simd fn Trial.weigh(edit self, census: Census) -> Cost {
   for shape, count in census.kinds[into].shapes {
     (before, after) = (count.leader.tile, @election.leaders[shape].tile)
     if before == after { continue }
-    census.groups.select(count.groups, edit @chosen, group => {
+    census.groups.select(census.shelves.at(into, shape), edit @chosen, group => {
       census.groups.has_either(group, before, after)
         and group.shape() == shape
         and not group.neighbors.has(from)
