@@ -19,14 +19,14 @@ pub fn Best.new(tile_count: Size, take ledger: Ledger) -> Best {
 
 // Whether the census has counted the rules of this grouping, whatever it calls the kinds.
 pub spec fn Best.agrees_with(self, census: Census) -> Bool {
-  is_same_partition(@grouping.kinds, census.kind_of)
+  is_same_partition(@grouping.kinds, census.standings.kind_of)
 }
 
 // Whether it will have, once it has made the merge that's on trial.
 pub spec fn Best.will_agree_with(self, census: Census, trial: Trial) -> Bool {
   is_same_partition(
     @grouping.kinds,
-    joined(census.kind_of, trial.election.from, trial.election.into),
+    joined(census.standings.kind_of, trial.election.from, trial.election.into),
   )
 }
 

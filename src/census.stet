@@ -9,120 +9,85 @@ import ./pattern { Kind, center, east, neighbors, outside, shape_count, shape_of
 import ./prices { Cost, RulePrices, has_exact_rule }
 import ./rule_filter { RuleFilter }
 import ./shelves { Shelves }
+import ./standings { Standings }
 import ./survey { Survey, TileId, Window }
 import ./trial { Trial }
 
 pub const no_leader = Tally { tile: outside, cells: 0 }
 
-// The groups of one kind that have one shape.
-pub data ShapeCount {
-  leader: Tally,
-  runner_up: Int = -1,  // the most cells that any other tile has
-  bits: Int = 0,
-  orphan_bits: Int = 0,
-}
+// What some groups cost, and what they would as orphans.
+pub data Share { bits: Int = 0, orphan_bits: Int = 0 }
 
-pub data KindCount {
-  tiles: List<TileId>,  // none, once it has joined another kind
-  usual: Tally,
+// The figures that only guide the search.
+pub data KindCost {
   runs: Int = 0,    // counted as if each row began a new one
   weight: Int = 0,  // how many windows it's in
   exact_rules: Int = 0,
-  shapes: List<ShapeCount>,
+  shapes: List<Share>,
 }
 
-// A kind has the number of one of its tiles.
 pub type Census {
   pub readonly prices: RulePrices,
   pub readonly groups: Groups,
-  pub readonly ruled: RuleFilter,
-  pub readonly kinds: List<KindCount>,
+  pub readonly standings: Standings,
   pub readonly borders: Borders,
   pub readonly shelves: Shelves,
-  pub readonly counts: List<[Int; shape_count]>,          // cells by tile and shape
-  pub readonly kind_of: List<Kind>,                       // by tile
-  pub readonly place_of: List<u16>,                       // by tile, its place among its kind's
-  pub readonly shape_tiles: List<[TileId; shape_count]>,  // by kind, its shapes' leaders again
+  pub readonly ruled: RuleFilter,
+  pub readonly costs: List<KindCost>,
 }
 
 // Starts with every tile in a kind of its own. `numbers` is from `number_windows`.
 pub fn Census.of(survey: Survey, numbers: [GroupId]) -> Census {
-  claim result.kind_of.size == survey.palette.size and are_apart(result.kind_of)
+  claim result.standings.kind_of.size == survey.palette.size and are_apart(result.standings.kind_of)
 
-  tile_count = survey.palette.size
-  ((groups, shelves), (kinds, borders)) = parallel.both_complete(
+  prices = RulePrices(survey.palette.size)
+  ((groups, shelves), (standings, borders, costs)) = parallel.both_complete(
     () => (Groups.of(survey.windows_of, survey.windows, numbers), Shelves.of(survey, numbers)),
     () => {
-      var found = List.filled_by(tile_count, tile => lone_tile(survey, u16(tile)))
-      found_borders = Borders.of(survey, numbers)
-      for tile, edit kind in found {
-        for _, place in found_borders.places[tile] {
-          kind.weight += found_borders.all[place].groups.size
-        }
-      }
-
-      (found, found_borders)
+      found = Borders.of(survey, numbers)
+      lone_costs =
+        List.filled_by(survey.palette.size, tile => lone_cost(survey, u16(tile), found, prices))
+      (Standings.of(survey), found, lone_costs)
     },
   )
 
-  var counts = List.filled(tile_count, [0; shape_count])
-  for tile, kind in kinds {
-    for shape, count in kind.shapes { counts[tile][shape] = count.leader.cells }
-  }
-
-  Census {
-    prices: RulePrices(tile_count),
-    groups,
-    ruled: RuleFilter(numbers.size),
-    kinds,
-    borders,
-    shelves,
-    counts,
-    kind_of: Grouping.apart(tile_count).kinds,
-    place_of: List.filled(tile_count, u16(0)),
-    shape_tiles: List.filled_by(tile_count, tile => [u16(tile); shape_count]),
-  }
+  Census { prices, groups, standings, borders, shelves, ruled: RuleFilter(numbers.size), costs }
 }
 
-fn lone_tile(survey: Survey, tile: TileId) -> KindCount {
-  prices = RulePrices(survey.palette.size)
-  var kind = KindCount {
-    tiles: [tile],
-    usual: Tally { tile, cells: 0 },
+fn lone_cost(survey: Survey, tile: TileId, borders: Borders, prices: RulePrices) -> KindCost {
+  var cost = KindCost {
     weight: survey.windows_of[tile].size,
-    shapes: List.filled(shape_count, ShapeCount { leader: Tally { tile, cells: 0 } }),
+    shapes: List.filled(shape_count, Share {}),
   }
 
+  for _, place in borders.places[tile] { cost.weight += borders.all[place].groups.size }
   for window in survey.windows_of[tile] {
-    kind.usual.cells += window.cells
-    if window.tiles[west] != tile { kind.runs += window.cells }
-    edit count = kind.shapes[shape_of(window.tiles)]
-    count.leader.cells += window.cells
-    count.orphan_bits += prices.of_plain_orphan(window.cells)
+    if window.tiles[west] != tile { cost.runs += window.cells }
+    cost.shapes[shape_of(window.tiles)].orphan_bits += prices.of_plain_orphan(window.cells)
   }
 
-  kind
+  cost
 }
 
 // How many runs two kinds would have as one.
 pub fn Census.runs_together(self, first: Kind, second: Kind) -> Int {
-  @kinds[first].runs + @kinds[second].runs - @borders.all[@borders.find(first, second)].side_by_side
+  @costs[first].runs + @costs[second].runs - @borders.all[@borders.find(first, second)].side_by_side
 }
 
 pub fn Census.cost(self, kind: Kind) -> Cost {
-  count = @kinds[kind]
-  listed = count.shapes.count(shape => is_listed(shape.leader, count.usual))
+  (standing, count) = (@standings.kinds[kind], @costs[kind])
+  listed = standing.shapes.count(race => is_listed(race.leader, standing.usual))
   rule_bits = @prices.of_shapes(listed) + count.shapes.sum(shape => shape.bits)
   Cost { rule_bits, runs: count.runs }
 }
 
 // How many cells of a tile have a shape, or 0 if the tile is of another kind.
 pub inline fn Census.cells_with(self, kind: Kind, tile: TileId, shape: Int) -> Int {
-  if @kind_of[tile] == kind { @counts[tile][shape] } else { 0 }
+  if @standings.kind_of[tile] == kind { @standings.counts[tile][shape] } else { 0 }
 }
 
 pub inline fn Census.vote(self, group: Group) -> Vote {
-  @groups.vote(group, @shape_tiles[group.kind][group.shape()])
+  @groups.vote(group, @standings.shape_tiles[group.kind][group.shape()])
 }
 
 // Returns what a group costs, and what it would as an orphan.
@@ -143,15 +108,18 @@ pub inline fn is_listed(leader: Tally, usual: Tally) -> Bool {
 
 // Makes the merge that's on trial, which has to have been weighed.
 pub fn Census.merge(edit self, trial: Trial) {
-  claim @kind_of == joined(old @kind_of, trial.election.from, trial.election.into)
+  claim @standings.kind_of
+    == joined(old @standings.kind_of, trial.election.from, trial.election.into)
 
   election = trial.election
   moving = @borders.join(election.from, election.into, @groups)
   @shelves.clear(election.from)
-  @change_leaders(election)
+  shape_tiles = copy @standings.shape_tiles[election.into]
+  @standings.join(election.from, election.into, election.usual, election.leaders, election.shifts)
+  @change_leaders(election, shape_tiles)
   @move_all(trial.moving, election)
   @move_all(moving, election)
-  @join_tiles(election)
+  @join_costs(election)
 }
 
 // Each of a batch's lookups is fetched while the others are.
@@ -170,9 +138,9 @@ simd fn Census.move_all(edit self, ids: [GroupId], election: Election) {
   }
 }
 
-fn Census.change_leaders(edit self, election: Election) {
+fn Census.change_leaders(edit self, election: Election, shape_tiles: [TileId; shape_count]) {
   for shape, leader in election.leaders {
-    before = replace(edit @shape_tiles[election.into][shape], leader.tile)
+    before = shape_tiles[shape]
     if before == leader.tile { continue }
     @shelves.tidy(election.into, shape, @groups)
     for id in copy @shelves.at(election.into, shape) {
@@ -211,36 +179,17 @@ inline fn Census.reprice(edit self, id: GroupId, sign: Int) {
 }
 
 inline fn Census.add_prices(edit self, group: Group, vote: Vote, sign: Int) {
-  edit count = @kinds[group.kind].shapes[group.shape()]
+  edit count = @costs[group.kind].shapes[group.shape()]
   count.bits += sign * @prices.of_group(vote)
   count.orphan_bits += sign * @prices.of_orphan(vote)
   if has_exact_rule(vote) {
-    @kinds[group.kind].exact_rules += sign
+    @costs[group.kind].exact_rules += sign
     if sign == 1 { @ruled.note_rule(group.key().hash()) }
   }
 }
 
-fn Census.join_tiles(edit self, election: Election) {
-  (tiles, weight) = (@kinds[election.from].tiles.take(), @kinds[election.from].weight)
-  @kinds[election.from].shapes = []
-  join(edit @kind_of, election.from, election.into)
-
-  edit into = @kinds[election.into]
-  for tile in tiles {
-    @place_of[tile] = u16(into.tiles.size)
-    into.tiles.push(tile)
-  }
-
-  (into.usual, into.runs) = (election.usual, election.runs)
-  into.weight += weight
-  for shape, edit count in into.shapes {
-    (count.leader, count.runner_up) = (election.leaders[shape], -1)
-  }
-
-  for member, tile in into.tiles {
-    for shape, edit count in into.shapes {
-      @counts[tile][shape] += election.shifts[member][shape]
-      if tile != count.leader.tile { count.runner_up = max(count.runner_up, @counts[tile][shape]) }
-    }
-  }
+fn Census.join_costs(edit self, election: Election) {
+  @costs[election.into].runs = election.runs
+  @costs[election.into].weight += copy @costs[election.from].weight
+  @costs[election.from].shapes = []
 }

@@ -4,19 +4,15 @@
 //
 // The floor rests on two facts. More cells never make a group cheaper, and a pool of groups that
 // have different tiles never costs less than they did apart.
-import ./census { Census, is_listed, no_leader }
+import ./census { Census, Share, is_listed, no_leader }
 import ./groups { Group, GroupId, Key, Tally, Vote }
 import ./neighbors { Neighbors }
 import ./pattern { Kind, shape_by_mask, shape_count }
 import ./prices { Cost }
+import ./standings { ByShape }
 import ./survey { TileId }
 
-// A column beside the shapes', for the cells whose neighbors would all be of the merged kind.
-const interior = shape_count
 const interior_shape = shape_count - 1
-
-// What the border's groups of one kind and shape cost now.
-data Share { bits: Int = 0, orphan_bits: Int = 0 }
 
 pub type Election {
   // The lighter kind joins the heavier. The fields below describe the kind that they'd make.
@@ -32,8 +28,9 @@ pub type Election {
   // By *member*, which is a tile's place among those of `into` and then those of `from`.
   tiles: List<TileId> = [],
   // how many more cells it would have of each shape
-  pub readonly shifts: List<[Int; shape_count + 1]> = [],
-  shifted: List<u64> = [],  // a bit for each of those that may not be 0
+  pub readonly shifts: List<ByShape> = [],
+  shifted: List<u64> = [],    // a bit for each of those that may not be 0
+  interiors: List<Int> = [],  // its cells whose neighbors would all be of the merged kind
 }
 
 pub fn Election.new() -> Election { Election {} }
@@ -59,7 +56,7 @@ pub inline fn is_interior(group: Group, merged_mask: u8) -> Bool {
 pub simd fn Election.hold(edit self, census: Census, first: Kind, second: Kind) {
   claim @is_between(first, second)
 
-  is_lighter = census.kinds[first].weight < census.kinds[second].weight
+  is_lighter = census.costs[first].weight < census.costs[second].weight
   (@from, @into) = if is_lighter { (first, second) } else { (second, first) }
   @border.clear()
   census.groups.select(
@@ -68,7 +65,7 @@ pub simd fn Election.hold(edit self, census: Census, first: Kind, second: Kind) 
     _ => true,
   )
 
-  (from, into) = (census.kinds[@from], census.kinds[@into])
+  (from, into) = (census.standings.kinds[@from], census.standings.kinds[@into])
   @usual = if from.usual.beats(into.usual) { from.usual } else { into.usual }
   @runs = census.runs_together(first, second)
   @list_members(into.tiles, from.tiles)
@@ -79,8 +76,8 @@ pub simd fn Election.hold(edit self, census: Census, first: Kind, second: Kind) 
 
   var bits = @price_interior(census)
   for side, kind in [@into, @from] {
-    for shape, count in census.kinds[kind].shapes {
-      bits += if count.leader.tile == @leaders[shape].tile {
+    for shape, count in census.costs[kind].shapes {
+      bits += if census.standings.shape_tiles[kind][shape] == @leaders[shape].tile {
         count.bits - shares[side][shape].bits
       } else {
         hits = census.cells_with(kind, @leaders[shape].tile, shape)
@@ -103,14 +100,16 @@ inline fn Election.list_members(edit self, first: [TileId], second: [TileId]) {
   @tiles.clear()
   @tiles.extend(first)
   @tiles.extend(second)
-  @shifts.grow_to(@tiles.size, [0; shape_count + 1])
+  @shifts.grow_to(@tiles.size, [0; shape_count])
   @shifted.clear()
   @shifted.grow_by(@tiles.size, 0)
+  @interiors.clear()
+  @interiors.grow_by(@tiles.size, 0)
 }
 
 inline fn Election.shift_border(edit self, census: Census, edit shares: [[Share; shape_count]; 2]) {
-  first_of_from = census.kinds[@into].tiles.size
-  shape_tiles = [census.shape_tiles[@into], census.shape_tiles[@from]]
+  first_of_from = census.standings.kinds[@into].tiles.size
+  shape_tiles = [census.standings.shape_tiles[@into], census.standings.shape_tiles[@from]]
   for id in @border {
     group = census.groups.all[id]
     side = Int(group.kind == @from)
@@ -118,12 +117,12 @@ inline fn Election.shift_border(edit self, census: Census, edit shares: [[Share;
     (before, after) = (Int(group.shape()), Int(shape_by_mask[mask]))
     inside = Int(is_interior(group, mask))
     census.groups.each_tally(group, tally => {
-      member = side * first_of_from + census.place_of[tally.tile]
+      member = side * first_of_from + census.standings.place_of[tally.tile]
       edit shifts = @shifts[member]
       shifts[before] -= tally.cells
       shifts[after] += tally.cells
-      shifts[interior] += inside * tally.cells
-      @shifted[member] |= (u64(1) << before) | (u64(1) << after) | (u64(1) << interior)
+      @interiors[member] += inside * tally.cells
+      @shifted[member] |= (u64(1) << before) | (u64(1) << after)
     })
 
     (bits, orphan_bits) = census.price_both_ways(group, shape_tiles[side][before])
@@ -133,17 +132,17 @@ inline fn Election.shift_border(edit self, census: Census, edit shares: [[Share;
 }
 
 inline fn Election.find_leaders(edit self, census: Census) {
-  (from, into) = (census.kinds[@from], census.kinds[@into])
+  (from, into) = (census.standings.kinds[@from], census.standings.kinds[@into])
   for shape in 0..shape_count {
     var first = into.shapes[shape].leader, second = from.shapes[shape].leader
-    first.cells += @shifts[census.place_of[first.tile]][shape]
-    second.cells += @shifts[into.tiles.size + census.place_of[second.tile]][shape]
+    first.cells += @shifts[census.standings.place_of[first.tile]][shape]
+    second.cells += @shifts[into.tiles.size + census.standings.place_of[second.tile]][shape]
     @leaders[shape] = if second.beats(first) { second } else { first }
   }
 
   var changed = u64(0)
   for member in 0..@shifted.size {
-    var left = @shifted[member] & ~(u64(1) << interior)
+    var left = @shifted[member]
     changed |= left
     while left != 0 {
       @challenge(census, member, left.trailing_zeros())
@@ -163,28 +162,27 @@ inline fn Election.find_leaders(edit self, census: Census) {
 
 inline fn Election.challenge(edit self, census: Census, member: Int, shape: Int) {
   tile = @tiles[member]
-  tally = Tally { tile, cells: census.counts[tile][shape] + @shifts[member][shape] }
+  tally = Tally { tile, cells: census.standings.counts[tile][shape] + @shifts[member][shape] }
   if tally.beats(@leaders[shape]) { @leaders[shape] = tally }
 }
 
 // Pools the kinds' interiors with the border's, and returns how much that adds to the floor.
 inline fn Election.price_interior(edit self, census: Census) -> Int {
   var bits = 0
-  for (kind, first_member) in [(@into, 0), (@from, census.kinds[@into].tiles.size)] {
-    if census.kinds[kind].shapes[interior_shape].leader.cells == 0 { continue }
+  for (kind, first_member) in [(@into, 0), (@from, census.standings.kinds[@into].tiles.size)] {
+    if census.standings.kinds[kind].shapes[interior_shape].leader.cells == 0 { continue }
     key = Key { neighbors: Neighbors.all(kind), kind }
     group = census.groups.all[census.groups.find(key, key.hash()) else continue]
     bits -= @least_bits(census, group)
     census.groups.each_tally(group, tally => {
-      member = first_member + census.place_of[tally.tile]
-      @shifts[member][interior] += tally.cells
-      @shifted[member] |= u64(1) << interior
+      member = first_member + census.standings.place_of[tally.tile]
+      @interiors[member] += tally.cells
     })
   }
 
   var vote = Vote { cells: 0, top: no_leader, hits: 0 }
   for member, tile in @tiles {
-    vote.add(Tally { tile, cells: @shifts[member][interior] }, @leaders[interior_shape].tile)
+    vote.add(Tally { tile, cells: @interiors[member] }, @leaders[interior_shape].tile)
   }
 
   @interior_vote = vote
@@ -196,7 +194,7 @@ inline fn Election.price_interior(edit self, census: Census) -> Int {
 pub inline fn Election.least_bits(self, census: Census, group: Group) -> Int {
   leader = @leaders[group.shape()].tile
   vote = census.groups.vote(group, leader)
-  if leader == census.shape_tiles[group.kind][group.shape()] {
+  if leader == census.standings.shape_tiles[group.kind][group.shape()] {
     census.prices.of_group(vote)
   } else {
     census.prices.of_orphan(vote) - census.prices.of_exceptions(vote.hits)

@@ -185,7 +185,12 @@ fn Ledger.join_runs(
   windows = census.groups.pick_windows(beginnings)
   var runs = @run_ends.levels.map(level => -level.marks)
   var ends = places.cells_of(windows, 1)
-  places.add_wraps(census.kinds[election.from].tiles, census.kind_of, election.into, edit ends)
+  places.add_wraps(
+    census.standings.kinds[election.from].tiles,
+    census.standings.kind_of,
+    election.into,
+    edit ends,
+  )
   @run_ends.flip_all(places.layout, ends)
 
   for kind in [election.from, election.into] {
@@ -213,12 +218,12 @@ fn Ledger.change_rules(
 
   election = trial.election
   for kind in [election.from, election.into] {
-    count = census.kinds[kind]
+    count = census.standings.kinds[kind]
     totals.rule_bits -= @shape_rule_bits(count.shapes.map(shape => shape.leader), count.usual)
   }
 
   totals.rule_bits += @shape_rule_bits(election.leaders, election.usual)
-  totals.rule_bits -= number_bits(census.kinds[election.from].exact_rules, 0)
+  totals.rule_bits -= number_bits(census.costs[election.from].exact_rules, 0)
   var more_rules = Map<Kind, Int>(), repainted = List<Pick>()
   for pool in trial.pools {
     var more = Int(has_exact_rule(pool.vote))
@@ -226,7 +231,7 @@ fn Ledger.change_rules(
     painted = painted_tile(pool.vote, pool.shapes_tile)
     trial.each_part(pool, id => {
       group = census.groups.all[id]
-      shapes_tile = census.shape_tiles[group.kind][group.shape()]
+      shapes_tile = census.standings.shape_tiles[group.kind][group.shape()]
       vote = census.groups.vote(group, shapes_tile)
       if has_exact_rule(vote) {
         totals.add_exact_rule(group.key(), @tile_bits, -1)
@@ -243,7 +248,7 @@ fn Ledger.change_rules(
   }
 
   for kind, more in more_rules {
-    had = census.kinds[kind].exact_rules
+    had = census.costs[kind].exact_rules
     totals.rule_bits += number_bits(had + more, 0) - number_bits(had, 0)
   }
 

@@ -16,7 +16,10 @@ fn check_sizes(levels: [Level], count: Int, edit rng: random.Rng) {
   expect ledger.size == encode(survey, Grouping.apart(survey.palette.size)).size
   for _ in 0..count {
     (first, second) = rng.choice(touching(census)) else return
-    merged = Grouping { kinds: census.kind_of }.with_moved(census.kinds[second].tiles, first)
+    merged = Grouping { kinds: census.standings.kind_of }.with_moved(
+      census.standings.kinds[second].tiles,
+      first,
+    )
     size = encode(survey, merged).size
     _ = trial.begin(census, first, second)
     _ = trial.weigh(census)

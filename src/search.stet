@@ -61,7 +61,7 @@ fn follow_plans(survey: Survey) -> List<Best> {
     },
   )
 
-  backdrop = census.kinds.find_max_by(kind => kind.usual.cells).map(tile => u16(tile))
+  backdrop = census.standings.kinds.find_max_by(kind => kind.usual.cells).map(tile => u16(tile))
   var searches = parallel.filled_by(plans.size - 1, _ => Search.new(census, ledger))
   searches.push(Search.new(census, ledger))
   searches.parallel_each((at, edit search) => {
@@ -92,12 +92,12 @@ type Search {
   }
 
 fn Search.new(take census: Census, take ledger: Ledger) -> Search {
-  proved require ledger.is_at_rest(), are_apart(census.kind_of)
+  proved require ledger.is_at_rest(), are_apart(census.standings.kind_of)
   claim not result.is_census_behind
 
   Search {
-    trial: Trial(census.kinds.size),
-    best: Best(census.kind_of.size, ledger),
+    trial: Trial(census.standings.kinds.size),
+    best: Best(census.standings.kind_of.size, ledger),
     refused: Set(),
     conflicts: List.filled(census.borders.all.size, 0),
     census,
@@ -108,10 +108,14 @@ fn Search.new(take census: Census, take ledger: Ledger) -> Search {
 data Round { prices: RunPrices, bits: List<F64> }
 
 fn Round.new(census: Census, run_bits: F64) -> Round {
-  total_runs = census.kinds.sum(kind => if kind.tiles.is_empty() { 0 } else { kind.runs })
+  total_runs = census.costs.sum(cost => if cost.shapes.is_empty() { 0 } else { cost.runs })
   prices = RunPrices { run_bits, total_runs }
-  bits = List.filled_by(census.kinds.size, kind => {
-    if census.kinds[kind].tiles.is_empty() { 0.0 } else { prices.bits(census.cost(u16(kind))) }
+  bits = List.filled_by(census.standings.kinds.size, kind => {
+    if census.standings.kinds[kind].tiles.is_empty() {
+      0.0
+    } else {
+      prices.bits(census.cost(u16(kind)))
+    }
   })
 
   Round { prices, bits }
@@ -133,7 +137,7 @@ fn Search.run_round(edit self, places: Places, run_bits: F64, held_back: TileId?
   var round = Round.new(@census, run_bits)
   merges = @likely_merges().filter(merge => {
     (first, second) = @kinds_of(merge)
-    is_held = held_back is some(tile) and [first, second].has(@census.kind_of[tile])
+    is_held = held_back is some(tile) and [first, second].has(@census.standings.kind_of[tile])
     not is_held and not @refused.has(@attempt(merge))
   })
 
@@ -244,7 +248,8 @@ fn Candidate.sharpen(
   claim if result { trial.is_of(@merge, census) }
 
   if @step == last or @gain <= bar { return false }
-  (first, second) = (census.kind_of[@merge.first], census.kind_of[@merge.second])
+  (first, second) =
+    (census.standings.kind_of[@merge.first], census.standings.kind_of[@merge.second])
   rough = trial.begin(census, first, second)
   if @step is :unseen {
     (@gain, @step) = (min(@gain, round.gain(first, second, rough)), :rough)
@@ -265,18 +270,22 @@ fn Candidate.sharpen(
 // Cores that have finished their own plans join in.
 fn sharpen_all(census: Census, round: Round, edit candidates: [Candidate], last: Step, bar: F64) {
   candidates.parallel_chunks(candidates.size / 8 + 1, (_, edit part) => {
-    var trial = Trial(census.kinds.size)
+    var trial = Trial(census.standings.kinds.size)
     for edit candidate in part { _ = candidate.sharpen(census, round, edit trial, last, bar) }
   })
 }
 
 fn Search.kinds_of(self, merge: Merge) -> (Kind, Kind) {
-  (@census.kind_of[merge.first], @census.kind_of[merge.second])
+  (@census.standings.kind_of[merge.first], @census.standings.kind_of[merge.second])
 }
 
 fn Search.attempt(self, merge: Merge) -> Attempt {
   (first, second) = @kinds_of(merge)
-  Attempt { merge, tile_count: @census.kinds[first].tiles.size + @census.kinds[second].tiles.size }
+  Attempt {
+    merge,
+    tile_count: @census.standings.kinds[first].tiles.size
+      + @census.standings.kinds[second].tiles.size,
+  }
 }
 
 // Adopts the merge that's on trial, if the complete pack is smaller with it. Returns whether it
@@ -314,7 +323,7 @@ inline fn Partner.outranks(self, other: Partner) -> Bool {
 }
 
 fn Search.likely_merges(self) -> List<Merge> {
-  lowest_tiles = @census.kinds.map(kind => kind.tiles.min() else 0)
+  lowest_tiles = @census.standings.kinds.map(kind => kind.tiles.min() else 0)
   var merges = Set<Merge>(), partners = List<Partner>()
 
   // The census names each kind by one of its tiles. Ties go by the grouping's names.

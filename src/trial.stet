@@ -45,8 +45,11 @@ pub inline fn Trial.each_part(self, pool: Pool, visit: fn(GroupId)) {
 }
 
 pub spec fn Trial.is_of(self, merge: Merge, census: Census) -> Bool {
-  max(merge.first, merge.second) < census.kind_of.size
-    and @election.is_between(census.kind_of[merge.first], census.kind_of[merge.second])
+  max(merge.first, merge.second) < census.standings.kind_of.size
+    and @election.is_between(
+      census.standings.kind_of[merge.first],
+      census.standings.kind_of[merge.second],
+    )
 }
 
 // Puts a merge on trial, and returns a floor under what the merged kind would cost.
@@ -83,7 +86,7 @@ pub simd fn Trial.least_cost(edit self, census: Census) -> Cost {
     }
 
     // The lighter kind may have the same pattern too.
-    if census.kinds[from].shapes[pool.shape].leader.cells > 0 {
+    if census.standings.kinds[from].shapes[pool.shape].leader.cells > 0 {
       key = Key { neighbors: pool.key.neighbors.replacing(into, from), kind: from }
       if census.groups.find(key, key.hash()) is some(id) {
         bits -= @election.least_bits(census, census.groups.all[id])
@@ -118,7 +121,7 @@ pub simd fn Trial.weigh(edit self, census: Census) -> Cost {
 
   // Where a shape has a new leader, a group that stays may gain hits or lose them.
   @chosen.clear()
-  for shape, count in census.kinds[into].shapes {
+  for shape, count in census.standings.kinds[into].shapes {
     (before, after) = (count.leader.tile, @election.leaders[shape].tile)
     if before == after { continue }
     census.groups.select(census.shelves.at(into, shape), edit @chosen, group => {
@@ -137,7 +140,7 @@ pub simd fn Trial.weigh(edit self, census: Census) -> Cost {
   for edit pool in @pools { pool.has_resident = true }
   @pool_moving(census, 0, 0)
 
-  var bits = census.kinds[into].shapes.sum(shape => shape.bits)
+  var bits = census.costs[into].shapes.sum(shape => shape.bits)
   for pool in @pools {
     bits += census.prices.of_group(pool.vote)
     @each_part(pool, id => {
@@ -154,7 +157,7 @@ pub simd fn Trial.extend_to_neighbors(edit self, census: Census) {
   first_moving = @moving.size
   for other, border in census.borders.places[@election.from] {
     // A kind of one tile has no rules to change.
-    if other == @election.into or census.kinds[other].tiles.size == 1 { continue }
+    if other == @election.into or census.standings.kinds[other].tiles.size == 1 { continue }
     census.groups.select(
       census.borders.all[border].groups,
       edit @moving,
@@ -178,7 +181,8 @@ simd fn Trial.pool_moving(edit self, census: Census, first_moving: Int, first_po
     id = @moving[at]
     group = census.groups.all[id]
     key = group.merged_key(from, into)
-    var is_quiet = group.has_only(census.shape_tiles[group.kind][group.shape()]), mask = group.mask
+    var is_quiet = group.has_only(census.standings.shape_tiles[group.kind][group.shape()])
+    var mask = group.mask
     if key.kind == into {
       mask = @election.merged_mask(group)
       is_quiet &= group.has_only(@election.leaders[shape_by_mask[mask]].tile)
@@ -266,7 +270,7 @@ inline fn Trial.take_vote(edit self, census: Census, at: Int) {
   pool.shapes_tile = if pool.key.kind == @election.into {
     @election.leaders[pool.shape].tile
   } else {
-    census.shape_tiles[pool.key.kind][pool.shape]
+    census.standings.shape_tiles[pool.key.kind][pool.shape]
   }
 
   // The first part is the likeliest to have many tiles, so only the others' are tallied apart.

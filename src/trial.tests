@@ -19,8 +19,8 @@ test "through any merges, trials and the census agree with learning afresh" (see
   var census = Census.of(survey, number_windows(survey))
   var trial = Trial.new(survey.palette.size)
   while rng.choice(touching(census)) is some((first, second)) {
-    grouping = Grouping { kinds: census.kind_of }
-    merged = grouping.with_moved(census.kinds[second].tiles, first)
+    grouping = Grouping { kinds: census.standings.kind_of }
+    merged = grouping.with_moved(census.standings.kinds[second].tiles, first)
     floors = [trial.begin(census, first, second), trial.least_cost(census)]
     cost = trial.weigh(census)
     expect floors.all(floor => floor.rule_bits <= cost.rule_bits and floor.runs == cost.runs)
@@ -28,9 +28,9 @@ test "through any merges, trials and the census agree with learning afresh" (see
     if rng.below(2) == 0 { continue }
 
     census.merge(trial)
-    for kind in Set.of(census.kind_of) {
+    for kind in Set.of(census.standings.kind_of) {
       expect run_prices.bits(census.cost(kind))
-        == plain_bits(survey, Grouping { kinds: census.kind_of }, kind)
+        == plain_bits(survey, Grouping { kinds: census.standings.kind_of }, kind)
     }
   }
 }

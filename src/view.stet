@@ -1,6 +1,6 @@
 // The rules and the exceptions that a grouping leads to, for claims to use. They're defined by
 // counting afresh, so that the writer of a pack and the search's ledger can both be held to them.
-import ./grouping { pattern_under }
+import ./grouping { are_apart, pattern_under }
 import ./learn { Situation, min_exact_gain }
 import ./pattern { Kind, Pattern, center, outside, shape_of, west }
 import ./survey { Survey, TileId, Window, are_windows }
@@ -221,6 +221,12 @@ pub proof fn View.rule_follows_votes(self, pattern: Pattern) {
   unfold @has_exact_rule(pattern)
   unfold @painted(pattern)
   unfold @tile_for_shape_of(pattern)
+}
+
+// While every tile is a kind of its own, a window's pattern is its tiles.
+pub proof fn View.sees_tiles(self) {
+  require @is_sound(), are_apart(@kinds)
+  claim every window in @windows { @pattern(window) == window.tiles } by { unfold @pattern(window) }
 }
 
 pub proof fn patterns_are_under(view: View) {
