@@ -115,7 +115,9 @@ pub fn Census.merge(edit self, trial: Trial) {
   moving = @borders.join(election.from, election.into, @groups)
   @shelves.clear(election.from)
   shape_tiles = copy @standings.shape_tiles[election.into]
-  @standings.join(election.from, election.into, election.usual, election.leaders, election.shifts)
+  @standings.join(
+    election.from, election.into, election.usual, election.leaders, election.shifts.rows,
+  )
   @change_leaders(election, shape_tiles)
   @move_all(trial.moving, election)
   @move_all(moving, election)

@@ -9,6 +9,7 @@ import ./groups { Group, GroupId, Key, Tally, Vote }
 import ./neighbors { Neighbors }
 import ./pattern { Kind, shape_by_mask, shape_count }
 import ./prices { Cost }
+import ./shifts { Shifts }
 import ./standings { ByShape }
 import ./survey { TileId }
 
@@ -25,15 +26,12 @@ pub type Election {
   pub readonly least_group_bits: Int = 0,   // this counts nothing for the border, but the interior
   pub readonly interior_vote: Vote = Vote { cells: 0, top: no_leader, hits: 0 },
 
-  // By *member*, which is a tile's place among those of `into` and then those of `from`.
-  tiles: List<TileId> = [],
-  // how many more cells it would have of each shape
-  pub readonly shifts: List<ByShape> = [],
-  shifted: List<u64> = [],    // a bit for each of those that may not be 0
-  interiors: List<Int> = [],  // its cells whose neighbors would all be of the merged kind
+  pub readonly shifts: Shifts,
+  // by member, its cells whose neighbors would all be of the merged kind
+  interiors: List<Int> = [],
 }
 
-pub fn Election.new() -> Election { Election {} }
+pub fn Election.new() -> Election { Election { shifts: Shifts() } }
 
 pub spec fn Election.is_between(self, first: Kind, second: Kind) -> Bool {
   (@from == first and @into == second) or (@from == second and @into == first)
@@ -68,11 +66,13 @@ pub simd fn Election.hold(edit self, census: Census, first: Kind, second: Kind) 
   (from, into) = (census.standings.kinds[@from], census.standings.kinds[@into])
   @usual = if from.usual.beats(into.usual) { from.usual } else { into.usual }
   @runs = census.runs_together(first, second)
-  @list_members(into.tiles, from.tiles)
+  @shifts.start(into.tiles, from.tiles)
+  @interiors.clear()
+  @interiors.grow_by(@shifts.tiles.size, 0)
 
   var shares = [[Share {}; shape_count]; 2]
   @shift_border(census, edit shares)
-  @find_leaders(census)
+  @shifts.find_leaders(census.standings, @from, @into, edit @leaders)
 
   var bits = @price_interior(census)
   for side, kind in [@into, @from] {
@@ -89,24 +89,6 @@ pub simd fn Election.hold(edit self, census: Census, first: Kind, second: Kind) 
   @least_group_bits = bits
 }
 
-inline fn Election.list_members(edit self, first: [TileId], second: [TileId]) {
-  for member, edit shapes in @shifted {
-    while shapes != 0 {
-      @shifts[member][shapes.trailing_zeros()] = 0
-      shapes &= shapes - 1
-    }
-  }
-
-  @tiles.clear()
-  @tiles.extend(first)
-  @tiles.extend(second)
-  @shifts.grow_to(@tiles.size, [0; shape_count])
-  @shifted.clear()
-  @shifted.grow_by(@tiles.size, 0)
-  @interiors.clear()
-  @interiors.grow_by(@tiles.size, 0)
-}
-
 inline fn Election.shift_border(edit self, census: Census, edit shares: [[Share; shape_count]; 2]) {
   first_of_from = census.standings.kinds[@into].tiles.size
   shape_tiles = [census.standings.shape_tiles[@into], census.standings.shape_tiles[@from]]
@@ -114,56 +96,20 @@ inline fn Election.shift_border(edit self, census: Census, edit shares: [[Share;
     group = census.groups.all[id]
     side = Int(group.kind == @from)
     mask = @merged_mask(group)
-    (before, after) = (Int(group.shape()), Int(shape_by_mask[mask]))
+    (before, after) = (group.shape(), shape_by_mask[mask])
     inside = Int(is_interior(group, mask))
-    census.groups.each_tally(group, tally => {
-      member = side * first_of_from + census.standings.place_of[tally.tile]
-      edit shifts = @shifts[member]
-      shifts[before] -= tally.cells
-      shifts[after] += tally.cells
-      @interiors[member] += inside * tally.cells
-      @shifted[member] |= (u64(1) << before) | (u64(1) << after)
+    census.groups.with_tallies(group, tallies => {
+      @shifts.add(tallies, side * first_of_from, census.standings.place_of, before, after)
+      for tally in tallies {
+        @interiors[side * first_of_from + census.standings.place_of[tally.tile]] += inside
+          * tally.cells
+      }
     })
 
     (bits, orphan_bits) = census.price_both_ways(group, shape_tiles[side][before])
     shares[side][before].bits += bits
     shares[side][before].orphan_bits += orphan_bits
   }
-}
-
-inline fn Election.find_leaders(edit self, census: Census) {
-  (from, into) = (census.standings.kinds[@from], census.standings.kinds[@into])
-  for shape in 0..shape_count {
-    var first = into.shapes[shape].leader, second = from.shapes[shape].leader
-    first.cells += @shifts[census.standings.place_of[first.tile]][shape]
-    second.cells += @shifts[into.tiles.size + census.standings.place_of[second.tile]][shape]
-    @leaders[shape] = if second.beats(first) { second } else { first }
-  }
-
-  var changed = u64(0)
-  for member in 0..@shifted.size {
-    var left = @shifted[member]
-    changed |= left
-    while left != 0 {
-      @challenge(census, member, left.trailing_zeros())
-      left &= left - 1
-    }
-  }
-
-  // If a leader has lost cells, a tile that wasn't on the border may have overtaken it.
-  while changed != 0 {
-    shape = changed.trailing_zeros()
-    changed &= changed - 1
-    if @leaders[shape].cells <= max(from.shapes[shape].runner_up, into.shapes[shape].runner_up) {
-      for member in 0..@tiles.size { @challenge(census, member, shape) }
-    }
-  }
-}
-
-inline fn Election.challenge(edit self, census: Census, member: Int, shape: Int) {
-  tile = @tiles[member]
-  tally = Tally { tile, cells: census.standings.counts[tile][shape] + @shifts[member][shape] }
-  if tally.beats(@leaders[shape]) { @leaders[shape] = tally }
 }
 
 // Pools the kinds' interiors with the border's, and returns how much that adds to the floor.
@@ -181,7 +127,7 @@ inline fn Election.price_interior(edit self, census: Census) -> Int {
   }
 
   var vote = Vote { cells: 0, top: no_leader, hits: 0 }
-  for member, tile in @tiles {
+  for member, tile in @shifts.tiles {
     vote.add(Tally { tile, cells: @interiors[member] }, @leaders[interior_shape].tile)
   }
 

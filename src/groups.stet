@@ -467,6 +467,14 @@ pub inline fn Groups.pick_windows(self, picks: [Pick]) -> List<GroupId> {
   picked
 }
 
+pub inline fn Groups.with_tallies(self, group: Group, visit: fn([Tally])) {
+  if group.is_mixed {
+    visit(@tallies(group))
+  } else {
+    visit([Tally { tile: group.tile, cells: group.amount }])
+  }
+}
+
 pub inline fn Groups.each_tally(self, group: Group, visit: fn(Tally)) {
   if group.is_mixed {
     for tally in @tallies(group) { visit(tally) }

@@ -82,6 +82,21 @@ pub spec fn Standing.is_right(
     }
 }
 
+spec fn Standings.race(self, kind: Int, shape: Int) -> Race? { @kinds.get(kind)?.shapes.get(shape) }
+
+pub spec fn Standings.runner_up(self, kind: Int, shape: Int) -> Int {
+  @race(kind, shape)?.runner_up else -1
+}
+
+// The place of a shape's leader among its kind's tiles.
+pub spec fn Standings.member_leading(self, kind: Int, shape: Int) -> Int {
+  if @race(kind, shape) is some(race) and @place_of.get(race.leader.tile) is some(place) {
+    place
+  } else {
+    -1
+  }
+}
+
 pub proof fn Standings.have_leaders(self, kind: Int) {
   require @view().has_kind(kind)
   claim 0 <= kind < @kinds.size
