@@ -1,10 +1,11 @@
 // What the rules would be under the current grouping. It's kept up to date through each merge, by
 // visiting only the groups that have the lighter of the two kinds in their patterns.
 import parallel
-import ./borders { Borders }
+import ./borders { Borders, is_on_border }
 import ./election { Election }
 import ./grouping { Grouping, are_apart, join, joined }
 import ./groups { Group, GroupId, Groups, Tally, Vote }
+import ./joining { Joining }
 import ./pattern { Kind, center, east, neighbors, outside, shape_count, shape_of, south, west }
 import ./prices { Cost, RulePrices, has_exact_rule }
 import ./rule_filter { RuleFilter }
@@ -12,6 +13,7 @@ import ./shelves { Shelves }
 import ./standings { Standings }
 import ./survey { Survey, TileId, Window }
 import ./trial { Trial }
+import ./view { View }
 
 pub const no_leader = Tally { tile: outside, cells: 0 }
 
@@ -34,6 +36,49 @@ pub type Census {
   pub readonly shelves: Shelves,
   pub readonly ruled: RuleFilter,
   pub readonly costs: List<KindCost>,
+}
+  claim @groups.follow(@view()) and @ruled.covers(@view())
+  claim are_filed(@groups, @borders, @shelves) and are_between_kinds(@borders, @view())
+
+pub spec fn Census.view(self) -> View { @standings.view() }
+
+// Whether each group is on the borders and the shelf that its pattern calls for.
+pub spec fn are_filed(groups: Groups, borders: Borders, shelves: Shelves) -> Bool {
+  opaque
+
+  every id: GroupId {
+    if groups.has(id) {
+      borders.lists(id, groups.pattern(id))
+        and shelves.holds(id, groups.all[id].kind, groups.all[id].shape())
+    }
+  }
+}
+
+pub spec fn are_between_kinds(borders: Borders, view: View) -> Bool {
+  opaque
+
+  every a: Kind {
+    every b: Kind { borders.place(a, b) is none or view.has_kind(a) }
+  }
+}
+
+// A border's list has each group that's on it once, besides some that have been pooled.
+pub proof fn Census.has_border(self, first: Kind, second: Kind) {
+  claim if @borders.place(first, second) is not none {
+    Joining { before: @view(), from: first, into: second }.is_sound()
+  }
+
+  claim every id: GroupId {
+    if @groups.has(id) {
+      @borders.between(first, second).count_of(id)
+        == Int(is_on_border(@groups.pattern(id), first, second))
+    }
+  } by {
+    unfold @borders.lists(id, @groups.pattern(id))
+  }
+
+  unfold are_filed(@groups, @borders, @shelves)
+  unfold are_between_kinds(@borders, @view())
 }
 
 // Starts with every tile in a kind of its own. `numbers` is from `number_windows`.

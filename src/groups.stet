@@ -10,6 +10,7 @@ import ./neighbors { Neighbors }
 import ./pattern { Kind, Pattern, Shape, center, joined_pattern, mask_of, outside, shape_by_mask }
 import ./probing { all_are_passed, entering, finds, is_passed, reaches }
 import ./survey { Survey, TileId, Window, are_listed, are_windows }
+import ./view { View }
 
 pub type GroupId = u32
 
@@ -68,6 +69,9 @@ pub inline fn Group.merged_key(self, from: Kind, into: Kind) -> Key {
     kind: if @kind == from { into } else { @kind },
   }
 }
+
+// Only for a group that isn't mixed.
+pub inline fn Group.only_tally(self) -> Tally { Tally { tile: @tile, cells: @amount } }
 
 pub inline fn Group.has_only(self, tile: TileId) -> Bool { (@tile == tile) & (not @is_mixed) }
 
@@ -467,19 +471,11 @@ pub inline fn Groups.pick_windows(self, picks: [Pick]) -> List<GroupId> {
   picked
 }
 
-pub inline fn Groups.with_tallies(self, group: Group, visit: fn([Tally])) {
-  if group.is_mixed {
-    visit(@tallies(group))
-  } else {
-    visit([Tally { tile: group.tile, cells: group.amount }])
-  }
-}
-
 pub inline fn Groups.each_tally(self, group: Group, visit: fn(Tally)) {
   if group.is_mixed {
     for tally in @tallies(group) { visit(tally) }
   } else {
-    visit(Tally { tile: group.tile, cells: group.amount })
+    visit(group.only_tally())
   }
 }
 

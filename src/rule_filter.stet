@@ -1,6 +1,9 @@
 // Remembers which patterns have had an exact rule, by a bit for each hash. It may say so of others
 // too.
 
+import ./groups { Key }
+import ./view { View }
+
 pub type RuleFilter { words: List<u64> }
 
 pub fn RuleFilter.new(group_count: Size) -> RuleFilter {
@@ -26,4 +29,11 @@ pub fn RuleFilter.note_rule(edit self, hash: u64) {
 
   @words[@word_of(hash)] |= u64(1) << ((hash >> 14) & 63)
   proof set_bit_if((old @words)[@word_of(hash)], Int((hash >> 14) & 63), true)
+}
+
+// Whether it has the pattern of each exact rule.
+pub spec fn RuleFilter.covers(self, view: View) -> Bool {
+  opaque
+
+  every key: Key { not view.has_exact_rule(key.pattern()) or @has(key.hash()) }
 }

@@ -1,7 +1,7 @@
 // How many more cells each tile of two kinds would have of each shape, if the kinds were one. From
 // that it finds the shapes' new leaders. A *member* is a tile's place among those of both kinds.
 import ./codes { lowest_bit, zeros_in }
-import ./groups { Tally }
+import ./groups { Group, Groups, Tally }
 import ./joining { Joining }
 import ./mixes { cells_of }
 import ./pattern { Kind, Shape, shape_count }
@@ -58,12 +58,38 @@ inline fn clear_row(edit row: ByShape, shapes: u64) {
 }
 
 // Whether a tile is this member, and no other.
-pub spec fn Shifts.has_at(self, tile: TileId, member: Int) -> Bool {
+spec fn Shifts.has_at(self, tile: TileId, member: Int) -> Bool {
   every at, its_tile in @tiles { (its_tile == tile) == (at == member) }
 }
 
+// Whether the tiles that have cells are members, at their places from `first` on.
+pub spec fn Shifts.has_all(self, tallies: [Tally], first: Int, place_of: [u16]) -> Bool {
+  every tile, place in place_of {
+    tile > 0xffff or cells_of(tallies, tile) == 0 or @has_at(u16(tile), first + place)
+  }
+}
+
 // Moves a group's cells from one shape to another. Its kind's members begin at `first`.
-pub inline fn Shifts.add(
+pub inline fn Shifts.add_group(
+  edit self,
+  groups: Groups,
+  group: Group,
+  first: Int,
+  place_of: [u16],
+  before: Shape,
+  after: Shape,
+) {
+  proved require @has_all(groups.tallies_of(group), first, place_of)
+  claim @tiles == old @tiles and @has_moved(old self, groups.tallies_of(group), before, after)
+
+  if group.is_mixed {
+    @add(groups.tallies(group), first, place_of, before, after)
+  } else {
+    @add([group.only_tally()], first, place_of, before, after)
+  }
+}
+
+inline fn Shifts.add(
   edit self,
   tallies: [Tally],
   first: Int,
@@ -71,10 +97,7 @@ pub inline fn Shifts.add(
   before: Shape,
   after: Shape,
 ) {
-  proved require every tile, place in place_of {
-    tile > 0xffff or cells_of(tallies, tile) == 0 or @has_at(u16(tile), first + place)
-  }
-
+  proved require @has_all(tallies, first, place_of)
   claim @tiles == old @tiles and @has_moved(old self, tallies, before, after)
 
   for at, tally in tallies {

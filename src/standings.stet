@@ -82,6 +82,11 @@ pub spec fn Standing.is_right(
     }
 }
 
+// The tiles of the kind that a merge makes.
+pub spec fn Standings.members(self, from: Kind, into: Kind) -> [TileId] {
+  if max(from, into) < @kinds.size { @kinds[into].tiles + @kinds[from].tiles } else { [] }
+}
+
 spec fn Standings.race(self, kind: Int, shape: Int) -> Race? { @kinds.get(kind)?.shapes.get(shape) }
 
 pub spec fn Standings.runner_up(self, kind: Int, shape: Int) -> Int {

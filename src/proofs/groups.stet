@@ -300,19 +300,120 @@ pub proof fn Groups.windows_have_owners(self) {
   unfold @rings.link(@all, @gone)
 }
 
+spec fn Groups.is_among(self, window: Window, ids: [GroupId]) -> Bool {
+  0 <= @owner(window) <= u32.max_value() and ids.count_of(u32(@owner(window))) > 0
+}
+
 // The cells of some groups are those of their windows.
 pub proof fn Groups.cells_add_up(self, ids: [GroupId], tile: Int?) {
   decreases ids.size
   require every id in ids { @has(id) and ids.count_of(id) == 1 }
   claim ids.sum(id => @cells(id, tile))
-    == @windows.sum(window => if any id in ids { id == @owner(window) } {
-      cells_in(window, tile)
-    } else {
-      0
-    })
+    == @windows.sum(window => if @is_among(window, ids) { cells_in(window, tile) } else { 0 })
 
   if ids.last() is some(last) {
     @cells_add_up(ids[..ids.size - 1], tile)
     prove @cells(last, tile) == owned_cells(@windows, @rings.owners, @numbers, last, tile)
+  }
+}
+
+// Whether each window is in the group that has its pattern under some grouping.
+pub spec fn Groups.follow(self, view: View) -> Bool {
+  opaque
+
+  @windows == view.windows
+    and @have_masks()
+    and every window in @windows { @pattern(@owner(window)) == view.pattern(window) }
+}
+
+pub spec fn Groups.have_masks(self) -> Bool {
+  every id, group in @all { not @has(id) or group.mask == mask_of(group.pattern()) }
+}
+
+pub proof fn Groups.have_patterns(self, view: View) {
+  require @follow(view)
+  claim @windows == view.windows and every window in view.windows {
+    @has(@owner(window)) and @pattern(@owner(window)) == view.pattern(window)
+  }
+
+  claim every id: Int {
+    every other: Int {
+      if @has(id) and @has(other) and @pattern(id) == @pattern(other) { id == other }
+    }
+  }
+
+  unfold @follow(view)
+  @windows_have_owners()
+}
+
+// A group's cells are the votes for its pattern.
+pub proof fn Groups.have_votes(self, view: View, id: Int) {
+  spec pattern = @pattern(id)
+
+  require @follow(view), view.is_sound(), @has(id)
+
+  claim @all[id].mask == mask_of(pattern)
+    and view.has_kind(pattern[center])
+    and any window in view.windows { view.pattern(window) == pattern }
+  claim every tile: Int {
+    cells_of(@tallies_of(@all[id]), tile) == view.votes(:pattern(pattern), tile)
+  } by {
+    prove @cells(id, tile) == owned_cells(@windows, @rings.owners, @numbers, id, tile)
+    unfold view.votes(:pattern(pattern), tile)
+  }
+
+  claim every tile: Int {
+    view.votes(:pattern(pattern), tile) == 0 or view.kinds.get(tile) == pattern[center]
+  } by {
+    view.voter_has_kind(pattern, tile)
+  }
+
+  unfold @follow(view)
+  @windows_have_owners()
+  @have_patterns(view)
+  prove every window in view.windows { (@owner(window) == id) == (view.pattern(window) == pattern) }
+  prove any window in view.windows { view.pattern(window) == pattern }
+}
+
+// Whether a list has each group with a pattern of some sort once, and no other.
+pub spec fn Groups.are_all(self, ids: [GroupId], is_listed: fn(Pattern) -> Bool) -> Bool {
+  every id: GroupId {
+    ids.count_of(id) == Int(@has(id) and is_listed(@pattern(id)))
+  }
+}
+
+pub proof fn Groups.patterns_add_up(
+  self,
+  view: View,
+  ids: [GroupId],
+  is_listed: fn(Pattern) -> Bool,
+  is_wanted: fn(Pattern) -> Bool,
+  tile: Int?,
+) {
+  require @follow(view), @are_all(ids, is_listed)
+  claim ids.sum(id => if is_wanted(@pattern(id)) { @cells(id, tile) } else { 0 })
+    == view.windows.sum(
+      window => if is_listed(view.pattern(window)) and is_wanted(view.pattern(window)) {
+        cells_in(window, tile)
+      } else {
+        0
+      }
+    )
+
+  wanted = ids.filter(id => is_wanted(@pattern(id)))
+  @have_patterns(view)
+  prove every id: GroupId {
+    wanted.count_of(id) == Int(@has(id) and is_listed(@pattern(id)) and is_wanted(@pattern(id)))
+  }
+
+  @cells_add_up(wanted, tile)
+  prove ids.sum(id => if is_wanted(@pattern(id)) { @cells(id, tile) } else { 0 })
+    == wanted.sum(id => @cells(id, tile))
+  prove every window in view.windows {
+    @is_among(window, wanted)
+      == (is_listed(view.pattern(window)) and is_wanted(view.pattern(window)))
+  } by {
+    prove wanted.count_of(u32(@owner(window)))
+      == Int(is_listed(view.pattern(window)) and is_wanted(view.pattern(window)))
   }
 }
