@@ -271,7 +271,10 @@ inline fn shift_border(
     proof has_members(census, border, from, into, id, shifts)
     prove before == shape_of(group.pattern())
       and after == shape_of(joined_pattern(group.pattern(), from, into))
-    shifts.add_group(census.groups, group, first, standings.place_of, before, after)
+    census.groups.with_tallies(
+      group,
+      tallies => shifts.add(tallies, first, standings.place_of, before, after),
+    )
     if is_interior(group, mask) { add_interior(census, group, first, edit interiors) }
 
     (bits, orphan_bits) = census.price_both_ways(group, shape_tiles[side][before])
@@ -322,8 +325,10 @@ proof fn has_members(
 }
 
 inline fn add_interior(census: Census, group: Group, first_member: Int, edit interiors: [Int]) {
-  census.groups.each_tally(group, tally => {
-    interiors[first_member + census.standings.place_of[tally.tile]] += tally.cells
+  census.groups.with_tallies(group, tallies => {
+    for tally in tallies {
+      interiors[first_member + census.standings.place_of[tally.tile]] += tally.cells
+    }
   })
 }
 

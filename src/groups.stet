@@ -70,9 +70,6 @@ pub inline fn Group.merged_key(self, from: Kind, into: Kind) -> Key {
   }
 }
 
-// Only for a group that isn't mixed.
-pub inline fn Group.only_tally(self) -> Tally { Tally { tile: @tile, cells: @amount } }
-
 pub inline fn Group.has_only(self, tile: TileId) -> Bool { (@tile == tile) & (not @is_mixed) }
 
 pub inline fn Group.shape(self) -> Shape { shape_by_mask[@mask] }
@@ -471,11 +468,11 @@ pub inline fn Groups.pick_windows(self, picks: [Pick]) -> List<GroupId> {
   picked
 }
 
-pub inline fn Groups.each_tally(self, group: Group, visit: fn(Tally)) {
+pub inline fn Groups.with_tallies(self, group: Group, visit: fn([Tally])) {
   if group.is_mixed {
-    for tally in @tallies(group) { visit(tally) }
+    visit(@tallies(group))
   } else {
-    visit(group.only_tally())
+    visit([Tally { tile: group.tile, cells: group.amount }])
   }
 }
 
@@ -490,14 +487,20 @@ pub inline fn Groups.has_either(self, group: Group, first: TileId, second: TileI
   }
 }
 
-// Whether a vote is that of these tallies. The tile of its top only matters if that has cells.
+// Whether a tile with so many cells has none, or doesn't beat the top one.
+pub spec fn holds_off(top: Tally, tile: TileId, cells: Int) -> Bool {
+  cells == 0 or cells < top.cells or (cells == top.cells and top.tile <= tile)
+}
+
+// Whether a vote is that of these cells. The tile of its top only matters if that has cells.
+pub spec fn Vote.is_over(self, cells: fn(Int) -> Int, shapes_tile: TileId) -> Bool {
+  @hits == cells(shapes_tile)
+    and @top.cells == cells(@top.tile)
+    and every tile: TileId { holds_off(@top, tile, cells(tile)) }
+}
+
 pub spec fn Vote.counts(self, tallies: [Tally], shapes_tile: TileId) -> Bool {
-  @hits == cells_of(tallies, shapes_tile)
-    and @top.cells == cells_of(tallies, @top.tile)
-    and every tile: TileId {
-      cells = cells_of(tallies, tile)
-      cells == 0 or cells < @top.cells or (cells == @top.cells and @top.tile <= tile)
-    }
+  @is_over(tile => cells_of(tallies, tile), shapes_tile)
 }
 
 pub inline fn Groups.vote(self, group: Group, shapes_tile: TileId) -> Vote {

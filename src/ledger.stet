@@ -225,26 +225,27 @@ fn Ledger.change_rules(
   totals.rule_bits += @shape_rule_bits(election.leaders, election.usual)
   totals.rule_bits -= number_bits(census.costs[election.from].exact_rules, 0)
   var more_rules = Map<Kind, Int>(), repainted = List<Pick>()
-  for pool in trial.pools {
-    var more = Int(has_exact_rule(pool.vote))
-    if more == 1 { totals.add_exact_rule(pool.key, @tile_bits, 1) }
-    painted = painted_tile(pool.vote, pool.shapes_tile)
-    trial.each_part(pool, id => {
-      group = census.groups.all[id]
-      shapes_tile = census.standings.shape_tiles[group.kind][group.shape()]
-      vote = census.groups.vote(group, shapes_tile)
-      if has_exact_rule(vote) {
-        totals.add_exact_rule(group.key(), @tile_bits, -1)
-        if group.kind != election.from { more -= 1 }
-      }
+  for at, pool in trial.pools.all {
+    if not has_exact_rule(trial.verdicts[at].vote) { continue }
+    totals.add_exact_rule(pool.key, @tile_bits, 1)
+    more_rules.get_or_insert(pool.key.kind, 0) += 1
+  }
 
-      was_painted = painted_tile(vote, shapes_tile)
-      if was_painted != painted {
-        repainted.push(Pick { group: id, tiles: (was_painted, painted) })
-      }
-    })
+  for part in trial.pools.parts {
+    group = census.groups.all[part.group]
+    shapes_tile = census.standings.shape_tiles[group.kind][group.shape()]
+    vote = census.groups.vote(group, shapes_tile)
+    if has_exact_rule(vote) {
+      totals.add_exact_rule(group.key(), @tile_bits, -1)
+      if group.kind != election.from { more_rules.get_or_insert(group.kind, 0) -= 1 }
+    }
 
-    if more != 0 { more_rules.get_or_insert(pool.key.kind, 0) += more }
+    verdict = trial.verdicts[part.pool]
+    (was_painted, painted) =
+      (painted_tile(vote, shapes_tile), painted_tile(verdict.vote, verdict.shapes_tile))
+    if was_painted != painted {
+      repainted.push(Pick { group: part.group, tiles: (was_painted, painted) })
+    }
   }
 
   for kind, more in more_rules {

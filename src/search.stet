@@ -259,7 +259,7 @@ fn Candidate.sharpen(
 
   if @step is :rough {
     (@gain, @step) = (min(@gain, round.gain(first, second, trial.least_cost(census))), :close)
-    @conflicts += trial.pools.sum(pool => pool.vote.conflicts())
+    @conflicts += trial.verdicts.sum(verdict => verdict.vote.conflicts())
     if @gain <= bar { return false }
   }
 

@@ -70,26 +70,7 @@ pub spec fn Shifts.has_all(self, tallies: [Tally], first: Int, place_of: [u16]) 
 }
 
 // Moves a group's cells from one shape to another. Its kind's members begin at `first`.
-pub inline fn Shifts.add_group(
-  edit self,
-  groups: Groups,
-  group: Group,
-  first: Int,
-  place_of: [u16],
-  before: Shape,
-  after: Shape,
-) {
-  proved require @has_all(groups.tallies_of(group), first, place_of)
-  claim @tiles == old @tiles and @has_moved(old self, groups.tallies_of(group), before, after)
-
-  if group.is_mixed {
-    @add(groups.tallies(group), first, place_of, before, after)
-  } else {
-    @add([group.only_tally()], first, place_of, before, after)
-  }
-}
-
-inline fn Shifts.add(
+pub inline fn Shifts.add(
   edit self,
   tallies: [Tally],
   first: Int,

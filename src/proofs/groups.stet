@@ -417,3 +417,16 @@ pub proof fn Groups.patterns_add_up(
       == Int(is_listed(view.pattern(window)) and is_wanted(view.pattern(window)))
   }
 }
+
+pub proof fn Groups.have_tallies(self, group: Group) {
+  spec tallies = @tallies_of(group)
+
+  require @all.has(group)
+
+  claim every tally in tallies { cells_of(tallies, tally.tile) == tally.cells }
+  claim every tile: Int {
+    cells_of(tallies, tile) == 0 or any tally in tallies { tally.tile == tile }
+  }
+
+  tallies_have_cells(tallies)
+}
