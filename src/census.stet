@@ -6,8 +6,10 @@ import ./election { Election }
 import ./grouping { Grouping, are_apart, join, joined }
 import ./groups { Group, GroupId, Groups, Tally, Vote }
 import ./joining { Joining }
-import ./pattern { Kind, center, east, neighbors, outside, shape_count, shape_of, south, west }
-import ./prices { Cost, RulePrices, has_exact_rule }
+import ./pattern {
+  Kind, Shape, center, east, neighbors, outside, shape_count, shape_of, south, west,
+}
+import ./prices { Cost, RulePrices, Verdict, has_exact_rule }
 import ./rule_filter { RuleFilter }
 import ./shelves { Shelves }
 import ./standings { Standings }
@@ -131,8 +133,59 @@ pub inline fn Census.cells_with(self, kind: Kind, tile: TileId, shape: Int) -> I
   if @standings.kind_of[tile] == kind { @standings.counts[tile][shape] } else { 0 }
 }
 
+pub spec fn Census.shapes_tile(self, kind: Kind, shape: Shape) -> Int {
+  if @standings.shape_tiles.get(kind) is some(tiles) { tiles[shape] } else { -1 }
+}
+
+pub proof fn Census.has_shapes_tile(self, id: Int) {
+  require @groups.has(id)
+  claim @shapes_tile(@groups.all[id].kind, @groups.all[id].shape())
+    == @view().tile_for_shape_of(@groups.pattern(id))
+
+  @groups.have_votes(@view(), id)
+  @standings.have_leaders(@groups.all[id].kind)
+  @view().shape_tile_wins(@groups.pattern(id))
+}
+
 pub inline fn Census.vote(self, group: Group) -> Vote {
   @groups.vote(group, @standings.shape_tiles[group.kind][group.shape()])
+}
+
+pub inline fn Census.verdict(self, id: GroupId) -> Verdict {
+  proved require @groups.has(id)
+  claim result.is_of(@view(), @groups.pattern(id)) by {
+    @has_shapes_tile(id)
+    @groups.have_votes(@view(), id)
+    result.follows_votes(@view(), @groups.pattern(id))
+  }
+
+  group = @groups.all[id]
+  Verdict { vote: @vote(group), shapes_tile: @standings.shape_tiles[group.kind][group.shape()] }
+}
+
+// Appends the wanted ones of the groups that have a kind and a shape.
+pub inline fn Census.select_shape(
+  self,
+  kind: Kind,
+  shape: Int,
+  edit chosen: List<GroupId>,
+  is_wanted: fn(Group) -> Bool,
+) {
+  claim every id: GroupId {
+    is_chosen = @groups.has(id)
+      and @groups.all[id].kind == kind
+      and @groups.all[id].shape() == shape
+      and is_wanted(@groups.all[id])
+    chosen.count_of(id) == (old chosen).count_of(id) + Int(is_chosen)
+  } by {
+    unfold are_filed(@groups, @borders, @shelves)
+  }
+
+  @groups.select(
+    @shelves.at(kind, shape),
+    edit chosen,
+    group => group.shape() == shape and is_wanted(group),
+  )
 }
 
 // Returns what a group costs, and what it would as an orphan.
@@ -216,7 +269,7 @@ inline fn Census.move(edit self, id: GroupId, hash: u64, election: Election) {
     if group.kind != key.kind or group.shape() != shape { @shelves.put(id, key.kind, shape) }
   } else {
     @groups.rename(id, key, group.mask)
-    if has_exact_rule(@vote(group)) { @ruled.note_rule(hash) }
+    if has_exact_rule(@vote(group)) { @ruled.note_rule(key) }
   }
 }
 
@@ -231,7 +284,7 @@ inline fn Census.add_prices(edit self, group: Group, vote: Vote, sign: Int) {
   count.orphan_bits += sign * @prices.of_orphan(vote)
   if has_exact_rule(vote) {
     @costs[group.kind].exact_rules += sign
-    if sign == 1 { @ruled.note_rule(group.key().hash()) }
+    if sign == 1 { @ruled.note_rule(group.key()) }
   }
 }
 

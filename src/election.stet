@@ -9,7 +9,7 @@ import ./groups { Group, GroupId, Groups, Key, Tally, Vote }
 import ./joining { is_between, mask_joins }
 import ./neighbors { Neighbors }
 import ./pattern {
-  Kind, joined_pattern, mask_of, outside, shape_by_mask, shape_count, shape_of, shapes_rise,
+  Kind, Shape, joined_pattern, mask_of, outside, shape_by_mask, shape_count, shape_of, shapes_rise,
 }
 import ./prices { Cost }
 import ./shifts { Shifts, shift }
@@ -70,6 +70,10 @@ pub spec fn Election.has_shifts(self, census: Census) -> Bool {
 pub fn Election.cost(self, census: Census, group_bits: Int) -> Cost {
   listed = @leaders.count(leader => is_listed(leader, @usual))
   Cost { rule_bits: census.prices.of_shapes(listed) + group_bits, runs: @runs }
+}
+
+pub spec fn Election.shapes_tile(self, census: Census, kind: Kind, shape: Shape) -> Int {
+  if kind == @into { @leaders[shape].tile } else { census.shapes_tile(kind, shape) }
 }
 
 // The mask of a group of either kind, once the two are one.

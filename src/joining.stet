@@ -355,3 +355,76 @@ proof fn Joining.mover_has_no_rule(self, mover: Window) {
   before.votes_have_window(:pattern(was), before.painted(was))
   before.rule_follows_votes(was)
 }
+
+// Whether all the windows that have a pattern before the merge are calm.
+pub spec fn Joining.is_calm_at(self, pattern: Pattern) -> Bool {
+  opaque
+
+  every window in @before.windows { @before.pattern(window) != pattern or @is_calm(window) }
+}
+
+pub proof fn Joining.stays_calm(self, pattern: Pattern) {
+  spec was_hit = @before.tile_for_shape_of(pattern)
+  spec is_hit = @after().tile_for_shape_of(pattern)
+
+  require @is_sound(), @pattern(pattern) == pattern
+  require was_hit == is_hit
+    or (@before.votes(:pattern(pattern), was_hit) == 0
+      and @before.votes(:pattern(pattern), is_hit) == 0)
+
+  claim @is_calm_at(pattern)
+
+  @joins_patterns()
+  prove every window in @before.windows {
+    @before.pattern(window) != pattern or @is_calm(window)
+  } by {
+    @before.votes_have_window(:pattern(pattern), window.tiles[center])
+    unfold @is_calm(window)
+  }
+
+  unfold @is_calm_at(pattern)
+}
+
+pub proof fn Joining.moves_calmly(self, pattern: Pattern, tile: Int) {
+  require @is_sound(), not @before.has_exact_rule(@pattern(pattern))
+  require tile == @before.tile_for_shape_of(pattern),
+    tile == @after().tile_for_shape_of(@pattern(pattern))
+  require every other: Int {
+    other == tile or @before.votes(:pattern(pattern), other) == 0
+  }
+
+  claim @is_calm_at(pattern)
+
+  @joins_patterns()
+  prove every window in @before.windows {
+    @before.pattern(window) != pattern or @is_calm(window)
+  } by {
+    @before.votes_have_window(:pattern(pattern), window.tiles[center])
+    unfold @is_calm(window)
+  }
+
+  unfold @is_calm_at(pattern)
+}
+
+// A kind of one tile has no rules to change.
+pub proof fn Joining.lone_tile_is_calm(self, pattern: Pattern, tile: Int) {
+  spec kind = pattern[center]
+
+  require @is_sound(), not @takes(kind), @before.kinds.get(tile) == kind
+  require every other, its_kind in @before.kinds { its_kind != kind or other == tile }
+
+  claim @is_calm_at(pattern)
+
+  now = @pattern(pattern)
+  prove @before.has_kind(kind) and @after().has_kind(kind) by { @joins_kinds() }
+  prove tile == @before.tile_for_shape_of(pattern) by { unfold @before.tile_for_shape_of(pattern) }
+  prove tile == @after().tile_for_shape_of(now) by { unfold @after().tile_for_shape_of(now) }
+  prove not @before.has_exact_rule(now) by { unfold @before.has_exact_rule(now) }
+  prove every other: Int {
+    other == tile or @before.votes(:pattern(pattern), other) == 0
+  } by {
+    @before.voter_has_kind(pattern, other)
+  }
+
+  @moves_calmly(pattern, tile)
+}

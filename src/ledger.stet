@@ -9,7 +9,7 @@ import ./gaps { Gaps }
 import ./groups { GroupId, Key, Pick, Tally }
 import ./pattern { Kind, neighbors, outside, west }
 import ./places { Places }
-import ./prices { has_exact_rule, painted_tile }
+import ./prices { has_exact_rule }
 import ./survey { Survey, TileId }
 import ./trial { Trial }
 
@@ -233,16 +233,13 @@ fn Ledger.change_rules(
 
   for part in trial.pools.parts {
     group = census.groups.all[part.group]
-    shapes_tile = census.standings.shape_tiles[group.kind][group.shape()]
-    vote = census.groups.vote(group, shapes_tile)
-    if has_exact_rule(vote) {
+    before = census.verdict(part.group)
+    if has_exact_rule(before.vote) {
       totals.add_exact_rule(group.key(), @tile_bits, -1)
       if group.kind != election.from { more_rules.get_or_insert(group.kind, 0) -= 1 }
     }
 
-    verdict = trial.verdicts[part.pool]
-    (was_painted, painted) =
-      (painted_tile(vote, shapes_tile), painted_tile(verdict.vote, verdict.shapes_tile))
+    (was_painted, painted) = (before.painted(), trial.verdicts[part.pool].painted())
     if was_painted != painted {
       repainted.push(Pick { group: part.group, tiles: (was_painted, painted) })
     }

@@ -2,9 +2,11 @@
 // so this ranks merges without sizing a pack for each. A bad guess can only cost time or miss a
 // gain.
 import ./codes { index_bits }
-import ./groups { Vote }
+import ./groups { Vote, holds_off }
 import ./learn { min_exact_gain }
+import ./pattern { Pattern }
 import ./survey { TileId }
+import ./view { View }
 
 // Typical sizes in bits, leaving out any index of a tile or code of a kind.
 const kind_header_bits = 4
@@ -14,9 +16,34 @@ const exception_bits = 8
 
 pub inline fn has_exact_rule(vote: Vote) -> Bool { vote.top.cells - vote.hits >= min_exact_gain }
 
-// The tile that the rules give a group.
-pub inline fn painted_tile(vote: Vote, shapes_tile: TileId) -> TileId {
-  if has_exact_rule(vote) { vote.top.tile } else { shapes_tile }
+// A group's or a pool's vote, and the tile of its shape.
+pub data Verdict { vote: Vote, shapes_tile: TileId }
+
+// The tile that the rules give its cells.
+pub inline fn Verdict.painted(self) -> TileId {
+  if has_exact_rule(@vote) { @vote.top.tile } else { @shapes_tile }
+}
+
+// Whether it has the rule that counting afresh would give a pattern.
+pub spec fn Verdict.is_of(self, view: View, pattern: Pattern) -> Bool {
+  has_exact_rule(@vote) == view.has_exact_rule(pattern) and @painted() == view.painted(pattern)
+}
+
+pub proof fn Verdict.follows_votes(self, view: View, pattern: Pattern) {
+  require view.is_sound(), @shapes_tile == view.tile_for_shape_of(pattern)
+  require @vote.is_over(tile => view.votes(:pattern(pattern), tile), @shapes_tile)
+  claim @is_of(view, pattern)
+
+  view.rule_follows_votes(pattern)
+  if view.has_exact_rule(pattern) {
+    view.voter_has_kind(pattern, view.painted(pattern))
+    prove holds_off(
+      @vote.top,
+      u16(view.painted(pattern)),
+      view.votes(:pattern(pattern), view.painted(pattern)),
+    )
+    prove view.beats(:pattern(pattern), view.painted(pattern), @vote.top.tile)
+  }
 }
 
 pub data RulePrices { tile_bits: u8 }

@@ -2,6 +2,8 @@
 // too.
 
 import ./groups { Key }
+import ./neighbors { neighbors_of }
+import ./pattern { center }
 import ./view { View }
 
 pub type RuleFilter { words: List<u64> }
@@ -12,28 +14,46 @@ pub fn RuleFilter.new(group_count: Size) -> RuleFilter {
 
 inline fn RuleFilter.word_of(self, hash: u64) -> Int { Int(hash >> 20) & (@words.size - 1) }
 
-pub spec fn RuleFilter.has(self, hash: u64) -> Bool {
+spec fn RuleFilter.has_hash(self, hash: u64) -> Bool {
   has_bit(@words.get(@word_of(hash)) else 0, Int((hash >> 14) & 63))
 }
 
-pub inline fn RuleFilter.may_have_rule(self, hash: u64) -> Bool {
-  claim result == @has(hash)
+pub spec fn RuleFilter.has(self, pattern: pattern.Pattern) -> Bool {
+  opaque
 
-  (@words[@word_of(hash)] >> ((hash >> 14) & 63)) & 1 == 1
-}
-
-pub fn RuleFilter.note_rule(edit self, hash: u64) {
-  claim every other: u64 {
-    if other == hash or (old self).has(other) { @has(other) }
-  }
-
-  @words[@word_of(hash)] |= u64(1) << ((hash >> 14) & 63)
-  proof set_bit_if((old @words)[@word_of(hash)], Int((hash >> 14) & 63), true)
+  @has_hash(Key { neighbors: neighbors_of(pattern), kind: pattern[center] }.hash())
 }
 
 // Whether it has the pattern of each exact rule.
 pub spec fn RuleFilter.covers(self, view: View) -> Bool {
   opaque
 
-  every key: Key { not view.has_exact_rule(key.pattern()) or @has(key.hash()) }
+  every pattern: pattern.Pattern { not view.has_exact_rule(pattern) or @has(pattern) }
+}
+
+pub inline fn RuleFilter.may_have_rule(self, key: Key) -> Bool {
+  claim result == @has(key.pattern()) by { unfold @has(key.pattern()) }
+
+  hash = key.hash()
+  (@words[@word_of(hash)] >> ((hash >> 14) & 63)) & 1 == 1
+}
+
+pub fn RuleFilter.note_rule(edit self, key: Key) {
+  claim every pattern: pattern.Pattern {
+    if pattern == key.pattern() or (old self).has(pattern) { @has(pattern) }
+  } by {
+    unfold (old self).has(pattern)
+    unfold @has(pattern)
+  }
+
+  @note_hash(key.hash())
+}
+
+inline fn RuleFilter.note_hash(edit self, hash: u64) {
+  claim every other: u64 {
+    if other == hash or (old self).has_hash(other) { @has_hash(other) }
+  }
+
+  @words[@word_of(hash)] |= u64(1) << ((hash >> 14) & 63)
+  proof set_bit_if((old @words)[@word_of(hash)], Int((hash >> 14) & 63), true)
 }

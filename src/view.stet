@@ -223,6 +223,19 @@ pub proof fn View.rule_follows_votes(self, pattern: Pattern) {
   unfold @tile_for_shape_of(pattern)
 }
 
+// A shape that has cells has its own commonest tile.
+pub proof fn View.shape_tile_wins(self, pattern: Pattern) {
+  require @is_sound(), any window in @windows { @pattern(window) == pattern }
+  claim @tile_for_shape_of(pattern) == @winner(pattern[center], :shape(shape_of(pattern)))
+
+  if @windows.first_where(window => @pattern(window) == pattern) is some(window) {
+    prove @kinds.get(window.tiles[center]) == pattern[center] and @has_kind(pattern[center])
+    @votes_have_window(:shape(shape_of(pattern)), window.tiles[center])
+    prove @votes(:shape(shape_of(pattern)), window.tiles[center]) > 0
+    unfold @tile_for_shape_of(pattern)
+  }
+}
+
 // While every tile is a kind of its own, a window's pattern is its tiles.
 pub proof fn View.sees_tiles(self) {
   require @is_sound(), are_apart(@kinds)
