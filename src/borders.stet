@@ -2,7 +2,7 @@
 import ./groups { GroupId, Groups, is_numbering }
 import ./joining { is_between }
 import ./pattern { Kind, Pattern, center, east, joined_pattern, neighbors, outside, sees, south }
-import ./survey { Survey, TileId, Window }
+import ./survey { Survey, Window }
 
 pub data Border {
   side_by_side: Int = 0,  // pairs of cells in one row

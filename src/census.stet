@@ -1,19 +1,21 @@
 // What the rules would be under the current grouping. It's kept up to date through each merge, by
 // visiting only the groups that have the lighter of the two kinds in their patterns.
+part proofs/census
+
 import parallel
 import ./borders { Borders, is_on_border }
 import ./election { Election }
-import ./grouping { Grouping, are_apart, join, joined }
-import ./groups { Group, GroupId, Groups, Tally, Vote }
-import ./joining { Joining }
+import ./grouping { are_apart }
+import ./groups { Group, GroupId, Groups, Tally, Vote, is_numbering }
+import ./joining { Joining, mask_joins }
 import ./pattern {
-  Kind, Shape, center, east, neighbors, outside, shape_count, shape_of, south, west,
+  Kind, Pattern, Shape, center, joined_pattern, mask_of, outside, shape_count, shape_of, west,
 }
 import ./prices { Cost, RulePrices, Verdict, has_exact_rule }
 import ./rule_filter { RuleFilter }
-import ./shelves { Shelves }
+import ./shelves { Shelves, unshelved }
 import ./standings { Standings }
-import ./survey { Survey, TileId, Window }
+import ./survey { Survey, TileId }
 import ./trial { Trial }
 import ./view { View }
 
@@ -44,49 +46,13 @@ pub type Census {
 
 pub spec fn Census.view(self) -> View { @standings.view() }
 
-// Whether each group is on the borders and the shelf that its pattern calls for.
-pub spec fn are_filed(groups: Groups, borders: Borders, shelves: Shelves) -> Bool {
-  opaque
-
-  every id: GroupId {
-    if groups.has(id) {
-      borders.lists(id, groups.pattern(id))
-        and shelves.holds(id, groups.all[id].kind, groups.all[id].shape())
-    }
-  }
-}
-
-pub spec fn are_between_kinds(borders: Borders, view: View) -> Bool {
-  opaque
-
-  every a: Kind {
-    every b: Kind { borders.place(a, b) is none or view.has_kind(a) }
-  }
-}
-
-// A border's list has each group that's on it once, besides some that have been pooled.
-pub proof fn Census.has_border(self, first: Kind, second: Kind) {
-  claim if @borders.place(first, second) is not none {
-    Joining { before: @view(), from: first, into: second }.is_sound()
-  }
-
-  claim every id: GroupId {
-    if @groups.has(id) {
-      @borders.between(first, second).count_of(id)
-        == Int(is_on_border(@groups.pattern(id), first, second))
-    }
-  } by {
-    unfold @borders.lists(id, @groups.pattern(id))
-  }
-
-  unfold are_filed(@groups, @borders, @shelves)
-  unfold are_between_kinds(@borders, @view())
-}
-
 // Starts with every tile in a kind of its own. `numbers` is from `number_windows`.
 pub fn Census.of(survey: Survey, numbers: [GroupId]) -> Census {
+  proved require survey.is_sound(), is_numbering(numbers, survey.windows.size)
+  claim result.view().windows == survey.windows and result.groups.numbers == numbers
   claim result.standings.kind_of.size == survey.palette.size and are_apart(result.standings.kind_of)
 
+  proof survey.lists_all_windows()
   prices = RulePrices(survey.palette.size)
   ((groups, shelves), (standings, borders, costs)) = parallel.both_complete(
     () => (Groups.of(survey.windows_of, survey.windows, numbers), Shelves.of(survey, numbers)),
@@ -98,7 +64,9 @@ pub fn Census.of(survey: Survey, numbers: [GroupId]) -> Census {
     },
   )
 
-  Census { prices, groups, standings, borders, shelves, ruled: RuleFilter(numbers.size), costs }
+  ruled = RuleFilter(numbers.size)
+  proof starts_sound(groups, borders, shelves, ruled, standings.view())
+  Census { prices, groups, standings, borders, shelves, ruled, costs }
 }
 
 fn lone_cost(survey: Survey, tile: TileId, borders: Borders, prices: RulePrices) -> KindCost {
@@ -135,16 +103,6 @@ pub inline fn Census.cells_with(self, kind: Kind, tile: TileId, shape: Int) -> I
 
 pub spec fn Census.shapes_tile(self, kind: Kind, shape: Shape) -> Int {
   if @standings.shape_tiles.get(kind) is some(tiles) { tiles[shape] } else { -1 }
-}
-
-pub proof fn Census.has_shapes_tile(self, id: Int) {
-  require @groups.has(id)
-  claim @shapes_tile(@groups.all[id].kind, @groups.all[id].shape())
-    == @view().tile_for_shape_of(@groups.pattern(id))
-
-  @groups.have_votes(@view(), id)
-  @standings.have_leaders(@groups.all[id].kind)
-  @view().shape_tile_wins(@groups.pattern(id))
 }
 
 pub inline fn Census.vote(self, group: Group) -> Vote {
@@ -204,92 +162,256 @@ pub inline fn is_listed(leader: Tally, usual: Tally) -> Bool {
   (leader.cells > 0) & (leader.tile != usual.tile)
 }
 
-// Makes the merge that's on trial, which has to have been weighed.
+// Makes the merge that's on trial.
 pub fn Census.merge(edit self, trial: Trial) {
-  claim @standings.kind_of
-    == joined(old @standings.kind_of, trial.election.from, trial.election.into)
+  spec joining = trial.election.joining(old self)
+  proved require trial.is_extended(self)
+  claim @view() == joining.after() and @groups.is_like(old @groups)
 
+  proof trial.has_election(self)
+  proof is_ready_to_move(self, joining)
+  note_rules(edit @ruled, trial, proof_only(old self))
   election = trial.election
-  moving = @borders.join(election.from, election.into, @groups)
-  @shelves.clear(election.from)
-  shape_tiles = copy @standings.shape_tiles[election.into]
-  @standings.join(
-    election.from, election.into, election.usual, election.leaders, election.shifts.rows,
+  (from, into) = (election.from, election.into)
+  others = @borders.join(from, into, @groups)
+  @shelves.clear(from)
+  prove is_moving(@groups, @shelves, old @groups, from, into) by {
+    unfold is_moving(@groups, @shelves, old @groups, from, into)
+  }
+
+  shape_tiles = copy @standings.shape_tiles[into]
+  @standings.join(from, into, election.usual, election.leaders, election.shifts.rows)
+  change_leaders(
+    edit @costs,
+    edit @shelves,
+    @groups,
+    @prices,
+    election,
+    shape_tiles,
+    proof_only(old @groups),
   )
-  @change_leaders(election, shape_tiles)
-  @move_all(trial.moving, election)
-  @move_all(moving, election)
-  @join_costs(election)
+  move_all(
+    edit @groups,
+    edit @shelves,
+    edit @costs,
+    @standings,
+    @prices,
+    election,
+    trial.moving,
+    proof_only(old @groups),
+  )
+  move_all(
+    edit @groups,
+    edit @shelves,
+    edit @costs,
+    @standings,
+    @prices,
+    election,
+    others,
+    proof_only(old @groups),
+  )
+  prove every id: GroupId { has_moved(@groups, id, from, into) } by {
+    is_still_or_moved(@groups, @shelves, old @groups, from, into, id)
+  }
+
+  proof all_have_moved(@groups, @borders, @shelves, old @groups, joining)
+  prove are_between_kinds(@borders, joining.after()) by {
+    joining.joins_kinds()
+    unfold are_between_kinds(old @borders, joining.before)
+    unfold are_between_kinds(@borders, joining.after())
+  }
+
+  @costs[into].runs = election.runs
+  @costs[into].weight += copy @costs[from].weight
+  @costs[from].shapes = []
+}
+
+fn note_rules(edit ruled: RuleFilter, trial: Trial, census: ProofOnly<Census>) {
+  spec joining = trial.election.joining(census)
+  proved require trial.is_extended(census), ruled.covers(joining.before)
+  claim ruled.covers(joining.after())
+
+  proof trial.has_verdicts(census)
+  for at, verdict in trial.verdicts {
+    invariant every pattern: Pattern { not (old ruled).has(pattern) or ruled.has(pattern) }
+    invariant every done in 0..at {
+      not has_exact_rule(trial.verdicts[done].vote)
+        or ruled.has(trial.pools.all[done].key.pattern())
+    }
+
+    if has_exact_rule(verdict.vote) { ruled.note_rule(trial.pools.all[at].key) }
+  }
+
+  prove every pattern: Pattern {
+    not joining.after().has_exact_rule(pattern) or ruled.has(pattern)
+  } by {
+    trial.has_all_rules(census, pattern)
+    trial.pools.have_places()
+    unfold (old ruled).covers(joining.before)
+  }
+
+  prove ruled.covers(joining.after()) by { unfold ruled.covers(joining.after()) }
+}
+
+// Prices the groups again where a shape has a new tile.
+fn change_leaders(
+  edit costs: [KindCost],
+  edit shelves: Shelves,
+  groups: Groups,
+  prices: RulePrices,
+  election: Election,
+  shape_tiles: [TileId; shape_count],
+  start: ProofOnly<Groups>,
+) {
+  proved require is_moving(groups, shelves, start, election.from, election.into)
+  claim is_moving(groups, shelves, start, election.from, election.into)
+
+  for shape, leader in election.leaders {
+    invariant is_moving(groups, shelves, start, election.from, election.into)
+
+    before = shape_tiles[shape]
+    if before == leader.tile { continue }
+    spec untidy = shelves
+    shelves.tidy(election.into, shape, groups)
+    prove is_moving(groups, shelves, start, election.from, election.into) by {
+      unfold is_moving(groups, untidy, start, election.from, election.into)
+      unfold is_moving(groups, shelves, start, election.from, election.into)
+    }
+
+    for id in shelves.at(election.into, shape) {
+      group = groups.all[id]
+      if not groups.has_either(group, before, leader.tile) { continue }
+      add_prices(edit costs, prices, group, groups.vote(group, before), -1)
+      add_prices(edit costs, prices, group, groups.vote(group, leader.tile), 1)
+    }
+  }
 }
 
 // Each of a batch's lookups is fetched while the others are.
 const batch_size = 128
 
-simd fn Census.move_all(edit self, ids: [GroupId], election: Election) {
-  for batch in ids.chunks(batch_size) {
-    var hashes = [u64(0); batch_size]
-    for at, id in batch {
-      hashes[at] = @groups.all[id].merged_key(election.from, election.into).hash()
-      @groups.prefetch_slot(hashes[at])
+simd fn move_all(
+  edit groups: Groups,
+  edit shelves: Shelves,
+  edit costs: [KindCost],
+  standings: Standings,
+  prices: RulePrices,
+  election: Election,
+  ids: [GroupId],
+  start: ProofOnly<Groups>,
+) {
+  spec from = election.from
+  spec into = election.into
+  proved require is_moving(groups, shelves, start, from, into)
+  claim is_moving(groups, shelves, start, from, into)
+  claim every id: GroupId {
+    if ids.count_of(id) > 0 or has_moved(old groups, id, from, into) {
+      has_moved(groups, id, from, into)
+    }
+  }
+
+  for at, id in ids {
+    invariant is_moving(groups, shelves, start, from, into)
+    invariant every other: GroupId {
+      if ids[..at].count_of(other) > 0 or has_moved(old groups, other, from, into) {
+        has_moved(groups, other, from, into)
+      }
     }
 
-    for hash in hashes[..batch.size] { @groups.prefetch_match(hash) }
-    for at, id in batch { @move(id, hashes[at], election) }
+    if at % batch_size == 0 {
+      prefetch_moves(groups, ids[at..].first_items(batch_size), election)
+    }
+
+    move(edit groups, edit shelves, edit costs, standings, prices, election, id, start)
   }
 }
 
-fn Census.change_leaders(edit self, election: Election, shape_tiles: [TileId; shape_count]) {
-  for shape, leader in election.leaders {
-    before = shape_tiles[shape]
-    if before == leader.tile { continue }
-    @shelves.tidy(election.into, shape, @groups)
-    for id in copy @shelves.at(election.into, shape) {
-      group = copy @groups.all[id]
-      if not @groups.has_either(group, before, leader.tile) { continue }
-      @add_prices(group, @groups.vote(group, before), -1)
-      @add_prices(group, @vote(group), 1)
-    }
+inline fn prefetch_moves(groups: Groups, batch: [GroupId], election: Election) {
+  var hashes = [u64(0); batch_size]
+  for at, id in batch {
+    hashes[at] = groups.all[id].merged_key(election.from, election.into).hash()
+    groups.prefetch_slot(hashes[at])
   }
+
+  for hash in hashes[..batch.size] { groups.prefetch_match(hash) }
 }
 
 // Gives a group its new pattern, or pools it with the one that has it.
-inline fn Census.move(edit self, id: GroupId, hash: u64, election: Election) {
-  group = copy @groups.all[id]
+inline fn move(
+  edit groups: Groups,
+  edit shelves: Shelves,
+  edit costs: [KindCost],
+  standings: Standings,
+  prices: RulePrices,
+  election: Election,
+  id: GroupId,
+  start: ProofOnly<Groups>,
+) {
+  spec from = election.from
+  spec into = election.into
+  proved require is_moving(groups, shelves, start, from, into)
+  claim is_moving(groups, shelves, start, from, into) by {
+    unfold is_moving(old groups, old shelves, start, from, into)
+    unfold is_moving(groups, shelves, start, from, into)
+  }
+
+  claim every other: GroupId {
+    if other == id or has_moved(old groups, other, from, into) {
+      has_moved(groups, other, from, into)
+    }
+  }
+
+  prove from != into and max(from, into) < outside and groups.have_masks() by {
+    unfold is_moving(groups, shelves, start, from, into)
+  }
+
+  group = copy groups.all[id]
   key = group.merged_key(election.from, election.into)
-  if @groups.find(key, hash) is some(resident) {
-    @add_prices(group, @vote(group), -1)
-    @reprice(resident, -1)
-    @groups.pool(id, resident)
-    @reprice(resident, 1)
+  if key == group.key() or not groups.is_live(id) { return }
+  proof mask_joins(group.pattern(), from, into)
+  if groups.find(key, key.hash()) is some(resident) {
+    reprice(edit costs, groups, standings, prices, id, -1)
+    reprice(edit costs, groups, standings, prices, resident, -1)
+    groups.pool(id, resident)
+    reprice(edit costs, groups, standings, prices, resident, 1)
   } else if key.kind == election.into {
-    @add_prices(group, @vote(group), -1)
-    @groups.rename(id, key, election.merged_mask(group))
-    @reprice(id, 1)
-    shape = @groups.all[id].shape()
-    if group.kind != key.kind or group.shape() != shape { @shelves.put(id, key.kind, shape) }
+    reprice(edit costs, groups, standings, prices, id, -1)
+    groups.rename(id, key, election.merged_mask(group))
+    reprice(edit costs, groups, standings, prices, id, 1)
+    shape = groups.all[id].shape()
+    if group.kind != key.kind or group.shape() != shape { shelves.put(id, key.kind, shape) }
   } else {
-    @groups.rename(id, key, group.mask)
-    if has_exact_rule(@vote(group)) { @ruled.note_rule(key) }
+    groups.rename(id, key, group.mask)
   }
 }
 
-inline fn Census.reprice(edit self, id: GroupId, sign: Int) {
-  group = copy @groups.all[id]
-  @add_prices(group, @vote(group), sign)
+inline fn reprice(
+  edit costs: [KindCost],
+  groups: Groups,
+  standings: Standings,
+  prices: RulePrices,
+  id: GroupId,
+  sign: Int,
+) {
+  group = groups.all[id]
+  add_prices(
+    edit costs,
+    prices,
+    group,
+    groups.vote(group, standings.shape_tiles[group.kind][group.shape()]),
+    sign,
+  )
 }
 
-inline fn Census.add_prices(edit self, group: Group, vote: Vote, sign: Int) {
-  edit count = @costs[group.kind].shapes[group.shape()]
-  count.bits += sign * @prices.of_group(vote)
-  count.orphan_bits += sign * @prices.of_orphan(vote)
-  if has_exact_rule(vote) {
-    @costs[group.kind].exact_rules += sign
-    if sign == 1 { @ruled.note_rule(group.key()) }
-  }
-}
-
-fn Census.join_costs(edit self, election: Election) {
-  @costs[election.into].runs = election.runs
-  @costs[election.into].weight += copy @costs[election.from].weight
-  @costs[election.from].shapes = []
+inline fn add_prices(
+  edit costs: [KindCost],
+  prices: RulePrices,
+  group: Group,
+  vote: Vote,
+  sign: Int,
+) {
+  edit share = costs[group.kind].shapes[group.shape()]
+  share.bits += sign * prices.of_group(vote)
+  share.orphan_bits += sign * prices.of_orphan(vote)
+  if has_exact_rule(vote) { costs[group.kind].exact_rules += sign }
 }

@@ -13,8 +13,7 @@ import ./pattern {
 }
 import ./prices { Cost }
 import ./shifts { Shifts, shift }
-import ./standings { ByShape, Standings, are_leaders, are_shifts, leads }
-import ./survey { TileId }
+import ./standings { Standings, are_leaders, are_shifts, leads }
 
 const interior_shape = shape_count - 1
 

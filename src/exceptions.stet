@@ -7,7 +7,7 @@ part proofs/exceptions
 import cursor/low_bits { Reader, low_mask, word_matches }
 import ./codes {
   Choices, Number, Order, code_at, code_matches, code_size, code_value, data_of, has_code_at,
-  has_index_at, index_at, index_bits, read_number,
+  index_at, index_bits, read_number,
 }
 import ./damaged { Damaged }
 import ./format

@@ -1,14 +1,14 @@
 // What one merge does to the rules, for claims to use. These facts are why the search can leave
 // most of its counts alone.
 import ./grouping { joined }
-import ./learn { Situation, min_exact_gain }
+import ./learn { Situation }
 import ./pattern {
   Kind, Pattern, center, continues, joined_pattern, mask_for, mask_of, neighbors, outside, sees,
-  shape_count, shape_of, west,
+  shape_count, west,
 }
 import ./sizes { listed_shapes, shape_bits }
 import ./survey { Window }
-import ./view { View, patterns_are_under }
+import ./view { View }
 
 pub spec data Joining { before: View, from: Kind, into: Kind }
 

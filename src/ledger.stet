@@ -6,7 +6,7 @@ import ./election { Election }
 import ./encode { best_kind_order, fixed_front_bits, pack_size }
 import ./format
 import ./gaps { Gaps }
-import ./groups { GroupId, Key, Pick, Tally }
+import ./groups { Key, Pick, Tally }
 import ./pattern { Kind, neighbors, outside, west }
 import ./places { Places }
 import ./prices { has_exact_rule }

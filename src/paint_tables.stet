@@ -8,7 +8,7 @@ must not panic
 part proofs/paint_tables
 
 import ./level { Tile }
-import ./pattern { Kind, Pattern, center, neighbors, shape_by_mask, shape_count }
+import ./pattern { Kind, Pattern, center, neighbors, shape_by_mask }
 import ./rule_table { RuleTable }
 
 // A pack numbers its kinds by their runs, so the tables only have to cover the first ones.

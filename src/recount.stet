@@ -5,8 +5,7 @@ part proofs/recount
 import parallel
 import ./grouping { Grouping, are_members, pattern_under }
 import ./learn {
-  KindRules, Situation, Uses, are_uses, cells_in, gain, is_rising, learn, outvotes, uses_of, votes,
-  votes_of_one,
+  KindRules, Situation, Uses, are_uses, cells_in, learn, outvotes, uses_of, votes, votes_of_one,
 }
 import ./level { Level, Tile }
 import ./meaning { kind_at, kind_near, pattern_at }

@@ -3,7 +3,7 @@
 must not panic
 
 import cursor/low_bits { Reader }
-import ./codes { Choices, read_index, read_number }
+import ./codes { read_index, read_number }
 import ./damaged { Damaged }
 import ./format
 import ./level { Tile }

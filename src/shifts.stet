@@ -1,7 +1,7 @@
 // How many more cells each tile of two kinds would have of each shape, if the kinds were one. From
 // that it finds the shapes' new leaders. A *member* is a tile's place among those of both kinds.
-import ./codes { lowest_bit, zeros_in }
-import ./groups { Group, Groups, Tally }
+import ./codes { lowest_bit }
+import ./groups { Tally }
 import ./joining { Joining }
 import ./mixes { cells_of }
 import ./pattern { Kind, Shape, shape_count }

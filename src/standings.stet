@@ -3,7 +3,7 @@ import ./grouping { Grouping, are_apart, join, joined }
 import ./groups { Tally }
 import ./joining { Joining }
 import ./learn { Situation }
-import ./pattern { Kind, center, shape_count, shape_of }
+import ./pattern { Kind, shape_count, shape_of }
 import ./survey { Survey, TileId, Window }
 import ./view { View }
 

@@ -6,7 +6,7 @@ must not panic
 part proofs/terrain
 
 import cursor/low_bits { Reader, word_matches }
-import ./codes { Number, data_of, read_number }
+import ./codes { data_of, read_number }
 import ./damaged { Damaged }
 import ./format
 import ./level { max_side }

@@ -2,17 +2,17 @@
 // again and again, for the sake of its lists.
 part proofs/trial
 
-import ./census { Census, no_leader }
+import ./census { Census }
 import ./election { Election, is_interior, is_whole_border }
 import ./grouping { Merge }
-import ./groups { Group, GroupId, Key, Tally, Vote }
+import ./groups { Group, GroupId, Key }
 import ./joining { mask_joins }
 import ./pattern {
   Kind, Pattern, Shape, center, mask_of, outside, sees, shape_by_mask, shape_count, shape_of,
 }
 import ./pools { Pools, Slate }
 import ./prices { Cost, Verdict }
-import ./survey { TileId, Window }
+import ./survey { Window }
 import ./view { View }
 
 pub type Trial {

@@ -27,6 +27,7 @@ test "through any merges, trials and the census agree with learning afresh" (see
     expect run_prices.bits(cost) == plain_bits(survey, merged, first)
     if rng.below(2) == 0 { continue }
 
+    trial.extend_to_neighbors(census)
     census.merge(trial)
     for kind in Set.of(census.standings.kind_of) {
       expect run_prices.bits(census.cost(kind))

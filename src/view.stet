@@ -3,7 +3,7 @@
 import ./grouping { are_apart, pattern_under }
 import ./learn { Situation, min_exact_gain }
 import ./pattern { Kind, Pattern, center, outside, shape_of, west }
-import ./survey { Survey, TileId, Window, are_windows }
+import ./survey { Survey, Window, are_windows }
 
 // The levels' windows, as they look with each tile in some kind.
 pub spec data View { windows: List<Window>, kinds: List<Kind> }
@@ -240,6 +240,17 @@ pub proof fn View.shape_tile_wins(self, pattern: Pattern) {
 pub proof fn View.sees_tiles(self) {
   require @is_sound(), are_apart(@kinds)
   claim every window in @windows { @pattern(window) == window.tiles } by { unfold @pattern(window) }
+}
+
+// And it has no exact rules or exceptions.
+pub proof fn View.starts_plain(self, pattern: Pattern) {
+  require @is_sound(), are_apart(@kinds)
+  claim not @has_exact_rule(pattern)
+    and (not @has_kind(pattern[center]) or @painted(pattern) == pattern[center])
+
+  @rule_has_window(pattern)
+  unfold @has_exact_rule(pattern)
+  unfold @painted(pattern)
 }
 
 pub proof fn patterns_are_under(view: View) {
