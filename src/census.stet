@@ -28,7 +28,6 @@ pub data Share { bits: Int = 0, orphan_bits: Int = 0 }
 pub data KindCost {
   runs: Int = 0,    // counted as if each row began a new one
   weight: Int = 0,  // how many windows it's in
-  exact_rules: Int = 0,
   shapes: List<Share>,
 }
 
@@ -413,5 +412,4 @@ inline fn add_prices(
   edit share = costs[group.kind].shapes[group.shape()]
   share.bits += sign * prices.of_group(vote)
   share.orphan_bits += sign * prices.of_orphan(vote)
-  if has_exact_rule(vote) { costs[group.kind].exact_rules += sign }
 }

@@ -1,15 +1,15 @@
 // The exact size of the complete pack, without writing it. This follows encode.stet bit for bit,
 // and changes only what a merge changes.
 import ./census { Census, is_listed }
+import ./changes { Changes, ExactSizes }
 import ./codes { Order, index_bits, number_bits }
 import ./election { Election }
 import ./encode { best_kind_order, fixed_front_bits, pack_size }
 import ./format
 import ./gaps { Gaps }
-import ./groups { Key, Pick, Tally }
-import ./pattern { Kind, neighbors, outside, west }
+import ./groups { Pick, Tally }
+import ./pattern { Kind, outside, west }
 import ./places { Places }
-import ./prices { has_exact_rule }
 import ./survey { Survey, TileId }
 import ./trial { Trial }
 
@@ -26,8 +26,7 @@ data Totals {
   ranking: List<Ranked>,
   kind_order: Order = 0,
   kind_code_bits: List<Int>,  // by level
-  rule_bits: Int,             // of the rule table, apart from the indexes of kinds
-  kinds_named: Int = 0,       // how many of those indexes there are
+  shape_bits: Int,
 }
 
 pub type Ledger {
@@ -35,6 +34,7 @@ pub type Ledger {
   fixed_bits: Int,
   tile_bits: Int,
   totals: Totals,
+  exact: ExactSizes,
   runs_of: List<List<LevelRuns>>,  // by kind
   run_ends: Gaps,
   exceptions: Gaps,
@@ -60,8 +60,9 @@ pub fn Ledger.new(survey: Survey, places: Places) -> Ledger {
     totals: Totals {
       ranking: [],
       kind_code_bits: List.filled(survey.levels.size, 0),
-      rule_bits: survey.palette.size * (tile_bits + 2 * number_bits(0, 0)),
+      shape_bits: survey.palette.size * (tile_bits + number_bits(0, 0)),
     },
+    exact: ExactSizes { counts: List.filled(survey.palette.size, 0) },
     runs_of: List.filled(survey.palette.size, List<LevelRuns>()),
     run_ends: Gaps(places.layout, format.run_order),
     exceptions: Gaps(places.layout, none),
@@ -108,9 +109,10 @@ fn Totals.assign_codes(edit self, runs_of: [List<LevelRuns>]) {
 
 fn Ledger.size_with(self, totals: Totals) -> Int {
   kind_count = totals.ranking.size
-  var body = 0, front = @fixed_bits + totals.rule_bits
+  var body = 0, front = @fixed_bits + totals.shape_bits + @exact.bits
+  for ranked in totals.ranking { front += number_bits(@exact.counts[ranked.kind], 0) }
   front += number_bits(kind_count, 0) + number_bits(totals.kind_order, 0)
-  front += totals.kinds_named * index_bits(kind_count + 1)
+  front += @exact.kinds_named * index_bits(kind_count + 1)
   for at, exceptions in @exceptions.levels {
     bits = totals.kind_code_bits[at]
       + @run_ends.levels[at].bits
@@ -133,7 +135,9 @@ pub fn Ledger.enter(edit self, places: Places, census: Census, trial: Trial, lim
 
   election = trial.election
   var totals = copy @totals
-  @change_rules(edit totals, places, census, trial)
+  changes = Changes.of(census, trial)
+  @exact.change(changes, 1, @tile_bits)
+  @change_rules(edit totals, places, census, election, changes)
 
   // The merged kind starts with no code, and takes the place of both.
   for ranked in totals.ranking {
@@ -155,6 +159,7 @@ pub fn Ledger.enter(edit self, places: Places, census: Census, trial: Trial, lim
   size = @size_with(totals)
   if size >= limit {
     @runs_of[election.into] = unjoined
+    @exact.change(changes, -1, @tile_bits)
     @run_ends.undo()
     @exceptions.undo()
     return false
@@ -206,51 +211,24 @@ fn Ledger.join_runs(
   joined
 }
 
-// Changes the rule table, and the exceptions wherever that paints another tile.
+// Changes the shapes' rules, and the exceptions wherever another tile is painted.
 fn Ledger.change_rules(
   edit self,
   edit totals: Totals,
   places: Places,
   census: Census,
-  trial: Trial,
+  election: Election,
+  changes: Changes,
 ) {
   claim identical(@exceptions.as_kept(), (old @exceptions).as_kept())
 
-  election = trial.election
   for kind in [election.from, election.into] {
     count = census.standings.kinds[kind]
-    totals.rule_bits -= @shape_rule_bits(count.shapes.map(shape => shape.leader), count.usual)
+    totals.shape_bits -= @shape_rule_bits(count.shapes.map(shape => shape.leader), count.usual)
   }
 
-  totals.rule_bits += @shape_rule_bits(election.leaders, election.usual)
-  totals.rule_bits -= number_bits(census.costs[election.from].exact_rules, 0)
-  var more_rules = Map<Kind, Int>(), repainted = List<Pick>()
-  for at, pool in trial.pools.all {
-    if not has_exact_rule(trial.verdicts[at].vote) { continue }
-    totals.add_exact_rule(pool.key, @tile_bits, 1)
-    more_rules.get_or_insert(pool.key.kind, 0) += 1
-  }
-
-  for part in trial.pools.parts {
-    group = census.groups.all[part.group]
-    before = census.verdict(part.group)
-    if has_exact_rule(before.vote) {
-      totals.add_exact_rule(group.key(), @tile_bits, -1)
-      if group.kind != election.from { more_rules.get_or_insert(group.kind, 0) -= 1 }
-    }
-
-    (was_painted, painted) = (before.painted(), trial.verdicts[part.pool].painted())
-    if was_painted != painted {
-      repainted.push(Pick { group: part.group, tiles: (was_painted, painted) })
-    }
-  }
-
-  for kind, more in more_rules {
-    had = census.costs[kind].exact_rules
-    totals.rule_bits += number_bits(had + more, 0) - number_bits(had, 0)
-  }
-
-  windows = census.groups.pick_windows(repainted)
+  totals.shape_bits += @shape_rule_bits(election.leaders, election.usual)
+  windows = census.groups.pick_windows(changes.repainted)
   @exceptions.flip_all(places.layout, places.cells_of(windows, 0))
 }
 
@@ -263,19 +241,4 @@ fn Ledger.shape_rule_bits(self, leaders: [Tally], usual: Tally) -> Int {
   }
 
   bits + number_bits(listed, 0)
-}
-
-fn Totals.add_exact_rule(edit self, key: Key, tile_bits: Int, sign: Int) {
-  pattern = key.neighbors.around(key.kind)
-  var last_named = outside
-  for place in neighbors {
-    kind = pattern[place]
-    @rule_bits += sign * if kind == key.kind { 1 } else { 2 }
-    if kind != key.kind and kind != last_named {
-      @kinds_named += sign
-      last_named = kind
-    }
-  }
-
-  @rule_bits += sign * tile_bits
 }
