@@ -31,7 +31,7 @@ pub spec fn Changes.turn_exceptions(self, groups: Groups, joining: Joining) -> B
   }
 }
 
-spec fn times_picked(picks: [Pick], group: Int, tile: TileId) -> Int {
+pub spec fn times_picked(picks: [Pick], group: Int, tile: TileId) -> Int {
   picks.count(pick => pick.group == group and pick.wants(tile))
 }
 

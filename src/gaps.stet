@@ -47,6 +47,14 @@ pub spec fn Layout.has_cell(self, position: Int) -> Bool {
     and extent.start <= position < extent.start + extent.cells
 }
 
+pub proof fn Layout.has_cells(self) {
+  claim every at, extent in @levels {
+    every cell in 0..extent.cells {
+      @level_at(extent.start + cell) == at and extent.start + cell < @size()
+    }
+  }
+}
+
 pub inline fn Layout.level_of(self, position: Size) -> Int { @level_of_word[position >> 6] }
 
 inline fn Extent.first_word(self) -> Int { @start >> 6 }
@@ -113,13 +121,17 @@ pub fn Gaps.new(layout: Layout, fixed_order: Order?) -> Gaps {
   Gaps { fixed_order, levels, words, kept_levels: levels }
 }
 
+pub spec fn Gaps.is_flipped(self, was: Gaps, layout: Layout, positions: [Size]) -> Bool {
+  every position in 0..layout.size() {
+    @has(position) == (was.has(position) != (positions.count_of(position) % 2 == 1))
+  }
+}
+
 // Marks each of some cells, or unmarks it. Call `settle` before reading the levels' bits.
 pub inline fn Gaps.flip_all(edit self, layout: Layout, positions: [Size]) {
   proved require @is_sound(layout), every position in positions { layout.has_cell(position) }
   claim @is_sound(layout) and identical(@as_kept(), (old self).as_kept())
-  claim every position in 0..layout.size() {
-    @has(position) == ((old self).has(position) != (positions.count_of(position) % 2 == 1))
-  }
+  claim @is_flipped(old self, layout, positions)
 
   for at, position in positions {
     invariant @is_sound(layout) and identical(@as_kept(), (old self).as_kept())

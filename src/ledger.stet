@@ -7,14 +7,13 @@ import ./election { Election }
 import ./encode { best_kind_order, fixed_front_bits, pack_size }
 import ./format
 import ./gaps { Gaps }
-import ./groups { Pick, Tally }
-import ./pattern { Kind, outside, west }
+import ./grouping { Grouping }
+import ./groups { Tally }
+import ./marks { LevelRuns, find_runs, join_runs, no_exceptions, repaint, start_of }
+import ./pattern { Kind, west }
 import ./places { Places }
 import ./survey { Survey, TileId }
 import ./trial { Trial }
-
-// How many runs a kind has in one level.
-data LevelRuns { level: Int, runs: Int }
 
 // A kind, in the order that the pack numbers them.
 data Ranked { kind: Kind, usual: TileId, runs: Int, code_bits: Int = 0 }
@@ -54,6 +53,8 @@ pub fn Ledger.new(survey: Survey, places: Places) -> Ledger {
     ranking.push(Ranked { kind: u16(tile), usual: u16(tile), runs })
   }
 
+  spec view = start_of(survey)
+  (run_ends, runs_of) = find_runs(survey, places, proof_only(view))
   var ledger = Ledger {
     fixed_bits: fixed_front_bits(survey),
     tile_bits,
@@ -63,37 +64,15 @@ pub fn Ledger.new(survey: Survey, places: Places) -> Ledger {
       shape_bits: survey.palette.size * (tile_bits + number_bits(0, 0)),
     },
     exact: ExactSizes { counts: List.filled(survey.palette.size, 0) },
-    runs_of: List.filled(survey.palette.size, List<LevelRuns>()),
-    run_ends: Gaps(places.layout, format.run_order),
-    exceptions: Gaps(places.layout, none),
+    runs_of,
+    run_ends,
+    exceptions: no_exceptions(places, proof_only(view)),
   }
 
-  ledger.find_runs(survey, places)
   ledger.totals.ranking = ranking.sorted_by(ranked => ranked.key())
   ledger.totals.assign_codes(ledger.runs_of)
   ledger.size = ledger.size_with(ledger.totals)
   ledger
-}
-
-fn Ledger.find_runs(edit self, survey: Survey, places: Places) {
-  for at, level in survey.levels {
-    var tile = places.tile_of[level.windows[0]]
-    for cell in 0..level.windows.size {
-      next = if level.windows.get(cell + 1) is some(id) { places.tile_of[id] } else { outside }
-      if next == tile { continue }
-      @run_ends.flip(places.layout, places.layout.levels[at].start + cell)
-      if edit @runs_of[tile].last() is some(last) and last.level == at {
-        last.runs += 1
-      } else {
-        @runs_of[tile].push(LevelRuns { level: at, runs: 1 })
-      }
-
-      tile = next
-    }
-  }
-
-  @run_ends.settle(places.layout)
-  @run_ends.keep(proof_only(places.layout))
 }
 
 // Gives each kind the code for its rank.
@@ -137,7 +116,16 @@ pub fn Ledger.enter(edit self, places: Places, census: Census, trial: Trial, lim
   var totals = copy @totals
   changes = Changes.of(census, trial)
   @exact.change(changes, 1, @tile_bits)
-  @change_rules(edit totals, places, census, election, changes)
+  @change_shapes(edit totals, census, election)
+  repaint(edit @exceptions, places, census, changes, proof_only(election.joining(census)))
+  (met, joined) = join_runs(edit @run_ends, @runs_of, places, census, election)
+  runs = totals.ranking.sum(
+    ranked => if ranked.kind == election.from or ranked.kind == election.into {
+      ranked.runs
+    } else {
+      0
+    }
+  ) - met
 
   // The merged kind starts with no code, and takes the place of both.
   for ranked in totals.ranking {
@@ -148,14 +136,11 @@ pub fn Ledger.enter(edit self, places: Places, census: Census, trial: Trial, lim
   }
 
   totals.ranking.retain(ranked => ranked.kind != election.from and ranked.kind != election.into)
-  merged = Ranked { kind: election.into, usual: election.usual.tile, runs: election.runs }
+  merged = Ranked { kind: election.into, usual: election.usual.tile, runs }
   totals.ranking.insert(totals.ranking.partition_point(other => other.key() < merged.key()), merged)
-  joined = @join_runs(places, census, election)
   unjoined = replace(edit @runs_of[election.into], joined)
   totals.assign_codes(@runs_of)
 
-  @run_ends.settle(places.layout)
-  @exceptions.settle(places.layout)
   size = @size_with(totals)
   if size >= limit {
     @runs_of[election.into] = unjoined
@@ -171,65 +156,13 @@ pub fn Ledger.enter(edit self, places: Places, census: Census, trial: Trial, lim
   true
 }
 
-// Joins the runs that meet, and returns those of the merged kind.
-fn Ledger.join_runs(
-  edit self,
-  places: Places,
-  census: Census,
-  election: Election,
-) -> List<LevelRuns> {
-  claim identical(@run_ends.as_kept(), (old @run_ends).as_kept())
-
-  var beginnings = List<Pick>()
-  for id in election.border {
-    group = census.groups.all[id]
-    other = if group.kind == election.from { election.into } else { election.from }
-    if group.neighbors.west() == other { beginnings.push(Pick { group: id }) }
-  }
-
-  windows = census.groups.pick_windows(beginnings)
-  var runs = @run_ends.levels.map(level => -level.marks)
-  var ends = places.cells_of(windows, 1)
-  places.add_wraps(
-    census.standings.kinds[election.from].tiles,
-    census.standings.kind_of,
-    election.into,
-    edit ends,
-  )
-  @run_ends.flip_all(places.layout, ends)
-
-  for kind in [election.from, election.into] {
-    for count in @runs_of[kind] { runs[count.level] += count.runs }
-  }
-
-  var joined = List<LevelRuns>()
-  for level, left in @run_ends.levels {
-    count = runs[level] + left.marks
-    if count > 0 { joined.push(LevelRuns { level, runs: count }) }
-  }
-
-  joined
-}
-
-// Changes the shapes' rules, and the exceptions wherever another tile is painted.
-fn Ledger.change_rules(
-  edit self,
-  edit totals: Totals,
-  places: Places,
-  census: Census,
-  election: Election,
-  changes: Changes,
-) {
-  claim identical(@exceptions.as_kept(), (old @exceptions).as_kept())
-
+fn Ledger.change_shapes(self, edit totals: Totals, census: Census, election: Election) {
   for kind in [election.from, election.into] {
     count = census.standings.kinds[kind]
     totals.shape_bits -= @shape_rule_bits(count.shapes.map(shape => shape.leader), count.usual)
   }
 
   totals.shape_bits += @shape_rule_bits(election.leaders, election.usual)
-  windows = census.groups.pick_windows(changes.repainted)
-  @exceptions.flip_all(places.layout, places.cells_of(windows, 0))
 }
 
 fn Ledger.shape_rule_bits(self, leaders: [Tally], usual: Tally) -> Int {

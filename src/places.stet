@@ -4,7 +4,7 @@ part proofs/places
 import ./gaps { Layout }
 import ./groups { GroupId, is_numbering }
 import ./pattern { Kind, center }
-import ./survey { Survey, TileId }
+import ./survey { Survey, TileId, Window }
 
 // A span is a few cells in a row with one window. It's stored as its start * 256 + its length - 1.
 const longest_span = 256
@@ -68,6 +68,25 @@ pub spec fn is_wrap(survey: Survey, layout: Layout, position: Int) -> Bool {
   if not layout.has_cell(position) or at >= survey.levels.size { return false }
   next = position + 1 - layout.levels[at].start
   next < layout.levels[at].cells and next % survey.levels[at].width == 0
+}
+
+pub spec fn Places.window(self, position: Int) -> Window? {
+  @survey.windows.get(window_at(@survey, @layout, position))
+}
+
+pub proof fn Places.has_window(self, at: Int, cell: Int) {
+  spec level = @survey.levels[at]
+  spec position = @layout.levels[at].start + cell
+
+  require 0 <= at < @survey.levels.size, 0 <= cell < @survey.levels[at].windows.size
+
+  claim position < @layout.size()
+    and @layout.level_at(position) == at
+    and @layout.has_cell(position)
+  claim level.windows[cell] < @survey.windows.size
+    and window_at(@survey, @layout, position) == level.windows[cell]
+
+  @layout.has_cells()
 }
 
 pub fn Places.of(survey: Survey, numbers: [GroupId]) -> Places {
