@@ -21,9 +21,9 @@ import ./sizes {
   names_in, pack_bytes, palette_bits, palette_code, rule_bits, run_ends, runs_ended, shape_bits,
   width_of,
 }
-import ./sums { have_no_repeats, sum_by_keys, sum_in_any_order }
+import ./sums { sum_by_keys, sum_in_any_order }
 import ./survey { Survey, SurveyedLevel, TileId, Window }
-import ./view { View, patterns_are_under, view_of }
+import ./view { View, patterns_are_under, sorted_is_ranking, view_of }
 
 data LearnedKind { kind: Kind, uses: List<Uses>, rules: KindRules, runs: Int }
 

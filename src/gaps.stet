@@ -5,7 +5,7 @@ part proofs/gaps
 
 import ./codes { Order, bits_for, lowest_bit, number_bits, zeros_are_bits }
 import ./format
-import ./sizes { gap_bits, gap_order_for, gap_start }
+import ./sizes { gap_bits, gap_order_for, gap_start, no_gaps }
 
 // Gives every cell of every level a *position*. Each level begins a new word of 64.
 pub type Layout { pub readonly levels: List<Extent>, level_of_word: List<u32> }

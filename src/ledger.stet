@@ -1,38 +1,23 @@
 // The exact size of the complete pack, without writing it. This follows encode.stet bit for bit,
 // and changes only what a merge changes.
-import ./census { Census, is_listed }
+import ./census { Census }
 import ./changes { Changes, ExactSizes }
-import ./codes { Order, index_bits, number_bits }
-import ./election { Election }
-import ./encode { best_kind_order, fixed_front_bits, pack_size }
+import ./codes { index_bits, number_bits }
+import ./encode { fixed_front_bits, pack_size }
 import ./format
 import ./gaps { Gaps }
 import ./grouping { Grouping }
-import ./groups { Tally }
 import ./marks { LevelRuns, find_runs, join_runs, no_exceptions, repaint, start_of }
-import ./pattern { Kind, west }
 import ./places { Places }
-import ./survey { Survey, TileId }
+import ./ranking { Ranked, Ranking, shape_rule_bits }
+import ./survey { Survey }
 import ./trial { Trial }
-
-// A kind, in the order that the pack numbers them.
-data Ranked { kind: Kind, usual: TileId, runs: Int, code_bits: Int = 0 }
-
-fn Ranked.key(self) -> (Int, TileId) { (-@runs, @usual) }
-
-// The part of the ledger that a trial replaces whole.
-data Totals {
-  ranking: List<Ranked>,
-  kind_order: Order = 0,
-  kind_code_bits: List<Int>,  // by level
-  shape_bits: Int,
-}
 
 pub type Ledger {
   pub readonly size: Int = 0,  // in bytes
   fixed_bits: Int,
   tile_bits: Int,
-  totals: Totals,
+  ranking: Ranking,
   exact: ExactSizes,
   runs_of: List<List<LevelRuns>>,  // by kind
   run_ends: Gaps,
@@ -47,53 +32,33 @@ pub fn Ledger.new(survey: Survey, places: Places) -> Ledger {
   claim result.is_at_rest()
 
   tile_bits = index_bits(survey.palette.size)
-  var ranking = List<Ranked>()
-  for tile, windows in survey.windows_of {
-    runs = windows.sum(window => if window.tiles[west] == tile { 0 } else { window.cells })
-    ranking.push(Ranked { kind: u16(tile), usual: u16(tile), runs })
-  }
-
   spec view = start_of(survey)
   (run_ends, runs_of) = find_runs(survey, places, proof_only(view))
   var ledger = Ledger {
     fixed_bits: fixed_front_bits(survey),
     tile_bits,
-    totals: Totals {
-      ranking: [],
-      kind_code_bits: List.filled(survey.levels.size, 0),
-      shape_bits: survey.palette.size * (tile_bits + number_bits(0, 0)),
-    },
+    ranking: Ranking.new(survey, proof_only(view), runs_of),
     exact: ExactSizes { counts: List.filled(survey.palette.size, 0) },
     runs_of,
     run_ends,
     exceptions: no_exceptions(places, proof_only(view)),
   }
 
-  ledger.totals.ranking = ranking.sorted_by(ranked => ranked.key())
-  ledger.totals.assign_codes(ledger.runs_of)
-  ledger.size = ledger.size_with(ledger.totals)
+  ledger.size = ledger.size_with(ledger.ranking)
   ledger
 }
 
-// Gives each kind the code for its rank.
-fn Totals.assign_codes(edit self, runs_of: [List<LevelRuns>]) {
-  @kind_order = best_kind_order(@ranking.map(ranked => ranked.runs))
-  for number, edit ranked in @ranking {
-    more = number_bits(number, @kind_order) - ranked.code_bits
-    if more == 0 { continue }
-    ranked.code_bits += more
-    for count in runs_of[ranked.kind] { @kind_code_bits[count.level] += more * count.runs }
+fn Ledger.size_with(self, ranking: Ranking) -> Int {
+  kind_count = ranking.kinds.size
+  var body = 0, front = @fixed_bits + @exact.bits
+  for ranked in ranking.kinds {
+    front += ranked.shape_bits + number_bits(@exact.counts[ranked.kind], 0)
   }
-}
 
-fn Ledger.size_with(self, totals: Totals) -> Int {
-  kind_count = totals.ranking.size
-  var body = 0, front = @fixed_bits + totals.shape_bits + @exact.bits
-  for ranked in totals.ranking { front += number_bits(@exact.counts[ranked.kind], 0) }
-  front += number_bits(kind_count, 0) + number_bits(totals.kind_order, 0)
+  front += number_bits(kind_count, 0) + number_bits(ranking.order, 0)
   front += @exact.kinds_named * index_bits(kind_count + 1)
   for at, exceptions in @exceptions.levels {
-    bits = totals.kind_code_bits[at]
+    bits = ranking.code_bits[at]
       + @run_ends.levels[at].bits
       + number_bits(exceptions.marks, 0)
       + exceptions.bits
@@ -113,35 +78,25 @@ pub fn Ledger.enter(edit self, places: Places, census: Census, trial: Trial, lim
   claim if result { @size < limit } else { identical(self, old self) }
 
   election = trial.election
-  var totals = copy @totals
+  spec joining = election.joining(census)
   changes = Changes.of(census, trial)
   @exact.change(changes, 1, @tile_bits)
-  @change_shapes(edit totals, census, election)
-  repaint(edit @exceptions, places, census, changes, proof_only(election.joining(census)))
+  repaint(edit @exceptions, places, census, changes, proof_only(joining))
   (met, joined) = join_runs(edit @run_ends, @runs_of, places, census, election)
-  runs = totals.ranking.sum(
-    ranked => if ranked.kind == election.from or ranked.kind == election.into {
-      ranked.runs
-    } else {
-      0
-    }
-  ) - met
-
-  // The merged kind starts with no code, and takes the place of both.
-  for ranked in totals.ranking {
-    if ranked.kind != election.from and ranked.kind != election.into { continue }
-    for count in @runs_of[ranked.kind] {
-      totals.kind_code_bits[count.level] -= ranked.code_bits * count.runs
-    }
+  (rest, runs) =
+    @ranking.without(election.from, election.into, @runs_of, proof_only(joining.before))
+  merged = Ranked {
+    kind: election.into,
+    usual: election.usual.tile,
+    runs: runs - met,
+    shape_bits: shape_rule_bits(election.usual, election.leaders, @tile_bits, proof_only(joining)),
   }
 
-  totals.ranking.retain(ranked => ranked.kind != election.from and ranked.kind != election.into)
-  merged = Ranked { kind: election.into, usual: election.usual.tile, runs }
-  totals.ranking.insert(totals.ranking.partition_point(other => other.key() < merged.key()), merged)
+  var ranking = rest
   unjoined = replace(edit @runs_of[election.into], joined)
-  totals.assign_codes(@runs_of)
+  ranking.add(merged, @runs_of, proof_only(old @runs_of), proof_only(joining))
 
-  size = @size_with(totals)
+  size = @size_with(ranking)
   if size >= limit {
     @runs_of[election.into] = unjoined
     @exact.change(changes, -1, @tile_bits)
@@ -150,28 +105,8 @@ pub fn Ledger.enter(edit self, places: Places, census: Census, trial: Trial, lim
     return false
   }
 
-  (@size, @totals, @runs_of[election.from]) = (size, totals, [])
+  (@size, @ranking, @runs_of[election.from]) = (size, ranking, [])
   @run_ends.keep(proof_only(places.layout))
   @exceptions.keep(proof_only(places.layout))
   true
-}
-
-fn Ledger.change_shapes(self, edit totals: Totals, census: Census, election: Election) {
-  for kind in [election.from, election.into] {
-    count = census.standings.kinds[kind]
-    totals.shape_bits -= @shape_rule_bits(count.shapes.map(shape => shape.leader), count.usual)
-  }
-
-  totals.shape_bits += @shape_rule_bits(election.leaders, election.usual)
-}
-
-fn Ledger.shape_rule_bits(self, leaders: [Tally], usual: Tally) -> Int {
-  var bits = @tile_bits, listed = 0, next = 0
-  for shape, leader in leaders {
-    if not is_listed(leader, usual) { continue }
-    bits += number_bits(shape - next, format.shape_gap_order) + @tile_bits
-    (listed, next) = (listed + 1, shape + 1)
-  }
-
-  bits + number_bits(listed, 0)
 }

@@ -31,6 +31,12 @@ pub spec fn are_runs(counts: [LevelRuns], survey: Survey, view: View, kind: Int)
   }
 }
 
+pub spec fn have_runs(runs_of: [List<LevelRuns>], survey: Survey, view: View) -> Bool {
+  runs_of.size == view.kinds.size and every kind, counts in runs_of {
+    not view.has_kind(kind) or are_runs(counts, survey, view, kind)
+  }
+}
+
 // Whether the marks are the last cells of the runs.
 pub spec fn are_run_ends(marks: Gaps, places: Places, view: View) -> Bool {
   opaque

@@ -249,3 +249,8 @@ pub spec fn gap_bits(marks: [Bool], end: Int, order: Order) -> Int {
   gap_bits(marks, end - 1, order)
     + if marks[end - 1] { bits_for(end - 1 - gap_start(marks, end - 1), order) } else { 0 }
 }
+
+pub proof fn no_gaps(marks: [Bool], end: Int, order: Order) {
+  require 0 <= end <= marks.size, every is_marked in marks { not is_marked }
+  claim gap_bits(marks, end, order) == 0
+}

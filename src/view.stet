@@ -3,6 +3,7 @@
 import ./grouping { are_apart, pattern_under }
 import ./learn { Situation, min_exact_gain }
 import ./pattern { Kind, Pattern, center, outside, shape_of, west }
+import ./sums { have_no_repeats }
 import ./survey { Survey, Window, are_windows }
 
 // The levels' windows, as they look with each tile in some kind.
@@ -172,6 +173,23 @@ pub proof fn View.has_one_ranking(self, first: [Kind], second: [Kind]) {
   prove is_permutation(first, second)
 
   permutation_sorted(first, second, (a, b) => @precedes(a, b))
+}
+
+pub proof fn sorted_is_ranking(view: View, used: [Kind], sorted: [Kind]) {
+  require is_permutation(sorted, used),
+    every kind: Kind { used.count_of(kind) == Int(view.has_kind(kind)) }
+  require every later in 0..sorted.size {
+    every at in 0..later { not view.precedes(sorted[later], sorted[at]) }
+  }
+
+  claim view.is_ranking(sorted)
+
+  prove every kind: Kind { sorted.count_of(kind) == used.count_of(kind) } by {
+    permutation_count_of(sorted, used, kind)
+  }
+
+  have_no_repeats(sorted)
+  prove every kind in sorted { view.kinds.get(view.usual(kind)) == kind }
 }
 
 // A tile only has votes where some window gives it them.

@@ -203,20 +203,3 @@ proof fn runs_are_views(
 
   unfold view.runs(kind)
 }
-
-proof fn sorted_is_ranking(view: View, used: [Kind], sorted: [Kind]) {
-  require is_permutation(sorted, used),
-    every kind: Kind { used.count_of(kind) == Int(view.has_kind(kind)) }
-  require every later in 0..sorted.size {
-    every at in 0..later { not view.precedes(sorted[later], sorted[at]) }
-  }
-
-  claim view.is_ranking(sorted)
-
-  prove every kind: Kind { sorted.count_of(kind) == used.count_of(kind) } by {
-    permutation_count_of(sorted, used, kind)
-  }
-
-  have_no_repeats(sorted)
-  prove every kind in sorted { view.kinds.get(view.usual(kind)) == kind }
-}

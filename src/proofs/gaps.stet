@@ -30,11 +30,6 @@ spec fn LevelGaps.follows(self, marks: [Bool], fixed_order: Order?) -> Bool {
     and (@effort > 0 or @counts(marks, fixed_order))
 }
 
-proof fn no_gaps(marks: [Bool], end: Int, order: Order) {
-  require 0 <= end <= marks.size, every is_marked in marks { not is_marked }
-  claim gap_bits(marks, end, order) == 0
-}
-
 proof fn flipped_word(word: u64, bit: Int) {
   require 0 <= bit < 64
   claim every other in 0..64 {
