@@ -1,46 +1,44 @@
 // One plan's grouping so far, and the size of its pack. Its fields can only be changed here, so
-// whatever the search proposes, kinds only merge two at a time, and only when the size falls.
+// whatever the search proposes, kinds only merge two at a time, and only when the pack shrinks.
 import ./census { Census }
-import ./grouping { Grouping, Merge, are_apart, is_same_partition, joined }
+import ./encode { encode }
+import ./grouping { Grouping, Merge, is_same_partition }
 import ./ledger { Ledger }
 import ./places { Places }
 import ./trial { Trial }
 
+// The ledger has the same grouping, but calls each kind what the census does.
 pub type Best { pub readonly grouping: Grouping, pub readonly ledger: Ledger }
-  claim @ledger.is_at_rest()
+  claim is_same_partition(@grouping.kinds, @ledger.grouping.kinds)
 
-// Starts with every tile in a kind of its own, as a new ledger does.
-pub fn Best.new(tile_count: Size, take ledger: Ledger) -> Best {
-  proved require ledger.is_at_rest()
-  claim result.grouping.kinds.size == tile_count and are_apart(result.grouping.kinds)
+pub fn Best.new(take ledger: Ledger) -> Best {
+  claim identical(result.ledger, ledger) and result.grouping == ledger.grouping
 
-  Best { grouping: Grouping.apart(tile_count), ledger }
+  Best { grouping: copy ledger.grouping, ledger }
 }
 
-// Whether the census has counted the rules of this grouping, whatever it calls the kinds.
-pub spec fn Best.agrees_with(self, census: Census) -> Bool {
-  is_same_partition(@grouping.kinds, census.standings.kind_of)
-}
-
-// Whether it will have, once it has made the merge that's on trial.
-pub spec fn Best.will_agree_with(self, census: Census, trial: Trial) -> Bool {
-  is_same_partition(
-    @grouping.kinds,
-    joined(census.standings.kind_of, trial.election.from, trial.election.into),
-  )
-}
-
-// Adopts a merge if the ledger finds that the complete pack is smaller with it, and returns whether
-// it did. The trial has to have been extended to the neighbors.
+// Adopts a merge if the complete pack is smaller with it, and returns whether it did.
 pub fn Best.offer(edit self, merge: Merge, places: Places, census: Census, trial: Trial) -> Bool {
+  spec joining = trial.election.joining(census)
   require @grouping.keeps_apart(merge)
-  proved require @agrees_with(census), trial.is_of(merge, census)
+  proved require identical(places, @ledger.places), @ledger.agrees_with(census)
+  proved require trial.is_of(merge, census), trial.is_extended(census)
   claim if result {
     @grouping == (old @grouping).merged(merge)
       and @ledger.size < old @ledger.size
-      and @will_agree_with(census, trial)
+      and identical(@ledger.places, places)
+      and @ledger.view() == joining.after()
   } else {
     identical(self, old self)
+  }
+
+  // It's the packs that `encode` would write that decide.
+  claim if encode(places.survey, old @ledger.grouping) returns before {
+    if encode(places.survey, Grouping { kinds: joining.after().kinds }) returns after {
+      result == (after.size < before.size)
+    }
+  } by {
+    (old @ledger).has_written_size()
   }
 
   size = @ledger.size

@@ -65,13 +65,6 @@ pub spec fn is_start(view: View, survey: Survey) -> Bool {
     and are_apart(view.kinds)
 }
 
-pub spec fn start_of(survey: Survey) -> View {
-  View {
-    windows: survey.windows,
-    kinds: range_list(0, survey.palette.size).map(tile => u16.wrap(tile)),
-  }
-}
-
 pub fn no_exceptions(places: Places, view: ProofOnly<View>) -> Gaps {
   proved require is_start(view, places.survey)
   claim result.is_kept() and are_exceptions(result, places, view) by {
@@ -391,4 +384,31 @@ inline fn find_beginnings(census: Census, election: Election) -> (Int, List<Pick
 
   proof beginnings_add_up(groups, election.border, joining)
   (cells, beginnings)
+}
+
+pub fn keep_marks(
+  edit ends: Gaps,
+  edit exceptions: Gaps,
+  places: ProofOnly<Places>,
+  view: ProofOnly<View>,
+) {
+  proved require are_run_ends(ends, places, view), are_exceptions(exceptions, places, view)
+  claim ends.is_kept() and are_run_ends(ends, places, view) by {
+    unfold are_run_ends(old ends, places, view)
+    unfold are_run_ends(ends, places, view)
+  }
+
+  claim exceptions.is_kept() and are_exceptions(exceptions, places, view) by {
+    unfold are_exceptions(old exceptions, places, view)
+    unfold are_exceptions(exceptions, places, view)
+  }
+
+  prove ends.is_settled(places.layout) by { unfold are_run_ends(ends, places, view) }
+  prove exceptions.is_settled(places.layout) by { unfold are_exceptions(exceptions, places, view) }
+  ends.keep(proof_only(places.layout))
+  exceptions.keep(proof_only(places.layout))
+  prove every extent in places.layout.levels {
+    ends.marks(extent) == (old ends).marks(extent)
+      and exceptions.marks(extent) == (old exceptions).marks(extent)
+  }
 }

@@ -14,7 +14,7 @@ import ./sizes {
 }
 import ./standings { are_leaders }
 import ./survey { Survey, TileId }
-import ./view { sorted_is_ranking }
+import ./view { View, sorted_is_ranking }
 
 pub data Ranked { kind: Kind, usual: TileId, runs: Int, shape_bits: Int, code_bits: Int = 0 }
 
@@ -316,6 +316,18 @@ pub fn shape_rule_bits(
   }
 
   tile_bits + number_bits(count, 0) + gaps + count * tile_bits
+}
+
+pub proof fn Ranking.needs_no_other_runs(self, view: View, runs_of: [List<LevelRuns>], gone: Kind) {
+  require @is_of(view, runs_of), not view.has_kind(gone), gone < runs_of.size
+  claim @is_of(view, runs_of.with_item_at(gone, []))
+
+  unfold @is_of(view, runs_of)
+  prove every at, ranked in @kinds { ranked.kind != gone } by {
+    prove labels_of(@kinds)[at] == ranked.kind and labels_of(@kinds).count_of(ranked.kind) > 0
+  }
+
+  unfold @is_of(view, runs_of.with_item_at(gone, []))
 }
 
 // What a ranking stands for in the size of a pack.

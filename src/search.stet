@@ -3,9 +3,10 @@ import parallel
 import ./best { Best }
 import ./census { Census }
 import ./encode { encode }
-import ./grouping { Grouping, Merge, are_apart }
+import ./grouping { Grouping, Merge }
 import ./groups { number_windows }
 import ./ledger { Ledger }
+import ./marks { have_one_survey }
 import ./pattern { Kind }
 import ./places { Places }
 import ./prices { Cost, RunPrices }
@@ -43,7 +44,7 @@ pub fn search(survey: Survey) -> Found {
 
   best =
     follow_plans(survey).min_by(plan => plan.ledger.size) else panic("there's at least one plan")
-  packed = encode(survey, best.grouping)
+  packed = encode(survey, best.ledger.grouping)
   if packed.size != best.ledger.size { panic("the pack isn't the size that the search worked out") }
   Found { grouping: best.grouping, packed }
 }
@@ -85,19 +86,22 @@ type Search {
   bar: F64 = 0.0,        // the last round's, which is a guess at the next one's
   conflicts: List<Int>,  // by border, the most that a trial has found
 }
+  claim have_one_survey(@census, @best.ledger.places)
   claim if @is_census_behind {
-    @best.will_agree_with(@census, @trial)
+    @trial.is_extended(@census) and @best.ledger.view() == @trial.election.joining(@census).after()
   } else {
-    @best.agrees_with(@census)
+    @best.ledger.view() == @census.view()
   }
 
+spec fn Search.is_in(self, places: Places) -> Bool { identical(@best.ledger.places, places) }
+
 fn Search.new(take census: Census, take ledger: Ledger) -> Search {
-  proved require ledger.is_at_rest(), are_apart(census.standings.kind_of)
-  claim not result.is_census_behind
+  proved require ledger.agrees_with(census)
+  claim not result.is_census_behind and identical(result.best.ledger, ledger)
 
   Search {
     trial: Trial(census.standings.kinds.size),
-    best: Best(census.standings.kind_of.size, ledger),
+    best: Best(ledger),
     refused: Set(),
     conflicts: List.filled(census.borders.all.size, 0),
     census,
@@ -128,8 +132,8 @@ fn Round.gain(self, first: Kind, second: Kind, cost: Cost) -> F64 {
 
 // Returns whether any merge was made.
 fn Search.run_round(edit self, places: Places, run_bits: F64, held_back: TileId?) -> Bool {
-  proved require not @is_census_behind
-  claim not @is_census_behind
+  proved require not @is_census_behind, @is_in(places)
+  claim not @is_census_behind and @is_in(places) and @best.ledger.size <= old @best.ledger.size
 
   // Kinds are only merged once the ledger has found that the complete pack shrinks.
   claim before Census.merge(_, _) { last Search.offer returned true }
@@ -191,8 +195,10 @@ fn Search.find_first_merge(
   round: Round,
   edit queue: Heap<Candidate>,
 ) -> Candidate? {
-  proved require not @is_census_behind
+  proved require not @is_census_behind, @is_in(places)
   claim @is_census_behind == (result is not none)
+    and @is_in(places)
+    and @best.ledger.size <= old @best.ledger.size
 
   loop {
     var next = try queue.pop(Candidate.outranks)
@@ -211,7 +217,7 @@ fn Search.find_first_merge(
 // Puts a merge on trial, and returns whether its gain is over the bar as things stand.
 fn Search.still_clears(edit self, round: Round, merge: Merge, bar: F64) -> Bool {
   proved require not @is_census_behind
-  claim if result { @trial.is_of(merge, @census) }
+  claim if result { @trial.is_of(merge, @census) and @trial.is_weighed(@census) }
 
   (first, second) = @kinds_of(merge)
   first != second
@@ -245,7 +251,7 @@ fn Candidate.sharpen(
   last: Step,
   bar: F64,
 ) -> Bool {
-  claim if result { trial.is_of(@merge, census) }
+  claim if result { trial.is_of(@merge, census) and trial.is_weighed(census) }
 
   if @step == last or @gain <= bar { return false }
   (first, second) =
@@ -291,8 +297,11 @@ fn Search.attempt(self, merge: Merge) -> Attempt {
 // Adopts the merge that's on trial, if the complete pack is smaller with it. Returns whether it
 // did.
 fn Search.offer(edit self, places: Places, merge: Merge) -> Bool {
-  proved require not @is_census_behind, @trial.is_of(merge, @census)
-  claim @is_census_behind == result
+  proved require not @is_census_behind,
+    @is_in(places),
+    @trial.is_of(merge, @census),
+    @trial.is_weighed(@census)
+  claim @is_census_behind == result and @is_in(places)
   claim if result { @best.ledger.size < old @best.ledger.size } else { identical(@best, old @best) }
   claim identical(@census, old @census)
 
@@ -306,7 +315,7 @@ fn Search.offer(edit self, places: Places, merge: Merge) -> Bool {
 // Brings the census up to date with the merge that has just been adopted.
 fn Search.make(edit self, edit round: Round) {
   proved require @is_census_behind
-  claim not @is_census_behind
+  claim not @is_census_behind and identical(@best, old @best)
 
   into = @trial.election.into
   @census.merge(@trial)
