@@ -288,7 +288,7 @@ pub fn Borders.join(edit self, from: Kind, into: Kind, groups: Groups) -> List<G
   }
 
   var moving = List<GroupId>()
-  others = @places[from].keys()
+  (others, places) = (@places[from].keys(), @places[from].values())
   for at, other in others {
     invariant every a: Kind { @place(from, a) is none or others[at..].has(a) }
     invariant every a: Kind {
@@ -318,6 +318,7 @@ pub fn Borders.join(edit self, from: Kind, into: Kind, groups: Groups) -> List<G
         or @is_handed_over(old self, a, from, into, groups, moving)
     }
 
+    if places.get(at + 8) is some(later) { @all.prefetch(later) }
     if other == into {
       _ = @remove(from, into)
     } else {
@@ -443,8 +444,7 @@ fn Borders.remove(edit self, first: Kind, second: Kind) -> (u32, Border) {
     }
   }
 
-  place = @find(first, second)
-  @places[first].swap_remove(second)
+  place = @places[first].swap_remove(second) else panic("only a border that's there is removed")
   @places[second].swap_remove(first)
   (place, replace(edit @all[place], Border { ends: proof_only(pair_of(first, second)) }))
 }
@@ -466,8 +466,8 @@ fn Borders.find_or_put(edit self, first: Kind, second: Kind, spare: u32) -> u32 
     }
   }
 
-  if @places[first].get(second) is some(place) { return place }
-  @places[first][second] = spare
+  place = copy @places[first].get_or_insert(second, spare)
+  if place != spare { return place }
   @places[second][first] = spare
   @all[spare].ends = proof_only(pair_of(first, second))
   spare
@@ -523,10 +523,36 @@ simd fn sort_out(
         + if groups.has(id) and groups.all[id].kind == other { given.count_of(id) } else { 0 }
   }
 
-  groups.select(
-    given,
-    edit listed,
-    group => not ((group.kind == other) & group.neighbors.has(into)),
-  )
-  groups.select(given, edit moving, group => group.kind == other)
+  start = moving.size
+  groups.select(given, edit moving, _ => true)
+  spec live = moving[start..]
+  prove moving == old moving + live
+  prove every id: GroupId {
+    live.count_of(id) == if groups.has(id) { given.count_of(id) } else { 0 }
+  }
+
+  var kept = start
+  for at in start..moving.size {
+    invariant start <= kept <= at and moving.size == start + live.size
+    invariant every later in at..moving.size { moving[later] == live[later - start] }
+    invariant every id: GroupId {
+      (pattern, done) = (groups.pattern(id), live[..at - start].count_of(id))
+      moving[..kept].count_of(id)
+          == (old moving).count_of(id) + (if pattern[center] == other { done } else { 0 })
+        and listed.count_of(id)
+          == (old listed).count_of(id)
+            + if pattern[center] == other and sees(pattern, into) { 0 } else { done }
+    }
+
+    id = moving[at]
+    group = groups.all[id]
+    is_listed_already = (group.kind == other) & group.neighbors.has(into)
+    if not is_listed_already { listed.push(id) }
+    spec before = moving[..kept]
+    moving[kept] = id
+    prove moving[..kept] == before and moving[..kept + 1] == before + [id]
+    kept += Int(group.kind == other)
+  }
+
+  moving.truncate(kept)
 }

@@ -321,6 +321,7 @@ simd fn move_all(
       prefetch_moves(groups, ids[at..].first_items(batch_size), election)
     }
 
+    if ids.get(at + batch_size) is some(later) { groups.all.prefetch(later) }
     move(edit groups, edit shelves, edit costs, standings, prices, election, id, start)
   }
 }

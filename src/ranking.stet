@@ -16,7 +16,7 @@ import ./standings { are_leaders }
 import ./survey { Survey, TileId }
 import ./view { View, sorted_is_ranking }
 
-pub data Ranked { kind: Kind, usual: TileId, runs: Int, shape_bits: Int, code_bits: Int = 0 }
+pub data Ranked { kind: Kind, usual: TileId, runs: Size, shape_bits: Int, code_bits: Int = 0 }
 
 fn Ranked.key(self) -> (Int, TileId) { (-@runs, @usual) }
 

@@ -3,13 +3,14 @@ import parallel
 import ./best { Best }
 import ./census { Census }
 import ./encode { encode }
-import ./grouping { Grouping, Merge }
+import ./grouping { Grouping, Merge, are_apart, is_same_partition }
 import ./groups { number_windows }
 import ./ledger { Ledger }
-import ./marks { have_one_survey }
+import ./marks { have_one_survey, is_start }
 import ./pattern { Kind }
 import ./places { Places }
 import ./prices { Cost, RunPrices }
+import ./sizes { is_pack_size, pack_has_one_size }
 import ./survey { Survey, TileId }
 import ./trial { Trial }
 
@@ -41,6 +42,7 @@ pub data Found { grouping: Grouping, packed: List<u8> }
 
 pub fn search(survey: Survey) -> Found {
   proved require survey.is_sound()
+  claim is_within_first_size(survey, result.packed.size)
 
   best =
     follow_plans(survey).min_by(plan => plan.ledger.size) else panic("there's at least one plan")
@@ -51,6 +53,9 @@ pub fn search(survey: Survey) -> Found {
 
 fn follow_plans(survey: Survey) -> List<Best> {
   proved require survey.is_sound()
+  claim every best in result {
+    identical(best.ledger.places.survey, survey) and is_within_first_size(survey, best.ledger.size)
+  }
 
   numbers = number_windows(survey)
   (census, (places, ledger)) = parallel.both_complete(
@@ -62,18 +67,62 @@ fn follow_plans(survey: Survey) -> List<Best> {
     },
   )
 
+  spec first_size = ledger.size
+  prove is_pack_size(survey, ledger.grouping.kinds, first_size) and is_start(ledger.view(), survey)
+  spec apart = ledger.grouping.kinds
   backdrop = census.standings.kinds.find_max_by(kind => kind.usual.cells).map(tile => u16(tile))
   var searches = parallel.filled_by(plans.size - 1, _ => Search.new(census, ledger))
   searches.push(Search.new(census, ledger))
-  searches.parallel_each((at, edit search) => {
-    for stage in plans[at] {
-      search.refused.clear()
-      held_back = if stage.holds_backdrop { backdrop } else { none }
-      while search.run_round(places, stage.run_bits, held_back) {}
-    }
-  })
+  prove every search in searches {
+    not search.is_census_behind and search.is_in(places) and search.best.ledger.size == first_size
+  }
+
+  searches.parallel_each((at, edit search) => search.follow(plans[at], places, backdrop))
+  prove every search in searches {
+    search.is_in(places) and search.best.ledger.size <= first_size
+  }
+
+  prove every search in searches { is_within_first_size(survey, search.best.ledger.size) } by {
+    is_no_larger(survey, apart, first_size, search.best.ledger.size)
+  }
 
   searches.map(search => search.best)
+}
+
+// Whether a size is at most that of the pack with every tile in a kind of its own.
+pub spec fn is_within_first_size(survey: Survey, size: Int) -> Bool {
+  opaque
+
+  every kinds: List<Kind> {
+    every plain: Int {
+      if kinds.size == survey.palette.size
+          and are_apart(kinds)
+          and is_pack_size(survey, kinds, plain) {
+        size <= plain
+      }
+    }
+  }
+}
+
+proof fn is_no_larger(survey: Survey, apart: [Kind], first_size: Int, size: Int) {
+  require apart.size == survey.palette.size,
+    are_apart(apart),
+    is_pack_size(survey, apart, first_size),
+    size <= first_size
+  claim is_within_first_size(survey, size)
+
+  prove every kinds: List<Kind> {
+    every plain: Int {
+      if kinds.size == apart.size and are_apart(kinds) and is_pack_size(survey, kinds, plain) {
+        plain == first_size
+      }
+    }
+  } by {
+    prove kinds == apart
+    pack_has_one_size(survey, apart, plain, first_size)
+  }
+
+  unfold is_within_first_size(survey, size)
 }
 
 // One plan's progress.
@@ -105,6 +154,25 @@ fn Search.new(take census: Census, take ledger: Ledger) -> Search {
     refused: Set(),
     conflicts: List.filled(census.borders.all.size, 0),
     census,
+  }
+}
+
+fn Search.follow(edit self, plan: [Stage], places: Places, backdrop: TileId?) {
+  proved require not @is_census_behind, @is_in(places)
+  claim @is_in(places) and @best.ledger.size <= old @best.ledger.size
+
+  for stage in plan {
+    invariant not @is_census_behind
+      and @is_in(places)
+      and @best.ledger.size <= old @best.ledger.size
+
+    @refused.clear()
+    held_back = if stage.holds_backdrop { backdrop } else { none }
+    while @run_round(places, stage.run_bits, held_back) {
+      invariant not @is_census_behind
+        and @is_in(places)
+        and @best.ledger.size <= old @best.ledger.size
+    }
   }
 }
 

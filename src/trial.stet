@@ -285,7 +285,8 @@ inline fn list_neighbors(census: Census, election: Election, edit moving: List<G
   claim are_moving(moving, census, election, false)
 
   moving.clear()
-  others = census.borders.places[election.from].keys()
+  places = census.borders.places[election.from]
+  others = places.keys()
   for at, other in others {
     invariant every id: GroupId {
       kind = groups.pattern(id)[center]
@@ -296,8 +297,9 @@ inline fn list_neighbors(census: Census, election: Election, edit moving: List<G
     }
 
     prove not others[..at].has(other)
+      and census.borders.place(election.from, other) == places.value_at(at)
     if other == election.into or census.standings.kinds[other].tiles.size == 1 { continue }
-    border = census.borders.all[census.borders.find(election.from, other)]
+    border = census.borders.all[places.value_at(at)]
     census.groups.select(border.groups, edit moving, group => group.kind == other)
   }
 
