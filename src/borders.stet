@@ -69,19 +69,13 @@ pub fn Borders.of(survey: Survey, numbers: [GroupId]) -> Borders {
   var borders = Borders { all: [], places: List.filled(survey.palette.size, Map<Kind, u32>()) }
   var border_with = List.filled(survey.palette.size, no_border)
   for tile, windows in survey.windows_of {
-    invariant borders.places.size == survey.palette.size
-      and every place in border_with { place == no_border }
     invariant every id, window in survey.windows {
       borders.lists_if(window.tiles[center] < tile, numbers[id], window.tiles)
-    } by {
-      unfold borders.lists_if(window.tiles[center] < tile, numbers[id], window.tiles)
     }
 
     proof survey.lists_windows(tile)
     borders.note_places(u16(tile), edit border_with)
     for at, window in windows {
-      invariant borders.places.size == survey.palette.size
-        and borders.has_places(u16(tile), border_with)
       invariant every id, other in survey.windows {
         borders.lists_if(
           other.tiles[center] < tile or windows[..at].has(other),
@@ -98,12 +92,8 @@ pub fn Borders.of(survey: Survey, numbers: [GroupId]) -> Borders {
     borders.forget_places(u16(tile), edit border_with)
   }
 
-  spec found = borders
   borders.shrink()
-  prove every id, window in survey.windows { borders.lists(numbers[id], window.tiles) } by {
-    unfold found.lists_if(true, numbers[id], window.tiles)
-    unfold borders.lists(numbers[id], window.tiles)
-  }
+  prove every id, window in survey.windows { borders.lists(numbers[id], window.tiles) }
 
   borders
 }
@@ -168,11 +158,8 @@ inline fn Borders.add_window(edit self, window: Window, id: GroupId, edit border
     window.tiles[center] != outside
   claim @has_places(window.tiles[center], border_with) and @places.size == old @places.size
   claim @lists_if(true, id, window.tiles) by {
-    unfold @lists_if(true, id, window.tiles)
     prove every other: Kind {
       sees(window.tiles, other) == is_among(window.tiles, 8, other)
-    } by {
-      unfold sees(window.tiles, other)
     }
   }
 
@@ -184,9 +171,6 @@ inline fn Borders.add_window(edit self, window: Window, id: GroupId, edit border
         }
       }
     }
-  } by {
-    unfold @lists_if(is_added, other, pattern)
-    unfold (old self).lists_if(is_added, other, pattern)
   }
 
   tile = window.tiles[center]
@@ -388,12 +372,9 @@ proof fn Borders.has_joined(
     times_moved > 0
   }
 
-  unfold before.lists(id, pattern)
   joined = joined_pattern(pattern, from, into)
   prove every b: Kind {
     @between(into, b).count_of(id) == Int(is_on_border(joined, into, b))
-  } by {
-    cases b == from, b == into
   }
 
   prove every a: Kind {
@@ -402,10 +383,7 @@ proof fn Borders.has_joined(
     }
   } by {
     prove @between(a, b) == @between(b, a)
-    cases a == from or b == from, a == into, b == into
   }
-
-  unfold @lists(id, joined)
 }
 
 // Whether `other` has its groups that saw `from` on its border with `into`, and in `moving`.

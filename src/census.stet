@@ -51,7 +51,6 @@ pub fn Census.of(survey: Survey, numbers: [GroupId]) -> Census {
   claim result.view().windows == survey.windows and result.groups.numbers == numbers
   claim result.standings.kind_of.size == survey.palette.size and are_apart(result.standings.kind_of)
 
-  proof survey.lists_all_windows()
   prices = RulePrices(survey.palette.size)
   ((groups, shelves), (standings, borders, costs)) = parallel.both_complete(
     () => (Groups.of(survey.windows_of, survey.windows, numbers), Shelves.of(survey, numbers)),
@@ -174,9 +173,6 @@ pub fn Census.merge(edit self, trial: Trial) {
   (from, into) = (election.from, election.into)
   others = @borders.join(from, into, @groups)
   @shelves.clear(from)
-  prove is_moving(@groups, @shelves, old @groups, from, into) by {
-    unfold is_moving(@groups, @shelves, old @groups, from, into)
-  }
 
   shape_tiles = copy @standings.shape_tiles[into]
   @standings.join(from, into, election.usual, election.leaders, election.shifts.rows)
@@ -209,16 +205,10 @@ pub fn Census.merge(edit self, trial: Trial) {
     others,
     proof_only(old @groups),
   )
-  prove every id: GroupId { has_moved(@groups, id, from, into) } by {
-    is_still_or_moved(@groups, @shelves, old @groups, from, into, id)
-  }
+  prove every id: GroupId { has_moved(@groups, id, from, into) }
 
   proof all_have_moved(@groups, @borders, @shelves, old @groups, joining)
-  prove are_between_kinds(@borders, joining.after()) by {
-    joining.joins_kinds()
-    unfold are_between_kinds(old @borders, joining.before)
-    unfold are_between_kinds(@borders, joining.after())
-  }
+  prove are_between_kinds(@borders, joining.after()) by { joining.joins_kinds() }
 
   @costs[into].runs = election.runs
   @costs[into].weight += copy @costs[from].weight
@@ -230,7 +220,6 @@ fn note_rules(edit ruled: RuleFilter, trial: Trial, census: ProofOnly<Census>) {
   proved require trial.is_extended(census), ruled.covers(joining.before)
   claim ruled.covers(joining.after())
 
-  proof trial.has_verdicts(census)
   for at, verdict in trial.verdicts {
     invariant every pattern: Pattern { not (old ruled).has(pattern) or ruled.has(pattern) }
     invariant every done in 0..at {
@@ -245,11 +234,7 @@ fn note_rules(edit ruled: RuleFilter, trial: Trial, census: ProofOnly<Census>) {
     not joining.after().has_exact_rule(pattern) or ruled.has(pattern)
   } by {
     trial.has_all_rules(census, pattern)
-    trial.pools.have_places()
-    unfold (old ruled).covers(joining.before)
   }
-
-  prove ruled.covers(joining.after()) by { unfold ruled.covers(joining.after()) }
 }
 
 // Prices the groups again where a shape has a new tile.
@@ -266,16 +251,9 @@ fn change_leaders(
   claim is_moving(groups, shelves, start, election.from, election.into)
 
   for shape, leader in election.leaders {
-    invariant is_moving(groups, shelves, start, election.from, election.into)
-
     before = shape_tiles[shape]
     if before == leader.tile { continue }
-    spec untidy = shelves
     shelves.tidy(election.into, shape, groups)
-    prove is_moving(groups, shelves, start, election.from, election.into) by {
-      unfold is_moving(groups, untidy, start, election.from, election.into)
-      unfold is_moving(groups, shelves, start, election.from, election.into)
-    }
 
     for id in shelves.at(election.into, shape) {
       group = groups.all[id]
@@ -310,13 +288,6 @@ simd fn move_all(
   }
 
   for at, id in ids {
-    invariant is_moving(groups, shelves, start, from, into)
-    invariant every other: GroupId {
-      if ids[..at].count_of(other) > 0 or has_moved(old groups, other, from, into) {
-        has_moved(groups, other, from, into)
-      }
-    }
-
     if at % batch_size == 0 {
       prefetch_moves(groups, ids[at..].first_items(batch_size), election)
     }
@@ -350,10 +321,7 @@ inline fn move(
   spec from = election.from
   spec into = election.into
   proved require is_moving(groups, shelves, start, from, into)
-  claim is_moving(groups, shelves, start, from, into) by {
-    unfold is_moving(old groups, old shelves, start, from, into)
-    unfold is_moving(groups, shelves, start, from, into)
-  }
+  claim is_moving(groups, shelves, start, from, into)
 
   claim every other: GroupId {
     if other == id or has_moved(old groups, other, from, into) {
@@ -361,9 +329,7 @@ inline fn move(
     }
   }
 
-  prove from != into and max(from, into) < outside and groups.have_masks() by {
-    unfold is_moving(groups, shelves, start, from, into)
-  }
+  prove from != into and max(from, into) < outside and groups.have_masks()
 
   group = copy groups.all[id]
   key = group.merged_key(election.from, election.into)

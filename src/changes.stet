@@ -77,7 +77,6 @@ fn new_rules(census: ProofOnly<Census>, trial: Trial) -> List<Pattern> {
       == Int(after.has_exact_rule(pattern) and trial.pools.place(pattern) >= 0)
   }
 
-  proof trial.has_verdicts(census)
   proof trial.pools.have_places()
   var added = List<Pattern>()
   for at, pool in trial.pools.all {
@@ -122,7 +121,6 @@ fn undo_parts(census: Census, trial: Trial) -> (List<Pattern>, List<Pick>) {
   }
 
   proof trial.has_verdicts(census)
-  proof trial.pools.have_places()
   var removed = List<Pattern>(), repainted = List<Pick>()
   for at, part in trial.pools.parts {
     invariant every pattern: Pattern {
@@ -134,7 +132,6 @@ fn undo_parts(census: Census, trial: Trial) -> (List<Pattern>, List<Pick>) {
         }
     }
 
-    invariant every pick in repainted { groups.has(pick.group) }
     invariant every id: GroupId {
       every tile: TileId {
         times_picked(repainted, id, tile)
@@ -164,9 +161,6 @@ fn undo_parts(census: Census, trial: Trial) -> (List<Pattern>, List<Pick>) {
     if joining.before.windows.first_where(window => joining.before.pattern(window) == pattern)
         is some(window) {
       owner = u32(groups.owner(window))
-      prove every part in parts {
-        (groups.pattern(part.group) == pattern) == (part.group == owner)
-      }
 
       prove parts.count(part => groups.pattern(part.group) == pattern) == trial.pools.times(owner)
     }
@@ -243,9 +237,7 @@ spec fn Changes.gain(self, amount: fn(Pattern) -> Int) -> Int {
 fn ExactSizes.add(edit self, rules: [Pattern], sign: Sign, tile_bits: Int) {
   claim @exceed(old self, rules, sign, tile_bits)
 
-  for at, pattern in rules {
-    invariant @exceed(old self, rules[..at], sign, tile_bits)
-
+  for pattern in rules {
     (flags, names) = measure(pattern)
     @bits += sign * (flags + tile_bits)
     @kinds_named += sign * names

@@ -101,15 +101,13 @@ pub spec fn bits_for(number: Int, order: Order) -> Int {
 }
 
 pub fn number_bits(number: Number, order: Order) -> Int {
-  claim result == bits_for(number, order) by { unfold bits_for(number, order) }
+  claim result == bits_for(number, order)
 
   2 * (number + (1 << order)).bit_width() - 1 - order
 }
 
 pub inline fn put_number(edit writer: Writer, number: Number, order: Order = 0) {
-  claim writer.position() == (old writer).position() + bits_for(number, order) by {
-    unfold bits_for(number, order)
-  }
+  claim writer.position() == (old writer).position() + bits_for(number, order)
 
   code = number + (1 << order)
   bits = code.bit_width() - 1
@@ -131,7 +129,6 @@ pub inline fn read_number(edit reader: Reader, order: Order = 0) -> Number fails
   }
 
   proof {
-    peek_matches(reader)
     zeros_match(reader.peek(), data, reader.position, 57)
     unfold code_at(data, reader.position, order)
   }

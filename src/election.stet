@@ -116,9 +116,7 @@ pub simd fn Election.hold(edit self, census: Census, first: Kind, second: Kind) 
 
 inline fn list_border(census: Census, from: Kind, into: Kind, edit border: List<GroupId>) {
   claim joining.Joining { before: census.view(), from, into }.is_sound()
-  claim is_whole_border(border, census, from, into) by {
-    unfold is_whole_border(border, census, from, into)
-  }
+  claim is_whole_border(border, census, from, into)
 
   proof census.has_border(from, into)
   border.clear()
@@ -136,10 +134,6 @@ inline fn find_usual(standings: Standings, from: Kind, into: Kind) -> Tally {
     standings.have_leaders(from)
     standings.have_leaders(into)
     joining.keeps_totals()
-    joining.joins_kinds()
-    winner = joining.after().usual(into)
-    prove joining.before.beats(:anywhere, result.tile, winner)
-      and joining.after().beats(:anywhere, winner, result.tile)
   }
 
   (lighter, heavier) = (standings.kinds[from].usual, standings.kinds[into].usual)

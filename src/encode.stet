@@ -137,7 +137,6 @@ fn learn_kind(survey: Survey, grouping: Grouping, kind: Kind, tiles: [TileId]) -
   uses = uses_of(tiles, survey.windows_of, grouping)
   rules = learn(uses)
   proof if survey.is_sound() and view.is_sound() and are_members(tiles, grouping.kinds, kind) {
-    prove uses.map(of_tile => of_tile.tile) == tiles
     uses_have_votes(survey, grouping, kind, tiles, uses)
     rules_are_views(rules, uses, view, kind)
     runs_are_views(survey, grouping, kind, tiles, uses)
@@ -148,11 +147,10 @@ fn learn_kind(survey: Survey, grouping: Grouping, kind: Kind, tiles: [TileId]) -
 
 // `runs` has each kind's, in the pack's order.
 pub fn best_kind_order(runs: [Int]) -> Order {
-  claim result == best_order(runs) by { unfold best_order(runs) }
+  claim result == best_order(runs)
 
   var from_here = List.filled(runs.size + 1, 0)
   for number in reverse 0..runs.size {
-    invariant from_here.size == runs.size + 1
     invariant every later in number..runs.size + 1 { from_here[later] == runs[later..].sum() }
 
     from_here[number] = from_here[number + 1] + runs[number]
@@ -212,11 +210,6 @@ fn describe_cells(kinds: [LearnedKind], window_count: Size) -> List<Cell> {
 
   var cells = List.filled(window_count, Cell { kind: 0, tile: 0, is_exception: false })
   for number, learned in kinds {
-    invariant cells.size == window_count
-    invariant every done in kinds[..number] {
-      every uses in done.uses { are_described(uses.sightings, cells, kinds) }
-    }
-
     spec before_kind = cells
     for at, uses in learned.uses {
       invariant keeps_described(cells, before_kind, kinds)
@@ -322,8 +315,6 @@ fn put_neighbors(edit writer: Writer, pattern: Pattern, numbers: Map<Kind, Int>,
   var last_named = outside
   for done, place in neighbors {
     invariant last_named == last_other(pattern, done)
-    invariant writer.position()
-      == start + flag_bits(pattern, done) + names_in(pattern, done) * kind_bits
 
     kind = pattern[place]
     if kind == pattern[center] {
@@ -396,16 +387,10 @@ fn put_runs(edit writer: Writer, windows: [u32], cells: [Cell], kind_order: Orde
 
   var exceptions = List<Int>(), at = 0
   while at < windows.size {
-    invariant 0 <= at <= windows.size
-      and gap_start(run_ends(numbers), at) == at
-      and exceptions == marked(marks, at)
-    invariant writer.position() == (old writer).position() + run_bits(numbers, at, kind_order)
-
     start = at
     kind = cells[windows[at]].kind
     while at < windows.size and cells[windows[at]].kind == kind {
       invariant start <= at <= windows.size and exceptions == marked(marks, at)
-      invariant every cell in start..at { numbers[cell] == kind }
 
       if cells[windows[at]].is_exception { exceptions.push(at) }
       at += 1

@@ -94,7 +94,6 @@ inline fn place_short(
   fewest_bits = 1 + gap_order + tile_bits
   var position = start
   while progress.left >= 2 and position >> 3 <= body.size - 8 {
-    invariant progress.is_at(position, pack, list)
     invariant tiles == with_exceptions(ruled, pack, list, list.count - progress.left)
 
     var word = body.load_le64(position >> 3) >> (position & 7)
@@ -103,7 +102,6 @@ inline fn place_short(
       spec valid = 57 - done * short_bits
 
       invariant progress.is_at(position, pack, list) and progress.left >= 2 - done
-      invariant tiles == with_exceptions(ruled, pack, list, list.count - progress.left)
       invariant word_matches(word, body, position, 0, valid) and position + valid <= 8 * body.size
 
       zeros = word.trailing_zeros()
@@ -117,7 +115,6 @@ inline fn place_short(
       proof {
         short_exception(word, body, position, valid, gap_order, palette.size)
         next_exception(pack, list, list.count - progress.left)
-        low_bits.right_shift_matches(word, body, position, valid, size)
       }
 
       if at >= tiles.size or index >= palette.size { fail :malformed }

@@ -133,14 +133,7 @@ pub inline fn Gaps.flip_all(edit self, layout: Layout, positions: [Size]) {
   claim @is_sound(layout) and identical(@as_kept(), (old self).as_kept())
   claim @is_flipped(old self, layout, positions)
 
-  for at, position in positions {
-    invariant @is_sound(layout) and identical(@as_kept(), (old self).as_kept())
-    invariant every other in 0..layout.size() {
-      @has(other) == ((old self).has(other) != (positions[..at].count_of(other) % 2 == 1))
-    }
-
-    @flip(layout, position)
-  }
+  for position in positions { @flip(layout, position) }
 }
 
 pub inline fn Gaps.flip(edit self, layout: Layout, position: Size) {
@@ -162,7 +155,6 @@ inline fn Gaps.toggle(edit self, position: Size) {
   @words[position >> 6] ^= u64(1) << (position & 63)
   @flipped.push(position)
   proof flipping_twice((old @words)[position >> 6], u64(1) << (position & 63))
-  proof flipped_word((old @words)[position >> 6], position & 63)
 }
 
 // Follows a flip, which has changed the words from `was`.
@@ -207,27 +199,18 @@ inline fn previous_mark(words: [u64], extent: Extent, position: Size) -> Int {
   claim is_previous(words, extent, position, result)
 
   var at = position >> 6, word = words[at] & ((u64(1) << (position & 63)) - 1)
-  proof bits_around(words[at], position & 63)
   while word == 0 and at > extent.first_word() {
-    invariant extent.start / 64 <= at <= position / 64
     invariant every bit in 0..64 {
       has_bit(word, bit) == (64 * at + bit < position and is_set(words, 64 * at + bit))
     }
 
     invariant every later in 64 * at + 64..position { not is_set(words, later) }
 
-    prove every later in 64 * at..position { not is_set(words, later) } by {
-      prove not has_bit(word, later - 64 * at)
-    }
-
     at -= 1
     word = words[at]
   }
 
   proof highest_bit(word)
-  prove every later in 64 * at + word.bit_width()..position { not is_set(words, later) } by {
-    prove not has_bit(word, later - 64 * at)
-  }
 
   64 * at + word.bit_width() - 1
 }
@@ -237,7 +220,6 @@ inline fn next_mark(words: [u64], extent: Extent, position: Size) -> Int? {
   claim is_next(words, extent, position, result)
 
   var at = position >> 6, word = words[at] & (~u64(1) <<% (position & 63))
-  proof bits_around(words[at], position & 63)
   while word == 0 {
     invariant position / 64 <= at < extent.end_word()
     invariant every bit in 0..64 {
@@ -246,20 +228,9 @@ inline fn next_mark(words: [u64], extent: Extent, position: Size) -> Int? {
 
     invariant every earlier in position + 1..64 * at { not is_set(words, earlier) }
 
-    prove every earlier in position + 1..64 * at + 64 { not is_set(words, earlier) } by {
-      prove not has_bit(word, earlier - 64 * at)
-    }
-
     at += 1
     if at == extent.end_word() { return none }
     word = words[at]
-  }
-
-  proof zeros_are_bits(word)
-  prove every earlier in position + 1..64 * at + word.trailing_zeros() {
-    not is_set(words, earlier)
-  } by {
-    prove not has_bit(word, earlier - 64 * at)
   }
 
   64 * at + word.trailing_zeros()
@@ -272,10 +243,6 @@ pub simd fn Gaps.settle(edit self, layout: Layout) {
 
   for at, edit level in @levels {
     invariant @levels.size == layout.levels.size
-    invariant every other, counted in @levels {
-      marks = marks_of(@words, layout.levels[other])
-      counted.follows(marks, @fixed_order) and (other >= at or counted.counts(marks, @fixed_order))
-    }
 
     if level.effort == 0 { continue }
     extent = layout.levels[at]
@@ -298,8 +265,6 @@ inline fn count_bits(words: [u64], extent: Extent, order: Order) -> Int {
 
     prove every bit in 0..64 {
       has_bit(word, bit) == (64 * at + bit < marks.size and marks[64 * at + bit])
-    } by {
-      prove has_bit(word, bit) == is_set(words, extent.start + 64 * at + bit)
     }
 
     var left = word
@@ -311,22 +276,14 @@ inline fn count_bits(words: [u64], extent: Extent, order: Order) -> Int {
 
       position = 64 * at + left.trailing_zeros()
       proof lowest_bit(left)
-      prove every cell in next..position { not marks[cell] } by {
-        prove not has_bit(left, cell - 64 * at)
-      }
 
       proof skip_gap(marks, next, position, order)
       bits += number_bits(position - next, order)
       next = position + 1
       left &= left - 1
     }
-
-    prove every cell in next..min(64 * at + 64, marks.size) { not marks[cell] } by {
-      prove not has_bit(left, cell - 64 * at)
-    }
   }
 
-  proof skip_gap(marks, next, marks.size, order)
   bits
 }
 
@@ -345,9 +302,5 @@ pub fn Gaps.undo(edit self) {
 
   @levels.copy_from(@kept_levels)
   flipped = @flipped.take()
-  for at, position in reverse flipped {
-    invariant unflipped(@words, flipped[..at]) == unflipped(old @words, flipped)
-
-    @words[position >> 6] ^= u64(1) << (position & 63)
-  }
+  for position in reverse flipped { @words[position >> 6] ^= u64(1) << (position & 63) }
 }

@@ -83,12 +83,7 @@ pub fn Grouping.members(self) -> List<List<TileId>> {
   claim every kind, tiles in result { are_members(tiles, @kinds, kind) }
 
   var members = List.filled(@kinds.size, List<TileId>())
-  for tile, kind in @kinds {
-    invariant members.size == @kinds.size
-    invariant every any_kind, tiles in members { are_members(tiles, @kinds[..tile], any_kind) }
-
-    members[kind].push(u16(tile))
-  }
+  for tile, kind in @kinds { members[kind].push(u16(tile)) }
 
   members
 }

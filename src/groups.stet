@@ -146,7 +146,6 @@ pub fn number_windows(survey: Survey) -> List<GroupId> {
   numbers = number_by_rarity(survey.windows_of)
   var is_taken = List.filled(survey.window_count, false)
   for id, number in numbers {
-    invariant is_taken.size == survey.window_count
     invariant every other, is_other_taken in is_taken {
       is_other_taken == any earlier in 0..id { numbers[earlier] == other }
     }
@@ -225,8 +224,7 @@ pub fn Groups.of(
   (all, mixes) = lone_groups(windows_of, windows, numbers)
   gone = List.filled(count.ceil_div(64), u64(0))
   spec rings = Rings.apart(count)
-  prove every id in 0..count { not is_gone(gone, id) and all[id].next == id }
-  prove rings.link(all, gone) by { unfold rings.link(all, gone) }
+  prove rings.link(all, gone)
   prove every at, number in numbers {
     every tile: Int? {
       counted_cells(all[number], mixes, tile)
@@ -265,13 +263,7 @@ fn lone_groups(
 
   var all = List.filled(numbers.size, blank), mixes = List<Tally>()
   for tile, of_tile in windows_of {
-    invariant all.size == numbers.size and have_mixes(all, mixes)
-    invariant every id, other in windows {
-      if other.tiles[center] < tile { is_alone(all[numbers[id]], mixes, other, numbers[id]) }
-    }
-
     for at, window in of_tile {
-      invariant all.size == numbers.size and have_mixes(all, mixes)
       invariant every id, other in windows {
         if other.tiles[center] < tile or of_tile[..at].has(other) {
           is_alone(all[numbers[id]], mixes, other, numbers[id])
@@ -345,7 +337,6 @@ pub inline fn Groups.select(
   for id in chosen[start..min(start + lookahead, end)] { @all.prefetch(id) }
   var kept = start
   for at in start..end {
-    invariant start <= kept <= at and end <= chosen.size and chosen[..start] == old chosen
     invariant every later in at..end { chosen[later] == live[later - start] }
     invariant every id: GroupId {
       chosen[..kept].count_of(id)
@@ -384,9 +375,7 @@ inline fn Groups.append_live(self, ids: [GroupId], edit chosen: List<GroupId>) -
         == if is_gone(@gone, other) { 0 } else { ids[..at].count_of(other) }
     }
 
-    spec before = chosen[start..end]
     chosen[end] = id
-    prove chosen[start..end] == before and chosen[start..end + 1] == before + [id]
     end += Int(@is_live(id))
   }
 
@@ -560,10 +549,8 @@ pub inline fn Groups.find(self, key: Key, hash: u64) -> GroupId? {
 
   table = @table
   home = table.home(hash)
-  proof entry_splits(hash, table.id_mask)
   var at = home
   while table.slots[at] != 0 {
-    invariant reaches(table.slots, home, at)
     invariant every slot, entry in table.slots {
       id = Int(entry & table.id_mask) - 1
       if is_passed(slot, home, at) and entry & ~table.id_mask == table.tag(hash) and @has(id) {
@@ -585,7 +572,6 @@ pub inline fn Groups.find(self, key: Key, hash: u64) -> GroupId? {
   } by {
     if @has(id) and hash == key.hash() and @all[id].key() == key {
       entry = table.tag(hash) | u32(id + 1)
-      prove finds(table.slots, home, entry)
       prove entry & table.id_mask == id + 1
         and entry & ~table.id_mask == table.tag(hash)
         and entry != 0
@@ -608,8 +594,6 @@ inline fn Table.enter(edit self, id: GroupId, key: Key) {
   home = @home(hash)
   var at = home
   while @slots[at] != 0 {
-    invariant reaches(@slots, home, at)
-
     at = if at + 1 == @slots.size { 0 } else { at + 1 }
   }
 
@@ -670,7 +654,6 @@ pub fn Groups.pool(edit self, from: GroupId, into: GroupId) {
     @owner(window) == if (old self).owner(window) == from { into } else { (old self).owner(window) }
   }
 
-  proof @windows_have_owners()
   (giver, taker) = (copy @all[from], copy @all[into])
   add_cells(edit @all, edit @mixes, from, into)
   (@all[from].next, @all[into].next) = (taker.next, giver.next)
@@ -697,7 +680,6 @@ inline fn mark_gone(edit gone: [u64], id: GroupId) {
   }
 
   gone[id >> 6] |= u64(1) << (id & 63)
-  proof set_bit_if((old gone)[id >> 6], id & 63, true)
 }
 
 inline fn add_cells(edit all: [Group], edit mixes: List<Tally>, from: GroupId, into: GroupId) {

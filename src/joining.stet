@@ -87,16 +87,10 @@ spec fn is_on(mask: u8, bit: Int) -> Bool {
 proof fn mask_has_bits(pattern: Pattern, kind: Kind) {
   claim every bit in 0..8 {
     is_on(mask_of(pattern), bit) == continues(pattern[neighbors[bit]], pattern[center])
-  } by {
-    unfold is_on(mask_of(pattern), bit)
-    cases bit
   }
 
   claim every bit in 0..8 {
     is_on(mask_for(pattern, kind), bit) == (pattern[neighbors[bit]] == kind)
-  } by {
-    unfold is_on(mask_for(pattern, kind), bit)
-    cases bit
   }
 }
 
@@ -106,23 +100,12 @@ proof fn bits_make_byte(both: u8, first: u8, second: u8) {
   }
 
   claim both == first | second
-
-  prove every bit in 0..8 {
-    ((both >> bit) & 1 == 1) == ((first >> bit) & 1 == 1 or (second >> bit) & 1 == 1)
-  } by {
-    unfold is_on(both, bit)
-    unfold is_on(first, bit)
-    unfold is_on(second, bit)
-  }
 }
 
 pub proof fn west_joins(pattern: Pattern, from: Kind, into: Kind) {
   claim joined_pattern(pattern, from, into)[west]
     == if pattern[west] == from { into } else { pattern[west] }
   claim sees(pattern, pattern[west])
-
-  unfold joined_pattern(pattern, from, into)
-  unfold sees(pattern, pattern[west])
 }
 
 // The votes that a tile has in a shape, from windows that are between the two kinds.
@@ -151,17 +134,11 @@ pub proof fn Joining.shifts_votes(self, shape: Int, tile: Int) {
   } by {
     mask_joins(before.pattern(window), @from, @into)
   }
-
-  unfold after.votes(:shape(shape), tile)
-  unfold before.votes(:shape(shape), tile)
 }
 
 pub proof fn Joining.keeps_totals(self) {
   claim every tile: Int {
     @after().votes(:anywhere, tile) == @before.votes(:anywhere, tile)
-  } by {
-    unfold @after().votes(:anywhere, tile)
-    unfold @before.votes(:anywhere, tile)
   }
 }
 
@@ -201,8 +178,6 @@ pub proof fn Joining.keeps_other_kind(self, kind: Int) {
   prove after.usual(kind) == before.usual(kind) by { @same_winner(kind, :anywhere) }
   prove every shape in 0..shape_count {
     after.winner(kind, :shape(shape)) == before.winner(kind, :shape(shape))
-  } by {
-    @same_winner(kind, :shape(shape))
   }
 
   prove every shape in 0..shape_count {
@@ -215,8 +190,6 @@ pub proof fn Joining.keeps_other_kind(self, kind: Int) {
     prove every window in before.windows {
       before.pattern(window)[center] != kind
         or after.beginnings(window) == before.beginnings(window)
-    } by {
-      west_joins(before.pattern(window), @from, @into)
     }
 
     unfold after.runs(kind)
@@ -233,9 +206,6 @@ proof fn Joining.same_winner(self, kind: Int, situation: Situation) {
   }
 
   claim after.winner(kind, situation) == before.winner(kind, situation)
-
-  prove before.beats(situation, before.winner(kind, situation), after.winner(kind, situation))
-  prove after.beats(situation, after.winner(kind, situation), before.winner(kind, situation))
 }
 
 // Whether a cell of this pattern begins a run just after one of the other kind.
@@ -262,13 +232,7 @@ pub proof fn Joining.joins_runs(self) {
   prove every window in before.windows {
     after.pattern(window)[west]
       == if before.pattern(window)[west] == @from { @into } else { before.pattern(window)[west] }
-  } by {
-    west_joins(before.pattern(window), @from, @into)
   }
-
-  unfold after.runs(@into)
-  unfold before.runs(@from)
-  unfold before.runs(@into)
 }
 
 // Whether a window gives no reason to look at its new pattern's rule. If it keeps its pattern, it's
@@ -304,7 +268,6 @@ pub proof fn Joining.keeps_calm_rule(self, now: Pattern) {
     if after.pattern(window) == now and before.pattern(window) != now { @mover_has_no_rule(window) }
   }
 
-  @joins_kinds()
   (was_hit, is_hit) = (before.tile_for_shape_of(now), after.tile_for_shape_of(now))
   prove every window in before.windows {
     tile = window.tiles[center]
@@ -315,7 +278,6 @@ pub proof fn Joining.keeps_calm_rule(self, now: Pattern) {
     }
   } by {
     @joins_patterns()
-    unfold @is_calm(window)
   }
 
   prove every tile: Int {
@@ -325,14 +287,10 @@ pub proof fn Joining.keeps_calm_rule(self, now: Pattern) {
       and (was == 0 or (tile == was_hit) == (tile == is_hit))
   } by {
     before.votes_have_window(:pattern(now), tile)
-    unfold before.votes(:pattern(now), tile)
-    unfold after.votes(:pattern(now), tile)
-    cases tile == is_hit and not before.has_exact_rule(now)
   }
 
   before.rule_follows_votes(now)
   after.rule_follows_votes(now)
-  prove after.has_exact_rule(now) == before.has_exact_rule(now)
   prove if before.has_exact_rule(now) { after.painted(now) == before.painted(now) }
 }
 
@@ -348,8 +306,6 @@ proof fn Joining.mover_has_no_rule(self, mover: Window) {
   @joins_patterns()
   prove every window in before.windows {
     before.pattern(window) != was or window.tiles[center] == before.tile_for_shape_of(was)
-  } by {
-    unfold @is_calm(window)
   }
 
   before.votes_have_window(:pattern(was), before.painted(was))
@@ -379,10 +335,7 @@ pub proof fn Joining.stays_calm(self, pattern: Pattern) {
     @before.pattern(window) != pattern or @is_calm(window)
   } by {
     @before.votes_have_window(:pattern(pattern), window.tiles[center])
-    unfold @is_calm(window)
   }
-
-  unfold @is_calm_at(pattern)
 }
 
 pub proof fn Joining.moves_calmly(self, pattern: Pattern, tile: Int) {
@@ -400,10 +353,7 @@ pub proof fn Joining.moves_calmly(self, pattern: Pattern, tile: Int) {
     @before.pattern(window) != pattern or @is_calm(window)
   } by {
     @before.votes_have_window(:pattern(pattern), window.tiles[center])
-    unfold @is_calm(window)
   }
-
-  unfold @is_calm_at(pattern)
 }
 
 // A kind of one tile has no rules to change.
@@ -415,11 +365,8 @@ pub proof fn Joining.lone_tile_is_calm(self, pattern: Pattern, tile: Int) {
 
   claim @is_calm_at(pattern)
 
-  now = @pattern(pattern)
-  prove @before.has_kind(kind) and @after().has_kind(kind) by { @joins_kinds() }
-  prove tile == @before.tile_for_shape_of(pattern) by { unfold @before.tile_for_shape_of(pattern) }
-  prove tile == @after().tile_for_shape_of(now) by { unfold @after().tile_for_shape_of(now) }
-  prove not @before.has_exact_rule(now) by { unfold @before.has_exact_rule(now) }
+  prove @before.has_kind(kind) and @after().has_kind(kind)
+  prove tile == @before.tile_for_shape_of(pattern)
   prove every other: Int {
     other == tile or @before.votes(:pattern(pattern), other) == 0
   } by {

@@ -167,7 +167,6 @@ pub fn learn(kind: [Uses]) -> KindRules {
 
     cells = uses.sightings.sum(sighting => sighting.cells)
     prove cells == cells_in(uses.sightings, :anywhere)
-    proof if is_rising(kind) { next_votes(kind, at) }
     usual.challenge(uses.tile, cells)
     misses += cells
   }
@@ -219,8 +218,6 @@ fn shape_leaders(kind: [Uses], usual: TileId) -> [Leader; shape_count] {
 
   var leaders = [Leader { tile: usual, cells: 0 }; shape_count]
   for at, uses in kind {
-    invariant every leader in leaders { leader.cells > 0 or leader.tile == usual }
-    invariant every shape in 0..shape_count { leads(leaders[shape], kind[..at], shape, usual) }
     invariant if is_rising(kind) {
       every shape in 0..shape_count { is_ahead(leaders[shape], kind[..at], :shape(shape)) }
     }

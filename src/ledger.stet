@@ -79,12 +79,8 @@ pub fn Ledger.new(survey: Survey, places: Places) -> Ledger {
   spec view = view_of(survey, grouping.kinds)
   (run_ends, runs_of) = find_runs(survey, places, proof_only(view))
   ranking = Ranking.new(survey, proof_only(view), runs_of)
-  prove view.is_sound()
   prove view.exact_rules().size == 0 by {
-    if view.exact_rules().first() is some(pattern) {
-      view.starts_plain(pattern)
-      prove view.exact_rules().count_of(pattern) > 0
-    }
+    if view.exact_rules().first() is some(pattern) { view.starts_plain(pattern) }
   }
 
   books = Books {
@@ -202,7 +198,6 @@ pub fn Ledger.enter(edit self, places: Places, census: Census, trial: Trial, lim
     if is_pack_size(places.survey, joining.after().kinds, written) { result == (written < limit) }
   }
 
-  proof trial.has_election(census)
   election = trial.election
   changes = Changes.of(census, trial)
   (ranking, unjoined) = @books.try_merge(@ranking, places, census, election, changes)
@@ -223,7 +218,6 @@ pub fn Ledger.enter(edit self, places: Places, census: Census, trial: Trial, lim
   @books.keep(ranking, election.from, proof_only(places), proof_only(joining.after()))
   join(edit @grouping.kinds, election.from, election.into)
   (@size, @ranking) = (size, ranking)
-  prove view_of(places.survey, @grouping.kinds) == joining.after()
   true
 }
 

@@ -70,14 +70,7 @@ pub fn no_exceptions(places: Places, view: ProofOnly<View>) -> Gaps {
   claim result.is_kept() and are_exceptions(result, places, view) by {
     prove every window in view.windows { not view.is_exception(window) } by {
       view.starts_plain(view.pattern(window))
-      prove view.kinds[window.tiles[center]] == view.pattern(window)[center]
     }
-
-    prove every at, level in places.survey.levels {
-      result.marks(places.layout.levels[at]) == exceptions_in(view, level)
-    }
-
-    unfold are_exceptions(result, places, view)
   }
 
   Gaps(places.layout, none)
@@ -180,7 +173,6 @@ fn add_runs(
     next = if windows.get(cell + 1) is some(id) { places.tile_of[id] } else { outside }
     prove run_ends(kinds)[cell] == (next != tile)
     if next == tile { continue }
-    proof places.layout.has_cells()
     ends.flip(places.layout, places.layout.levels[at].start + cell)
     count_run(edit runs_of[tile], at)
     tile = next
@@ -255,7 +247,6 @@ pub fn join_runs(
     == joining.before.runs(election.from) + joining.before.runs(election.into) - result.0
   claim are_runs(result.1, survey, joining.after(), election.into)
 
-  prove ends.is_settled(places.layout) by { unfold are_run_ends(ends, places, census.view()) }
   (met, meetings) = find_meetings(places, census, election)
   var runs = ends.levels.map(level => -level.marks)
   proof meetings_are_cells(meetings, places, joining)
@@ -291,11 +282,7 @@ pub fn join_runs(
 inline fn add_counts(counts: [LevelRuns], edit runs: [Int]) {
   claim every level, sum in runs { sum == (old runs)[level] + runs_in(counts, level) }
 
-  for at, count in counts {
-    invariant every level, sum in runs { sum == (old runs)[level] + runs_in(counts[..at], level) }
-
-    runs[count.level] += count.runs
-  }
+  for count in counts { runs[count.level] += count.runs }
 }
 
 // Returns how often the two kinds meet inside a row, and the cell before each meeting.
@@ -349,9 +336,7 @@ inline fn find_beginnings(census: Census, election: Election) -> (Int, List<Pick
   prove groups.are_all(
     election.border,
     pattern => is_between(pattern, election.from, election.into),
-  ) by {
-    unfold is_whole_border(election.border, census, election.from, election.into)
-  }
+  )
 
   var cells = 0, beginnings = List<Pick>()
   for at, id in election.border {
@@ -361,7 +346,6 @@ inline fn find_beginnings(census: Census, election: Election) -> (Int, List<Pick
       0
     })
 
-    invariant every pick in beginnings { groups.has(pick.group) }
     invariant every other: GroupId {
       every tile: TileId {
         times_picked(beginnings, other, tile)
@@ -393,22 +377,10 @@ pub fn keep_marks(
   view: ProofOnly<View>,
 ) {
   proved require are_run_ends(ends, places, view), are_exceptions(exceptions, places, view)
-  claim ends.is_kept() and are_run_ends(ends, places, view) by {
-    unfold are_run_ends(old ends, places, view)
-    unfold are_run_ends(ends, places, view)
-  }
+  claim ends.is_kept() and are_run_ends(ends, places, view)
 
-  claim exceptions.is_kept() and are_exceptions(exceptions, places, view) by {
-    unfold are_exceptions(old exceptions, places, view)
-    unfold are_exceptions(exceptions, places, view)
-  }
+  claim exceptions.is_kept() and are_exceptions(exceptions, places, view)
 
-  prove ends.is_settled(places.layout) by { unfold are_run_ends(ends, places, view) }
-  prove exceptions.is_settled(places.layout) by { unfold are_exceptions(exceptions, places, view) }
   ends.keep(proof_only(places.layout))
   exceptions.keep(proof_only(places.layout))
-  prove every extent in places.layout.levels {
-    ends.marks(extent) == (old ends).marks(extent)
-      and exceptions.marks(extent) == (old exceptions).marks(extent)
-  }
 }

@@ -31,9 +31,6 @@ proof fn room_grows(size: u16) {
   require 1 <= size < 0xffff
   claim room_for(size + 1)
     == if size > 1 and Int(size).is_power_of_two() { 2 * size } else { room_for(size) }
-
-  unfold room_for(size)
-  unfold room_for(size + 1)
 }
 
 pub spec fn mix_end(mixes: [Tally], mix: Int) -> Int {
@@ -154,7 +151,5 @@ pub fn add_whole_mix(edit mixes: List<Tally>, edit mix: Int, giver: Int) {
     add_to_mix(edit mixes, edit mix, copy mixes[giver + 1 + at])
   }
 
-  spec added = mix_tallies(mixes, mix)
   mixes[mix].cells = total
-  prove mix_tallies(mixes, mix) == added
 }

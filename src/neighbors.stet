@@ -48,7 +48,7 @@ pub spec fn Neighbors.pattern(self, kind: Kind) -> Pattern {
 }
 
 pub inline fn Neighbors.of(pattern: Pattern) -> Neighbors {
-  claim result.pattern(pattern[center]) == pattern by { unfold result.pattern(pattern[center]) }
+  claim result.pattern(pattern[center]) == pattern
 
   var low = u64(0), high = u64(0)
   for lane in 0..4 {
@@ -64,7 +64,7 @@ pub inline fn Neighbors.all(kind: Kind) -> Neighbors {
 }
 
 pub fn Neighbors.around(self, kind: Kind) -> Pattern {
-  claim result == @pattern(kind) by { unfold @pattern(kind) }
+  claim result == @pattern(kind)
 
   var pattern = [kind; 9]
   for lane in 0..4 {
@@ -76,7 +76,7 @@ pub fn Neighbors.around(self, kind: Kind) -> Pattern {
 }
 
 pub inline fn Neighbors.west(self) -> Kind {
-  claim every own: Kind { result == @pattern(own)[west] } by { unfold @pattern(own) }
+  claim every own: Kind { result == @pattern(own)[west] }
 
   u16(@low >> 48)
 }
@@ -128,8 +128,6 @@ pub inline fn Neighbors.replacing(self, from: Kind, to: Kind) -> Neighbors {
 inline fn replace_lanes(word: u64, from: Kind, to: Kind) -> u64 {
   claim every lane in 0..4 {
     lane_of(result, lane) == if lane_of(word, lane) == from { to } else { lane_of(word, lane) }
-  } by {
-    cases lane == 0, lane == 1, lane == 2
   }
 
   proof flags_times(

@@ -67,13 +67,6 @@ pub fn PaintTables.new(rules: RuleTable) -> PaintTables {
 
   tables = PaintTables { tabled_kinds, plain_tiles, ignored, tiles, is_suspect, first_rule, exact }
   prove every i in 0..hashed.size { tables.leads_to(hashed[i].0, i) }
-  prove every pattern, _ in rules.exact {
-    if pattern[center] < tabled_kinds { tables.finds(pattern) }
-  } by {
-    if hashed.find_where(rule => rule.1 == pattern) is some(i) {
-      prove tables.leads_to(hash_of(pattern), i) and tables.exact[i].cells() == pattern
-    }
-  }
 
   tables
 }
@@ -88,10 +81,6 @@ fn list_common_kinds(
 
   var plain_tiles = [i32(0); common_kinds + 1], ignored = [ignore_nothing; common_kinds + 1]
   for kind in 0..count {
-    invariant every other in 0..common_kinds + 1 {
-      may_skip(rules, other, plain_tiles[other], ignored[other])
-    }
-
     by_shape = rules.by_shape[kind]
     plain_tiles[kind] = rules.tile_for([u16(kind); 9])
     is_plain = by_shape.all(rule => rule.tile == by_shape[0].tile and not rule.has_exact)
@@ -108,14 +97,8 @@ fn list_shape_tiles(rules: RuleTable, tabled_kinds: Size) -> List<Tile> {
 
   var tiles = List.filled(1 << 16, i32(0))
   for kind in 0..tabled_kinds {
-    invariant tiles.size == 1 << 16
-    invariant every key in 0..256 * kind { tiles[key] == shape_tile(rules, key) }
-
     by_shape = rules.by_shape[kind]
     for mask in 0..256 {
-      invariant tiles.size == 1 << 16
-      invariant every key in 0..256 * kind + mask { tiles[key] == shape_tile(rules, key) }
-
       tiles[256 * kind + mask] = by_shape[shape_by_mask[mask]].tile
     }
   }

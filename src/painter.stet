@@ -291,13 +291,6 @@ inline fn Painter.paint_edges(edit self, tables: PaintTables, edges: Int, edit o
   while at < edges {
     invariant at % 8 == 0 and 0 <= count <= at <= strip_size
     invariant offsets == offsets_from(at)
-    invariant every x in 0..strip_size {
-      out[x] == if lists(@edges, at, x) { tiles[@keys[x]] } else { (old out)[x] }
-    }
-
-    invariant every place in 0..at {
-      if is_suspect[@hashes[@edges[place]]] { lists(@suspects, count, place) }
-    }
 
     var found = 0
     for k in reverse 0..8 {
@@ -331,16 +324,10 @@ inline fn Painter.paint_suspects(
   }
 
   (exact, first_rule) = (tables.exact[..], tables.first_rule[..1 << 16])
-  for done, place in @suspects[..suspects] {
-    invariant every x in 0..strip_size {
-      has_exact_tile(tables, strip, out, x)
-        or (out[x] == (old out)[x] and not @is_due(tables, strip, done, x))
-    }
-
+  for place in @suspects[..suspects] {
     x = Int(@edges[place])
     var at = Int(first_rule[@hashes[x]]), tile = out[x]
     while at < exact.size {
-      invariant first_rule[@hashes[x]] <= at
       invariant is_exact_tile(tables, strip.pattern(x), tile)
         or (tile == out[x] and every passed in first_rule[@hashes[x]]..min(at, exact.size) {
           exact[passed].cells() != strip.pattern(x)

@@ -98,20 +98,6 @@ pub const shape_by_mask: [Shape; 256] = number_shapes() else panic("there are on
 // So more neighbors of its own terrain never give a cell an earlier shape.
 pub proof fn shapes_rise(mask: u8, more: u8) {
   claim shape_by_mask[mask | more] >= shape_by_mask[mask]
-
-  shape_rises(mask, more & 1)
-  shape_rises(mask | (more & 1), more & 2)
-  shape_rises(mask | (more & 3), more & 4)
-  shape_rises(mask | (more & 7), more & 8)
-  shape_rises(mask | (more & 15), more & 16)
-  shape_rises(mask | (more & 31), more & 32)
-  shape_rises(mask | (more & 63), more & 64)
-  shape_rises(mask | (more & 127), more & 128)
-}
-
-proof fn shape_rises(mask: u8, bit: u8) {
-  require bit & (bit -% 1) == 0
-  claim shape_by_mask[mask | bit] >= shape_by_mask[mask]
 }
 
 fn number_shapes() -> [Shape; 256]? {

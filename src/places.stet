@@ -85,8 +85,6 @@ pub proof fn Places.has_window(self, at: Int, cell: Int) {
     and @layout.has_cell(position)
   claim level.windows[cell] < @survey.windows.size
     and window_at(@survey, @layout, position) == level.windows[cell]
-
-  @layout.has_cells()
 }
 
 pub fn Places.of(survey: Survey, numbers: [GroupId]) -> Places {
@@ -122,12 +120,6 @@ fn list_tiles(survey: Survey) -> List<TileId> {
 
   var tile_of = List.filled(survey.window_count, u16(0))
   for tile, windows in survey.windows_of {
-    invariant tile_of.size == survey.window_count
-    invariant every id, window in survey.windows {
-      if window.tiles[center] < tile { tile_of[id] == window.tiles[center] }
-    }
-
-    proof survey.lists_windows(tile)
     for at, window in windows {
       invariant tile_of.size == survey.window_count
         and every done in 0..at { tile_of[windows[done].id] == tile }
@@ -161,7 +153,6 @@ fn sort_spans(survey: Survey, layout: Layout) -> (List<Size>, List<u64>) {
 
     var start = 0
     while start < level.windows.size {
-      invariant 0 <= start <= level.windows.size and ends.size == survey.window_count
       invariant are_spans(spans, starts, ends, survey, layout, at, start)
 
       (id, end) = (level.windows[start], span_end(level.windows, start))
@@ -191,11 +182,7 @@ fn count_spans(survey: Survey) -> List<Size> {
     }
   }
 
-  for id in 1..starts.size {
-    invariant starts.size == survey.window_count + 1 and is_rising(starts[..id])
-
-    starts[id] += starts[id - 1]
-  }
+  for id in 1..starts.size { starts[id] += starts[id - 1] }
 
   starts
 }
@@ -206,8 +193,6 @@ inline fn span_end(windows: [u32], start: Int) -> Int {
 
   var end = start + 1
   while end < windows.size and windows[end] == windows[start] and end - start < longest_span {
-    invariant is_span(windows, start, end)
-
     end += 1
   }
 
@@ -237,8 +222,6 @@ fn find_wraps(survey: Survey, layout: Layout, tile_of: [TileId]) -> List<List<Wr
       wraps[ending].push(Wrap { last_cell, other: beginning })
       wraps[beginning].push(Wrap { last_cell, other: ending })
     }
-
-    proof next_wrap(survey, layout, at, level.height)
   }
 
   wraps
@@ -344,11 +327,6 @@ inline fn add_cells(
   }
 
   for at in start..end {
-    invariant every position: Size {
-      positions.count_of(position)
-        == (old positions).count_of(position) + times_covered(spans, start, at, position + shift)
-    }
-
     spec before = positions
     first = Int(spans[at] / longest_span) - shift
     for cell in first..first + Int(spans[at] % longest_span) + 1 {

@@ -43,10 +43,7 @@ pub spec fn Pools.are_of(self, groups: Groups, from: Kind, into: Kind) -> Bool {
     }
 }
 
-pub fn Pools.new() -> Pools {
-  proof none_are_sound([0])
-  Pools { all: [], parts: [], slots: [0] }
-}
+pub fn Pools.new() -> Pools { Pools { all: [], parts: [], slots: [0] } }
 
 pub fn Pools.clear(edit self, most_pools: Size) {
   claim @all.is_empty() and @parts.is_empty() and every pattern: Pattern { @place(pattern) == -1 }
@@ -55,7 +52,6 @@ pub fn Pools.clear(edit self, most_pools: Size) {
   @parts.clear()
   @slots.clear()
   @slots.grow_by(4 * most_pools + 1, 0)
-  proof none_are_sound(@slots)
 }
 
 pub fn Pools.make_room(edit self, more_pools: Size) {
@@ -63,7 +59,6 @@ pub fn Pools.make_room(edit self, more_pools: Size) {
 
   @slots.clear()
   @slots.grow_by(4 * (@all.size + more_pools) + 1, 0)
-  proof none_are_sound(@slots)
   for at, pool in @all {
     invariant are_entered(@slots, @all[..at])
 
@@ -100,11 +95,6 @@ inline fn Pools.find_slot(self, key: Key) -> Int {
   start = home(@slots, key.hash())
   var slot = start
   while @slots[slot] != 0 {
-    invariant reaches(@slots, start, slot)
-    invariant every passed, entry in @slots {
-      not is_passed(passed, start, slot) or @all.get(Int(entry) - 1)?.key != key
-    }
-
     if @all[@slots[slot] - 1].key == key {
       proof have_places(@all)
       return slot
@@ -147,7 +137,6 @@ pub inline fn Pools.add(
       }
     }
   } by {
-    unfold (old self).are_of(groups, from, into)
     unfold @are_of(groups, from, into)
   }
 
@@ -171,7 +160,6 @@ pub inline fn Pools.put(edit self, at: u32, id: GroupId) {
   claim every pattern: Pattern { @place(pattern) == (old self).place(pattern) }
 
   (next, last) = (@all[at].last, u32(@parts.size + 1) - 1)
-  proof one_more_part(@parts, @slots, @all, at, id)
   @parts.push(Part { group: id, pool: at, next })
   @all[at].last = last
 }
@@ -193,18 +181,10 @@ pub simd fn Pools.add_residents(edit self, groups: Groups, first_pool: Size) {
 
   for pool in @all[first_pool..] { groups.prefetch_match(pool.hash) }
   for at in first_pool..@all.size {
-    invariant @all.size == old @all.size
-      and every pattern: Pattern { @place(pattern) == (old self).place(pattern) }
     invariant every id: GroupId {
       @times(id)
         == (old self).times(id)
           + Int(groups.has(id) and first_pool <= @place(groups.pattern(id)) < at)
-    }
-
-    invariant every from: Kind {
-      every into: Kind {
-        if (old self).are_of(groups, from, into) { @are_of(groups, from, into) }
-      }
     }
 
     @add_resident(groups, u32(at))
@@ -224,10 +204,8 @@ inline fn Pools.add_resident(edit self, groups: Groups, at: u32) {
     }
   } by {
     unfold (old self).are_of(groups, from, into)
-    unfold @are_of(groups, from, into)
   }
 
-  proof have_places(@all)
   resident = groups.find(@all[at].key, @all[at].hash) else return
   groups.prefetch_tallies(groups.all[resident])
   @put(at, resident)
@@ -257,14 +235,8 @@ pub inline fn Pools.vote(
   last = @parts[@all[at].last]
   group = groups.all[last.group]
   var vote = groups.vote(group, shapes_tile)
-  proof chains_go_back(@parts, @all)
   if last.next != no_part {
     add_votes(groups, @parts, group, last.next, shapes_tile, edit vote, edit slate)
-  }
-
-  prove every tile: Int {
-    @cells(groups, at, tile)
-      == cells_of(groups.tallies_of(group), tile) + chained_cells(@parts, groups, last.next, tile)
   }
 
   vote
@@ -299,9 +271,6 @@ inline fn add_votes(
     )
   }
 
-  prove vote.top.cells
-    <= cells_of(groups.tallies_of(group), vote.top.tile)
-      + chained_cells(parts, groups, start, vote.top.tile)
   wipe_chain(groups, parts, start, edit slate.cells)
 }
 
@@ -328,8 +297,6 @@ inline fn tally_chain(
         == chained_cells(parts, groups, start, tile)
     }
 
-    invariant follows(vote, old vote, cells, shapes_tile)
-
     groups.with_tallies(
       groups.all[parts[at].group],
       tallies => add_tallies(tallies, shapes_tile, first, edit vote, edit cells),
@@ -351,12 +318,7 @@ inline fn add_tallies(
     count_in(cells, tile) == count_in(old cells, tile) + cells_of(tallies, tile)
   }
 
-  for at, tally in tallies {
-    invariant follows(vote, first, cells, shapes_tile)
-    invariant every tile: Int {
-      count_in(cells, tile) == count_in(old cells, tile) + cells_of(tallies[..at], tile)
-    }
-
+  for tally in tallies {
     cells[tally.tile] += tally.cells
     vote.cells += tally.cells
     vote.hits += if tally.tile == shapes_tile { tally.cells } else { 0 }
@@ -374,16 +336,7 @@ inline fn challenge_with(tallies: [Tally], cells: [Int], edit vote: Vote) {
     tally.tile == vote.top.tile and tally.cells + count_in(cells, tally.tile) == vote.top.cells
   }
 
-  for at, tally in tallies {
-    invariant vote.hits == old vote.hits and not (old vote.top).beats(vote.top)
-    invariant every done in tallies[..at] {
-      holds_off(vote.top, done.tile, done.cells + count_in(cells, done.tile))
-    }
-
-    invariant vote.top == old vote.top or any done in tallies {
-      done.tile == vote.top.tile and done.cells + count_in(cells, done.tile) == vote.top.cells
-    }
-
+  for tally in tallies {
     vote.challenge(Tally { tile: tally.tile, cells: tally.cells + cells[tally.tile] })
   }
 }
@@ -409,11 +362,5 @@ inline fn wipe(tallies: [Tally], edit cells: [Int]) {
     count == 0 or (count == (old cells)[tile] and cells_of(tallies, tile) == 0)
   }
 
-  for at, tally in tallies {
-    invariant every tile, count in cells {
-      count == 0 or (count == (old cells)[tile] and cells_of(tallies[..at], tile) == 0)
-    }
-
-    cells[tally.tile] = 0
-  }
+  for tally in tallies { cells[tally.tile] = 0 }
 }

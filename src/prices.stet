@@ -35,15 +35,6 @@ pub proof fn Verdict.follows_votes(self, view: View, pattern: Pattern) {
   claim @is_of(view, pattern)
 
   view.rule_follows_votes(pattern)
-  if view.has_exact_rule(pattern) {
-    view.voter_has_kind(pattern, view.painted(pattern))
-    prove holds_off(
-      @vote.top,
-      u16(view.painted(pattern)),
-      view.votes(:pattern(pattern), view.painted(pattern)),
-    )
-    prove view.beats(:pattern(pattern), view.painted(pattern), @vote.top.tile)
-  }
 }
 
 pub data RulePrices { tile_bits: u8 }

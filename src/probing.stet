@@ -27,8 +27,6 @@ pub proof fn all_are_passed(slots: [u32], home: Int, end: Int) {
     if finds(slots, home, entry) {
       any slot in 0..slots.size { slots[slot] == entry and is_passed(slot, home, end) }
     }
-  } by {
-    unfold finds(slots, home, entry)
   }
 }
 
@@ -38,13 +36,10 @@ pub proof fn entering(slots: [u32], home: Int, end: Int, entry: u32) {
 
   require reaches(slots, home, end), slots[end] == 0, entry != 0
 
-  claim finds(filled, home, entry) by { unfold finds(filled, home, entry) }
+  claim finds(filled, home, entry)
   claim every other_home: Int {
     every other: Int {
       if finds(slots, other_home, other) { finds(filled, other_home, other) }
     }
-  } by {
-    unfold finds(slots, other_home, other)
-    unfold finds(filled, other_home, other)
   }
 }

@@ -110,13 +110,9 @@ fn Ranked.alone(survey: Survey, tile: TileId, view: ProofOnly<view.View>) -> Ran
   })
 
   prove view.is_sound() and view.kinds[tile] == tile and view.has_kind(tile)
-  prove runs == view.runs(tile) by {
-    view.sees_tiles()
-    unfold view.runs(tile)
-  }
+  prove runs == view.runs(tile) by { view.sees_tiles() }
 
   prove every is_it_listed in listed_shapes(view, tile) { not is_it_listed }
-  proof no_gaps(listed_shapes(view, tile), shape_count, format.shape_gap_order)
   Ranked {
     kind: tile,
     usual: tile,
@@ -135,14 +131,6 @@ fn Ranking.assign_codes(edit self, runs_of: [List<LevelRuns>], view: ProofOnly<v
 
   @order = best_kind_order(@kinds.map(ranked => ranked.runs))
   for number in 0..@kinds.size {
-    invariant @has_bits(runs_of)
-      and @code_bits.size == old @code_bits.size
-      and @kinds.size == old @kinds.size
-    invariant every at, ranked in @kinds {
-      ranked == Ranked { ..(old @kinds)[at], code_bits: ranked.code_bits }
-        and (at >= number or ranked.code_bits == bits_for(at, @order))
-    }
-
     bits = number_bits(number, @order)
     if bits == @kinds[number].code_bits { continue }
     add_bits(runs_of[@kinds[number].kind], bits - @kinds[number].code_bits, edit @code_bits)
@@ -158,13 +146,7 @@ inline fn add_bits(counts: [LevelRuns], each: Int, edit code_bits: [Int]) {
     bits == (old code_bits)[level] + each * runs_in(counts, level)
   }
 
-  for at, count in counts {
-    invariant every level, bits in code_bits {
-      bits == (old code_bits)[level] + each * runs_in(counts[..at], level)
-    }
-
-    code_bits[count.level] += each * count.runs
-  }
+  for count in counts { code_bits[count.level] += each * count.runs }
 }
 
 // Takes a kind out, with the bits of its codes, and returns its runs.
@@ -186,7 +168,6 @@ fn Ranking.remove(
   at = @kinds.find_where(ranked => ranked.kind == kind)
     else panic("only kinds that have tiles are merged")
   ranked = @kinds.remove(at)
-  prove old @kinds == @kinds[..at] + [ranked] + @kinds[at..]
   add_bits(runs_of[kind], -ranked.code_bits, edit @code_bits)
   ranked.runs
 }
@@ -209,7 +190,6 @@ pub fn Ranking.without(
   claim result.1 == view.runs(from) + view.runs(into) and result.0.code_bits.size == @code_bits.size
   claim result.0.awaits(Joining { before: view, from, into }, runs_of)
 
-  prove are_ranked(@kinds, view) and @has_bits(runs_of) by { unfold @is_of(view, runs_of) }
   var rest = copy self
   runs = rest.remove(from, runs_of, view) + rest.remove(into, runs_of, view)
   (rest, runs)
@@ -240,11 +220,8 @@ pub fn Ranking.add(
     merged.code_bits == 0
   proved require runs_of.size == unjoined.size,
     every kind, counts in runs_of { joining.takes(kind) or counts == unjoined[kind] }
-  claim @code_bits.size == old @code_bits.size and @is_of(after, runs_of) by {
-    unfold @is_of(after, runs_of)
-  }
+  claim @code_bits.size == old @code_bits.size and @is_of(after, runs_of)
 
-  proof joining.joins_kinds()
   prove every at, ranked in @kinds {
     joining.before.has_kind(ranked.kind) and not joining.takes(ranked.kind)
   } by {
@@ -252,14 +229,9 @@ pub fn Ranking.add(
   }
 
   prove every ranked in @kinds { ranked.is_of(after) } by { joining.keeps_other_kind(ranked.kind) }
-  prove every ranked in @kinds { ranked.usual != merged.usual } by {
-    prove after.has_kind(ranked.kind) and after.has_kind(merged.kind)
-  }
 
   prove @has_bits(runs_of)
   insert_in_order(edit @kinds, merged, proof_only(after))
-  prove @has_bits(runs_of)
-  prove are_ranked(@kinds, after)
   @assign_codes(runs_of, proof_only(after))
 }
 
@@ -271,25 +243,8 @@ inline fn insert_in_order(edit kinds: List<Ranked>, merged: Ranked, view: ProofO
     and any at in 0..kinds.size { kinds == (old kinds)[..at] + [merged] + (old kinds)[at..] }
 
   place = kinds.partition_point(other => other.key() < merged.key())
-  prove place == 0 or kinds[place - 1].key() < merged.key()
-  prove place == kinds.size or merged.key() < kinds[place].key()
-  prove every at, other in kinds {
-    if at < place { other.key() < merged.key() } else { merged.key() < other.key() }
-  }
 
   kinds.insert(place, merged)
-  prove every at, other in kinds {
-    other
-      == if at < place {
-        (old kinds)[at]
-      } else if at == place {
-        merged
-      } else {
-        (old kinds)[at - 1]
-      }
-  }
-
-  prove kinds == (old kinds)[..place] + [merged] + (old kinds)[place..]
 }
 
 // The bits of the shapes' rules of the kind that a merge makes.
@@ -326,8 +281,6 @@ pub proof fn Ranking.needs_no_other_runs(self, view: View, runs_of: [List<LevelR
   prove every at, ranked in @kinds { ranked.kind != gone } by {
     prove labels_of(@kinds)[at] == ranked.kind and labels_of(@kinds).count_of(ranked.kind) > 0
   }
-
-  unfold @is_of(view, runs_of.with_item_at(gone, []))
 }
 
 // What a ranking stands for in the size of a pack.
@@ -345,20 +298,10 @@ pub proof fn Ranking.has_sizes(self, survey: Survey, view: view.View, runs_of: [
   claim every at, level in survey.levels {
     @code_bits[at] == code_bits(kinds_in(view, level), level.windows.size, labels, @order)
   } by {
-    prove every ranked in @kinds {
-      runs_in(runs_of[ranked.kind], at)
-        == runs_ended(kinds_in(view, level), level.windows.size, ranked.kind)
-    } by {
-      unfold are_runs(runs_of[ranked.kind], survey, view, ranked.kind)
-    }
-
     codes_add_up(@kinds, runs_of, at, kinds_in(view, level), @order, @kinds.size)
   }
 
   unfold @is_of(view, runs_of)
-  prove every at, ranked in @kinds { view.has_kind(ranked.kind) } by {
-    prove labels[at] == ranked.kind and labels.count_of(ranked.kind) > 0
-  }
 
   prove labels.map(kind => view.runs(kind)) == @kinds.map(ranked => ranked.runs)
 }

@@ -94,7 +94,6 @@ pub fn passes_recount(pack: Pack, levels: [Level], survey: Survey) -> Bool {
     are_commonest_for(pack.rules, cells_of(pack, levels), kind)
   } by {
     spec uses = uses_of(members[kind], survey.windows_of, grouping)
-    prove learned[kind].follow_votes(uses)
     votes_are_cells(survey, levels, grouping, kind, members[kind], uses)
     rules_carry_over(pack.rules, learned[kind], kind, uses, cells_of(pack, levels), survey.palette)
   }
@@ -116,11 +115,6 @@ fn find_grouping(pack: Pack, levels: [Level], palette: [Tile]) -> Grouping? {
   if pack.levels.size != levels.size { return none }
   var ids = TileIds(palette), kinds = List.filled(palette.size, outside)
   for at, level in levels {
-    invariant ids.palette == palette and kinds.size == palette.size
-    invariant every done in 0..at {
-      has_terrain(pack, pack.levels[done], levels[done], kinds, palette)
-    }
-
     if not note_kinds(pack, pack.levels[at], level, edit ids, edit kinds) { return none }
   }
 
@@ -149,9 +143,6 @@ fn note_kinds(
   var tiles = List.filled(cells, u16(0))
   ids.translate(level.tiles, edit tiles)
   for cell, tile in tiles {
-    invariant every id, kind in old kinds { kind == outside or kinds[id] == kind }
-    invariant every done in 0..cell { tiles[done] < kinds.size and kinds[tiles[done]] == row[done] }
-
     if kinds[tile] == row[cell] { continue }
     if kinds[tile] != outside { return false }
     kinds[tile] = row[cell]

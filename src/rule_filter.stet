@@ -32,7 +32,7 @@ pub spec fn RuleFilter.covers(self, view: View) -> Bool {
 }
 
 pub inline fn RuleFilter.may_have_rule(self, key: Key) -> Bool {
-  claim result == @has(key.pattern()) by { unfold @has(key.pattern()) }
+  claim result == @has(key.pattern())
 
   hash = key.hash()
   (@words[@word_of(hash)] >> ((hash >> 14) & 63)) & 1 == 1
@@ -41,9 +41,6 @@ pub inline fn RuleFilter.may_have_rule(self, key: Key) -> Bool {
 pub fn RuleFilter.note_rule(edit self, key: Key) {
   claim every pattern: pattern.Pattern {
     if pattern == key.pattern() or (old self).has(pattern) { @has(pattern) }
-  } by {
-    unfold (old self).has(pattern)
-    unfold @has(pattern)
   }
 
   @note_hash(key.hash())
@@ -55,5 +52,4 @@ inline fn RuleFilter.note_hash(edit self, hash: u64) {
   }
 
   @words[@word_of(hash)] |= u64(1) << ((hash >> 14) & 63)
-  proof set_bit_if((old @words)[@word_of(hash)], Int((hash >> 14) & 63), true)
 }

@@ -66,6 +66,5 @@ pub fn RunTable.new(kind_count: u16, kind_order: Order) -> RunTable {
     if length <= longest_short_run { table.lengths[code] = u8(length) }
   }
 
-  proof unfold table.is_for(kind_count, kind_order)
   table
 }

@@ -118,11 +118,8 @@ proof fn is_no_larger(survey: Survey, apart: [Kind], first_size: Int, size: Int)
       }
     }
   } by {
-    prove kinds == apart
     pack_has_one_size(survey, apart, plain, first_size)
   }
-
-  unfold is_within_first_size(survey, size)
 }
 
 // One plan's progress.
@@ -168,11 +165,7 @@ fn Search.follow(edit self, plan: [Stage], places: Places, backdrop: TileId?) {
 
     @refused.clear()
     held_back = if stage.holds_backdrop { backdrop } else { none }
-    while @run_round(places, stage.run_bits, held_back) {
-      invariant not @is_census_behind
-        and @is_in(places)
-        and @best.ledger.size <= old @best.ledger.size
-    }
+    while @run_round(places, stage.run_bits, held_back) {}
   }
 }
 

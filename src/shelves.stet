@@ -36,7 +36,6 @@ pub fn Shelves.of(survey: Survey, numbers: [GroupId]) -> Shelves {
   claim every id, window in survey.windows {
     result.holds(numbers[id], window.tiles[center], shape_of(window.tiles))
   } by {
-    unfold result.holds(numbers[id], window.tiles[center], shape_of(window.tiles))
     prove every kind: Int {
       every shape: Int {
         result.times(numbers[id], kind, shape)
@@ -63,25 +62,6 @@ proof fn is_listed_once(survey: Survey, numbers: [GroupId], id: Int, tile: Int, 
     0 <= tile < survey.palette.size
   claim times_among(survey.windows_of[tile], numbers, numbers[id], shape)
     == Int(survey.windows[id].tiles[center] == tile and shape_of(survey.windows[id].tiles) == shape)
-
-  prove times_among(survey.windows_of[tile], numbers, numbers[id], shape) == survey.windows.sum(
-    window => Int(
-      window.tiles[center] == tile
-        and numbers.get(window.id) == numbers[id]
-        and shape_of(window.tiles) == shape
-    )
-  )
-
-  sum_differs_at(
-    survey.windows,
-    id,
-    window => Int(
-      window.tiles[center] == tile
-        and numbers.get(window.id) == numbers[id]
-        and shape_of(window.tiles) == shape
-    ),
-    _ => 0,
-  )
 }
 
 fn sort_by_shape(windows: [Window], numbers: [GroupId]) -> List<List<GroupId>> {
@@ -110,9 +90,6 @@ pub inline fn Shelves.at(self, kind: Kind, shape: Int) -> [GroupId] {
     every its_kind: Int {
       if @holds(id, its_kind, shape) { result.count_of(id) == Int(its_kind == kind) }
     }
-  } by {
-    unfold @holds(id, its_kind, shape)
-    prove result.count_of(id) == @times(id, kind, shape)
   }
 
   @lists[kind][shape]
@@ -127,19 +104,9 @@ pub fn Shelves.clear(edit self, kind: Kind) {
         }
       }
     }
-  } by {
-    unfold (old self).holds(id, its_kind, shape)
-    unfold @holds(id, if its_kind == kind { unshelved } else { its_kind }, shape)
   }
 
   @lists[kind] = []
-  prove every id: GroupId {
-    every k: Int {
-      every s: Int {
-        @times(id, k, s) == if k == kind { 0 } else { (old self).times(id, k, s) }
-      }
-    }
-  }
 }
 
 pub inline fn Shelves.put(edit self, id: GroupId, kind: Kind, shape: Int) {
@@ -155,21 +122,9 @@ pub inline fn Shelves.put(edit self, id: GroupId, kind: Kind, shape: Int) {
         }
       }
     }
-  } by {
-    unfold (old self).holds(other, its_kind, its_shape)
-    unfold @holds(other, its_kind, its_shape)
-    unfold @holds(id, kind, shape)
   }
 
   @lists[kind][shape].push(id)
-  prove every other: GroupId {
-    every k: Int {
-      every s: Int {
-        @times(other, k, s)
-          == (old self).times(other, k, s) + Int(other == id and k == kind and s == shape)
-      }
-    }
-  }
 }
 
 // Takes the groups that no longer belong on a shelf off it.
@@ -180,23 +135,9 @@ pub fn Shelves.tidy(edit self, kind: Kind, shape: Int, groups: Groups) {
         @holds(id, its_kind, groups.all[id].shape())
       }
     }
-  } by {
-    if groups.has(id) {
-      unfold (old self).holds(id, its_kind, groups.all[id].shape())
-      unfold @holds(id, its_kind, groups.all[id].shape())
-    }
   }
 
   var kept = List<GroupId>()
   groups.select(@lists[kind][shape], edit kept, group => group.shape() == shape)
   @lists[kind][shape] = kept
-  prove every id: GroupId {
-    every k: Int {
-      every s: Int {
-        is_gone =
-          k == kind and s == shape and not (groups.has(id) and groups.all[id].shape() == shape)
-        @times(id, k, s) == if is_gone { 0 } else { (old self).times(id, k, s) }
-      }
-    }
-  }
 }

@@ -27,13 +27,7 @@ pub inline fn Shifts.start(edit self, first: [TileId], second: [TileId]) {
     every cells in row { cells == 0 }
   }
 
-  for member, shapes in @shifted {
-    invariant @rows.size == old @rows.size and every other, row in @rows {
-      is_zero_but_for(row, if other < member { 0 } else { @shifted.get(other) else 0 })
-    }
-
-    clear_row(edit @rows[member], shapes)
-  }
+  for member, shapes in @shifted { clear_row(edit @rows[member], shapes) }
 
   @tiles.clear()
   @tiles.extend(first)
@@ -84,7 +78,6 @@ pub inline fn Shifts.add(
   for at, tally in tallies {
     invariant @tiles == old @tiles and @has_moved(old self, tallies[..at], before, after)
 
-    prove tally.cells <= cells_of(tallies, tally.tile)
     @add_cells(first + place_of[tally.tile], tally.cells, before, after)
   }
 }
@@ -120,9 +113,7 @@ inline fn Shifts.add_cells(edit self, member: Int, cells: Size, before: Shape, a
   row[before] -= cells
   row[after] += cells
   edit shapes = @shifted[member]
-  proof set_bit_if(shapes, before, true)
   shapes |= u64(1) << before
-  proof set_bit_if(shapes, after, true)
   shapes |= u64(1) << after
 }
 
@@ -139,9 +130,7 @@ spec fn Shifts.cells(self, counts: [ByShape], member: Int, shape: Int) -> Int {
 }
 
 inline fn Shifts.tally(self, counts: [ByShape], member: Int, shape: Int) -> Tally {
-  claim @tiles.get(member) == result.tile and result.cells == @cells(counts, member, shape) by {
-    unfold @cells(counts, member, shape)
-  }
+  claim @tiles.get(member) == result.tile and result.cells == @cells(counts, member, shape)
 
   tile = @tiles[member]
   Tally { tile, cells: counts[tile][shape] + @rows[member][shape] }
@@ -184,7 +173,6 @@ pub inline fn Shifts.find_leaders(
   @compare_leaders(standings, from, into, edit leaders)
   changed = @challenge_shifted(standings.counts, edit leaders)
   @challenge_others(standings, from, into, changed, edit leaders)
-  prove every shape, leader in leaders { @is_found(standings, from, into, shape, leader) }
 }
 
 spec fn Shifts.beats_leaders(
@@ -229,8 +217,6 @@ inline fn Shifts.compare_leaders(
 
   (lighter, heavier) = (standings.kinds[from], standings.kinds[into])
   for shape in 0..shape_count {
-    invariant every done in 0..shape { @beats_leaders(standings, from, into, done, leaders[done]) }
-
     first = @tally(standings.counts, standings.place_of[heavier.shapes[shape].leader.tile], shape)
     second = @tally(
       standings.counts,
@@ -254,19 +240,6 @@ inline fn Shifts.challenge_shifted(self, counts: [ByShape], edit leaders: Leader
 
   var changed = u64(0)
   for member, shapes in @shifted {
-    invariant @improves(counts, leaders, old leaders)
-    invariant every done in 0..member {
-      every shape, leader in leaders {
-        if has_bit(@shifted[done], shape) {
-          has_bit(changed, shape) and @yields(counts, done, shape, leader)
-        }
-      }
-    }
-
-    prove every shape in 0..shape_count {
-      has_bit(changed | shapes, shape) == (has_bit(changed, shape) or has_bit(shapes, shape))
-    }
-
     changed |= shapes
     @challenge_shapes(counts, member, shapes, edit leaders)
   }
@@ -288,12 +261,10 @@ inline fn Shifts.challenge_shapes(
 
   var left = shapes
   while left != 0 {
-    invariant @improves(counts, leaders, old leaders)
     invariant every shape, leader in leaders {
       not has_bit(shapes, shape) or has_bit(left, shape) or @yields(counts, member, shape, leader)
     }
 
-    proof lowest_bit(left)
     next = Int(left.trailing_zeros())
     tally = @tally(counts, member, next)
     if tally.beats(leaders[next]) { leaders[next] = tally }
@@ -318,7 +289,6 @@ inline fn Shifts.challenge_others(
   (lighter, heavier) = (standings.kinds[from], standings.kinds[into])
   var left = changed
   while left != 0 {
-    invariant @improves(standings.counts, leaders, old leaders)
     invariant every shape, leader in leaders {
       not has_bit(changed, shape)
         or has_bit(left, shape)
@@ -351,10 +321,6 @@ inline fn Shifts.challenge_all(self, counts: [ByShape], shape: Int, edit leader:
   claim every member in 0..@tiles.size { @yields(counts, member, shape, leader) }
 
   for member in 0..@tiles.size {
-    invariant leader == old leader
-      or (leader.beats(old leader) and @is_tally(counts, leader, shape))
-    invariant every done in 0..member { @yields(counts, done, shape, leader) }
-
     tally = @tally(counts, member, shape)
     if tally.beats(leader) { leader = tally }
   }
@@ -378,7 +344,6 @@ proof fn Shifts.has_found(
   claim leads(leader, joining.after(), into, :shape(shape))
 
   (before, after, counts) = (joining.before, joining.after(), standings.counts)
-  joining.joins_kinds()
   standings.have_tiles(from)
   standings.have_tiles(into)
   prove every member, tile in @tiles {
@@ -386,9 +351,6 @@ proof fn Shifts.has_found(
       and @cells(counts, member, shape) == after.votes(:shape(shape), tile)
       and (has_bit(@shifted[member], shape)
         or after.votes(:shape(shape), tile) == before.votes(:shape(shape), tile))
-  } by {
-    unfold @cells(counts, member, shape)
-    unfold are_counts(counts, before)
   }
 
   prove after.kinds.get(leader.tile) == into
@@ -397,16 +359,11 @@ proof fn Shifts.has_found(
   kind = before.kinds[winner]
   first = if kind == into { 0 } else { standings.kinds[into].tiles.size }
   member = first + standings.place_of[winner]
-  prove joining.takes(kind) and @tiles.get(member) == winner
   prove @yields(counts, member, shape, leader) by {
     standings.have_leaders(kind)
     race = standings.kinds[kind].shapes[shape]
     leading = first + standings.member_leading(kind, shape)
     prove @tiles.get(leading) == race.leader.tile and @yields(counts, leading, shape, leader)
     prove before.beats(:shape(shape), race.leader.tile, winner)
-    prove winner == race.leader.tile
-      or before.votes(:shape(shape), winner) <= standings.runner_up(kind, shape)
   }
-
-  prove after.beats(:shape(shape), winner, leader.tile)
 }

@@ -110,8 +110,6 @@ pub proof fn Standings.have_leaders(self, kind: Int) {
   claim every shape, race in @kinds[kind].shapes {
     race.is_right(@view(), kind, shape) and @shape_tiles[kind][shape] == race.leader.tile
   }
-
-  unfold @kinds[kind].is_right(@view(), kind, @shape_tiles[kind])
 }
 
 pub proof fn Standings.have_tiles(self, kind: Int) {
@@ -123,8 +121,6 @@ pub proof fn Standings.have_tiles(self, kind: Int) {
   claim every tile, its_kind in @kind_of {
     its_kind != kind or @kinds[kind].tiles.get(@place_of[tile]) == tile
   }
-
-  unfold are_placed(@kinds[kind].tiles, kind, @kind_of, @place_of)
 }
 
 // Starts with every tile in a kind of its own.
@@ -146,15 +142,6 @@ pub fn Standings.of(survey: Survey) -> Standings {
   kinds = List.filled_by(tile_count, tile => Standing.alone(u16(tile), sums[tile].0, sums[tile].1))
   place_of = List.filled(tile_count, u16(0))
   shape_tiles = List.filled_by(tile_count, tile => [u16(tile); shape_count])
-  prove are_counts(counts, view) by { unfold are_counts(counts, view) }
-  prove every kind, standing in kinds {
-    are_placed(standing.tiles, kind, kind_of, place_of)
-      and standing.is_right(view, kind, shape_tiles[kind])
-  } by {
-    prove view.has_kind(kind) by { prove kind_of[kind] == kind }
-    unfold are_placed(standing.tiles, kind, kind_of, place_of)
-    unfold standing.is_right(view, kind, shape_tiles[kind])
-  }
 
   Standings { windows: survey.windows, kinds, counts, kind_of, place_of, shape_tiles }
 }
@@ -204,10 +191,7 @@ proof fn lone_votes(survey: Survey, view: View, tile: Int, total: Int, row: BySh
   claim are_lone_votes(view, tile, total, row)
 
   view.sees_tiles()
-  unfold view.votes(:anywhere, tile)
-  prove every shape, cells in row { cells == view.votes(:shape(shape), tile) } by {
-    unfold view.votes(:shape(shape), tile)
-  }
+  prove every shape, cells in row { cells == view.votes(:shape(shape), tile) }
 }
 
 // Whether these are the leaders of the kind that a merge makes.
@@ -251,7 +235,6 @@ pub fn Standings.join(
   place_after(@kinds[from].tiles, @kinds[into].tiles.size, edit @place_of)
   join(edit @kind_of, from, into)
   proof tiles_join(old self, from, into, @place_of)
-  prove View { windows: @windows, kinds: @kind_of } == joining.after()
   shift_counts(edit @counts, tiles, shifts, proof_only(joining), proof_only(@place_of))
   shapes = leaders.map(leader => Race { leader })
   @kinds[from] = Standing { tiles: [], usual, shapes: [] }
@@ -259,11 +242,7 @@ pub fn Standings.join(
   find_runners_up(edit @kinds[into].shapes, tiles, @counts)
   for shape, leader in leaders { @shape_tiles[into][shape] = leader.tile }
 
-  prove @kinds[into].is_right(joining.after(), into, @shape_tiles[into]) by {
-    unfold @kinds[into].is_right(joining.after(), into, @shape_tiles[into])
-    unfold are_counts(@counts, joining.after())
-    unfold are_placed(tiles, into, @kind_of, @place_of)
-  }
+  prove @kinds[into].is_right(joining.after(), into, @shape_tiles[into])
 
   prove every kind, standing in @kinds {
     joining.takes(kind)
@@ -292,17 +271,12 @@ proof fn Standing.stays_right(
   joining.keeps_other_votes()
   joining.keeps_other_kind(kind)
   unfold @is_right(joining.before, kind, shape_tiles)
-  unfold @is_right(joining.after(), kind, shape_tiles)
 }
 
 fn place_after(tiles: [TileId], first: Int, edit place_of: [u16]) {
   claim are_placed_after(place_of, old place_of, tiles, first)
 
-  for at, tile in tiles {
-    invariant are_placed_after(place_of, old place_of, tiles[..at], first)
-
-    place_of[tile] = u16(first + at)
-  }
+  for at, tile in tiles { place_of[tile] = u16(first + at) }
 }
 
 spec fn are_placed_after(place_of: [u16], before: [u16], tiles: [TileId], first: Int) -> Bool {
@@ -326,31 +300,12 @@ proof fn tiles_join(before: Standings, from: Kind, into: Kind, place_of: [u16]) 
     before.kinds[into].tiles.size,
   )
 
-  claim are_placed([], from, kind_of, place_of) by {
-    unfold are_placed([], from, kind_of, place_of)
-  }
+  claim are_placed([], from, kind_of, place_of)
 
-  claim are_placed(
-    before.kinds[into].tiles + before.kinds[from].tiles,
-    into,
-    kind_of,
-    place_of,
-  ) by {
-    before.have_tiles(into)
-    unfold are_placed(before.kinds[into].tiles + before.kinds[from].tiles, into, kind_of, place_of)
-  }
+  claim are_placed(before.kinds[into].tiles + before.kinds[from].tiles, into, kind_of, place_of)
 
   claim every kind, standing in before.kinds {
     kind == from or kind == into or are_placed(standing.tiles, kind, kind_of, place_of)
-  } by {
-    before.have_tiles(kind)
-    unfold are_placed(standing.tiles, kind, kind_of, place_of)
-  }
-
-  before.have_tiles(from)
-  prove every tile, kind in before.kind_of {
-    place_of[tile]
-      == before.place_of[tile] + if kind == from { before.kinds[into].tiles.size } else { 0 }
   }
 }
 
@@ -365,22 +320,7 @@ fn shift_counts(
     are_counts(counts, joining.before),
     are_shifts(shifts, tiles, joining)
   proved require are_placed(tiles, joining.into, joining.after().kinds, place_of)
-  claim are_counts(counts, joining.after()) by {
-    joining.keeps_other_votes()
-    unfold are_counts(old counts, joining.before)
-    unfold are_counts(counts, joining.after())
-  }
-
-  prove counts.size == joining.before.kinds.size by { unfold are_counts(counts, joining.before) }
-  prove place_of.size == counts.size
-      and (every at, tile in tiles {
-        tile < counts.size and joining.takes(joining.before.kinds[tile]) and place_of[tile] == at
-      })
-      and every tile, kind in joining.before.kinds {
-        not joining.takes(kind) or tiles.get(place_of[tile]) == tile
-      } by {
-    unfold are_placed(tiles, joining.into, joining.after().kinds, place_of)
-  }
+  claim are_counts(counts, joining.after()) by { joining.keeps_other_votes() }
 
   for member, tile in tiles {
     invariant every other, row in counts {
@@ -408,13 +348,7 @@ fn find_runners_up(edit shapes: [Race], tiles: [TileId], counts: [ByShape]) {
     race.leader == (old shapes)[shape].leader and race.bounds(shape, tiles, counts)
   }
 
-  for member, tile in tiles {
-    invariant every shape, race in shapes {
-      race.leader == (old shapes)[shape].leader and race.bounds(shape, tiles[..member], counts)
-    }
-
-    raise_runners_up(edit shapes, tile, counts[tile])
-  }
+  for tile in tiles { raise_runners_up(edit shapes, tile, counts[tile]) }
 }
 
 inline fn raise_runners_up(edit shapes: [Race], tile: TileId, row: ByShape) {

@@ -24,9 +24,6 @@ pub proof fn sum_in_any_order<T: Exact>(first: [T], second: [T], amount: fn(T) -
   claim first.sum(amount) == second.sum(amount) and first.size == second.size
 
   prove is_permutation(first, second)
-
-  permutation_sum(first, second, amount)
-  permutation_size(first, second)
 }
 
 pub proof fn have_no_repeats<T: Exact>(items: [T]) {

@@ -141,9 +141,6 @@ pub fn Survey.of(levels: [Level]) -> Survey fails TooManyTiles {
     invariant ids.palette == palette
       and counts_more(found.blocks, [], all_blocks(levels[..at], palette))
     invariant found.is_sound() and surveyed.size == at
-    invariant every done in 0..at {
-      is_surveyed(surveyed[done], levels[done], found.blocks, palette)
-    }
 
     surveyed.push(survey_level(level, edit ids, edit found))
   }
@@ -230,11 +227,7 @@ pub fn TileIds.new(palette: [Tile]) -> TileIds {
   claim result.palette == palette
 
   var all = Map<Tile, TileId>()
-  for id, tile in palette {
-    invariant every other, its_id in all { its_id == id_of(other, palette) }
-
-    all[tile] = u16(id)
-  }
+  for id, tile in palette { all[tile] = u16(id) }
 
   recent = List.filled(recent_count, (palette.first() else 0, u16(0)))
   TileIds { palette: proof_only(palette), all, recent }
@@ -247,9 +240,6 @@ pub fn TileIds.translate(edit self, tiles: [Tile], edit ids: [TileId]) {
   claim every x, tile in tiles { ids[x] == id_of(tile, @palette) }
 
   for x, tile in tiles {
-    invariant every entry in @recent { entry.1 == id_of(entry.0, @palette) }
-    invariant every done in 0..x { ids[done] == id_of(tiles[done], @palette) }
-
     edit recent = @recent[recent_place(tile)]
     if recent.0 != tile {
       recent = (tile, @all.get(tile) else panic("the palette has every tile"))
@@ -272,13 +262,8 @@ fn survey_level(level: Level, edit ids: TileIds, edit found: WindowTable) -> Sur
   var windows = List.filled(level.tiles.size, u32(0))
   ids.translate(level.tiles[..width], edit below[1..=width])
   for y in 0..level.height {
-    invariant ids.palette == palette and above.size == width + 2
     invariant above[0] == outside and above[width + 1] == outside
-    invariant is_row(row, level, palette, y - 1) and is_row(below, level, palette, y)
     invariant counts_more(found.blocks, old found.blocks, blocks_in(level, palette)[..y * width])
-    invariant found.is_sound()
-      and extends(found.blocks, old found.blocks)
-      and windows.size == level.tiles.size
     invariant are_ids_of(windows[..y * width], found.blocks, blocks_in(level, palette)[..y * width])
 
     swap(edit above, edit row)
@@ -289,7 +274,6 @@ fn survey_level(level: Level, edit ids: TileIds, edit found: WindowTable) -> Sur
       ids.translate(level.tiles.chunk(y + 1, width), edit below[1..=width])
     }
 
-    prove is_row(below, level, palette, y + 1)
     proof next_row(level, palette, y, above, row, below)
     found.add_row(above, row, below, edit windows.chunk(y, width))
   }

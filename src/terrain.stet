@@ -146,7 +146,6 @@ inline fn fill(edit row: [Kind], from: Size, to: Size, kind: Kind) {
 
   var x = from
   loop {
-    invariant every at in 0..from { row[at] == (old row)[at] }
     invariant every at in from..x { row[at] == kind }
 
     for k in 0..overrun { row[x + k] = kind }

@@ -96,9 +96,7 @@ pub simd fn Trial.least_cost(edit self, census: Census) -> Cost {
 // Returns what the merged kind would cost, and finds the pools that would change in it.
 pub simd fn Trial.weigh(edit self, census: Census) -> Cost {
   proved require @election.is_held(census)
-  claim identical(@election, old @election) and @is_weighed(census) by {
-    unfold @is_weighed(census)
-  }
+  claim identical(@election, old @election) and @is_weighed(census)
 
   list_moving(census, @election, edit @moving)
   list_stirred(census, @election, edit @chosen)
@@ -162,8 +160,6 @@ inline fn list_stirred(census: Census, election: Election, edit stirred: List<Gr
 
   stirred.clear()
   for shape, leader in election.leaders {
-    invariant are_stirred(stirred, census, election, shape)
-
     before = census.standings.shape_tiles[election.into][shape]
     if before == leader.tile { continue }
     census.select_shape(election.into, shape, edit stirred, group => {
@@ -204,10 +200,6 @@ inline fn pool_stirred(census: Census, election: Election, stirred: [GroupId], e
     if groups.has(id) and not moves(census, election, id) { stays_calm(census, election, id) }
   }
 
-  prove pools.are_of(groups, election.from, election.into) by {
-    unfold pools.are_of(groups, election.from, election.into)
-  }
-
   for at, id in stirred {
     invariant pools.are_of(groups, election.from, election.into)
     invariant every pattern: Pattern {
@@ -222,7 +214,6 @@ inline fn pool_stirred(census: Census, election: Election, stirred: [GroupId], e
 
     prove stirred.count_of(id) > 0
     proof know_group(census, election, id)
-    proof groups.have_patterns(census.view())
     group = census.groups.all[id]
     pools.add(census.groups, id, group.key(), group.shape(), true)
   }
@@ -241,26 +232,18 @@ spec fn awaits_turn(pools: Pools, census: Census, election: Election, is_own_tur
 // Adds the pools that would change in other kinds.
 pub simd fn Trial.extend_to_neighbors(edit self, census: Census) {
   proved require @is_weighed(census)
-  claim identical(@election, old @election) and @is_extended(census) by {
-    unfold @is_extended(census)
-  }
+  claim identical(@election, old @election) and @is_extended(census)
 
-  prove @has_pools(census) and awaits_turn(@pools, census, @election, false) by {
-    unfold @is_weighed(census)
-  }
+  prove @has_pools(census) and awaits_turn(@pools, census, @election, false)
 
   list_neighbors(census, @election, edit @neighbors)
   @pools.make_room(@neighbors.size)
-  prove awaits_turn(@pools, census, @election, false) by {
-    unfold @pools.are_of(census.groups, @election.from, @election.into)
-    unfold (old @pools).are_of(census.groups, @election.from, @election.into)
-  }
+  prove awaits_turn(@pools, census, @election, false)
 
   pool_moving(census, @election, @neighbors, proof_only(false), edit @chosen, edit @pools)
   prove every at in 0..@verdicts.size {
     @pools.all[at].key.pattern() == (old @pools).all[at].key.pattern()
   } by {
-    (old @pools).have_places()
     @pools.have_places()
   }
 
@@ -268,7 +251,6 @@ pub simd fn Trial.extend_to_neighbors(edit self, census: Census) {
   prove every id: GroupId {
     not census.groups.has(id) or is_pooled_or_calm(@pools, census, @election, id)
   } by {
-    unfold (old self).is_weighed(census)
     if census.groups.has(id) and goal(census, @election, id)[center] != @election.into {
       if not moves(census, @election, id) {
         stays_calm(census, @election, id)
@@ -348,13 +330,6 @@ simd fn pool_moving(
   pools.add_residents(census.groups, first_pool)
   prove every id: GroupId {
     pools.times(id) == Int(census.groups.has(id) and pools.place(goal(census, election, id)) >= 0)
-  } by {
-    prove pools.place(census.groups.pattern(id)) == -1 or not moves(census, election, id) by {
-      unfold pools.are_of(census.groups, election.from, election.into)
-      pools.have_places()
-    }
-
-    prove (old pools).place(goal(census, election, id)) < first_pool
   }
 }
 
@@ -454,15 +429,11 @@ inline fn pool_quiet(
     quiet.count_of(id) == 0 or is_pooled_or_calm(pools, census, election, id)
   } by {
     unfold is_quiet(census, election, id)
-    unfold census.ruled.covers(census.view())
   }
 
   for at, id in quiet {
     invariant pools.are_of(census.groups, election.from, election.into)
       and have_grown(pools, old pools, census, election, is_own_turn)
-    invariant every pattern: Pattern {
-      census.ruled.has(pattern) or pools.place(pattern) == (old pools).place(pattern)
-    }
 
     invariant every other: GroupId {
       (now, done) = (goal(census, election, other), quiet[..at].count_of(other))
@@ -498,10 +469,6 @@ simd fn take_votes(
   }
 
   for at in verdicts.size..pools.all.size {
-    invariant if is_right {
-      verdicts.size == at and are_verdicts(verdicts, pools, election.joining(census).after())
-    }
-
     verdicts.push(take_vote(census, election, pools, at, edit slate))
   }
 }
@@ -555,6 +522,5 @@ proof fn has_verdict(census: Census, election: Election, pools: Pools, at: Int, 
     pools.have_votes(census.groups, joining, at, tile)
   }
 
-  joining.joins_kinds()
   verdict.follows_votes(joining.after(), pattern)
 }

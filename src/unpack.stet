@@ -81,7 +81,6 @@ simd fn paint(
 
   var painter = Painter.new()
   for y in 0..entry.height {
-    invariant is_past_rows(terrain, pack, entry, y + 2)
     invariant every cell in 0..y * width { tiles[cell] == ruled_tiles(pack, entry)[cell] }
     invariant match y % 4 {
       0 => are_around(a, b, c, pack, entry, y)

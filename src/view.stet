@@ -170,8 +170,6 @@ pub proof fn View.has_one_ranking(self, first: [Kind], second: [Kind]) {
   require @is_ranking(first), @is_ranking(second)
   claim first == second
 
-  prove is_permutation(first, second)
-
   permutation_sorted(first, second, (a, b) => @precedes(a, b))
 }
 
@@ -183,21 +181,12 @@ pub proof fn sorted_is_ranking(view: View, used: [Kind], sorted: [Kind]) {
   }
 
   claim view.is_ranking(sorted)
-
-  prove every kind: Kind { sorted.count_of(kind) == used.count_of(kind) } by {
-    permutation_count_of(sorted, used, kind)
-  }
-
-  have_no_repeats(sorted)
-  prove every kind in sorted { view.kinds.get(view.usual(kind)) == kind }
 }
 
 // A tile only has votes where some window gives it them.
 pub proof fn View.votes_have_window(self, situation: Situation, tile: Int) {
   claim (@votes(situation, tile) > 0)
     == any window in @windows { @votes_in(window, situation, tile) > 0 }
-
-  unfold @votes(situation, tile)
 }
 
 pub proof fn View.rule_has_window(self, pattern: Pattern) {
@@ -206,14 +195,11 @@ pub proof fn View.rule_has_window(self, pattern: Pattern) {
   }
 
   unfold @has_exact_rule(pattern)
-  @votes_have_window(:pattern(pattern), @winner(pattern[center], :pattern(pattern)))
 }
 
 pub proof fn View.voter_has_kind(self, pattern: Pattern, tile: Int) {
   require @is_sound()
   claim if @votes(:pattern(pattern), tile) > 0 { @kinds.get(tile) == pattern[center] }
-
-  @votes_have_window(:pattern(pattern), tile)
 }
 
 // An exact rule names the commonest tile, if that's common enough, whatever kinds the tiles are of.
@@ -232,13 +218,7 @@ pub proof fn View.rule_follows_votes(self, pattern: Pattern) {
 
   prove every tile: Int {
     @votes(:pattern(pattern), tile) == 0 or @kinds.get(tile) == pattern[center]
-  } by {
-    @voter_has_kind(pattern, tile)
   }
-
-  unfold @has_exact_rule(pattern)
-  unfold @painted(pattern)
-  unfold @tile_for_shape_of(pattern)
 }
 
 // A shape that has cells has its own commonest tile.
@@ -250,14 +230,13 @@ pub proof fn View.shape_tile_wins(self, pattern: Pattern) {
     prove @kinds.get(window.tiles[center]) == pattern[center] and @has_kind(pattern[center])
     @votes_have_window(:shape(shape_of(pattern)), window.tiles[center])
     prove @votes(:shape(shape_of(pattern)), window.tiles[center]) > 0
-    unfold @tile_for_shape_of(pattern)
   }
 }
 
 // While every tile is a kind of its own, a window's pattern is its tiles.
 pub proof fn View.sees_tiles(self) {
   require @is_sound(), are_apart(@kinds)
-  claim every window in @windows { @pattern(window) == window.tiles } by { unfold @pattern(window) }
+  claim every window in @windows { @pattern(window) == window.tiles }
 }
 
 // And it has no exact rules or exceptions.
@@ -265,16 +244,10 @@ pub proof fn View.starts_plain(self, pattern: Pattern) {
   require @is_sound(), are_apart(@kinds)
   claim not @has_exact_rule(pattern)
     and (not @has_kind(pattern[center]) or @painted(pattern) == pattern[center])
-
-  @rule_has_window(pattern)
-  unfold @has_exact_rule(pattern)
-  unfold @painted(pattern)
 }
 
 pub proof fn patterns_are_under(view: View) {
   claim every window: Window {
     view.pattern(window) == pattern_under(view.kinds, window.tiles)
-  } by {
-    unfold view.pattern(window)
   }
 }

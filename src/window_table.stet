@@ -91,10 +91,6 @@ pub simd fn WindowTable.add_row(
     size = min(ids.size - first, batch_size)
     if 2 * (@blocks.size + size) > @slots.size { @grow() }
     for x in 0..size + 2 {
-      invariant every done in 0..x {
-        @columns[done] == column_of(above[first + done], row[first + done], below[first + done])
-      }
-
       at = first + x
       @columns[x] = column_of(above[at], row[at], below[at])
     }
@@ -103,9 +99,7 @@ pub simd fn WindowTable.add_row(
       columns_are_block(@columns, x, above, row, below, first + x)
     }
 
-    prove every x in 0..size + 2 { @columns[x] < 1 << 48 }
     prove batch_of(@columns, size) == seen[first..first + size]
-    prove seen[..first + size] == seen[..first] + seen[first..first + size]
     @add_batch(edit ids[first..first + size])
     first += size
   }
@@ -124,10 +118,6 @@ inline fn WindowTable.add_batch(edit self, edit ids: [u32]) {
 
   count = @find_stretches(ids.size)
   for at in 0..count {
-    invariant every done in 0..at {
-      @homes[done] == home_of(columns_from(@columns, @starts[done]), @slots.size)
-    }
-
     x = @starts[at]
     @homes[at] = home_of([@columns[x], @columns[x + 1], @columns[x + 2]], @slots.size)
     @slots.prefetch(@homes[at])
@@ -136,7 +126,6 @@ inline fn WindowTable.add_batch(edit self, edit ids: [u32]) {
   for home in @homes[..count] { @blocks.prefetch(max(Int(@slots[home]) - 1, 0)) }
   for at in 0..count {
     invariant counts_more(@blocks, old @blocks, seen[..@starts[at]])
-    invariant @is_sound() and extends(@blocks, old @blocks) and @slots.size == old @slots.size
     invariant are_ids_of(ids[..@starts[at]], @blocks, seen[..@starts[at]])
 
     (x, end) = (@starts[at], @starts[at + 1])
@@ -157,8 +146,6 @@ inline fn WindowTable.find_stretches(edit self, size: Int) -> Int {
   var count = 1
   @starts[0] = 0
   for x in 1..size {
-    invariant 1 <= count <= x and @starts[0] == 0
-    invariant every at in 0..count - 1 { is_stretch(@columns, @starts[at], @starts[at + 1], size) }
     invariant is_stretch(@columns, @starts[count - 1], x, size)
 
     column = @columns[x]
@@ -185,7 +172,6 @@ inline fn WindowTable.count_cells(edit self, columns: [u64; 3], home: Int, cells
 
   var at = home
   while @slots[at] != 0 {
-    invariant identical(self, old self) and reaches(@slots, home, at)
     invariant every slot, entry in @slots {
       if is_passed(slot, home, at) { @blocks.get(Int(entry) - 1)?.columns != columns }
     }
@@ -200,9 +186,6 @@ inline fn WindowTable.count_cells(edit self, columns: [u64; 3], home: Int, cells
   }
 
   proof all_are_passed(@slots, home, at)
-  prove every id, block in @blocks { block.columns != columns } by {
-    prove finds(@slots, home_of(block.columns, @slots.size), u32(id + 1))
-  }
 
   @blocks.push(Block { columns, cells })
   entry = u32(@blocks.size)
@@ -217,13 +200,9 @@ fn WindowTable.grow(edit self) {
 
   @slots = List.filled(4 * @slots.size, u32(0))
   for id, block in @blocks {
-    invariant finds_all(@slots, @blocks[..id])
-
     home = home_of(block.columns, @slots.size)
     var at = home
     while @slots[at] != 0 {
-      invariant reaches(@slots, home, at)
-
       at = if at + 1 == @slots.size { 0 } else { at + 1 }
     }
 

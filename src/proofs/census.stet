@@ -32,12 +32,7 @@ pub proof fn Census.has_border(self, first: Kind, second: Kind) {
       @borders.between(first, second).count_of(id)
         == Int(is_on_border(@groups.pattern(id), first, second))
     }
-  } by {
-    unfold @borders.lists(id, @groups.pattern(id))
   }
-
-  unfold are_filed(@groups, @borders, @shelves)
-  unfold are_between_kinds(@borders, @view())
 }
 
 pub proof fn Census.has_shapes_tile(self, id: Int) {
@@ -70,23 +65,11 @@ proof fn starts_sound(
       and shelves.holds(number, window.tiles[center], shape_of(window.tiles))
   }
 
-  claim groups.follow(view) by { unfold groups.follow(view) }
-  claim are_filed(groups, borders, shelves) by { unfold are_filed(groups, borders, shelves) }
-  claim are_between_kinds(borders, view) by {
-    prove every kind in 0..view.kinds.size { view.has_kind(kind) } by {
-      prove view.kinds[kind] == kind
-    }
+  claim groups.follow(view)
+  claim are_filed(groups, borders, shelves)
+  claim are_between_kinds(borders, view)
 
-    unfold are_between_kinds(borders, view)
-  }
-
-  claim ruled.covers(view) by {
-    prove every pattern: Pattern { not view.has_exact_rule(pattern) } by {
-      view.starts_plain(pattern)
-    }
-
-    unfold ruled.covers(view)
-  }
+  claim ruled.covers(view)
 
   view.sees_tiles()
   groups.windows_have_owners()
@@ -130,9 +113,7 @@ proof fn is_ready_to_move(census: Census, joining: Joining) {
 
   require joining.is_sound(), joining.before == census.view()
 
-  claim max(joining.from, joining.into) < outside and groups.have_masks() by {
-    unfold groups.follow(census.view())
-  }
+  claim max(joining.from, joining.into) < outside and groups.have_masks()
 
   claim every id: GroupId {
     if groups.has(id) {
@@ -143,23 +124,6 @@ proof fn is_ready_to_move(census: Census, joining: Joining) {
   } by {
     if groups.has(id) { groups.have_votes(census.view(), id) }
   }
-
-  unfold are_filed(groups, census.borders, census.shelves)
-}
-
-proof fn is_still_or_moved(
-  groups: Groups,
-  shelves: Shelves,
-  start: Groups,
-  from: Kind,
-  into: Kind,
-  id: GroupId,
-) {
-  require is_moving(groups, shelves, start, from, into)
-  claim has_moved(groups, id, from, into)
-    or (start.has(id) and groups.pattern(id) == start.pattern(id))
-
-  unfold is_moving(groups, shelves, start, from, into)
 }
 
 proof fn all_have_moved(
@@ -177,20 +141,7 @@ proof fn all_have_moved(
     not start.has(id) or borders.lists(id, joining.pattern(start.pattern(id)))
   }
 
-  claim groups.follow(joining.after()) by {
-    start.have_patterns(joining.before)
-    groups.windows_have_owners()
-    joining.joins_patterns()
-    prove every window in groups.windows {
-      groups.pattern(groups.owner(window)) == joining.after().pattern(window)
-    } by {
-      prove has_moved(groups, u32(groups.owner(window)), joining.from, joining.into)
-    }
+  claim groups.follow(joining.after()) by { joining.joins_patterns() }
 
-    unfold groups.follow(joining.after())
-  }
-
-  claim are_filed(groups, borders, shelves) by { unfold are_filed(groups, borders, shelves) }
-
-  unfold is_moving(groups, shelves, start, joining.from, joining.into)
+  claim are_filed(groups, borders, shelves)
 }

@@ -27,8 +27,6 @@ pub proof fn zeros_match(word: u64, data: [u8], position: Int, valid: Int) {
   claim min(zeros_in(word), valid) == min(zeros_at(data, position), valid)
 
   low_bits.word_at_matches(data, position)
-  zeros_are_bits(word)
-  zeros_are_bits(word_at(data, position))
 }
 
 pub proof fn code_matches(word: u64, data: [u8], position: Int, valid: Int, order: Order) {
@@ -38,7 +36,6 @@ pub proof fn code_matches(word: u64, data: [u8], position: Int, valid: Int, orde
 
   zeros_match(word, data, position, valid)
   low_bits.field_is_number(word, data, position, zeros_in(word) + 1, zeros_in(word) + order)
-  unfold code_at(data, position, order)
 }
 
 proof fn peek_matches(reader: Reader) {

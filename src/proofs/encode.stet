@@ -50,10 +50,8 @@ proof fn tile_votes(
 
   spec windows = survey.windows_of[tile]
   patterns_are_under(view)
-  prove every window in windows { window.tiles[center] == tile }
   prove cells_in(kind_uses[at].sightings, situation)
     == windows.sum(window => view.votes_in(window, situation, tile))
-  unfold view.votes(situation, tile)
 }
 
 proof fn uses_have_votes(
@@ -76,11 +74,6 @@ proof fn uses_have_votes(
     }
   } by {
     tile_votes(survey, grouping, tiles, kind_uses, at, situation)
-    votes_of_one(kind_uses, at, situation)
-  }
-
-  prove every situation: Situation {
-    every tile: TileId { tiles.has(tile) or votes(kind_uses, situation, tile) == 0 }
   }
 }
 
@@ -98,8 +91,6 @@ proof fn winner_is_views(
   } else {
     view.votes(situation, view.winner(kind, situation)) == 0
   }
-
-  prove outvotes(kind_uses, situation, tile, u16(view.winner(kind, situation)))
 }
 
 proof fn exact_rule_is_views(
@@ -117,8 +108,6 @@ proof fn exact_rule_is_views(
   claim rules.exact.has(pattern) == (pattern[center] == kind and view.has_exact_rule(pattern))
   claim if rules.exact.get(pattern) is some(tile) { tile == view.winner(kind, :pattern(pattern)) }
 
-  unfold view.has_exact_rule(pattern)
-  prove view.kinds.get(rules.by_shape[shape_of(pattern)]) == kind
   if rules.exact.get(pattern) is some(tile) {
     winner_is_views(kind_uses, view, kind, :pattern(pattern), tile)
     view.voter_has_kind(pattern, tile)
@@ -139,13 +128,7 @@ proof fn rules_are_views(rules: KindRules, kind_uses: [Uses], view: View, kind: 
 
   claim are_rules_of(rules, view, kind)
 
-  prove view.has_kind(kind)
-
   winner_is_views(kind_uses, view, kind, :anywhere, rules.usual)
-  prove rules.usual == view.usual(kind)
-  prove every shape, tile in rules.by_shape { tile == view.shape_tile(kind, shape) } by {
-    winner_is_views(kind_uses, view, kind, :shape(shape), tile)
-  }
 
   prove every pattern: Pattern {
     rules.exact.has(pattern) == (pattern[center] == kind and view.has_exact_rule(pattern))

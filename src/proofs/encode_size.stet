@@ -46,7 +46,6 @@ proof fn kind_is_views(rules: KindRules, view: View, kind: Kind, kind_bits: Int)
   spec wanted = view.exact_rules().filter(pattern => pattern[center] == kind)
   prove listed_in(rules) == listed_shapes(view, kind)
   prove every pattern: Pattern { patterns.count_of(pattern) == Int(rules.exact.has(pattern)) }
-  prove every pattern: Pattern { wanted.count_of(pattern) == Int(rules.exact.has(pattern)) }
   sum_in_any_order(patterns, wanted, pattern => exact_rule_bits(pattern, tile_bits, kind_bits))
   prove wanted.size == exact_count(view, kind)
 }
@@ -111,8 +110,6 @@ proof fn is_one_of(cell: Cell, kinds: [LearnedKind], at: Int, place: Int) {
   require cell.is_exception == (learned.rules.tile_for(seen) != learned.uses[at].tile)
 
   claim describes(cell, kinds, seen.window)
-
-  unfold describes(cell, kinds, seen.window)
 }
 
 spec fn are_described(sightings: [learn.Sighting], cells: [Cell], kinds: [LearnedKind]) -> Bool {
@@ -177,7 +174,6 @@ proof fn cell_is_views(
   spec tile = window.tiles[center]
   prove ranking.has(view.kinds[tile]) and survey.windows_of[tile].has(window)
   if ranking.find(view.kinds[tile]) is some(number) {
-    prove kinds[number].uses.map(uses => uses.tile).has(tile)
     if kinds[number].uses.map(uses => uses.tile).find(tile) is some(at)
         and survey.windows_of[tile].find(window) is some(place) {
       prove kinds[number].uses[at].sightings[place].window == id
@@ -185,7 +181,6 @@ proof fn cell_is_views(
   }
 
   prove id < cells.size and describes(cells[id], kinds, id)
-  unfold describes(cells[id], kinds, id)
   spec learned = kinds[cells[id].kind]
   prove every at, uses in learned.uses {
     every place, seen in uses.sightings {
@@ -336,7 +331,5 @@ proof fn level_is_views(
     every at in 0..later { ranking[at] != ranking[later] }
   }
 
-  prove run_ends(numbers) == run_ends(kinds)
   codes_by_kind(numbers, kinds, kinds.size, ranking, order)
-  unfold level_bits(view, ranking, order, level)
 }

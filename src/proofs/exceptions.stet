@@ -15,13 +15,6 @@ spec fn Progress.is_at(self, position: Int, pack: Pack, list: Exceptions) -> Boo
 proof fn next_exception(pack: Pack, list: Exceptions, done: Int) {
   require done < list.count
   claim if has_exceptions(pack, list, list.count) { has_exceptions(pack, list, done + 1) }
-
-  fewer_exceptions(pack, list, done + 1, list.count)
-}
-
-proof fn fewer_exceptions(pack: Pack, list: Exceptions, count: Int, more: Int) {
-  require count <= more
-  claim if has_exceptions(pack, list, more) { has_exceptions(pack, list, count) }
 }
 
 proof fn short_exception(
@@ -45,6 +38,5 @@ proof fn short_exception(
     == (rest >> (zeros + order)) & low_mask(index_bits(tile_count))
 
   code_matches(word, body, position, valid, order)
-  low_bits.right_shift_matches(word, body, position, valid, zeros + 1)
   low_bits.field_is_number(rest, body, position + zeros + 1, zeros + order, index_bits(tile_count))
 }

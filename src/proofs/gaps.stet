@@ -30,28 +30,10 @@ spec fn LevelGaps.follows(self, marks: [Bool], fixed_order: Order?) -> Bool {
     and (@effort > 0 or @counts(marks, fixed_order))
 }
 
-proof fn flipped_word(word: u64, bit: Int) {
-  require 0 <= bit < 64
-  claim every other in 0..64 {
-    has_bit(word ^ (u64(1) << bit), other) == (has_bit(word, other) != (other == bit))
-  }
-}
-
 proof fn highest_bit(word: u64) {
   claim word == 0 or has_bit(word, word.bit_width() - 1)
   claim every bit in 0..64 {
     if bit >= word.bit_width() { not has_bit(word, bit) }
-  }
-}
-
-proof fn bits_around(word: u64, bit: Int) {
-  require 0 <= bit < 64
-  claim every other in 0..64 {
-    has_bit(word & ((u64(1) << bit) - 1), other) == (other < bit and has_bit(word, other))
-  }
-
-  claim every other in 0..64 {
-    has_bit(word & (~u64(1) <<% bit), other) == (other > bit and has_bit(word, other))
   }
 }
 
@@ -130,9 +112,7 @@ proof fn flip_changes_gaps(
   spec cell = position - extent.start
   spec (fewer, more) = if is_set(words, position) { (old_marks, marks) } else { (marks, old_marks) }
   prove more == fewer.with_item_at(cell, true)
-  prove gap_start(fewer, cell) == before + 1 - extent.start by {
-    prove before < extent.start or fewer[before - extent.start]
-  }
+  prove gap_start(fewer, cell) == before + 1 - extent.start
 
   one_more_mark(
     fewer,

@@ -59,9 +59,6 @@ spec fn have_same_links(all: [Group], before: [Group]) -> Bool {
 proof fn rings_stay(rings: Rings, all: [Group], before: [Group], gone: [u64]) {
   require rings.link(before, gone), have_same_links(all, before)
   claim rings.link(all, gone)
-
-  unfold rings.link(before, gone)
-  unfold rings.link(all, gone)
 }
 
 proof fn rings_join(
@@ -88,7 +85,6 @@ proof fn rings_join(
     and rings.lengths.size == all.size
     and rings.pooled(from, into).link(all, gone)
 
-  unfold rings.link(before, was_gone)
   unfold rings.pooled(from, into).link(all, gone)
 }
 
@@ -146,13 +142,6 @@ proof fn mixes_stay(before: [Group], old_mixes: [Tally], id: Int, group: Group, 
   }
 
   claim have_mixes(all, mixes) and keep_cells(all, mixes, before, old_mixes, id)
-
-  prove every other, kept in before {
-    if other != id and kept.is_mixed {
-      mixes[kept.amount] == old_mixes[kept.amount]
-        and mix_tallies(mixes, kept.amount) == mix_tallies(old_mixes, kept.amount)
-    }
-  }
 }
 
 // Whether a group is just this window.
@@ -202,17 +191,6 @@ proof fn owned_alone(windows: [Window], owners: [Int], numbers: [GroupId], at: I
     0 <= at < windows.size
   require every id, window in windows { window.id == id }
   claim owned_cells(windows, owners, numbers, numbers[at], tile) == cells_in(windows[at], tile)
-
-  sum_differs_at(
-    windows,
-    at,
-    window => if owner_in(owners, numbers, window) == numbers[at] {
-      cells_in(window, tile)
-    } else {
-      0
-    },
-    _ => 0,
-  )
 }
 
 proof fn owned_together(
@@ -245,18 +223,6 @@ spec fn Table.has_all(self, all: [Group], gone: [u64]) -> Bool {
   every id, group in all { is_gone(gone, id) or @has(id, group.key()) }
 }
 
-proof fn entry_splits(hash: u64, id_mask: u32) {
-  spec tag = u32.wrap(hash) & ~id_mask
-
-  require id_mask & (id_mask +% 1) == 0
-
-  claim every number: u32 {
-    if number <= id_mask {
-      (tag | number) & id_mask == number and (tag | number) & ~id_mask == tag
-    }
-  }
-}
-
 // Whether a walk has yet to come to a window that it wants.
 spec fn Walk.will_pick(self, groups: Groups, window: Int) -> Bool {
   @pick.takes(groups, window)
@@ -274,8 +240,6 @@ proof fn walk_goes_on(groups: Groups, walk: Walk) {
       == Int(window == walk.window and walk.pick.wants(groups.all[window].tile))
         + Int(next != walk.pick.group and Walk { ..walk, window: next }.will_pick(groups, window))
   }
-
-  unfold groups.rings.link(groups.all, groups.gone)
 }
 
 // Each window is in a live group, and each live group has its own window.
@@ -293,11 +257,8 @@ pub proof fn Groups.windows_have_owners(self) {
       any window in @windows { @owner(window) == id }
     }
   } by {
-    unfold @rings.link(@all, @gone)
     if @numbers.find(u32(id)) is some(at) { prove @owner(@windows[at]) == id }
   }
-
-  unfold @rings.link(@all, @gone)
 }
 
 spec fn Groups.is_among(self, window: Window, ids: [GroupId]) -> Bool {
@@ -341,9 +302,6 @@ pub proof fn Groups.have_patterns(self, view: View) {
       if @has(id) and @has(other) and @pattern(id) == @pattern(other) { id == other }
     }
   }
-
-  unfold @follow(view)
-  @windows_have_owners()
 }
 
 // A group's cells are the votes for its pattern.
@@ -368,7 +326,6 @@ pub proof fn Groups.have_votes(self, view: View, id: Int) {
     view.voter_has_kind(pattern, tile)
   }
 
-  unfold @follow(view)
   @windows_have_owners()
   @have_patterns(view)
   prove every window in view.windows { (@owner(window) == id) == (view.pattern(window) == pattern) }
@@ -412,9 +369,6 @@ pub proof fn Groups.patterns_add_up(
   prove every window in view.windows {
     @is_among(window, wanted)
       == (is_listed(view.pattern(window)) and is_wanted(view.pattern(window)))
-  } by {
-    prove wanted.count_of(u32(@owner(window)))
-      == Int(is_listed(view.pattern(window)) and is_wanted(view.pattern(window)))
   }
 }
 
@@ -427,6 +381,4 @@ pub proof fn Groups.have_tallies(self, group: Group) {
   claim every tile: Int {
     cells_of(tallies, tile) == 0 or any tally in tallies { tally.tile == tile }
   }
-
-  tallies_have_cells(tallies)
 }

@@ -51,15 +51,11 @@ proof fn exceptions_follow(
     prove every cell in 0..extent.cells {
       marks.marks(extent)[cell] == exceptions_in(joining.after(), level)[cell]
     } by {
-      places.has_window(at, cell)
-      prove was.marks(extent)[cell] == exceptions_in(joining.before, level)[cell]
       prove cells.count_of(extent.start + cell) == Int(
         exceptions_in(joining.before, level)[cell] != exceptions_in(joining.after(), level)[cell]
       )
     }
   }
-
-  unfold are_exceptions(marks, places, joining.after())
 }
 
 proof fn beginnings_add_up(groups: groups.Groups, border: [GroupId], joining: joining.Joining) {
@@ -84,8 +80,6 @@ proof fn beginnings_add_up(groups: groups.Groups, border: [GroupId], joining: jo
   )
   prove every pattern: pattern.Pattern {
     not joining.ends_run(pattern) or is_between(pattern, joining.from, joining.into)
-  } by {
-    west_joins(pattern, joining.from, joining.into)
   }
 
   joining.joins_runs()
@@ -127,10 +121,6 @@ proof fn west_is_before(places: Places, view: view.View, at: Int, cell: Int) {
     } else {
       kinds_in(view, places.survey.levels[at])[cell - 1]
     }
-
-  level = places.survey.levels[at]
-  prove level.fits(view.windows)
-  unfold view.pattern(view.windows[level.windows[cell]])
 }
 
 // A run only ends in a row just before a cell of the same level.
@@ -141,15 +131,6 @@ proof fn beginning_has_cell_before(places: Places, joining: joining.Joining, pos
     places.layout.has_cell(position)
       and places.layout.level_at(position) == places.layout.level_at(position + 1)
   }
-
-  if places.window(position + 1) is some(window)
-      and joining.ends_run(joining.before.pattern(window)) {
-    at = places.layout.level_at(position + 1)
-    cell = position + 1 - places.layout.levels[at].start
-    west_is_before(places, joining.before, at, cell)
-    prove cell > 0
-    places.has_window(at, cell - 1)
-  }
 }
 
 proof fn meetings_are_cells(cells: [Size], places: Places, joining: joining.Joining) {
@@ -157,7 +138,6 @@ proof fn meetings_are_cells(cells: [Size], places: Places, joining: joining.Join
     joining.before.windows == places.survey.windows,
     are_meetings(cells, places, joining)
   claim every position in cells { places.layout.has_cell(position) } by {
-    prove cells.count_of(position) > 0
     beginning_has_cell_before(places, joining, position)
   }
 }
@@ -197,8 +177,6 @@ proof fn kinds_join(joining: joining.Joining, level: survey.SurveyedLevel) {
   require joining.is_sound()
   claim kinds_in(joining.after(), level)
     == joined(kinds_in(joining.before, level), joining.from, joining.into)
-
-  joining.joins_patterns()
 }
 
 proof fn run_ends_follow(
@@ -217,7 +195,6 @@ proof fn run_ends_follow(
     marks.is_flipped(was, places.layout, cells)
   claim are_run_ends(marks, places, joining.after())
 
-  unfold are_run_ends(was, places, joining.before)
   prove every at, level in places.survey.levels {
     marks.marks(places.layout.levels[at]) == run_ends(kinds_in(joining.after(), level))
   } by {
@@ -226,15 +203,12 @@ proof fn run_ends_follow(
     prove every cell in 0..extent.cells {
       marks.marks(extent)[cell] == run_ends(kinds_in(joining.after(), level))[cell]
     } by {
-      places.has_window(at, cell)
       meeting_is_listed(cells, places, joining, at, cell)
       prove was.marks(extent)[cell] == run_ends(kinds_in(joining.before, level))[cell]
       prove cells.count(listed => listed == extent.start + cell)
         == cells.count_of(extent.start + cell)
     }
   }
-
-  unfold are_run_ends(marks, places, joining.after())
 }
 
 // The merged kind has the runs of both, less one for each end that has gone.
@@ -281,8 +255,6 @@ proof fn runs_follow(
 
   unfold are_run_ends(was, places, joining.before)
   unfold are_run_ends(marks, places, joining.after())
-  unfold are_runs(first, survey, joining.before, joining.from)
-  unfold are_runs(second, survey, joining.before, joining.into)
   prove every at, level in survey.levels {
     runs_in(both, at)
       == runs_ended(kinds_in(joining.after(), level), level.windows.size, joining.into)
@@ -295,11 +267,7 @@ proof fn runs_follow(
       level.windows.size,
       joining.into,
     )
-    prove was.levels[at].marks == run_ends(kinds_in(joining.before, level)).count_of(true)
-    prove marks.levels[at].marks == run_ends(kinds_in(joining.after(), level)).count_of(true)
   }
-
-  unfold are_runs(both, survey, joining.after(), joining.into)
 }
 
 pub proof fn other_runs_stay(
@@ -313,13 +281,10 @@ pub proof fn other_runs_stay(
     are_runs(counts, survey, joining.before, kind)
   claim are_runs(counts, survey, joining.after(), kind)
 
-  unfold are_runs(counts, survey, joining.before, kind)
   prove every at, level in survey.levels {
     runs_in(counts, at) == runs_ended(kinds_in(joining.after(), level), level.windows.size, kind)
   } by {
     kinds_join(joining, level)
     runs_join(kinds_in(joining.before, level), joining.from, joining.into, level.windows.size, kind)
   }
-
-  unfold are_runs(counts, survey, joining.after(), kind)
 }

@@ -34,13 +34,6 @@ proof fn equal_lanes(word: u64, kind: Kind) {
 
 proof fn zero_lanes(word: u64) {
   claim (~(((word & low_bits) +% low_bits) | word) >> 15) & ones == flags_of(word, 0)
-
-  unfold flags(
-    lane_of(word, 0) == 0,
-    lane_of(word, 1) == 0,
-    lane_of(word, 2) == 0,
-    lane_of(word, 3) == 0,
-  )
 }
 
 proof fn flags_gathered(a: Bool, b: Bool, c: Bool, d: Bool, e: Bool, f: Bool, g: Bool, h: Bool) {
@@ -54,23 +47,15 @@ proof fn flags_gathered(a: Bool, b: Bool, c: Bool, d: Bool, e: Bool, f: Bool, g:
       | (u64(f) << 5)
       | (u64(g) << 6)
       | (u64(h) << 7)
-
-  unfold flags(a, b, c, d)
-  unfold flags(e, f, g, h)
 }
 
 proof fn Neighbors.gathering_flags(self, kind: Kind) {
   spec low = flags_of(@low, kind)
   spec high = flags_of(@high, kind)
-  claim every own: Kind { (low | high != 0) == sees(@pattern(own), kind) } by {
-    unfold @pattern(own)
-    unfold sees(@pattern(own), kind)
-  }
+  claim every own: Kind { (low | high != 0) == sees(@pattern(own), kind) }
 
   claim every own: Kind {
     ((low | (high <<% 4)) *% gathering) >> 56 == mask_for(@pattern(own), kind)
-  } by {
-    unfold @pattern(own)
   }
 
   flags_gathered(
@@ -92,9 +77,6 @@ proof fn flags_times(a: Bool, b: Bool, c: Bool, d: Bool, n: u16) {
     if c { n } else { 0 },
     if d { n } else { 0 },
   )
-
-  unfold flags(a, b, c, d)
-  cases a, b, c, d
 }
 
 spec fn change_of(word: u64, lane: Int, from: Kind, to: Kind) -> u16 {

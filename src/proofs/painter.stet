@@ -87,8 +87,8 @@ spec fn rank_of(bits: u8, bit: Int) -> Int {
 
 proof fn set_bits_are_listed(bits: u8, bit: Int) {
   require 0 <= bit < 8, (bits >> bit) & 1 == 1
-  claim set_bits[bits] & 0xf8f8_f8f8_f8f8_f8f8 == 0 by { cases bits }
-  claim byte_of(set_bits[bits], rank_of(bits, bit)) == bit by { cases bit, bits }
+  claim set_bits[bits] & 0xf8f8_f8f8_f8f8_f8f8 == 0
+  claim byte_of(set_bits[bits], rank_of(bits, bit)) == bit
 }
 
 proof fn offsets_add(word: u64, first: Int) {
@@ -129,19 +129,12 @@ spec fn closed_key(p: Pattern) -> u16 {
 proof fn key_has_shape(p: Pattern) {
   require is_framed(p), p[center] < 256
   claim closed_key(p) == 256 * p[center] + mask_of(p)
-
-  unfold open_key(p)
 }
 
 // A cell that isn't an edge needs nothing but its kind's plain tile.
 proof fn skipped_cell_is_plain(rules: RuleTable, tables: PaintTables, p: Pattern) {
   require tables.is_for(rules), not is_edge(tables, p)
   claim tables.plain_tiles[p[center] & 15] == rules.ruled_tile(p)
-
-  unfold is_edge(tables, p)
-  spec kind = Int(min(p[center], common_kinds))
-  prove may_skip(rules, kind, tables.plain_tiles[kind], tables.ignored[kind])
-  prove if tables.ignored[kind] == 0 { p == [p[center]; 9] }
 }
 
 proof fn key_is_open(strip: Strip, x: Int, outside_bits: u16) {
@@ -151,14 +144,9 @@ proof fn key_is_open(strip: Strip, x: Int, outside_bits: u16) {
   claim key_of(strip.pattern(x)) | outside_bits == open_key(strip.pattern(x))
 
   prove (strip.above[x + 1] == outside) == (strip.above[1] == outside)
-  prove (strip.below[x + 1] == outside) == (strip.below[1] == outside)
-
-  unfold open_key(strip.pattern(x))
 }
 
 proof fn lane_is_kept(found: u32, count: Int, k: Int) {
   require 0 <= k < min(count, lanes), count <= strip_size
   claim if (found >> k) & 1 == 1 { ((found & first_lanes[count]) >> k) & 1 == 1 }
-
-  prove first_lanes[count] == (1 << min(count, lanes)) - 1 by { cases count }
 }

@@ -151,9 +151,5 @@ proof fn next_wrap(survey: Survey, layout: Layout, level: Int, y: Int) {
   claim is_wrap(survey, layout, last) == (y < survey.levels[level].height)
     and layout.level_at(last) == level
   claim y == survey.levels[level].height or layout.level_at(last + 1) == level
-  claim every position in last + 1 - width..last { not is_wrap(survey, layout, position) } by {
-    prove (position - layout.levels[level].start + 1) % width == position + width - last
-  }
-
-  prove width <= y * width <= layout.levels[level].cells and (y * width) % width == 0
+  claim every position in last + 1 - width..last { not is_wrap(survey, layout, position) }
 }

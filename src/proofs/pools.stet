@@ -51,8 +51,6 @@ proof fn have_places(all: [Pool]) {
   claim every at, pool in all {
     place_in(all, pool.key.pattern()) == at and pool.hash == pool.key.hash()
   }
-
-  unfold are_apart(all)
 }
 
 pub proof fn Pools.have_places(self) {
@@ -65,16 +63,6 @@ pub proof fn Pools.have_places(self) {
   claim every at, pool in @all { @parts.get(pool.last)?.pool == at }
 
   have_places(@all)
-  unfold are_chained(@parts, @all)
-}
-
-proof fn none_are_sound(slots: [u32]) {
-  require slots.size > 0
-  claim are_apart([]) and are_entered(slots, []) and are_chained([], [])
-
-  unfold are_apart([])
-  unfold are_entered(slots, [])
-  unfold are_chained([], [])
 }
 
 proof fn is_missing(slots: [u32], all: [Pool], key: Key, end: Int) {
@@ -88,14 +76,7 @@ proof fn is_missing(slots: [u32], all: [Pool], key: Key, end: Int) {
   claim place_in(all, key.pattern()) == -1
 
   at = place_in(all, key.pattern())
-  if at >= 0 {
-    unfold are_apart(all)
-    unfold are_entered(slots, all)
-    prove all[at].key == key and finds(slots, start, at + 1)
-    prove at + 1 <= no_part by { unfold finds(slots, start, at + 1) }
-    all_are_passed(slots, start, end)
-    prove finds(slots, start, u32(at + 1))
-  }
+  if at >= 0 { prove all[at].key == key and finds(slots, start, at + 1) }
 }
 
 proof fn one_more_entry(slots: [u32], all: [Pool], pool: Pool, slot: Int) {
@@ -104,89 +85,23 @@ proof fn one_more_entry(slots: [u32], all: [Pool], pool: Pool, slot: Int) {
     slots[slot] == 0,
     all.size < no_part
   claim are_entered(slots.with_item_at(slot, u32(all.size + 1)), all + [pool])
-
-  entering(slots, home(slots, pool.hash), slot, u32(all.size + 1))
-  unfold are_entered(slots, all)
-  unfold are_entered(slots.with_item_at(slot, u32(all.size + 1)), all + [pool])
 }
 
 proof fn one_more_pool(parts: [Part], all: [Pool], pool: Pool, id: GroupId) {
   require are_apart(all), are_chained(parts, all), place_in(all, pool.key.pattern()) == -1
   require pool.hash == pool.key.hash(), pool.last == parts.size < no_part, all.size < no_part
-  claim are_apart(all + [pool]) by {
-    unfold are_apart(all)
-    unfold are_apart(all + [pool])
-  }
+  claim are_apart(all + [pool])
 
-  claim are_chained(
-    parts + [Part { group: id, pool: u32(all.size), next: no_part }],
-    all + [pool],
-  ) by {
-    unfold are_chained(parts, all)
-    unfold are_chained(
-      parts + [Part { group: id, pool: u32(all.size), next: no_part }],
-      all + [pool],
-    )
-  }
+  claim are_chained(parts + [Part { group: id, pool: u32(all.size), next: no_part }], all + [pool])
 
   claim every pattern: Pattern {
     place_in(all + [pool], pattern)
       == if pattern == pool.key.pattern() { all.size } else { place_in(all, pattern) }
-  } by {
-    unfold place_in(all + [pool], pattern)
-    unfold place_in(all, pattern)
   }
-}
-
-proof fn one_more_part(parts: [Part], slots: [u32], all: [Pool], at: u32, id: GroupId) {
-  require are_apart(all),
-    are_entered(slots, all),
-    are_chained(parts, all),
-    at < all.size,
-    parts.size < no_part
-  claim are_sound_with(
-    parts + [Part { group: id, pool: at, next: all[at].last }],
-    slots,
-    all.with_item_at(at, Pool { ..all[at], last: u32(parts.size) }),
-    all,
-  )
-
-  more = parts + [Part { group: id, pool: at, next: all[at].last }]
-  changed = all.with_item_at(at, Pool { ..all[at], last: u32(parts.size) })
-  prove are_apart(changed) by {
-    unfold are_apart(all)
-    unfold are_apart(changed)
-  }
-
-  prove are_entered(slots, changed) by {
-    unfold are_entered(slots, all)
-    unfold are_entered(slots, changed)
-  }
-
-  prove are_chained(more, changed) by {
-    unfold are_chained(parts, all)
-    unfold are_chained(more, changed)
-  }
-
-  prove every pattern: Pattern { place_in(changed, pattern) == place_in(all, pattern) }
-}
-
-spec fn are_sound_with(parts: [Part], slots: [u32], all: [Pool], before: [Pool]) -> Bool {
-  are_apart(all)
-    and are_entered(slots, all)
-    and are_chained(parts, all)
-    and every pattern: Pattern { place_in(all, pattern) == place_in(before, pattern) }
 }
 
 spec fn go_back(parts: [Part]) -> Bool {
   parts.size <= no_part and every at, part in parts { part.next == no_part or part.next < at }
-}
-
-proof fn chains_go_back(parts: [Part], all: [Pool]) {
-  require are_chained(parts, all)
-  claim go_back(parts)
-
-  unfold are_chained(parts, all)
 }
 
 // How many cells have a tile, in a part and those that it leads to.
@@ -213,7 +128,6 @@ proof fn chain_has_pool(
   claim chained_cells(parts, groups, link, tile)
     == parts[..end].sum(part => if part.pool == pool { groups.cells(part.group, tile) } else { 0 })
 
-  unfold are_chained(parts, all)
   if end > 0 {
     chain_has_pool(
       parts,
@@ -246,15 +160,12 @@ pub proof fn Pools.have_votes(self, groups: Groups, joining: Joining, at: Int, t
   (wanted, ids) = (@all[at].key.pattern(), @parts.map(part => part.group))
   prove @cells(groups, at, tile)
       == @parts.sum(part => if part.pool == at { groups.cells(part.group, tile) } else { 0 }) by {
-    unfold are_chained(@parts, @all)
     chain_has_pool(@parts, @all, groups, at, @parts.size, @all[at].last, tile)
   }
 
   @have_places()
   prove every part in @parts {
     (part.pool == at) == (joining.pattern(groups.pattern(part.group)) == wanted)
-  } by {
-    unfold @are_of(groups, joining.from, joining.into)
   }
 
   prove @cells(groups, at, tile) == ids.sum(id => if joining.pattern(groups.pattern(id)) == wanted {

@@ -24,27 +24,6 @@ spec fn cells_under(kinds: [Kind], palette: [Tile], blocks: [[TileId; 9]]) -> [C
   blocks.map(tiles => cell_under(kinds, palette, tiles))
 }
 
-proof fn kind_is_tiles(
-  pack: Pack,
-  entry: Entry,
-  level: Level,
-  kinds: [Kind],
-  palette: [Tile],
-  x: Int,
-  y: Int,
-) {
-  spec id = id_near(level, palette, x, y)
-
-  require has_terrain(pack, entry, level, kinds, palette), kinds.size <= outside
-
-  claim kind_near(pack, entry, x, y)
-    == if id == outside { outside } else { kinds.get(id) else outside }
-
-  if 0 <= x < level.width and 0 <= y < level.height {
-    prove 0 <= y * level.width + x < level.tiles.size
-  }
-}
-
 proof fn cell_is_block(
   pack: Pack,
   entry: Entry,
@@ -56,19 +35,6 @@ proof fn cell_is_block(
 ) {
   require has_terrain(pack, entry, level, kinds, palette), kinds.size <= outside
   claim pattern_at(pack, entry, x, y) == pattern_under(kinds, block_at(level, palette, x, y))
-
-  prove every dx in -1..2 {
-    every dy in -1..2 {
-      id = id_near(level, palette, x + dx, y + dy)
-      kind_near(pack, entry, x + dx, y + dy)
-        == if id == outside { outside } else { kinds.get(id) else outside }
-    }
-  } by {
-    kind_is_tiles(pack, entry, level, kinds, palette, x + dx, y + dy)
-  }
-
-  unfold pattern_at(pack, entry, x, y)
-  unfold block_at(level, palette, x, y)
 }
 
 proof fn center_is_tile(level: Level, palette: [Tile], cell: Int) {
@@ -79,7 +45,6 @@ proof fn center_is_tile(level: Level, palette: [Tile], cell: Int) {
   claim palette.get(id) == level.tiles[cell]
 
   prove cell / level.width < level.height
-  unfold block_at(level, palette, cell % level.width, cell / level.width)
 }
 
 proof fn cells_are_blocks(pack: Pack, levels: [Level], kinds: [Kind], palette: [Tile], count: Int) {
@@ -103,10 +68,6 @@ proof fn cells_are_blocks(pack: Pack, levels: [Level], kinds: [Kind], palette: [
       cell_is_block(pack, entry, level, kinds, palette, cell % level.width, cell / level.width)
       center_is_tile(level, palette, cell)
     }
-
-    prove level_cells(pack, entry, level) == cells_under(kinds, palette, blocks_in(level, palette))
-    prove cells_of(pack, levels[..count])
-      == cells_of(pack, levels[..count - 1]) + level_cells(pack, entry, level)
   }
 }
 
@@ -231,8 +192,6 @@ proof fn votes_are_cells(
   } by {
     tile_has_votes(survey, levels, grouping, kind, tiles, uses, situation, id)
   }
-
-  prove every cell in cells { palette.has(cell.tile) }
 }
 
 // Whether the table has just these rules for a kind.
@@ -262,10 +221,6 @@ proof fn winner_carries_over(
   require are_votes(uses, cells, kind, palette), is_palette_of(palette, []), id < palette.size
   claim if every rival: TileId { outvotes(uses, situation, id, rival) } {
     is_commonest(cells, kind, situation, palette[id])
-  }
-
-  prove every at in 0..palette.size {
-    votes(uses, situation, u16(at)) == times(cells, kind, situation, palette[at])
   }
 }
 

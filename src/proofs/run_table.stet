@@ -39,26 +39,10 @@ proof fn bytes_match(word: u64, bytes: [u8], position: Int, order: Order) {
 
   low_bits.load_matches(bytes, 0)
   prove bytes.load_le64(0) == word
-  low_bits.right_shift_matches(word, bytes, 0, 64, position)
   zeros_match(word >> position, bytes, position, 64 - position)
-  unfold code_at(bytes, position, order)
   if code_size(word >> position, order) <= 32 {
     code_matches(word >> position, bytes, position, 64 - position, order)
   }
-}
-
-proof fn low_bits_match(word: u64, kept: Int, data: [u8], position: Int, valid: Int) {
-  require word_matches(word, data, position, 0, valid), valid <= kept < 64
-  claim word_matches(word & low_mask(kept), data, position, 0, valid)
-
-  prove every i in 0..64 {
-    if i < kept { has_bit(word & low_mask(kept), i) == has_bit(word, i) }
-  }
-}
-
-proof fn rest_of_head(head: u64, kind_bits: Int) {
-  require head < 1 << head_bits, 0 <= kind_bits <= max_run_bits, zeros_in(head >> kind_bits) <= 2
-  claim kind_bits + zeros_in(head >> kind_bits) < head_bits
 }
 
 pub proof fn RunTable.gives_codes(
@@ -81,16 +65,8 @@ pub proof fn RunTable.gives_codes(
   claim length.value + 1 == @lengths[Int(rest)] and length.end == position + @run_bits[head]
 
   unfold @is_for(kind_count, kind_order)
-  prove is_head_right(self, head, kind_count, kind_order) and is_length_right(self, Int(rest))
   spec kind_bits = Int(@kind_bits[head])
-  rest_of_head(u64(head), kind_bits)
-  low_bits_match(bits, head_bits, data, position, head_bits)
   code_matches(u64(head), data, position, head_bits, kind_order)
-  low_bits.right_shift_matches(u64(head), data, position, head_bits, kind_bits)
-  zeros_match(u64(head) >> kind_bits, data, kind.end, head_bits - kind_bits)
-  low_bits.right_shift_matches(bits, data, position, max_run_bits, kind_bits)
   spec length_bits = @run_bits[head] - kind_bits
-  low_bits_match(bits >> kind_bits, max_length_bits, data, kind.end, length_bits)
-  zeros_match(rest, data, kind.end, length_bits)
   code_matches(rest, data, kind.end, length_bits, format.run_order)
 }

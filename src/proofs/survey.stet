@@ -20,14 +20,6 @@ proof fn next_row(
   require is_row(above, level, palette, y - 1), is_row(below, level, palette, y + 1)
 
   claim blocks[..(y + 1) * level.width] == blocks[..first] + blocks_along(above, row, below)
-
-  prove first + level.width <= blocks.size
-  prove every x in 0..level.width { blocks[first + x] == block_in(above, row, below, x) } by {
-    prove (first + x) / level.width == y and (first + x) % level.width == x
-    unfold block_at(level, palette, x, y)
-  }
-
-  prove blocks[first..first + level.width] == blocks_along(above, row, below)
 }
 
 spec fn are_sorted_from(windows_of: [List<Window>], blocks: [Block]) -> Bool {
@@ -69,7 +61,6 @@ proof fn cell_has_block(level: Level, palette: [Tile], cell: Int) {
   claim every tile in tiles { tile < palette.size or tile == outside }
 
   prove cell / level.width < level.height
-  unfold block_at(level, palette, cell % level.width, cell / level.width)
 }
 
 pub proof fn all_are_blocks(levels: [Level], palette: [Tile]) {
@@ -81,8 +72,6 @@ pub proof fn all_are_blocks(levels: [Level], palette: [Tile]) {
     all_are_blocks(levels[..levels.size - 1], palette)
     prove every cell in 0..level.tiles.size {
       is_block(blocks_in(level, palette)[cell], palette.size)
-    } by {
-      cell_has_block(level, palette, cell)
     }
   }
 }
@@ -93,15 +82,6 @@ proof fn blocks_are_windows(blocks: [Block], levels: [Level], palette: [Tile]) {
   claim are_windows(windows_from(blocks), palette.size)
 
   all_are_blocks(levels, palette)
-  prove every block in blocks { all_blocks(levels, palette).has(tiles_in(block.columns)) } by {
-    prove cells_with(blocks, tiles_in(block.columns)) >= block.cells
-  }
-
-  prove every id, block in blocks {
-    every earlier in 0..id { tiles_in(blocks[earlier].columns) != tiles_in(block.columns) }
-  } by {
-    tiles_differ(blocks[earlier].columns, block.columns)
-  }
 }
 
 proof fn level_fits(surveyed: SurveyedLevel, level: Level, blocks: [Block], palette: [Tile]) {
@@ -114,7 +94,6 @@ proof fn level_fits(surveyed: SurveyedLevel, level: Level, blocks: [Block], pale
   prove every cell in 0..level.tiles.size {
     seen[cell][west] == if cell % level.width == 0 { outside } else { seen[cell - 1][center] }
   } by {
-    cell_has_block(level, palette, cell)
     if cell > 0 { cell_has_block(level, palette, cell - 1) }
   }
 }
@@ -133,23 +112,6 @@ pub proof fn Survey.lists_windows(self, tile: Int) {
   claim every later in 0..@windows_of[tile].size {
     every at in 0..later { @windows_of[tile][at].id < @windows_of[tile][later].id }
   }
-
-  ids_rise(@windows, tile)
-}
-
-proof fn ids_rise(windows: [Window], tile: Int) {
-  decreases windows.size
-
-  spec kept = windows.filter(window => window.tiles[center] == tile)
-
-  require every id, window in windows { window.id == id }
-
-  claim every window in kept { window.id < windows.size }
-  claim every later in 0..kept.size {
-    every at in 0..later { kept[at].id < kept[later].id }
-  }
-
-  if windows.size > 0 { ids_rise(windows[..windows.size - 1], tile) }
 }
 
 // Whether each tile's list has just the windows with that tile at their center.

@@ -82,8 +82,6 @@ pub proof fn Trial.has_election(self, census: Census) {
       @moving.count_of(id) > 0
     }
   }
-
-  unfold @is_extended(census)
 }
 
 pub proof fn Trial.has_verdicts(self, census: Census) {
@@ -106,10 +104,7 @@ pub proof fn Trial.has_verdicts(self, census: Census) {
         == @pools.place(@election.joining(census).pattern(census.groups.pattern(part.group)))
   } by {
     @pools.have_places()
-    unfold @pools.are_of(census.groups, @election.from, @election.into)
   }
-
-  unfold @is_extended(census)
 }
 
 // Where there's no pool, the exact rules stay as they were.
@@ -121,7 +116,6 @@ pub proof fn Trial.has_all_rules(self, census: Census, pattern: pattern.Pattern)
   claim (joining.after().has_exact_rule(pattern) and @pools.place(pattern) == -1)
     == (joining.before.has_exact_rule(pattern) and @pools.place(joining.pattern(pattern)) == -1)
 
-  @has_election(census)
   joining.joins_patterns()
   joining.before.rule_has_window(pattern)
   joining.after().rule_has_window(pattern)
@@ -139,7 +133,6 @@ pub proof fn Trial.has_all_exceptions(self, census: Census, window: Window) {
   claim @pools.place(joining.after().pattern(window)) >= 0
     or joining.after().is_exception(window) == joining.before.is_exception(window)
 
-  @has_election(census)
   joining.joins_patterns()
   if @pools.place(joining.after().pattern(window)) == -1 {
     @is_calm_without_pool(census, joining.after().pattern(window))
@@ -160,14 +153,12 @@ proof fn Trial.is_calm_without_pool(self, census: Census, now: pattern.Pattern) 
     }
   }
 
-  unfold @is_extended(census)
   prove every window in before.windows {
     joining.after().pattern(window) != now or joining.is_calm(window)
   } by {
     census.groups.have_patterns(before)
     joining.joins_patterns()
     prove is_pooled_or_calm(@pools, census, @election, u32(census.groups.owner(window)))
-    unfold joining.is_calm_at(before.pattern(window))
   }
 
   joining.keeps_calm_rule(now)
@@ -246,7 +237,6 @@ proof fn moves_quietly(census: Census, election: Election, id: Int) {
 
   know_group(census, election, id)
   census.groups.have_votes(census.view(), id)
-  unfold is_quiet(census, election, id)
   if not census.view().has_exact_rule(now) {
     election.joining(census).moves_calmly(census.groups.pattern(id), census.groups.all[id].tile)
   }

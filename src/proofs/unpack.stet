@@ -35,8 +35,6 @@ proof fn next_row(pack: Pack, entry: Entry, y: Size) {
   claim if has_runs(pack, entry.start, entry.height * entry.width) {
     has_runs(pack, entry.start, cells)
   }
-
-  fewer_runs(pack, entry.start, cells, entry.height * entry.width)
 }
 
 proof fn strip_is_framed(rows: Rows, strip: Strip, start: Size, pack: Pack, entry: Entry, y: Size) {
@@ -48,8 +46,6 @@ proof fn strip_is_framed(rows: Rows, strip: Strip, start: Size, pack: Pack, entr
   claim strip.is_framed() and strip.has_kinds_below(pack.rules.by_shape.size)
   claim every x in start..start + strip.size {
     strip.pattern(x - start) == pattern_at(pack, entry, x, y)
-  } by {
-    unfold pattern_at(pack, entry, x, y)
   }
 }
 
@@ -69,7 +65,5 @@ proof fn row_of_cells(pack: Pack, entry: Entry, y: Size) {
   claim every cell in first..first + entry.width {
     ruled_tiles(pack, entry)[cell]
       == pack.rules.ruled_tile(pattern_at(pack, entry, cell - first, y))
-  } by {
-    prove cell / entry.width == y and cell % entry.width == cell - first
   }
 }
