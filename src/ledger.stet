@@ -272,7 +272,9 @@ fn Books.try_merge(
     kind: election.into,
     usual: election.usual.tile,
     runs: runs - met,
-    shape_bits: shape_rule_bits(election.usual, election.leaders, @tile_bits, proof_only(joining)),
+    shape_bits: u16(
+      shape_rule_bits(election.usual, election.leaders, @tile_bits, proof_only(joining))
+    ),
   }
 
   unjoined = replace(edit @runs_of[election.into], joined)

@@ -16,7 +16,8 @@ import ./standings { are_leaders }
 import ./survey { Survey, TileId }
 import ./view { View, sorted_is_ranking }
 
-pub data Ranked { kind: Kind, usual: TileId, runs: Size, shape_bits: Int, code_bits: Int = 0 }
+// Each trial copies all of these, so they're kept to 16 bytes.
+pub data Ranked { kind: Kind, usual: TileId, runs: Size, shape_bits: u16, code_bits: u8 = 0 }
 
 fn Ranked.key(self) -> (Int, TileId) { (-@runs, @usual) }
 
@@ -117,7 +118,7 @@ fn Ranked.alone(survey: Survey, tile: TileId, view: ProofOnly<view.View>) -> Ran
     kind: tile,
     usual: tile,
     runs,
-    shape_bits: index_bits(survey.palette.size) + number_bits(0, 0),
+    shape_bits: u16(index_bits(survey.palette.size) + number_bits(0, 0)),
   }
 }
 
@@ -134,7 +135,7 @@ fn Ranking.assign_codes(edit self, runs_of: [List<LevelRuns>], view: ProofOnly<v
     bits = number_bits(number, @order)
     if bits == @kinds[number].code_bits { continue }
     add_bits(runs_of[@kinds[number].kind], bits - @kinds[number].code_bits, edit @code_bits)
-    @kinds[number].code_bits = bits
+    @kinds[number].code_bits = u8(bits)
   }
 
   prove labels_of(@kinds) == labels_of(old @kinds)
@@ -168,7 +169,7 @@ fn Ranking.remove(
   at = @kinds.find_where(ranked => ranked.kind == kind)
     else panic("only kinds that have tiles are merged")
   ranked = @kinds.remove(at)
-  add_bits(runs_of[kind], -ranked.code_bits, edit @code_bits)
+  add_bits(runs_of[kind], -Int(ranked.code_bits), edit @code_bits)
   ranked.runs
 }
 
