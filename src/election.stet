@@ -6,7 +6,7 @@
 // have different tiles never costs less than they did apart.
 import ./census { Census, Share, is_listed, no_leader }
 import ./groups { Group, GroupId, Groups, Key, Tally, Vote }
-import ./joining { is_between, mask_joins }
+import ./joining { Joining, is_between, mask_joins }
 import ./neighbors { Neighbors }
 import ./pattern {
   Kind, Shape, joined_pattern, mask_of, outside, shape_by_mask, shape_count, shape_of, shapes_rise,
@@ -39,8 +39,8 @@ pub spec fn Election.is_between(self, first: Kind, second: Kind) -> Bool {
   (@from == first and @into == second) or (@from == second and @into == first)
 }
 
-pub spec fn Election.joining(self, census: Census) -> joining.Joining {
-  joining.Joining { before: census.view(), from: @from, into: @into }
+pub spec fn Election.joining(self, census: Census) -> Joining {
+  Joining { before: census.view(), from: @from, into: @into }
 }
 
 // Whether it has the border and the leaders that counting afresh would give.
@@ -115,7 +115,7 @@ pub simd fn Election.hold(edit self, census: Census, first: Kind, second: Kind) 
 }
 
 inline fn list_border(census: Census, from: Kind, into: Kind, edit border: List<GroupId>) {
-  claim joining.Joining { before: census.view(), from, into }.is_sound()
+  claim Joining { before: census.view(), from, into }.is_sound()
   claim is_whole_border(border, census, from, into)
 
   proof census.has_border(from, into)
@@ -128,7 +128,7 @@ inline fn list_border(census: Census, from: Kind, into: Kind, edit border: List<
 }
 
 inline fn find_usual(standings: Standings, from: Kind, into: Kind) -> Tally {
-  spec joining = joining.Joining { before: standings.view(), from, into }
+  spec joining = Joining { before: standings.view(), from, into }
   proved require joining.is_sound()
   claim leads(result, joining.after(), into, :anywhere) by {
     standings.have_leaders(from)
@@ -191,7 +191,7 @@ proof fn border_shifts_votes(
   tile: Int,
   shape: Int,
 ) {
-  spec joining = joining.Joining { before: census.view(), from, into }
+  spec joining = Joining { before: census.view(), from, into }
 
   require joining.is_sound(), is_whole_border(border, census, from, into)
 
@@ -243,7 +243,7 @@ inline fn shift_border(
   edit interiors: List<Int>,
   edit shares: [[Share; shape_count]; 2],
 ) {
-  spec joining = joining.Joining { before: census.view(), from, into }
+  spec joining = Joining { before: census.view(), from, into }
   proved require joining.is_sound(), is_whole_border(border, census, from, into)
   claim shifts.tiles == census.standings.members(from, into)
     and are_shifts(shifts.rows, shifts.tiles, joining)
@@ -299,7 +299,7 @@ proof fn has_members(
 ) {
   spec standings = census.standings
 
-  require joining.Joining { before: census.view(), from, into }.is_sound(),
+  require Joining { before: census.view(), from, into }.is_sound(),
     is_whole_border(border, census, from, into),
     border.has(id)
   require shifts.tiles == standings.members(from, into)

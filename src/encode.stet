@@ -10,10 +10,10 @@ import ./format
 import ./grouping { Grouping, are_members }
 import ./learn {
   KindRules, Situation, Uses, are_uses, cells_in, gain, is_usual, learn, min_exact_gain, outvotes,
-  uses_of, votes, votes_of_one,
+  uses_of, votes,
 }
 import ./level { Tile }
-import ./pattern { Kind, Pattern, center, neighbors, outside, shape_of, west }
+import ./pattern { Kind, Pattern, center, neighbors, outside, west }
 import ./sizes {
   best_order, best_order_below, bits_at_order, code_bits, exact_bits, exact_count, exceptions_in,
   fixed_bits, flag_bits, framed_bytes, gap_bits, gap_order_for, gap_start, is_pack_size, kinds_in,

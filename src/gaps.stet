@@ -3,7 +3,7 @@
 // until they're kept or undone.
 part proofs/gaps
 
-import ./codes { Order, bits_for, lowest_bit, number_bits, zeros_are_bits }
+import ./codes { Order, bits_for, lowest_bit, number_bits }
 import ./format
 import ./sizes { gap_bits, gap_order_for, gap_start, no_gaps }
 

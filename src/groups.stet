@@ -8,7 +8,7 @@ import ./mixes {
 }
 import ./neighbors { Neighbors }
 import ./pattern { Kind, Pattern, Shape, center, joined_pattern, mask_of, outside, shape_by_mask }
-import ./probing { all_are_passed, entering, finds, is_passed, reaches }
+import ./probing { all_are_passed, entering, finds, is_passed }
 import ./survey { Survey, TileId, Window, are_listed, are_windows }
 import ./view { View }
 

@@ -21,7 +21,7 @@ import ./sizes {
 }
 import ./survey { Survey }
 import ./trial { Trial }
-import ./view { view_of }
+import ./view { View, view_of }
 
 pub type Ledger {
   pub readonly places: ProofOnly<Places>,
@@ -34,7 +34,7 @@ pub type Ledger {
   claim @books.are_of(@places, @view()) and @books.have(@ranking, @places, @view())
   claim @books.run_ends.is_kept() and @books.exceptions.is_kept()
 
-pub spec fn Ledger.view(self) -> view.View { view_of(@places.survey, @grouping.kinds) }
+pub spec fn Ledger.view(self) -> View { view_of(@places.survey, @grouping.kinds) }
 
 // Its size is that of the pack that `encode` writes.
 pub proof fn Ledger.has_written_size(self) {
@@ -55,7 +55,7 @@ data Books {
   exceptions: Gaps,
 }
 
-spec fn Books.are_of(self, places: Places, view: view.View) -> Bool {
+spec fn Books.are_of(self, places: Places, view: View) -> Bool {
   view.is_sound()
     and view.windows == places.survey.windows
     and @fixed_bits == fixed_bits(places.survey)
@@ -66,7 +66,7 @@ spec fn Books.are_of(self, places: Places, view: view.View) -> Bool {
     and are_exceptions(@exceptions, places, view)
 }
 
-spec fn Books.have(self, ranking: Ranking, places: Places, view: view.View) -> Bool {
+spec fn Books.have(self, ranking: Ranking, places: Places, view: View) -> Bool {
   ranking.is_of(view, @runs_of) and ranking.code_bits.size == places.survey.levels.size
 }
 
@@ -100,7 +100,7 @@ fn Books.size_with(
   self,
   ranking: Ranking,
   places: ProofOnly<Places>,
-  view: ProofOnly<view.View>,
+  view: ProofOnly<View>,
 ) -> Int {
   spec survey = places.survey
   spec labels = labels_of(ranking.kinds)
@@ -138,7 +138,7 @@ inline fn Books.level_sizes(
   self,
   ranking: Ranking,
   places: ProofOnly<Places>,
-  view: ProofOnly<view.View>,
+  view: ProofOnly<View>,
 ) -> (Int, Int) {
   spec levels = places.survey.levels
   spec labels = labels_of(ranking.kinds)
@@ -313,7 +313,7 @@ fn Books.keep(
   ranking: Ranking,
   gone: Kind,
   places: ProofOnly<Places>,
-  view: ProofOnly<view.View>,
+  view: ProofOnly<View>,
 ) {
   proved require @are_of(places, view), @have(ranking, places, view), not view.has_kind(gone)
   claim @are_of(places, view)

@@ -3,16 +3,16 @@ part proofs/marks
 
 import ./census { Census }
 import ./changes { Changes, times_picked }
-import ./election { Election, is_whole_border }
+import ./election { Election }
 import ./format
-import ./gaps { Gaps }
+import ./gaps { Gaps, Layout }
 import ./grouping { are_apart, joined }
-import ./groups { GroupId, Pick }
-import ./joining { is_between, west_joins }
-import ./pattern { Kind, center, outside, west }
+import ./groups { GroupId, Groups, Pick }
+import ./joining { Joining, is_between, west_joins }
+import ./pattern { Kind, Pattern, center, outside, west }
 import ./places { Places, is_wrap, tile_at }
 import ./sizes { exceptions_in, kinds_in, run_ends, runs_ended }
-import ./survey { Survey, TileId }
+import ./survey { Survey, SurveyedLevel, TileId }
 import ./view { View }
 
 // How many runs a kind has in one level.
@@ -201,7 +201,7 @@ pub fn repaint(
   places: Places,
   census: Census,
   changes: Changes,
-  joining: ProofOnly<joining.Joining>,
+  joining: ProofOnly<Joining>,
 ) {
   proved require have_one_survey(census, places), joining.before == census.view()
   proved require changes.turn_exceptions(census.groups, joining),

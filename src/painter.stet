@@ -12,8 +12,7 @@ import masks
 import ./damaged { Damaged }
 import ./level { Tile }
 import ./paint_tables {
-  PaintTables, all_alike, common_kinds, has_twin, hash_of, may_skip, mix, shape_tile,
-  sum_of_neighbor,
+  PaintTables, all_alike, common_kinds, has_twin, hash_of, mix, shape_tile, sum_of_neighbor,
 }
 import ./pattern { Kind, Pattern, center, mask_of, outside }
 import ./rule_table { RuleTable }

@@ -5,7 +5,7 @@ import ./groups { Group, GroupId, Groups, Key, Tally, Vote, holds_off }
 import ./joining { Joining }
 import ./mixes { cells_of }
 import ./pattern { Kind, Pattern, Shape, joined_pattern, shape_of }
-import ./probing { all_are_passed, entering, finds, is_passed, reaches }
+import ./probing { finds, is_passed, reaches }
 import ./survey { TileId }
 
 // `last` is its latest part.

@@ -2,7 +2,7 @@
 // so this ranks merges without sizing a pack for each. A bad guess can only cost time or miss a
 // gain.
 import ./codes { index_bits }
-import ./groups { Vote, holds_off }
+import ./groups { Vote }
 import ./learn { min_exact_gain }
 import ./pattern { Pattern }
 import ./survey { TileId }

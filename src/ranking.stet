@@ -6,11 +6,11 @@ import ./format
 import ./grouping { are_apart }
 import ./groups { Tally }
 import ./joining { Joining }
-import ./marks { LevelRuns, are_runs, have_runs, is_start, runs_in }
+import ./marks { LevelRuns, have_runs, is_start, runs_in }
 import ./pattern { Kind, shape_count, west }
 import ./sizes {
-  best_order, code_bits, gap_bits, gap_start, kinds_in, listed_shapes, no_gaps, runs_ended,
-  shape_bits, width_of,
+  best_order, code_bits, gap_bits, gap_start, kinds_in, listed_shapes, runs_ended, shape_bits,
+  width_of,
 }
 import ./standings { are_leaders }
 import ./survey { Survey, TileId }
@@ -21,7 +21,7 @@ pub data Ranked { kind: Kind, usual: TileId, runs: Size, shape_bits: u16, code_b
 
 fn Ranked.key(self) -> (Int, TileId) { (-@runs, @usual) }
 
-pub spec fn Ranked.is_of(self, view: view.View) -> Bool {
+pub spec fn Ranked.is_of(self, view: View) -> Bool {
   @usual == view.usual(@kind)
     and @runs == view.runs(@kind)
     and @shape_bits == shape_bits(view, @kind)
@@ -35,7 +35,7 @@ pub data Ranking {
 
 pub spec fn labels_of(kinds: [Ranked]) -> [Kind] { kinds.map(ranked => ranked.kind) }
 
-spec fn are_ranked(kinds: [Ranked], view: view.View) -> Bool {
+spec fn are_ranked(kinds: [Ranked], view: View) -> Bool {
   view.is_ranking(labels_of(kinds)) and every ranked in kinds { ranked.is_of(view) }
 }
 
@@ -57,18 +57,14 @@ spec fn Ranking.has_codes(self) -> Bool {
 }
 
 // Whether it ranks a grouping's kinds, and has the bits of these runs' codes.
-pub spec fn Ranking.is_of(self, view: view.View, runs_of: [List<LevelRuns>]) -> Bool {
+pub spec fn Ranking.is_of(self, view: View, runs_of: [List<LevelRuns>]) -> Bool {
   opaque
 
   are_ranked(@kinds, view) and @has_bits(runs_of) and @has_codes()
 }
 
 // Starts with every tile in a kind of its own.
-pub fn Ranking.new(
-  survey: Survey,
-  view: ProofOnly<view.View>,
-  runs_of: [List<LevelRuns>],
-) -> Ranking {
+pub fn Ranking.new(survey: Survey, view: ProofOnly<View>, runs_of: [List<LevelRuns>]) -> Ranking {
   proved require survey.is_sound(), is_start(view, survey)
   claim result.code_bits.size == survey.levels.size and result.is_of(view, runs_of) by {
     unfold result.is_of(view, runs_of)
@@ -100,7 +96,7 @@ proof fn apart_are_once(kinds: [Kind], kind: Kind) {
   if kinds.size > 0 { apart_are_once(kinds[..kinds.size - 1], kind) }
 }
 
-fn Ranked.alone(survey: Survey, tile: TileId, view: ProofOnly<view.View>) -> Ranked {
+fn Ranked.alone(survey: Survey, tile: TileId, view: ProofOnly<View>) -> Ranked {
   proved require survey.is_sound(), is_start(view, survey), tile < survey.palette.size
   claim result.kind == tile and result.code_bits == 0 and result.is_of(view)
 
@@ -123,7 +119,7 @@ fn Ranked.alone(survey: Survey, tile: TileId, view: ProofOnly<view.View>) -> Ran
 }
 
 // Gives each kind the code for its rank.
-fn Ranking.assign_codes(edit self, runs_of: [List<LevelRuns>], view: ProofOnly<view.View>) {
+fn Ranking.assign_codes(edit self, runs_of: [List<LevelRuns>], view: ProofOnly<View>) {
   proved require are_ranked(@kinds, view), @has_bits(runs_of)
   claim are_ranked(@kinds, view)
     and @has_bits(runs_of)
@@ -151,12 +147,7 @@ inline fn add_bits(counts: [LevelRuns], each: Int, edit code_bits: [Int]) {
 }
 
 // Takes a kind out, with the bits of its codes, and returns its runs.
-fn Ranking.remove(
-  edit self,
-  kind: Kind,
-  runs_of: [List<LevelRuns>],
-  view: ProofOnly<view.View>,
-) -> Int {
+fn Ranking.remove(edit self, kind: Kind, runs_of: [List<LevelRuns>], view: ProofOnly<View>) -> Int {
   proved require @has_bits(runs_of), are_in_order(@kinds, view)
   claim @has_bits(runs_of)
     and are_in_order(@kinds, view)
@@ -173,7 +164,7 @@ fn Ranking.remove(
   ranked.runs
 }
 
-spec fn are_in_order(kinds: [Ranked], view: view.View) -> Bool {
+spec fn are_in_order(kinds: [Ranked], view: View) -> Bool {
   every later, ranked in kinds {
     ranked.is_of(view) and every at in 0..later { kinds[at].key() < ranked.key() }
   }
@@ -185,7 +176,7 @@ pub fn Ranking.without(
   from: Kind,
   into: Kind,
   runs_of: [List<LevelRuns>],
-  view: ProofOnly<view.View>,
+  view: ProofOnly<View>,
 ) -> (Ranking, Int) {
   proved require @is_of(view, runs_of), from != into
   claim result.1 == view.runs(from) + view.runs(into) and result.0.code_bits.size == @code_bits.size
@@ -236,7 +227,7 @@ pub fn Ranking.add(
   @assign_codes(runs_of, proof_only(after))
 }
 
-inline fn insert_in_order(edit kinds: List<Ranked>, merged: Ranked, view: ProofOnly<view.View>) {
+inline fn insert_in_order(edit kinds: List<Ranked>, merged: Ranked, view: ProofOnly<View>) {
   proved require are_in_order(kinds, view),
     merged.is_of(view),
     every ranked in kinds { ranked.usual != merged.usual }
@@ -285,7 +276,7 @@ pub proof fn Ranking.needs_no_other_runs(self, view: View, runs_of: [List<LevelR
 }
 
 // What a ranking stands for in the size of a pack.
-pub proof fn Ranking.has_sizes(self, survey: Survey, view: view.View, runs_of: [List<LevelRuns>]) {
+pub proof fn Ranking.has_sizes(self, survey: Survey, view: View, runs_of: [List<LevelRuns>]) {
   spec labels = labels_of(@kinds)
 
   require @is_of(view, runs_of),

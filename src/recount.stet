@@ -8,13 +8,13 @@ import ./learn {
   KindRules, Situation, Uses, are_uses, cells_in, learn, outvotes, uses_of, votes, votes_of_one,
 }
 import ./level { Level, Tile }
-import ./meaning { kind_at, kind_near, pattern_at }
+import ./meaning { kind_at, pattern_at }
 import ./pack { Entry, Pack }
 import ./pattern { Kind, Pattern, center, outside, shape_count, shape_of }
 import ./rule_table { RuleTable }
 import ./survey {
   Survey, TileId, TileIds, Window, all_are_blocks, all_blocks, block_at, blocks_in, cells_like,
-  id_near, id_of, is_palette_of,
+  id_of, is_palette_of,
 }
 import ./terrain { Terrain, overrun }
 

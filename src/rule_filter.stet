@@ -3,7 +3,7 @@
 
 import ./groups { Key }
 import ./neighbors { neighbors_of }
-import ./pattern { center }
+import ./pattern { Pattern, center }
 import ./view { View }
 
 pub type RuleFilter { words: List<u64> }
@@ -18,7 +18,7 @@ spec fn RuleFilter.has_hash(self, hash: u64) -> Bool {
   has_bit(@words.get(@word_of(hash)) else 0, Int((hash >> 14) & 63))
 }
 
-pub spec fn RuleFilter.has(self, pattern: pattern.Pattern) -> Bool {
+pub spec fn RuleFilter.has(self, pattern: Pattern) -> Bool {
   opaque
 
   @has_hash(Key { neighbors: neighbors_of(pattern), kind: pattern[center] }.hash())
@@ -28,7 +28,7 @@ pub spec fn RuleFilter.has(self, pattern: pattern.Pattern) -> Bool {
 pub spec fn RuleFilter.covers(self, view: View) -> Bool {
   opaque
 
-  every pattern: pattern.Pattern { not view.has_exact_rule(pattern) or @has(pattern) }
+  every pattern: Pattern { not view.has_exact_rule(pattern) or @has(pattern) }
 }
 
 pub inline fn RuleFilter.may_have_rule(self, key: Key) -> Bool {
@@ -39,7 +39,7 @@ pub inline fn RuleFilter.may_have_rule(self, key: Key) -> Bool {
 }
 
 pub fn RuleFilter.note_rule(edit self, key: Key) {
-  claim every pattern: pattern.Pattern {
+  claim every pattern: Pattern {
     if pattern == key.pattern() or (old self).has(pattern) { @has(pattern) }
   }
 

@@ -6,9 +6,7 @@ must not panic
 part proofs/run_table
 
 import cursor/low_bits { low_mask, word_matches }
-import ./codes {
-  Order, code_at, code_matches, code_size, code_value, read_number, zeros_in, zeros_match,
-}
+import ./codes { Order, code_at, code_matches, code_size, code_value, read_number, zeros_match }
 import ./format
 
 // A run's *head* has room for its kind, and for the zeros and the one that begin its length.

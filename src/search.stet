@@ -3,7 +3,7 @@ import parallel
 import ./best { Best }
 import ./census { Census }
 import ./encode { encode }
-import ./grouping { Grouping, Merge, are_apart, is_same_partition }
+import ./grouping { Grouping, Merge, are_apart }
 import ./groups { number_windows }
 import ./ledger { Ledger }
 import ./marks { have_one_survey, is_start }

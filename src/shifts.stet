@@ -5,7 +5,7 @@ import ./groups { Tally }
 import ./joining { Joining }
 import ./mixes { cells_of }
 import ./pattern { Kind, Shape, shape_count }
-import ./standings { ByShape, Standings, are_counts, are_shifts, leads }
+import ./standings { ByShape, Standings, are_shifts, leads }
 import ./survey { TileId }
 
 pub type Shifts {

@@ -6,8 +6,8 @@ part proofs/survey
 import ./level { Level, Side, Tile }
 import ./pattern { center, outside, west }
 import ./window_table {
-  Block, WindowTable, are_distinct, are_ids_of, block_in, blocks_along, cells_with, counts_more,
-  extends, tiles_differ, tiles_in,
+  Block, WindowTable, are_distinct, are_ids_of, blocks_along, cells_with, counts_more, extends,
+  tiles_in,
 }
 
 // A tile's position in the palette. `outside` is never one.

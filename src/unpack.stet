@@ -13,7 +13,7 @@ import ./meaning { has_runs, is_valid, kind_near, pattern_at, ruled_tiles, tiles
 import ./pack { Entry, Pack }
 import ./painter { Painter, Strip, paint_untabled, strip_reach, strip_size }
 import ./pattern { Kind, outside }
-import ./terrain { Place, Terrain, fewer_runs, overrun }
+import ./terrain { Place, Terrain, overrun }
 
 // The spare memory is four rows of kinds.
 pub fn spare_size(width: Side) -> Size { 4 * row_size(width) }

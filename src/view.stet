@@ -3,7 +3,6 @@
 import ./grouping { are_apart, pattern_under }
 import ./learn { Situation, min_exact_gain }
 import ./pattern { Kind, Pattern, center, outside, shape_of, west }
-import ./sums { have_no_repeats }
 import ./survey { Survey, Window, are_windows }
 
 // The levels' windows, as they look with each tile in some kind.

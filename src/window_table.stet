@@ -1,7 +1,7 @@
 // Counts the distinct 3 by 3 blocks of tiles, and numbers them as they first appear.
 part proofs/window_table
 
-import ./probing { all_are_passed, entering, finds, is_passed, reaches }
+import ./probing { all_are_passed, entering, finds, is_passed }
 
 // Each column has its three tiles, from the top in the lowest 16 bits.
 pub data Block { columns: [u64; 3], cells: Size }

@@ -5,7 +5,7 @@ part of marks
 spec fn has_marked(
   marks: Gaps,
   was: Gaps,
-  layout: gaps.Layout,
+  layout: Layout,
   at: Int,
   flips: [Bool],
   end: Int,
@@ -19,7 +19,7 @@ spec fn has_marked(
   }
 }
 
-spec fn are_repainted(cells: [Size], places: Places, joining: joining.Joining) -> Bool {
+spec fn are_repainted(cells: [Size], places: Places, joining: Joining) -> Bool {
   every position: Size {
     cells.count_of(position) == Int(
       places.window(position) is some(window)
@@ -33,7 +33,7 @@ proof fn exceptions_follow(
   was: Gaps,
   cells: [Size],
   places: Places,
-  joining: joining.Joining,
+  joining: Joining,
 ) {
   require joining.before.windows == places.survey.windows,
     are_exceptions(was, places, joining.before),
@@ -58,7 +58,7 @@ proof fn exceptions_follow(
   }
 }
 
-proof fn beginnings_add_up(groups: groups.Groups, border: [GroupId], joining: joining.Joining) {
+proof fn beginnings_add_up(groups: Groups, border: [GroupId], joining: Joining) {
   require joining.is_sound(),
     groups.follow(joining.before),
     groups.are_all(border, pattern => is_between(pattern, joining.from, joining.into))
@@ -78,19 +78,19 @@ proof fn beginnings_add_up(groups: groups.Groups, border: [GroupId], joining: jo
     pattern => joining.ends_run(pattern),
     none,
   )
-  prove every pattern: pattern.Pattern {
+  prove every pattern: Pattern {
     not joining.ends_run(pattern) or is_between(pattern, joining.from, joining.into)
   }
 
   joining.joins_runs()
 }
 
-spec fn are_both(joining: joining.Joining, first: Kind?, second: Kind?) -> Bool {
+spec fn are_both(joining: Joining, first: Kind?, second: Kind?) -> Bool {
   (first == joining.from and second == joining.into)
     or (first == joining.into and second == joining.from)
 }
 
-spec fn meets_at_wrap(places: Places, joining: joining.Joining, position: Int) -> Bool {
+spec fn meets_at_wrap(places: Places, joining: Joining, position: Int) -> Bool {
   (ending, beginning) = (
     tile_at(places.survey, places.layout, position),
     tile_at(places.survey, places.layout, position + 1),
@@ -99,7 +99,7 @@ spec fn meets_at_wrap(places: Places, joining: joining.Joining, position: Int) -
     and are_both(joining, joining.before.kinds.get(ending), joining.before.kinds.get(beginning))
 }
 
-spec fn are_meetings(cells: [Size], places: Places, joining: joining.Joining) -> Bool {
+spec fn are_meetings(cells: [Size], places: Places, joining: Joining) -> Bool {
   every position: Size {
     cells.count_of(position)
       == Int(
@@ -110,7 +110,7 @@ spec fn are_meetings(cells: [Size], places: Places, joining: joining.Joining) ->
 }
 
 // A cell's pattern has the kind of the cell before it to its west, unless it begins a row.
-proof fn west_is_before(places: Places, view: view.View, at: Int, cell: Int) {
+proof fn west_is_before(places: Places, view: View, at: Int, cell: Int) {
   require view.is_sound(),
     view.windows == places.survey.windows,
     0 <= at < places.survey.levels.size,
@@ -124,7 +124,7 @@ proof fn west_is_before(places: Places, view: view.View, at: Int, cell: Int) {
 }
 
 // A run only ends in a row just before a cell of the same level.
-proof fn beginning_has_cell_before(places: Places, joining: joining.Joining, position: Int) {
+proof fn beginning_has_cell_before(places: Places, joining: Joining, position: Int) {
   require joining.is_sound(), joining.before.windows == places.survey.windows
   claim if places.window(position + 1) is some(window)
       and joining.ends_run(joining.before.pattern(window)) {
@@ -133,7 +133,7 @@ proof fn beginning_has_cell_before(places: Places, joining: joining.Joining, pos
   }
 }
 
-proof fn meetings_are_cells(cells: [Size], places: Places, joining: joining.Joining) {
+proof fn meetings_are_cells(cells: [Size], places: Places, joining: Joining) {
   require joining.is_sound(),
     joining.before.windows == places.survey.windows,
     are_meetings(cells, places, joining)
@@ -142,13 +142,7 @@ proof fn meetings_are_cells(cells: [Size], places: Places, joining: joining.Join
   }
 }
 
-proof fn meeting_is_listed(
-  cells: [Size],
-  places: Places,
-  joining: joining.Joining,
-  at: Int,
-  cell: Int,
-) {
+proof fn meeting_is_listed(cells: [Size], places: Places, joining: Joining, at: Int, cell: Int) {
   require joining.is_sound(),
     joining.before.windows == places.survey.windows,
     are_meetings(cells, places, joining)
@@ -173,19 +167,13 @@ proof fn meeting_is_listed(
   }
 }
 
-proof fn kinds_join(joining: joining.Joining, level: survey.SurveyedLevel) {
+proof fn kinds_join(joining: Joining, level: SurveyedLevel) {
   require joining.is_sound()
   claim kinds_in(joining.after(), level)
     == joined(kinds_in(joining.before, level), joining.from, joining.into)
 }
 
-proof fn run_ends_follow(
-  marks: Gaps,
-  was: Gaps,
-  cells: [Size],
-  places: Places,
-  joining: joining.Joining,
-) {
+proof fn run_ends_follow(marks: Gaps, was: Gaps, cells: [Size], places: Places, joining: Joining) {
   require joining.is_sound(),
     joining.before.windows == places.survey.windows,
     are_run_ends(was, places, joining.before),
@@ -236,7 +224,7 @@ proof fn runs_follow(
   marks: Gaps,
   was: Gaps,
   places: Places,
-  joining: joining.Joining,
+  joining: Joining,
 ) {
   spec survey = places.survey
 
@@ -270,12 +258,7 @@ proof fn runs_follow(
   }
 }
 
-pub proof fn other_runs_stay(
-  counts: [LevelRuns],
-  survey: Survey,
-  joining: joining.Joining,
-  kind: Int,
-) {
+pub proof fn other_runs_stay(counts: [LevelRuns], survey: Survey, joining: Joining, kind: Int) {
   require joining.is_sound(),
     not joining.takes(kind),
     are_runs(counts, survey, joining.before, kind)

@@ -2,7 +2,7 @@
 part of trial
 
 // A group's pattern after the merge.
-spec fn goal(census: Census, election: Election, id: Int) -> pattern.Pattern {
+spec fn goal(census: Census, election: Election, id: Int) -> Pattern {
   election.joining(census).pattern(census.groups.pattern(id))
 }
 
@@ -108,7 +108,7 @@ pub proof fn Trial.has_verdicts(self, census: Census) {
 }
 
 // Where there's no pool, the exact rules stay as they were.
-pub proof fn Trial.has_all_rules(self, census: Census, pattern: pattern.Pattern) {
+pub proof fn Trial.has_all_rules(self, census: Census, pattern: Pattern) {
   spec joining = @election.joining(census)
 
   require @is_extended(census)
@@ -139,7 +139,7 @@ pub proof fn Trial.has_all_exceptions(self, census: Census, window: Window) {
   }
 }
 
-proof fn Trial.is_calm_without_pool(self, census: Census, now: pattern.Pattern) {
+proof fn Trial.is_calm_without_pool(self, census: Census, now: Pattern) {
   spec joining = @election.joining(census)
   spec before = joining.before
 
@@ -263,7 +263,7 @@ spec fn have_grown(
   election: Election,
   is_own_turn: Bool,
 ) -> Bool {
-  pools.all.size >= was.all.size and every pattern: pattern.Pattern {
+  pools.all.size >= was.all.size and every pattern: Pattern {
     pools.place(pattern) == was.place(pattern)
       or (was.place(pattern) == -1
         and pools.place(pattern) >= was.all.size
