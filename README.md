@@ -48,25 +48,42 @@ stranger's pack. For a reader in another language, see [FORMAT.md](FORMAT.md).
 
 ## How sure it is
 
-Proved:
-- The search merges kinds only if the last merge that it tried shrank the size that it works out for
-  the complete pack. That it then makes that same merge, and that this size is the one that a
-  written pack would have, are only tested.
-- Among the uses of tiles that were collected for a kind, each shape's rule names a tile that's seen
-  most often with that shape. Collecting those uses and storing the rules are only tested.
+Proved, for the calls that return:
+- **Merging.** A merge that the search offers is made if the complete pack that would be written
+  with it is smaller than the one without, and otherwise it changes neither the grouping nor the
+  ledger that keeps that size. A merge that's made is the one that was offered, and joins just two
+  kinds. So the pack is never larger than with no merges. The ledger doesn't write those packs, but
+  its number is proved to be their size after every merge of every plan (src/best.stet,
+  src/ledger.stet). Which merges are offered is only tested.
+- **Learning.** The survey counts each of the levels' cells just once. Every shape's rule and exact
+  rule that's learned from it names the commonest tile there, and the lower tile wins a tie. A
+  pattern gets an exact rule just if that paints at least three more cells correctly. Of the bits
+  that store these rules, only their number is proved, and the recount below checks the rest.
+- **Unpacking.** Once a pack is open, `unpack` gives just the tiles that the format says
+  (src/meaning.stet), whatever your array and the spare rows held before. It refuses just the levels
+  whose bits break the format, and every kind that it reads is one of the pack's. It always ends, and
+  never allocates. This takes the rules and the list of levels as `Pack.open` has read them, and the
+  numbering of the 47 shapes as given. That those follow FORMAT.md is only tested.
 - No bytes can make opening a pack or unpacking a level panic, given arrays of the right sizes and
-  short of running out of memory. `stet release` proves that. Unpacking a level always ends, and
-  never allocates.
+  short of running out of memory. `stet release` proves that. That packing never panics, and always
+  ends, is only tested.
 
 Checked on every run of `pack`, before anything is saved:
-- The pack gives back every level, tile for tile.
-- The pack has exactly the size that the search worked out.
+- The pack gives back every level, tile for tile. It's proved that a pack which passes does so in
+  any array.
+- The rules that the pack stores pass a recount, by the kinds in its own terrain. It's proved that a
+  pack which passes has the rules described above, for the levels' own cells.
+- Each distinct 3 by 3 block of tiles has its own number, and room for the list of its cells. The
+  proof of merging rests on those two checks.
+- The pack has exactly the size that the search worked out. That's proved too.
 
 Only tested:
-- A plain reader, written from FORMAT.md, gets the same levels. Counting their cells afresh gives
-  the same shape rules and exact rules, apart from ties.
+- Levels are read from CSV and written back as NOTES.md says. The proofs begin and end with tiles in
+  memory.
+- A plain reader, written from FORMAT.md, gets the same levels, and counting their cells afresh
+  gives the same rules.
 - The search makes the same pack as a plain one, which writes the whole pack for each merge that it
-  tries. Through random merges, the size that it works out is the written pack's.
+  tries.
 - The search finds the terrain under five styles of edges, and in a game of 400,000 cells.
 - A pack that's cut short or has a flipped bit is refused.
 - `pack` never replaces a level, and a crash leaves the old pack or the new one.
