@@ -62,8 +62,9 @@ Proved, for the calls that return:
 - **Unpacking.** Once a pack is open, `unpack` gives just the tiles that the format says
   (src/meaning.stet), whatever your array and the spare rows held before. It refuses just the levels
   whose bits break the format, and every kind that it reads is one of the pack's. It always ends, and
-  never allocates. This takes the rules and the list of levels as `Pack.open` has read them, and the
-  numbering of the 47 shapes as given. That those follow FORMAT.md is only tested.
+  never allocates. This takes the rules and the list of levels as `Pack.open` has read them. It also
+  takes as given how the 47 shapes are numbered, and which code the exceptions' gaps have. That all
+  of those follow FORMAT.md is only tested.
 - No bytes can make opening a pack or unpacking a level panic, given arrays of the right sizes and
   short of running out of memory. `stet release` proves that. That packing never panics, and always
   ends, is only tested.
