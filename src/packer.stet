@@ -1,4 +1,5 @@
 // Packs and unpacks whole levels, for callers that don't mind allocating.
+import parallel
 import ./level { Level }
 import ./meaning { is_valid, tiles_of }
 import ./pack { Entry, Pack }
@@ -19,8 +20,12 @@ pub fn pack_levels(levels: [Level]) -> List<u8> {
 
   survey = Survey.of(levels)
   packed = search(survey).packed
-  if not comes_back(packed, levels) { panic("the pack doesn't give back its levels") }
-  if not has_right_rules(packed, levels, survey) { panic("the pack's rules don't pass a recount") }
+  (is_whole, are_rules_right) = parallel.both_complete(
+    () => comes_back(packed, levels),
+    () => has_right_rules(packed, levels, survey),
+  )
+  if not is_whole { panic("the pack doesn't give back its levels") }
+  if not are_rules_right { panic("the pack's rules don't pass a recount") }
   packed
 }
 
