@@ -126,3 +126,12 @@ test "a pack that's being replaced is read or written whole" (first: Concurrent)
   second = each("pack maps/pond.csv hall.csv -o game.pack", "unpack game.pack -o back")
   with_tool(() => check_concurrent(first.arguments, second))
 }
+
+test "of two packs that are unpacked into one folder, the later is refused" with scenarios {
+  with_tool(() => {
+    write_file("maps/hall.csv", "9\n")
+    expect run_command("pack hall.csv -o old.pack").exit_code == 0
+    expect run_command("pack maps/hall.csv -o new.pack").exit_code == 0
+    check_concurrent("unpack old.pack -o back", "unpack new.pack -o back")
+  })
+}

@@ -26,6 +26,13 @@ cmp level.csv back/level.csv
 expect_exit 1 "$PROGRAM" pack level.csv -o level.csv
 expect_text err "isn't a pack"
 
+# A level is saved over the old pack while `pack` is busy. Its input is more than a pipe holds, so
+# it has begun to read by then.
+cp game.pack late.csv
+{ yes 1 | head -n 1000000; cp level.csv late.csv; } |
+  expect_exit 1 "$PROGRAM" pack /dev/stdin -o late.csv
+cmp level.csv late.csv
+
 expect_exit 2 "$PROGRAM" unpack missing -o back
 expect_text err 'no such file or folder'
 
