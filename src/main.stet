@@ -69,6 +69,10 @@ fn run_pack(files: [cli.File], out: Path) {
 }
 
 fn run_unpack(file: Path, folder: Path, is_forced: Bool) {
+  // Of these, only `io.save` can replace a file.
+  claim never uses files except [files.read, io.make_folders, io.save, io.save_new]
+  claim if not is_forced { io.save never called }
+
   packed = io.read(file)
   pack = Pack.open(packed)
   for entry in pack.levels {

@@ -1,4 +1,5 @@
 // These tests run the real main on a simulated machine.
+import sim
 import server/scenarios {
   CommandResult, check_all_or_nothing, check_concurrent, read_file, read_file_bytes, run_command,
   write_file,
@@ -133,5 +134,36 @@ test "of two packs that are unpacked into one folder, the later is refused" with
     expect run_command("pack hall.csv -o old.pack").exit_code == 0
     expect run_command("pack maps/hall.csv -o new.pack").exit_code == 0
     check_concurrent("unpack old.pack -o back", "unpack new.pack -o back")
+  })
+}
+
+// Saves a level as a careful editor would, and returns false if the name is taken.
+fn save_by_hand(path: Str) -> Bool {
+  if read_file_bytes(path) is not none { return false }
+  write_file(path, "9\n")
+  true
+}
+
+test "a level that's saved at any moment of a command is kept" with scenarios {
+  (command, path) = each(
+    ("pack hall.csv -o new.csv", "new.csv"),
+    ("unpack game.pack -o back", "back/pond.csv"),
+    ("unpack game.pack -o back", "back/hall.csv"),
+  )
+  last_operation = 60
+  operation = each(1..=last_operation)
+  with_tool(() => {
+    (result, is_saved) = sim.pause_at_file_operation(
+      operation,
+      1m,
+      () => run_command(command),
+      _ => save_by_hand(path),
+    )
+    if operation == last_operation { expect is_saved is none }  // So none was left out.
+    if is_saved == true {
+      expect read_file(path) == "9\n" and result.exit_code == 1
+    } else {
+      expect result.exit_code == 0
+    }
   })
 }
