@@ -28,6 +28,8 @@
 - If two tiles tie for a rule, the lower number wins.
 - A merge that leaves the size in bytes the same isn't made. Only kinds that touch are tried.
 - The same levels, in the same order, always give the same pack.
-- `pack` replaces its output only if that's a pack or is empty.
-- `unpack` writes nothing if one of its files is already there, unless it's given `--force`. It never
-  replaces the pack itself, or writes outside its folder.
+- `pack` replaces its output only if that's a pack or is empty. It looks before it begins, and again
+  just before it saves.
+- `unpack` writes nothing if one of its files is already there, unless it's given `--force`. If one
+  appears meanwhile, it stops at that level, and keeps those that it has written. It never replaces
+  the pack itself, or writes outside its folder.

@@ -56,16 +56,36 @@ fn may_replace(path: Path) -> Bool {
   io.open(path).read_exact(0, format.magic.size) is some(start) and start == format.magic.bytes
 }
 
-fn run_pack(files: [cli.File], out: Path) {
+fn check_output(out: Path) {
   if not may_replace(out) {
     fail Refused { message: "{out.display()} isn't a pack, so it won't be replaced" }
   }
+}
 
+// Returns false if something already has that name.
+fn save_if_free(path: Path, contents: [u8]) -> Bool {
+  io.save_new(path, contents) catch io.Error { reason: :exists, .. } { return false }
+  true
+}
+
+// A level may have been saved there since the packing began.
+fn save_pack(out: Path, packed: [u8]) {
+  if not io.exists(out) and save_if_free(out, packed) { return }
+  check_output(out)
+  io.save(out, packed)
+}
+
+fn run_pack(files: [cli.File], out: Path) {
+  check_output(out)
   levels = read_levels(files)
   packed = pack_levels(levels) catch e { fail Refused { message: "{e}" } }
-  io.save(out, packed)
+  save_pack(out, packed)
   cells = levels.sum(level => level.tiles.size)
   Console.print("packed {cells.with_noun("cell", "cells")} into {packed.size} bytes")
+}
+
+fn already_there(name: Str) -> Refused {
+  Refused { message: "{name} is already there, and only --force replaces it" }
 }
 
 fn run_unpack(file: Path, folder: Path, is_forced: Bool) {
@@ -82,14 +102,18 @@ fn run_unpack(file: Path, folder: Path, is_forced: Bool) {
       fail Refused { message: "the level {entry.name} would replace the pack itself" }
     }
 
-    if not is_forced {
-      fail Refused { message: "{entry.name} is already there, and only --force replaces it" }
-    }
+    if not is_forced { fail already_there(entry.name) }
   }
 
   io.make_folders(folder)
   for entry in pack.levels {
-    io.save("{folder}/{entry.name}", level_csv.format(unpack_level(pack, entry).level))
+    path: Path = "{folder}/{entry.name}"
+    text = level_csv.format(unpack_level(pack, entry).level)
+    if is_forced {
+      io.save(path, text)
+    } else if not save_if_free(path, text) {
+      fail already_there(entry.name)
+    }
   }
 }
 
