@@ -45,3 +45,7 @@ test "the quick reader takes rows of numbers up to seven digits long" {
   expect parse_simple_row(each("", "1,", "12345678", "1,-2", "1,2 "), edit tiles) is none
   expect tiles == [0, 12, 345, 6789, 10000, 7, 9999999, 1]
 }
+
+test "rows that end with a comma and a lone CR aren't read as one row" {
+  expect parse("a", "1,2,\r3,4,\r5,6\r") fails _
+}
