@@ -49,3 +49,40 @@ test "the quick reader takes rows of numbers up to seven digits long" {
 test "rows that end with a comma and a lone CR aren't read as one row" {
   expect parse("a", "1,2,\r3,4,\r5,6\r") fails _
 }
+
+table LineEnd | text: Str | is_promised: Bool {
+  lf          | "\n"      | true
+  cr_lf       | "\r\n"    | true
+  cr          | "\r"      | false
+  cr_cr_lf    | "\r\r\n"  | false
+  lf_cr       | "\n\r"    | false
+  page        | "\u{c}"   | false
+  tab_down    | "\u{b}"   | false
+}
+
+data SpelledRow { tiles: [Tile; 2], is_spaced: Bool, has_last_comma: Bool, end: LineEnd }
+
+fn SpelledRow.spell(self) -> Text {
+  space = if @is_spaced { " \t" } else { "" }
+  @tiles.map(tile => "{space}{tile}{space}").join(",")
+    + (if @has_last_comma { "," } else { "" })
+    + @end.text
+}
+
+test "however a level is spelled, it's refused or read as it was meant" (
+  first: SpelledRow,
+  rest: List<SpelledRow>,
+) {
+  rows = [first] + rest
+  level = parse("a", rows.map(row => row.spell()).join("")) catch _ {
+    expect rows.any(row => not row.end.is_promised)
+    return
+  }
+
+  expect level == Level {
+    name: "a",
+    width: 2,
+    height: rows.size,
+    tiles: rows.flat_map(row => row.tiles.list()),
+  }
+}
