@@ -19,9 +19,9 @@
 
 ## Other rules
 - A level is stored under its file's name, without the folder. Two with the same name are refused.
-- A level's rows all have the same length, and it has at least one tile. Spaces, CR LF, a comma at
-  the end of a row, a byte-order mark and blank lines at the end are accepted. The tiles come back,
-  but that spelling doesn't.
+- A level's rows all have the same length, and it has at least one tile. Spaces, tabs, CR LF, a comma
+  at the end of a row, a byte-order mark and blank lines at the end are accepted. The tiles come
+  back, but that spelling doesn't. Rows that are parted by a lone CR are refused.
 - The format holds up to 65,535 different tiles, and levels up to 16,777,216 tiles wide or high.
 - In a shape, a neighbor beyond the border counts as the cell's own kind. In an exact pattern, it's
   a kind apart.

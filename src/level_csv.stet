@@ -20,6 +20,9 @@ pub BadLevel is Shown {
 
 const byte_order_mark = "\u{feff}"
 
+// What may stand beside a number. Any other white space, such as a lone CR, may have ended a row.
+const padding = ascii_set(" \t")
+
 pub fn parse(name: Str, text: [u8]) -> Level fails BadLevel {
   body = (text.strip_prefix(byte_order_mark) else text).trim_end()
   if body.is_empty() { fail :empty }
@@ -47,7 +50,7 @@ fn parse_row(line: [u8], line_number: Int, edit tiles: List<Tile>) -> Int fails 
   var column = 0
   for field in (row.strip_suffix(",") else row).split(',') {
     column += 1
-    number = field.trim().to_int() else fail :bad_tile(line_number, column)
+    number = field.trim_chars(padding).to_int() else fail :bad_tile(line_number, column)
     tiles.push(i32.of(number) else fail :bad_tile(line_number, column))
   }
 

@@ -47,7 +47,7 @@ test "the quick reader takes rows of numbers up to seven digits long" {
 }
 
 test "rows that end with a comma and a lone CR aren't read as one row" {
-  expect parse("a", "1,2,\r3,4,\r5,6\r") fails _
+  expect parse("a", "1,2,\r3,4,\r5,6\r") fails :bad_tile(1, 3)
 }
 
 table LineEnd | text: Str | is_promised: Bool {
