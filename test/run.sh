@@ -23,6 +23,10 @@ expect_exit 0 "$PROGRAM" pack level.csv -o game.pack
 expect_exit 0 "$PROGRAM" unpack game.pack -o back
 cmp level.csv back/level.csv
 
+expect_exit 0 "$PROGRAM" pack level.csv -o /dev/stdout
+cmp game.pack out
+"$PROGRAM" pack level.csv -o /dev/stdout 2> err | cmp game.pack -
+
 expect_exit 1 "$PROGRAM" pack level.csv -o level.csv
 expect_text err "isn't a pack"
 
