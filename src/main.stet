@@ -76,6 +76,10 @@ fn save_pack(out: Path, packed: [u8]) {
 }
 
 fn run_pack(files: [cli.File], out: Path) {
+  // The pack may be going to standard output, so nothing else does.
+  claim never uses Console
+  claim never uses Stdout
+
   check_output(out)
   levels = read_levels(files)
   packed = pack_levels(levels) catch e { fail Refused { message: "{e}" } }
