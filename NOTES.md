@@ -30,6 +30,7 @@
 - The same levels, in the same order, always give the same pack.
 - `pack` replaces its output only if that's a pack or is empty. It looks before it begins, and again
   just before it saves.
+- `pack` reports the pack's size on standard error, so `-o /dev/stdout` gives just the pack.
 - `unpack` writes nothing if one of its files is already there, unless it's given `--force`. If one
   appears meanwhile, it stops at that level, and keeps those that it has written. It never replaces
   the pack itself, or writes outside its folder.

@@ -85,7 +85,7 @@ fn run_pack(files: [cli.File], out: Path) {
   packed = pack_levels(levels) catch e { fail Refused { message: "{e}" } }
   save_pack(out, packed)
   cells = levels.sum(level => level.tiles.size)
-  Console.print("packed {cells.with_noun("cell", "cells")} into {packed.size} bytes")
+  io.print_error("packed {cells.with_noun("cell", "cells")} into {packed.size} bytes")
 }
 
 fn already_there(name: Str) -> Refused {

@@ -25,7 +25,7 @@ test "levels are packed, and come back under their names" with scenarios {
   with_tool(() => {
     result = run_command("pack hall.csv maps/pond.csv -o game.pack")
     size = read_file_bytes("game.pack")?.size else 0
-    expect result == CommandResult { stdout: "packed 15 cells into {size} bytes\n" }
+    expect result == CommandResult { stderr: "packed 15 cells into {size} bytes\n" }
     expect run_command("unpack game.pack -o back/again") == CommandResult {}
     expect read_file("back/again/pond.csv") == pond and read_file("back/again/hall.csv") == hall
   })
