@@ -83,16 +83,71 @@ fn parse_simple_row(line: [u8], edit tiles: List<Tile>) -> Int? {
   tiles.size - start
 }
 
+spec fn byte_at(word: u64, place: Int) -> Int { Int((word >> (8 * (place & 7))) & 0xff) }
+
+// How many of a word's bytes are digits, up to the first that isn't.
+spec fn digits_in(word: u64) -> Int {
+  var digits = 0
+  for place in 0..8 {
+    if digits == place and 0x30 <= byte_at(word, place) <= 0x39 { digits += 1 }
+  }
+
+  digits
+}
+
+// The number that a word's first digits spell.
+spec fn number_in(word: u64, digits: Int) -> Int {
+  var number = 0
+  for place in 0..8 {
+    if place < digits { number = 10 * number + byte_at(word, place) - 0x30 }
+  }
+
+  number
+}
+
 // Returns the number that eight bytes begin with, and how many digits it has, with no branch.
 inline fn leading_number(word: u64) -> (u32, Int) {
+  claim result.1 == digits_in(word) by bits
+  claim if result.1 > 0 { result.0 == number_in(word, result.1) }
+
   // A byte gets its top bit unless it's a digit. One may carry into the next, but never back.
   values = word ^ 0x3030_3030_3030_3030
   digits =
     (((values +% 0x7676_7676_7676_7676) | values) & 0x8080_8080_8080_8080).trailing_zeros() / 8
   ones = values <<% ((64 - 8 * digits) & 63)
+
+  // The shift leaves just the digits' values, after some leading zeros.
+  prove every place in 0..8 { digits == 0 or byte_at(ones, place) <= 9 } by bits
+  prove every place in 0..8 {
+    digits == 0
+      or byte_at(ones, place)
+        == if place + digits < 8 { 0 } else { byte_at(word, place + digits - 8) - 0x30 }
+  } by bits
+
+  (join_digits(ones), digits)
+}
+
+spec fn are_digit_values(word: u64) -> Bool {
+  every place in 0..8 { byte_at(word, place) <= 9 }
+}
+
+// The lowest byte has the first digit's value.
+inline fn join_digits(ones: u64) -> u32 {
+  claim if are_digit_values(ones) {
+    result
+      == 10_000_000 * byte_at(ones, 0)
+        + 1_000_000 * byte_at(ones, 1)
+        + 100_000 * byte_at(ones, 2)
+        + 10_000 * byte_at(ones, 3)
+        + 1000 * byte_at(ones, 4)
+        + 100 * byte_at(ones, 5)
+        + 10 * byte_at(ones, 6)
+        + byte_at(ones, 7)
+  }
+
   pairs = ((ones *% (1 + (10 << 8))) >> 8) & 0x00ff_00ff_00ff_00ff
   fours = ((pairs *% (1 + (100 << 16))) >> 16) & 0x0000_ffff_0000_ffff
-  (u32((fours *% (1 + (10_000 << 32))) >> 32), digits)
+  u32((fours *% (1 + (10_000 << 32))) >> 32)
 }
 
 pub fn format_row(row: [Tile], edit text: Text) {
