@@ -1,7 +1,9 @@
+import codec
 import ./encode { encode }
 import ./grouping { Grouping }
 import ./level { Level }
-import ./samples { pack_of, with_checksum }
+import ./level_csv
+import ./samples { pack_of, unpack_all, with_checksum }
 import ./survey { Survey }
 
 // Tiles 20 and 30 are one kind, which is 30 between fives and otherwise 20.
@@ -54,4 +56,29 @@ test "a front that breaks the format is refused, even with the right checksum" {
   expect Pack.open(pack_of("1 010 1 1 1 1", "")) fails :malformed  // more kinds than tiles
   expect Pack.open(pack_of("010 1 010 1 010 0000 1 10001 1 1", "")) fails :malformed  // shape 47
   expect Pack.open(with_checksum("TMU1\t")) fails :malformed  // a front that isn't there
+}
+
+const lakes: [u8] = embed "../examples/lakes.csv"
+const meadow: [u8] = embed "../examples/meadow.csv"
+const ruins: [u8] = embed "../examples/ruins.csv"
+
+// What `pack examples/*.csv` once wrote. Games keep such packs, so never write this one again.
+const kept_pack = """
+  544d55316f200516c883b4aa8eacbafa0fd655c94851b11262f007f722e323e424e525a626877d828e929ea2aab2bec2
+  244b6b8babcb2be3941453517e9df57657dfe0e3c3c2e1a765943231d8c2d6cae65cc6e6ec7cdec6a2b4958591bdddb9
+  8ccdd9f9bc37c490ab4b739b73199bb3f379d7098544b2542d91a25652b544864425d1ebad7a128d4cafb6d28d44b2ad
+  d248e5da5632c952ad54b2442d95adf652b149c4a7869544829a2dd5abd952ad44b654473212e932a554b65429912fc1
+  524ae44bb4346a144a686b126090e746e846e84668139b4d7416d1595434d158c420119d447412d149c42613993a5cc5
+  4052a9f149c42615054929159954046a29952fd548a5d02b82d1d22ff54bfd1257af25b2a55aa954b9563251ae964b94
+  4a90ea94043547aa918842e2e5e2500bc9a8e4e292b3c8b32da4c622cfb692188b3cdb4a622cf26c1b96c622f8552354
+  a393884d2636a9c86432bd35e12c003c858d02
+  """
+
+test "a pack that was written earlier still gives its levels" {
+  packed = codec.from_hex(kept_pack.replace("\n", "")) else panic("it's hex")
+  expect unpack_all(packed) == [
+    level_csv.parse("lakes.csv", lakes),
+    level_csv.parse("meadow.csv", meadow),
+    level_csv.parse("ruins.csv", ruins),
+  ]
 }
