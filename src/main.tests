@@ -167,3 +167,7 @@ test "a level that's saved at any moment of a command is kept" with scenarios {
     }
   })
 }
+
+test "two runs can both pack into a file that isn't there yet" with scenarios {
+  with_tool(() => check_concurrent("pack hall.csv -o new.pack", "pack maps/pond.csv -o new.pack"))
+}
