@@ -93,7 +93,6 @@ pub fn Borders.of(survey: Survey, numbers: [GroupId]) -> Borders {
   }
 
   borders.shrink()
-  prove every id, window in survey.windows { borders.lists(numbers[id], window.tiles) }
 
   borders
 }

@@ -369,8 +369,6 @@ pub proof fn Joining.lone_tile_is_calm(self, pattern: Pattern, tile: Int) {
   prove tile == @before.tile_for_shape_of(pattern)
   prove every other: Int {
     other == tile or @before.votes(:pattern(pattern), other) == 0
-  } by {
-    @before.voter_has_kind(pattern, other)
   }
 
   @moves_calmly(pattern, tile)

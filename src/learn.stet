@@ -223,7 +223,6 @@ fn shape_leaders(kind: [Uses], usual: TileId) -> [Leader; shape_count] {
     }
 
     counts = count_shapes(uses.sightings)
-    proof if is_rising(kind) { next_votes(kind, at) }
     for shape in 0..shape_count { leaders[shape].challenge(uses.tile, counts[shape]) }
   }
 

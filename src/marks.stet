@@ -357,7 +357,6 @@ inline fn find_beginnings(census: Census, election: Election) -> (Int, List<Pick
       }
     }
 
-    prove election.border.count_of(id) > 0
     group = census.groups.all[id]
     if group.neighbors.west()
         == if group.kind == election.from { election.into } else { election.from } {

@@ -66,9 +66,7 @@ pub spec fn Ranking.is_of(self, view: View, runs_of: [List<LevelRuns>]) -> Bool 
 // Starts with every tile in a kind of its own.
 pub fn Ranking.new(survey: Survey, view: ProofOnly<View>, runs_of: [List<LevelRuns>]) -> Ranking {
   proved require survey.is_sound(), is_start(view, survey)
-  claim result.code_bits.size == survey.levels.size and result.is_of(view, runs_of) by {
-    unfold result.is_of(view, runs_of)
-  }
+  claim result.code_bits.size == survey.levels.size and result.is_of(view, runs_of)
 
   var kinds = List.filled_by(survey.palette.size, tile => Ranked.alone(survey, u16(tile), view))
   spec unsorted = kinds
@@ -76,24 +74,14 @@ pub fn Ranking.new(survey: Survey, view: ProofOnly<View>, runs_of: [List<LevelRu
     labels_of(unsorted).count_of(kind) == Int(view.has_kind(kind))
   } by {
     prove labels_of(unsorted) == view.kinds
-    apart_are_once(view.kinds, kind)
   }
 
   kinds.sort_by(ranked => ranked.key())
   prove every ranked in kinds { ranked.is_of(view) and ranked.code_bits == 0 }
   proof permutation_map(kinds, unsorted, ranked => ranked.kind)
-  proof sorted_is_ranking(view, labels_of(unsorted), labels_of(kinds))
   var ranking = Ranking { kinds, code_bits: List.filled(survey.levels.size, 0) }
   ranking.assign_codes(runs_of, view)
   ranking
-}
-
-proof fn apart_are_once(kinds: [Kind], kind: Kind) {
-  decreases kinds.size
-  require are_apart(kinds)
-  claim kinds.count_of(kind) == Int(kind < kinds.size)
-
-  if kinds.size > 0 { apart_are_once(kinds[..kinds.size - 1], kind) }
 }
 
 fn Ranked.alone(survey: Survey, tile: TileId, view: ProofOnly<View>) -> Ranked {
@@ -109,7 +97,6 @@ fn Ranked.alone(survey: Survey, tile: TileId, view: ProofOnly<View>) -> Ranked {
   prove view.is_sound() and view.kinds[tile] == tile and view.has_kind(tile)
   prove runs == view.runs(tile) by { view.sees_tiles() }
 
-  prove every is_it_listed in listed_shapes(view, tile) { not is_it_listed }
   Ranked {
     kind: tile,
     usual: tile,
@@ -269,7 +256,6 @@ pub proof fn Ranking.needs_no_other_runs(self, view: View, runs_of: [List<LevelR
   require @is_of(view, runs_of), not view.has_kind(gone), gone < runs_of.size
   claim @is_of(view, runs_of.with_item_at(gone, []))
 
-  unfold @is_of(view, runs_of)
   prove every at, ranked in @kinds { ranked.kind != gone } by {
     prove labels_of(@kinds)[at] == ranked.kind and labels_of(@kinds).count_of(ranked.kind) > 0
   }
@@ -294,8 +280,6 @@ pub proof fn Ranking.has_sizes(self, survey: Survey, view: View, runs_of: [List<
   }
 
   unfold @is_of(view, runs_of)
-
-  prove labels.map(kind => view.runs(kind)) == @kinds.map(ranked => ranked.runs)
 }
 
 proof fn codes_add_up(

@@ -138,6 +138,7 @@ pub fn Survey.of(levels: [Level]) -> Survey fails TooManyTiles {
   palette = find_palette(levels)
   var ids = TileIds(palette), found = WindowTable(), surveyed = List<SurveyedLevel>()
   for at, level in levels {
+    // The table has counted each cell of the earlier levels just once.
     invariant ids.palette == palette
       and counts_more(found.blocks, [], all_blocks(levels[..at], palette))
     invariant found.is_sound() and surveyed.size == at

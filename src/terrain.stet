@@ -120,9 +120,7 @@ pub inline fn Terrain.finish_row(edit self, pack: Pack, edit row: [Kind]) fails 
   loop {
     invariant @is_within_row(pack, row) and @place == old @place
 
-    while @read_some(pack, edit row) {
-      invariant @is_within_row(pack, row) and @place == old @place
-    }
+    while @read_some(pack, edit row) {}
 
     if @x >= width { break }
     proof next_run(pack, @place.start, @place.row_start + @x)
@@ -132,7 +130,6 @@ pub inline fn Terrain.finish_row(edit self, pack: Pack, edit row: [Kind]) fails 
     (@position, @x) = (run.end, @x + run.length)
   }
 
-  proof fewer_runs(pack, @place.start, @place.row_start + width, @place.row_start + @x)
   proof kinds_are_known(pack, @place.start, @place.row_start + width)
   (@x, @kind) = (@x - width, row[width])
   @place = proof_only(Place { ..@place, row_start: @place.row_start + width })

@@ -192,8 +192,6 @@ pub proof fn View.rule_has_window(self, pattern: Pattern) {
   claim if @has_exact_rule(pattern) {
     @has_kind(pattern[center]) and any window in @windows { @pattern(window) == pattern }
   }
-
-  unfold @has_exact_rule(pattern)
 }
 
 pub proof fn View.voter_has_kind(self, pattern: Pattern, tile: Int) {

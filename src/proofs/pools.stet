@@ -168,13 +168,6 @@ pub proof fn Pools.have_votes(self, groups: Groups, joining: Joining, at: Int, t
     (part.pool == at) == (joining.pattern(groups.pattern(part.group)) == wanted)
   }
 
-  prove @cells(groups, at, tile) == ids.sum(id => if joining.pattern(groups.pattern(id)) == wanted {
-    groups.cells(id, tile)
-  } else {
-    0
-  })
-
-  prove every id: GroupId { ids.count_of(id) == @times(id) }
   groups.patterns_add_up(
     joining.before,
     ids,

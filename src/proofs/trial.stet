@@ -156,7 +156,6 @@ proof fn Trial.is_calm_without_pool(self, census: Census, now: Pattern) {
   prove every window in before.windows {
     joining.after().pattern(window) != now or joining.is_calm(window)
   } by {
-    census.groups.have_patterns(before)
     joining.joins_patterns()
     prove is_pooled_or_calm(@pools, census, @election, u32(census.groups.owner(window)))
   }
