@@ -7,7 +7,16 @@
   which wins, only if that paints at least three more cells correctly. In a trial, giving a rule to
   every exact pattern stopped the merges early, and left packs about twice as large.
 - **What does a level file look like?** The spec doesn't say. It's CSV, as the Tiled editor exports
-  one layer, and a tile is any signed 32-bit number, so that -1 and flipped tiles survive.
+  one layer, and a tile is any signed 32-bit number, so that -1 and flipped tiles survive. The CSV
+  inside a .tmx file spells a flipped tile as a number over 2,147,483,647, and that's refused. It
+  could be accepted, but would come back as a negative number.
+- **Should the command limit a level's size?** It doesn't, since the spec gives no limit. So a
+  43-byte pack that claims a level of 16,777,216 by 16,777,216 makes `info` and `unpack` run out of
+  memory, and exit with 102. A limit would refuse such a pack, and any real level over it.
+- **Should the command check a whole pack before it uses any?** It checks the checksum first, and
+  each level as it comes to it. So if another program wrote a pack whose later level breaks the
+  format, `unpack` has already written the earlier ones, and `terrain` doesn't notice bad exceptions.
+  If two levels go to one file, as A.csv and a.csv do on some disks, `unpack --force` keeps the later.
 
 ## Rules that must always hold
 1. Every level comes back tile for tile, including its borders and deliberate oddities.

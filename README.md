@@ -34,7 +34,9 @@ one. To time the second row yourself:
 
 Packing those levels takes about 210 MB. It's meant for hundreds of tiles: 5,000 that never repeat
 take a second and 100 MB, and 65,535 take 40 s and 1.2 GB. The search is greedy, so a rare tile may
-stay a kind of its own, and with only one small level it may miss the best grouping.
+stay a kind of its own, and with only one small level it may miss the best grouping. No rule can
+predict tiles that were picked at random, such as four looks of one grass, so levels that are full
+of those pack worse than with `xz`.
 
 ## In a game
 
@@ -44,47 +46,44 @@ millisecond, and builds 0.3 MB of tables. Then `unpack` (src/unpack.stet) fills 
 padded, so ask `spare_size` how much to lend. `unpack_level` in src/packer.stet shows the call.
 
 A few bytes can describe a huge level, so look at its width and height before you allocate for a
-stranger's pack. For a reader in another language, see [FORMAT.md](FORMAT.md).
+stranger's pack. The command doesn't look, so such a pack can run it out of memory. For a reader in
+another language, see [FORMAT.md](FORMAT.md).
 
 ## How sure it is
 
-Proved, for the calls that return:
-- **Merging.** A merge that the search offers is made if the complete pack that would be written
-  with it is smaller than the one without, and otherwise it changes neither the grouping nor the
-  ledger that keeps that size. A merge that's made is the one that was offered, and joins just two
-  kinds. So the pack is never larger than with no merges. The ledger doesn't write those packs, but
-  its number is proved to be their size after every merge of every plan (src/best.stet,
-  src/ledger.stet). Which merges are offered is only tested.
-- **Learning.** The survey counts each of the levels' cells just once. Every shape's rule and exact
-  rule that's learned from it names the commonest tile there, and the lower tile wins a tie. A
-  pattern gets an exact rule just if that paints at least three more cells correctly. Of the bits
-  that store these rules, only their number is proved, and the recount below checks the rest.
-- **Unpacking.** Once a pack is open, `unpack` gives just the tiles that the format says
-  (src/meaning.stet), whatever your array and the spare rows held before. It refuses just the levels
-  whose bits break the format, and every kind that it reads is one of the pack's. It always ends, and
-  never allocates. This takes the rules and the list of levels as `Pack.open` has read them. It also
-  takes as given how the 47 shapes are numbered, and which code the exceptions' gaps have. That all
-  of those follow FORMAT.md is only tested.
-- No bytes can make opening a pack or unpacking a level panic, given arrays of the right sizes and
-  short of running out of memory. `stet release` proves that. That packing never panics, and always
-  ends, is only tested.
+Proved:
+- **Merging.** When the search offers two kinds, they're merged just if that makes the complete pack
+  smaller, and no other kinds are joined or split. So the pack is never larger than with no merges.
+  Which kinds are offered is only tested.
+- **Learning.** Each cell is counted once. Every rule names the commonest tile in its pattern, and
+  the lower tile wins a tie. A pattern gets an exact rule just if that paints at least three more
+  cells correctly. That the pack stores those rules is checked on each run, as below.
+- **Unpacking.** Once a pack is open, `unpack` gives just the tiles that its bits describe, whatever
+  your array and the spare rows held before. It refuses just the levels that break the format. It
+  always ends, and never allocates.
+- **No crashes in the game.** No bytes can make opening a pack or unpacking a level panic, given
+  arrays of the right sizes and enough memory.
+
+The proofs of merging and learning are about runs that finish, and they rely on the packer's checks
+of its own index of the cells, which stop it if they fail. All of the proofs begin and end with
+tiles in memory. They take as given what `Pack.open` reads, how a cell's shape is found, and which
+code each field of a pack has.
 
 Checked on every run of `pack`, before anything is saved:
 - The pack gives back every level, tile for tile. It's proved that a pack which passes does so in
   any array.
-- The rules that the pack stores pass a recount, by the kinds in its own terrain. It's proved that a
-  pack which passes has the rules described above, for the levels' own cells.
-- Each distinct 3 by 3 block of tiles has its own number, and room for the list of its cells. The
-  proof of merging rests on those two checks.
-- The pack has exactly the size that the search worked out. That's proved too.
+- The rules that the pack stores pass a recount. It's proved that a pack which passes has the rules
+  described above.
 
 Only tested:
-- Levels are read from CSV and written back as NOTES.md says. The proofs begin and end with tiles in
-  memory.
-- A plain reader, written from FORMAT.md, gets the same levels, and counting their cells afresh
-  gives the same rules.
+- Levels are read from CSV and written back as NOTES.md says.
+- Packs follow FORMAT.md: a plain reader that's written from it gets the same levels, and counting
+  their cells afresh gives the same rules. A pack that was written earlier still opens.
+- Packing always ends, and never panics.
 - The search makes the same pack as a plain one, which writes the whole pack for each merge that it
   tries.
 - The search finds the terrain under five styles of edges, and in a game of 400,000 cells.
 - A pack that's cut short or has a flipped bit is refused.
-- `pack` never replaces a level, and a crash leaves the old pack or the new one.
+- `pack` never replaces a level, and a crash leaves the old pack or the new one. But a level that's
+  saved over the old pack in the instant that it's being replaced is lost.
+- Without `--force`, `unpack` replaces no file, even one that appears while it runs.
