@@ -1,15 +1,6 @@
 # Notes
 
 ## Open questions
-- **What is a "pattern of neighboring kinds"?** Here a rule's pattern is one of two things. A
-  *shape* is a cell's kind and which of its eight neighbors share that kind, as in the usual 47-tile
-  sets. An *exact pattern* is all nine kinds. Every shape has a rule. An exact pattern gets its own,
-  which wins, only if that paints at least three more cells correctly. In a trial, giving a rule to
-  every exact pattern stopped the merges early, and left packs about twice as large.
-- **What does a level file look like?** The spec doesn't say. It's CSV, as the Tiled editor exports
-  one layer, and a tile is any signed 32-bit number, so that -1 and flipped tiles survive. The CSV
-  inside a .tmx file spells a flipped tile as a number over 2,147,483,647, and that's refused. It
-  could be accepted, but would come back as a negative number.
 - **Should the command limit a level's size?** It doesn't, since the spec gives no limit. So a
   43-byte pack that claims a level of 16,777,216 by 16,777,216 makes `info` and `unpack` run out of
   memory, and exit with 102. A limit would refuse such a pack, and any real level over it.
@@ -28,10 +19,17 @@
 
 ## Other rules
 - A level is stored under its file's name, without the folder. Two with the same name are refused.
+- A level is CSV, as the Tiled editor exports one layer, and a tile is any signed 32-bit number, so
+  that -1 and flipped tiles survive. A number over 2,147,483,647, as in a .tmx file, is refused,
+  since it would come back as another number.
 - A level's rows all have the same length, and it has at least one tile. Spaces, tabs, CR LF, a comma
   at the end of a row, a byte-order mark and blank lines at the end are accepted. The tiles come
   back, but that spelling doesn't. Rows that are parted by a lone CR are refused.
 - The format holds up to 65,535 different tiles, and levels up to 16,777,216 tiles wide or high.
+- A rule's pattern is a *shape* or an *exact pattern*. A shape is a cell's kind and which of its
+  eight neighbors share that kind, as in the usual 47-tile sets, and every shape has a rule. An
+  exact pattern is all nine kinds. It gets its own rule, which wins, only if that paints at least
+  three more cells correctly.
 - In a shape, a neighbor beyond the border counts as the cell's own kind. In an exact pattern, it's
   a kind apart.
 - If two tiles tie for a rule, the lower number wins.
