@@ -1,8 +1,9 @@
 // These tests run the real main on a simulated machine.
+import codec
 import sim
 import server/scenarios {
-  CommandResult, check_all_or_nothing, check_concurrent, read_file, read_file_bytes, run_command,
-  write_file,
+  CommandResult, check_all_or_nothing, check_concurrent, main_host, read_file, read_file_bytes,
+  run_command, write_file,
 }
 
 const pond = "1,1,1,1\n1,20,21,1\n1,22,23,-1\n"
@@ -170,4 +171,44 @@ test "a level that's saved at any moment of a command is kept" with scenarios {
 
 test "two runs can both pack into a file that isn't there yet" with scenarios {
   with_tool(() => check_concurrent("pack hall.csv -o new.pack", "pack maps/pond.csv -o new.pack"))
+}
+
+fn from_hex(digits: Str) -> List<u8> { codec.from_hex(digits) else panic("it's hex") }
+
+fn files_and_folders() -> (Map<Text, List<u8>>, Map<Text, Bool>) {
+  main_host().edit_disk(disk => (disk.files, disk.folders))
+}
+
+// Each command has to refuse the pack in the same words, whichever level it's asked for, and make
+// or change no file or folder.
+fn check_refused(packed: [u8], levels: [Str], message: Str) {
+  with_tool(() => {
+    write_file("mod.pack", packed)
+    write_file("maps/camp.csv", "9\n")
+    before = files_and_folders()
+    commands = ["info mod.pack", "terrain mod.pack lost.csv"].map(command => "{command}")
+      + levels.map(level => "terrain mod.pack {level}")
+      + ["back", "back --force", "maps", "maps --force"].map(out => "unpack mod.pack -o {out}")
+    for command in commands {
+      expect run_command(command) == refusal(message)
+      expect files_and_folders() == before
+    }
+  })
+}
+
+test "a tiny pack that claims a huge level is refused" with scenarios {
+  (digits, level, size) = each(
+    (
+      "544d553114387c5a495a61255c1a5d0c001c0706000f4b3f02010000001c1d454d507e3b6742",
+      "pit1",
+      "180420x238952",
+    ),
+    (
+      "544d5531163878441c3a0e365f616d5b1a1b5b0c00485d28796b0001000012000010131d2f30",
+      "mill1",
+      "427445x157",
+    ),
+  )
+  message = "the level {level} has too many cells: {size} is over 67108864"
+  check_refused(from_hex(digits), [level], message)
 }

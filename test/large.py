@@ -1,5 +1,5 @@
 #!/usr/bin/env python3
-# Packs a whole game's levels, and the widest and tallest level that the format allows.
+# Packs a whole game's levels, and the widest, tallest and largest level that the command takes.
 import os
 import random
 import subprocess
@@ -72,3 +72,30 @@ with open("tall.csv", "a") as file:
     file.write("1\n")
 result = run("pack", "tall.csv", "-o", "game.pack")
 assert result.returncode == 1 and "wide or high" in result.stderr, result.stderr
+
+# One cell too many is refused, and the pack stays as it was.
+with open("game.pack", "rb") as file:
+    old_pack = file.read()
+with open("over.csv", "w") as file:
+    file.write(("1," * 8064 + "1\n") * 8321)
+result = run("pack", "over.csv", "-o", "game.pack")
+assert (result.returncode, result.stdout) == (1, ""), result.stderr
+assert "the level over.csv has too many cells" in result.stderr, result.stderr
+with open("game.pack", "rb") as file:
+    assert file.read() == old_pack
+
+round_trip({"square.csv": ("1," * 8191 + "2\n") * 8192})
+
+# A pack that was made by hand, whose level has just as many cells as are allowed.
+with open("mod.pack", "wb") as file:
+    file.write(bytes.fromhex("544d553119381c41602b045e61096c616b652e6373760f00003f00006b00"))
+    file.write(bytes.fromhex("0100000e000010052a332b"))
+result = run("info", "mod.pack")
+assert result.returncode == 0, result.stderr
+assert result.stdout == (
+    "kind     cells  tiles  commonest\n"
+    "   0  67108864      1  5\n"
+    "\n"
+    "level          size  exceptions  bytes\n"
+    "lake.csv  8x8388608           0      7\n"
+), result.stdout
