@@ -9,6 +9,10 @@ import ./level { Level }
 import ./level_csv
 import ./pack { Pack }
 import ./packer { pack_levels, unpack_level }
+import ./usable { is_usable, open_usable }
+
+// A pack is opened only by the code that checks it, or that has just made it.
+claim never uses Pack.open except [open_usable, pack_levels]
 
 // Packs a game's tile maps into one small file, by finding the terrain beneath their edge tiles.
 type Command =
@@ -70,6 +74,8 @@ fn save_if_free(path: Path, contents: [u8]) -> Bool {
 
 // A level may have been saved there since the packing began.
 fn save_pack(out: Path, packed: [u8]) {
+  proved require Pack.open(packed) returns pack and is_usable(pack)
+
   if not io.exists(out) and save_if_free(out, packed) { return }
   check_output(out)
   io.save(out, packed)
@@ -98,7 +104,7 @@ fn run_unpack(file: Path, folder: Path, is_forced: Bool) {
   claim if not is_forced { io.save never called }
 
   packed = io.read(file)
-  pack = Pack.open(packed)
+  pack = open_usable(packed)
   for entry in pack.levels {
     path: Path = "{folder}/{entry.name}"
     if not io.exists(path) { continue }
@@ -123,13 +129,13 @@ fn run_unpack(file: Path, folder: Path, is_forced: Bool) {
 
 fn run_info(file: Path) {
   packed = io.read(file)
-  text = inspect.describe(Pack.open(packed))
+  text = inspect.describe(open_usable(packed))
   io.with_stdout(add => add(text))
 }
 
 fn run_terrain(file: Path, name: Str) {
   packed = io.read(file)
-  pack = Pack.open(packed)
+  pack = open_usable(packed)
   entry = pack.levels.first_where(entry => entry.name == name)
     else fail Refused { message: "the pack has no level named {name}" }
   text = level_csv.format(inspect.terrain_of(pack, entry))
