@@ -1,9 +1,6 @@
 # Notes
 
 ## Open questions
-- **Should the command limit a level's size?** It doesn't, since the spec gives no limit. So a
-  43-byte pack that claims a level of 16,777,216 by 16,777,216 makes `info` and `unpack` run out of
-  memory, and exit with 102. A limit would refuse such a pack, and any real level over it.
 - **Should the command check a whole pack before it uses any?** It checks the checksum first, and
   each level as it comes to it. So if another program wrote a pack whose later level breaks the
   format, `unpack` has already written the earlier ones, and `terrain` doesn't notice bad exceptions.
@@ -26,6 +23,8 @@
   at the end of a row, a byte-order mark and blank lines at the end are accepted. The tiles come
   back, but that spelling doesn't. Rows that are parted by a lone CR are refused.
 - The format holds up to 65,535 different tiles, and levels up to 16,777,216 tiles wide or high.
+- The command takes levels of up to 67,108,864 cells, and refuses to read or write a pack with a
+  larger one. The format and the game's own calls have no such limit.
 - A rule's pattern is a *shape* or an *exact pattern*. A shape is a cell's kind and which of its
   eight neighbors share that kind, as in the usual 47-tile sets, and every shape has a rule. An
   exact pattern is all nine kinds. It gets its own rule, which wins, only if that paints at least

@@ -7,7 +7,8 @@ the exceptions that were placed by hand. It needs to be told nothing about the t
 
 ## Running it
 
-A level is a CSV file with a line of tile numbers for each row, as Tiled exports a layer.
+A level is a CSV file with a line of tile numbers for each row, as Tiled exports a layer. It
+may have up to 67,108,864 cells, such as 8,192 by 8,192.
 
     stet build -o tmp/unpaint
     tmp/unpaint pack examples/*.csv -o tmp/game.pack
@@ -46,8 +47,8 @@ millisecond, and builds 0.3 MB of tables. Then `unpack` (src/unpack.stet) fills 
 padded, so ask `spare_size` how much to lend. `unpack_level` in src/packer.stet shows the call.
 
 A few bytes can describe a huge level, so look at its width and height before you allocate for a
-stranger's pack. The command doesn't look, so such a pack can run it out of memory. For a reader in
-another language, see [FORMAT.md](FORMAT.md).
+stranger's pack. The command's limit on cells doesn't apply to these calls. For a reader in another
+language, see [FORMAT.md](FORMAT.md).
 
 ## How sure it is
 

@@ -9,7 +9,7 @@ import ./level { Level }
 import ./level_csv
 import ./pack { Pack }
 import ./packer { pack_levels, unpack_level }
-import ./usable { is_usable, open_usable }
+import ./usable { Unusable, check_size, is_usable, open_usable }
 
 // A pack is opened only by the code that checks it, or that has just made it.
 claim never uses Pack.open except [open_usable, pack_levels]
@@ -47,7 +47,9 @@ fn read_levels(files: [cli.File]) -> List<Level> {
     text = io.read(file.path())
     if names.has(name) { fail Refused { message: "two levels are named {name}" } }
     names.add(name)
-    levels.push(level_csv.parse(name, text) catch e { fail Refused { message: "{path}: {e}" } })
+    level = level_csv.parse(name, text) catch e { fail Refused { message: "{path}: {e}" } }
+    check_size(name, level.width, level.height)
+    levels.push(level)
   }
 
   levels
@@ -157,6 +159,7 @@ fn main() -> u8 {
     return match e {
       Refused(refused) => io.report(1, "unpaint: {system.unquoted_line(refused.message)}")
       Damaged(damaged) => io.report(1, "unpaint: {damaged}")
+      Unusable(unusable) => io.report(1, "unpaint: {unusable}")
       io.Error(error) => io.report(2, "unpaint: {error}")
     }
   }

@@ -1,5 +1,20 @@
 // What the command asks of a whole pack before it uses any of it. A game doesn't have to.
+import system
+import ./level { Side }
 import ./pack { Pack }
+
+const max_cells = 1 << 26
+
+pub type Unusable = too_many_cells(name: Text, width: Side, height: Side)
+
+pub Unusable is Shown {
+  fn text(self) -> LogLine {
+    system.unquoted_line(match self {
+      :too_many_cells(name, width, height) =>
+        "the level {name} has too many cells: {width}x{height} is over {max_cells}"
+    })
+  }
+}
 
 pub spec fn is_usable(pack: Pack) -> Bool {
   every entry in pack.levels { entry.width * entry.height <= 8192 * 8192 }
@@ -9,5 +24,11 @@ pub fn open_usable(packed: [u8]) -> Pack {
   claim succeeds == (Pack.open(packed) returns pack and is_usable(pack))
   claim if succeeds { is_usable(result) }
 
-  Pack.open(packed)
+  pack = Pack.open(packed)
+  for entry in pack.levels { check_size(entry.name, entry.width, entry.height) }
+  pack
+}
+
+pub fn check_size(name: Str, width: Side, height: Side) fails Unusable {
+  if width * height > max_cells { fail :too_many_cells(name, width, height) }
 }
