@@ -212,3 +212,10 @@ test "a tiny pack that claims a huge level is refused" with scenarios {
   message = "the level {level} has too many cells: {size} is over 67108864"
   check_refused(from_hex(digits), [level], message)
 }
+
+test "a pack whose second level breaks the format is refused whole" with scenarios {
+  // An exception in c3 names a tile beyond the palette.
+  digits = "544d553119381859121751610b63616d702e6373764317036a6c463b5a0231481101254a3c141f1d234f"
+  message = "the pack is damaged: it doesn't follow the format"
+  check_refused(from_hex(digits), ["camp.csv", "c3"], message)
+}
