@@ -105,6 +105,12 @@ fn run_unpack(file: Path, folder: Path, is_forced: Bool) {
   claim never uses files except [files.read, io.make_folders, io.save, io.save_new]
   claim if not is_forced { io.save never called }
 
+  // Nothing is made or changed until the whole pack has passed.
+  claim before io.make_folders(_, _) { open_usable returned _ }
+  claim before io.save(_, _, _) { open_usable returned _ }
+  claim before io.save_new(_, _) { open_usable returned _ }
+  claim if succeeds { open_usable returned _ }
+
   packed = io.read(file)
   pack = open_usable(packed)
   for entry in pack.levels {
@@ -130,12 +136,20 @@ fn run_unpack(file: Path, folder: Path, is_forced: Bool) {
 }
 
 fn run_info(file: Path) {
+  claim never uses files except [files.read]
+  claim before io.with_stdout(_) { open_usable returned _ }
+  claim if succeeds { open_usable returned _ }
+
   packed = io.read(file)
   text = inspect.describe(open_usable(packed))
   io.with_stdout(add => add(text))
 }
 
 fn run_terrain(file: Path, name: Str) {
+  claim never uses files except [files.read]
+  claim before io.with_stdout(_) { open_usable returned _ }
+  claim if succeeds { open_usable returned _ }
+
   packed = io.read(file)
   pack = open_usable(packed)
   entry = pack.levels.first_where(entry => entry.name == name)

@@ -1,6 +1,7 @@
 // What the command asks of a whole pack before it uses any of it. A game doesn't have to.
 import system
 import ./level { Side }
+import ./meaning { is_valid }
 import ./pack { Pack }
 
 const max_cells = 1 << 26
@@ -17,7 +18,9 @@ pub Unusable is Shown {
 }
 
 pub spec fn is_usable(pack: Pack) -> Bool {
-  every entry in pack.levels { entry.width * entry.height <= 8192 * 8192 }
+  every entry in pack.levels {
+    entry.width * entry.height <= 8192 * 8192 and is_valid(pack, entry)
+  }
 }
 
 pub fn open_usable(packed: [u8]) -> Pack {
