@@ -1,10 +1,7 @@
 # Notes
 
 ## Open questions
-- **Should the command check a whole pack before it uses any?** It checks the checksum first, and
-  each level as it comes to it. So if another program wrote a pack whose later level breaks the
-  format, `unpack` has already written the earlier ones, and `terrain` doesn't notice bad exceptions.
-  If two levels go to one file, as A.csv and a.csv do on some disks, `unpack --force` keeps the later.
+None.
 
 ## Rules that must always hold
 1. Every level comes back tile for tile, including its borders and deliberate oddities.
@@ -13,6 +10,9 @@
 4. A level unpacks into the game's own array, using only a few spare rows.
 5. A damaged pack is refused, and no pack can crash the game's unpacker.
 6. Packing never writes over one of my levels, or leaves half a pack.
+7. `info`, `terrain` and `unpack` agree on whether a pack is usable, and one that isn't leaves my
+   files as they were.
+8. Any pack that `pack` writes is usable.
 
 ## Other rules
 - A level is stored under its file's name, without the folder. Two with the same name are refused.
@@ -37,6 +37,8 @@
 - `pack` replaces its output only if that's a pack or is empty. It looks before it begins, and again
   just before it saves.
 - `pack` reports the pack's size on standard error, so `-o /dev/stdout` gives just the pack.
+- If any level breaks the format, the whole pack is refused as damaged, whichever level was asked
+  for. The check's memory doesn't grow with the levels' cells.
 - `unpack` writes nothing if one of its files is already there, unless it's given `--force`. If one
   appears meanwhile, it stops at that level, and keeps those that it has written. It never replaces
   the pack itself, or writes outside its folder.

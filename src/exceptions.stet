@@ -127,3 +127,28 @@ inline fn place_short(
 
   position
 }
+
+// Checks the exceptions of a level of so many cells, without placing them.
+pub fn skip_exceptions(pack: Pack, edit reader: Reader, cells: Number) fails Damaged {
+  proved require data_of(reader) == pack.body
+  spec list = exceptions_at(pack, old reader.position, cells)
+  claim succeeds
+    == (has_code_at(pack.body, old reader.position, 0) and has_exceptions(pack, list, list.count))
+  claim if succeeds {
+    reader.position == nth_exception(pack, list, list.count - 1).end
+  }
+
+  count = read_number(edit reader)
+  gap_order = format.exception_gap_order(cells, count)
+  var progress = Progress { left: count, next: 0 }
+  while progress.left > 0 {
+    invariant data_of(reader) == pack.body
+    invariant progress.is_at(reader.position, pack, list)
+
+    proof next_exception(pack, list, list.count - progress.left)
+    at = progress.next + read_number(edit reader, gap_order)
+    if at >= cells { fail :malformed }
+    _ = read_tile(edit reader, pack.palette)
+    progress = Progress { left: progress.left - 1, next: at + 1 }
+  }
+}

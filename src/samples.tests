@@ -1,9 +1,12 @@
 // Helpers that several modules' tests share.
 import crc
+import leb128
 import random
+import cursor/low_bits { Writer }
 import ./census { Census }
+import ./codes { bits_written, put_index, put_number }
 import ./grouping { Grouping }
-import ./level { Level }
+import ./level { Level, Side }
 import ./pack { Pack }
 import ./pattern { Kind }
 import ./unpack { spare_size, unpack }
@@ -24,6 +27,30 @@ pub fn with_checksum(bytes: [u8]) -> List<u8> { concat([bytes, crc.crc32(0, byte
 // Builds a pack from the digits of a short front and of a body.
 pub fn pack_of(front: Str, body: Str) -> List<u8> {
   with_checksum(concat(["TMU1", [u8(bits(front).size)], bits(front), bits(body)]))
+}
+
+pub data Label { name: Text, width: Side = 1, height: Side = 1 }
+
+// Builds a pack as another program might, with any names and sizes. Each level is one run of zeros.
+pub fn flat_pack(labels: [Label]) -> List<u8> {
+  var front = Writer.new(), body = Writer.new()
+  for number in [1, 0, 1, 0, 0, 0, labels.size] { put_number(edit front, number) }
+  for label in labels {
+    start = bits_written(body)
+    put_number(edit body, 0)
+    put_number(edit body, label.width * label.height - 1, 2)
+    put_number(edit body, 0)
+    put_number(edit front, label.name.size, 3)
+    for byte in label.name.bytes { put_index(edit front, byte, 256) }
+    put_number(edit front, label.width - 1, 5)
+    put_number(edit front, label.height - 1, 5)
+    put_number(edit front, bits_written(body) - start, 12)
+  }
+
+  var packed = copy "TMU1".bytes
+  front_bytes = front.finish()
+  leb128.put(edit packed, u64(front_bytes.size))
+  with_checksum(concat([packed, front_bytes, body.finish()]))
 }
 
 // Unpacks every level as a game might, into arrays that hold leftovers.

@@ -6,7 +6,7 @@ must not panic
 part proofs/terrain
 
 import cursor/low_bits { Reader, word_matches }
-import ./codes { data_of, read_number }
+import ./codes { Number, data_of, read_number }
 import ./damaged { Damaged }
 import ./format
 import ./level { max_side }
@@ -187,4 +187,28 @@ pub fn Terrain.finish(self, pack: Pack) -> Reader fails Damaged {
 
   if @x > 0 { fail :malformed }
   reader_at(pack, @position)
+}
+
+// Checks a level's runs without filling any cells, and returns a reader of what follows them.
+pub simd fn skip_terrain(pack: Pack, start: Size, cells: Number) -> Reader fails Damaged {
+  spec last = run_over(pack, start, cells - 1)
+  claim succeeds
+    == (has_runs(pack, start, cells) and last.cells == cells and last.end <= 8 * pack.body.size)
+  claim if succeeds { result.position == last.end and data_of(result) == pack.body }
+
+  var position: Int = start, covered: Size = 0
+  while covered < cells {
+    invariant position >= 0 and has_runs(pack, start, covered)
+    invariant run_over(pack, start, covered - 1).cells == covered
+    invariant run_over(pack, start, covered - 1).end == position
+    invariant if covered >= cells { last.cells == covered and has_runs(pack, start, cells) }
+
+    proof next_run(pack, start, covered)
+    proof fewer_runs(pack, start, covered + 1, cells)
+    run = read_any_run(pack, position)
+    (position, covered) = (run.end, covered + run.length)
+  }
+
+  if covered > cells { fail :malformed }
+  reader_at(pack, position)
 }

@@ -7,13 +7,13 @@ must not panic
 part proofs/unpack
 
 import ./damaged { Damaged }
-import ./exceptions { place_exceptions }
+import ./exceptions { place_exceptions, skip_exceptions }
 import ./level { Side, Tile }
 import ./meaning { has_runs, is_valid, kind_near, pattern_at, ruled_tiles, tiles_of }
 import ./pack { Entry, Pack }
 import ./painter { Painter, Strip, paint_untabled, strip_reach, strip_size }
 import ./pattern { Kind, outside }
-import ./terrain { Place, Terrain, overrun }
+import ./terrain { Place, Terrain, overrun, skip_terrain }
 
 // The spare memory is four rows of kinds.
 pub fn spare_size(width: Side) -> Size { 4 * row_size(width) }
@@ -51,6 +51,19 @@ pub fn unpack(pack: Pack, entry: Entry, edit tiles: [Tile], edit spare: [Kind]) 
   exceptions = place_exceptions(pack, edit reader, edit tiles)
   if reader.position != entry.end { fail :malformed }
   exceptions
+}
+
+// Refuses just the levels that `unpack` would. It needs no array, and its time goes by the level's
+// bits and not its cells.
+pub fn check_level(pack: Pack, entry: Entry) fails Damaged {
+  claim succeeds == is_valid(pack, entry)
+  claim never allocates
+  claim terminates
+
+  cells = entry.width * entry.height
+  var reader = skip_terrain(pack, entry.start, cells)
+  skip_exceptions(pack, edit reader, cells)
+  if reader.position != entry.end { fail :malformed }
 }
 
 // The row to paint, between its neighbors.

@@ -26,7 +26,10 @@ test "a level that breaks the format is refused" {
     "1 100 010 01100 1 0000000",        // fewer bits than the directory says
     "1 100 010 01100 011 10 01 10 01",  // more of them
   )
-  expect unpack_all(pack_of(front, body)) fails Damaged.malformed
+  packed = pack_of(front, body)
+  expect unpack_all(packed) fails Damaged.malformed
+  pack = Pack.open(packed)
+  expect check_level(pack, pack.levels[0]) fails Damaged.malformed
 }
 
 test "the most tiles and kinds that a pack can name come back" {

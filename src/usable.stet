@@ -3,6 +3,7 @@ import system
 import ./level { Side }
 import ./meaning { is_valid }
 import ./pack { Pack }
+import ./unpack { check_level }
 
 const max_cells = 1 << 26
 
@@ -28,7 +29,11 @@ pub fn open_usable(packed: [u8]) -> Pack {
   claim if succeeds { is_usable(result) }
 
   pack = Pack.open(packed)
-  for entry in pack.levels { check_size(entry.name, entry.width, entry.height) }
+  for entry in pack.levels {
+    check_size(entry.name, entry.width, entry.height)
+    check_level(pack, entry)
+  }
+
   pack
 }
 
