@@ -85,7 +85,8 @@ test "a level's name can't lead out of the folder" with scenarios {
   with_tool(() => {
     name = each("../hall.csv", "/hall.csv", "..", "")
     write_file("evil.pack", pack_levels([Level { name, width: 1, height: 1, tiles: [0] }]))
-    expect run_command("unpack evil.pack -o maps --force").exit_code == 2
+    expect run_command("unpack evil.pack -o maps --force")
+      == refusal("a level is named \"{name}\", which can't be a file's name")
     expect read_file("hall.csv") == hall
   })
 }
@@ -218,4 +219,16 @@ test "a pack whose second level breaks the format is refused whole" with scenari
   digits = "544d553119381859121751610b63616d702e6373764317036a6c463b5a0231481101254a3c141f1d234f"
   message = "the pack is damaged: it doesn't follow the format"
   check_refused(from_hex(digits), ["camp.csv", "c3"], message)
+}
+
+test "a pack with two levels of one name is refused" with scenarios {
+  digits = "544d5531203876042b1c56610b68616c6c68696c6c7c7c5140400b6363434b63633b383a02010e2c"
+    + "63140127287b01465e3239"
+  check_refused(from_hex(digits), ["hallhill"], "two levels are named hallhill")
+}
+
+test "a pack with a name that no file can have is refused" with scenarios {
+  digits = "544d55311438462445605561092e2e2f726f61643206450e00612a290121392f06"
+  message = "a level is named \"../road2\", which can't be a file's name"
+  check_refused(from_hex(digits), ["../road2"], message)
 }
