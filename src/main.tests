@@ -5,6 +5,7 @@ import server/scenarios {
   CommandResult, check_all_or_nothing, check_concurrent, main_host, read_file, read_file_bytes,
   run_command, write_file,
 }
+import ./samples { Label, flat_pack }
 
 const pond = "1,1,1,1\n1,20,21,1\n1,22,23,-1\n"
 const hall = "7\n8\n7\n"
@@ -231,4 +232,42 @@ test "a pack with a name that no file can have is refused" with scenarios {
   digits = "544d55311438462445605561092e2e2f726f61643206450e00612a290121392f06"
   message = "a level is named \"../road2\", which can't be a file's name"
   check_refused(from_hex(digits), ["../road2"], message)
+}
+
+table Name  | text: Str | is_fit: Bool {
+  lower     | "a"       | true
+  upper     | "A"       | true
+  hidden    | ".a"      | true
+  dots      | "..."     | true
+  backslash | "a\\b"    | true
+  empty     | ""        | false
+  here      | "."       | false
+  above     | ".."      | false
+  below     | "a/b"     | false
+  folder    | "a/"      | false
+  nul       | "a\u{0}"  | false
+}
+
+test "under any two names, each level gets its own file or every command refuses" with scenarios {
+  (first, second) = (each(Name.all), each(Name.all))
+  packed = flat_pack([
+    Label { name: "camp.csv" },
+    Label { name: first.text, width: 2 },
+    Label { name: second.text, width: 3 },
+  ])
+  with_tool(() => {
+    write_file("mod.pack", packed)
+    before = files_and_folders()
+    results = ["info mod.pack", "terrain mod.pack camp.csv", "unpack mod.pack -o back --force"].map(
+      command => run_command(command)
+    )
+    if first.is_fit and second.is_fit and first != second {
+      expect results.all(result => result.exit_code == 0)
+      expect read_file("back/{first.text}") == "0,0\n"
+      expect read_file("back/{second.text}") == "0,0,0\n"
+    } else {
+      expect results.all(result => result.exit_code == 1 and result.stdout == "")
+      expect files_and_folders() == before
+    }
+  })
 }

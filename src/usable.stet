@@ -19,9 +19,19 @@ pub Unusable is Shown {
 }
 
 pub spec fn is_usable(pack: Pack) -> Bool {
-  every entry in pack.levels {
-    entry.width * entry.height <= 8192 * 8192 and is_valid(pack, entry)
+  every at, entry in pack.levels {
+    entry.width * entry.height <= 8192 * 8192
+      and is_valid(pack, entry)
+      and is_file_name(entry.name)
+      and every earlier in 0..at { pack.levels[earlier].name != entry.name }
   }
+}
+
+pub spec fn is_file_name(name: Str) -> Bool {
+  name != ""
+    and name != "."
+    and name != ".."
+    and every byte in name.bytes { byte != '/' and byte != 0 }
 }
 
 pub fn open_usable(packed: [u8]) -> Pack {
