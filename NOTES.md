@@ -15,7 +15,9 @@ None.
 8. Any pack that `pack` writes is usable.
 
 ## Other rules
-- A level is stored under its file's name, without the folder. Two with the same name are refused.
+- A level is stored under its file's name, without the folder. Two with the same name are refused,
+  whether they're being packed or are in a pack. Names are compared byte for byte.
+- A pack is refused if a level's name is empty, is `.` or `..`, or has a slash or a NUL.
 - A level is CSV, as the Tiled editor exports one layer, and a tile is any signed 32-bit number, so
   that -1 and flipped tiles survive. A number over 2,147,483,647, as in a .tmx file, is refused,
   since it would come back as another number.

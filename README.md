@@ -20,6 +20,11 @@ may have up to 67,108,864 cells, such as 8,192 by 8,192.
 `terrain` prints a level with kinds in place of tiles. The exit code is 1 if a level, a pack or a
 request is refused, and 2 for a wrong command line or a file that can't be read or written.
 
+`info`, `terrain` and `unpack` check the whole pack first. They refuse it, and touch no file, if any
+level breaks the format, has too many cells, has another's name, or has one that can't be a file's.
+Names are compared byte for byte. So beware that on a disk that ignores case, `unpack --force` keeps
+only the later of A.csv and a.csv.
+
 | Levels | Tiles | `xz -9e` of the CSV | Pack | Time to pack | Time to unpack a level |
 |-|-:|-:|-:|-:|-:|
 | The three in examples/ | 51 | 672 bytes | 355 bytes | 10 ms | 4 µs |

@@ -9,7 +9,9 @@ import ./level { Level }
 import ./level_csv
 import ./pack { Pack }
 import ./packer { pack_levels, unpack_level }
-import ./usable { Unusable, check_size, is_usable, open_usable }
+import ./usable {
+  Unusable, add_name, check_size, is_file_name, is_usable, is_within_limit, open_usable,
+}
 
 // A pack is opened only by the code that checks it, or that has just made it.
 claim never uses Pack.open except [open_usable, pack_levels]
@@ -40,13 +42,22 @@ Unpacking is cli.Cli { out as "-o --out FOLDER", force as "-f --force" }
 type Refused { message: Text }
 
 fn read_levels(files: [cli.File]) -> List<Level> {
+  claim if succeeds {
+    every at, level in result {
+      is_within_limit(level.width, level.height)
+        and is_file_name(level.name)
+        and every earlier in 0..at { result[earlier].name != level.name }
+    }
+  }
+
   var levels = List<Level>(), names = Set<Text>()
   for file in files {
+    invariant every level in levels { names.has(level.name) }
+
     path = file.setting().path_text()
     name = path.cut_last('/').1 else path
     text = io.read(file.path())
-    if names.has(name) { fail Refused { message: "two levels are named {name}" } }
-    names.add(name)
+    add_name(edit names, name)
     level = level_csv.parse(name, text) catch e { fail Refused { message: "{path}: {e}" } }
     check_size(name, level.width, level.height)
     levels.push(level)
