@@ -98,6 +98,7 @@ fn run_pack(files: [cli.File], out: Path) {
   // The pack may be going to standard output, so nothing else does.
   claim never uses Console
   claim never uses Stdout
+  claim never uses files except [files.read, save_pack]
 
   check_output(out)
   levels = read_levels(files)
