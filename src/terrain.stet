@@ -198,9 +198,10 @@ pub simd fn skip_terrain(pack: Pack, start: Size, cells: Number) -> Reader fails
 
   var position: Int = start, covered: Size = 0
   while covered < cells {
-    invariant position >= 0 and has_runs(pack, start, covered)
+    // A run ends just here, both in the cells and in the bits.
     invariant run_over(pack, start, covered - 1).cells == covered
     invariant run_over(pack, start, covered - 1).end == position
+    invariant position >= 0 and has_runs(pack, start, covered)
     invariant if covered >= cells { last.cells == covered and has_runs(pack, start, cells) }
 
     proof next_run(pack, start, covered)

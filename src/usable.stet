@@ -56,6 +56,7 @@ pub fn open_usable(packed: [u8]) -> Pack {
       names.has(name) == any earlier in 0..at { pack.levels[earlier].name == name }
     }
 
+    // Each level so far has passed.
     invariant every done in 0..at { is_usable_at(pack, done) }
 
     add_name(edit names, entry.name)
