@@ -38,6 +38,10 @@ Bits run from the lowest of each byte, and a field's lowest bit comes first.
       number(5)  its height − 1
       number(12) how many bits of the body it takes
 
+The format sets no limit on a level's cells or its name. But the `unpaint` command refuses a pack if
+a level has over 67,108,864 cells, if two have the same name, or if a name is empty, is `.` or `..`,
+or has a slash or a NUL.
+
 ## A level
 
     runs, which go on from one row to the next until they've covered the level, each as:

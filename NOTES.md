@@ -1,7 +1,11 @@
 # Notes
 
 ## Open questions
-None.
+- **Should a name that only the disk turns down make a pack unusable?** It doesn't, since the rule
+  for names doesn't list it. So `info` and `terrain` accept a hand-made pack with a name of over 255
+  bytes, but on most disks `unpack` exits with 2. If it had to make the folder, the earlier levels
+  stay there. It also exits with 2 for some names with the private characters U+10FE80 to U+10FEFF,
+  which stand for the bytes of a file's name that aren't UTF-8.
 
 ## Rules that must always hold
 1. Every level comes back tile for tile, including its borders and deliberate oddities.

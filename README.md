@@ -23,7 +23,8 @@ request is refused, and 2 for a wrong command line or a file that can't be read 
 `info`, `terrain` and `unpack` check the whole pack first. They refuse it, and touch no file, if any
 level breaks the format, has too many cells, has another's name, or has one that can't be a file's.
 Names are compared byte for byte. So beware that on a disk that ignores case, `unpack --force` keeps
-only the later of A.csv and a.csv.
+only the later of A.csv and a.csv. The check needs no memory for cells, but to show or write a level
+of the largest size takes up to about 1 GB.
 
 | Levels | Tiles | `xz -9e` of the CSV | Pack | Time to pack | Time to unpack a level |
 |-|-:|-:|-:|-:|-:|
@@ -52,8 +53,9 @@ millisecond, and builds 0.3 MB of tables. Then `unpack` (src/unpack.stet) fills 
 padded, so ask `spare_size` how much to lend. `unpack_level` in src/packer.stet shows the call.
 
 A few bytes can describe a huge level, so look at its width and height before you allocate for a
-stranger's pack. The command's limit on cells doesn't apply to these calls. For a reader in another
-language, see [FORMAT.md](FORMAT.md).
+stranger's pack. The command's limit on cells doesn't apply to these calls. `check_level` says
+whether `unpack` would refuse a level, and needs no array. For a reader in another language, see
+[FORMAT.md](FORMAT.md).
 
 ## How sure it is
 
@@ -69,6 +71,10 @@ Proved:
   always ends, and never allocates.
 - **No crashes in the game.** No bytes can make opening a pack or unpacking a level panic, given
   arrays of the right sizes and enough memory.
+- **Checking a whole pack.** A pack that opens passes just if every level follows the format, has at
+  most 67,108,864 cells, and has a name of its own that isn't empty, `.` or `..`, and has no slash
+  or NUL. `info`, `terrain` and `unpack` never succeed, or make or change a file, unless that check
+  has passed. Checking a level's bits always ends, and never allocates.
 
 The proofs of merging and learning are about runs that finish, and they rely on the packer's checks
 of its own index of the cells, which stop it if they fail. All of the proofs begin and end with
@@ -77,7 +83,7 @@ code each field of a pack has.
 
 Checked on every run of `pack`, before anything is saved:
 - The pack gives back every level, tile for tile. It's proved that a pack which passes does so in
-  any array.
+  any array, and that `pack` saves only packs that the check above would pass.
 - The rules that the pack stores pass a recount. It's proved that a pack which passes has the rules
   described above.
 
@@ -90,6 +96,8 @@ Only tested:
   tries.
 - The search finds the terrain under five styles of edges, and in a game of 400,000 cells.
 - A pack that's cut short or has a flipped bit is refused.
+- The three commands refuse an unusable pack with exit code 1, the same message and no output, and
+  they accept a usable one.
 - `pack` never replaces a level, and a crash leaves the old pack or the new one. But a level that's
   saved over the old pack in the instant that it's being replaced is lost.
 - Without `--force`, `unpack` replaces no file, even one that appears while it runs.
