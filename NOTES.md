@@ -1,34 +1,37 @@
 # Notes
 
 ## Open questions
-- **Should a name that only the disk turns down make a pack unusable?** It doesn't, since the rule
-  for names doesn't list it. So `info` and `terrain` accept a hand-made pack with a name of over 255
-  bytes, but on most disks `unpack` exits with 2. If it had to make the folder, the earlier levels
-  stay there. It also exits with 2 for some names with the private characters U+10FE80 to U+10FEFF,
-  which stand for the bytes of a file's name that aren't UTF-8.
+None.
 
 ## Rules that must always hold
-1. Every level comes back tile for tile, including its borders and deliberate oddities.
-2. Each neighbor pattern's rule names the tile seen most often there.
+1. Every level comes back tile for tile, including its borders and deliberate oddities, whether or
+   not its variants fit what was said of them.
+2. Each neighbor pattern's rule names the tile seen most often there. A set of variants counts as one
+   tile, its lowest.
 3. Two kinds are merged only when the complete packed size falls.
 4. A level unpacks into the game's own array, using only a few spare rows.
 5. A damaged pack is refused, and no pack can crash the game's unpacker.
 6. Packing never writes over one of my levels, or leaves half a pack.
-7. `info`, `terrain` and `unpack` agree on whether a pack is usable, and one that isn't leaves my
-   files as they were.
+7. `info`, `terrain`, `variants` and `unpack` agree on whether a pack is usable, and one that isn't
+   leaves my files as they were.
 8. Any pack that `pack` writes is usable.
+9. Swapping a cell's tile for another of its set never changes the terrain, the rules or which cells
+   are exceptions.
 
 ## Other rules
 - A level is stored under its file's name, without the folder. Two with the same name are refused,
   whether they're being packed or are in a pack. Names are compared byte for byte.
 - A pack is refused if a level's name is empty, is `.` or `..`, or has a slash or a NUL.
+- A name that only the disk turns down, such as one of over 255 bytes, leaves a pack usable, and
+  `unpack` exits with 2. If it had to make the folder, the earlier levels stay there.
 - A level is CSV, as the Tiled editor exports one layer, and a tile is any signed 32-bit number, so
   that -1 and flipped tiles survive. A number over 2,147,483,647, as in a .tmx file, is refused,
   since it would come back as another number.
 - A level's rows all have the same length, and it has at least one tile. Spaces, tabs, CR LF, a comma
   at the end of a row, a byte-order mark and blank lines at the end are accepted. The tiles come
   back, but that spelling doesn't. Rows that are parted by a lone CR are refused.
-- The format holds up to 65,535 different tiles, and levels up to 16,777,216 tiles wide or high.
+- The format holds up to 65,535 different tiles, where a set counts as one, and levels up to
+  16,777,216 tiles wide or high.
 - The command takes levels of up to 67,108,864 cells, and refuses to read or write a pack with a
   larger one. The format and the game's own calls have no such limit.
 - A rule's pattern is a *shape* or an *exact pattern*. A shape is a cell's kind and which of its
@@ -39,7 +42,7 @@
   a kind apart.
 - If two tiles tie for a rule, the lower number wins.
 - A merge that leaves the size in bytes the same isn't made. Only kinds that touch are tried.
-- The same levels, in the same order, always give the same pack.
+- The same levels and sets, in the same order, always give the same pack.
 - `pack` replaces its output only if that's a pack or is empty. It looks before it begins, and again
   just before it saves.
 - `pack` reports the pack's size on standard error, so `-o /dev/stdout` gives just the pack.
@@ -48,3 +51,22 @@
 - `unpack` writes nothing if one of its files is already there, unless it's given `--force`. If one
   appears meanwhile, it stops at that level, and keeps those that it has written. It never replaces
   the pack itself, or writes outside its folder.
+- Each line of the file for `pack --variants` is a set, `random TILES` or `repeat WxH TILES`. The
+  tiles are spelled as a level's row is, so a comma may end them. Blank lines, spare spaces and tabs,
+  CR LF and a byte-order mark are accepted. `WxH` is one word, of digits and a small x.
+- A set has at least two different tiles and lists at most 64, and a file has at most 256 sets. No
+  tile is in two sets. Only a texture may list one twice, and it lists just W times H. Any other file
+  is refused with exit 1 and its first wrong line, where blank lines count. One that can't be read
+  gives exit 2.
+- The kinds, rules and exceptions are those of the *plain* levels, in which each tile of a set is
+  replaced by the set's lowest, even if no level uses that one.
+- With thousands of cells in a set, each adds to the plain levels' pack at most 2.1 bits for four
+  tiles that are picked evenly, 0.8 if nine cells in ten have the same one, and 0.1 for an unbroken
+  texture, wherever it begins in each level. A broken texture costs at most 0.1 bits a cell more
+  than its tiles would as a `random` set.
+- A pack holds all of its sets, used or not. `variants` prints them in the file's order, with their
+  tiles as listed. Broken variants make a pack damaged.
+- `info` counts the real tiles under their kinds, and a level's bytes include its variants. A
+  variant alone isn't an exception.
+- A file of no sets gives the same pack as no file. A program from before sets refuses a pack that
+  has any.
