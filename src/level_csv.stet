@@ -18,10 +18,10 @@ pub BadLevel is Shown {
   }
 }
 
-const byte_order_mark = "\u{feff}"
+pub const byte_order_mark = "\u{feff}"
 
 // What may stand beside a number. Any other white space, such as a lone CR, may have ended a row.
-const padding = ascii_set(" \t")
+pub const padding = ascii_set(" \t")
 
 pub fn parse(name: Str, text: [u8]) -> Level fails BadLevel {
   body = (text.strip_prefix(byte_order_mark) else text).trim_end()
@@ -45,7 +45,7 @@ pub fn parse(name: Str, text: [u8]) -> Level fails BadLevel {
 }
 
 // Adds the row's tiles, and returns how many there were. Some editors end a row with a comma.
-fn parse_row(line: [u8], line_number: Int, edit tiles: List<Tile>) -> Int fails BadLevel {
+pub fn parse_row(line: [u8], line_number: Int, edit tiles: List<Tile>) -> Int fails BadLevel {
   row = line.trim()
   var column = 0
   for field in (row.strip_suffix(",") else row).split(',') {

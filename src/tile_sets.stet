@@ -1,0 +1,61 @@
+// The sets of tiles that the user has named as variants of one ground.
+
+must not panic
+
+import ./level { Tile }
+
+pub const max_listed = 64
+pub const max_sets = 256
+
+pub type TextureSide = Int where 1 <= it <= max_listed
+pub type SetNumber = Int where 0 <= it < max_sets
+
+pub data Texture { width: TextureSide, height: TextureSide }
+
+// The tiles are as they were listed. With no texture, they appear in any order.
+pub data TileSet { tiles: List<Tile>, texture: Texture? = none }
+  where tiles.size <= max_listed
+    and if texture is some(sides) { tiles.size == sides.width * sides.height }
+
+pub type BadSet =
+  | too_few_tiles
+  | too_many_tiles
+  | wrong_count(found: Int, expected: Int)
+  | listed_twice(Tile)
+  | in_two_sets(Tile)
+  | too_many_sets
+
+pub BadSet is Shown {
+  fn text(self) -> LogLine {
+    match self {
+      :too_few_tiles => "a set needs at least two different tiles"
+      :too_many_tiles => "a set can't list more than {max_listed} tiles"
+      :wrong_count(found, expected) => "expected {expected} tiles, but found {found}"
+      :listed_twice(tile) => "tile {tile} is listed twice, which only a texture may do"
+      :in_two_sets(tile) => "tile {tile} is already in another set"
+      :too_many_sets => "there can't be more than {max_sets} sets"
+    }
+  }
+}
+
+pub type TileSets { pub readonly all: List<TileSet> = [], numbers: Map<Tile, SetNumber> = Map() }
+  where all.size <= max_sets
+
+pub fn TileSets.new() -> TileSets { TileSets {} }
+
+pub fn TileSets.add(edit self, tiles: [Tile], texture: Texture?) fails BadSet {
+  number = SetNumber.of(@all.size) else fail :too_many_sets
+  if tiles.size > max_listed { fail :too_many_tiles }
+  if texture is some(sides) and tiles.size != sides.width * sides.height {
+    fail :wrong_count(tiles.size, sides.width * sides.height)
+  }
+
+  if tiles.all(tile => tile == tiles[0]) { fail :too_few_tiles }
+  for at, tile in tiles {
+    if @numbers.has(tile) { fail :in_two_sets(tile) }
+    if texture is none and tiles[..at].has(tile) { fail :listed_twice(tile) }
+  }
+
+  for tile in tiles { @numbers[tile] = number }
+  @all.push(TileSet { tiles, texture })
+}
