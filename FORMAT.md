@@ -2,10 +2,11 @@
 
 | Part | Size |
 |-|-|
-| `TMU1` | 4 bytes |
+| `TMU1`, or `TMU2` if the pack has sets of variants | 4 bytes |
 | The size of the front in bytes | unsigned LEB128 |
 | The front: palette, rule table and directory | bits, padded with zeros to a whole byte |
 | The body: every level, back to back | bits, padded likewise |
+| The variants, only after `TMU2` | bits, padded likewise |
 | The CRC-32 of all the above | 4 bytes, little-endian |
 
 Bits run from the lowest of each byte, and a field's lowest bit comes first.
@@ -59,3 +60,18 @@ one, and otherwise its kind's rule for its shape.
 To find the shape, make a mask with a bit for each neighbor, lowest first in reading order. Set it
 if the neighbor has the cell's kind or is outside the level. Then clear each corner's bit unless
 both sides next to it are set. That leaves 47 possible masks, which are numbered in rising order.
+
+## The variants
+
+These begin at the byte after the body, whose size the directory gives.
+
+    number(0)      how many sets there are − 1, up to 256 sets, each as:
+      index(2)     1 for a texture, and 0 for tiles in any order
+      number(0)    a texture's width − 1, or else how many tiles are listed − 1
+      number(0)    only for a texture, its height − 1
+      the listed tiles, up to 64, each as one of:
+        0 number(0)  a tile that's new to this set, as 0, -1, 1, -2… past the number that follows
+                     the last new tile of any set. The first of all counts from 0
+        1 index(n)   one of the n different tiles that this set has listed so far
+
+A set has at least two different tiles, no tile is in two sets, and only a texture lists one twice.

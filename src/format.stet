@@ -5,6 +5,11 @@ must not panic
 import ./codes { Number, Order }
 
 pub const magic = "TMU1"
+pub const magic_with_sets = "TMU2"
+
+pub fn has_magic(bytes: [u8]) -> Bool {
+  bytes.starts_with(magic) or bytes.starts_with(magic_with_sets)
+}
 
 // The orders of the numbers' codes.
 pub const shape_gap_order = 1

@@ -9,6 +9,8 @@ import ./level { Level }
 import ./level_csv
 import ./pack { Pack }
 import ./packer { pack_levels, unpack_level }
+import ./sets_file
+import ./tile_sets { TileSets }
 import ./usable {
   Unusable, add_name, check_size, is_file_name, is_usable, is_within_limit, open_usable,
 }
@@ -22,11 +24,13 @@ type Command =
   | unpack(pack: cli.File, Unpacking)     // write a pack's levels into a folder
   | info(pack: cli.File)                  // list a pack's terrain kinds and levels
   | terrain(pack: cli.File, level: Text)  // print the kind of each of a level's cells
+  | variants(pack: cli.File)              // print a pack's sets of variants
 
 type LevelFiles = List<cli.File> where it.size > 0
 
 data Packing {
-  out: cli.File,  // the pack to write
+  out: cli.File,        // the pack to write
+  variants: cli.File?,  // sets of tiles, on lines such as "random 4,5,6" or "repeat 2x1 8,9"
 }
 
 data Unpacking {
@@ -35,7 +39,7 @@ data Unpacking {
 }
 
 Command is cli.Cli
-Packing is cli.Cli { out as "-o --out PACK" }
+Packing is cli.Cli { out as "-o --out PACK", variants as "--variants FILE" }
 Unpacking is cli.Cli { out as "-o --out FOLDER", force as "-f --force" }
 
 // Something is wrong with a level, a pack or what was asked for.
@@ -66,11 +70,18 @@ fn read_levels(files: [cli.File]) -> List<Level> {
   levels
 }
 
+fn read_sets(file: cli.File) -> TileSets {
+  text = io.read(file.path())
+  sets_file.parse(text) catch e {
+    fail Refused { message: "{file.setting().path_text()}: {e}" }
+  }
+}
+
 // In `pack -o *.csv`, a level becomes the output, and it isn't even among the inputs.
 fn may_replace(path: Path) -> Bool {
   stat = io.stat(path) else return true
   if stat.kind is not :file or stat.size == 0 { return true }
-  io.open(path).read_exact(0, format.magic.size) is some(start) and start == format.magic.bytes
+  io.open(path).read_exact(0, format.magic.size) is some(start) and format.has_magic(start)
 }
 
 fn check_output(out: Path) {
@@ -94,15 +105,16 @@ fn save_pack(out: Path, packed: [u8]) {
   io.save(out, packed)
 }
 
-fn run_pack(files: [cli.File], out: Path) {
+fn run_pack(files: [cli.File], variants: cli.File?, out: Path) {
   // The pack may be going to standard output, so nothing else does.
   claim never uses Console
   claim never uses Stdout
   claim never uses files except [files.read, save_pack]
 
   check_output(out)
+  sets = if variants is some(file) { read_sets(file) } else { TileSets() }
   levels = read_levels(files)
-  packed = pack_levels(levels) catch e { fail Refused { message: "{e}" } }
+  packed = pack_levels(levels, sets) catch e { fail Refused { message: "{e}" } }
   save_pack(out, packed)
   cells = levels.sum(level => level.tiles.size)
   io.print_error("packed {cells.with_noun("cell", "cells")} into {packed.size} bytes")
@@ -170,12 +182,23 @@ fn run_terrain(file: Path, name: Str) {
   io.with_stdout(add => add(text))
 }
 
+fn run_variants(file: Path) {
+  claim never uses files except [files.read]
+  claim before io.with_stdout(_) { open_usable returned _ }
+  claim if succeeds { open_usable returned _ }
+
+  packed = io.read(file)
+  text = sets_file.format(open_usable(packed).sets)
+  io.with_stdout(add => add(text))
+}
+
 fn run(command: Command) {
   match command {
-    :pack(levels, options) => run_pack(levels, options.out.path())
+    :pack(levels, options) => run_pack(levels, options.variants, options.out.path())
     :unpack(file, options) => run_unpack(file.path(), options.out.path(), options.force)
     :info(file) => run_info(file.path())
     :terrain(file, name) => run_terrain(file.path(), name)
+    :variants(file) => run_variants(file.path())
   }
 }
 

@@ -5,7 +5,7 @@ import server/scenarios {
   CommandResult, check_all_or_nothing, check_concurrent, main_host, read_file, read_file_bytes,
   run_command, write_file,
 }
-import ./samples { Label, flat_pack }
+import ./samples { Label, flat_pack, with_checksum }
 
 const pond = "1,1,1,1\n1,20,21,1\n1,22,23,-1\n"
 const hall = "7\n8\n7\n"
@@ -188,7 +188,9 @@ fn check_refused(packed: [u8], levels: [Str], message: Str) {
     write_file("mod.pack", packed)
     write_file("maps/camp.csv", "9\n")
     before = files_and_folders()
-    commands = ["info mod.pack", "terrain mod.pack lost.csv"].map(command => "{command}")
+    commands = ["info mod.pack", "variants mod.pack", "terrain mod.pack lost.csv"].map(
+      command => "{command}"
+    )
       + levels.map(level => "terrain mod.pack {level}")
       + ["back", "back --force", "maps", "maps --force"].map(out => "unpack mod.pack -o {out}")
     for command in commands {
@@ -258,9 +260,12 @@ test "under any two names, each level gets its own file or every command refuses
   with_tool(() => {
     write_file("mod.pack", packed)
     before = files_and_folders()
-    results = ["info mod.pack", "terrain mod.pack camp.csv", "unpack mod.pack -o back --force"].map(
-      command => run_command(command)
-    )
+    results = [
+      "info mod.pack",
+      "variants mod.pack",
+      "terrain mod.pack camp.csv",
+      "unpack mod.pack -o back --force",
+    ].map(command => run_command(command))
     if first.is_fit and second.is_fit and first != second {
       expect results.all(result => result.exit_code == 0)
       expect read_file("back/{first.text}") == "0,0\n"
@@ -270,4 +275,53 @@ test "under any two names, each level gets its own file or every command refuses
       expect files_and_folders() == before
     }
   })
+}
+
+const pond_sets = "random 21,20\nrepeat 2x1 -1,22\nrandom 900,901\n"
+
+test "a pack holds its sets, and replaces or is replaced by one without" with scenarios {
+  with_tool(() => {
+    write_file("sets.txt", pond_sets)
+    expect run_command("pack maps/pond.csv --variants sets.txt -o game.pack").exit_code == 0
+    write_file("sets.txt", "")
+    expect run_command("variants game.pack") == CommandResult { stdout: pond_sets }
+    expect run_command("unpack game.pack -o back") == CommandResult {}
+    expect read_file("back/pond.csv") == pond
+
+    expect run_command("pack maps/pond.csv -o game.pack").exit_code == 0
+    expect run_command("variants game.pack") == CommandResult {}
+  })
+}
+
+test "a file of no sets changes nothing" with scenarios {
+  with_tool(() => {
+    write_file("sets.txt", each("", " \r\n\n"))
+    expect run_command("pack maps/pond.csv hall.csv --variants sets.txt -o new.pack").exit_code == 0
+    expect read_file_bytes("new.pack") == read_file_bytes("game.pack")
+  })
+}
+
+test "bad sets are refused, and the output is left alone" with scenarios {
+  command = "pack a.csv --variants sets.txt -o {each("a.pack", "game.pack")}"
+  with_tool(() => {
+    write_file("a.csv", "1,2\n3,4\n")
+    expect run_command(command)
+      == CommandResult { exit_code: 2, stderr: "unpaint: \"sets.txt\": no such file or folder\n" }
+    for (sets, message) in [
+      ("random 1,2\n\nrepeat 2x1 3,2\n", "line 3: tile 2 is already in another set"),
+      ("random 8,9\nrepeat 2x2 1,2,3\n", "line 2: expected 4 tiles, but found 3"),
+    ] {
+      write_file("sets.txt", sets)
+      before = files_and_folders()
+      expect run_command(command) == refusal("sets.txt: {message}")
+      expect files_and_folders() == before
+    }
+  })
+}
+
+test "a pack whose variants are cut short, or go on too long, is refused whole" with scenarios {
+  packed = pack_levels([level_csv.parse("camp.csv", pond)], sets_file.parse(pond_sets))
+  contents = packed[..packed.size - 4]
+  forged = with_checksum(each(copy contents[..contents.size - 1], contents + [u8(0)]))
+  check_refused(forged, ["camp.csv"], "the pack is damaged: it doesn't follow the format")
 }

@@ -14,6 +14,8 @@ import ./paint_tables { PaintTables }
 import ./pattern { outside }
 import ./rule_table { RuleTable, read_rule_table }
 import ./run_table { RunTable }
+import ./tile_sets { TileSets }
+import ./variants { read_variants }
 
 // A level's line in the directory. `start` and `end` count bits of the body.
 pub data Entry { name: Text, width: Side, height: Side, start: Size, end: Size }
@@ -27,6 +29,7 @@ pub type Pack {
   pub readonly paint_tables: PaintTables,
   pub readonly levels: List<Entry>,
   pub readonly body: [u8],
+  pub readonly sets: TileSets,
 } where palette.size <= outside and rules.by_shape.size <= outside
   claim @runs.is_for(@rules.by_shape.size, @kind_order)
   claim @paint_tables.is_for(@rules)
@@ -34,7 +37,6 @@ pub type Pack {
 pub fn Pack.open(packed: [u8]) -> Pack fails Damaged {
   var sections = cursor.new(checked_contents(packed))
   front = sections.length_prefixed() catch _ { fail :malformed }
-  body = sections.rest
 
   var reader = low_bits.reader(front)
   palette = read_palette(edit reader)
@@ -42,16 +44,24 @@ pub fn Pack.open(packed: [u8]) -> Pack fails Damaged {
   if kind_count > palette.size { fail :malformed }
   kind_order = Order.of(read_number(edit reader)) else fail :malformed
   rules = read_rule_table(edit reader, u16(kind_count), palette)
-  levels = read_directory(edit reader, body.size)
+  levels = read_directory(edit reader)
   if reader.remaining() >= 8 { fail :malformed }
+
+  body_size = (levels.last()?.end else 0).ceil_div(8)
+  body = sections.rest.slice(0, body_size) else fail :malformed
+  after_body = sections.rest[body_size..]
+  has_sets = packed.starts_with(format.magic_with_sets)
+  if not has_sets and not after_body.is_empty() { fail :malformed }
+  sets = if has_sets { read_variants(after_body) } else { TileSets() }
+
   paint_tables = PaintTables(rules)
   runs = RunTable(u16(kind_count), kind_order)
-  Pack { palette, kind_order, paint_tables, rules, runs, levels, body }
+  Pack { palette, kind_order, paint_tables, rules, runs, levels, body, sets }
 }
 
 // Returns what's between the magic number and the checksum.
 fn checked_contents(packed: [u8]) -> [u8] fails Damaged {
-  if not packed.starts_with(format.magic) { fail :not_a_pack }
+  if not format.has_magic(packed) { fail :not_a_pack }
   end = packed.size - 4
   if end < format.magic.size or packed.load_le32(end) != crc.crc32(0, packed[..end]) {
     fail :bad_checksum
@@ -81,7 +91,7 @@ fn read_palette(edit reader: Reader) -> List<Tile> fails Damaged {
   palette
 }
 
-fn read_directory(edit reader: Reader, body_size: Size) -> List<Entry> fails Damaged {
+fn read_directory(edit reader: Reader) -> List<Entry> fails Damaged {
   var levels = List<Entry>(), start: Size = 0
   for _ in 0..read_number(edit reader) {
     name = read_name(edit reader)
@@ -92,7 +102,6 @@ fn read_directory(edit reader: Reader, body_size: Size) -> List<Entry> fails Dam
     start = end
   }
 
-  if start.ceil_div(8) != body_size { fail :malformed }
   levels
 }
 

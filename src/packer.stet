@@ -1,14 +1,16 @@
 // Packs and unpacks whole levels, for callers that don't mind allocating.
 import parallel
+import ./encode_variants { add_variants }
 import ./level { Level }
 import ./meaning { is_valid, tiles_of }
 import ./pack { Entry, Pack }
 import ./recount { has_commonest_rules, passes_recount }
 import ./search { search }
 import ./survey { Survey }
+import ./tile_sets { TileSets }
 import ./unpack { spare_size, unpack }
 
-pub fn pack_levels(levels: [Level]) -> List<u8> {
+pub fn pack_levels(levels: [Level], sets: TileSets = TileSets()) -> List<u8> {
   claim if succeeds { comes_back(result, levels) }
   claim if succeeds {
     Pack.open(result) returns pack and holds_levels(pack, levels)
@@ -19,7 +21,8 @@ pub fn pack_levels(levels: [Level]) -> List<u8> {
   }
 
   survey = Survey.of(levels)
-  packed = search(survey).packed
+  var packed = search(survey).packed
+  if not sets.all.is_empty() { packed = add_variants(packed, sets) }
   (is_whole, are_rules_right) = parallel.both_complete(
     () => comes_back(packed, levels),
     () => has_right_rules(packed, levels, survey),

@@ -29,6 +29,11 @@ pub fn pack_of(front: Str, body: Str) -> List<u8> {
   with_checksum(concat(["TMU1", [u8(bits(front).size)], bits(front), bits(body)]))
 }
 
+// The same, with the digits of its variants.
+pub fn pack_with_sets(front: Str, body: Str, variants: Str) -> List<u8> {
+  with_checksum(concat(["TMU2", [u8(bits(front).size)], bits(front), bits(body), bits(variants)]))
+}
+
 pub data Label { name: Text, width: Side = 1, height: Side = 1 }
 
 // Builds a pack as another program might, with any names and sizes. Each level is one run of zeros.
