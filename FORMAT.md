@@ -73,5 +73,23 @@ These begin at the byte after the body, whose size the directory gives.
         0 number(0)  a tile that's new to this set, as 0, -1, 1, -2… past the number that follows
                      the last new tile of any set. The first of all counts from 0
         1 index(n)   one of the n different tiles that this set has listed so far
+    for each set:
+      number(0)    in how many levels it varies. If that's none, nothing follows
+      its C choices, which are at least two of its different tiles, in the order first listed:
+        1                  all of them
+        0 and a bit each   those whose bit is 1
+      for each of those levels:
+        number(0)  how many levels were skipped
+        index(C)   the guess, a choice
+        number(0)  the spacing: 0 if no picks follow, and otherwise 1
+        number(6)  how many picks there are − 1, each as:
+          index(C)   its choice
 
 A set has at least two different tiles, no tile is in two sets, and only a texture lists one twice.
+
+The front and the body give each cell a *plain* tile, as above. A set's cells are those whose plain
+tile is in the set, in reading order, and the picks go to them in turn. A cell with a pick has that
+choice, and any other has the guess. In a level where the set doesn't vary, all have its lowest tile.
+
+A pick has to fall within as many cells as the whole level has. One that's past the set's last cell
+has no effect, so that a pack can be checked without painting its levels.

@@ -64,6 +64,15 @@ pub spec fn data_of(reader: Reader) -> [u8] {
   at_end.bytes_read()
 }
 
+pub inline fn reader_at(data: [u8], position: Int) -> Reader fails Damaged {
+  claim succeeds == (0 <= position <= 8 * data.size)
+  claim if succeeds { result.position == position and data_of(result) == data }
+
+  var reader = low_bits.reader(data)
+  reader.skip(position) catch _ { fail :malformed }
+  reader
+}
+
 pub fn bits_written(writer: Writer) -> Int { 8 * writer.out.size + writer.pending }
 
 pub fn index_bits(count: Choices) -> Int {

@@ -1,17 +1,21 @@
-// Adds the sets to a finished pack.
+// Adds the sets, and the variant in each of their cells, to the pack of the plain levels.
 import crc
 import leb128
 import cursor/low_bits { Writer }
 import ./codes { put_index, put_number }
 import ./format
-import ./level { Tile }
-import ./tile_sets { TileSets }
+import ./level { Level, Tile }
+import ./tile_sets { TileSet, TileSets }
 
-pub fn add_variants(plain: [u8], sets: TileSets) -> List<u8> {
+// The cells that one set has in a level, in reading order.
+data Cells { level: Size, tiles: List<Tile> = [] }
+
+pub fn add_variants(plain: [u8], sets: TileSets, levels: [Level]) -> List<u8> {
   require not sets.all.is_empty()
 
   var writer = Writer.new()
   put_sets(edit writer, sets)
+  for number, found in find_cells(sets, levels) { put_picked(edit writer, sets.all[number], found) }
 
   front_and_body = plain[format.magic.size..plain.size - 4]
   var packed = concat([format.magic_with_sets, front_and_body, writer.finish()])
@@ -46,5 +50,61 @@ fn put_listing(edit writer: Writer, tiles: [Tile], edit last_new: Tile) {
       different.push(tile)
       last_new = tile
     }
+  }
+}
+
+// For each set, returns its cells in the levels where they aren't all plain.
+fn find_cells(sets: TileSets, levels: [Level]) -> List<List<Cells>> {
+  var by_set = List.filled(sets.all.size, List<Cells>())
+  for at, level in levels {
+    for tile in level.tiles {
+      edit found = by_set[sets.number_of(tile) else continue]
+      if found.last()?.level != at { found.push(Cells { level: at }) }
+      found[found.size - 1].tiles.push(tile)
+    }
+  }
+
+  for number, edit found in by_set {
+    lowest = sets.all[number].lowest()
+    found.retain(cells => cells.tiles.any(tile => tile != lowest))
+  }
+
+  by_set
+}
+
+fn put_picked(edit writer: Writer, set: TileSet, found: [Cells]) {
+  put_number(edit writer, found.size)
+  if found.is_empty() { return }
+
+  choices = put_choices(edit writer, set, found)
+  var next = 0
+  for cells in found {
+    put_number(edit writer, cells.level - next)
+    put_picks(edit writer, choices, cells)
+    next = cells.level + 1
+  }
+}
+
+// Leaves out the tiles that no cell needs, which may shorten every pick.
+fn put_choices(edit writer: Writer, set: TileSet, found: [Cells]) -> List<Tile> {
+  different = set.different()
+  used = different.filter(tile => found.any(cells => cells.tiles.has(tile)))
+  has_all = used.size == different.size or used.size < 2
+  put_index(edit writer, Int(has_all), 2)
+  if has_all { return different }
+  for tile in different { put_index(edit writer, Int(used.has(tile)), 2) }
+  used
+}
+
+fn put_picks(edit writer: Writer, choices: [Tile], cells: Cells) {
+  put_index(edit writer, 0, choices.size)
+  put_number(edit writer, 1)
+  put_number(edit writer, cells.tiles.size - 1, format.pick_count_order)
+  for tile in cells.tiles {
+    put_index(
+      edit writer,
+      choices.find(tile) else panic("each used tile is a choice"),
+      choices.size,
+    )
   }
 }

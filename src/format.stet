@@ -17,6 +17,7 @@ pub const name_order = 3
 pub const side_order = 5
 pub const level_bits_order = 12
 pub const run_order = 2
+pub const pick_count_order = 6
 
 // Suits the average gap between a level's exceptions.
 pub fn exception_gap_order(cells: Number, exceptions: Number) -> Order {

@@ -31,7 +31,8 @@ pub fn describe(pack: Pack) -> Text {
       cells_by_kind[kind].increment(unpacked.level.tiles[at])
     }
 
-    bytes = (entry.end - entry.start).ceil_div(8)
+    variant_bits = pack.variants.picked.sum(picked => picked.in_level(entry.number).size)
+    bytes = (entry.end - entry.start + variant_bits).ceil_div(8)
     level_rows.push([
       entry.name,
       "{entry.width}x{entry.height}",

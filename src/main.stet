@@ -188,7 +188,7 @@ fn run_variants(file: Path) {
   claim if succeeds { open_usable returned _ }
 
   packed = io.read(file)
-  text = sets_file.format(open_usable(packed).sets)
+  text = sets_file.format(open_usable(packed).variants.sets)
   io.with_stdout(add => add(text))
 }
 

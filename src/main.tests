@@ -325,3 +325,84 @@ test "a pack whose variants are cut short, or go on too long, is refused whole" 
   forged = with_checksum(each(copy contents[..contents.size - 1], contents + [u8(0)]))
   check_refused(forged, ["camp.csv"], "the pack is damaged: it doesn't follow the format")
 }
+
+const field = """
+  46,48,48,47,48,48,47,46,47,46,46,48,46,47,46,47
+  47,48,134,142,142,142,142,126,47,46,48,48,47,46,47,47
+  47,47,136,147,146,147,146,128,46,47,46,134,142,142,126,47
+  47,48,136,146,147,146,147,128,48,48,47,136,147,146,128,46
+  46,48,136,147,146,147,146,128,46,46,46,136,146,147,128,46
+  46,47,107,112,112,112,112,104,47,47,47,107,112,112,104,47
+  47,48,47,47,47,46,47,48,47,46,48,48,47,47,48,47
+  46,48,48,47,47,48,46,48,47,48,47,47,46,47,48,48
+
+  """
+
+const court = """
+  46,48,48,47,48,47,47,46,46,46,46,46,46,46
+  47,134,142,142,142,142,142,142,142,142,126,46,46,47
+  48,136,146,147,146,147,146,147,146,147,128,48,47,46
+  46,136,147,146,147,147,147,146,147,146,128,48,46,46
+  48,136,146,147,146,147,146,147,146,147,128,46,46,48
+  46,107,112,112,112,112,112,112,112,112,104,46,47,46
+  47,47,48,48,47,47,48,46,46,48,46,48,46,46
+
+  """
+
+test "four grasses and a checkerboard are two kinds of ground" with scenarios {
+  with_tool(() => {
+    write_file("field.csv", field)
+    write_file("court.csv", court)
+    write_file(
+      "sets.txt",
+      "random 48, 46,47 ,45\r\n\r\nrepeat  2x2 147,146,146,147\r\nrandom 900,-1\r\n",
+    )
+    result = run_command("pack field.csv court.csv --variants sets.txt -o game.pack")
+    size = read_file_bytes("game.pack")?.size else 0
+    expect result == CommandResult { stderr: "packed 226 cells into {size} bytes\n" }
+
+    (grass, floor) = ("0,0,0,0,0,0,0,0,0,0,0,0,0,0\n", "0,1,1,1,1,1,1,1,1,1,1,0,0,0\n")
+    expect run_command("terrain game.pack court.csv")
+      == CommandResult { stdout: grass + floor.repeat(5) + grass }
+    expect run_command("variants game.pack")
+      == CommandResult { stdout: "random 48,46,47,45\nrepeat 2x2 147,146,146,147\nrandom 900,-1\n" }
+    expect run_command("unpack game.pack -o back") == CommandResult {}
+    expect read_file("back/field.csv") == field and read_file("back/court.csv") == court
+
+    // Without the option, they pack as they always have.
+    expect run_command("pack back/field.csv back/court.csv -o game.pack")
+      == CommandResult { stderr: "packed 226 cells into 155 bytes\n" }
+    expect run_command("info game.pack").stdout == """
+      kind  cells  tiles  commonest
+         0     47      1  47
+         1     46      1  46
+         2     37      1  48
+         3     96     10  147 146 112 142 128 136
+
+      level      size  exceptions  bytes
+      field.csv  16x8           8     58
+      court.csv  14x7          11     41
+
+      """
+  })
+}
+
+test "info counts the real tiles, and a level's bytes include its variants" with scenarios {
+  with_tool(() => {
+    write_file("sets.txt", "random 1,2,3,4,5")
+    write_file("plain.csv", "1,1,1,1\n".repeat(10))
+    write_file("varied.csv", "2,3,4,1\n".repeat(10))
+    expect run_command("pack plain.csv varied.csv --variants sets.txt -o game.pack").exit_code == 0
+
+    // The terrain takes 11 bits. The variants take 2 for each cell, and 15 more.
+    expect run_command("info game.pack").stdout == """
+      kind  cells  tiles  commonest
+         0     80      4  1 2 3 4
+
+      level       size  exceptions  bytes
+      plain.csv   4x10           0      2
+      varied.csv  4x10           0     14
+
+      """
+  })
+}

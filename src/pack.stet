@@ -14,11 +14,10 @@ import ./paint_tables { PaintTables }
 import ./pattern { outside }
 import ./rule_table { RuleTable, read_rule_table }
 import ./run_table { RunTable }
-import ./tile_sets { TileSets }
-import ./variants { read_variants }
+import ./variants { Variants, read_variants }
 
 // A level's line in the directory. `start` and `end` count bits of the body.
-pub data Entry { name: Text, width: Side, height: Side, start: Size, end: Size }
+pub data Entry { number: Size, name: Text, width: Side, height: Side, start: Size, end: Size }
 
 // The body is borrowed from the packed bytes, which may stay wherever the game keeps them.
 pub type Pack {
@@ -29,7 +28,7 @@ pub type Pack {
   pub readonly paint_tables: PaintTables,
   pub readonly levels: List<Entry>,
   pub readonly body: [u8],
-  pub readonly sets: TileSets,
+  pub readonly variants: Variants,
 } where palette.size <= outside and rules.by_shape.size <= outside
   claim @runs.is_for(@rules.by_shape.size, @kind_order)
   claim @paint_tables.is_for(@rules)
@@ -52,11 +51,15 @@ pub fn Pack.open(packed: [u8]) -> Pack fails Damaged {
   after_body = sections.rest[body_size..]
   has_sets = packed.starts_with(format.magic_with_sets)
   if not has_sets and not after_body.is_empty() { fail :malformed }
-  sets = if has_sets { read_variants(after_body) } else { TileSets() }
+  variants = if has_sets {
+    read_variants(after_body, levels.map(entry => entry.width * entry.height))
+  } else {
+    Variants {}
+  }
 
   paint_tables = PaintTables(rules)
   runs = RunTable(u16(kind_count), kind_order)
-  Pack { palette, kind_order, paint_tables, rules, runs, levels, body, sets }
+  Pack { palette, kind_order, paint_tables, rules, runs, levels, body, variants }
 }
 
 // Returns what's between the magic number and the checksum.
@@ -98,7 +101,7 @@ fn read_directory(edit reader: Reader) -> List<Entry> fails Damaged {
     width = read_side(edit reader)
     height = read_side(edit reader)
     end = Size.of(start + read_number(edit reader, format.level_bits_order)) else fail :malformed
-    levels.push(Entry { name, width, height, start, end })
+    levels.push(Entry { number: levels.size, name, width, height, start, end })
     start = end
   }
 

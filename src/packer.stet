@@ -20,12 +20,18 @@ pub fn pack_levels(levels: [Level], sets: TileSets = TileSets()) -> List<u8> {
     Pack.open(result) returns pack and has_commonest_rules(pack, levels)
   }
 
-  survey = Survey.of(levels)
+  if sets.all.is_empty() { return pack_over(levels, levels, sets) }
+  pack_over(sets.plain_levels(levels), levels, sets)
+}
+
+// The search sees only the plain levels. The variants add the same bytes whatever it finds.
+fn pack_over(plain: [Level], levels: [Level], sets: TileSets) -> List<u8> {
+  survey = Survey.of(plain)
   var packed = search(survey).packed
-  if not sets.all.is_empty() { packed = add_variants(packed, sets) }
+  if not sets.all.is_empty() { packed = add_variants(packed, sets, levels) }
   (is_whole, are_rules_right) = parallel.both_complete(
     () => comes_back(packed, levels),
-    () => has_right_rules(packed, levels, survey),
+    () => has_right_rules(packed, plain, survey),
   )
   if not is_whole { panic("the pack doesn't give back its levels") }
   if not are_rules_right { panic("the pack's rules don't pass a recount") }

@@ -1,7 +1,13 @@
 // Checks finished packs against the plain reader.
+import random
 import ./encode { encode }
 import ./plain { plain_shape, read_plainly }
-import ./samples { Doodle, DoodleTile, grouping_of, levels_of, unpack_all, with_checksum }
+import ./samples {
+  Doodle, DoodleTile, grouping_of, levels_of, scribbled_sets, scribbles, unpack_all, with_checksum,
+  with_set_tiles,
+}
+import ./sets_file
+import ./usable { open_usable }
 import ./worlds { Style, paint_world }
 
 // The lower tile wins a tie.
@@ -68,6 +74,46 @@ test "a forged pack is refused, or unpacks as the format says" {
     forged = with_checksum(contents)
     unpacked = unpack_all(forged) catch _ { continue }
     expect unpacked == read_plainly(forged).levels.map(found => found.level)
+    accepted += 1
+  }
+
+  expect accepted > 0
+}
+
+test "levels come back, though their variants don't fit their sets" (seed: u64) {
+  set_time_limit(120s)
+  var rng = random.new(seed)
+  (levels, sets) = (scribbles(edit rng), scribbled_sets(edit rng))
+  packed = pack_levels(levels, sets)
+  expect unpack_all(packed) == levels
+  expect read_plainly(packed).levels.map(found => found.level) == levels
+}
+
+test "whichever variants the cells have, the rest is the plain levels' pack" (seed: u64) {
+  set_time_limit(120s)
+  var rng = random.new(seed)
+  (levels, sets) = (scribbles(edit rng), scribbled_sets(edit rng))
+  plain = pack_levels(with_set_tiles(levels, sets, tiles => tiles.sorted()[0]))
+  swapped = with_set_tiles(levels, sets, tiles => tiles[rng.below(tiles.size)])
+  for varied in [levels, swapped] {
+    expect pack_levels(varied, sets)[4..].starts_with(plain[4..plain.size - 4])
+  }
+}
+
+test "a forged pack with sets is refused by the check, or unpacks as the format says" {
+  set_time_limit(120s)
+  levels = [
+    Level { name: "a", width: 9, height: 4, tiles: [i32(1), 2, 3, 3, 1, 7, 8, 20, 7].repeat(4) },
+    Level { name: "b", width: 2, height: 2, tiles: [2, 2, 21, 1] },
+  ]
+  packed = pack_levels(levels, sets_file.parse("random 3,0,1,2\nrepeat 2x2 7,8,8,7\nrandom 20,21"))
+  var accepted = 0
+  for bit in 0..8 * (packed.size - 4) {
+    var contents = copy packed[..packed.size - 4]
+    contents[bit / 8] ^= u8(1) << (bit % 8)
+    forged = with_checksum(contents)
+    _ = open_usable(forged) catch _ { continue }
+    expect unpack_all(forged) == read_plainly(forged).levels.map(found => found.level)
     accepted += 1
   }
 

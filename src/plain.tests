@@ -134,7 +134,66 @@ pub fn read_plainly(packed: [u8]) -> PlainPack {
     pack.levels.push(read_level(edit body, level, pack, palette, kind_order))
   }
 
+  if packed.starts_with("TMU2") {
+    var variants = Bits { bytes: body.bytes[body.at.ceil_div(8)..] }
+    for set in read_sets(edit variants) { read_varied(edit variants, set, edit pack.levels) }
+  }
+
   pack
+}
+
+// Its width is 0 unless it's a texture.
+data PlainSet { tiles: List<Int>, width: Int }
+
+fn read_sets(edit bits: Bits) -> List<PlainSet> {
+  var sets = List<PlainSet>(), from = 0
+  for _ in 0..=bits.number(0) {
+    is_texture = bits.field(1) == 1
+    width = bits.number(0) + 1
+    var tiles = List<Int>()
+    for _ in 0..if is_texture { width * (bits.number(0) + 1) } else { width } {
+      so_far = Set.of(tiles).keys()
+      if bits.field(1) == 1 {
+        tiles.push(so_far[bits.index(so_far.size)])
+        continue
+      }
+
+      n = bits.number(0)
+      tile = from + if n % 2 == 0 { n / 2 } else { -(n + 1) / 2 }
+      tiles.push(tile)
+      from = tile + 1
+    }
+
+    sets.push(PlainSet { tiles, width: if is_texture { width } else { 0 } })
+  }
+
+  sets
+}
+
+fn read_varied(edit bits: Bits, set: PlainSet, edit levels: [PlainLevel]) {
+  for edit found in levels {
+    for edit tile in found.level.tiles {
+      if set.tiles.has(tile) { tile = i32(set.tiles.sorted()[0]) }
+    }
+  }
+
+  count = bits.number(0)
+  var choices = Set.of(set.tiles).keys(), number = -1
+  if count > 0 and bits.field(1) == 0 { choices.retain(_ => bits.field(1) == 1) }
+  for _ in 0..count {
+    number += bits.number(0) + 1
+    guess = bits.index(choices.size)
+    spacing = bits.number(0)
+    var picks = Map<Int, Int>(), place = -1
+    for _ in 0..if spacing == 0 { 0 } else { bits.number(6) + 1 } {
+      place += 1
+      picks[place] = choices[bits.index(choices.size)]
+    }
+
+    edit level = levels[number].level
+    cells = List.filled_by(level.tiles.size, at => at).filter(at => set.tiles.has(level.tiles[at]))
+    for nth, at in cells { level.tiles[at] = i32(picks.get(nth) else choices[guess]) }
+  }
 }
 
 fn read_level(

@@ -9,6 +9,7 @@ import ./grouping { Grouping }
 import ./level { Level, Side }
 import ./pack { Pack }
 import ./pattern { Kind }
+import ./tile_sets { Texture, TileSets }
 import ./unpack { spare_size, unpack }
 
 // Turns digits into bits, in the order that they're written. Spaces are only for the reader.
@@ -113,6 +114,36 @@ pub fn scribbles(edit rng: random.Rng) -> List<Level> {
 
     Level { name: "level {number}", width, height, tiles }
   })
+}
+
+// Puts most of the scribbles' tiles in sets, along with some that no level uses.
+pub fn scribbled_sets(edit rng: random.Rng) -> TileSets {
+  var sets = TileSets(), tiles = List.filled_by(16, at => i32(at - 2))
+  rng.shuffle(edit tiles)
+  while tiles.size >= 6 {
+    var listed = tiles.split_off(tiles.size - 2 - rng.below(4)), texture: Texture? = none
+    if rng.below(2) == 0 {
+      sides = Texture { width: 1 + rng.below(3), height: listed.size + rng.below(2) }
+      while listed.size < sides.width * sides.height { listed.push(listed[rng.below(listed.size)]) }
+      texture = sides
+    }
+
+    sets.add(listed, texture) catch _ { panic("the sets are apart") }
+  }
+
+  sets
+}
+
+// Changes each tile that's in a set.
+pub fn with_set_tiles(levels: [Level], sets: TileSets, choose: fn([i32]) -> i32) -> List<Level> {
+  var changed = copy levels
+  for edit level in changed {
+    for edit tile in level.tiles {
+      if sets.all.first_where(set => set.tiles.has(tile)) is some(set) { tile = choose(set.tiles) }
+    }
+  }
+
+  changed
 }
 
 // Every pair of kinds that touch.

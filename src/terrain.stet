@@ -6,7 +6,7 @@ must not panic
 part proofs/terrain
 
 import cursor/low_bits { Reader, word_matches }
-import ./codes { Number, data_of, read_number }
+import ./codes { Number, data_of, read_number, reader_at }
 import ./damaged { Damaged }
 import ./format
 import ./level { max_side }
@@ -162,20 +162,11 @@ simd fn read_any_run(pack: Pack, position: Int) -> Run fails Damaged {
     result.kind == run.kind and result.length == run.cells and result.end == run.end
   }
 
-  var reader = reader_at(pack, position)
+  var reader = reader_at(pack.body, position)
   kind = read_number(edit reader, pack.kind_order)
   if kind >= pack.rules.by_shape.size { fail :malformed }
   length = read_number(edit reader, format.run_order) + 1
   Run { kind: u16(kind), length, end: reader.position }
-}
-
-inline fn reader_at(pack: Pack, position: Int) -> Reader fails Damaged {
-  claim succeeds == (0 <= position <= 8 * pack.body.size)
-  claim if succeeds { result.position == position and data_of(result) == pack.body }
-
-  var reader = low_bits.reader(pack.body)
-  reader.skip(position) catch _ { fail :malformed }
-  reader
 }
 
 // Call this after the last row. It returns a reader of what follows the terrain.
@@ -186,7 +177,7 @@ pub fn Terrain.finish(self, pack: Pack) -> Reader fails Damaged {
   claim if succeeds { result.position == last.end and data_of(result) == pack.body }
 
   if @x > 0 { fail :malformed }
-  reader_at(pack, @position)
+  reader_at(pack.body, @position)
 }
 
 // Checks a level's runs without filling any cells, and returns a reader of what follows them.
@@ -211,5 +202,5 @@ pub simd fn skip_terrain(pack: Pack, start: Size, cells: Number) -> Reader fails
   }
 
   if covered > cells { fail :malformed }
-  reader_at(pack, position)
+  reader_at(pack.body, position)
 }

@@ -2,7 +2,7 @@
 
 must not panic
 
-import ./level { Tile }
+import ./level { Level, Tile }
 
 pub const max_listed = 64
 pub const max_sets = 256
@@ -14,8 +14,23 @@ pub data Texture { width: TextureSide, height: TextureSide }
 
 // The tiles are as they were listed. With no texture, they appear in any order.
 pub data TileSet { tiles: List<Tile>, texture: Texture? = none }
-  where tiles.size <= max_listed
+  where 2 <= tiles.size <= max_listed
     and if texture is some(sides) { tiles.size == sides.width * sides.height }
+
+pub fn TileSet.lowest(self) -> Tile {
+  var lowest = @tiles[0]
+  for tile in @tiles { lowest = min(lowest, tile) }
+  lowest
+}
+
+// Each tile once, in the order that they're first listed.
+pub fn TileSet.different(self) -> List<Tile> {
+  claim result.size <= @tiles.size
+
+  var different = List<Tile>()
+  for tile in @tiles { different.push_unique(tile) }
+  different
+}
 
 pub type BadSet =
   | too_few_tiles
@@ -58,4 +73,22 @@ pub fn TileSets.add(edit self, tiles: [Tile], texture: Texture?) fails BadSet {
 
   for tile in tiles { @numbers[tile] = number }
   @all.push(TileSet { tiles, texture })
+}
+
+// The set that a tile is in.
+pub inline fn TileSets.number_of(self, tile: Tile) -> SetNumber? { @numbers.get(tile) }
+
+// Replaces each tile of a set by the set's lowest.
+pub fn TileSets.plain_levels(self, levels: [Level]) -> List<Level> {
+  lowest = @all.map(set => set.lowest())
+  levels.map(level => Level {
+    name: level.name,
+    width: level.width,
+    height: level.height,
+    tiles: level.tiles.map(tile => if @number_of(tile) is some(number) {
+      lowest[number]
+    } else {
+      tile
+    }),
+  })
 }

@@ -1,6 +1,6 @@
 // Unpacks a level into the game's own array. It keeps four rows of terrain. While it paints the
 // second by the rules, it reads the fourth, and then it moves down. Last, it writes the exceptions
-// over what it painted.
+// over what it painted, and turns the cells of each set into their variants.
 
 must not panic
 
@@ -14,6 +14,7 @@ import ./pack { Entry, Pack }
 import ./painter { Painter, Strip, paint_untabled, strip_reach, strip_size }
 import ./pattern { Kind, outside }
 import ./terrain { Place, Terrain, overrun, skip_terrain }
+import ./vary { vary }
 
 // The spare memory is four rows of kinds.
 pub fn spare_size(width: Side) -> Size { 4 * row_size(width) }
@@ -50,6 +51,7 @@ pub fn unpack(pack: Pack, entry: Entry, edit tiles: [Tile], edit spare: [Kind]) 
   var reader = terrain.finish(pack)
   exceptions = place_exceptions(pack, edit reader, edit tiles)
   if reader.position != entry.end { fail :malformed }
+  if not pack.variants.picked.is_empty() { vary(pack.variants, entry, edit tiles) }
   exceptions
 }
 

@@ -1,19 +1,47 @@
-// Reads the last part of a pack that has sets.
+// Reads and checks the last part of a pack that has sets. Each cell of a set has the tile that's
+// *guessed* for its level, unless a *pick* gives it another. The picks stay in the pack's bits.
 
 must not panic
 
 import leb128
 import cursor/low_bits { Reader }
-import ./codes { read_index, read_number }
+import ./codes { Number, read_index, read_number }
 import ./damaged { Damaged }
+import ./format
 import ./level { Tile }
-import ./tile_sets { Texture, TextureSide, TileSets, max_listed }
+import ./tile_sets { Texture, TextureSide, TileSet, TileSets, max_listed }
 
-pub fn read_variants(bits: [u8]) -> TileSets fails Damaged {
+// One set's variants in one level.
+pub data Picks {
+  guess: Tile,
+  count: Number = 0,
+  start: Int = 0,  // the bit where the first pick begins
+  size: Int = 0,   // how many bits the pack spends on all this
+}
+
+// One set's variants in every level.
+pub type Picked {
+  pub readonly bits: [u8],
+  pub readonly choices: List<Tile>,  // the tiles that a pick can name
+  lowest: Tile,
+  by_level: Map<Int, Picks>,
+} where choices.size <= max_listed
+
+pub fn Picked.in_level(self, number: Size) -> Picks {
+  @by_level.get(number) else Picks { guess: @lowest }
+}
+
+pub data Variants { sets: TileSets = TileSets(), picked: List<Picked> = [] }
+  where picked.size == sets.all.size
+
+// `cells` has the area of each level.
+pub fn read_variants(bits: [u8], cells: [Number]) -> Variants fails Damaged {
   var reader = low_bits.reader(bits)
   sets = read_sets(edit reader)
+  var picked = List<Picked>()
+  for set in sets.all { picked.push(read_picked(edit reader, bits, set, cells)) }
   if reader.remaining() >= 8 { fail :malformed }
-  sets
+  Variants { sets, picked }
 }
 
 fn read_sets(edit reader: Reader) -> TileSets fails Damaged {
@@ -55,4 +83,50 @@ fn read_listing(edit reader: Reader, count: Size, edit last_new: Tile) -> List<T
   }
 
   tiles
+}
+
+fn read_picked(edit reader: Reader, bits: [u8], set: TileSet, cells: [Number]) -> Picked
+    fails Damaged {
+  level_count = read_number(edit reader)
+  choices = if level_count > 0 { read_choices(edit reader, set) } else { [] }
+  var by_level = Map<Int, Picks>(), next: Size = 0
+  for _ in 0..level_count {
+    start = reader.position
+    level = next + read_number(edit reader)
+    if level >= cells.size { fail :malformed }
+    picks = read_picks(edit reader, choices, cells[level])
+    by_level[level] = Picks { ..picks, size: reader.position - start }
+    next = level + 1
+  }
+
+  Picked { bits, choices, lowest: set.lowest(), by_level }
+}
+
+fn read_choices(edit reader: Reader, set: TileSet) -> List<Tile> fails Damaged {
+  claim if succeeds { 2 <= result.size <= max_listed }
+
+  has_all = read_index(edit reader, 2) == 1
+  var choices = List<Tile>()
+  for tile in set.different() {
+    if has_all or read_index(edit reader, 2) == 1 { choices.push(tile) }
+  }
+
+  // With one choice a pick would take no bits, and a tiny pack could take days to check.
+  if choices.size < 2 { fail :malformed }
+  choices
+}
+
+fn read_picks(edit reader: Reader, choices: [Tile], cells: Number) -> Picks fails Damaged {
+  require choices.size <= max_listed
+
+  guess = choices[read_index(edit reader, choices.size)]
+  spacing = read_number(edit reader)
+  if spacing == 0 { return Picks { guess } }
+  if spacing > 1 { fail :malformed }
+
+  count = read_number(edit reader, format.pick_count_order) + 1
+  if count > cells { fail :malformed }
+  start = reader.position
+  for _ in 0..count { _ = read_index(edit reader, choices.size) }
+  Picks { guess, count, start }
 }
