@@ -81,8 +81,9 @@ These begin at the byte after the body, whose size the directory gives.
       for each of those levels:
         number(0)  how many levels were skipped
         index(C)   the guess, a choice
-        number(0)  the spacing: 0 if no picks follow, and otherwise 1
+        number(0)  the spacing: 0 if no picks follow, 1 if they skip no cells, and otherwise 2 + g
         number(6)  how many picks there are − 1, each as:
+          number(g)  how many of the set's cells were skipped, unless the spacing is 1
           index(C)   its choice
 
 A set has at least two different tiles, no tile is in two sets, and only a texture lists one twice.
@@ -90,6 +91,7 @@ A set has at least two different tiles, no tile is in two sets, and only a textu
 The front and the body give each cell a *plain* tile, as above. A set's cells are those whose plain
 tile is in the set, in reading order, and the picks go to them in turn. A cell with a pick has that
 choice, and any other has the guess. In a level where the set doesn't vary, all have its lowest tile.
+The order g is at most 48.
 
 A pick has to fall within as many cells as the whole level has. One that's past the set's last cell
 has no effect, so that a pack can be checked without painting its levels.

@@ -2,7 +2,7 @@
 import crc
 import leb128
 import cursor/low_bits { Writer }
-import ./codes { put_index, put_number }
+import ./codes { Number, Order, index_bits, number_bits, put_index, put_number }
 import ./format
 import ./level { Level, Tile }
 import ./tile_sets { TileSet, TileSets }
@@ -97,14 +97,68 @@ fn put_choices(edit writer: Writer, set: TileSet, found: [Cells]) -> List<Tile> 
 }
 
 fn put_picks(edit writer: Writer, choices: [Tile], cells: Cells) {
-  put_index(edit writer, 0, choices.size)
-  put_number(edit writer, 1)
-  put_number(edit writer, cells.tiles.size - 1, format.pick_count_order)
-  for tile in cells.tiles {
-    put_index(
-      edit writer,
-      choices.find(tile) else panic("each used tile is a choice"),
-      choices.size,
-    )
+  var counts = List.filled(choices.size, 0)
+  for tile in cells.tiles { counts[choice_of(tile, choices)] += 1 }
+  commonest = counts.find_max_by(count => count) else panic("there are choices")
+  plan = plan_picks(cells, choices[commonest], index_bits(choices.size))
+
+  put_index(edit writer, choice_of(plan.guess, choices), choices.size)
+  if plan.count == 0 { return put_number(edit writer, format.no_picks) }
+  put_number(edit writer, spacing_of(plan.gap_order))
+  put_number(edit writer, plan.count - 1, format.pick_count_order)
+  if plan.gap_order is some(order) {
+    each_miss(cells, plan.guess, (gap, tile) => {
+      put_number(edit writer, gap, order)
+      put_index(edit writer, choice_of(tile, choices), choices.size)
+    })
+  } else {
+    for tile in cells.tiles {
+      put_index(edit writer, choice_of(tile, choices), choices.size)
+    }
+  }
+}
+
+fn choice_of(tile: Tile, choices: [Tile]) -> Int {
+  choices.find(tile) else panic("each tile that's used is a choice")
+}
+
+fn spacing_of(gap_order: Order?) -> Number {
+  if gap_order is some(order) { format.first_gap_order + order } else { format.no_gaps }
+}
+
+// One way to store some cells. With no gaps, every cell has a pick.
+data Plan { guess: Tile, gap_order: Order?, count: Number, bits: Int }
+
+// Returns the plan with this guess that takes the fewest bits.
+fn plan_picks(cells: Cells, guess: Tile, choice_bits: Int) -> Plan {
+  var gaps = Map<Number, Int>()
+  each_miss(cells, guess, (gap, _) => gaps.increment(gap))
+  misses = gaps.values().sum()
+  if misses == 0 { return Plan { guess, gap_order: none, count: 0, bits: 0 } }
+
+  var plans: List<Plan> = [
+    priced_plan(guess, none, cells.tiles.size, cells.tiles.size * choice_bits),
+  ]
+  for order in 0..=cells.tiles.size.bit_width() {
+    gap_bits = gaps.entry_list().sum(gap => gap.value * number_bits(gap.key, order))
+    plans.push(priced_plan(guess, order, misses, gap_bits + misses * choice_bits))
+  }
+
+  plans.min_by(plan => plan.bits) else panic("there are plans")
+}
+
+fn priced_plan(guess: Tile, gap_order: Order?, count: Number, pick_bits: Int) -> Plan {
+  head_bits =
+    number_bits(spacing_of(gap_order), 0) + number_bits(count - 1, format.pick_count_order)
+  Plan { guess, gap_order, count, bits: head_bits + pick_bits }
+}
+
+// Passes on each tile that the guess gets wrong, and how many it got right since the last.
+fn each_miss(cells: Cells, guess: Tile, handle: fn(Number, Tile)) {
+  var next = 0
+  for place, tile in cells.tiles {
+    if tile == guess { continue }
+    handle(place - next, tile)
+    next = place + 1
   }
 }

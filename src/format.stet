@@ -19,6 +19,11 @@ pub const level_bits_order = 12
 pub const run_order = 2
 pub const pick_count_order = 6
 
+// The values of a *spacing*, which says how a set's picks are stored in a level.
+pub const no_picks = 0
+pub const no_gaps = 1
+pub const first_gap_order = 2
+
 // Suits the average gap between a level's exceptions.
 pub fn exception_gap_order(cells: Number, exceptions: Number) -> Order {
   if exceptions == 0 { 0 } else { max((cells / exceptions).bit_width() - 1, 0) }

@@ -105,6 +105,12 @@ test "a forged pack with sets is refused by the check, or unpacks as the format 
   levels = [
     Level { name: "a", width: 9, height: 4, tiles: [i32(1), 2, 3, 3, 1, 7, 8, 20, 7].repeat(4) },
     Level { name: "b", width: 2, height: 2, tiles: [2, 2, 21, 1] },
+    Level {
+      name: "c",
+      width: 20,
+      height: 2,
+      tiles: ([i32(2)].repeat(17) + [i32(1), 2, 3]).repeat(2),
+    },
   ]
   packed = pack_levels(levels, sets_file.parse("random 3,0,1,2\nrepeat 2x2 7,8,8,7\nrandom 20,21"))
   var accepted = 0

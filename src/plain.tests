@@ -186,7 +186,7 @@ fn read_varied(edit bits: Bits, set: PlainSet, edit levels: [PlainLevel]) {
     spacing = bits.number(0)
     var picks = Map<Int, Int>(), place = -1
     for _ in 0..if spacing == 0 { 0 } else { bits.number(6) + 1 } {
-      place += 1
+      place += 1 + if spacing == 1 { 0 } else { bits.number(spacing - 2) }
       picks[place] = choices[bits.index(choices.size)]
     }
 

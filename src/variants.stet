@@ -5,7 +5,7 @@ must not panic
 
 import leb128
 import cursor/low_bits { Reader }
-import ./codes { Number, read_index, read_number }
+import ./codes { Number, Order, read_index, read_number }
 import ./damaged { Damaged }
 import ./format
 import ./level { Tile }
@@ -15,8 +15,9 @@ import ./tile_sets { Texture, TextureSide, TileSet, TileSets, max_listed }
 pub data Picks {
   guess: Tile,
   count: Number = 0,
-  start: Int = 0,  // the bit where the first pick begins
-  size: Int = 0,   // how many bits the pack spends on all this
+  gap_order: Order? = none,  // none if the picks skip no cells
+  start: Int = 0,            // the bit where the first pick begins
+  size: Int = 0,             // how many bits the pack spends on all this
 }
 
 // One set's variants in every level.
@@ -121,12 +122,28 @@ fn read_picks(edit reader: Reader, choices: [Tile], cells: Number) -> Picks fail
 
   guess = choices[read_index(edit reader, choices.size)]
   spacing = read_number(edit reader)
-  if spacing == 0 { return Picks { guess } }
-  if spacing > 1 { fail :malformed }
+  if spacing == format.no_picks { return Picks { guess } }
+  gap_order = if spacing == format.no_gaps {
+    none
+  } else {
+    some(Order.of(spacing - format.first_gap_order) else fail :malformed)
+  }
 
   count = read_number(edit reader, format.pick_count_order) + 1
   if count > cells { fail :malformed }
   start = reader.position
-  for _ in 0..count { _ = read_index(edit reader, choices.size) }
-  Picks { guess, count, start }
+  var next: Number = 0
+  for _ in 0..count {
+    place = next + read_gap(edit reader, gap_order)
+    if place >= cells { fail :malformed }
+    _ = read_index(edit reader, choices.size)
+    next = place + 1
+  }
+
+  Picks { guess, count, gap_order, start }
+}
+
+// Returns how many of the set's cells come between the last pick and this one.
+pub inline fn read_gap(edit reader: Reader, gap_order: Order?) -> Number fails Damaged {
+  if gap_order is some(order) { read_number(edit reader, order) } else { 0 }
 }

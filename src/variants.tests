@@ -56,16 +56,19 @@ test "picks, worked by hand from FORMAT.md" {
   expect tiles_with("{three}  010 1  1 01 1") == [2, 2, 2, 2, 2, 2]
   expect tiles_with("{three}  010 1  1 10 010 1010000 01 00 01") == [2, 0, 2, 1, 1, 1]
   expect tiles_with("{three}  010 0 011  1 0 010 1101000 0 1 1 0 0 1") == [1, 2, 2, 1, 1, 2]
+  expect tiles_with("{three}  010 1  1 10 011 1100000 010 01 00100 00") == [1, 2, 1, 1, 1, 0]
 }
 
 test "picks that break the format are refused" {
   picks = each(
-    "010 1  010 01 1",                           // a second level
-    "011 1  1 01 1  1 01 1",                     // the same
-    "010 0 010  1 1",                            // one choice
-    "010 1  1 11 1",                             // a fourth choice is guessed
-    "010 1  1 10 010 1010000 01 11 01",          // or picked
-    "010 0 011  1 0 010 1011000 0 1 1 0 0 1 1",  // seven picks
+    "010 1  010 01 1",                                     // a second level
+    "011 1  1 01 1  1 01 1",                               // the same
+    "010 0 010  1 1",                                      // one choice
+    "010 1  1 11 1",                                       // a fourth choice is guessed
+    "010 1  1 10 010 1010000 01 11 01",                    // or picked
+    "010 0 011  1 0 010 1011000 0 1 1 0 0 1 1",            // seven picks
+    "010 1  1 10 011 1100000 010 01 00110 00",             // a pick for a seventh cell
+    "010 1  1 10 00000100101 1000000 1 {"0".repeat(51)}",  // gaps of order 49
   )
   expect tiles_with("{three} {picks}") fails Damaged.malformed
 }

@@ -7,22 +7,25 @@ import ./damaged { Damaged }
 import ./level { Tile }
 import ./pack { Entry }
 import ./tile_sets { max_sets }
-import ./variants { Picked, Variants }
+import ./variants { Picked, Picks, Variants, read_gap }
 
-// How far a level has come through one set's picks.
+// How far a level has come through one set's picks. The next pick has already been read.
 data Cursor {
-  guess: Tile = 0,
-  left: Number = 0,   // picks that haven't been used
-  position: Int = 0,  // the bit where the next one begins
+  picks: Picks,
+  done: Number = 0,   // how many picks have been used
+  gap: Number = 0,    // how many of the set's cells come before the next
+  tile: Tile = 0,     // its tile
+  position: Int = 0,  // the bit after it
 }
 
 pub fn vary(variants: Variants, entry: Entry, edit tiles: [Tile]) fails Damaged {
   require tiles.size == entry.width * entry.height
 
-  var cursors = [Cursor {}; max_sets]
+  var cursors = [Cursor { picks: Picks { guess: 0 } }; max_sets]
   for number, picked in variants.picked {
     picks = picked.in_level(entry.number)
-    cursors[number] = Cursor { guess: picks.guess, left: picks.count, position: picks.start }
+    cursors[number] = Cursor { picks, position: picks.start }
+    cursors[number].read_pick(picked)
   }
 
   for y in 0..entry.height {
@@ -43,9 +46,22 @@ fn vary_row(variants: Variants, edit cursors: [Cursor; max_sets], edit row: [Til
 }
 
 inline fn Cursor.next_tile(edit self, picked: Picked) -> Tile fails Damaged {
-  if @left == 0 { return @guess }
-  var reader = reader_at(picked.bits, @position)
-  tile = picked.choices[read_index(edit reader, picked.choices.size)]
-  (@left, @position) = (@left - 1, reader.position)
+  if @done >= @picks.count { return @picks.guess }
+  if @gap > 0 {
+    @gap -= 1
+    return @picks.guess
+  }
+
+  tile = @tile
+  @done += 1
+  @read_pick(picked)
   tile
+}
+
+inline fn Cursor.read_pick(edit self, picked: Picked) fails Damaged {
+  if @done >= @picks.count { return }
+  var reader = reader_at(picked.bits, @position)
+  @gap = read_gap(edit reader, @picks.gap_order)
+  @tile = picked.choices[read_index(edit reader, picked.choices.size)]
+  @position = reader.position
 }
