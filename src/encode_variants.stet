@@ -6,9 +6,11 @@ import ./codes { Number, Order, index_bits, number_bits, put_index, put_number }
 import ./format
 import ./level { Level, Tile }
 import ./tile_sets { TileSet, TileSets }
+import ./variants { nth_guess }
 
-// The cells that one set has in a level, in reading order.
-data Cells { level: Size, tiles: List<Tile> = [] }
+// The cells that one set has in a level, in reading order. A cell's *spot* is where it falls in the
+// set's listing, if that's repeated from the level's top left.
+data Cells { level: Size, tiles: List<Tile> = [], spots: List<u8> = [] }
 
 pub fn add_variants(plain: [u8], sets: TileSets, levels: [Level]) -> List<u8> {
   require not sets.all.is_empty()
@@ -57,10 +59,14 @@ fn put_listing(edit writer: Writer, tiles: [Tile], edit last_new: Tile) {
 fn find_cells(sets: TileSets, levels: [Level]) -> List<List<Cells>> {
   var by_set = List.filled(sets.all.size, List<Cells>())
   for at, level in levels {
-    for tile in level.tiles {
-      edit found = by_set[sets.number_of(tile) else continue]
+    for cell, tile in level.tiles {
+      number = sets.number_of(tile) else continue
+      spot = sets.all[number].sides().place_of(u32(cell % level.width), u32(cell / level.width))
+      edit found = by_set[number]
       if found.last()?.level != at { found.push(Cells { level: at }) }
-      found[found.size - 1].tiles.push(tile)
+      edit cells = found[found.size - 1]
+      cells.tiles.push(tile)
+      cells.spots.push(u8(spot))
     }
   }
 
@@ -80,7 +86,7 @@ fn put_picked(edit writer: Writer, set: TileSet, found: [Cells]) {
   var next = 0
   for cells in found {
     put_number(edit writer, cells.level - next)
-    put_picks(edit writer, choices, cells)
+    put_picks(edit writer, set, choices, cells)
     next = cells.level + 1
   }
 }
@@ -96,18 +102,16 @@ fn put_choices(edit writer: Writer, set: TileSet, found: [Cells]) -> List<Tile> 
   used
 }
 
-fn put_picks(edit writer: Writer, choices: [Tile], cells: Cells) {
-  var counts = List.filled(choices.size, 0)
-  for tile in cells.tiles { counts[choice_of(tile, choices)] += 1 }
-  commonest = counts.find_max_by(count => count) else panic("there are choices")
-  plan = plan_picks(cells, choices[commonest], index_bits(choices.size))
+fn put_picks(edit writer: Writer, set: TileSet, choices: [Tile], cells: Cells) {
+  plans = best_guesses(set, choices, cells).map(guess => plan_picks(set, choices, cells, guess))
+  plan = plans.min_by(plan => plan.bits) else panic("there's a guess")
 
-  put_index(edit writer, choice_of(plan.guess, choices), choices.size)
+  put_index(edit writer, plan.guess, choices.size + set.start_count())
   if plan.count == 0 { return put_number(edit writer, format.no_picks) }
   put_number(edit writer, spacing_of(plan.gap_order))
   put_number(edit writer, plan.count - 1, format.pick_count_order)
   if plan.gap_order is some(order) {
-    each_miss(cells, plan.guess, (gap, tile) => {
+    each_miss(cells, tiles_by_spot(set, choices, plan.guess), (gap, tile) => {
       put_number(edit writer, gap, order)
       put_index(edit writer, choice_of(tile, choices), choices.size)
     })
@@ -126,16 +130,41 @@ fn spacing_of(gap_order: Order?) -> Number {
   if gap_order is some(order) { format.first_gap_order + order } else { format.no_gaps }
 }
 
+// Returns the numbers of the guesses that are right most often: a tile, and for a texture, a start.
+// So a texture that's broken everywhere is stored as a random set would be.
+fn best_guesses(set: TileSet, choices: [Tile], cells: Cells) -> List<Size> {
+  var counts = Map<(u8, Tile), Int>()
+  for place, tile in cells.tiles { counts.increment((cells.spots[place], tile)) }
+  hits = List.filled_by(choices.size + set.start_count(), guess => {
+    var right = 0
+    for spot, tile in tiles_by_spot(set, choices, guess) {
+      right += counts.get((u8(spot), tile)) else 0
+    }
+
+    right
+  })
+
+  var best: List<Size> = [hits[..choices.size].find_max_by(n => n) else panic("there are choices")]
+  if hits[choices.size..].find_max_by(n => n) is some(start) { best.push(choices.size + start) }
+  best
+}
+
+fn tiles_by_spot(set: TileSet, choices: [Tile], guess_number: Size) -> List<Tile> {
+  (guess, width) = (nth_guess(guess_number, choices, set), set.sides().width)
+  List.filled_by(set.tiles.size, spot => guess.tile_at(set, spot % width, spot / width))
+}
+
 // One way to store some cells. With no gaps, every cell has a pick.
-data Plan { guess: Tile, gap_order: Order?, count: Number, bits: Int }
+data Plan { guess: Size, gap_order: Order?, count: Number, bits: Int }
 
 // Returns the plan with this guess that takes the fewest bits.
-fn plan_picks(cells: Cells, guess: Tile, choice_bits: Int) -> Plan {
+fn plan_picks(set: TileSet, choices: [Tile], cells: Cells, guess: Size) -> Plan {
   var gaps = Map<Number, Int>()
-  each_miss(cells, guess, (gap, _) => gaps.increment(gap))
+  each_miss(cells, tiles_by_spot(set, choices, guess), (gap, _) => gaps.increment(gap))
   misses = gaps.values().sum()
   if misses == 0 { return Plan { guess, gap_order: none, count: 0, bits: 0 } }
 
+  choice_bits = index_bits(choices.size)
   var plans: List<Plan> = [
     priced_plan(guess, none, cells.tiles.size, cells.tiles.size * choice_bits),
   ]
@@ -147,17 +176,17 @@ fn plan_picks(cells: Cells, guess: Tile, choice_bits: Int) -> Plan {
   plans.min_by(plan => plan.bits) else panic("there are plans")
 }
 
-fn priced_plan(guess: Tile, gap_order: Order?, count: Number, pick_bits: Int) -> Plan {
+fn priced_plan(guess: Size, gap_order: Order?, count: Number, pick_bits: Int) -> Plan {
   head_bits =
     number_bits(spacing_of(gap_order), 0) + number_bits(count - 1, format.pick_count_order)
   Plan { guess, gap_order, count, bits: head_bits + pick_bits }
 }
 
 // Passes on each tile that the guess gets wrong, and how many it got right since the last.
-fn each_miss(cells: Cells, guess: Tile, handle: fn(Number, Tile)) {
+fn each_miss(cells: Cells, by_spot: [Tile], handle: fn(Number, Tile)) {
   var next = 0
   for place, tile in cells.tiles {
-    if tile == guess { continue }
+    if tile == by_spot[cells.spots[place]] { continue }
     handle(place - next, tile)
     next = place + 1
   }

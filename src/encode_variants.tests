@@ -47,3 +47,62 @@ test "nine cells in ten take 0.8 bits, even if the others are evenly spaced" {
   levels = game((_, x, y) => if (16 * y + x) % 10 == 0 { 46 + y % 3 } else { 49 })
   expect bits_per_cell(levels, "random 46,47,48,49") <= 0.8
 }
+
+table Floor | width: Int | height: Int | tile_count: Int {
+  checkers  | 2          | 2           | 2
+  stripes   | 1          | 3           | 3
+  planks    | 5          | 3           | 4
+  long      | 64         | 1           | 7
+  mosaic    | 8          | 8           | 64
+}
+
+fn Floor.tile(self, x: Int, y: Int) -> Int {
+  (column, row) = (x % @width, y % @height)
+  46 + (if self is :checkers { column + row } else { row * @width + column }) % @tile_count
+}
+
+fn Floor.line(self) -> Text {
+  tiles = List.filled_by(@width * @height, at => "{@tile(at % @width, at / @width)}")
+  "repeat {@width}x{@height} {tiles.join(",")}"
+}
+
+test "an unbroken texture takes 0.1 bits, wherever it begins in each level" {
+  floor = each(Floor.all)
+  levels = game((number, x, y) => floor.tile(x + 7 * number, y + number / 2))
+  expect bits_per_cell(levels, floor.line()) <= 0.1
+}
+
+test "a few breaks in a texture are cheap" {
+  var rng = random.new(1)
+  levels = game((number, x, y) => Floor.planks.tile(x + number + Int(rng.below(100) == 0), y))
+  expect bits_per_cell(levels, Floor.planks.line()) <= 0.2
+}
+
+test "a texture that's broken everywhere takes 0.1 bits more than a random set" {
+  set_time_limit(120s)
+  (floor, spread) = (each(Floor.all), each(1, 10))
+  var rng = random.new(1)
+  levels =
+    game((_, _, _) => if rng.below(spread) == 0 { 46 + rng.below(floor.tile_count) } else { 47 })
+  tiles = List.filled_by(floor.tile_count, at => "{46 + at}").join(",")
+  expect bits_per_cell(levels, floor.line()) <= bits_per_cell(levels, "random {tiles}") + 0.1
+}
+
+test "one level may mix all three" {
+  var rng = random.new(1)
+  level = Level {
+    name: "a",
+    width: 120,
+    height: 50,
+    tiles: List.filled_by(6000, at => i32(match at % 120 / 40 {
+      0 => 10 + rng.below(4)
+      1 => if rng.below(10) == 0 { 20 + rng.below(3) } else { 23 }
+      else => Floor.checkers.tile(at + 1, at / 120)
+    })),
+  }
+
+  sets = sets_file.parse("random 10,11,12,13\nrandom 20,21,22,23\n{Floor.checkers.line()}")
+  packed = pack_levels([level], sets)
+  expect unpack_all(packed) == [level]
+  expect 8 * (packed.size - pack_levels(sets.plain_levels([level])).size) <= 4200 + 1600 + 200
+}

@@ -111,6 +111,7 @@ test "a forged pack with sets is refused by the check, or unpacks as the format 
       height: 2,
       tiles: ([i32(2)].repeat(17) + [i32(1), 2, 3]).repeat(2),
     },
+    Level { name: "d", width: 9, height: 3, tiles: [i32(8), 7].repeat(13) + [i32(7)] },
   ]
   packed = pack_levels(levels, sets_file.parse("random 3,0,1,2\nrepeat 2x2 7,8,8,7\nrandom 20,21"))
   var accepted = 0

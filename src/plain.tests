@@ -182,7 +182,7 @@ fn read_varied(edit bits: Bits, set: PlainSet, edit levels: [PlainLevel]) {
   if count > 0 and bits.field(1) == 0 { choices.retain(_ => bits.field(1) == 1) }
   for _ in 0..count {
     number += bits.number(0) + 1
-    guess = bits.index(choices.size)
+    guess = bits.index(choices.size + if set.width > 0 { set.tiles.size } else { 0 })
     spacing = bits.number(0)
     var picks = Map<Int, Int>(), place = -1
     for _ in 0..if spacing == 0 { 0 } else { bits.number(6) + 1 } {
@@ -192,8 +192,17 @@ fn read_varied(edit bits: Bits, set: PlainSet, edit levels: [PlainLevel]) {
 
     edit level = levels[number].level
     cells = List.filled_by(level.tiles.size, at => at).filter(at => set.tiles.has(level.tiles[at]))
-    for nth, at in cells { level.tiles[at] = i32(picks.get(nth) else choices[guess]) }
+    for nth, at in cells {
+      guessed = choices.get(guess)
+        else texture_tile(set, guess - choices.size, at % level.width, at / level.width)
+      level.tiles[at] = i32(picks.get(nth) else guessed)
+    }
   }
+}
+
+fn texture_tile(set: PlainSet, start: Int, x: Int, y: Int) -> Int {
+  rows = set.tiles.chunks(set.width).list()
+  rows[(y + start / set.width) % rows.size][(x + start) % set.width]
 }
 
 fn read_level(

@@ -12,6 +12,12 @@ pub type SetNumber = Int where 0 <= it < max_sets
 
 pub data Texture { width: TextureSide, height: TextureSide }
 
+pub inline fn Texture.place_of(self, x: u32, y: u32) -> Size {
+  claim result < @width * @height
+
+  Int(y % u32(@height)) * @width + Int(x % u32(@width))
+}
+
 // The tiles are as they were listed. With no texture, they appear in any order.
 pub data TileSet { tiles: List<Tile>, texture: Texture? = none }
   where 2 <= tiles.size <= max_listed
@@ -30,6 +36,19 @@ pub fn TileSet.different(self) -> List<Tile> {
   var different = List<Tile>()
   for tile in @tiles { different.push_unique(tile) }
   different
+}
+
+// The listed tile at some place, if the listing is repeated from the top left.
+pub inline fn TileSet.tile_at(self, x: u32, y: u32) -> Tile { @tiles[@sides().place_of(x, y)] }
+
+// A set that isn't a texture is listed as one row.
+pub inline fn TileSet.sides(self) -> Texture {
+  @texture else Texture { width: @tiles.size, height: 1 }
+}
+
+// How many tiles a texture may begin with.
+pub fn TileSet.start_count(self) -> Size {
+  if @texture is none { 0 } else { @tiles.size }
 }
 
 pub type BadSet =

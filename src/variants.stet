@@ -8,12 +8,31 @@ import cursor/low_bits { Reader }
 import ./codes { Number, Order, read_index, read_number }
 import ./damaged { Damaged }
 import ./format
-import ./level { Tile }
+import ./level { Coordinate, Tile }
 import ./tile_sets { Texture, TextureSide, TileSet, TileSets, max_listed }
+
+// One tile everywhere, or the texture with this column and row of it at the level's top left.
+pub type Guess = tile(Tile) | texture(left: u8, top: u8)
+
+// A pack numbers a set's guesses: first its choices, and then the tiles that a texture begins with.
+pub fn nth_guess(number: Size, choices: [Tile], set: TileSet) -> Guess {
+  require number < choices.size + set.start_count()
+
+  if number < choices.size { return :tile(choices[number]) }
+  (start, width) = (number - choices.size, set.sides().width)
+  :texture(u8(start % width), u8(start / width))
+}
+
+pub inline fn Guess.tile_at(self, set: TileSet, x: Coordinate, y: Coordinate) -> Tile {
+  match self {
+    :tile(tile) => tile
+    :texture(left, top) => set.tile_at(u32(x + left), u32(y + top))
+  }
+}
 
 // One set's variants in one level.
 pub data Picks {
-  guess: Tile,
+  guess: Guess,
   count: Number = 0,
   gap_order: Order? = none,  // none if the picks skip no cells
   start: Int = 0,            // the bit where the first pick begins
@@ -22,6 +41,7 @@ pub data Picks {
 
 // One set's variants in every level.
 pub type Picked {
+  pub readonly set: TileSet,
   pub readonly bits: [u8],
   pub readonly choices: List<Tile>,  // the tiles that a pick can name
   lowest: Tile,
@@ -29,7 +49,7 @@ pub type Picked {
 } where choices.size <= max_listed
 
 pub fn Picked.in_level(self, number: Size) -> Picks {
-  @by_level.get(number) else Picks { guess: @lowest }
+  @by_level.get(number) else Picks { guess: :tile(@lowest) }
 }
 
 pub data Variants { sets: TileSets = TileSets(), picked: List<Picked> = [] }
@@ -95,12 +115,12 @@ fn read_picked(edit reader: Reader, bits: [u8], set: TileSet, cells: [Number]) -
     start = reader.position
     level = next + read_number(edit reader)
     if level >= cells.size { fail :malformed }
-    picks = read_picks(edit reader, choices, cells[level])
+    picks = read_picks(edit reader, set, choices, cells[level])
     by_level[level] = Picks { ..picks, size: reader.position - start }
     next = level + 1
   }
 
-  Picked { bits, choices, lowest: set.lowest(), by_level }
+  Picked { set, bits, choices, lowest: set.lowest(), by_level }
 }
 
 fn read_choices(edit reader: Reader, set: TileSet) -> List<Tile> fails Damaged {
@@ -117,10 +137,11 @@ fn read_choices(edit reader: Reader, set: TileSet) -> List<Tile> fails Damaged {
   choices
 }
 
-fn read_picks(edit reader: Reader, choices: [Tile], cells: Number) -> Picks fails Damaged {
+fn read_picks(edit reader: Reader, set: TileSet, choices: [Tile], cells: Number) -> Picks
+    fails Damaged {
   require choices.size <= max_listed
 
-  guess = choices[read_index(edit reader, choices.size)]
+  guess = nth_guess(read_index(edit reader, choices.size + set.start_count()), choices, set)
   spacing = read_number(edit reader)
   if spacing == format.no_picks { return Picks { guess } }
   gap_order = if spacing == format.no_gaps {

@@ -59,6 +59,13 @@ test "picks, worked by hand from FORMAT.md" {
   expect tiles_with("{three}  010 1  1 10 011 1100000 010 01 00100 00") == [1, 2, 1, 1, 1, 0]
 }
 
+test "a texture, worked by hand from FORMAT.md" {
+  texture = "1  1 010 010 01 01 01 01"
+  expect tiles_with("{texture}  010 1  1 001 1") == [0, 1, 0, 2, 3, 2]
+  expect tiles_with("{texture}  010 1  1 101 1") == [1, 0, 1, 3, 2, 3]
+  expect tiles_with("{texture}  010 1  1 011 011 1000000 011 10") == [2, 3, 1, 0, 1, 0]
+}
+
 test "picks that break the format are refused" {
   picks = each(
     "010 1  010 01 1",                                     // a second level
