@@ -12,8 +12,14 @@ import ./variants { nth_guess }
 // set's listing, if that's repeated from the level's top left.
 data Cells { level: Size, tiles: List<Tile> = [], spots: List<u8> = [] }
 
+// Whether a pack has all of another's bytes between the magic number and the checksum.
+pub spec fn has_front_and_body(packed: [u8], plain: [u8]) -> Bool {
+  packed.size >= plain.size and every at in 4..plain.size - 4 { packed[at] == plain[at] }
+}
+
 pub fn add_variants(plain: [u8], sets: TileSets, levels: [Level]) -> List<u8> {
   require not sets.all.is_empty()
+  claim has_front_and_body(result, plain)
 
   var writer = Writer.new()
   put_sets(edit writer, sets)

@@ -1,12 +1,14 @@
 // What a level's bits mean. This is the second half of FORMAT.md, for the unpacker's claims to use.
 // Cells are numbered row by row, and `start` is the bit of the body where the level begins.
-import ./codes { Order, code_at, has_code_at, has_index_at, index_at }
+import ./codes { Choices, Field, Order, code_at, has_code_at, has_index_at, index_at }
 import ./format
 import ./level { Tile }
 import ./pack { Entry, Pack }
 import ./pattern { Kind, Pattern, outside }
+import ./tile_sets { TileSet, TileSets }
+import ./variants { Guess, Picked, Picks, Variants }
 
-// Whether a level's bits follow the format.
+// Whether a level's bits follow the format. Its variants were checked as the pack was opened.
 pub spec fn is_valid(pack: Pack, entry: Entry) -> Bool {
   cells = entry.width * entry.height
   last_run = run_over(pack, entry.start, cells - 1)
@@ -18,8 +20,14 @@ pub spec fn is_valid(pack: Pack, entry: Entry) -> Bool {
     and nth_exception(pack, list, list.count - 1).end == entry.end
 }
 
-// A valid level's tiles. An exception wins, and otherwise the rules choose.
+// A valid level's tiles.
 pub spec fn tiles_of(pack: Pack, entry: Entry) -> [Tile] {
+  plain = plain_tiles_of(pack, entry)
+  range_list(0, plain.size).map(cell => varied_tile(pack.variants, entry, plain, cell))
+}
+
+// Its tiles before any variants. An exception wins, and otherwise the rules choose.
+pub spec fn plain_tiles_of(pack: Pack, entry: Entry) -> [Tile] {
   cells = entry.width * entry.height
   list = exceptions_at(pack, run_over(pack, entry.start, cells - 1).end, cells)
   with_exceptions(ruled_tiles(pack, entry), pack, list, list.count)
@@ -139,4 +147,94 @@ pub spec fn with_exceptions(tiles: [Tile], pack: Pack, list: Exceptions, count: 
   } else {
     before
   }
+}
+
+// A cell's real tile. One that's in no set keeps its plain tile.
+pub spec fn varied_tile(variants: Variants, entry: Entry, plain: [Tile], cell: Int) -> Tile {
+  tile = plain.get(cell) else return 0
+  number = variants.sets.number_of(tile) else return tile
+  picked = variants.picked.get(number) else return 0
+  place = place_in_set(variants.sets, number, plain, cell)
+  picked_tile(picked, entry.number, place, cell % entry.width, cell / entry.width)
+}
+
+// How many of a set's cells come before this one.
+pub spec fn place_in_set(sets: TileSets, number: Int, plain: [Tile], cell: Int) -> Int {
+  decreases cell
+  claim 0 <= result <= max(cell, 0)
+
+  if not 0 < cell <= plain.size { return 0 }
+  is_in_set = sets.number_of(plain[cell - 1]) is some(found) and found == number
+  place_in_set(sets, number, plain, cell - 1) + Int(is_in_set)
+}
+
+// The tile at a place among a set's cells. A pick wins, and otherwise it's the guess.
+pub spec fn picked_tile(picked: Picked, level: Size, place: Int, x: Int, y: Int) -> Tile {
+  picks = picked.in_level(level)
+  n = picks_before(picked, picks, place)
+  pick = nth_pick(picked.bits, picks.list(picked.choices.size), n)
+  if n < picks.count and pick.place == place {
+    picked.choices.get(pick.choice) else 0
+  } else {
+    guessed_tile(picks.guess, picked.set, x, y)
+  }
+}
+
+pub spec fn guessed_tile(guess: Guess, set: TileSet, x: Int, y: Int) -> Tile {
+  (width, height) = if set.texture is some(sides) {
+    (sides.width, sides.height)
+  } else {
+    (set.tiles.size, 1)
+  }
+
+  match guess {
+    :tile(tile) => tile
+    :texture(left, top) => set.tiles.get((y + top) % height * width + (x + left) % width) else 0
+  }
+}
+
+// Where some picks begin, and how they're coded.
+pub spec data PickList { start: Int, gap_order: Order?, choices: Choices }
+
+// `place` counts the cells of the pick's set.
+pub spec data Pick { place: Int, choice: Int, end: Int }
+
+spec fn gap_at(bits: [u8], position: Int, order: Order?) -> Field {
+  if order is some(known) {
+    code_at(bits, position, known)
+  } else {
+    Field { value: 0, end: position }
+  }
+}
+
+pub spec fn nth_pick(bits: [u8], list: PickList, n: Int) -> Pick {
+  decreases n + 1
+  claim result.end >= list.start
+
+  if n < 0 { return Pick { place: -1, choice: 0, end: list.start } }
+  last = nth_pick(bits, list, n - 1)
+  gap = gap_at(bits, last.end, list.gap_order)
+  choice = index_at(bits, gap.end, list.choices)
+  Pick { place: last.place + 1 + gap.value, choice: choice.value, end: choice.end }
+}
+
+// Whether the first picks' codes follow the format.
+pub spec fn has_picks(bits: [u8], list: PickList, count: Int) -> Bool {
+  every n in 0..count { has_pick_at(bits, list, nth_pick(bits, list, n - 1).end) }
+}
+
+pub spec fn has_pick_at(bits: [u8], list: PickList, position: Int) -> Bool {
+  (if list.gap_order is some(order) { has_code_at(bits, position, order) })
+    and has_index_at(bits, gap_at(bits, position, list.gap_order).end, list.choices)
+}
+
+// How many picks went to the set's cells before a place.
+pub spec fn picks_before(picked: Picked, picks: Picks, place: Int) -> Int {
+  decreases place
+  claim 0 <= result <= picks.count
+
+  if place <= 0 { return 0 }
+  n = picks_before(picked, picks, place - 1)
+  pick = nth_pick(picked.bits, picks.list(picked.choices.size), n)
+  if n < picks.count and pick.place == place - 1 { n + 1 } else { n }
 }

@@ -1,6 +1,6 @@
 // Packs and unpacks whole levels, for callers that don't mind allocating.
 import parallel
-import ./encode_variants { add_variants }
+import ./encode_variants { add_variants, has_front_and_body }
 import ./level { Level }
 import ./meaning { is_valid, tiles_of }
 import ./pack { Entry, Pack }
@@ -17,7 +17,17 @@ pub fn pack_levels(levels: [Level], sets: TileSets = TileSets()) -> List<u8> {
   }
 
   claim if succeeds {
-    Pack.open(result) returns pack and has_commonest_rules(pack, levels)
+    Pack.open(result) returns pack and has_commonest_rules(pack, sets.plain_levels(levels))
+  }
+
+  // The terrain, the rules and the exceptions depend on nothing but the plain levels.
+  claim if succeeds {
+    Survey.of(sets.plain_levels(levels)) returns survey
+      and has_front_and_body(result, search(survey).packed)
+  }
+
+  claim if succeeds and sets.all.is_empty() {
+    Survey.of(levels) returns survey and result == search(survey).packed
   }
 
   if sets.all.is_empty() { return pack_over(levels, levels, sets) }
@@ -26,6 +36,19 @@ pub fn pack_levels(levels: [Level], sets: TileSets = TileSets()) -> List<u8> {
 
 // The search sees only the plain levels. The variants add the same bytes whatever it finds.
 fn pack_over(plain: [Level], levels: [Level], sets: TileSets) -> List<u8> {
+  claim if succeeds { comes_back(result, levels) }
+  claim if succeeds {
+    Pack.open(result) returns pack
+      and holds_levels(pack, levels)
+      and has_commonest_rules(pack, plain)
+  }
+
+  claim if succeeds {
+    Survey.of(plain) returns survey
+      and has_front_and_body(result, search(survey).packed)
+      and if sets.all.is_empty() { result == search(survey).packed }
+  }
+
   survey = Survey.of(plain)
   var packed = search(survey).packed
   if not sets.all.is_empty() { packed = add_variants(packed, sets, levels) }

@@ -24,6 +24,8 @@ pub data TileSet { tiles: List<Tile>, texture: Texture? = none }
     and if texture is some(sides) { tiles.size == sides.width * sides.height }
 
 pub fn TileSet.lowest(self) -> Tile {
+  claim @tiles.has(result) and every tile in @tiles { result <= tile }
+
   var lowest = @tiles[0]
   for tile in @tiles { lowest = min(lowest, tile) }
   lowest
@@ -74,10 +76,32 @@ pub BadSet is Shown {
 
 pub type TileSets { pub readonly all: List<TileSet> = [], numbers: Map<Tile, SetNumber> = Map() }
   where all.size <= max_sets
+  // A tile's number is that of the set that lists it, so no tile is in two.
+  claim every tile, number in @numbers { number < @all.size and @all[number].tiles.has(tile) }
+  claim every number, set in @all {
+    every tile in set.tiles { @numbers.get(tile) == number }
+  }
 
 pub fn TileSets.new() -> TileSets { TileSets {} }
 
+spec fn TileSets.may_add(self, tiles: [Tile], texture: Texture?) -> Bool {
+  @all.size < 256
+    and tiles.size <= 64
+    and (any tile in tiles { tile != tiles[0] })
+    and (every set in @all {
+      every tile in tiles { not set.tiles.has(tile) }
+    })
+    and if texture is some(sides) {
+      tiles.size == sides.width * sides.height
+    } else {
+      every at, tile in tiles { not tiles[..at].has(tile) }
+    }
+}
+
 pub fn TileSets.add(edit self, tiles: [Tile], texture: Texture?) fails BadSet {
+  claim succeeds == (old self).may_add(tiles, texture)
+  claim if succeeds { @all == old @all + [TileSet { tiles, texture }] }
+
   number = SetNumber.of(@all.size) else fail :too_many_sets
   if tiles.size > max_listed { fail :too_many_tiles }
   if texture is some(sides) and tiles.size != sides.width * sides.height {
@@ -97,8 +121,31 @@ pub fn TileSets.add(edit self, tiles: [Tile], texture: Texture?) fails BadSet {
 // The set that a tile is in.
 pub inline fn TileSets.number_of(self, tile: Tile) -> SetNumber? { @numbers.get(tile) }
 
+// Whether `plain` is the lowest of the tile's set, or is the tile itself if that's in none.
+spec fn TileSets.is_plain_of(self, plain: Tile, tile: Tile) -> Bool {
+  (plain == tile or any set in @all { set.tiles.has(tile) }) and every set in @all {
+    if set.tiles.has(tile) {
+      set.tiles.has(plain) and every other in set.tiles { plain <= other }
+    }
+  }
+}
+
+// Whether two lists of levels have the same names and sizes.
+pub spec fn are_alike(ours: [Level], theirs: [Level]) -> Bool {
+  ours.size == theirs.size and every at, level in ours {
+    level.name == theirs[at].name
+      and level.width == theirs[at].width
+      and level.height == theirs[at].height
+  }
+}
+
 // Replaces each tile of a set by the set's lowest.
 pub fn TileSets.plain_levels(self, levels: [Level]) -> List<Level> {
+  claim are_alike(result, levels)
+  claim every at, level in levels {
+    every cell, tile in level.tiles { @is_plain_of(result[at].tiles[cell], tile) }
+  }
+
   lowest = @all.map(set => set.lowest())
   levels.map(level => Level {
     name: level.name,
@@ -110,4 +157,17 @@ pub fn TileSets.plain_levels(self, levels: [Level]) -> List<Level> {
       tile
     }),
   })
+}
+
+// Swapping tiles for others of their sets doesn't change the plain levels.
+pub proof fn swaps_are_hidden(sets: TileSets, levels: [Level], swapped: [Level]) {
+  require are_alike(levels, swapped)
+  require every at, level in levels {
+    every cell, tile in level.tiles {
+      other = swapped[at].tiles[cell]
+      tile == other or any set in sets.all { set.tiles.has(tile) and set.tiles.has(other) }
+    }
+  }
+
+  claim sets.plain_levels(levels) == sets.plain_levels(swapped)
 }

@@ -5,10 +5,11 @@ must not panic
 
 import leb128
 import cursor/low_bits { Reader }
-import ./codes { Number, Order, read_index, read_number }
+import ./codes { Choices, Number, Order, data_of, read_index, read_number }
 import ./damaged { Damaged }
 import ./format
 import ./level { Coordinate, Tile }
+import ./meaning { PickList, guessed_tile, has_picks, nth_pick }
 import ./tile_sets { Texture, TextureSide, TileSet, TileSets, max_listed }
 
 // One tile everywhere, or the texture with this column and row of it at the level's top left.
@@ -24,6 +25,8 @@ pub fn nth_guess(number: Size, choices: [Tile], set: TileSet) -> Guess {
 }
 
 pub inline fn Guess.tile_at(self, set: TileSet, x: Coordinate, y: Coordinate) -> Tile {
+  claim result == guessed_tile(self, set, x, y)
+
   match self {
     :tile(tile) => tile
     :texture(left, top) => set.tile_at(u32(x + left), u32(y + top))
@@ -35,8 +38,12 @@ pub data Picks {
   guess: Guess,
   count: Number = 0,
   gap_order: Order? = none,  // none if the picks skip no cells
-  start: Int = 0,            // the bit where the first pick begins
+  start: Size = 0,           // the bit where the first pick begins
   size: Int = 0,             // how many bits the pack spends on all this
+}
+
+pub spec fn Picks.list(self, choices: Choices) -> PickList {
+  PickList { start: @start, gap_order: @gap_order, choices }
 }
 
 // One set's variants in every level.
@@ -47,8 +54,11 @@ pub type Picked {
   lowest: Tile,
   by_level: Map<Int, Picks>,
 } where choices.size <= max_listed
+  claim every _, picks in @by_level { has_picks(@bits, picks.list(@choices.size), picks.count) }
 
 pub fn Picked.in_level(self, number: Size) -> Picks {
+  claim has_picks(@bits, result.list(@choices.size), result.count)
+
   @by_level.get(number) else Picks { guess: :tile(@lowest) }
 }
 
@@ -108,10 +118,16 @@ fn read_listing(edit reader: Reader, count: Size, edit last_new: Tile) -> List<T
 
 fn read_picked(edit reader: Reader, bits: [u8], set: TileSet, cells: [Number]) -> Picked
     fails Damaged {
+  proved require data_of(reader) == bits
+  claim data_of(reader) == bits
+
   level_count = read_number(edit reader)
   choices = if level_count > 0 { read_choices(edit reader, set) } else { [] }
   var by_level = Map<Int, Picks>(), next: Size = 0
   for _ in 0..level_count {
+    invariant data_of(reader) == bits
+    invariant every _, picks in by_level { has_picks(bits, picks.list(choices.size), picks.count) }
+
     start = reader.position
     level = next + read_number(edit reader)
     if level >= cells.size { fail :malformed }
@@ -140,6 +156,9 @@ fn read_choices(edit reader: Reader, set: TileSet) -> List<Tile> fails Damaged {
 fn read_picks(edit reader: Reader, set: TileSet, choices: [Tile], cells: Number) -> Picks
     fails Damaged {
   require choices.size <= max_listed
+  spec bits = data_of(old reader)
+  claim data_of(reader) == bits
+  claim if succeeds { has_picks(bits, result.list(choices.size), result.count) }
 
   guess = nth_guess(read_index(edit reader, choices.size + set.start_count()), choices, set)
   spacing = read_number(edit reader)
@@ -154,7 +173,11 @@ fn read_picks(edit reader: Reader, set: TileSet, choices: [Tile], cells: Number)
   if count > cells { fail :malformed }
   start = reader.position
   var next: Number = 0
-  for _ in 0..count {
+  spec list = PickList { start, gap_order, choices: choices.size }
+  for done in 0..count {
+    invariant data_of(reader) == bits and has_picks(bits, list, done)
+    invariant reader.position == nth_pick(bits, list, done - 1).end
+
     place = next + read_gap(edit reader, gap_order)
     if place >= cells { fail :malformed }
     _ = read_index(edit reader, choices.size)
