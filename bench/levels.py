@@ -50,7 +50,22 @@ def tile_at(ground, x, y):
     return 1 + 47 * (kind - 1) + SHAPES[mask]
 
 
-def paint(rng, first_oddity):
+# Grass gets four looks, and the middle of the first terrain becomes a checkerboard.
+GRASSES, FLOORS = [0, 1000, 1001, 1002], [1 + SHAPES[255], 1003]
+SETS = "random {},{},{},{}\n".format(*GRASSES) + "repeat 2x2 {0},{1},{1},{0}\n".format(*FLOORS)
+
+
+def vary(rows, rng):
+    start = rng.randrange(2)
+    for y, row in enumerate(rows):
+        for x, tile in enumerate(row):
+            if tile == GRASSES[0]:
+                row[x] = rng.choice(GRASSES)
+            elif tile == FLOORS[0]:
+                row[x] = FLOORS[(start + x + y) % 2]
+
+
+def paint(rng, first_oddity, has_variants):
     ground = draw_terrain(rng)
     rows = [[tile_at(ground, x, y) for x in range(WIDTH)] for y in range(HEIGHT)]
     for _ in range(PROPS_PER_LEVEL):
@@ -62,6 +77,8 @@ def paint(rng, first_oddity):
         for x in range(WIDTH):
             if rng.randrange(100) == 0:
                 row[x] = rng.randrange(first_oddity, TILE_COUNT)
+    if has_variants:
+        vary(rows, rng)
     return "".join(",".join(map(str, row)) + "\n" for row in rows)
 
 
@@ -69,10 +86,14 @@ parser = argparse.ArgumentParser()
 parser.add_argument("folder")
 parser.add_argument("--seed", type=int, default=1)
 parser.add_argument("--own-oddities", action="store_true", help="give oddities tiles of their own")
+parser.add_argument("--variants", action="store_true", help="vary the ground, and write sets.txt")
 options = parser.parse_args()
 
 rng = random.Random(options.seed)
 os.makedirs(options.folder, exist_ok=True)
 for number in range(100):
     with open(f"{options.folder}/level{number:03}.csv", "w") as file:
-        file.write(paint(rng, first_spare_tile if options.own_oddities else 0))
+        file.write(paint(rng, first_spare_tile if options.own_oddities else 0, options.variants))
+if options.variants:
+    with open(f"{options.folder}/sets.txt", "w") as file:
+        file.write(SETS)
