@@ -79,19 +79,18 @@ These begin at the byte after the body, whose size the directory gives.
         1                  all of them
         0 and a bit each   those whose bit is 1
       for each of those levels:
-        number(0)  how many levels were skipped
+        number(0)     how many levels were skipped
         index(C + L)  the guess. L is how many tiles a texture lists, and 0 for another set
-        number(0)  the spacing: 0 if no picks follow, 1 if they skip no cells, and otherwise 2 + g
-        number(6)  how many picks there are − 1, each as:
-          number(g)  how many of the set's cells were skipped, unless the spacing is 1
-          index(C)   its choice
+        number(0)     0 if no picks follow, 1 if they skip no cells, or else 2 + g, with g up to 48
+        number(6)     how many picks there are − 1, each as:
+          number(g)   if there's a g, how many of the set's cells were skipped
+          index(C)    its choice
 
 A set has at least two different tiles, no tile is in two sets, and only a texture lists one twice.
 
 The front and the body give each cell a *plain* tile, as above. A set's cells are those whose plain
 tile is in the set, in reading order, and the picks go to them in turn. A cell with a pick has that
 choice, and any other has the guess. In a level where the set doesn't vary, all have its lowest tile.
-The order g is at most 48.
 
 A guess below C is that choice. The guess C + s is the texture, with its listed tile number s at the
 level's top left. If it's W by H, cell (x, y) has its column (x + s) % W and row (y + s / W) % H.

@@ -1,13 +1,15 @@
 # Notes
 
 ## Open questions
-None.
+- **Is a hand-made pack damaged if it stores more variants than a set has cells in a level?** It
+  isn't, so long as the whole level has that many cells, and the spare ones are ignored. To notice
+  them, the check would have to paint every level, so a tiny pack could keep it busy for hours.
 
 ## Rules that must always hold
 1. Every level comes back tile for tile, including its borders and deliberate oddities, whether or
    not its variants fit what was said of them.
-2. Each neighbor pattern's rule names the tile seen most often there. A set of variants counts as one
-   tile, its lowest.
+2. Each neighbor pattern's rule names the tile seen most often there. A set of variants counts as
+   one tile, its lowest.
 3. Two kinds are merged only when the complete packed size falls.
 4. A level unpacks into the game's own array, using only a few spare rows.
 5. A damaged pack is refused, and no pack can crash the game's unpacker.
@@ -27,9 +29,9 @@ None.
 - A level is CSV, as the Tiled editor exports one layer, and a tile is any signed 32-bit number, so
   that -1 and flipped tiles survive. A number over 2,147,483,647, as in a .tmx file, is refused,
   since it would come back as another number.
-- A level's rows all have the same length, and it has at least one tile. Spaces, tabs, CR LF, a comma
-  at the end of a row, a byte-order mark and blank lines at the end are accepted. The tiles come
-  back, but that spelling doesn't. Rows that are parted by a lone CR are refused.
+- A level's rows all have the same length, and it has at least one tile. Spaces, tabs, CR LF, a
+  comma at the end of a row, a byte-order mark and blank lines at the end are accepted. The tiles
+  come back, but that spelling doesn't. Rows that are parted by a lone CR are refused.
 - The format holds up to 65,535 different tiles, where a set counts as one, and levels up to
   16,777,216 tiles wide or high.
 - The command takes levels of up to 67,108,864 cells, and refuses to read or write a pack with a
@@ -52,12 +54,12 @@ None.
   appears meanwhile, it stops at that level, and keeps those that it has written. It never replaces
   the pack itself, or writes outside its folder.
 - Each line of the file for `pack --variants` is a set, `random TILES` or `repeat WxH TILES`. The
-  tiles are spelled as a level's row is, so a comma may end them. Blank lines, spare spaces and tabs,
-  CR LF and a byte-order mark are accepted. `WxH` is one word, of digits and a small x.
+  tiles are spelled as a level's row is, so a comma may end them. Blank lines, spare spaces and
+  tabs, CR LF and a byte-order mark are accepted. `WxH` is one word, of digits and a small x.
 - A set has at least two different tiles and lists at most 64, and a file has at most 256 sets. No
-  tile is in two sets. Only a texture may list one twice, and it lists just W times H. Any other file
-  is refused with exit 1 and its first wrong line, where blank lines count. One that can't be read
-  gives exit 2.
+  tile is in two sets. Only a texture may list one twice, and it lists just W times H. Any other
+  file is refused with exit 1 and its first wrong line, where blank lines count. One that can't be
+  read gives exit 2.
 - The kinds, rules and exceptions are those of the *plain* levels, in which each tile of a set is
   replaced by the set's lowest, even if no level uses that one.
 - With thousands of cells in a set, each adds to the plain levels' pack at most 2.1 bits for four

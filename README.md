@@ -3,7 +3,8 @@
 `unpaint` packs a game's tile maps into one small file. Most tiles are just edges and corners of
 grass, water or wall, so it groups them into terrain kinds, and learns which tile each pattern of
 neighboring kinds usually produces. The pack holds the run-coded terrain, one shared rule table, and
-the exceptions that were placed by hand. It needs to be told nothing about the tile set.
+the exceptions that were placed by hand. It needs to be told nothing about the tile set, though you
+can [name the tiles that are variants](#variants-of-one-ground) of one ground.
 
 ## Running it
 
@@ -20,7 +21,7 @@ may have up to 67,108,864 cells, such as 8,192 by 8,192.
 `terrain` prints a level with kinds in place of tiles. The exit code is 1 if a level, a pack or a
 request is refused, and 2 for a wrong command line or a file that can't be read or written.
 
-`info`, `terrain` and `unpack` check the whole pack first. They refuse it, and touch no file, if any
+Every command that reads a pack checks all of it first. It refuses it, and touches no file, if any
 level breaks the format, has too many cells, has another's name, or has one that can't be a file's.
 Names are compared byte for byte. So beware that on a disk that ignores case, `unpack --force` keeps
 only the later of A.csv and a.csv. The check needs no memory for cells, but to show or write a level
@@ -41,9 +42,41 @@ one. To time the second row yourself:
 
 Packing those levels takes about 210 MB. It's meant for hundreds of tiles: 5,000 that never repeat
 take a second and 100 MB, and 65,535 take 40 s and 1.2 GB. The search is greedy, so a rare tile may
-stay a kind of its own, and with only one small level it may miss the best grouping. No rule can
-predict tiles that were picked at random, such as four looks of one grass, so levels that are full
-of those pack worse than with `xz`.
+stay a kind of its own, and with only one small level it may miss the best grouping.
+
+## Variants of one ground
+
+Grass that's picked at random from several tiles looks like terrain to the packer, and so does a
+floor that repeats a texture. Such levels pack worse than with `xz`, unless you name those tiles in
+a file, with a set on each line:
+
+    random 46,47,48,49
+    repeat 2x2 146,147,147,146
+
+`random` tiles appear in any order. `repeat WxH` lists a texture's tiles row by row. It may begin at
+a different place in each level, and any cell may break it. A set lists up to 64 tiles, a file has
+up to 256 sets, and no tile is in two. With that file, this level takes 386 bytes in place of 700:
+
+    tmp/unpaint pack examples/variants/courts.csv --variants examples/variants/sets.txt \
+      -o tmp/courts.pack
+    tmp/unpaint variants tmp/courts.pack
+
+A set counts as one tile, its lowest, so the kinds, rules and exceptions are those of the *plain*
+levels, which have only that one. The pack holds its sets, which `variants` prints, so nothing else
+needs the file. Every level comes back tile for tile, even if it doesn't fit what you said.
+
+| A set's cells | Bits that each adds to the plain levels' pack |
+|-|-:|
+| Four tiles, picked evenly | 2 |
+| Four tiles, where nine cells in ten have the same one | 0.7 |
+| An unbroken texture | 0 |
+| A texture that's broken everywhere | as for `random` |
+
+Each set also takes up to about 3 bytes in each level where it varies, and a few to list its tiles.
+Give bench/levels.py `--variants`, and its 100 levels get four grasses, a checkerboard and a
+sets.txt. They pack to 690,015 bytes with that file and 986,138 without, where `xz -9e` needs
+833,156. Each then unpacks in 150 µs. The slowest that was tried, a jumble of 256 broken textures,
+took 0.7 ms.
 
 ## In a game
 
@@ -51,6 +84,10 @@ Call `Pack.open` (src/pack.stet) once, on the packed bytes. For the levels above
 millisecond, and builds 0.3 MB of tables. Then `unpack` (src/unpack.stet) fills your own array of
 32-bit tiles with any level, using four spare rows of 16-bit numbers that you lend it. The rows are
 padded, so ask `spare_size` how much to lend. `unpack_level` in src/packer.stet shows the call.
+
+The calls are the same for a pack with sets, and give the real tiles. `Pack.open` then reads through
+all the variants to check them, which takes 3 ms for the 100 levels, and `unpack` uses about 20 KB
+more of the stack.
 
 A few bytes can describe a huge level, so look at its width and height before you allocate for a
 stranger's pack. The command's limit on cells doesn't apply to these calls. `check_level` says
@@ -62,19 +99,24 @@ whether `unpack` would refuse a level, and needs no array. For a reader in anoth
 Proved:
 - **Merging.** When the search offers two kinds, they're merged just if that makes the complete pack
   smaller, and no other kinds are joined or split. So the pack is never larger than with no merges.
-  Which kinds are offered is only tested.
+  Which kinds are offered is only tested. With sets, this and the next are about the plain levels.
 - **Learning.** Each cell is counted once. Every rule names the commonest tile in its pattern, and
   the lower tile wins a tie. A pattern gets an exact rule just if that paints at least three more
   cells correctly. That the pack stores those rules is checked on each run, as below.
-- **Unpacking.** Once a pack is open, `unpack` gives just the tiles that its bits describe, whatever
-  your array and the spare rows held before. It refuses just the levels that break the format. It
-  always ends, and never allocates.
+- **Unpacking.** Once a pack is open, `unpack` gives just the tiles that its bits describe, variants
+  included, whatever your array and the spare rows held before. It refuses just the levels that
+  break the format. It always ends, and never allocates.
+- **Sets.** The plain levels have each set's lowest tile in place of its others, and no other
+  change. A pack with sets has the very bytes of their terrain, rules and exceptions, so swapping a
+  tile for another of its set changes none of those. With no sets, nothing is added. A set is
+  accepted just if it keeps the rules for sets in NOTES.md. Reading it from its line is only tested.
 - **No crashes in the game.** No bytes can make opening a pack or unpacking a level panic, given
   arrays of the right sizes and enough memory.
 - **Checking a whole pack.** A pack that opens passes just if every level follows the format, has at
   most 67,108,864 cells, and has a name of its own that isn't empty, `.` or `..`, and has no slash
-  or NUL. `info`, `terrain` and `unpack` never succeed, or make or change a file, unless that check
-  has passed. Checking a level's bits always ends, and never allocates.
+  or NUL. `info`, `terrain`, `variants` and `unpack` never succeed, or make or change a file, unless
+  that check has passed. Checking a level's terrain and exceptions always ends, and never allocates.
+  Once a pack has opened, its variants can't make `unpack` fail.
 
 The proofs of merging and learning are about runs that finish, and they rely on the packer's checks
 of its own index of the cells, which stop it if they fail. All of the proofs begin and end with
@@ -91,12 +133,15 @@ Only tested:
 - Levels are read from CSV and written back as NOTES.md says.
 - Packs follow FORMAT.md: a plain reader that's written from it gets the same levels, and counting
   their cells afresh gives the same rules. A pack that was written earlier still opens.
+- A pack gives back its sets as they were listed, and doesn't open if its variants break the format.
+- Variants add no more bits than NOTES.md allows, in twelve levels with 4,800 cells of a set, and in
+  one level that mixes three sets.
 - Packing always ends, and never panics.
 - The search makes the same pack as a plain one, which writes the whole pack for each merge that it
   tries.
 - The search finds the terrain under five styles of edges, and in a game of 400,000 cells.
 - A pack that's cut short or has a flipped bit is refused.
-- The three commands refuse an unusable pack with exit code 1, the same message and no output, and
+- The four commands refuse an unusable pack with exit code 1, the same message and no output, and
   they accept a usable one.
 - `pack` never replaces a level, and a crash leaves the old pack or the new one. But a level that's
   saved over the old pack in the instant that it's being replaced is lost.

@@ -82,3 +82,23 @@ test "a pack that was written earlier still gives its levels" {
     level_csv.parse("ruins.csv", ruins),
   ]
 }
+
+const courts: [u8] = embed "../examples/variants/courts.csv"
+
+// The same for examples/variants/. It begins with TMU2, so a program from before sets refuses it.
+const kept_pack_with_sets = """
+  544d55323cb0810512c4328b9555ec83da0c2d2a4ae8b0c48b7808d1c29f91a4556ba62d372cde189d42b5f2f6ebf8ec
+  3ad82c65ecad4e8e6ece656ccecee75d26abd712d952ad54aa5c2b992857cb254a2548752c096a8e54231185c4cbc5a1
+  169251c9c5256791675b488d459e6d25311679b695c458e4d9265804bf6a846a7412b1c9c4261513c9c964ea440f4200
+  3bb50430e86985cf43fe639e0d016efaac65124f9ffb946967bca2d6e59aed5d9c0a01c624a54cf7c13db189a3efd8b1
+  10b40d3a4ebad97129f3640fa85255ec90b96442654160a8e38ad725017d07c7d6b244c61673138a4600fd902ac50acb
+  23799fcd19acf4a3c9cb6f0d2cd586cbe33d1089fbf38e479b1ab22cf57c3a010c5de175e7c3de4e7e39b90d74db1b19
+  9962ad149cd4be3563cfe8bc5a8f847602e295e8feca6f9d0076bbe0d8582064e2ecd522c71b31a28145e21e51643447
+  2e7d1acb65035d554865df21367537b26890046adcbab7f1781e27417db74bc61760d77db623cd75f77ea802b50216cf
+  ea18
+  """
+
+test "a pack with sets that was written earlier still gives its level" {
+  packed = codec.from_hex(kept_pack_with_sets.replace("\n", "")) else panic("it's hex")
+  expect unpack_all(packed) == [level_csv.parse("courts.csv", courts)]
+}
