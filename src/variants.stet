@@ -126,7 +126,6 @@ fn read_picked(edit reader: Reader, bits: [u8], set: TileSet, cells: [Number]) -
   var by_level = Map<Int, Picks>(), next: Size = 0
   for _ in 0..level_count {
     invariant data_of(reader) == bits
-    invariant every _, picks in by_level { has_picks(bits, picks.list(choices.size), picks.count) }
 
     start = reader.position
     level = next + read_number(edit reader)

@@ -38,6 +38,7 @@ pub fn vary(variants: Variants, entry: Entry, edit tiles: [Tile]) fails Damaged 
   }
 
   for y in 0..entry.height {
+    // Each cursor has passed its set's cells in the rows above, and just those rows have changed.
     invariant are_at(cursors, variants, entry.number, old tiles, y * entry.width)
     invariant every cell, tile in tiles {
       tile
