@@ -1,9 +1,12 @@
 # Notes
 
 ## Open questions
-- **Is a hand-made pack damaged if it stores more variants than a set has cells in a level?** It
-  isn't, so long as the whole level has that many cells, and the spare ones are ignored. To notice
-  them, the check would have to paint every level, so a tiny pack could keep it busy for hours.
+- **Should `pack --exceptions FILE` replace FILE even if it's a level?** The ticket says to replace
+  it without asking, but rule 6 outranks that, so a level is refused. In `--exceptions *.csv`, the
+  first level would be lost. Any other file is replaced, even another pack or the file of sets.
+- **Should the list disarm a level's name that begins with `=`, `+`, `-` or `@`?** It doesn't, since
+  the ticket says just how names are written. A spreadsheet may run such a name as a formula, which
+  matters for a stranger's pack.
 
 ## Rules that must always hold
 1. Every level comes back tile for tile, including its borders and deliberate oddities, whether or
@@ -14,11 +17,14 @@
 4. A level unpacks into the game's own array, using only a few spare rows.
 5. A damaged pack is refused, and no pack can crash the game's unpacker.
 6. Packing never writes over one of my levels, or leaves half a pack.
-7. `info`, `terrain`, `variants` and `unpack` agree on whether a pack is usable, and one that isn't
-   leaves my files as they were.
+7. `info`, `terrain`, `variants`, `exceptions` and `unpack` agree on whether a pack is usable, and
+   one that isn't leaves my files as they were.
 8. Any pack that `pack` writes is usable.
 9. Swapping a cell's tile for another of its set never changes the terrain, the rules or which cells
    are exceptions.
+10. Each level has as many rows in the list of exceptions as `info` counts for it, and each row
+    names its cell's real tile.
+11. Asking for the list never changes the pack's bytes.
 
 ## Other rules
 - A level is stored under its file's name, without the folder. Two with the same name are refused,
@@ -72,3 +78,14 @@
   variant alone isn't an exception.
 - A file of no sets gives the same pack as no file. A program from before sets refuses a pack that
   has any.
+- A hand-made pack may store more variants than a set has cells in a level, so long as the whole
+  level has that many cells. The spare ones aren't damage, and are ignored.
+- The list has a row for each exception that the pack stores, even one in a hand-made pack that
+  names the tile which the rules give anyway.
+- A file counts as a level, which the list never replaces, if its first line is a row of tiles. So
+  one with a slip further down is kept too. `pack` looks before it begins, and again just before it
+  saves the list, and exits with 1. If it's the second look that finds a level, the new pack stays.
+- If the list's file is the pack itself, under any name, or is there but can't be read, the list
+  can't be written: the pack is saved, and `pack` exits with 2.
+- The pack and the list are each saved whole, but one after the other. A crash between them, or a
+  second `pack` at the same time, can leave the list of another run beside the pack.
