@@ -1,4 +1,4 @@
-// Writes a level's exceptions over what the rules have painted.
+// Reads a level's exceptions, and writes them over what the rules have painted.
 
 must not panic
 
@@ -151,4 +151,36 @@ pub fn skip_exceptions(pack: Pack, edit reader: Reader, cells: Number) fails Dam
     _ = read_tile(edit reader, pack.palette)
     progress = Progress { left: progress.left - 1, next: at + 1 }
   }
+}
+
+// Returns the cells that are exceptions, in a level of so many.
+pub fn read_exception_cells(pack: Pack, edit reader: Reader, cells: Number) -> List<Size>
+    fails Damaged {
+  proved require data_of(reader) == pack.body
+  spec list = exceptions_at(pack, old reader.position, cells)
+  claim succeeds
+    == (has_code_at(pack.body, old reader.position, 0) and has_exceptions(pack, list, list.count))
+  claim if succeeds {
+    result.size == list.count
+      and every n, cell in result { cell < cells and cell == nth_exception(pack, list, n).cell }
+  }
+
+  count = read_number(edit reader)
+  gap_order = format.exception_gap_order(cells, count)
+  var found = List<Size>(), progress = Progress { left: count, next: 0 }
+  while progress.left > 0 {
+    invariant data_of(reader) == pack.body
+    invariant progress.is_at(reader.position, pack, list)
+    invariant found.size == list.count - progress.left
+    invariant every n, cell in found { cell < cells and cell == nth_exception(pack, list, n).cell }
+
+    proof next_exception(pack, list, list.count - progress.left)
+    at = progress.next + read_number(edit reader, gap_order)
+    if at >= cells { fail :malformed }
+    _ = read_tile(edit reader, pack.palette)
+    found.push(at)
+    progress = Progress { left: progress.left - 1, next: at + 1 }
+  }
+
+  found
 }

@@ -109,6 +109,11 @@ pub spec fn exceptions_at(pack: Pack, position: Int, cells: Int) -> Exceptions {
   Exceptions { cells, count: count.value, gap_order, start: count.end }
 }
 
+pub spec fn exceptions_of(pack: Pack, entry: Entry) -> Exceptions {
+  cells = entry.width * entry.height
+  exceptions_at(pack, run_over(pack, entry.start, cells - 1).end, cells)
+}
+
 // `index` is its tile's place in the palette.
 pub spec data Exception { cell: Int, index: Int, end: Int }
 

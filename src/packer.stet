@@ -2,7 +2,7 @@
 import parallel
 import ./encode_variants { add_variants, has_front_and_body }
 import ./level { Level }
-import ./meaning { is_valid, tiles_of }
+import ./meaning { exceptions_of, is_valid, tiles_of }
 import ./pack { Entry, Pack }
 import ./recount { has_commonest_rules, passes_recount }
 import ./search { search }
@@ -78,6 +78,7 @@ pub data Unpacked { level: Level, exceptions: Int }
 pub fn unpack_level(pack: Pack, entry: Entry) -> Unpacked {
   claim succeeds == is_valid(pack, entry)
   claim if succeeds { result.level.tiles == tiles_of(pack, entry) }
+  claim if succeeds { result.exceptions == exceptions_of(pack, entry).count }
 
   var tiles = List.filled(entry.width * entry.height, i32(0))
   var spare = List.filled(spare_size(entry.width), u16(0))

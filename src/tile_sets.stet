@@ -122,12 +122,18 @@ pub fn TileSets.add(edit self, tiles: [Tile], texture: Texture?) fails BadSet {
 pub inline fn TileSets.number_of(self, tile: Tile) -> SetNumber? { @numbers.get(tile) }
 
 // Whether `plain` is the lowest of the tile's set, or is the tile itself if that's in none.
-spec fn TileSets.is_plain_of(self, plain: Tile, tile: Tile) -> Bool {
+pub spec fn TileSets.is_plain_of(self, plain: Tile, tile: Tile) -> Bool {
   (plain == tile or any set in @all { set.tiles.has(tile) }) and every set in @all {
     if set.tiles.has(tile) {
       set.tiles.has(plain) and every other in set.tiles { plain <= other }
     }
   }
+}
+
+pub fn TileSets.plain_tile(self, tile: Tile) -> Tile {
+  claim @is_plain_of(result, tile)
+
+  if @number_of(tile) is some(number) { @all[number].lowest() } else { tile }
 }
 
 // Whether two lists of levels have the same names and sizes.

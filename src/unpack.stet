@@ -6,10 +6,11 @@ must not panic
 
 part proofs/unpack
 
+import cursor/low_bits { Reader }
 import ./damaged { Damaged }
 import ./exceptions { place_exceptions, skip_exceptions }
 import ./level { Side, Tile }
-import ./meaning { has_runs, is_valid, kind_near, pattern_at, ruled_tiles, tiles_of }
+import ./meaning { exceptions_of, has_runs, is_valid, kind_near, pattern_at, ruled_tiles, tiles_of }
 import ./pack { Entry, Pack }
 import ./painter { Painter, Strip, paint_untabled, strip_reach, strip_size }
 import ./pattern { Kind, outside }
@@ -32,8 +33,25 @@ pub fn unpack(pack: Pack, entry: Entry, edit tiles: [Tile], edit spare: [Kind]) 
   // Neither depends on what `tiles` and `spare` held before.
   claim succeeds == is_valid(pack, entry)
   claim if succeeds { tiles == tiles_of(pack, entry) }
+  claim if succeeds { result == exceptions_of(pack, entry).count }
   claim never allocates
   claim terminates
+
+  var reader = paint_by_rules(pack, entry, edit tiles, edit spare)
+  exceptions = place_exceptions(pack, edit reader, edit tiles)
+  if reader.position != entry.end { fail :malformed }
+  if not pack.variants.picked.is_empty() { vary(pack.variants, entry, edit tiles) }
+  exceptions
+}
+
+// Gives every cell its rule's tile, and returns a reader of the level's exceptions.
+pub inline fn paint_by_rules(
+  pack: Pack,
+  entry: Entry,
+  edit tiles: [Tile],
+  edit spare: [Kind],
+) -> Reader fails Damaged {
+  require tiles.size == entry.width * entry.height, spare.size >= spare_size(entry.width)
 
   var terrain = Terrain.open(entry)
   n = row_size(entry.width)
@@ -48,11 +66,7 @@ pub fn unpack(pack: Pack, entry: Entry, edit tiles: [Tile], edit spare: [Kind]) 
     edit spare[3 * n..4 * n],
   )
 
-  var reader = terrain.finish(pack)
-  exceptions = place_exceptions(pack, edit reader, edit tiles)
-  if reader.position != entry.end { fail :malformed }
-  if not pack.variants.picked.is_empty() { vary(pack.variants, entry, edit tiles) }
-  exceptions
+  terrain.finish(pack)
 }
 
 // Refuses just the levels that `unpack` would. It needs no array, and its time goes by the level's

@@ -1,0 +1,38 @@
+// Lists where a pack's exceptions are.
+import ./exceptions { read_exception_cells }
+import ./level { Tile }
+import ./meaning { exceptions_of, is_valid, nth_exception, ruled_tiles, tiles_of }
+import ./pack { Entry, Pack }
+import ./packer { unpack_level }
+import ./unpack { paint_by_rules, spare_size }
+
+// `tile` is the cell's real tile, and `expected` is the plain one that the rules give it.
+data Row { x: u32, y: u32, tile: Tile, expected: Tile }
+
+// Has a row for each exception that's stored. Comparing the level with what the rules paint would
+// miss some, since one in a hand-made pack may name the very tile that its rule does.
+fn rows_of(pack: Pack, entry: Entry) -> List<Row> {
+  claim succeeds == is_valid(pack, entry)
+  claim if succeeds { result.size == unpack_level(pack, entry).exceptions }
+  claim if succeeds {
+    every n, row in result {
+      cell = row.y * entry.width + row.x
+      row.x < entry.width
+        and row.y < entry.height
+        and cell == nth_exception(pack, exceptions_of(pack, entry), n).cell
+        and row.tile == tiles_of(pack, entry)[cell]
+        and pack.variants.sets.is_plain_of(row.expected, ruled_tiles(pack, entry)[cell])
+    }
+  }
+
+  level = unpack_level(pack, entry).level
+  var ruled = List.filled(entry.width * entry.height, i32(0))
+  var spare = List.filled(spare_size(entry.width), u16(0))
+  var reader = paint_by_rules(pack, entry, edit ruled, edit spare)
+  read_exception_cells(pack, edit reader, ruled.size).map(cell => Row {
+    x: u32(cell % entry.width),
+    y: u32(cell / entry.width),
+    tile: level.tiles[cell],
+    expected: pack.variants.sets.plain_tile(ruled[cell]),
+  })
+}
