@@ -36,3 +36,21 @@ fn rows_of(pack: Pack, entry: Entry) -> List<Row> {
     expected: pack.variants.sets.plain_tile(ruled[cell]),
   })
 }
+
+// Passes the list to `add` as CSV, a line at a time.
+pub fn write_list<E>(pack: Pack, add: fn([u8]) fails E) {
+  add("level,x,y,tile,expected\n")
+  for entry in pack.levels {
+    name = csv_field(entry.name)
+    for row in rows_of(pack, entry) { add("{name},{row.x},{row.y},{row.tile},{row.expected}\n") }
+  }
+}
+
+const needs_quotes = ascii_set(",\"\r\n")
+
+// The csv library would also quote a name that begins with a byte-order mark.
+fn csv_field(name: Str) -> Text {
+  if name.find_in(needs_quotes) is none { return name }
+  doubled = name.replace("\"", "\"\"")
+  "\"{doubled}\""
+}

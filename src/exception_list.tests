@@ -52,3 +52,11 @@ test "a set's lowest tile is expected, though a hand-made rule names another" {
   expect rows_by_level(pack_with_sets(front, body, variants))
     == [[Row { x: 1, y: 0, tile: 1, expected: -1 }, Row { x: 1, y: 1, tile: 0, expected: -1 }]]
 }
+
+test "a name is quoted just if it has a comma, a double quote, a CR or an LF" {
+  plain = each("a.csv", " a b ", "a;b\tc", "it's", "=a", "ç", "\u{feff}a")
+  expect csv_field(plain) == plain
+  expect csv_field("a,b") == `"a,b"`
+  expect csv_field(`"a""`) == `"""a"""""`
+  expect csv_field("a\rb") == "\"a\rb\"" and csv_field("a\n") == "\"a\n\""
+}

@@ -3,6 +3,7 @@ import cli
 import io
 import system
 import ./damaged { Damaged }
+import ./exception_list { write_list }
 import ./format
 import ./inspect
 import ./level { Level }
@@ -25,6 +26,7 @@ type Command =
   | info(pack: cli.File)                  // list a pack's terrain kinds and levels
   | terrain(pack: cli.File, level: Text)  // print the kind of each of a level's cells
   | variants(pack: cli.File)              // print a pack's sets of variants
+  | exceptions(pack: cli.File)            // print the cells that break the rules, as CSV
 
 type LevelFiles = List<cli.File> where it.size > 0
 
@@ -192,6 +194,16 @@ fn run_variants(file: Path) {
   io.with_stdout(add => add(text))
 }
 
+fn run_exceptions(file: Path) {
+  claim never uses files except [files.read]
+  claim before io.with_stdout(_) { open_usable returned _ }
+  claim if succeeds { open_usable returned _ }
+
+  packed = io.read(file)
+  pack = open_usable(packed)
+  io.with_stdout(add => write_list(pack, add))
+}
+
 fn run(command: Command) {
   match command {
     :pack(levels, options) => run_pack(levels, options.variants, options.out.path())
@@ -199,6 +211,7 @@ fn run(command: Command) {
     :info(file) => run_info(file.path())
     :terrain(file, name) => run_terrain(file.path(), name)
     :variants(file) => run_variants(file.path())
+    :exceptions(file) => run_exceptions(file.path())
   }
 }
 

@@ -188,9 +188,8 @@ fn check_refused(packed: [u8], levels: [Str], message: Str) {
     write_file("mod.pack", packed)
     write_file("maps/camp.csv", "9\n")
     before = files_and_folders()
-    commands = ["info mod.pack", "variants mod.pack", "terrain mod.pack lost.csv"].map(
-      command => "{command}"
-    )
+    commands = ["info", "variants", "exceptions"].map(command => "{command} mod.pack")
+      + ["terrain mod.pack lost.csv"]
       + levels.map(level => "terrain mod.pack {level}")
       + ["back", "back --force", "maps", "maps --force"].map(out => "unpack mod.pack -o {out}")
     for command in commands {
@@ -263,6 +262,7 @@ test "under any two names, each level gets its own file or every command refuses
     results = [
       "info mod.pack",
       "variants mod.pack",
+      "exceptions mod.pack",
       "terrain mod.pack camp.csv",
       "unpack mod.pack -o back --force",
     ].map(command => run_command(command))
@@ -404,5 +404,112 @@ test "info counts the real tiles, and a level's bytes include its variants" with
       varied.csv  4x10           0     14
 
       """
+  })
+}
+
+const slipped_pond = """
+  1,1,1,1,1,1,1,1,1,1,1,1,1,1,1,1
+  1,10,11,11,17,11,11,12,1,1,1,1,1,1,1,1
+  1,13,14,14,14,14,14,15,1,1,10,11,11,11,12,1
+  1,13,14,14,14,14,14,15,1,1,13,14,14,14,15,1
+  1,13,14,14,14,14,14,15,1,1,13,14,14,14,15,1
+  1,16,17,17,17,17,17,18,1,1,15,14,14,14,15,1
+  1,1,1,1,1,1,1,1,1,1,13,14,14,14,15,1
+  1,1,1,1,1,1,1,1,1,1,13,14,14,14,15,1
+  1,1,1,1,1,1,1,1,1,1,16,17,17,17,18,1
+  1,1,1,1,1,1,1,1,1,1,1,1,1,1,1,1
+
+  """
+
+const brook = """
+  1,1,1,1,1,1,1,1,1,1,1,1,1,1
+  1,10,11,11,11,12,1,1,1,1,1,1,1,1
+  1,13,14,14,14,15,1,10,11,11,11,11,12,1
+  1,13,14,14,14,15,1,13,14,14,14,14,15,1
+  1,13,14,14,14,15,1,13,14,14,14,14,15,1
+  1,13,14,14,14,15,1,13,14,14,14,14,15,1
+  1,13,14,14,14,15,1,16,17,17,17,17,18,1
+  1,16,17,17,17,18,1,1,1,1,1,1,1,1
+  1,1,1,1,1,1,1,1,1,1,1,1,1,1
+
+  """
+
+const slipped_lake = """
+  1,1,1,1,1,1,1,1,1,1,1,1,1,1
+  1,1,10,11,11,11,11,11,11,11,11,12,1,1
+  1,1,13,14,14,14,14,14,14,14,14,15,1,1
+  1,1,13,14,14,14,14,14,13,14,14,15,1,1
+  1,1,13,14,14,14,14,14,14,14,14,15,1,1
+  1,1,13,14,14,14,14,14,14,14,14,15,1,1
+  1,1,13,14,14,14,14,14,14,14,14,15,1,1
+  1,1,16,17,17,17,11,17,17,17,17,18,1,1
+  1,1,1,1,1,1,1,1,1,1,1,1,1,1
+
+  """
+
+const bay = """
+  1,3,1,2,1,2,2,2,3,2,1,1,2,1,2,2
+  3,10,21,11,27,11,11,12,1,2,1,1,1,3,3,1
+  2,13,14,14,14,14,14,15,2,2,10,11,21,11,12,1
+  2,13,14,14,14,14,14,15,3,3,13,14,14,14,15,3
+  3,13,14,14,14,14,14,15,2,3,13,14,14,14,15,3
+  2,16,17,27,17,17,17,18,3,2,13,14,14,14,15,1
+  3,2,2,2,3,1,2,1,2,3,13,14,14,14,15,1
+  1,3,1,1,1,3,3,1,2,3,13,14,14,14,15,3
+  3,3,3,1,2,3,3,1,3,3,16,17,13,17,18,3
+  3,1,3,2,2,2,2,2,1,3,3,3,3,2,2,3
+
+  """
+
+const clean_lake = """
+  1,1,1,1,1,1,1,1,1,1,1,1,1,1
+  1,1,10,11,11,11,11,11,11,11,11,12,1,1
+  1,1,13,14,14,14,14,14,14,14,14,15,1,1
+  1,1,13,14,14,14,14,14,14,14,14,15,1,1
+  1,1,13,14,14,14,14,14,14,14,14,15,1,1
+  1,1,13,14,14,14,14,14,14,14,14,15,1,1
+  1,1,13,14,14,14,14,14,14,14,14,15,1,1
+  1,1,16,17,17,17,17,17,17,17,17,18,1,1
+  1,1,1,1,1,1,1,1,1,1,1,1,1,1
+
+  """
+
+const header = "level,x,y,tile,expected\n"
+
+// Writes some levels, and returns the command that packs them and the list of their exceptions.
+fn write_waters(has_sets: Bool) -> (Text, Text) {
+  write_file("brook.csv", brook)
+  if not has_sets {
+    write_file("pond.csv", slipped_pond)
+    write_file("lake.csv", slipped_lake)
+    return (
+      "pack pond.csv brook.csv lake.csv -o game.pack",
+      header + "pond.csv,4,1,17,11\npond.csv,10,5,15,13\nlake.csv,8,3,13,14\nlake.csv,6,7,11,17\n",
+    )
+  }
+
+  write_file(`bay, "north".csv`, bay)
+  write_file("lake.csv", clean_lake)
+  write_file("sets.txt", "random 1,2,3\nrandom 11,21\nrandom 17,27\n")
+  name = `"bay, ""north"".csv"`
+  (
+    `pack 'bay, "north".csv' brook.csv lake.csv --variants sets.txt -o game.pack`,
+    header + "{name},4,1,27,11\n{name},12,8,13,17\n",
+  )
+}
+
+test "the exceptions are listed by level, in reading order" with scenarios {
+  with_tool(() => {
+    (command, list) = write_waters(each(false, true))
+    expect run_command(command).exit_code == 0
+    expect run_command("exceptions game.pack") == CommandResult { stdout: list }
+  })
+}
+
+test "a list of no exceptions still has its header" with scenarios {
+  with_tool(() => {
+    write_file("field.csv", "7,7,7\n7,7,7\n")
+    expect run_command("pack field.csv -o field.pack").exit_code == 0
+    expect run_command("exceptions field.pack") == CommandResult { stdout: header }
   })
 }
