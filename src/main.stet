@@ -31,8 +31,9 @@ type Command =
 type LevelFiles = List<cli.File> where it.size > 0
 
 data Packing {
-  out: cli.File,        // the pack to write
-  variants: cli.File?,  // sets of tiles, on lines such as "random 4,5,6" or "repeat 2x1 8,9"
+  out: cli.File,          // the pack to write
+  variants: cli.File?,    // sets of tiles, on lines such as "random 4,5,6" or "repeat 2x1 8,9"
+  exceptions: cli.File?,  // also save the CSV list of exceptions there, replacing an old one
 }
 
 data Unpacking {
@@ -41,11 +42,18 @@ data Unpacking {
 }
 
 Command is cli.Cli
-Packing is cli.Cli { out as "-o --out PACK", variants as "--variants FILE" }
+
+Packing is cli.Cli {
+  out as "-o --out PACK", variants as "--variants FILE", exceptions as "--exceptions FILE"
+}
+
 Unpacking is cli.Cli { out as "-o --out FOLDER", force as "-f --force" }
 
 // Something is wrong with a level, a pack or what was asked for.
 type Refused { message: Text }
+
+// The list of exceptions can't be written, since its file is the pack.
+type ListIsPack {}
 
 fn read_levels(files: [cli.File]) -> List<Level> {
   claim if succeeds {
@@ -107,19 +115,62 @@ fn save_pack(out: Path, packed: [u8]) {
   io.save(out, packed)
 }
 
-fn run_pack(files: [cli.File], variants: cli.File?, out: Path) {
+// In `pack --exceptions *.csv`, a level becomes the list's file. Only the first line counts, so
+// that a level with a slip further down is kept too.
+fn is_level(path: Path) -> Bool {
+  stat = io.stat(path) else return false
+  if stat.kind is not :file or stat.size == 0 { return false }
+  var reader = io.reader(path)
+  reader.read_line() is some(line) and level_csv.is_row(line)
+}
+
+fn check_list_file(path: Path) {
+  if is_level(path) {
+    fail Refused { message: "{path.display()} is a level, so it won't be replaced" }
+  }
+}
+
+// `out` has to be saved first, or the two paths might lead to one file that isn't there yet.
+fn save_list(path: Path, out: Path, packed: [u8]) {
+  // Of these, only `io.save` can replace a file, and it's never given the pack or a level.
+  claim never uses files except [files.read, io.save, io.save_new]
+  claim before io.save(saved, _, _) {
+    io.is_same_file(saved, out) returned false and last is_level(saved) returned false
+  }
+
+  var list = List<u8>()
+  write_list(open_usable(packed), line => list.extend(line))
+  if not io.exists(path) and save_if_free(path, list) { return }
+  if io.is_same_file(path, out) { fail ListIsPack {} }
+  check_list_file(path)
+  io.save(path, list)
+}
+
+fn run_pack(files: [cli.File], variants: cli.File?, out: Path, list_file: Path?) {
   // The pack may be going to standard output, so nothing else does.
   claim never uses Console
   claim never uses Stdout
-  claim never uses files except [files.read, save_pack]
+  claim never uses files except [files.read, save_pack, save_list]
+
+  // The list is saved just if it's asked for, once its pack has been.
+  claim before save_list(_, pack_file, listed) { save_pack(pack_file, listed) returned _ }
+  claim if succeeds and list_file is not none { save_list returned _ }
+  claim if list_file is none { save_list never called }
 
   check_output(out)
+
+  // Trouble with the list's file mustn't stop the pack. It will come up again in `save_list`.
+  if list_file is some(path) {
+    check_list_file(path) catch io.Error(_) {}
+  }
+
   sets = if variants is some(file) { read_sets(file) } else { TileSets() }
   levels = read_levels(files)
   packed = pack_levels(levels, sets) catch e { fail Refused { message: "{e}" } }
   save_pack(out, packed)
   cells = levels.sum(level => level.tiles.size)
   io.print_error("packed {cells.with_noun("cell", "cells")} into {packed.size} bytes")
+  if list_file is some(path) { save_list(path, out, packed) }
 }
 
 fn already_there(name: Str) -> Refused {
@@ -206,7 +257,8 @@ fn run_exceptions(file: Path) {
 
 fn run(command: Command) {
   match command {
-    :pack(levels, options) => run_pack(levels, options.variants, options.out.path())
+    :pack(levels, options) =>
+      run_pack(levels, options.variants, options.out.path(), options.exceptions?.path())
     :unpack(file, options) => run_unpack(file.path(), options.out.path(), options.force)
     :info(file) => run_info(file.path())
     :terrain(file, name) => run_terrain(file.path(), name)
@@ -222,6 +274,7 @@ fn main() -> u8 {
       Refused(refused) => io.report(1, "unpaint: {system.unquoted_line(refused.message)}")
       Damaged(damaged) => io.report(1, "unpaint: {damaged}")
       Unusable(unusable) => io.report(1, "unpaint: {unusable}")
+      ListIsPack(_) => io.report(2, "unpaint: the list of exceptions would replace the pack itself")
       io.Error(error) => io.report(2, "unpaint: {error}")
     }
   }

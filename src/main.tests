@@ -150,6 +150,7 @@ fn save_by_hand(path: Str) -> Bool {
 test "a level that's saved at any moment of a command is kept" with scenarios {
   (command, path) = each(
     ("pack hall.csv -o new.csv", "new.csv"),
+    ("pack hall.csv -o game.pack --exceptions new.csv", "new.csv"),
     ("unpack game.pack -o back", "back/pond.csv"),
     ("unpack game.pack -o back", "back/hall.csv"),
   )
@@ -511,5 +512,114 @@ test "a list of no exceptions still has its header" with scenarios {
     write_file("field.csv", "7,7,7\n7,7,7\n")
     expect run_command("pack field.csv -o field.pack").exit_code == 0
     expect run_command("exceptions field.pack") == CommandResult { stdout: header }
+  })
+}
+
+test "packing saves the same list, and the same pack as it does without one" with scenarios {
+  with_tool(() => {
+    (command, list) = write_waters(each(false, true))
+    without = run_command(command)
+    packed = read_file_bytes("game.pack")
+    write_file("game.pack", "")
+    expect run_command("{command} --exceptions odd.csv") == without
+    expect read_file("odd.csv") == list and read_file_bytes("game.pack") == packed
+    expect run_command("exceptions game.pack") == CommandResult { stdout: list }
+  })
+}
+
+test "the list replaces anything but a level, without asking" with scenarios {
+  with_tool(() => {
+    (command, list) = write_waters(false)
+    write_file(
+      "odd.csv",
+      each(
+        header + "pond.csv,2,5,11,17\n",
+        header + "a.csv,1,1,1,1\n".repeat(99),
+        "\u{feff}x;y\r\n4;1\r\n",
+        "1 thing to mend\n",
+        "\n",
+        "",
+      ),
+    )
+    expect run_command("{command} --exceptions odd.csv").exit_code == 0
+    expect read_file("odd.csv") == list
+  })
+}
+
+test "the list never replaces a level, whether or not it's being packed" with scenarios {
+  text = each(pond, "9", "\u{feff} -1,\t2,\r\n3,4,\r\n\r\n", "1,2\n3\n", "1,2\n3,x\n")
+  inputs = each("hall.csv", "hall.csv ./a.csv")
+  with_tool(() => {
+    write_file("a.csv", text)
+    before = files_and_folders()
+    expect run_command("pack --exceptions a.csv {inputs} -o game.pack")
+      == refusal("a.csv is a level, so it won't be replaced")
+    expect files_and_folders() == before
+  })
+}
+
+// Packs hall.csv, and checks that only the pack is saved.
+fn check_unwritten(out: Str, list_file: Str, message: Str) {
+  summary = run_command("pack hall.csv -o hall.pack").stderr
+  var (files, folders) = files_and_folders()
+  files[out] = read_file_bytes("hall.pack") else []
+  expect run_command("pack hall.csv -o {out} --exceptions {list_file}")
+    == CommandResult { exit_code: 2, stderr: "{summary}unpaint: {message}\n" }
+  expect files_and_folders() == (files, folders)
+}
+
+test "the list never replaces the pack" with scenarios {
+  (out, folder) = (each("game.pack", "new.pack"), each("", "./", "maps/../"))
+  message = "the list of exceptions would replace the pack itself"
+  with_tool(() => check_unwritten(out, "{folder}{out}", message))
+}
+
+test "if the list can't be written, the new pack stays" with scenarios {
+  (list_file, reason) = each(
+    ("nowhere/list.csv", "no such file or folder"),
+    ("maps", "it's a folder"),
+    ("locked.csv", "access is denied"),
+  )
+  with_tool(() => {
+    write_file("locked.csv", header)
+    main_host().edit_disk(disk => { disk.denied = ["locked.csv"] })
+    check_unwritten("game.pack", list_file, "\"{list_file}\": {reason}")
+  })
+}
+
+test "if the pack isn't saved, nor is the list" with scenarios {
+  (arguments, exit_code) = each(
+    ("bad.csv -o game.pack", 1),
+    ("maps/pond.csv -o hall.csv", 1),
+    ("lost.csv -o game.pack", 2),
+    ("hall.csv -o nowhere/game.pack", 2),
+  )
+  list_file = each("old.csv", "new.csv")
+  with_tool(() => {
+    write_file("bad.csv", "1,2\n3\n")
+    write_file("old.csv", header + "pond.csv,2,5,11,17\n")
+    before = files_and_folders()
+    expect run_command("pack {arguments} --exceptions {list_file}").exit_code == exit_code
+    expect files_and_folders() == before
+  })
+}
+
+test "whatever fails, the list is the old one or the new one" with scenarios {
+  with_tool(() => {
+    // The pack is already up to date, so that only the list changes.
+    expect run_command("pack hall.csv -o game.pack").exit_code == 0
+    write_file("odd.csv", header + "pond.csv,2,5,11,17\n")
+    check_all_or_nothing("pack hall.csv -o game.pack --exceptions odd.csv")
+  })
+}
+
+test "two runs can both save their lists in one file" with scenarios {
+  with_tool(() => {
+    (command, _) = write_waters(false)
+    if each(false, true) { write_file("odd.csv", "old") }
+    check_concurrent(
+      "pack hall.csv -o hall.pack --exceptions odd.csv",
+      "{command} --exceptions odd.csv",
+    )
   })
 }

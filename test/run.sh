@@ -37,8 +37,30 @@ cp game.pack late.csv
   expect_exit 1 "$PROGRAM" pack /dev/stdin -o late.csv
 cmp level.csv late.csv
 
+# The list may go to standard output, unless the pack does.
+expect_exit 0 "$PROGRAM" pack level.csv -o /dev/null --exceptions /dev/stdout
+"$PROGRAM" exceptions game.pack | cmp out -
+expect_exit 2 "$PROGRAM" pack level.csv -o /dev/stdout --exceptions /dev/stdout
+cmp game.pack out
+"$PROGRAM" pack level.csv -o /dev/stdout --exceptions /dev/stdout 2> err | cmp game.pack -
+
+# A link doesn't lead the list over a level or the pack, even one that isn't there yet.
+ln -s level.csv to_level
+ln -s linked.pack to_pack
+expect_exit 1 "$PROGRAM" pack level.csv -o game.pack --exceptions to_level
+cmp level.csv back/level.csv
+expect_exit 2 "$PROGRAM" pack level.csv -o linked.pack --exceptions to_pack
+cmp game.pack linked.pack
+
+expect_exit 2 "$PROGRAM" pack level.csv -o kept.pack --exceptions nowhere/list.csv
+expect_text err 'no such file or folder'
+cmp game.pack kept.pack
+
 expect_exit 2 "$PROGRAM" unpack missing -o back
 expect_text err 'no such file or folder'
 
 expect_exit 0 "$PROGRAM" --help
 expect_text out usage
+expect_text out 'exceptions PACK'
+expect_exit 0 "$PROGRAM" pack --help
+expect_text out '--exceptions FILE'
