@@ -84,7 +84,7 @@
   names the tile which the rules give anyway.
 - A file counts as a level, which the list never replaces, if its first line is a row of tiles. So
   one with a slip further down is kept too. `pack` looks before it begins, and again just before it
-  saves the list, and exits with 1. If it's the second look that finds a level, the new pack stays.
+  saves the list. If it finds a level, it exits with 1 and saves nothing more.
 - If the list's file is the pack itself, under any name, or is there but can't be read, the list
   can't be written: the pack is saved, and `pack` exits with 2.
 - The pack and the list are each saved whole, but one after the other. A crash between them, or a

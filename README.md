@@ -16,10 +16,12 @@ may have up to 67,108,864 cells, such as 8,192 by 8,192.
     tmp/unpaint unpack tmp/game.pack -o tmp/levels
     tmp/unpaint info tmp/game.pack
     tmp/unpaint terrain tmp/game.pack lakes.csv
+    tmp/unpaint exceptions tmp/game.pack
 
-`info` lists the kinds that were found, with their commonest tiles, and each level's exceptions.
-`terrain` prints a level with kinds in place of tiles. The exit code is 1 if a level, a pack or a
-request is refused, and 2 for a wrong command line or a file that can't be read or written.
+`info` lists the kinds that were found, with their commonest tiles, and counts each level's
+exceptions. `exceptions` says [where they are](#finding-your-slips), and `terrain` prints a level
+with kinds in place of tiles. The exit code is 1 if a level, a pack or a request is refused, and 2
+for a wrong command line or a file that can't be read or written.
 
 Every command that reads a pack checks all of it first. It refuses it, and touches no file, if any
 level breaks the format, has too many cells, has another's name, or has one that can't be a file's.
@@ -43,6 +45,29 @@ one. To time the second row yourself:
 Packing those levels takes about 210 MB. It's meant for hundreds of tiles: 5,000 that never repeat
 take a second and 100 MB, and 65,535 take 40 s and 1.2 GB. The search is greedy, so a rare tile may
 stay a kind of its own, and with only one small level it may miss the best grouping.
+
+## Finding your slips
+
+An exception is a cell whose tile isn't the one that the rules give, so it's often a slip, such as a
+wrong edge. `exceptions` prints them as CSV, for a spreadsheet. For examples/, the list begins:
+
+    level,x,y,tile,expected
+    lakes.csv,25,1,147,134
+    meadow.csv,43,0,49,46
+
+`x` and `y` count from 0 at the top left. `tile` is the cell's real tile, and `expected` is the one
+that the rules give there, which for a set of variants is its lowest. Levels are in the pack's
+order, and cells in reading order. A name with a comma, a double quote, a CR or an LF goes in double
+quotes, and its own are doubled. To get a fresh list whenever you pack:
+
+    tmp/unpaint pack examples/*.csv -o tmp/game.pack --exceptions tmp/odd.csv
+
+The list is saved after the pack, and only if the pack was. It replaces the file without asking,
+unless that's a level or the pack itself. If it can't be written, the exit code is 2 and the new
+pack stays. Keep it apart from your levels, or the next `*.csv` will take it for one.
+
+`pack` holds the whole list in memory. `exceptions` holds one level's at a time, which takes 2 GB if
+every cell of the largest level is an exception.
 
 ## Variants of one ground
 
@@ -110,13 +135,19 @@ Proved:
   change. A pack with sets has the very bytes of their terrain, rules and exceptions, so swapping a
   tile for another of its set changes none of those. With no sets, nothing is added. A set is
   accepted just if it keeps the rules for sets in NOTES.md. Reading it from its line is only tested.
+- **Exceptions.** A level has a row for each exception that it stores, in that order, and so as many
+  as `info` counts. Each row has that cell's place, its real tile, and the tile that the rules give
+  it, or the lowest of that one's set. Writing the rows as CSV is only tested.
+- **Saving the list.** `pack` saves it only if it's asked to, and only once the pack is saved.
+  Before it replaces a file, it has looked and found that the file is neither the pack nor a level.
+  Telling a level from another file is only tested.
 - **No crashes in the game.** No bytes can make opening a pack or unpacking a level panic, given
   arrays of the right sizes and enough memory.
 - **Checking a whole pack.** A pack that opens passes just if every level follows the format, has at
   most 67,108,864 cells, and has a name of its own that isn't empty, `.` or `..`, and has no slash
-  or NUL. `info`, `terrain`, `variants` and `unpack` never succeed, or make or change a file, unless
-  that check has passed. Checking a level's terrain and exceptions always ends, and never allocates.
-  Once a pack has opened, its variants can't make `unpack` fail.
+  or NUL. `info`, `terrain`, `variants`, `exceptions` and `unpack` never succeed, or make or change
+  a file, unless that check has passed. Checking a level's terrain and exceptions always ends, and
+  never allocates. Once a pack has opened, its variants can't make `unpack` fail.
 
 The proofs of merging and learning are about runs that finish, and they rely on the packer's checks
 of its own index of the cells, which stop it if they fail. All of the proofs begin and end with
@@ -141,8 +172,9 @@ Only tested:
   tries.
 - The search finds the terrain under five styles of edges, and in a game of 400,000 cells.
 - A pack that's cut short or has a flipped bit is refused.
-- The four commands refuse an unusable pack with exit code 1, the same message and no output, and
+- The five commands refuse an unusable pack with exit code 1, the same message and no output, and
   they accept a usable one.
-- `pack` never replaces a level, and a crash leaves the old pack or the new one. But a level that's
-  saved over the old pack in the instant that it's being replaced is lost.
+- `pack` never replaces a level, and a crash leaves the old pack or the new one, and likewise the
+  list. But a level that's saved over either in the instant that it's being replaced is lost.
+- `pack --exceptions` saves the text that `exceptions` prints, and the same pack as with no list.
 - Without `--force`, `unpack` replaces no file, even one that appears while it runs.
