@@ -122,43 +122,47 @@ whether `unpack` would refuse a level, and needs no array. For a reader in anoth
 ## How sure it is
 
 Proved:
-- **Merging.** When the search offers two kinds, they're merged just if that makes the complete pack
+- **Merging.** When the search tries two kinds, they're merged just if that makes the complete pack
   smaller, and no other kinds are joined or split. So the pack is never larger than with no merges.
-  Which kinds are offered is only tested. With sets, this and the next are about the plain levels.
+  Which kinds it tries is only tested.
 - **Learning.** Each cell is counted once. Every rule names the commonest tile in its pattern, and
-  the lower tile wins a tie. A pattern gets an exact rule just if that paints at least three more
-  cells correctly. That the pack stores those rules is checked on each run, as below.
-- **Unpacking.** Once a pack is open, `unpack` gives just the tiles that its bits describe, variants
-  included, whatever your array and the spare rows held before. It refuses just the levels that
-  break the format. It always ends, and never allocates.
-- **Sets.** The plain levels have each set's lowest tile in place of its others, and no other
-  change. A pack with sets has the very bytes of their terrain, rules and exceptions, so swapping a
-  tile for another of its set changes none of those. With no sets, nothing is added. A set is
-  accepted just if it keeps the rules for sets in NOTES.md. Reading it from its line is only tested.
-- **Exceptions.** A level has a row for each exception that it stores, in that order, and so as many
-  as `info` counts. Each row has that cell's place, its real tile, and the tile that the rules give
-  it, or the lowest of that one's set. Writing the rows as CSV is only tested.
-- **Saving the list.** `pack` saves it only if it's asked to, and only once the pack is saved.
-  Before it replaces a file, it has looked and found that the file is neither the pack nor a level.
-  Telling a level from another file is only tested.
+  the lower tile wins a tie. Most rules ask only which neighbors share a cell's kind. A rule that
+  names all nine kinds is added just if it paints at least three more cells correctly.
+- **Unpacking in a game.** Once a pack is open, the `unpack` call gives just the tiles that the pack
+  describes, variants included, whatever your array and the spare rows held before. It refuses just
+  the levels that break the format. It always ends, and never allocates.
 - **No crashes in the game.** No bytes can make opening a pack or unpacking a level panic, given
   arrays of the right sizes and enough memory.
-- **Checking a whole pack.** A pack that opens passes just if every level follows the format, has at
-  most 67,108,864 cells, and has a name of its own that isn't empty, `.` or `..`, and has no slash
-  or NUL. `info`, `terrain`, `variants`, `exceptions` and `unpack` never succeed, or make or change
-  a file, unless that check has passed. Checking a level's terrain and exceptions always ends, and
-  never allocates. Once a pack has opened, its variants can't make `unpack` fail.
+- **Sets.** The plain levels have each set's lowest tile in place of its others, and no other
+  change. The terrain, rules and exceptions come from the plain levels alone, so swapping a tile for
+  another of its set changes none of them. With no sets, nothing is added to the pack. A set is
+  accepted just if it keeps the rules for sets in NOTES.md.
+- **Exceptions.** A level's list has a row for each exception that the pack stores for it, in order.
+  Each row has that cell's place, its real tile, and the tile that the rules give it, or the lowest
+  of that one's set. That every level's rows are printed, and that `info` prints the same count, is
+  only tested. A slip that the packer took for terrain isn't an exception, so it has no row.
+- **Saving the list.** `pack` saves the list only if it's asked to, and only once the pack is saved.
+  Before the list replaces a file, `pack` has checked that the file is neither the new pack nor a
+  level. Telling a level from another file is only tested, and goes by the first line alone. So a
+  level whose first line isn't a row of tiles can be replaced.
+- **Checking a whole pack.** A pack that opens passes the check just if every level follows the
+  format, has at most 67,108,864 cells, and has a name of its own that isn't empty, `.` or `..`, and
+  has no slash or NUL. Until it has passed, `info`, `terrain`, `variants`, `exceptions` and `unpack`
+  never succeed, or make or change a file. Checking a level always ends, and never allocates.
 
-The proofs of merging and learning are about runs that finish, and they rely on the packer's checks
-of its own index of the cells, which stop it if they fail. All of the proofs begin and end with
-tiles in memory. They take as given what `Pack.open` reads, how a cell's shape is found, and which
-code each field of a pack has.
+Where those proofs stop:
+- Reading and writing text is only tested. That's the levels' CSV, the file of sets, and all that
+  the commands print.
+- They take as given what `Pack.open` reads from a pack, how a cell's neighbors are sorted into the
+  47 shapes, and how each field of a pack is coded.
+- Those of merging and learning are about runs that finish, and with sets, about the plain levels.
+  They rely on checks that the packer makes of its own work, which stop it if they fail.
 
 Checked on every run of `pack`, before anything is saved:
 - The pack gives back every level, tile for tile. It's proved that a pack which passes does so in
-  any array, and that `pack` saves only packs that the check above would pass.
+  any array, and that `pack` saves only packs that the other commands' check would pass.
 - The rules that the pack stores pass a recount. It's proved that a pack which passes has the rules
-  described above.
+  described under Learning.
 
 Only tested:
 - Levels are read from CSV and written back as NOTES.md says.
@@ -166,7 +170,7 @@ Only tested:
   their cells afresh gives the same rules. A pack that was written earlier still opens.
 - A pack gives back its sets as they were listed, and doesn't open if its variants break the format.
 - Variants add no more bits than NOTES.md allows, in twelve levels with 4,800 cells of a set, and in
-  one level that mixes three sets.
+  one level that mixes three sets. With fewer cells, or more levels, they can add more.
 - Packing always ends, and never panics.
 - The search makes the same pack as a plain one, which writes the whole pack for each merge that it
   tries.
@@ -174,7 +178,8 @@ Only tested:
 - A pack that's cut short or has a flipped bit is refused.
 - The five commands refuse an unusable pack with exit code 1, the same message and no output, and
   they accept a usable one.
-- `pack` never replaces a level, and a crash leaves the old pack or the new one, and likewise the
-  list. But a level that's saved over either in the instant that it's being replaced is lost.
+- The pack never replaces a level, and nor does the list, if the level begins with a row of tiles.
+  But a level that's saved over the old pack or list, while the new one is being written, is lost.
+- A crash leaves the old pack or the new one, and likewise the list.
 - `pack --exceptions` saves the text that `exceptions` prints, and the same pack as with no list.
 - Without `--force`, `unpack` replaces no file, even one that appears while it runs.
