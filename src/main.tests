@@ -527,7 +527,7 @@ test "packing saves the same list, and the same pack as it does without one" wit
   })
 }
 
-test "the list replaces anything but a level, without asking" with scenarios {
+test "the list replaces an empty file or an old list, without asking" with scenarios {
   with_tool(() => {
     (command, list) = write_waters(false)
     write_file(
@@ -535,9 +535,8 @@ test "the list replaces anything but a level, without asking" with scenarios {
       each(
         header + "pond.csv,2,5,11,17\n",
         header + "a.csv,1,1,1,1\n".repeat(99),
-        "\u{feff}x;y\r\n4;1\r\n",
-        "1 thing to mend\n",
-        "\n",
+        "\u{feff}level,x,y,tile,expected\r\nl00.csv,2,5,11,15\r\n",
+        "level,x,y,tile,expected",
         "",
       ),
     )
@@ -546,15 +545,48 @@ test "the list replaces anything but a level, without asking" with scenarios {
   })
 }
 
+// The command has to refuse, and make or change no file.
+fn check_kept(command: Str, list_file: Str) {
+  before = files_and_folders()
+  expect run_command(command)
+    == refusal("{list_file} isn't a list of exceptions, so it won't be replaced")
+  expect files_and_folders() == before
+}
+
 test "the list never replaces a level, whether or not it's being packed" with scenarios {
   text = each(pond, "9", "\u{feff} -1,\t2,\r\n3,4,\r\n\r\n", "1,2\n3\n", "1,2\n3,x\n")
   inputs = each("hall.csv", "hall.csv ./a.csv")
   with_tool(() => {
     write_file("a.csv", text)
-    before = files_and_folders()
-    expect run_command("pack --exceptions a.csv {inputs} -o game.pack")
-      == refusal("a.csv is a level, so it won't be replaced")
-    expect files_and_folders() == before
+    check_kept("pack --exceptions a.csv {inputs} -o game.pack", "a.csv")
+  })
+}
+
+test "the list never replaces a level whose first line is wrong" with scenarios {
+  text = each(
+    "1,2147483651\n3,4\n",
+    "\n1,2\n",
+    "1,x\n3,4\n",
+    "1,,2\n3,4,5\n",
+    "<<<<<<< HEAD\n1,2\n",
+    "1,2\r3,4\r",
+    "1;2\n3;4\n",
+    "\"1\",\"2\"\n",
+  )
+  with_tool(() => {
+    write_file("a.csv", text)
+    check_kept("pack --exceptions a.csv hall.csv -o g.pack", "a.csv")
+  })
+}
+
+test "the list never replaces the sets, another pack or a note" with scenarios {
+  list_file = each("sets.txt", "game.pack", "sheet.csv", "notes.txt", "blank.txt")
+  with_tool(() => {
+    write_file("sets.txt", "random 7,8\n")
+    write_file("sheet.csv", "\u{feff}x;y\r\n4;1\r\n")
+    write_file("notes.txt", "1 thing to mend\n")
+    write_file("blank.txt", "\n")
+    check_kept("pack hall.csv --variants sets.txt -o g.pack --exceptions {list_file}", list_file)
   })
 }
 
@@ -616,7 +648,7 @@ test "whatever fails, the list is the old one or the new one" with scenarios {
 test "two runs can both save their lists in one file" with scenarios {
   with_tool(() => {
     (command, _) = write_waters(false)
-    if each(false, true) { write_file("odd.csv", "old") }
+    if each(false, true) { write_file("odd.csv", header + "pond.csv,2,5,11,17\n") }
     check_concurrent(
       "pack hall.csv -o hall.pack --exceptions odd.csv",
       "{command} --exceptions odd.csv",
