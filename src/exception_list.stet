@@ -46,6 +46,15 @@ pub fn write_list<E>(pack: Pack, add: fn([u8]) fails E) {
   }
 }
 
+// Whether a file's first line is just the list's header, as we or a spreadsheet would save it.
+pub spec fn is_list(contents: [u8]) -> Bool {
+  any line in ["level,x,y,tile,expected", "\u{feff}level,x,y,tile,expected"] {
+    contents == line.bytes
+      or (line.bytes + "\n".bytes).is_prefix_of(contents)
+      or (line.bytes + "\r\n".bytes).is_prefix_of(contents)
+  }
+}
+
 const needs_quotes = ascii_set(",\"\r\n")
 
 // The csv library would also quote a name that begins with a byte-order mark.

@@ -3,7 +3,7 @@ import cli
 import io
 import system
 import ./damaged { Damaged }
-import ./exception_list { write_list }
+import ./exception_list { is_list, write_list }
 import ./format
 import ./inspect
 import ./level { Level }
@@ -115,9 +115,23 @@ fn save_pack(out: Path, packed: [u8]) {
   io.save(out, packed)
 }
 
+spec fn has_bytes(found: io.Stat?) -> Bool {
+  found is some(stat) and stat.kind is :file and stat.size != 0
+}
+
 // In `pack --exceptions *.csv`, a level becomes the list's file. Only the first line counts, so
 // that a level with a slip further down is kept too.
 fn is_level(path: Path) -> Bool {
+  // A file that has any bytes is given up just if it's an old list.
+  claim never uses files except [files.read]
+  claim every contents: List<u8> {
+    if succeeds and io.holds(path.display(), contents) {
+      any io.stat(seen) returned found {
+        seen == path and result == (has_bytes(found) and not is_list(contents))
+      }
+    }
+  }
+
   stat = io.stat(path) else return false
   if stat.kind is not :file or stat.size == 0 { return false }
   var reader = io.reader(path)

@@ -590,6 +590,23 @@ test "the list never replaces the sets, another pack or a note" with scenarios {
   })
 }
 
+test "a list with any one byte changed is replaced just if its header is whole" with scenarios {
+  (mark, ending) = each(("", "\n"), ("\u{feff}", "\r\n"))
+  list = "{mark}level,x,y,tile,expected{ending}a"
+  (at, byte) = (each(0..list.size), each(u8(0), ' ', '\r'))
+  var changed = copy list.bytes
+  changed[at] = byte
+  with_tool(() => {
+    write_file("odd.csv", changed)
+    command = "pack hall.csv -o g.pack --exceptions odd.csv"
+    if changed.starts_with(list[..list.size - 1]) {
+      expect run_command(command).exit_code == 0 and read_file("odd.csv") == header
+    } else {
+      check_kept(command, "odd.csv")
+    }
+  })
+}
+
 // Packs hall.csv, and checks that only the pack is saved.
 fn check_unwritten(out: Str, list_file: Str, message: Str) {
   summary = run_command("pack hall.csv -o hall.pack").stderr
