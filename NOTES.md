@@ -1,12 +1,7 @@
 # Notes
 
 ## Open questions
-- **Should `pack --exceptions FILE` replace FILE even if it's a level?** The ticket says to replace
-  it without asking, but rule 6 outranks that, so a level is refused. In `--exceptions *.csv`, the
-  first level would be lost. Any other file is replaced, even another pack or the file of sets.
-- **Should the list disarm a level's name that begins with `=`, `+`, `-` or `@`?** It doesn't, since
-  the ticket says just how names are written. A spreadsheet may run such a name as a formula, which
-  matters for a stranger's pack.
+None.
 
 ## Rules that must always hold
 1. Every level comes back tile for tile, including its borders and deliberate oddities, whether or
@@ -25,6 +20,7 @@
 10. Each level has as many rows in the list of exceptions as `info` counts for it, and each row
     names its cell's real tile.
 11. Asking for the list never changes the pack's bytes.
+12. The list never replaces anything but an empty file or an old list.
 
 ## Other rules
 - A level is stored under its file's name, without the folder. Two with the same name are refused,
@@ -82,10 +78,14 @@
   level has that many cells. The spare ones aren't damage, and are ignored.
 - The list has a row for each exception that the pack stores, even one in a hand-made pack that
   names the tile which the rules give anyway.
-- A file counts as a level, which the list never replaces, if its first line is a row of tiles. So
-  one with a slip further down is kept too. `pack` looks before it begins, and again just before it
-  saves the list. If it finds a level, it exits with 1 and saves nothing more.
-- If the list's file is the pack itself, under any name, or is there but can't be read, the list
-  can't be written: the pack is saved, and `pack` exits with 2.
+- A level's name goes in the list as it is, even if it begins with `=`, `+`, `-` or `@`.
+- An old list is a file whose first line is just `level,x,y,tile,expected`, after any byte-order
+  mark. That line ends with LF, CR LF or the end of the file. An empty file has no bytes at all.
+- `pack` looks at the list's file before it begins, and again just before it saves the list. If it
+  finds any other file, it exits with 1 and saves nothing more. A device or a pipe isn't looked at.
+  Nor are /dev/stdout, /dev/stderr, /dev/fd/1 and /dev/fd/2, where the list is added to the stream.
+- If the list's file is the pack itself, by any path or symbolic link, or is there but can't be
+  read, the list can't be written: the pack is saved, and `pack` exits with 2. A hard link to the
+  old pack counts as another pack.
 - The pack and the list are each saved whole, but one after the other. A crash between them, or a
   second `pack` at the same time, can leave the list of another run beside the pack.

@@ -62,9 +62,10 @@ quotes, and its own are doubled. To get a fresh list whenever you pack:
 
     tmp/unpaint pack examples/*.csv -o tmp/game.pack --exceptions tmp/odd.csv
 
-The list is saved after the pack, and only if the pack was. It replaces the file without asking,
-unless that's a level or the pack itself. If it can't be written, the exit code is 2 and the new
-pack stays. Keep it apart from your levels, or the next `*.csv` will take it for one.
+The list is saved after the pack, and only if the pack was. It replaces only an empty file or an old
+list, whose first line is the header above. Any other file is refused before anything is saved. If
+the list can't be written, the exit code is 2 and the new pack stays. Keep it apart from your
+levels, or the next `*.csv` will take it for one.
 
 `pack` holds the whole list in memory. `exceptions` holds one level's at a time, which takes 2 GB if
 every cell of the largest level is an exception.
@@ -142,9 +143,9 @@ Proved:
   of that one's set. That every level's rows are printed, and that `info` prints the same count, is
   only tested. A slip that the packer took for terrain isn't an exception, so it has no row.
 - **Saving the list.** `pack` saves the list only if it's asked to, and only once the pack is saved.
-  Before the list replaces a file, `pack` has checked that the file is neither the new pack nor a
-  level. Telling a level from another file is only tested, and goes by the first line alone. So a
-  level whose first line isn't a row of tiles can be replaced.
+  Before the list replaces an ordinary file, `pack` has found that it's empty or an old list, and
+  isn't the new pack. That a refusal comes before the pack is saved, and that the list is only added
+  to standard output or standard error, is only tested.
 - **Checking a whole pack.** A pack that opens passes the check just if every level follows the
   format, has at most 67,108,864 cells, and has a name of its own that isn't empty, `.` or `..`, and
   has no slash or NUL. Until it has passed, `info`, `terrain`, `variants`, `exceptions` and `unpack`
@@ -178,8 +179,8 @@ Only tested:
 - A pack that's cut short or has a flipped bit is refused.
 - The five commands refuse an unusable pack with exit code 1, the same message and no output, and
   they accept a usable one.
-- The pack never replaces a level, and nor does the list, if the level begins with a row of tiles.
-  But a level that's saved over the old pack or list, while the new one is being written, is lost.
+- The pack never replaces a level. But a file that's saved over the old pack or list, while the new
+  one is being written, is lost.
 - A crash leaves the old pack or the new one, and likewise the list.
 - `pack --exceptions` saves the text that `exceptions` prints, and the same pack as with no list.
 - Without `--force`, `unpack` replaces no file, even one that appears while it runs.

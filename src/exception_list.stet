@@ -1,10 +1,13 @@
 // Lists where a pack's exceptions are.
 import ./exceptions { read_exception_cells }
 import ./level { Tile }
+import ./level_csv { byte_order_mark }
 import ./meaning { exceptions_of, is_valid, nth_exception, ruled_tiles, tiles_of }
 import ./pack { Entry, Pack }
 import ./packer { unpack_level }
 import ./unpack { paint_by_rules, spare_size }
+
+const header = "level,x,y,tile,expected"
 
 // `tile` is the cell's real tile, and `expected` is the plain one that the rules give it.
 data Row { x: u32, y: u32, tile: Tile, expected: Tile }
@@ -39,7 +42,7 @@ fn rows_of(pack: Pack, entry: Entry) -> List<Row> {
 
 // Passes the list to `add` as CSV, a line at a time.
 pub fn write_list<E>(pack: Pack, add: fn([u8]) fails E) {
-  add("level,x,y,tile,expected\n")
+  add("{header}\n")
   for entry in pack.levels {
     name = csv_field(entry.name)
     for row in rows_of(pack, entry) { add("{name},{row.x},{row.y},{row.tile},{row.expected}\n") }
@@ -53,6 +56,16 @@ pub spec fn is_list(contents: [u8]) -> Bool {
       or (line.bytes + "\n".bytes).is_prefix_of(contents)
       or (line.bytes + "\r\n".bytes).is_prefix_of(contents)
   }
+}
+
+// How much of a file it takes to tell.
+pub const max_header_size = byte_order_mark.size + header.size + "\r\n".size
+
+pub fn has_header(start: [u8]) -> Bool {
+  claim result == is_list(start)
+
+  rest = (start.strip_prefix(byte_order_mark) else start).strip_prefix(header) else return false
+  rest.is_empty() or rest.starts_with("\n") or rest.starts_with("\r\n")
 }
 
 const needs_quotes = ascii_set(",\"\r\n")

@@ -57,12 +57,6 @@ pub fn parse_row(line: [u8], line_number: Int, edit tiles: List<Tile>) -> Int fa
   column
 }
 
-pub fn is_row(line: [u8]) -> Bool {
-  var tiles = List<Tile>()
-  _ = parse_row(line, 1, edit tiles) catch _ { return false }
-  true
-}
-
 // Does what `parse_row` does, for a row of nothing but short numbers with commas between them.
 // For any other, it adds no tiles and returns none.
 fn parse_simple_row(line: [u8], edit tiles: List<Tile>) -> Int? {

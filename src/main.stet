@@ -3,7 +3,7 @@ import cli
 import io
 import system
 import ./damaged { Damaged }
-import ./exception_list { is_list, write_list }
+import ./exception_list { has_header, is_list, max_header_size, write_list }
 import ./format
 import ./inspect
 import ./level { Level }
@@ -119,9 +119,8 @@ spec fn has_bytes(found: io.Stat?) -> Bool {
   found is some(stat) and stat.kind is :file and stat.size != 0
 }
 
-// In `pack --exceptions *.csv`, a level becomes the list's file. Only the first line counts, so
-// that a level with a slip further down is kept too.
-fn is_level(path: Path) -> Bool {
+// In `pack --exceptions *.csv`, a level becomes the list's file, and it may have any slip in it.
+fn must_keep(path: Path) -> Bool {
   // A file that has any bytes is given up just if it's an old list.
   claim never uses files except [files.read]
   claim every contents: List<u8> {
@@ -135,21 +134,28 @@ fn is_level(path: Path) -> Bool {
   stat = io.stat(path) else return false
   if stat.kind is not :file or stat.size == 0 { return false }
   var reader = io.reader(path)
-  reader.read_line() is some(line) and level_csv.is_row(line)
+  _ = reader.fill(max_header_size)
+  not has_header(reader.buffered())
+}
+
+// Saving to one of these adds to the stream, even if the shell has sent that to a file.
+fn is_output_stream(path: Path) -> Bool {
+  ["/dev/stdout", "/dev/stderr", "/dev/fd/1", "/dev/fd/2"].any(name => name == path.display())
 }
 
 fn check_list_file(path: Path) {
-  if is_level(path) {
-    fail Refused { message: "{path.display()} is a level, so it won't be replaced" }
+  if not is_output_stream(path) and must_keep(path) {
+    fail Refused { message: "{path.display()} isn't a list of exceptions, so it won't be replaced" }
   }
 }
 
 // `out` has to be saved first, or the two paths might lead to one file that isn't there yet.
 fn save_list(path: Path, out: Path, packed: [u8]) {
-  // Of these, only `io.save` can replace a file, and it's never given the pack or a level.
+  // Of these, only `io.save` can replace a file, and it's never given the pack or one to keep.
   claim never uses files except [files.read, io.save, io.save_new]
   claim before io.save(saved, _, _) {
-    io.is_same_file(saved, out) returned false and last is_level(saved) returned false
+    io.is_same_file(saved, out) returned false
+      and (is_output_stream(saved) or last must_keep(saved) returned false)
   }
 
   var list = List<u8>()
@@ -173,9 +179,12 @@ fn run_pack(files: [cli.File], variants: cli.File?, out: Path, list_file: Path?)
 
   check_output(out)
 
-  // Trouble with the list's file mustn't stop the pack. It will come up again in `save_list`.
+  // The pack is still saved if the list's file can't be read, or is the pack. Either will come up
+  // again in `save_list`. A hard link doesn't count as the pack, since it would keep the old one.
   if list_file is some(path) {
-    check_list_file(path) catch io.Error(_) {}
+    {
+      if not io.is_within(path, out) { check_list_file(path) }
+    } catch io.Error(_) {}
   }
 
   sets = if variants is some(file) { read_sets(file) } else { TileSets() }

@@ -44,6 +44,14 @@ expect_exit 2 "$PROGRAM" pack level.csv -o /dev/stdout --exceptions /dev/stdout
 cmp game.pack out
 "$PROGRAM" pack level.csv -o /dev/stdout --exceptions /dev/stdout 2> err | cmp game.pack -
 
+# It's added to whatever a stream's file holds, but any other descriptor's file would be replaced.
+echo 'a note' > log
+"$PROGRAM" pack level.csv -o /dev/null --exceptions /dev/stdout >> log 2>&1
+"$PROGRAM" pack level.csv -o /dev/null --exceptions /dev/stderr 2>> log
+expect_exit 1 "$PROGRAM" pack level.csv -o /dev/null --exceptions /dev/fd/3 3>> log
+expect_text log 'a note'
+[ "$(grep -c '^level,x,y,tile,expected$' log)" = 2 ]
+
 # A link doesn't lead the list over a level or the pack, even one that isn't there yet.
 ln -s level.csv to_level
 ln -s linked.pack to_pack
@@ -51,6 +59,15 @@ expect_exit 1 "$PROGRAM" pack level.csv -o game.pack --exceptions to_level
 cmp level.csv back/level.csv
 expect_exit 2 "$PROGRAM" pack level.csv -o linked.pack --exceptions to_pack
 cmp game.pack linked.pack
+expect_exit 2 "$PROGRAM" pack level.csv -o linked.pack --exceptions to_pack
+cmp game.pack linked.pack
+
+# A hard link would be left with the old pack, so it's refused before anything is saved.
+ln linked.pack twin.pack
+echo 5 > other.csv
+expect_exit 1 "$PROGRAM" pack other.csv -o linked.pack --exceptions twin.pack
+cmp game.pack linked.pack
+cmp game.pack twin.pack
 
 expect_exit 2 "$PROGRAM" pack level.csv -o kept.pack --exceptions nowhere/list.csv
 expect_text err 'no such file or folder'
