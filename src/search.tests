@@ -3,7 +3,9 @@ import ./level { Level }
 import ./level_csv
 import ./plain_search { PlainBest, plain_search }
 import ./samples { Doodle, levels_of, scribbles, unpack_all }
-import ./worlds { Style, paint_world }
+import ./worlds { Style, paint_caves, paint_world }
+import ./pack { Pack }
+import ./packer { unpack_level }
 
 const lakes: [u8] = embed "../examples/lakes.csv"
 const meadow: [u8] = embed "../examples/meadow.csv"
@@ -33,6 +35,27 @@ test "the search finds the terrain beneath the edges and corners" {
   expect Set.of(largest.map(entry => entry.key.0)).size == 3
   expect Set.of(largest.map(entry => entry.key.1)).size == 3
   expect largest.sum(entry => entry.value) * 100 >= levels.sum(level => level.tiles.size) * 99
+}
+
+// The search may miss, so these are the same games every time.
+test "caves pack within 5% of their true kinds' size, whatever their tiles' numbers" {
+  set_time_limit(120s)
+  (style, level_count) = (each(Style.sides, Style.corners), each(1, 3, 12))
+  var rng = random.new(u64(each(1..=10))), numbers = List.filled_by(200, tile => i32(tile))
+  var levels = paint_caves(style, level_count, edit rng)
+  rng.shuffle(edit numbers)
+  for edit level in levels {
+    for edit tile in level.tiles { tile = numbers[tile] }
+  }
+
+  survey = Survey.of(levels)
+  terrains = survey.palette.map(tile => u16((numbers.find(tile) else panic("it's there")) / 100))
+  packed = search(survey).packed
+  expect packed.size * 100 <= encode(survey, Grouping { kinds: terrains }).size * 105
+
+  pack = Pack.open(packed)
+  exceptions = pack.levels.sum(entry => unpack_level(pack, entry).exceptions)
+  if style is :sides { expect exceptions <= level_count }
 }
 
 test "plain grass doesn't swallow the shores of a few small levels" {

@@ -42,6 +42,35 @@ fn draw_terrain(edit rng: random.Rng) -> List<Int> {
   ground
 }
 
+// Floor and rock, with no oddities. The rock begins as noise, in some share of the cells.
+pub fn paint_caves(style: Style, level_count: Size, edit rng: random.Rng) -> List<Level> {
+  (rock_percent, smoothings) = (42 + rng.below(14), 3 + rng.below(4))
+  var looks = List<[Bool; 8]>()
+  List.filled_by(level_count, number => {
+    var ground = List.filled_by(width * height, _ => Int(rng.below(100) < rock_percent))
+    for _ in 0..smoothings { ground = smoothed(ground) }
+    tiles = List.filled_by(
+      ground.size,
+      at => i32(100 * ground[at] + edge_at(ground, at % width, at / width, style, edit looks)),
+    )
+
+    Level { name: "level{number}.csv", width, height, tiles }
+  })
+}
+
+// Each cell goes with most of the nine around it. It's all rock outside.
+fn smoothed(ground: [Int]) -> List<Int> {
+  List.filled_by(ground.size, at => {
+    var rock = 0
+    for place in 0..9 {
+      (x, y) = (at % width + place % 3 - 1, at / width + place / 3 - 1)
+      rock += if 0 <= x < width and 0 <= y < height { ground[y * width + x] } else { 1 }
+    }
+
+    Int(rock > 4)
+  })
+}
+
 // Edges are numbered as they first come up.
 fn edge_at(ground: [Int], x: Int, y: Int, style: Style, edit looks: List<[Bool; 8]>) -> Int {
   kind = ground[y * width + x]
