@@ -1,7 +1,9 @@
 # Notes
 
 ## Open questions
-None.
+- **May several kinds be merged at once, if the pack is smaller at the end?** They aren't, because
+  of rule 3. But in very ragged caves with 16 tiles, such as noise that's smoothed only once, no two
+  tiles of one terrain shrink the pack when they're merged. So those can't reach their true kinds.
 
 ## Rules that must always hold
 1. Every level comes back tile for tile, including its borders and deliberate oddities, whether or
@@ -46,6 +48,9 @@ None.
   a kind apart.
 - If two tiles tie for a rule, the lower number wins.
 - A merge that leaves the size in bytes the same isn't made. Only kinds that touch are tried.
+- Flawless caves that are smoothed a few times, with 16 or 47 tiles for each terrain, pack within 5%
+  of their true kinds' size, whatever their tiles' numbers. With 16, a game lists no more rows than
+  it has levels. README.md gives the search's limits.
 - The same levels and sets, in the same order, always give the same pack.
 - `pack` replaces its output only if that's a pack or is empty. It looks before it begins, and again
   just before it saves.

@@ -32,7 +32,7 @@ of the largest size takes up to about 1 GB.
 | Levels | Tiles | `xz -9e` of the CSV | Pack | Time to pack | Time to unpack a level |
 |-|-:|-:|-:|-:|-:|
 | The three in examples/ | 51 | 672 bytes | 355 bytes | 10 ms | 4 µs |
-| 100 generated ones, of 200 by 100 | 482 | 473,164 bytes | 448,508 bytes | 2.5 s | 60 µs |
+| 100 generated ones, of 200 by 100 | 482 | 473,164 bytes | 448,508 bytes | 0.8 s | 60 µs |
 
 Those times are from an x86-64 machine with four cores. Packing uses them all, and unpacking uses
 one. To time the second row yourself:
@@ -42,9 +42,24 @@ one. To time the second row yourself:
     stet build bench/game.stet -o tmp/game
     tmp/game tmp/load.pack
 
-Packing those levels takes about 210 MB. It's meant for hundreds of tiles: 5,000 that never repeat
-take a second and 100 MB, and 65,535 take 40 s and 1.2 GB. The search is greedy, so a rare tile may
-stay a kind of its own, and with only one small level it may miss the best grouping.
+Packing those levels takes about 250 MB. It's meant for hundreds of tiles: 5,000 that never repeat
+take a second and 100 MB, and 65,535 take 40 s and 1.2 GB.
+
+### Where the search goes wrong
+
+The search is greedy, and each merge has to shrink the pack by itself. So it can miss the terrain.
+The levels still come back, but the pack is larger, and the list of exceptions may name tiles that
+are correct.
+
+- A rare tile may stay a kind of its own, and one small level may be too little to go on.
+- A layer of a thousand scattered decorations may get no merges at all, and pack worse than with
+  `xz`.
+- Very ragged caves with 16 tiles for each terrain, such as a random walk digs, or noise that's
+  smoothed only once, can take up to four times the size of their true kinds.
+- Dungeons with thin walls can be several percent over. Where two terrains have edges and a third
+  has none, it now and then misses by more.
+- It wants the smallest pack, and not the true terrain. So it lists correct tiles where that packs
+  smaller, as in mazes: twelve flawless ones of 64 by 48 can list about 1,900.
 
 ## Finding your slips
 
@@ -176,6 +191,8 @@ Only tested:
 - The search makes the same pack as a plain one, which writes the whole pack for each merge that it
   tries.
 - The search finds the terrain under five styles of edges, and in a game of 400,000 cells.
+- About a hundred games of flawless caves, with 16 or 47 tiles for each terrain, pack within 5% of
+  their true kinds' size. Those with 16 list no more exceptions than they have levels.
 - A pack that's cut short or has a flipped bit is refused.
 - The five commands refuse an unusable pack with exit code 1, the same message and no output, and
   they accept a usable one.

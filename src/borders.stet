@@ -2,11 +2,13 @@
 import ./groups { GroupId, Groups, is_numbering }
 import ./joining { is_between }
 import ./pattern { Kind, Pattern, center, east, joined_pattern, neighbors, outside, sees, south }
+import ./seams { Repeats, find_repeats, is_seam }
 import ./survey { Survey, Window }
 
 pub data Border {
   side_by_side: Int = 0,  // pairs of cells in one row
   contacts: Int = 0,  // those, and pairs in one column
+  seams: Int = 0,  // the contacts that may be between two terrains
   first_contact: Int = Int.max_value(),  // ranks borders that have as many contacts
   groups: List<GroupId> = [],  // those of either kind that see the other. Some may have been pooled
   ends: ProofOnly<Pair>,
@@ -66,6 +68,7 @@ pub fn Borders.of(survey: Survey, numbers: [GroupId]) -> Borders {
   claim result.places.size == survey.palette.size
   claim every id, window in survey.windows { result.lists(numbers[id], window.tiles) }
 
+  repeats = find_repeats(survey)
   var borders = Borders { all: [], places: List.filled(survey.palette.size, Map<Kind, u32>()) }
   var border_with = List.filled(survey.palette.size, no_border)
   for tile, windows in survey.windows_of {
@@ -86,7 +89,7 @@ pub fn Borders.of(survey: Survey, numbers: [GroupId]) -> Borders {
 
       if windows.get(at + 16) is some(later) { numbers.prefetch(later.id) }
       prove not windows[..at].has(window)
-      borders.add_window(window, numbers[window.id], edit border_with)
+      borders.add_window(window, numbers[window.id], repeats, edit border_with)
     }
 
     borders.forget_places(u16(tile), edit border_with)
@@ -151,7 +154,13 @@ fn Borders.shrink(edit self) {
   for edit border in @all { border.groups.shrink_to_fit() }
 }
 
-inline fn Borders.add_window(edit self, window: Window, id: GroupId, edit border_with: [u32]) {
+inline fn Borders.add_window(
+  edit self,
+  window: Window,
+  id: GroupId,
+  repeats: [Repeats],
+  edit border_with: [u32],
+) {
   proved require @has_places(window.tiles[center], border_with),
     @lists_if(false, id, window.tiles),
     window.tiles[center] != outside
@@ -195,7 +204,7 @@ inline fn Borders.add_window(edit self, window: Window, id: GroupId, edit border
     other = window.tiles[place]
     if other == tile or other == outside { continue }
     if border_with[other] == no_border { border_with[other] = @open(tile, other) }
-    @add(copy border_with[other], window, id, place)
+    @add(copy border_with[other], window, id, place, repeats)
   }
 }
 
@@ -223,7 +232,14 @@ fn Borders.open(edit self, first: Kind, second: Kind) -> u32 {
 }
 
 // Adds a window that has the border's other kind at `place`.
-inline fn Borders.add(edit self, at: u32, window: Window, id: GroupId, place: Int) {
+inline fn Borders.add(
+  edit self,
+  at: u32,
+  window: Window,
+  id: GroupId,
+  place: Int,
+  repeats: [Repeats],
+) {
   claim identical(@places, old @places) and @all.size == old @all.size
   claim every a: Kind {
     every b: Kind {
@@ -237,6 +253,7 @@ inline fn Borders.add(edit self, at: u32, window: Window, id: GroupId, place: In
   if place == east { border.side_by_side += window.cells }
   if place == east or place == south {
     border.contacts += window.cells
+    if is_seam(window, place, repeats) { border.seams += window.cells }
 
     // Contacts are in the order of their first tiles, and then of where they first appear.
     order = (Int(window.tiles[center]) << 36) + 9 * Int(window.id) + place
@@ -476,6 +493,7 @@ fn Borders.hand_over(
   edit border = @all[kept]
   border.side_by_side += given.side_by_side
   border.contacts += given.contacts
+  border.seams += given.seams
   border.first_contact = min(border.first_contact, given.first_contact)
   sort_out(given.groups, other, into, groups, edit border.groups, edit moving)
 }

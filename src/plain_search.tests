@@ -28,8 +28,9 @@ pub fn PlainBest.offer(edit self, proposal: Grouping) -> Bool {
   true
 }
 
-// How often two tiles are side by side, or one above the other.
-data Contact { first: TileId, second: TileId, count: Int }
+// How often two tiles are side by side, or one above the other, and how often that's along a line
+// in which neither of them repeats.
+data Contact { first: TileId, second: TileId, count: Int = 0, seams: Int = 0 }
 
 // Kinds are named by one of their tiles, so that this still makes sense after other merges.
 data Merge { first: TileId, second: TileId }
@@ -48,12 +49,14 @@ data Round {
 
 // How a stage of the search ranks the merges. A run really costs about 3 bits, but overrating it
 // joins each edge to its terrain early. Holding the commonest tile back stops a backdrop that has
-// no edges of its own, as grass often hasn't, from swallowing its neighbors'.
-table Stage  | run_bits: F64 | holds_backdrop: Bool {
-  careful    | 3.0           | false
-  brisk      | 8.0           | false
-  eager      | 20.0          | false
-  foreground | 20.0          | true
+// no edges of its own, as grass often hasn't, from swallowing its neighbors'. Keeping to one side
+// of each seam stops two edges that face each other from being joined, as a cave's soon would be.
+table Stage  | run_bits: F64 | holds_backdrop: Bool | keeps_seams: Bool {
+  careful    | 3.0           | false                | false
+  brisk      | 8.0           | false                | false
+  eager      | 20.0          | false                | false
+  foreground | 20.0          | true                 | false
+  inland     | 20.0          | false                | true
 }
 
 // The order of the merges decides where they get stuck, so the search is made once for each plan.
@@ -64,9 +67,14 @@ const plans: List<List<Stage>> = [
   [:foreground, :careful, :eager],
 ]
 
+// This one is followed too if over a fifth, and under four fifths, of the contacts are seams.
+const inland_plan: List<Stage> = [:inland, :careful, :eager]
+
 pub fn plain_search(survey: Survey) -> PlainBest {
   contacts = find_contacts(survey)
-  outcomes = parallel.map(plans, plan => follow_plan(plan, survey, contacts))
+  (seams, count) = count_between(contacts, (first, second) => first != second)
+  chosen = if seams * 5 > count and seams * 5 < count * 4 { plans + [inland_plan] } else { plans }
+  outcomes = parallel.map(chosen, plan => follow_plan(plan, survey, contacts))
   outcomes.min_by(best => best.packed.size) else panic("there's at least one plan")
 }
 
@@ -91,6 +99,13 @@ fn run_round(
   var merges = likely_merges(round, contacts).filter(merge => not refused.has(round.attempt(merge)))
   if stage.holds_backdrop and commonest_tile(best.survey) is some(backdrop) {
     merges.retain(merge => not round.involves(merge, backdrop))
+  }
+
+  if stage.keeps_seams {
+    merges.retain(merge => {
+      (seams, count) = count_between(contacts, (first, second) => round.joins(merge, first, second))
+      seams < count - seams
+    })
   }
 
   gains = parallel.map(merges, merge => round.gain(merge))
@@ -118,18 +133,44 @@ fn commonest_tile(survey: Survey) -> TileId? {
 }
 
 fn find_contacts(survey: Survey) -> List<Contact> {
-  var counts = Map<(TileId, TileId), Int>()
+  repeating = find_repeating(survey)
+  var contacts = Map<(TileId, TileId), Contact>()
   for windows in survey.windows_of {
     for window in windows {
-      for other in [window.tiles[east], window.tiles[south]] {
-        if other != outside {
-          counts.get_or_insert((window.tiles[center], other), 0) += window.cells
+      for place in [east, south] {
+        (first, second) = (window.tiles[center], window.tiles[place])
+        if second == outside { continue }
+        edit contact = contacts.get_or_insert((first, second), Contact { first, second })
+        contact.count += window.cells
+        if not repeating.has((first, place)) and not repeating.has((second, place)) {
+          contact.seams += window.cells
         }
       }
     }
   }
 
-  counts.map(((first, second), count) => Contact { first, second, count })
+  contacts.values()
+}
+
+// Each tile and side, where at least one of its cells in eight has the same tile on that side.
+fn find_repeating(survey: Survey) -> Set<(TileId, Int)> {
+  var repeating = Set<(TileId, Int)>()
+  for tile, windows in survey.windows_of {
+    for place in [east, south] {
+      alike = windows.filter(window => window.tiles[place] == tile).sum(window => window.cells)
+      if alike >= windows.sum(window => window.cells).ceil_div(8) {
+        repeating.add((u16(tile), place))
+      }
+    }
+  }
+
+  repeating
+}
+
+// Returns how many seams and contacts some pairs of tiles have.
+fn count_between(contacts: [Contact], is_wanted: fn(TileId, TileId) -> Bool) -> (Int, Int) {
+  wanted = contacts.filter(contact => is_wanted(contact.first, contact.second))
+  (wanted.sum(contact => contact.seams), wanted.sum(contact => contact.count))
 }
 
 fn likely_merges(round: Round, contacts: [Contact]) -> List<Merge> {
@@ -179,6 +220,12 @@ fn combine_alike(windows: [Window], grouping: Grouping) -> List<Window> {
 
 fn Round.involves(self, merge: Merge, tile: TileId) -> Bool {
   [merge.first, merge.second].any(member => @grouping.kind_of(member) == @grouping.kind_of(tile))
+}
+
+fn Round.joins(self, merge: Merge, first: TileId, second: TileId) -> Bool {
+  @grouping.kind_of(first) != @grouping.kind_of(second)
+    and @involves(merge, first)
+    and @involves(merge, second)
 }
 
 fn Round.attempt(self, merge: Merge) -> Attempt {

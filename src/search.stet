@@ -10,6 +10,7 @@ import ./marks { have_one_survey, is_start }
 import ./pattern { Kind }
 import ./places { Places }
 import ./prices { Cost, RunPrices }
+import ./seams { are_telling }
 import ./sizes { is_pack_size, pack_has_one_size }
 import ./survey { Survey, TileId }
 import ./trial { Trial }
@@ -22,12 +23,14 @@ data Attempt { merge: Merge, tile_count: Int }
 
 // How a stage of the search ranks the merges. A run really costs about 3 bits, but overrating it
 // joins each edge to its terrain early. Holding the commonest tile back stops a backdrop that has
-// no edges of its own, as grass often hasn't, from swallowing its neighbors'.
-table Stage  | run_bits: F64 | holds_backdrop: Bool {
-  careful    | 3.0           | false
-  brisk      | 8.0           | false
-  eager      | 20.0          | false
-  foreground | 20.0          | true
+// no edges of its own, as grass often hasn't, from swallowing its neighbors'. Keeping to one side
+// of each seam stops two edges that face each other from being joined, as a cave's soon would be.
+table Stage  | run_bits: F64 | holds_backdrop: Bool | keeps_seams: Bool {
+  careful    | 3.0           | false                | false
+  brisk      | 8.0           | false                | false
+  eager      | 20.0          | false                | false
+  foreground | 20.0          | true                 | false
+  inland     | 20.0          | false                | true
 }
 
 // The order of the merges decides where they get stuck, so the search is made once for each plan.
@@ -37,6 +40,9 @@ const plans: List<List<Stage>> = [
   [:eager],
   [:foreground, :careful, :eager],
 ]
+
+// This one is followed too if the seams are telling. It loses a tie with any of the others.
+const inland_plan: List<Stage> = [:inland, :careful, :eager]
 
 pub data Found { grouping: Grouping, packed: List<u8> }
 
@@ -71,13 +77,18 @@ fn follow_plans(survey: Survey) -> List<Best> {
   prove is_pack_size(survey, ledger.grouping.kinds, first_size) and is_start(ledger.view(), survey)
   spec apart = ledger.grouping.kinds
   backdrop = census.standings.kinds.find_max_by(kind => kind.usual.cells).map(tile => u16(tile))
-  var searches = parallel.filled_by(plans.size - 1, _ => Search.new(census, ledger))
+
+  // The inland plan is often the slowest, so it's begun first, in case there aren't enough cores.
+  seams = census.borders.all.sum(border => border.seams)
+  extra = Int(are_telling(seams, census.borders.all.sum(border => border.contacts)))
+  chosen = List.filled(extra, inland_plan) + plans
+  var searches = parallel.filled_by(chosen.size - 1, _ => Search.new(census, ledger))
   searches.push(Search.new(census, ledger))
   prove every search in searches {
     not search.is_census_behind and search.is_in(places) and search.best.ledger.size == first_size
   }
 
-  searches.parallel_each((at, edit search) => search.follow(plans[at], places, backdrop))
+  searches.parallel_each((at, edit search) => search.follow(chosen[at], places, backdrop))
   prove every search in searches {
     search.is_in(places) and search.best.ledger.size <= first_size
   }
@@ -86,7 +97,7 @@ fn follow_plans(survey: Survey) -> List<Best> {
     is_no_larger(survey, apart, first_size, search.best.ledger.size)
   }
 
-  searches.map(search => search.best)
+  searches[extra..].map(search => search.best) + searches[..extra].map(search => search.best)
 }
 
 // Whether a size is at most that of the pack with every tile in a kind of its own.
@@ -165,7 +176,7 @@ fn Search.follow(edit self, plan: [Stage], places: Places, backdrop: TileId?) {
 
     @refused.clear()
     held_back = if stage.holds_backdrop { backdrop } else { none }
-    while @run_round(places, stage.run_bits, held_back) {}
+    while @run_round(places, stage, held_back) {}
   }
 }
 
@@ -192,18 +203,19 @@ fn Round.gain(self, first: Kind, second: Kind, cost: Cost) -> F64 {
 }
 
 // Returns whether any merge was made.
-fn Search.run_round(edit self, places: Places, run_bits: F64, held_back: TileId?) -> Bool {
+fn Search.run_round(edit self, places: Places, stage: Stage, held_back: TileId?) -> Bool {
   proved require not @is_census_behind, @is_in(places)
   claim not @is_census_behind and @is_in(places) and @best.ledger.size <= old @best.ledger.size
 
   // Kinds are only merged once the ledger has found that the complete pack shrinks.
   claim before Census.merge(_, _) { last Search.offer returned true }
 
-  var round = Round.new(@census, run_bits)
+  var round = Round.new(@census, stage.run_bits)
   merges = @likely_merges().filter(merge => {
     (first, second) = @kinds_of(merge)
     is_held = held_back is some(tile) and [first, second].has(@census.standings.kind_of[tile])
-    not is_held and not @refused.has(@attempt(merge))
+    crosses_seam = stage.keeps_seams and @is_mostly_seam(first, second)
+    not is_held and not crosses_seam and not @refused.has(@attempt(merge))
   })
 
   // Most merges are never weighed, since a ceiling on their gain leaves them under the bar.
@@ -344,6 +356,11 @@ fn sharpen_all(census: Census, round: Round, edit candidates: [Candidate], last:
 
 fn Search.kinds_of(self, merge: Merge) -> (Kind, Kind) {
   (@census.standings.kind_of[merge.first], @census.standings.kind_of[merge.second])
+}
+
+fn Search.is_mostly_seam(self, first: Kind, second: Kind) -> Bool {
+  border = @census.borders.all[@census.borders.find(first, second)]
+  2 * border.seams >= border.contacts
 }
 
 fn Search.attempt(self, merge: Merge) -> Attempt {

@@ -116,6 +116,12 @@ test "the search makes the plain search's pack of painted worlds" {
   check_same_as_plain(paint_world(each(Style.all), 2, 4))
 }
 
+test "the search makes the plain search's pack of caves" {
+  set_time_limit(120s)
+  var rng = random.new(1)
+  check_same_as_plain(paint_caves(each(Style.sides, Style.corners), 2, edit rng))
+}
+
 test "the search makes the plain search's pack of the examples" {
   check_same_as_plain([lakes, meadow, ruins].map(text => level_csv.parse("a", text)))
 }
