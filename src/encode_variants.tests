@@ -1,4 +1,4 @@
-// What variants add to a game of twelve levels of 64 by 48.
+// What variants add to a game's pack.
 import random
 import ./packer { pack_levels }
 import ./samples { unpack_all }
@@ -105,4 +105,67 @@ test "one level may mix all three" {
   packed = pack_levels([level], sets)
   expect unpack_all(packed) == [level]
   expect 8 * (packed.size - pack_levels(sets.plain_levels([level])).size) <= 4200 + 1600 + 200
+}
+
+table Ground | cell_bits: F64 {
+  even       | 2.1
+  lopsided   | 0.8
+  textured   | 0.1
+}
+
+// The most bits that NOTES.md lets one set add to the plain levels' pack.
+fn allowed_bits(ground: Ground, levels: [Level], sets: TileSets) -> F64 {
+  ground.cell_bits
+    * F64(levels.sum(level => level.tiles.count(tile => sets.number_of(tile) is not none)))
+}
+
+fn check_limit(ground: Ground, levels: [Level], line: Str) {
+  sets = sets_file.parse(line)
+  added = pack_levels(levels, sets).size - pack_levels(sets.plain_levels(levels)).size
+  expect F64(8 * added) <= allowed_bits(ground, levels, sets)
+}
+
+// Grass, with one small patch in each level.
+fn patches(
+  level_count: Size,
+  sides: (Int, Int),
+  patch_tile: fn(Int, Int, Int) -> Int,
+) -> List<Level> {
+  List.filled_by(level_count, number => {
+    tiles = List.filled_by(width * height, at => {
+      (x, y) = (at % width, at / width)
+      is_patch = 0 <= x - number % 12 < sides.0 and 0 <= y - number % 7 < sides.1
+      i32(if is_patch { patch_tile(number, x, y) } else { 1 })
+    })
+
+    Level { name: "level{number}.csv", width, height, tiles }
+  })
+}
+
+test "small patches of a large texture keep to the limit" {
+  tiles = List.filled_by(64, at => "{46 + 32 * (at / 8) + at % 8}").join(",")
+  levels =
+    patches(12, (16, 16), (number, x, y) => 46 + 32 * ((y + number) % 8) + (x + 3 * number) % 8)
+  check_limit(:textured, levels, "repeat 8x8 {tiles}")
+}
+
+test "small patches of a checkerboard keep to the limit, in a hundred levels" {
+  levels = patches(100, (8, 6), (number, x, y) => Floor.checkers.tile(x + number, y))
+  check_limit(:textured, levels, Floor.checkers.line())
+}
+
+test "small patches of four tiles keep to the limit, in a hundred levels" {
+  var rng = random.new(1)
+  ground = each(Ground.even, Ground.lopsided)
+  levels = patches(100, (10, 10), (_, _, _) => {
+    if ground is :even {
+      46 + rng.below(4)
+    } else if rng.below(10) == 0 {
+      [46, 48, 49][rng.below(3)]
+    } else {
+      47
+    }
+  })
+
+  check_limit(ground, levels, "random 46,47,48,49")
 }
