@@ -169,3 +169,61 @@ test "small patches of four tiles keep to the limit, in a hundred levels" {
 
   check_limit(ground, levels, "random 46,47,48,49")
 }
+
+// Gives the set's cells their tiles, in reading order through the whole game. For `lopsided`, just
+// one cell in ten may differ, and those are spread evenly, bunched or anywhere.
+fn draw_picks(ground: Ground, cells: Size, edit rng: random.Rng) -> List<Int> {
+  if ground is :even { return List.filled_by(cells, _ => rng.below(4)) }
+  var picks = List.filled(cells, 0)
+  step = 1 + rng.below(10)
+  for miss in 0..cells / 10 { picks[miss * step] = 1 + rng.below(3) }
+  if rng.below(2) == 0 { rng.shuffle(edit picks) }
+  picks
+}
+
+test "any number of levels, with few cells or many, keep to the limit" (ground: Ground, seed: u64) {
+  set_time_limit(120s)
+  var rng = random.new(seed)
+  (across, down) = if ground is :textured { (2 + rng.below(7), 1 + rng.below(8)) } else { (4, 1) }
+  (lowest, span) = if rng.below(2) == 0 { (0, 1001) } else { (-(1 << 31), 1 << 32) }
+  var listed = List<i32>()
+  while listed.size <= across * down { listed.push_unique(i32(lowest + rng.below(span))) }
+  grass = listed.pop() else panic("there's one to spare")
+
+  // Some levels are all of the set, and the rest have none of it.
+  (most_cells, rarity) = (1 << rng.below(10), 1 + rng.below(3))
+  var levels = List.filled_by(1 + rng.below(1 << rng.below(8)), number => {
+    (columns, rows) = (1 + rng.below(most_cells.isqrt()), 1 + rng.below(most_cells.isqrt()))
+    tile = if rng.below(rarity) == 0 { listed[0] } else { grass }
+    Level {
+      name: "{number}",
+      width: columns,
+      height: rows,
+      tiles: List.filled(columns * rows, tile),
+    }
+  })
+
+  var picks =
+    draw_picks(ground, levels.sum(level => level.tiles.count(tile => tile != grass)), edit rng)
+  for edit level in levels {
+    if level.tiles[0] == grass { continue }
+    (left, top) = (rng.below(across), rng.below(down))
+    for at, edit tile in level.tiles {
+      (column, row) = ((left + at % level.width) % across, (top + at / level.width) % down)
+      tile = listed[
+        if ground is :textured {
+          row * across + column
+        } else {
+          picks.pop() else panic("each cell has one")
+        }
+      ]
+    }
+  }
+
+  tiles = listed.map(tile => "{tile}").join(",")
+  check_limit(
+    ground,
+    levels,
+    if ground is :textured { "repeat {across}x{down} {tiles}" } else { "random {tiles}" },
+  )
+}
