@@ -69,10 +69,14 @@
   read gives exit 2.
 - The kinds, rules and exceptions are those of the *plain* levels, in which each tile of a set is
   replaced by the set's lowest, even if no level uses that one.
-- With thousands of cells in a set, each adds to the plain levels' pack at most 2.1 bits for four
-  tiles that are picked evenly, 0.8 if nine cells in ten have the same one, and 0.1 for an unbroken
-  texture, wherever it begins in each level. A broken texture costs at most 0.1 bits a cell more
-  than its tiles would as a `random` set.
+- With any number of levels, a set adds to the plain levels' pack at most the sum of these:
+  - For each of its cells, 2.1 bits if they have four tiles that are picked evenly, 0.8 if at least
+    nine in ten have the same one of four, and 0.1 for an unbroken texture, wherever it begins in
+    each level. A broken texture takes at most 0.1 bits a cell more than its tiles would as a
+    `random` set, in the same order.
+  - For each level in the pack, 3 bytes.
+  - For listing it, 3 bytes, and 3 more for each tile that it lists. That's if all the sets' tiles
+    are from 0 to 1,000. Otherwise a tile may take 9.
 - A pack holds all of its sets, used or not. `variants` prints them in the file's order, with their
   tiles as listed. Broken variants make a pack damaged.
 - `info` counts the real tiles under their kinds, and a level's bytes include its variants. A

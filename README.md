@@ -113,7 +113,10 @@ needs the file. Every level comes back tile for tile, even if it doesn't fit wha
 | An unbroken texture | 0 |
 | A texture that's broken everywhere | as for `random` |
 
-Each set also takes up to about 3 bytes in each level where it varies, and a few to list its tiles.
+However many levels there are, the first three take at most 2.1, 0.8 and 0.1 bits a cell, plus up to
+3 bytes for each level. Listing a set takes up to 3 bytes, and 3 more for each of its tiles, or 9
+more if any set has a tile outside 0 to 1,000. Consecutive tiles take under half a byte each.
+
 Give bench/levels.py `--variants`, and its 100 levels get four grasses, a checkerboard and a
 sets.txt. They pack to 690,015 bytes with that file and 986,138 without, where `xz -9e` needs
 833,156. Each then unpacks in 150 µs. The slowest that was tried, a jumble of 256 broken textures,
@@ -185,8 +188,8 @@ Only tested:
 - Packs follow FORMAT.md: a plain reader that's written from it gets the same levels, and counting
   their cells afresh gives the same rules. A pack that was written earlier still opens.
 - A pack gives back its sets as they were listed, and doesn't open if its variants break the format.
-- Variants add no more bits than NOTES.md allows, in twelve levels with 4,800 cells of a set, and in
-  one level that mixes three sets. With fewer cells, or more levels, they can add more.
+- Variants add no more than the limit above, in games of up to 128 levels with one set, and in one
+  level that mixes three.
 - Packing always ends, and never panics.
 - The search makes the same pack as a plain one, which writes the whole pack for each merge that it
   tries.

@@ -115,8 +115,10 @@ table Ground | cell_bits: F64 {
 
 // The most bits that NOTES.md lets one set add to the plain levels' pack.
 fn allowed_bits(ground: Ground, levels: [Level], sets: TileSets) -> F64 {
-  ground.cell_bits
-    * F64(levels.sum(level => level.tiles.count(tile => sets.number_of(tile) is not none)))
+  cells = levels.sum(level => level.tiles.count(tile => sets.number_of(tile) is not none))
+  listed = sets.all[0].tiles
+  tile_bytes = if listed.all(tile => 0 <= tile <= 1000) { 3 } else { 9 }
+  ground.cell_bits * F64(cells) + F64(8 * (3 * levels.size + 3 + tile_bytes * listed.size))
 }
 
 fn check_limit(ground: Ground, levels: [Level], line: Str) {
