@@ -52,6 +52,9 @@ The levels still come back, but the pack is larger, and the list of exceptions m
 are correct.
 
 - A rare tile may stay a kind of its own, and one small level may be too little to go on.
+- Flawless caves that are smoothed a few times, with 16 or 47 tiles for each terrain, pack within 5%
+  of their true kinds' size, whatever their tiles' numbers. With 16, a game lists no more exceptions
+  than it has levels. But one small level may miss the 5%, as some of 40 by 30 do.
 - A layer of a thousand scattered decorations may get no merges at all, and pack worse than with
   `xz`.
 - Very ragged caves with 16 tiles for each terrain, such as a random walk digs, or noise that's
@@ -73,7 +76,8 @@ wrong edge. `exceptions` prints them as CSV, for a spreadsheet. For examples/, t
 `x` and `y` count from 0 at the top left. `tile` is the cell's real tile, and `expected` is the one
 that the rules give there, which for a set of variants is its lowest. Levels are in the pack's
 order, and cells in reading order. A name with a comma, a double quote, a CR or an LF goes in double
-quotes, and its own are doubled. To get a fresh list whenever you pack:
+quotes, and its own are doubled. Otherwise it's listed as it is, even if it begins with `=`, `+`, `-`
+or `@`. To get a fresh list whenever you pack:
 
     tmp/unpaint pack examples/*.csv -o tmp/game.pack --exceptions tmp/odd.csv
 
@@ -95,8 +99,9 @@ a file, with a set on each line:
     repeat 2x2 146,147,147,146
 
 `random` tiles appear in any order. `repeat WxH` lists a texture's tiles row by row. It may begin at
-a different place in each level, and any cell may break it. A set lists up to 64 tiles, a file has
-up to 256 sets, and no tile is in two. With that file, this level takes 386 bytes in place of 700:
+a different place in each level, and any cell may break it. A set has at least two different tiles
+and lists at most 64. Only a texture may list one twice, and it lists just W times H. A file has up
+to 256 sets, and no tile is in two. With the file above, this level takes 386 bytes in place of 700:
 
     tmp/unpaint pack examples/variants/courts.csv --variants examples/variants/sets.txt \
       -o tmp/courts.pack
@@ -109,13 +114,14 @@ needs the file. Every level comes back tile for tile, even if it doesn't fit wha
 | A set's cells | Bits that each adds to the plain levels' pack |
 |-|-:|
 | Four tiles, picked evenly | 2 |
-| Four tiles, where nine cells in ten have the same one | 0.7 |
+| Four tiles, where at least nine cells in ten have the same one | 0.7 |
 | An unbroken texture | 0 |
 | A texture that's broken everywhere | as for `random` |
 
 However many levels there are, the first three take at most 2.1, 0.8 and 0.1 bits a cell, plus up to
 3 bytes for each level. Listing a set takes up to 3 bytes, and 3 more for each of its tiles, or 9
-more if any set has a tile outside 0 to 1,000. Consecutive tiles take under half a byte each.
+more if any set has a tile outside 0 to 1,000. Consecutive tiles take under half a byte each. A
+broken texture takes at most 0.1 bits a cell more than a `random` set of its tiles in that order.
 
 Give bench/levels.py `--variants`, and its 100 levels get four grasses, a checkerboard and a
 sets.txt. They pack to 690,015 bytes with that file and 986,138 without, where `xz -9e` needs
@@ -155,7 +161,7 @@ Proved:
 - **Sets.** The plain levels have each set's lowest tile in place of its others, and no other
   change. The terrain, rules and exceptions come from the plain levels alone, so swapping a tile for
   another of its set changes none of them. With no sets, nothing is added to the pack. A set is
-  accepted just if it keeps the rules for sets in NOTES.md.
+  accepted just if it keeps the rules for sets above.
 - **Exceptions.** A level's list has a row for each exception that the pack stores for it, in order.
   Each row has that cell's place, its real tile, and the tile that the rules give it, or the lowest
   of that one's set. That every level's rows are printed, and that `info` prints the same count, is
@@ -195,7 +201,8 @@ Only tested:
   tries.
 - The search finds the terrain under five styles of edges, and in a game of 400,000 cells.
 - About a hundred games of flawless caves, with 16 or 47 tiles for each terrain, pack within 5% of
-  their true kinds' size. Those with 16 list no more exceptions than they have levels.
+  their true kinds' size, though one small level may miss that, as some of 40 by 30 do. Those with
+  16 list no more exceptions than they have levels.
 - A pack that's cut short or has a flipped bit is refused.
 - The five commands refuse an unusable pack with exit code 1, the same message and no output, and
   they accept a usable one.

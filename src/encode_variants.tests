@@ -113,7 +113,7 @@ table Ground | cell_bits: F64 {
   textured   | 0.1
 }
 
-// The most bits that NOTES.md lets one set add to the plain levels' pack.
+// The most bits that README.md lets one set add to the plain levels' pack.
 fn allowed_bits(ground: Ground, levels: [Level], sets: TileSets) -> F64 {
   cells = levels.sum(level => level.tiles.count(tile => sets.number_of(tile) is not none))
   listed = sets.all[0].tiles
