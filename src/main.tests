@@ -33,6 +33,52 @@ test "levels are packed, and come back under their names" with scenarios {
   })
 }
 
+test "a level is known by its file's name alone, however it was spelled" with scenarios {
+  void = "\u{feff}-1,-1,-1,-1,\r\n-1, -1,\t-1,-1,\r\n-1,-1,-1,-1\r\n\r\n"
+  with_tool(() => {
+    write_file("maps/void.csv", void)
+    result = run_command("pack maps/void.csv -o g.pack --exceptions ./g.pack")
+    expect result.exit_code == 2 and result.stdout == ""
+    expect result.stderr.ends_with("the list of exceptions would replace the pack itself\n")
+
+    // The pack was saved all the same.
+    expect run_command("info g.pack") == CommandResult {
+      stdout: """
+        kind  cells  tiles  commonest
+           0     12      1  -1
+
+        level     size  exceptions  bytes
+        void.csv   4x3           0      1
+
+        """,
+    }
+
+    expect run_command("terrain g.pack maps/void.csv")
+      == refusal("the pack has no level named maps/void.csv")
+    expect run_command("unpack g.pack -o maps")
+      == refusal("void.csv is already there, and only --force replaces it")
+    expect read_file("maps/void.csv") == void
+  })
+}
+
+test "packing that's refused makes or changes no file" with scenarios {
+  (arguments, message) = each(
+    ("-o a.csv b.csv", "a.csv isn't a pack, so it won't be replaced"),
+    ("east/a.csv west/a.csv -o g.pack", "two levels are named a.csv"),
+    ("uneven.csv -o g.pack", "uneven.csv: line 2: expected 3 tiles, but found 2"),
+  )
+  with_tool(() => {
+    write_file("a.csv", "1,2\n3,4\n")
+    write_file("b.csv", "5,6\n")
+    write_file("east/a.csv", "1,2\n")
+    write_file("west/a.csv", "3,4\n")
+    write_file("uneven.csv", "1,2,3\n4,5\n")
+    before = files_and_folders()
+    expect run_command("pack {arguments}") == refusal(message)
+    expect files_and_folders() == before
+  })
+}
+
 test "bad levels are refused, and nothing is written" with scenarios {
   with_tool(() => {
     write_file("maps/hall.csv", "1,2\n3\n")

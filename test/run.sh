@@ -38,6 +38,11 @@ cp game.pack late.csv
 cmp level.csv late.csv
 
 # The list may go to standard output, unless the pack does.
+row=5,5,5,5,5,5,5,5,5,5,5,5
+printf '%s\n' $row $row 5,5,5,5,5,5,5,9,5,5,5,5 $row $row $row > field.csv
+expect_exit 0 "$PROGRAM" pack field.csv -o field.pack --exceptions /dev/stdout
+printf 'level,x,y,tile,expected\nfield.csv,7,2,9,5\n' | cmp out -
+expect_text err 'packed 72 cells into 28 bytes'
 expect_exit 0 "$PROGRAM" pack level.csv -o /dev/null --exceptions /dev/stdout
 "$PROGRAM" exceptions game.pack | cmp out -
 expect_exit 2 "$PROGRAM" pack level.csv -o /dev/stdout --exceptions /dev/stdout
