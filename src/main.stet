@@ -1,4 +1,6 @@
 // The command line. Only this module touches files.
+part outputs
+
 import cli
 import io
 import system
@@ -52,9 +54,6 @@ Unpacking is cli.Cli { out as "-o --out FOLDER", force as "-f --force" }
 // Something is wrong with a level, a pack or what was asked for.
 type Refused { message: Text }
 
-// The list of exceptions can't be written, since its file is the pack.
-type ListIsPack {}
-
 fn read_levels(files: [cli.File]) -> List<Level> {
   claim if succeeds {
     every at, level in result {
@@ -87,66 +86,10 @@ fn read_sets(file: cli.File) -> TileSets {
   }
 }
 
-// In `pack -o *.csv`, a level becomes the output, and it isn't even among the inputs.
-fn may_replace(path: Path) -> Bool {
-  stat = io.stat(path) else return true
-  if stat.kind is not :file or stat.size == 0 { return true }
-  io.open(path).read_exact(0, format.magic.size) is some(start) and format.has_magic(start)
-}
-
-fn check_output(out: Path) {
-  if not may_replace(out) {
-    fail Refused { message: "{out.display()} isn't a pack, so it won't be replaced" }
-  }
-}
-
-// Returns false if something already has that name.
-fn save_if_free(path: Path, contents: [u8]) -> Bool {
-  io.save_new(path, contents) catch io.Error { reason: :exists, .. } { return false }
-  true
-}
-
-// A level may have been saved there since the packing began.
 fn save_pack(out: Path, packed: [u8]) {
   proved require Pack.open(packed) returns pack and is_usable(pack)
 
-  if not io.exists(out) and save_if_free(out, packed) { return }
-  check_output(out)
-  io.save(out, packed)
-}
-
-spec fn has_bytes(found: io.Stat?) -> Bool {
-  found is some(stat) and stat.kind is :file and stat.size != 0
-}
-
-// In `pack --exceptions *.csv`, a level becomes the list's file, and it may have any slip in it.
-fn must_keep(path: Path) -> Bool {
-  // A file that has any bytes is given up just if it's an old list.
-  claim never uses files except [files.read]
-  claim every contents: List<u8> {
-    if succeeds and io.holds(path.display(), contents) {
-      any io.stat(seen) returned found {
-        seen == path and result == (has_bytes(found) and not is_list(contents))
-      }
-    }
-  }
-
-  stat = io.stat(path) else return false
-  if stat.kind is not :file or stat.size == 0 { return false }
-  var reader = io.reader(path)
-  _ = reader.fill(max_header_size)
-  not has_header(reader.buffered())
-}
-
-// Saving to one of these adds to the stream, even if the shell has sent that to a file.
-fn is_output_stream(path: Path) -> Bool {
-  ["/dev/stdout", "/dev/stderr", "/dev/fd/1", "/dev/fd/2"].any(name => name == path.display())
-}
-
-fn check_list_file(path: Path) {
-  if not is_output_stream(path) and must_keep(path) {
-    fail Refused { message: "{path.display()} isn't a list of exceptions, so it won't be replaced" }
-  }
+  save_output(:pack, out, packed)
 }
 
 // `out` has to be saved first, or the two paths might lead to one file that isn't there yet.
@@ -155,15 +98,12 @@ fn save_list(path: Path, out: Path, packed: [u8]) {
   claim never uses files except [files.read, io.save, io.save_new]
   claim before io.save(saved, _, _) {
     io.is_same_file(saved, out) returned false
-      and (is_output_stream(saved) or last must_keep(saved) returned false)
+      and (is_output_stream(saved) or last may_replace(Output.list(out), saved) returned true)
   }
 
   var list = List<u8>()
   write_list(open_usable(packed), line => list.extend(line))
-  if not io.exists(path) and save_if_free(path, list) { return }
-  if io.is_same_file(path, out) { fail ListIsPack {} }
-  check_list_file(path)
-  io.save(path, list)
+  save_output(:list(out), path, list)
 }
 
 fn run_pack(files: [cli.File], variants: cli.File?, out: Path, list_file: Path?) {
@@ -177,15 +117,8 @@ fn run_pack(files: [cli.File], variants: cli.File?, out: Path, list_file: Path?)
   claim if succeeds and list_file is not none { save_list returned _ }
   claim if list_file is none { save_list never called }
 
-  check_output(out)
-
-  // The pack is still saved if the list's file can't be read, or is the pack. Either will come up
-  // again in `save_list`. A hard link doesn't count as the pack, since it would keep the old one.
-  if list_file is some(path) {
-    {
-      if not io.is_within(path, out) { check_list_file(path) }
-    } catch io.Error(_) {}
-  }
+  check_output(:pack, out)
+  if list_file is some(path) { check_list_early(path, out) }
 
   sets = if variants is some(file) { read_sets(file) } else { TileSets() }
   levels = read_levels(files)
