@@ -1,5 +1,6 @@
-// The search as it was before it was tuned, to check the real one against. It learns the rules
-// afresh for every estimate, and writes the whole pack for every merge that it tries.
+// A slow model of the search, which has to make the same merges as the real one. It learns the
+// rules afresh for every estimate, and writes the whole pack for every merge that it tries. It has
+// its own plans and its own rules for seams, so a change to the real ones has to be made here too.
 import parallel
 import ./encode { count_runs, encode }
 import ./plain_estimate { Prices, estimate_bits }
@@ -67,7 +68,8 @@ const plans: List<List<Stage>> = [
   [:foreground, :careful, :eager],
 ]
 
-// This one is followed too if over a fifth, and under four fifths, of the contacts are seams.
+// This one is followed too if over a fifth, and under four fifths, of the contacts are seams. The
+// earlier plan wins a tie.
 const inland_plan: List<Stage> = [:inland, :careful, :eager]
 
 pub fn plain_search(survey: Survey) -> PlainBest {

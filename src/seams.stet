@@ -2,6 +2,7 @@
 // a row, its terrain runs on past both of its sides, so whatever is beside it has that terrain too.
 // The same goes for a column. Any other two tiles that touch may be edges that face each other,
 // which is a *seam*.
+import ./borders { Border }
 import ./pattern { center, east, south }
 import ./survey { Survey, Window }
 
@@ -33,7 +34,13 @@ pub inline fn is_seam(window: Window, place: Int, repeats: [Repeats]) -> Bool {
   not if place == east { own.across | other.across } else { own.down | other.down }
 }
 
+// Whether two kinds with this border are likely to be in different terrains.
+pub fn is_mostly_seam(border: Border) -> Bool { 2 * border.seams >= border.contacts }
+
 // Where each terrain has its own edges, from a third to two thirds of the contacts between
 // different tiles are seams. Far fewer means that a backdrop runs up to most edges, and far more
 // that hardly any tile repeats. The seams say little about the terrain then.
-pub fn are_telling(seams: Int, contacts: Int) -> Bool { contacts < 5 * seams < 4 * contacts }
+pub fn are_telling(borders: [Border]) -> Bool {
+  (seams, contacts) = (borders.sum(border => border.seams), borders.sum(border => border.contacts))
+  contacts < 5 * seams < 4 * contacts
+}

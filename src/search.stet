@@ -10,7 +10,7 @@ import ./marks { have_one_survey, is_start }
 import ./pattern { Kind }
 import ./places { Places }
 import ./prices { Cost, RunPrices }
-import ./seams { are_telling }
+import ./seams { are_telling, is_mostly_seam }
 import ./sizes { is_pack_size, pack_has_one_size }
 import ./survey { Survey, TileId }
 import ./trial { Trial }
@@ -34,15 +34,15 @@ table Stage  | run_bits: F64 | holds_backdrop: Bool | keeps_seams: Bool {
 }
 
 // The order of the merges decides where they get stuck, so the search is made once for each plan.
-const plans: List<List<Stage>> = [
-  [:careful, :eager],
-  [:brisk, :eager],
-  [:eager],
-  [:foreground, :careful, :eager],
-]
-
-// This one is followed too if the seams are telling. It loses a tie with any of the others.
-const inland_plan: List<Stage> = [:inland, :careful, :eager]
+// The smallest pack wins, and then the lowest rank. The plans are begun from the top, so the one
+// that's often the slowest is there, in case there aren't enough cores.
+table Plan   | rank: Int | needs_seams: Bool | stages: List<Stage> {
+  inland     | 5         | true              | [:inland, :careful, :eager]
+  careful    | 1         | false             | [:careful, :eager]
+  brisk      | 2         | false             | [:brisk, :eager]
+  eager      | 3         | false             | [:eager]
+  foreground | 4         | false             | [:foreground, :careful, :eager]
+}
 
 pub data Found { grouping: Grouping, packed: List<u8> }
 
@@ -50,18 +50,17 @@ pub fn search(survey: Survey) -> Found {
   proved require survey.is_sound()
   claim is_within_first_size(survey, result.packed.size)
 
-  best =
-    follow_plans(survey).min_by(plan => plan.ledger.size) else panic("there's at least one plan")
+  best = follow_plans(survey)
   packed = encode(survey, best.ledger.grouping)
   if packed.size != best.ledger.size { panic("the pack isn't the size that the search worked out") }
   Found { grouping: best.grouping, packed }
 }
 
-fn follow_plans(survey: Survey) -> List<Best> {
+// Returns what the winning plan found.
+fn follow_plans(survey: Survey) -> Best {
   proved require survey.is_sound()
-  claim every best in result {
-    identical(best.ledger.places.survey, survey) and is_within_first_size(survey, best.ledger.size)
-  }
+  claim identical(result.ledger.places.survey, survey)
+    and is_within_first_size(survey, result.ledger.size)
 
   numbers = number_windows(survey)
   (census, (places, ledger)) = parallel.both_complete(
@@ -78,17 +77,16 @@ fn follow_plans(survey: Survey) -> List<Best> {
   spec apart = ledger.grouping.kinds
   backdrop = census.standings.kinds.find_max_by(kind => kind.usual.cells).map(tile => u16(tile))
 
-  // The inland plan is often the slowest, so it's begun first, in case there aren't enough cores.
-  seams = census.borders.all.sum(border => border.seams)
-  extra = Int(are_telling(seams, census.borders.all.sum(border => border.contacts)))
-  chosen = List.filled(extra, inland_plan) + plans
-  var searches = parallel.filled_by(chosen.size - 1, _ => Search.new(census, ledger))
+  plans = Plan.all.filter(plan => not plan.needs_seams or are_telling(census.borders.all))
+
+  // Each search needs its own census and ledger. They're large, so the last takes the originals.
+  var searches = parallel.filled_by(plans.size - 1, _ => Search.new(census, ledger))
   searches.push(Search.new(census, ledger))
   prove every search in searches {
     not search.is_census_behind and search.is_in(places) and search.best.ledger.size == first_size
   }
 
-  searches.parallel_each((at, edit search) => search.follow(chosen[at], places, backdrop))
+  searches.parallel_each((at, edit search) => search.follow(plans[at].stages, places, backdrop))
   prove every search in searches {
     search.is_in(places) and search.best.ledger.size <= first_size
   }
@@ -97,7 +95,9 @@ fn follow_plans(survey: Survey) -> List<Best> {
     is_no_larger(survey, apart, first_size, search.best.ledger.size)
   }
 
-  searches[extra..].map(search => search.best) + searches[..extra].map(search => search.best)
+  scores = List.filled_by(plans.size, at => (searches[at].best.ledger.size, plans[at].rank))
+  winner = scores.find_min_by(score => score) else panic("there's at least one plan")
+  searches[winner].best
 }
 
 // Whether a size is at most that of the pack with every tile in a kind of its own.
@@ -165,11 +165,11 @@ fn Search.new(take census: Census, take ledger: Ledger) -> Search {
   }
 }
 
-fn Search.follow(edit self, plan: [Stage], places: Places, backdrop: TileId?) {
+fn Search.follow(edit self, stages: [Stage], places: Places, backdrop: TileId?) {
   proved require not @is_census_behind, @is_in(places)
   claim @is_in(places) and @best.ledger.size <= old @best.ledger.size
 
-  for stage in plan {
+  for stage in stages {
     invariant not @is_census_behind
       and @is_in(places)
       and @best.ledger.size <= old @best.ledger.size
@@ -214,7 +214,8 @@ fn Search.run_round(edit self, places: Places, stage: Stage, held_back: TileId?)
   merges = @likely_merges().filter(merge => {
     (first, second) = @kinds_of(merge)
     is_held = held_back is some(tile) and [first, second].has(@census.standings.kind_of[tile])
-    crosses_seam = stage.keeps_seams and @is_mostly_seam(first, second)
+    crosses_seam =
+      stage.keeps_seams and is_mostly_seam(@census.borders.all[@census.borders.find(first, second)])
     not is_held and not crosses_seam and not @refused.has(@attempt(merge))
   })
 
@@ -356,11 +357,6 @@ fn sharpen_all(census: Census, round: Round, edit candidates: [Candidate], last:
 
 fn Search.kinds_of(self, merge: Merge) -> (Kind, Kind) {
   (@census.standings.kind_of[merge.first], @census.standings.kind_of[merge.second])
-}
-
-fn Search.is_mostly_seam(self, first: Kind, second: Kind) -> Bool {
-  border = @census.borders.all[@census.borders.find(first, second)]
-  2 * border.seams >= border.contacts
 }
 
 fn Search.attempt(self, merge: Merge) -> Attempt {
