@@ -1,5 +1,6 @@
 // Lists where a pack's exceptions are.
-import ./exceptions { read_exception_cells }
+import ./codes { data_of }
+import ./exceptions { Progress }
 import ./level { Tile }
 import ./level_csv { byte_order_mark }
 import ./meaning { exceptions_of, is_valid, nth_exception, ruled_tiles, tiles_of }
@@ -12,32 +13,48 @@ const header = "level,x,y,tile,expected"
 // `tile` is the cell's real tile, and `expected` is the plain one that the rules give it.
 data Row { x: u32, y: u32, tile: Tile, expected: Tile }
 
+// Whether it's the row of a level's exception with this number.
+spec fn Row.is_nth(self, pack: Pack, entry: Entry, n: Int) -> Bool {
+  cell = @y * entry.width + @x
+  @x < entry.width
+    and @y < entry.height
+    and cell == nth_exception(pack, exceptions_of(pack, entry), n).cell
+    and tiles_of(pack, entry).get(cell) == @tile
+    and ruled_tiles(pack, entry).get(cell) is some(ruled)
+    and pack.variants.sets.is_plain_of(@expected, ruled)
+}
+
 // Has a row for each exception that's stored. Comparing the level with what the rules paint would
 // miss some, since one in a hand-made pack may name the very tile that its rule does.
 fn rows_of(pack: Pack, entry: Entry) -> List<Row> {
   claim succeeds == is_valid(pack, entry)
   claim if succeeds { result.size == unpack_level(pack, entry).exceptions }
   claim if succeeds {
-    every n, row in result {
-      cell = row.y * entry.width + row.x
-      row.x < entry.width
-        and row.y < entry.height
-        and cell == nth_exception(pack, exceptions_of(pack, entry), n).cell
-        and row.tile == tiles_of(pack, entry)[cell]
-        and pack.variants.sets.is_plain_of(row.expected, ruled_tiles(pack, entry)[cell])
-    }
+    every n, row in result { row.is_nth(pack, entry, n) }
   }
 
   level = unpack_level(pack, entry).level
   var ruled = List.filled(entry.width * entry.height, i32(0))
   var spare = List.filled(spare_size(entry.width), u16(0))
   var reader = paint_by_rules(pack, entry, edit ruled, edit spare)
-  read_exception_cells(pack, edit reader, ruled.size).map(cell => Row {
-    x: u32(cell % entry.width),
-    y: u32(cell / entry.width),
-    tile: level.tiles[cell],
-    expected: pack.variants.sets.plain_tile(ruled[cell]),
-  })
+  spec list = exceptions_of(pack, entry)
+  var progress = Progress.start(pack, edit reader, ruled.size), rows = List<Row>()
+  rows.reserve(progress.left)
+  while progress.left > 0 {
+    invariant data_of(reader) == pack.body and progress.is_at(reader.position, pack, list)
+    invariant rows.size == list.count - progress.left
+    invariant every n, row in rows { row.is_nth(pack, entry, n) }
+
+    (cell, _) = progress.read_next(pack, proof_only(list), edit reader)
+    rows.push(Row {
+      x: u32(cell % entry.width),
+      y: u32(cell / entry.width),
+      tile: level.tiles[cell],
+      expected: pack.variants.sets.plain_tile(ruled[cell]),
+    })
+  }
+
+  rows
 }
 
 // Passes the list to `add` as CSV, a line at a time.

@@ -19,7 +19,63 @@ import ./rule_table { read_tile }
 // One load has the bits of two exceptions of this size.
 const short_bits = 28
 
-data Progress { left: Number, next: Number }  // `next` is the cell after the last exception
+// How far a level's exceptions have been read.
+pub type Progress {
+  cells: Number,
+  gap_order: Order,
+  pub readonly left: Number,
+  next: Number,  // the cell after the last exception
+}
+
+// Reads how many exceptions there are, in a level of so many cells.
+pub inline fn Progress.start(pack: Pack, edit reader: Reader, cells: Number) -> Progress
+    fails Damaged {
+  proved require data_of(reader) == pack.body
+  spec list = exceptions_at(pack, old reader.position, cells)
+  claim data_of(reader) == pack.body
+  claim succeeds == has_code_at(pack.body, old reader.position, 0)
+  claim if succeeds {
+    result.left == list.count and result.is_at(reader.position, pack, list)
+  }
+
+  count = read_number(edit reader)
+  Progress { cells, gap_order: format.exception_gap_order(cells, count), left: count, next: 0 }
+}
+
+// Returns the next exception's cell and tile.
+pub inline fn Progress.read_next(
+  edit self,
+  pack: Pack,
+  list: ProofOnly<Exceptions>,
+  edit reader: Reader,
+) -> (Size, Tile) fails Damaged {
+  require @left > 0
+  proved require data_of(reader) == pack.body, @is_at(reader.position, pack, list)
+  spec exception = nth_exception(pack, list, list.count - old @left)
+  claim data_of(reader) == pack.body
+  claim if succeeds {
+    @left == old @left - 1
+      and @is_at(reader.position, pack, list)
+      and result.0 == exception.cell
+      and result.0 < list.cells
+      and pack.palette.get(exception.index) == result.1
+  } else {
+    not has_exceptions(pack, list, list.count)
+  }
+
+  proof next_exception(pack, list, list.count - @left)
+  at = @next + read_number(edit reader, @gap_order)
+  if at >= @cells { fail :malformed }
+  tile = read_tile(edit reader, pack.palette)
+  @pass(at)
+  (at, tile)
+}
+
+inline fn Progress.pass(edit self, cell: Size) {
+  require @left > 0, cell < @cells
+
+  (@left, @next) = (@left - 1, cell + 1)
+}
 
 // Returns how many there were. `reader` is over the pack's body.
 pub simd fn place_exceptions(pack: Pack, edit reader: Reader, edit tiles: [Tile]) -> Int
@@ -35,9 +91,8 @@ pub simd fn place_exceptions(pack: Pack, edit reader: Reader, edit tiles: [Tile]
       and reader.position == nth_exception(pack, list, list.count - 1).end
   }
 
-  count = read_number(edit reader)
-  gap_order = format.exception_gap_order(tiles.size, count)
-  var progress = Progress { left: count, next: 0 }
+  var progress = Progress.start(pack, edit reader, tiles.size)
+  count = progress.left
   while progress.left > 0 {
     invariant data_of(reader) == pack.body
     invariant progress.is_at(reader.position, pack, list)
@@ -48,37 +103,31 @@ pub simd fn place_exceptions(pack: Pack, edit reader: Reader, edit tiles: [Tile]
       proof_only(list),
       proof_only(old tiles),
       reader.position,
-      gap_order,
       edit progress,
       edit tiles,
     )
     reader.skip(end - reader.position) catch _ { fail :malformed }
     if progress.left == 0 { break }
 
-    proof next_exception(pack, list, list.count - progress.left)
-    at = progress.next + read_number(edit reader, gap_order)
-    if at >= tiles.size { fail :malformed }
-    tiles[at] = read_tile(edit reader, pack.palette)
-    progress = Progress { left: progress.left - 1, next: at + 1 }
+    (at, tile) = progress.read_next(pack, proof_only(list), edit reader)
+    tiles[at] = tile
   }
 
   count
 }
 
-// Stops before a long exception, or near the end of them or of the pack. Returns the bit it's at.
+// Does the work of `read_next` faster, for two exceptions at a time. It stops before a long one, or
+// near the end of them or of the pack, and returns the bit that it's at.
 inline fn place_short(
   pack: Pack,
   list: ProofOnly<Exceptions>,
   ruled: ProofOnly<List<Tile>>,
   start: Int,
-  gap_order: Order,
   edit progress: Progress,
   edit tiles: [Tile],
 ) -> Int fails Damaged {
   require start >= 0, tiles.size <= max_side * max_side
-  proved require list.gap_order == gap_order,
-    list.cells == tiles.size,
-    progress.is_at(start, pack, list)
+  proved require list.cells == tiles.size, progress.is_at(start, pack, list)
   proved require tiles == with_exceptions(ruled, pack, list, list.count - progress.left)
   claim progress.left <= old progress.left
   claim if succeeds {
@@ -89,7 +138,7 @@ inline fn place_short(
     not has_exceptions(pack, list, list.count)
   }
 
-  (body, palette) = (pack.body, pack.palette[..])
+  (body, palette, gap_order) = (pack.body, pack.palette[..], progress.gap_order)
   tile_bits = index_bits(palette.size)
   fewest_bits = 1 + gap_order + tile_bits
   var position = start
@@ -119,7 +168,7 @@ inline fn place_short(
 
       if at >= tiles.size or index >= palette.size { fail :malformed }
       tiles[at] = palette[index]
-      progress = Progress { left: progress.left - 1, next: at + 1 }
+      progress.pass(at)
       word >>= size
       position += size
     }
@@ -138,49 +187,10 @@ pub fn skip_exceptions(pack: Pack, edit reader: Reader, cells: Number) fails Dam
     reader.position == nth_exception(pack, list, list.count - 1).end
   }
 
-  count = read_number(edit reader)
-  gap_order = format.exception_gap_order(cells, count)
-  var progress = Progress { left: count, next: 0 }
+  var progress = Progress.start(pack, edit reader, cells)
   while progress.left > 0 {
-    invariant data_of(reader) == pack.body
-    invariant progress.is_at(reader.position, pack, list)
+    invariant data_of(reader) == pack.body and progress.is_at(reader.position, pack, list)
 
-    proof next_exception(pack, list, list.count - progress.left)
-    at = progress.next + read_number(edit reader, gap_order)
-    if at >= cells { fail :malformed }
-    _ = read_tile(edit reader, pack.palette)
-    progress = Progress { left: progress.left - 1, next: at + 1 }
+    _ = progress.read_next(pack, proof_only(list), edit reader)
   }
-}
-
-// Returns the cells that are exceptions, in a level of so many.
-pub fn read_exception_cells(pack: Pack, edit reader: Reader, cells: Number) -> List<Size>
-    fails Damaged {
-  proved require data_of(reader) == pack.body
-  spec list = exceptions_at(pack, old reader.position, cells)
-  claim succeeds
-    == (has_code_at(pack.body, old reader.position, 0) and has_exceptions(pack, list, list.count))
-  claim if succeeds {
-    result.size == list.count
-      and every n, cell in result { cell < cells and cell == nth_exception(pack, list, n).cell }
-  }
-
-  count = read_number(edit reader)
-  gap_order = format.exception_gap_order(cells, count)
-  var found = List<Size>(), progress = Progress { left: count, next: 0 }
-  while progress.left > 0 {
-    invariant data_of(reader) == pack.body
-    invariant progress.is_at(reader.position, pack, list)
-    invariant found.size == list.count - progress.left
-    invariant every n, cell in found { cell < cells and cell == nth_exception(pack, list, n).cell }
-
-    proof next_exception(pack, list, list.count - progress.left)
-    at = progress.next + read_number(edit reader, gap_order)
-    if at >= cells { fail :malformed }
-    _ = read_tile(edit reader, pack.palette)
-    found.push(at)
-    progress = Progress { left: progress.left - 1, next: at + 1 }
-  }
-
-  found
 }

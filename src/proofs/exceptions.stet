@@ -2,9 +2,11 @@
 part of exceptions
 
 // Whether just the exceptions before this bit have been read, and they follow the format.
-spec fn Progress.is_at(self, position: Int, pack: Pack, list: Exceptions) -> Bool {
+pub spec fn Progress.is_at(self, position: Int, pack: Pack, list: Exceptions) -> Bool {
   last = nth_exception(pack, list, list.count - @left - 1)
-  @left <= list.count
+  @cells == list.cells
+    and @gap_order == list.gap_order
+    and @left <= list.count
     and has_exceptions(pack, list, list.count - @left)
     and last.end == position
     and position <= 8 * pack.body.size
