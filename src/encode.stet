@@ -128,15 +128,14 @@ fn learn_kinds(survey: Survey, grouping: Grouping) -> List<LearnedKind> {
 }
 
 fn learn_kind(survey: Survey, grouping: Grouping, kind: Kind, tiles: [TileId]) -> LearnedKind {
+  proved require are_members(tiles, grouping.kinds, kind)
   spec view = view_of(survey, grouping.kinds)
   claim result.kind == kind
-  claim if survey.is_sound() and view.is_sound() and are_members(tiles, grouping.kinds, kind) {
-    result.is_of(survey, grouping)
-  }
+  claim if survey.is_sound() and view.is_sound() { result.is_of(survey, grouping) }
 
   uses = uses_of(tiles, survey.windows_of, grouping)
   rules = learn(uses)
-  proof if survey.is_sound() and view.is_sound() and are_members(tiles, grouping.kinds, kind) {
+  proof if survey.is_sound() and view.is_sound() {
     uses_have_votes(survey, grouping, kind, tiles, uses)
     rules_are_views(rules, uses, view, kind)
     runs_are_views(survey, grouping, kind, tiles, uses)

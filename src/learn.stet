@@ -64,21 +64,6 @@ pub fn KindRules.tile_for(self, sighting: Sighting) -> TileId {
   @exact.get(sighting.pattern) else @by_shape[sighting.shape]
 }
 
-spec fn times_seen(sightings: [Sighting], shape: Int) -> Int {
-  claim result >= 0
-
-  sightings.sum(sighting => if sighting.shape == shape { Int(sighting.cells) } else { 0 })
-}
-
-// Whether no other tile of the kind is seen more often with this shape.
-spec fn is_commonest(tile: TileId, kind: [Uses], shape: Int) -> Bool {
-  any winner in kind {
-    winner.tile == tile and every rival in kind {
-      times_seen(rival.sightings, shape) <= times_seen(winner.sightings, shape)
-    }
-  }
-}
-
 // Where a tile's cells are counted.
 pub spec type Situation = anywhere | shape(Int) | pattern(Pattern)
 
@@ -151,19 +136,17 @@ pub spec fn is_usual(tile: TileId, kind: [Uses]) -> Bool {
 // `kind` has the uses of each of the kind's tiles.
 pub fn learn(kind: [Uses]) -> KindRules {
   require kind.size > 0
-  claim every shape in 0..shape_count { is_commonest(result.by_shape[shape], kind, shape) }
-  claim if is_rising(kind) { result.follow_votes(kind) }
-  claim if is_rising(kind) { is_usual(result.usual, kind) }
+  proved require is_rising(kind)
+  claim result.follow_votes(kind)
+  claim is_usual(result.usual, kind)
   claim every shape, tile in result.by_shape {
-    if is_rising(kind) and votes(kind, :shape(shape), tile) == 0 { tile == result.usual }
+    if votes(kind, :shape(shape), tile) == 0 { tile == result.usual }
   }
 
   var usual = Leader { tile: kind[0].tile, cells: 0 }, misses = 0
   for at, uses in kind {
-    invariant any member in kind { member.tile == usual.tile }
-    invariant if is_rising(kind) {
-      is_ahead(usual, kind[..at], :anywhere) and (usual.cells > 0 or usual.tile == kind[0].tile)
-    }
+    invariant is_ahead(usual, kind[..at], :anywhere)
+      and (usual.cells > 0 or usual.tile == kind[0].tile)
 
     cells = uses.sightings.sum(sighting => sighting.cells)
     prove cells == cells_in(uses.sightings, :anywhere)
@@ -201,26 +184,14 @@ pub fn learn(kind: [Uses]) -> KindRules {
   KindRules { usual: usual.tile, by_shape, exact, misses }
 }
 
-// Either the leader has been seen at least as often as any other tile, or no tile has this shape.
-spec fn leads(leader: Leader, kind: [Uses], shape: Int, usual: TileId) -> Bool {
-  (every rival in kind { times_seen(rival.sightings, shape) <= leader.cells })
-    and ((leader.tile == usual and leader.cells == 0) or any winner in kind {
-      winner.tile == leader.tile and times_seen(winner.sightings, shape) == leader.cells
-    })
-}
-
 fn shape_leaders(kind: [Uses], usual: TileId) -> [Leader; shape_count] {
-  claim every shape in 0..shape_count { leads(result[shape], kind, shape, usual) }
+  proved require is_rising(kind)
   claim every leader in result { leader.cells > 0 or leader.tile == usual }
-  claim if is_rising(kind) {
-    every shape in 0..shape_count { is_ahead(result[shape], kind, :shape(shape)) }
-  }
+  claim every shape in 0..shape_count { is_ahead(result[shape], kind, :shape(shape)) }
 
   var leaders = [Leader { tile: usual, cells: 0 }; shape_count]
   for at, uses in kind {
-    invariant if is_rising(kind) {
-      every shape in 0..shape_count { is_ahead(leaders[shape], kind[..at], :shape(shape)) }
-    }
+    invariant every shape in 0..shape_count { is_ahead(leaders[shape], kind[..at], :shape(shape)) }
 
     counts = count_shapes(uses.sightings)
     for shape in 0..shape_count { leaders[shape].challenge(uses.tile, counts[shape]) }
@@ -230,7 +201,6 @@ fn shape_leaders(kind: [Uses], usual: TileId) -> [Leader; shape_count] {
 }
 
 fn count_shapes(sightings: [Sighting]) -> [Int; shape_count] {
-  claim every shape in 0..shape_count { result[shape] == times_seen(sightings, shape) }
   claim every shape in 0..shape_count { result[shape] == cells_in(sightings, :shape(shape)) }
 
   var counts = [0; shape_count]
@@ -242,15 +212,12 @@ fn count_shapes(sightings: [Sighting]) -> [Int; shape_count] {
 // For each pattern that may be worth an exact rule, returns the commonest tile other than the one
 // that its shape gives, and how many more cells have that tile than have the shape's.
 fn exact_gains(kind: [Uses], by_shape: [TileId; shape_count]) -> Map<Pattern, Leader> {
-  claim if is_rising(kind) {
-    every pattern: Pattern {
-      is_best_rival(result.get(pattern)?.tile, kind, by_shape, pattern)
-    }
+  proved require is_rising(kind)
+  claim every pattern: Pattern {
+    is_best_rival(result.get(pattern)?.tile, kind, by_shape, pattern)
   }
 
-  claim if is_rising(kind) {
-    every pattern, rival in result { rival.cells == gain(kind, by_shape, pattern, rival.tile) }
-  }
+  claim every pattern, rival in result { rival.cells == gain(kind, by_shape, pattern, rival.tile) }
 
   var is_contested = [false; shape_count]
   var rivals = find_rivals(kind, by_shape, edit is_contested)
@@ -289,20 +256,17 @@ fn find_rivals(
   by_shape: [TileId; shape_count],
   edit is_contested: [Bool; shape_count],
 ) -> Map<Pattern, Leader> {
+  proved require is_rising(kind)
   claim every pattern, _ in result { is_contested[shape_of(pattern)] }
-  claim if is_rising(kind) {
-    every pattern: Pattern {
-      is_counted_rival(result.get(pattern), kind, by_shape, pattern)
-    }
+  claim every pattern: Pattern {
+    is_counted_rival(result.get(pattern), kind, by_shape, pattern)
   }
 
   var rivals = Map<Pattern, Leader>()
   for at, uses in kind {
     invariant every pattern, _ in rivals { is_contested[shape_of(pattern)] }
-    invariant if is_rising(kind) {
-      every pattern: Pattern {
-        is_counted_rival(rivals.get(pattern), kind[..at], by_shape, pattern)
-      }
+    invariant every pattern: Pattern {
+      is_counted_rival(rivals.get(pattern), kind[..at], by_shape, pattern)
     }
 
     spec before = rivals
@@ -322,7 +286,7 @@ fn find_rivals(
       is_contested[shape_of(pattern)] = true
     }
 
-    proof if is_rising(kind) { next_votes(kind, at) }
+    proof next_votes(kind, at)
   }
 
   rivals
