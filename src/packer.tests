@@ -58,7 +58,22 @@ test "each rule names the commonest tile, in painted worlds" {
   check_pack(pack_levels(levels), levels)
 }
 
-// Someone who forges a pack can mend its checksum, so the reader has to check everything else.
+// Someone who forges a pack can mend its checksum, so the reader has to check everything else. This
+// flips each bit in turn, and whatever is accepted has to unpack as the format says.
+fn check_forgeries(packed: [u8], is_accepted: fn([u8]) -> Bool) {
+  var accepted = 0
+  for bit in 0..8 * (packed.size - 4) {
+    var contents = copy packed[..packed.size - 4]
+    contents[bit / 8] ^= u8(1) << (bit % 8)
+    forged = with_checksum(contents)
+    if not is_accepted(forged) { continue }
+    expect unpack_all(forged) == read_plainly(forged).levels.map(found => found.level)
+    accepted += 1
+  }
+
+  expect accepted > 0
+}
+
 test "a forged pack is refused, or unpacks as the format says" {
   set_time_limit(120s)
   shores = [i32(-9), 20, -9].repeat(6) + [i32(5), 30, 5].repeat(3) + [i32(5), 31, 20]
@@ -67,17 +82,10 @@ test "a forged pack is refused, or unpacks as the format says" {
     Level { name: "b", width: 2, height: 2, tiles: [5, 20, 30, -9] },
   ]
   packed = encode(Survey.of(levels), grouping_of([0, 1, 2, 2, 2, 0], 5))
-  var accepted = 0
-  for bit in 32..8 * (packed.size - 4) {
-    var contents = copy packed[..packed.size - 4]
-    contents[bit / 8] ^= u8(1) << (bit % 8)
-    forged = with_checksum(contents)
-    unpacked = unpack_all(forged) catch _ { continue }
-    expect unpacked == read_plainly(forged).levels.map(found => found.level)
-    accepted += 1
-  }
-
-  expect accepted > 0
+  check_forgeries(packed, forged => {
+    _ = unpack_all(forged) catch _ { return false }
+    true
+  })
 }
 
 test "levels come back, though their variants don't fit their sets" (seed: u64) {
@@ -114,15 +122,8 @@ test "a forged pack with sets is refused by the check, or unpacks as the format 
     Level { name: "d", width: 9, height: 3, tiles: [i32(8), 7].repeat(13) + [i32(7)] },
   ]
   packed = pack_levels(levels, sets_file.parse("random 3,0,1,2\nrepeat 2x2 7,8,8,7\nrandom 20,21"))
-  var accepted = 0
-  for bit in 0..8 * (packed.size - 4) {
-    var contents = copy packed[..packed.size - 4]
-    contents[bit / 8] ^= u8(1) << (bit % 8)
-    forged = with_checksum(contents)
-    _ = open_usable(forged) catch _ { continue }
-    expect unpack_all(forged) == read_plainly(forged).levels.map(found => found.level)
-    accepted += 1
-  }
-
-  expect accepted > 0
+  check_forgeries(packed, forged => {
+    _ = open_usable(forged) catch _ { return false }
+    true
+  })
 }
