@@ -3,7 +3,8 @@
 # those of packs that were written with just the two true kinds.
 import os
 import random
-import subprocess
+
+from program import run
 
 WIDTH, HEIGHT = 64, 48
 HEADER = "level,x,y,tile,expected\n"
@@ -15,12 +16,6 @@ TRUE_SIZES = {
     47: [4330, 4312, 4384, 4438, 4263, 4285, 4392, 4332, 4358, 4270,
          4314, 4369, 4397, 4403, 4373, 4226, 4268, 4348, 4276, 4432],
 }
-
-
-def run(*arguments):
-    result = subprocess.run([os.environ["PROGRAM"], *arguments], capture_output=True, text=True)
-    assert result.returncode == 0, result.stderr
-    return result.stdout
 
 
 def threes(items):
@@ -93,4 +88,4 @@ levels = paint(5, 3, 16)
 levels[1][10][10] = 7
 with open("odd.csv", "wb") as file:
     file.write(b"\xef\xbb\xbflevel,x,y,tile,expected\r\nl00.csv,2,5,11,15\r\n")
-assert pack(levels)[1] == run("exceptions", "g.pack") == HEADER + "l01.csv,10,10,7,15\n"
+assert pack(levels)[1] == run("exceptions", "g.pack").stdout == HEADER + "l01.csv,10,10,7,15\n"

@@ -1,15 +1,8 @@
 #!/usr/bin/env python3
 # Lists the exceptions of the widest, tallest and largest level that the command takes.
-import os
-import subprocess
+from program import run
 
 MAX_SIDE = 1 << 24
-
-
-def run(*arguments):
-    result = subprocess.run([os.environ["PROGRAM"], *arguments], capture_output=True, text=True)
-    assert result.returncode == 0, result.stderr
-    return result.stdout
 
 
 # The level is all 2, but for an 8 in every thousandth cell, up to the very last.
@@ -27,8 +20,8 @@ def check(width, height):
     wanted = "level,x,y,tile,expected\n" + "".join(rows)
     with open("odd.csv", newline="") as file:
         assert file.read() == wanted, "the saved list is wrong"
-    assert run("exceptions", "game.pack") == wanted, "the printed list is wrong"
-    assert run("info", "game.pack").split()[-2] == str(len(slips))
+    assert run("exceptions", "game.pack").stdout == wanted, "the printed list is wrong"
+    assert run("info", "game.pack").stdout.split()[-2] == str(len(slips))
 
 
 with open("sets.txt", "w") as file:

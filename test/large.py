@@ -2,22 +2,19 @@
 # Packs a whole game's levels, and the widest, tallest and largest level that the command takes.
 import os
 import random
-import subprocess
+
+from program import run
 
 WIDTH, HEIGHT, TERRAINS = 200, 100, 8
 MAX_SIDE = 1 << 24
-
-
-def run(*arguments):
-    return subprocess.run([os.environ["PROGRAM"], *arguments], capture_output=True, text=True)
 
 
 def round_trip(levels):
     for name, text in levels.items():
         with open(name, "w") as file:
             file.write(text)
-    for result in run("pack", *levels, "-o", "game.pack"), run("unpack", "game.pack", "-o", "back"):
-        assert result.returncode == 0, result.stderr
+    run("pack", *levels, "-o", "game.pack")
+    run("unpack", "game.pack", "-o", "back")
     for name, text in levels.items():
         with open(f"back/{name}") as file:
             assert file.read() == text, f"{name} didn't come back"
@@ -70,16 +67,16 @@ assert sum(map(pairs.get, largest)) > 0.999 * sum(pairs.values())
 round_trip({"wide.csv": "1," * (MAX_SIDE - 1) + "2\n", "tall.csv": "1\n" * (MAX_SIDE - 1) + "3\n"})
 with open("tall.csv", "a") as file:
     file.write("1\n")
-result = run("pack", "tall.csv", "-o", "game.pack")
-assert result.returncode == 1 and "wide or high" in result.stderr, result.stderr
+result = run("pack", "tall.csv", "-o", "game.pack", exit_code=1)
+assert "wide or high" in result.stderr, result.stderr
 
 # One cell too many is refused, and the pack stays as it was.
 with open("game.pack", "rb") as file:
     old_pack = file.read()
 with open("over.csv", "w") as file:
     file.write(("1," * 8064 + "1\n") * 8321)
-result = run("pack", "over.csv", "-o", "game.pack")
-assert (result.returncode, result.stdout) == (1, ""), result.stderr
+result = run("pack", "over.csv", "-o", "game.pack", exit_code=1)
+assert result.stdout == "", result.stdout
 assert "the level over.csv has too many cells" in result.stderr, result.stderr
 with open("game.pack", "rb") as file:
     assert file.read() == old_pack
@@ -91,7 +88,6 @@ with open("mod.pack", "wb") as file:
     file.write(bytes.fromhex("544d553119381c41602b045e61096c616b652e6373760f00003f00006b00"))
     file.write(bytes.fromhex("0100000e000010052a332b"))
 result = run("info", "mod.pack")
-assert result.returncode == 0, result.stderr
 assert result.stdout == (
     "kind     cells  tiles  commonest\n"
     "   0  67108864      1  5\n"

@@ -57,15 +57,18 @@ expect_exit 1 "$PROGRAM" pack level.csv -o /dev/null --exceptions /dev/fd/3 3>> 
 expect_text log 'a note'
 [ "$(grep -c '^level,x,y,tile,expected$' log)" = 2 ]
 
-# A link doesn't lead the list over a level or the pack, even one that isn't there yet.
+# A link doesn't lead the list over a level.
 ln -s level.csv to_level
-ln -s linked.pack to_pack
 expect_exit 1 "$PROGRAM" pack level.csv -o game.pack --exceptions to_level
 cmp level.csv back/level.csv
-expect_exit 2 "$PROGRAM" pack level.csv -o linked.pack --exceptions to_pack
-cmp game.pack linked.pack
-expect_exit 2 "$PROGRAM" pack level.csv -o linked.pack --exceptions to_pack
-cmp game.pack linked.pack
+
+# Nor over the pack. The first time, the link leads nowhere until the pack is saved. The second
+# time, it leads to the old pack, which mustn't be refused as if it were another one.
+ln -s linked.pack to_pack
+for _ in first second; do
+  expect_exit 2 "$PROGRAM" pack level.csv -o linked.pack --exceptions to_pack
+  cmp game.pack linked.pack
+done
 
 # A hard link would be left with the old pack, so it's refused before anything is saved.
 ln linked.pack twin.pack

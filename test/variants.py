@@ -2,15 +2,10 @@
 # Packs the widest, tallest and largest level that the command takes, with every cell in a set.
 import os
 import random
-import subprocess
+
+from program import run
 
 MAX_SIDE = 1 << 24
-
-
-def run(*arguments):
-    result = subprocess.run([os.environ["PROGRAM"], *arguments], capture_output=True, text=True)
-    assert result.returncode == 0, result.stderr
-    return result.stdout
 
 
 def write(name, text):
@@ -29,7 +24,7 @@ def round_trip(text):
     run("unpack", "game.pack", "-o", "back", "--force")
     with open("back/level.csv") as file:
         assert file.read() == text, "the level didn't come back"
-    assert run("variants", "game.pack") == sets
+    assert run("variants", "game.pack").stdout == sets
     return 8 * os.path.getsize("game.pack")
 
 
@@ -45,4 +40,4 @@ assert round_trip("8\n6\n" * (MAX_SIDE // 2 - 1) + "8\n5\n") < 0.01 * MAX_SIDE
 rng = random.Random(1)
 rows = "".join(listing(rng.choices([1, 2, 3, 4], k=8192)) + "\n" for _ in range(64))
 assert round_trip(rows * 128) < 2.01 * 8192 * 8192
-assert "   0  67108864      4  " in run("info", "game.pack")
+assert "   0  67108864      4  " in run("info", "game.pack").stdout
