@@ -1,7 +1,7 @@
 // The exact rules and the exceptions that a merge would change, and what the exact rules take in a
 // pack.
 import ./census { Census }
-import ./groups { GroupId, Groups, Pick }
+import ./groups { GroupId, Groups, Request }
 import ./joining { Joining }
 import ./pattern { Pattern, center, neighbors, outside }
 import ./prices { has_exact_rule }
@@ -14,7 +14,7 @@ import ./view { View }
 pub data Changes {
   added: List<Pattern>,  // of exact rules
   removed: List<Pattern>,
-  repainted: List<Pick>,  // the windows that become exceptions, or stop being them
+  repainted: List<Request>,  // the windows that become exceptions, or stop being them
 }
 
 pub spec fn Changes.turn_rules(self, joining: Joining) -> Bool {
@@ -25,14 +25,15 @@ pub spec fn Changes.turn_rules(self, joining: Joining) -> Bool {
 }
 
 pub spec fn Changes.turn_exceptions(self, groups: Groups, joining: Joining) -> Bool {
-  (every pick in @repainted { groups.has(pick.group) }) and every window in joining.before.windows {
-    times_picked(@repainted, groups.owner(window), window.tiles[center])
-      == Int(joining.before.is_exception(window) != joining.after().is_exception(window))
-  }
+  (every request in @repainted { groups.has(request.group) })
+    and every window in joining.before.windows {
+      times_requested(@repainted, groups.owner(window), window.tiles[center])
+        == Int(joining.before.is_exception(window) != joining.after().is_exception(window))
+    }
 }
 
-pub spec fn times_picked(picks: [Pick], group: Int, tile: TileId) -> Int {
-  picks.count(pick => pick.group == group and pick.wants(tile))
+pub spec fn times_requested(requests: [Request], group: Int, tile: TileId) -> Int {
+  requests.count(request => request.group == group and request.wants(tile))
 }
 
 pub fn Changes.of(census: Census, trial: Trial) -> Changes {
@@ -51,14 +52,14 @@ pub fn Changes.of(census: Census, trial: Trial) -> Changes {
   }
 
   prove every window in joining.before.windows {
-    times_picked(repainted, census.groups.owner(window), window.tiles[center])
+    times_requested(repainted, census.groups.owner(window), window.tiles[center])
       == Int(joining.before.is_exception(window) != joining.after().is_exception(window))
   } by {
     trial.has_all_exceptions(census, window)
     census.groups.have_patterns(joining.before)
     joining.joins_patterns()
     owner = u32(census.groups.owner(window))
-    prove times_picked(repainted, owner, window.tiles[center])
+    prove times_requested(repainted, owner, window.tiles[center])
       == if is_repainted(joining, census.groups.pattern(owner), window.tiles[center]) {
         trial.pools.times(owner)
       } else {
@@ -101,7 +102,7 @@ spec fn is_repainted(joining: Joining, pattern: Pattern, tile: TileId) -> Bool {
 
 // Returns the exact rules that the pools' parts have now, and their windows that would be
 // repainted.
-fn undo_parts(census: Census, trial: Trial) -> (List<Pattern>, List<Pick>) {
+fn undo_parts(census: Census, trial: Trial) -> (List<Pattern>, List<Request>) {
   spec joining = trial.election.joining(census)
   spec groups = census.groups
   spec parts = trial.pools.parts
@@ -112,16 +113,16 @@ fn undo_parts(census: Census, trial: Trial) -> (List<Pattern>, List<Pick>) {
     )
   }
 
-  claim every pick in result.1 { groups.has(pick.group) }
+  claim every request in result.1 { groups.has(request.group) }
   claim every id: GroupId {
     every tile: TileId {
-      times_picked(result.1, id, tile)
+      times_requested(result.1, id, tile)
         == if is_repainted(joining, groups.pattern(id), tile) { trial.pools.times(id) } else { 0 }
     }
   }
 
   proof trial.has_verdicts(census)
-  var removed = List<Pattern>(), repainted = List<Pick>()
+  var removed = List<Pattern>(), repainted = List<Request>()
   for at, part in trial.pools.parts {
     invariant every pattern: Pattern {
       removed.count_of(pattern)
@@ -134,7 +135,7 @@ fn undo_parts(census: Census, trial: Trial) -> (List<Pattern>, List<Pick>) {
 
     invariant every id: GroupId {
       every tile: TileId {
-        times_picked(repainted, id, tile)
+        times_requested(repainted, id, tile)
           == if is_repainted(joining, groups.pattern(id), tile) {
             parts[..at].count(done => done.group == id)
           } else {
@@ -147,7 +148,7 @@ fn undo_parts(census: Census, trial: Trial) -> (List<Pattern>, List<Pick>) {
     if has_exact_rule(before.vote) { removed.push(group.neighbors.around(group.kind)) }
     tiles = (before.painted(), trial.verdicts[part.pool].painted())
     prove tiles.1 == joining.after().painted(joining.pattern(groups.pattern(part.group)))
-    if tiles.0 != tiles.1 { repainted.push(Pick { group: part.group, tiles }) }
+    if tiles.0 != tiles.1 { repainted.push(Request { group: part.group, tiles }) }
   }
 
   prove every pattern: Pattern {

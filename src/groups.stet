@@ -383,59 +383,60 @@ inline fn Groups.append_live(self, ids: [GroupId], edit chosen: List<GroupId>) -
 }
 
 // Asks for a group's windows that have either of two tiles, or with none, for all of them.
-pub data Pick { group: GroupId, tiles: (TileId, TileId)? = none }
+pub data Request { group: GroupId, tiles: (TileId, TileId)? = none }
 
-pub inline fn Pick.wants(self, tile: TileId) -> Bool {
+pub inline fn Request.wants(self, tile: TileId) -> Bool {
   (first, second) = @tiles else return true
   (tile == first) | (tile == second)
 }
 
 // Whether it asks for the window with this number.
-pub spec fn Pick.takes(self, groups: Groups, window: Int) -> Bool {
+pub spec fn Request.takes(self, groups: Groups, window: Int) -> Bool {
   groups.rings.owners.get(window) == @group
     and groups.all.get(window) is some(first)
     and @wants(first.tile)
 }
 
-// A pick, and how far along its group's ring it has got.
-data Walk { pick: Pick, window: GroupId }
+// A request, and how far along its group's ring it has got.
+data Walk { request: Request, window: GroupId }
 
-// Returns the picked windows, as the groups that they started as. Following the rings side by side
-// lets their loads overlap.
-pub inline fn Groups.pick_windows(self, picks: [Pick]) -> List<GroupId> {
-  proved require every pick in picks { @has(pick.group) }
+// Returns the requested windows, as the groups that they started as. Following the rings side by
+// side lets their loads overlap.
+pub inline fn Groups.requested_windows(self, requests: [Request]) -> List<GroupId> {
+  proved require every request in requests { @has(request.group) }
   claim every id, window in @windows {
-    result.count_of(@numbers[id])
-      == picks.count(pick => pick.group == @owner(window) and pick.wants(window.tiles[center]))
+    result.count_of(@numbers[id]) == requests.count(
+      request => request.group == @owner(window) and request.wants(window.tiles[center])
+    )
   }
 
-  var walks = picks.map(pick => Walk { pick, window: pick.group })
-  var picked = List<GroupId>()
+  var walks = requests.map(request => Walk { request, window: request.group })
+  var taken = List<GroupId>()
   var done = 0
   proof @windows_have_owners()
   while done < walks.size {
     invariant 0 <= done <= walks.size
     invariant every walk in walks {
-      walk.window < @all.size and @rings.owners[walk.window] == walk.pick.group
+      walk.window < @all.size and @rings.owners[walk.window] == walk.request.group
     }
 
     invariant every window in 0..@all.size {
-      picked.count(number => number == window)
-          + walks[done..].count(walk => walk.will_pick(self, window))
-        == picks.count(pick => pick.takes(self, window))
+      taken.count(number => number == window)
+          + walks[done..].count(walk => walk.will_take(self, window))
+        == requests.count(request => request.takes(self, window))
     }
 
     walk = copy walks[done]
     proof walk_goes_on(self, walk)
     group = @all[walk.window]
     @all.prefetch(group.next)
-    if walk.pick.wants(group.tile) { picked.push(walk.window) }
+    if walk.request.wants(group.tile) { taken.push(walk.window) }
     spec later = walks[done + 1..]
     prove walks[done..] == [walk] + later
-    if group.next != walk.pick.group { walks.push(Walk { ..walk, window: group.next }) }
+    if group.next != walk.request.group { walks.push(Walk { ..walk, window: group.next }) }
     done += 1
     prove walks[done..]
-      == if group.next != walk.pick.group {
+      == if group.next != walk.request.group {
         later + [Walk { ..walk, window: group.next }]
       } else {
         later
@@ -443,18 +444,20 @@ pub inline fn Groups.pick_windows(self, picks: [Pick]) -> List<GroupId> {
   }
 
   prove every number in @numbers {
-    picked.count(other => other == Int(number)) == picks.count(pick => pick.takes(self, number))
+    taken.count(other => other == Int(number))
+      == requests.count(request => request.takes(self, number))
   } by {
     prove number < @all.size and walks[done..].size == 0
   }
 
   prove every id, window in @windows {
-    picked.count_of(@numbers[id]) == picked.count(number => number == Int(@numbers[id]))
-      and picks.count(pick => pick.takes(self, @numbers[id]))
-        == picks.count(pick => pick.group == @owner(window) and pick.wants(window.tiles[center]))
+    taken.count_of(@numbers[id]) == taken.count(number => number == Int(@numbers[id]))
+      and requests.count(request => request.takes(self, @numbers[id])) == requests.count(
+        request => request.group == @owner(window) and request.wants(window.tiles[center])
+      )
   }
 
-  picked
+  taken
 }
 
 pub inline fn Groups.with_tallies(self, group: Group, visit: fn([Tally])) {

@@ -2,12 +2,12 @@
 part proofs/marks
 
 import ./census { Census }
-import ./changes { Changes, times_picked }
+import ./changes { Changes, times_requested }
 import ./election { Election }
 import ./format
 import ./gaps { Gaps, Layout }
 import ./grouping { are_apart, joined }
-import ./groups { GroupId, Groups, Pick }
+import ./groups { GroupId, Groups, Request }
 import ./joining { Joining, is_between, west_joins }
 import ./pattern { Kind, Pattern, center, outside, west }
 import ./places { Places, is_wrap, tile_at }
@@ -214,7 +214,7 @@ pub fn repaint(
   }
 
   proof census.groups.have_patterns(census.view())
-  cells = places.cells_of(census.groups.pick_windows(changes.repainted), 0)
+  cells = places.cells_of(census.groups.requested_windows(changes.repainted), 0)
   prove are_repainted(cells, places, joining)
   prove every position in cells { places.layout.has_cell(position) } by {
     prove cells.count_of(position) > 0
@@ -295,13 +295,13 @@ fn find_meetings(places: Places, census: Census, election: Election) -> (Int, Li
 
   (met, beginnings) = find_beginnings(census, election)
   proof census.groups.have_patterns(census.view())
-  windows = census.groups.pick_windows(beginnings)
+  windows = census.groups.requested_windows(beginnings)
   prove every id, window in places.survey.windows {
     windows.count_of(places.numbers[id]) == Int(joining.ends_run(joining.before.pattern(window)))
   } by {
     owner = u32(census.groups.owner(window))
     prove windows.count_of(places.numbers[id])
-      == times_picked(beginnings, owner, window.tiles[center])
+      == times_requested(beginnings, owner, window.tiles[center])
   }
 
   var meetings = places.cells_of(windows, 1)
@@ -317,16 +317,16 @@ fn find_meetings(places: Places, census: Census, election: Election) -> (Int, Li
 }
 
 // Returns the cells and the groups that begin a run just after one of the other kind.
-inline fn find_beginnings(census: Census, election: Election) -> (Int, List<Pick>) {
+inline fn find_beginnings(census: Census, election: Election) -> (Int, List<Request>) {
   spec joining = election.joining(census)
   spec groups = census.groups
   proved require election.is_held(census)
   claim joining.after().runs(election.into)
     == joining.before.runs(election.from) + joining.before.runs(election.into) - result.0
-  claim every pick in result.1 { groups.has(pick.group) }
+  claim every request in result.1 { groups.has(request.group) }
   claim every id: GroupId {
     every tile: TileId {
-      times_picked(result.1, id, tile)
+      times_requested(result.1, id, tile)
         == Int(groups.has(id) and joining.ends_run(groups.pattern(id)))
     }
   } by {
@@ -338,7 +338,7 @@ inline fn find_beginnings(census: Census, election: Election) -> (Int, List<Pick
     pattern => is_between(pattern, election.from, election.into),
   )
 
-  var cells = 0, beginnings = List<Pick>()
+  var cells = 0, beginnings = List<Request>()
   for at, id in election.border {
     invariant cells == election.border[..at].sum(done => if joining.ends_run(groups.pattern(done)) {
       groups.cells(done, none)
@@ -348,7 +348,7 @@ inline fn find_beginnings(census: Census, election: Election) -> (Int, List<Pick
 
     invariant every other: GroupId {
       every tile: TileId {
-        times_picked(beginnings, other, tile)
+        times_requested(beginnings, other, tile)
           == if joining.ends_run(groups.pattern(other)) {
             election.border[..at].count_of(other)
           } else {
@@ -361,7 +361,7 @@ inline fn find_beginnings(census: Census, election: Election) -> (Int, List<Pick
     if group.neighbors.west()
         == if group.kind == election.from { election.into } else { election.from } {
       cells += census.groups.cell_count(id)
-      beginnings.push(Pick { group: id })
+      beginnings.push(Request { group: id })
     }
   }
 

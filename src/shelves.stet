@@ -84,7 +84,7 @@ fn sort_by_shape(windows: [Window], numbers: [GroupId]) -> List<List<GroupId>> {
   shapes
 }
 
-// Pick out the groups that still have this shape.
+// Select the groups that still have this shape.
 pub inline fn Shelves.at(self, kind: Kind, shape: Int) -> [GroupId] {
   claim every id: GroupId {
     every its_kind: Int {

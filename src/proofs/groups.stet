@@ -224,21 +224,22 @@ spec fn Table.has_all(self, all: [Group], gone: [u64]) -> Bool {
 }
 
 // Whether a walk has yet to come to a window that it wants.
-spec fn Walk.will_pick(self, groups: Groups, window: Int) -> Bool {
-  @pick.takes(groups, window)
+spec fn Walk.will_take(self, groups: Groups, window: Int) -> Bool {
+  @request.takes(groups, window)
     and (groups.rings.places.get(@window) else 0) <= (groups.rings.places.get(window) else 0)
 }
 
 proof fn walk_goes_on(groups: Groups, walk: Walk) {
   spec next = groups.all[walk.window].next
 
-  require walk.window < groups.all.size, groups.rings.owners.get(walk.window) == walk.pick.group
+  require walk.window < groups.all.size, groups.rings.owners.get(walk.window) == walk.request.group
 
-  claim next < groups.all.size and groups.rings.owners.get(next) == walk.pick.group
+  claim next < groups.all.size and groups.rings.owners.get(next) == walk.request.group
   claim every window in 0..groups.all.size {
-    Int(walk.will_pick(groups, window))
-      == Int(window == walk.window and walk.pick.wants(groups.all[window].tile))
-        + Int(next != walk.pick.group and Walk { ..walk, window: next }.will_pick(groups, window))
+    Int(walk.will_take(groups, window))
+      == Int(window == walk.window and walk.request.wants(groups.all[window].tile)) + Int(
+        next != walk.request.group and Walk { ..walk, window: next }.will_take(groups, window)
+      )
   }
 }
 
