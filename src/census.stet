@@ -76,7 +76,7 @@ fn lone_cost(survey: Survey, tile: TileId, borders: Borders, prices: RulePrices)
   for _, place in borders.places[tile] { cost.weight += borders.all[place].groups.size }
   for window in survey.windows_of[tile] {
     if window.tiles[west] != tile { cost.runs += window.cells }
-    cost.shapes[shape_of(window.tiles)].orphan_bits += prices.of_plain_orphan(window.cells)
+    cost.shapes[shape_of(window.tiles)].orphan_bits += prices.of_one_tile_orphan(window.cells)
   }
 
   cost
@@ -151,7 +151,7 @@ pub inline fn Census.price_both_ways(self, group: Group, shapes_tile: TileId) ->
     return (@prices.of_group(vote), @prices.of_orphan(vote))
   }
 
-  orphan_bits = @prices.of_plain_orphan(group.amount)
+  orphan_bits = @prices.of_one_tile_orphan(group.amount)
   (Int(group.tile != shapes_tile) * orphan_bits, orphan_bits)
 }
 

@@ -54,8 +54,8 @@ test "a set's lowest tile is expected, though a hand-made rule names another" {
 }
 
 test "a name is quoted just if it has a comma, a double quote, a CR or an LF" {
-  plain = each("a.csv", " a b ", "a;b\tc", "it's", "=a", "ç", "\u{feff}a")
-  expect csv_field(plain) == plain
+  bare = each("a.csv", " a b ", "a;b\tc", "it's", "=a", "ç", "\u{feff}a")
+  expect csv_field(bare) == bare
   expect csv_field("a,b") == `"a,b"`
   expect csv_field(`"a""`) == `"""a"""""`
   expect csv_field("a\rb") == "\"a\rb\"" and csv_field("a\n") == "\"a\n\""

@@ -80,7 +80,7 @@ pub fn Ledger.new(survey: Survey, places: Places) -> Ledger {
   (run_ends, runs_of) = find_runs(survey, places, proof_only(view))
   ranking = Ranking.new(survey, proof_only(view), runs_of)
   prove view.exact_rules().size == 0 by {
-    if view.exact_rules().first() is some(pattern) { view.starts_plain(pattern) }
+    if view.exact_rules().first() is some(pattern) { view.starts_without_misses(pattern) }
   }
 
   books = Books {

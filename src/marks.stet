@@ -69,7 +69,7 @@ pub fn no_exceptions(places: Places, view: ProofOnly<View>) -> Gaps {
   proved require is_start(view, places.survey)
   claim result.is_kept() and are_exceptions(result, places, view) by {
     prove every window in view.windows { not view.is_exception(window) } by {
-      view.starts_plain(view.pattern(window))
+      view.starts_without_misses(view.pattern(window))
     }
   }
 

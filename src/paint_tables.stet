@@ -31,8 +31,8 @@ pub const has_twin = 13
 pub type PaintTables {
   pub readonly tabled_kinds: Size,  // cells of later kinds have to ask the rule table
 
-  // For each common kind, the tile away from its edges, and whether even its edges have that tile.
-  pub readonly plain_tiles: [Tile; common_kinds + 1],
+  // For each common kind, its *inner* tile, away from its edges, and whether its edges have it too.
+  pub readonly inner_tiles: [Tile; common_kinds + 1],
   pub readonly ignored: [u16; common_kinds + 1],
 
   pub readonly tiles: List<Tile>,       // the shapes' rules, by key
@@ -45,7 +45,7 @@ pub fn PaintTables.new(rules: RuleTable) -> PaintTables {
   claim result.is_for(rules)
 
   tabled_kinds = count_tabled_kinds(rules)
-  (plain_tiles, ignored) = list_common_kinds(rules, min(tabled_kinds, common_kinds))
+  (inner_tiles, ignored) = list_common_kinds(rules, min(tabled_kinds, common_kinds))
   tiles = list_shape_tiles(rules, tabled_kinds)
   hashed = hash_exact_rules(rules, tabled_kinds)
   var is_suspect = List.filled(1 << 16, false), first_rule = List.filled(1 << 16, u16(0))
@@ -65,13 +65,13 @@ pub fn PaintTables.new(rules: RuleTable) -> PaintTables {
     exact.push(ExactRule { pattern: padded, tile })
   }
 
-  tables = PaintTables { tabled_kinds, plain_tiles, ignored, tiles, is_suspect, first_rule, exact }
+  tables = PaintTables { tabled_kinds, inner_tiles, ignored, tiles, is_suspect, first_rule, exact }
   prove every i in 0..hashed.size { tables.leads_to(hashed[i].0, i) }
 
   tables
 }
 
-// Returns `plain_tiles` and `ignored`.
+// Returns `inner_tiles` and `ignored`.
 fn list_common_kinds(
   rules: RuleTable,
   count: Size,
@@ -79,15 +79,15 @@ fn list_common_kinds(
   require count <= common_kinds, count <= rules.by_shape.size
   claim every kind in 0..common_kinds + 1 { may_skip(rules, kind, result.0[kind], result.1[kind]) }
 
-  var plain_tiles = [i32(0); common_kinds + 1], ignored = [ignore_nothing; common_kinds + 1]
+  var inner_tiles = [i32(0); common_kinds + 1], ignored = [ignore_nothing; common_kinds + 1]
   for kind in 0..count {
     by_shape = rules.by_shape[kind]
-    plain_tiles[kind] = rules.tile_for([u16(kind); 9])
-    is_plain = by_shape.all(rule => rule.tile == by_shape[0].tile and not rule.has_exact)
-    ignored[kind] = if is_plain { all_alike } else { 0 }
+    inner_tiles[kind] = rules.tile_for([u16(kind); 9])
+    has_one_tile = by_shape.all(rule => rule.tile == by_shape[0].tile and not rule.has_exact)
+    ignored[kind] = if has_one_tile { all_alike } else { 0 }
   }
 
-  (plain_tiles, ignored)
+  (inner_tiles, ignored)
 }
 
 fn list_shape_tiles(rules: RuleTable, tabled_kinds: Size) -> List<Tile> {

@@ -1,5 +1,5 @@
 // Chooses the tiles for a strip of a row, in three passes. Vector code gives every cell its kind's
-// plain tile, and lists the cells at edges. Those look up their shapes' tiles. Then the *suspects*,
+// inner tile, and lists the cells at edges. Those look up their shapes' tiles. Then the *suspects*,
 // the few edges that have an exact rule's hash, are compared with that rule.
 //
 // The rows of kinds have a cell of margin, so the pattern of the strip's cell x starts at x.
@@ -98,7 +98,7 @@ pub inline fn Painter.paint(
     key_has_shape(strip.pattern(x))
     prove shaped[x] == shape_tile(rules, @keys[x]) or not is_edge(tables, strip.pattern(x))
     if not is_edge(tables, strip.pattern(x)) {
-      skipped_cell_is_plain(rules, tables, strip.pattern(x))
+      skipped_cell_has_inner_tile(rules, tables, strip.pattern(x))
     }
   }
 }
@@ -121,7 +121,7 @@ inline fn Painter.find_edges(
 
   outside_bits = (if strip.above[1] == outside { north_bits } else { 0 })
     | (if strip.below[1] == outside { south_bits } else { 0 })
-  (plain_tiles, ignored) = (copy tables.plain_tiles, copy tables.ignored)
+  (inner_tiles, ignored) = (copy tables.inner_tiles, copy tables.ignored)
 
   var count = 0, at = 0, offsets = u64(0)
   while at < strip.size {
@@ -136,7 +136,7 @@ inline fn Painter.find_edges(
     meanwhile()
     (keys, hashes) = describe(strip, at)
     @note(at, keys, outside_bits, hashes)
-    paint_plain(plain_tiles, strip, at, edit out)
+    paint_inner(inner_tiles, strip, at, edit out)
     unalike = find_unalike(ignored, load(strip.row, at + 1), keys)
     found = unalike & first_lanes[strip.size - at]
     prove every k in 0..min(lanes, strip.size - at) {
@@ -206,25 +206,25 @@ inline fn Painter.note(edit self, at: Int, keys: Lanes, outside_bits: u16, hashe
 }
 
 // A cell of an uncommon kind gets the wrong tile here, but it's always listed as an edge.
-inline fn paint_plain(plain_tiles: [Tile; 16], strip: Strip, at: Int, edit out: [Tile]) {
+inline fn paint_inner(inner_tiles: [Tile; 16], strip: Strip, at: Int, edit out: [Tile]) {
   require 0 <= at <= strip_size - lanes, out.size == strip_size
   claim every x in 0..at + lanes {
-    out[x] == if x < at { (old out)[x] } else { plain_tiles[strip.row[x + 1] & 15] }
+    out[x] == if x < at { (old out)[x] } else { inner_tiles[strip.row[x + 1] & 15] }
   }
 
   for half in 0..2 {
     invariant every x in 0..at + 16 * half {
-      out[x] == if x < at { (old out)[x] } else { plain_tiles[strip.row[x + 1] & 15] }
+      out[x] == if x < at { (old out)[x] } else { inner_tiles[strip.row[x + 1] & 15] }
     }
 
-    var wide = [u32(0); 16], plain = [i32(0); 16]
+    var wide = [u32(0); 16], inner = [i32(0); 16]
     for k in 0..16 { wide[k] = strip.row[at + 1 + 16 * half + k] }
-    for k in 0..16 { plain[k] = plain_tiles[Int(wide[k] & 15)] }
+    for k in 0..16 { inner[k] = inner_tiles[Int(wide[k] & 15)] }
     prove every k in 0..16 {
-      plain[k] == plain_tiles[strip.row[at + 1 + 16 * half + k] & 15]
+      inner[k] == inner_tiles[strip.row[at + 1 + 16 * half + k] & 15]
     }
 
-    for k in 0..16 { out[at + 16 * half + k] = plain[k] }
+    for k in 0..16 { out[at + 16 * half + k] = inner[k] }
   }
 }
 

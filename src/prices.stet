@@ -60,7 +60,7 @@ pub inline fn RulePrices.of_group(self, vote: Vote) -> Int {
 pub inline fn RulePrices.of_orphan(self, vote: Vote) -> Int { @of_group(Vote { ..vote, hits: 0 }) }
 
 // What it would cost if all of its cells had one tile.
-pub inline fn RulePrices.of_plain_orphan(self, cells: Int) -> Int {
+pub inline fn RulePrices.of_one_tile_orphan(self, cells: Int) -> Int {
   (rule, exceptions) = (exact_rule_bits + Int(@tile_bits), @of_exceptions(cells))
   if cells >= min_exact_gain { rule } else { exceptions }
 }

@@ -105,11 +105,11 @@ pub spec fn is_within_first_size(survey: Survey, size: Int) -> Bool {
   opaque
 
   every kinds: List<Kind> {
-    every plain: Int {
+    every unmerged: Int {
       if kinds.size == survey.palette.size
           and are_apart(kinds)
-          and is_pack_size(survey, kinds, plain) {
-        size <= plain
+          and is_pack_size(survey, kinds, unmerged) {
+        size <= unmerged
       }
     }
   }
@@ -123,13 +123,13 @@ proof fn is_no_larger(survey: Survey, apart: [Kind], first_size: Int, size: Int)
   claim is_within_first_size(survey, size)
 
   prove every kinds: List<Kind> {
-    every plain: Int {
-      if kinds.size == apart.size and are_apart(kinds) and is_pack_size(survey, kinds, plain) {
-        plain == first_size
+    every unmerged: Int {
+      if kinds.size == apart.size and are_apart(kinds) and is_pack_size(survey, kinds, unmerged) {
+        unmerged == first_size
       }
     }
   } by {
-    pack_has_one_size(survey, apart, plain, first_size)
+    pack_has_one_size(survey, apart, unmerged, first_size)
   }
 }
 

@@ -58,7 +58,7 @@ test "caves pack within 5% of their true kinds' size, whatever their tiles' numb
   if style is :sides { expect exceptions <= level_count }
 }
 
-test "plain grass doesn't swallow the shores of a few small levels" {
+test "grass with no edges doesn't swallow the shores of a few small levels" {
   levels = [("lakes", lakes), ("meadow", meadow), ("ruins", ruins)].map(
     ((name, text)) => level_csv.parse(name, text)
   )

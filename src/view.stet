@@ -237,7 +237,7 @@ pub proof fn View.sees_tiles(self) {
 }
 
 // And it has no exact rules or exceptions.
-pub proof fn View.starts_plain(self, pattern: Pattern) {
+pub proof fn View.starts_without_misses(self, pattern: Pattern) {
   require @is_sound(), are_apart(@kinds)
   claim not @has_exact_rule(pattern)
     and (not @has_kind(pattern[center]) or @painted(pattern) == pattern[center])

@@ -4,7 +4,7 @@ part of paint_tables
 pub spec fn PaintTables.is_for(self, rules: RuleTable) -> Bool {
   @tabled_kinds <= min(rules.by_shape.size, max_tabled_kinds)
     and (every kind in 0..common_kinds + 1 {
-      may_skip(rules, kind, @plain_tiles[kind], @ignored[kind])
+      may_skip(rules, kind, @inner_tiles[kind], @ignored[kind])
     })
     and (every key in 0..256 * @tabled_kinds { @tiles[key] == shape_tile(rules, key) })
     and (every rule in @exact { rules.exact.get(rule.cells()) == rule.tile })
@@ -13,13 +13,13 @@ pub spec fn PaintTables.is_for(self, rules: RuleTable) -> Bool {
     }
 }
 
-// Whether the cells that a kind's `ignored` lets the painter skip all have its plain tile.
-pub spec fn may_skip(rules: RuleTable, kind: Int, plain_tile: Tile, ignored: u16) -> Bool {
+// Whether the cells that a kind's `ignored` lets the painter skip all have its inner tile.
+pub spec fn may_skip(rules: RuleTable, kind: Int, inner_tile: Tile, ignored: u16) -> Bool {
   if ignored == ignore_nothing { return true }
   if not 0 <= kind < min(common_kinds, rules.by_shape.size) { return false }
-  if ignored == 0 { return plain_tile == rules.ruled_tile([u16(kind); 9]) }
+  if ignored == 0 { return inner_tile == rules.ruled_tile([u16(kind); 9]) }
   ignored == all_alike
-    and every rule in rules.by_shape[kind] { rule.tile == plain_tile and not rule.has_exact }
+    and every rule in rules.by_shape[kind] { rule.tile == inner_tile and not rule.has_exact }
 }
 
 pub spec fn shape_tile(rules: RuleTable, key: Int) -> Tile {

@@ -46,7 +46,7 @@ spec fn Painter.has_scanned(self, tables: PaintTables, strip: Strip, out: [Tile]
   0 <= x < min(strip_size, out.size)
     and @keys[x] == open_key(strip.pattern(x))
     and @hashes[x] == edge_hash(strip.pattern(x))
-    and out[x] == tables.plain_tiles[strip.row[x + 1] & 15]
+    and out[x] == tables.inner_tiles[strip.row[x + 1] & 15]
 }
 
 spec fn is_suspected(painter: Painter, suspects: Int, x: Int) -> Bool {
@@ -131,10 +131,10 @@ proof fn key_has_shape(p: Pattern) {
   claim closed_key(p) == 256 * p[center] + mask_of(p)
 }
 
-// A cell that isn't an edge needs nothing but its kind's plain tile.
-proof fn skipped_cell_is_plain(rules: RuleTable, tables: PaintTables, p: Pattern) {
+// A cell that isn't an edge needs nothing but its kind's inner tile.
+proof fn skipped_cell_has_inner_tile(rules: RuleTable, tables: PaintTables, p: Pattern) {
   require tables.is_for(rules), not is_edge(tables, p)
-  claim tables.plain_tiles[p[center] & 15] == rules.ruled_tile(p)
+  claim tables.inner_tiles[p[center] & 15] == rules.ruled_tile(p)
 }
 
 proof fn key_is_open(strip: Strip, x: Int, outside_bits: u16) {
