@@ -191,13 +191,13 @@ Checked on every run of `pack`, before anything is saved:
 
 Only tested:
 - Levels are read from CSV and written back as NOTES.md says.
-- Packs follow FORMAT.md: a plain reader that's written from it gets the same levels, and counting
+- Packs follow FORMAT.md: a slow reader that's written from it gets the same levels, and counting
   their cells afresh gives the same rules. A pack that was written earlier still opens.
 - A pack gives back its sets as they were listed, and doesn't open if its variants break the format.
 - Variants add no more than the limit above, in games of up to 128 levels with one set, and in one
   level that mixes three.
 - Packing always ends, and never panics.
-- The search makes the same pack as a plain one, which writes the whole pack for each merge that it
+- The search makes the same pack as a slow one, which writes the whole pack for each merge that it
   tries.
 - The search finds the terrain under five styles of edges, and in a game of 400,000 cells.
 - About a hundred games of flawless caves, with 16 or 47 tiles for each terrain, pack within 5% of

@@ -1,7 +1,7 @@
 import random
 import ./packer { pack_levels }
-import ./plain { plain_shape, read_plainly }
 import ./samples { pack_of, pack_with_sets, scribbled_sets, scribbles, with_set_tiles }
+import ./slow_reader { slow_shape, read_slowly }
 import ./tile_sets { TileSets }
 
 fn rows_by_level(packed: [u8]) -> List<List<Row>> {
@@ -15,7 +15,7 @@ test "the rows are the cells whose plain tile isn't their rule's" (seed: u64, ha
   levels = scribbles(edit rng)
   sets = if has_sets { scribbled_sets(edit rng) } else { TileSets() }
   packed = pack_levels(levels, sets)
-  pack = read_plainly(packed)
+  pack = read_slowly(packed)
 
   var wanted = List.filled(levels.size, List<Row>())
   for number, plain in with_set_tiles(levels, sets, tiles => tiles.sorted()[0]) {
@@ -23,8 +23,7 @@ test "the rows are the cells whose plain tile isn't their rule's" (seed: u64, ha
       for x in 0..plain.width {
         at = y * plain.width + x
         pattern = pack.levels[number].pattern(at)
-        ruled =
-          pack.exact_rules.get(pattern) else pack.shape_rules[pattern[4]][plain_shape(pattern)]
+        ruled = pack.exact_rules.get(pattern) else pack.shape_rules[pattern[4]][slow_shape(pattern)]
         if plain.tiles[at] == ruled { continue }
         tile = levels[number].tiles[at]
         wanted[number].push(Row { x: u32(x), y: u32(y), tile, expected: i32(ruled) })

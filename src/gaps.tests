@@ -1,6 +1,6 @@
 import random
 
-fn plain_bits(marks: [Bool], fixed_order: Order?) -> Int {
+fn slow_bits(marks: [Bool], fixed_order: Order?) -> Int {
   order =
     fixed_order else format.exception_gap_order(marks.size, marks.count(is_marked => is_marked))
   var bits = 0, gap = 0
@@ -28,8 +28,7 @@ test "a level's bits are those of its gaps, through flips that are kept or undon
     }
 
     gaps.settle(layout)
-    expect gaps.levels.map(level => level.bits)
-      == marks.map(level => plain_bits(level, fixed_order))
+    expect gaps.levels.map(level => level.bits) == marks.map(level => slow_bits(level, fixed_order))
     if rng.below(3) == 0 {
       gaps.undo()
     } else {

@@ -1,12 +1,12 @@
-// Checks finished packs against the plain reader.
+// Checks finished packs against the slow reader.
 import random
 import ./encode { encode }
-import ./plain { plain_shape, read_plainly }
 import ./samples {
   Doodle, DoodleTile, grouping_of, levels_of, scribbled_sets, scribbles, unpack_all, with_checksum,
   with_set_tiles,
 }
 import ./sets_file
+import ./slow_reader { slow_shape, read_slowly }
 import ./usable { open_usable }
 import ./worlds { Style, paint_world }
 
@@ -18,14 +18,14 @@ fn is_commonest(tile: Int, counts: Map<Int, Int>) -> Bool {
 
 // Counts the tiles afresh, cell by cell, and compares them with the rules that the pack holds.
 fn check_pack(packed: [u8], levels: [Level]) {
-  pack = read_plainly(packed)
+  pack = read_slowly(packed)
   expect pack.levels.map(found => found.level) == levels
 
   var by_shape = Map<(Int, Int), Map<Int, Int>>(), by_pattern = Map<List<Int>, Map<Int, Int>>()
   for found in pack.levels {
     for at, tile in found.level.tiles {
       pattern = found.pattern(at)
-      by_shape.get_or_insert((pattern[4], plain_shape(pattern)), Map()).increment(tile)
+      by_shape.get_or_insert((pattern[4], slow_shape(pattern)), Map()).increment(tile)
       by_pattern.get_or_insert(pattern, Map()).increment(tile)
     }
   }
@@ -36,7 +36,7 @@ fn check_pack(packed: [u8], levels: [Level]) {
 
   for pattern, _ in pack.exact_rules { expect by_pattern.has(pattern) }
   for pattern, counts in by_pattern {
-    shapes_tile = pack.shape_rules[pattern[4]][plain_shape(pattern)]
+    shapes_tile = pack.shape_rules[pattern[4]][slow_shape(pattern)]
     is_worth_a_rule = counts.any((_, count) => count >= (counts.get(shapes_tile) else 0) + 3)
     expect pack.exact_rules.has(pattern) == is_worth_a_rule
     if pack.exact_rules.get(pattern) is some(tile) { expect is_commonest(tile, counts) }
@@ -67,7 +67,7 @@ fn check_forgeries(packed: [u8], is_accepted: fn([u8]) -> Bool) {
     contents[bit / 8] ^= u8(1) << (bit % 8)
     forged = with_checksum(contents)
     if not is_accepted(forged) { continue }
-    expect unpack_all(forged) == read_plainly(forged).levels.map(found => found.level)
+    expect unpack_all(forged) == read_slowly(forged).levels.map(found => found.level)
     accepted += 1
   }
 
@@ -94,7 +94,7 @@ test "levels come back, though their variants don't fit their sets" (seed: u64) 
   (levels, sets) = (scribbles(edit rng), scribbled_sets(edit rng))
   packed = pack_levels(levels, sets)
   expect unpack_all(packed) == levels
-  expect read_plainly(packed).levels.map(found => found.level) == levels
+  expect read_slowly(packed).levels.map(found => found.level) == levels
 }
 
 test "whichever variants the cells have, the rest is the plain levels' pack" (seed: u64) {

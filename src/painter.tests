@@ -1,12 +1,12 @@
-// Compares the real reader with the plain one, on packs that are made up without the packer. They
+// Compares the real reader with the slow one, on packs that are made up without the packer. They
 // have what a search would seldom give: any order of codes, many kinds, and crowds of exact rules.
 import leb128
 import random
 import cursor/low_bits { Writer }
 import ./codes { bits_written, put_index, put_number }
 import ./level { Level }
-import ./plain { PlainLevel, read_plainly }
 import ./samples { unpack_all, with_checksum }
+import ./slow_reader { SlowLevel, read_slowly }
 
 data Recipe { width: Int, height: Int, kinds: Int, kind_order: Int, longest_run: Int, rules: Int }
 
@@ -21,7 +21,7 @@ fn put_rule(edit front: Writer, pattern: [Int], tile: Int, kinds: Int) {
 
 // Half of the exact rules are for patterns in the level. The rest are like those, with two
 // neighbors swapped, which often leaves the hash the same.
-fn put_rules(edit front: Writer, recipe: Recipe, terrain: PlainLevel, edit rng: random.Rng) {
+fn put_rules(edit front: Writer, recipe: Recipe, terrain: SlowLevel, edit rng: random.Rng) {
   var patterns = List.filled(recipe.kinds, List<List<Int>>())
   for _ in 0..recipe.rules {
     var pattern = terrain.pattern(rng.below(terrain.kinds.size))
@@ -82,7 +82,7 @@ fn make_up_pack(recipe: Recipe, seed: u64) -> List<u8> {
   for _ in 0..recipe.kinds { put_number(edit front, rng.below(1000)) }
   put_number(edit front, recipe.kinds)
   put_number(edit front, recipe.kind_order)
-  put_rules(edit front, recipe, PlainLevel { level, kinds }, edit rng)
+  put_rules(edit front, recipe, SlowLevel { level, kinds }, edit rng)
   for (number, order) in [(1, 0), (0, 3), (recipe.width - 1, 5), (recipe.height - 1, 5)] {
     put_number(edit front, number, order)
   }
@@ -96,7 +96,7 @@ fn make_up_pack(recipe: Recipe, seed: u64) -> List<u8> {
 
 fn check_readers_agree(recipe: Recipe, seed: u64) {
   packed = make_up_pack(recipe, seed)
-  expect unpack_all(packed) == read_plainly(packed).levels.map(found => found.level)
+  expect unpack_all(packed) == read_slowly(packed).levels.map(found => found.level)
 }
 
 test "any valid pack unpacks as the format says" (seed: u64) {
@@ -133,7 +133,7 @@ test "kinds and exact rules that the tables have no room for still unpack" {
   (kinds, height, rules) = each((256, 9, 999), (300, 9, 999), (40, 200, 110_000))
   packed =
     make_up_pack(Recipe { width: 300, height, kinds, kind_order: 4, longest_run: 3, rules }, 1)
-  plain = read_plainly(packed)
-  expect (plain.exact_rules.size > 1 << 16) == (kinds == 40)
-  expect unpack_all(packed) == plain.levels.map(found => found.level)
+  slow = read_slowly(packed)
+  expect (slow.exact_rules.size > 1 << 16) == (kinds == 40)
+  expect unpack_all(packed) == slow.levels.map(found => found.level)
 }

@@ -1,11 +1,11 @@
 import random
 import ./level { Level }
 import ./level_csv
-import ./plain_search { PlainBest, plain_search }
-import ./samples { Doodle, levels_of, scribbles, unpack_all }
-import ./worlds { Style, paint_caves, paint_world }
 import ./pack { Pack }
 import ./packer { unpack_level }
+import ./samples { Doodle, levels_of, scribbles, unpack_all }
+import ./slow_search { SlowBest, slow_search }
+import ./worlds { Style, paint_caves, paint_world }
 
 const lakes: [u8] = embed "../examples/lakes.csv"
 const meadow: [u8] = embed "../examples/meadow.csv"
@@ -87,11 +87,11 @@ test "the search loses nothing, and never makes a pack larger" (doodles: List<Do
   expect best.grouping == apart or best.packed.size < encode(survey, apart).size
 }
 
-test "the plain search adopts a grouping if the pack gets smaller, and not if it ties or grows" {
+test "the slow search adopts a grouping if the pack gets smaller, and not if it ties or grows" {
   // Tile 2 is the left edge of tile 1.
   tiles = [i32(0), 0, 0, 0, 2, 1, 1, 1].repeat(20)
   survey = Survey.of([Level { name: "a", width: 8, height: 20, tiles }])
-  var best = PlainBest.new(survey)
+  var best = SlowBest.new(survey)
   expect best.offer(Grouping { kinds: [0, 1, 1] })
 
   packed = copy best.packed
@@ -100,28 +100,28 @@ test "the plain search adopts a grouping if the pack gets smaller, and not if it
   expect best.packed == packed and best.grouping.kinds == [0, 1, 1]
 }
 
-fn check_same_as_plain(levels: [Level]) {
+fn check_same_as_slow(levels: [Level]) {
   survey = Survey.of(levels)
-  (found, plain) = (search(survey), plain_search(survey))
-  expect found.grouping == plain.grouping and found.packed == plain.packed
+  (found, slow) = (search(survey), slow_search(survey))
+  expect found.grouping == slow.grouping and found.packed == slow.packed
 }
 
-test "the search makes the plain search's pack" (seed: u64) {
+test "the search makes the slow search's pack" (seed: u64) {
   var rng = random.new(seed)
-  check_same_as_plain(scribbles(edit rng))
+  check_same_as_slow(scribbles(edit rng))
 }
 
-test "the search makes the plain search's pack of painted worlds" {
+test "the search makes the slow search's pack of painted worlds" {
   set_time_limit(120s)
-  check_same_as_plain(paint_world(each(Style.all), 2, 4))
+  check_same_as_slow(paint_world(each(Style.all), 2, 4))
 }
 
-test "the search makes the plain search's pack of caves" {
+test "the search makes the slow search's pack of caves" {
   set_time_limit(120s)
   var rng = random.new(1)
-  check_same_as_plain(paint_caves(each(Style.sides, Style.corners), 2, edit rng))
+  check_same_as_slow(paint_caves(each(Style.sides, Style.corners), 2, edit rng))
 }
 
-test "the search makes the plain search's pack of the examples" {
-  check_same_as_plain([lakes, meadow, ruins].map(text => level_csv.parse("a", text)))
+test "the search makes the slow search's pack of the examples" {
+  check_same_as_slow([lakes, meadow, ruins].map(text => level_csv.parse("a", text)))
 }

@@ -1,6 +1,6 @@
 import random
-import ./plain_survey { plain_survey }
 import ./samples { Doodle, levels_of, scribbles }
+import ./slow_survey { slow_survey }
 import ./worlds { paint_world }
 
 test "cells with the same surroundings share a window" {
@@ -25,21 +25,21 @@ test "more tiles than a pack can name are refused" {
 }
 
 // Code can't compare the field that's only for proofs.
-fn check_same_as_plain(levels: [Level]) {
-  (survey, plain) = (Survey.of(levels), plain_survey(levels))
-  expect survey.palette == plain.palette and survey.windows_of == plain.windows_of
-  expect survey.window_count == plain.window_count and survey.levels == plain.levels
+fn check_same_as_slow(levels: [Level]) {
+  (survey, slow) = (Survey.of(levels), slow_survey(levels))
+  expect survey.palette == slow.palette and survey.windows_of == slow.windows_of
+  expect survey.window_count == slow.window_count and survey.levels == slow.levels
 }
 
-test "the survey is the plain one" (doodles: List<Doodle>, seed: u64) {
+test "the survey is the slow one" (doodles: List<Doodle>, seed: u64) {
   var rng = random.new(seed)
   levels = levels_of(doodles) + scribbles(edit rng)
-  check_same_as_plain(levels)
+  check_same_as_slow(levels)
 }
 
-test "the survey of wide levels, and of tiles with the same low bits, is the plain one" {
+test "the survey of wide levels, and of tiles with the same low bits, is the slow one" {
   width = each(255, 256, 257, 700)
   tiles = List.filled_by(4 * width, at => i32(at * at / 999 % 7 * 4096 - 8192))
   levels = paint_world(:corners, 2, 1) + [Level { name: "a", width, height: 4, tiles }]
-  check_same_as_plain(levels)
+  check_same_as_slow(levels)
 }

@@ -3,29 +3,29 @@
 // its own plans and its own rules for seams, so a change to the real ones has to be made here too.
 import parallel
 import ./encode { count_runs, encode }
-import ./plain_estimate { Prices, estimate_bits }
 import ./grouping { Grouping }
 import ./learn { uses_of }
 import ./pattern { Pattern, center, east, outside, south }
+import ./slow_estimate { Prices, estimate_bits }
 import ./survey { Survey, TileId, Window }
 
 // An edge tile touches its own terrain often, so a kind is only tried with those it touches most.
 const partners_per_kind = 8
 
 // The smallest pack so far.
-pub data PlainBest { survey: read Survey, grouping: Grouping, packed: List<u8> }
+pub data SlowBest { survey: read Survey, grouping: Grouping, packed: List<u8> }
 
 // Starts with every tile in a kind of its own.
-pub fn PlainBest.new(survey: Survey) -> PlainBest {
+pub fn SlowBest.new(survey: Survey) -> SlowBest {
   grouping = Grouping.apart(survey.palette.size)
-  PlainBest { survey, packed: encode(survey, grouping), grouping }
+  SlowBest { survey, packed: encode(survey, grouping), grouping }
 }
 
 // Returns whether the proposal was adopted.
-pub fn PlainBest.offer(edit self, proposal: Grouping) -> Bool {
+pub fn SlowBest.offer(edit self, proposal: Grouping) -> Bool {
   packed = encode(@survey, proposal)
   if packed.size >= @packed.size { return false }
-  self = PlainBest { survey: @survey, grouping: proposal, packed }
+  self = SlowBest { survey: @survey, grouping: proposal, packed }
   true
 }
 
@@ -72,7 +72,7 @@ const plans: List<List<Stage>> = [
 // earlier plan wins a tie.
 const inland_plan: List<Stage> = [:inland, :careful, :eager]
 
-pub fn plain_search(survey: Survey) -> PlainBest {
+pub fn slow_search(survey: Survey) -> SlowBest {
   contacts = find_contacts(survey)
   (seams, count) = count_between(contacts, (first, second) => first != second)
   chosen = if seams * 5 > count and seams * 5 < count * 4 { plans + [inland_plan] } else { plans }
@@ -80,8 +80,8 @@ pub fn plain_search(survey: Survey) -> PlainBest {
   outcomes.min_by(best => best.packed.size) else panic("there's at least one plan")
 }
 
-fn follow_plan(plan: [Stage], survey: Survey, contacts: [Contact]) -> PlainBest {
-  var best = PlainBest.new(survey)
+fn follow_plan(plan: [Stage], survey: Survey, contacts: [Contact]) -> SlowBest {
+  var best = SlowBest.new(survey)
   for stage in plan {
     var refused = Set<Attempt>()
     while run_round(edit best, edit refused, contacts, stage) {}
@@ -92,7 +92,7 @@ fn follow_plan(plan: [Stage], survey: Survey, contacts: [Contact]) -> PlainBest 
 
 // Returns whether any merge was made.
 fn run_round(
-  edit best: PlainBest,
+  edit best: SlowBest,
   edit refused: Set<Attempt>,
   contacts: [Contact],
   stage: Stage,

@@ -2,12 +2,12 @@
 // outside is kind -1.
 import ./level { Level }
 
-pub data PlainLevel { level: Level, kinds: List<Int> }
+pub data SlowLevel { level: Level, kinds: List<Int> }
 
-pub data PlainPack {
+pub data SlowPack {
   shape_rules: List<List<Int>>,  // by kind, and then by shape
   exact_rules: Map<List<Int>, Int>,
-  levels: List<PlainLevel>,
+  levels: List<SlowLevel>,
 }
 
 data Bits { bytes: [u8], at: Int = 0 }
@@ -34,7 +34,7 @@ fn Bits.number(edit self, order: Int) -> Int {
   (1 << size) + @field(size) - (1 << order)
 }
 
-pub fn PlainLevel.pattern(self, at: Int) -> List<Int> {
+pub fn SlowLevel.pattern(self, at: Int) -> List<Int> {
   (width, height) = (@level.width, @level.height)
   List.filled_by(9, place => {
     (x, y) = (at % width + place % 3 - 1, at / width + place / 3 - 1)
@@ -58,7 +58,7 @@ const masks: List<Int> = Set.of(
   .keys()
   .sorted()
 
-pub fn plain_shape(pattern: [Int]) -> Int {
+pub fn slow_shape(pattern: [Int]) -> Int {
   joined = (pattern[..4] + pattern[5..]).map(kind => kind == pattern[4] or kind == -1)
   masks.find(mask(joined)) else panic("every mask is listed")
 }
@@ -79,7 +79,7 @@ fn read_neighbors(edit front: Bits, kind: Int, kind_count: Int) -> List<Int> {
   pattern
 }
 
-pub fn read_plainly(packed: [u8]) -> PlainPack {
+pub fn read_slowly(packed: [u8]) -> SlowPack {
   var header = Bits { bytes: packed[4..] }, front_size = 0
   for group in 0..8 {
     front_size += header.field(7) << (7 * group)
@@ -101,7 +101,7 @@ pub fn read_plainly(packed: [u8]) -> PlainPack {
     )
   }
 
-  var pack = PlainPack { shape_rules: [], exact_rules: Map(), levels: [] }
+  var pack = SlowPack { shape_rules: [], exact_rules: Map(), levels: [] }
   kind_count = front.number(0)
   kind_order = front.number(0)
   for kind in 0..kind_count {
@@ -143,10 +143,10 @@ pub fn read_plainly(packed: [u8]) -> PlainPack {
 }
 
 // Its width is 0 unless it's a texture.
-data PlainSet { tiles: List<Int>, width: Int }
+data SlowSet { tiles: List<Int>, width: Int }
 
-fn read_sets(edit bits: Bits) -> List<PlainSet> {
-  var sets = List<PlainSet>(), from = 0
+fn read_sets(edit bits: Bits) -> List<SlowSet> {
+  var sets = List<SlowSet>(), from = 0
   for _ in 0..=bits.number(0) {
     is_texture = bits.field(1) == 1
     width = bits.number(0) + 1
@@ -164,13 +164,13 @@ fn read_sets(edit bits: Bits) -> List<PlainSet> {
       from = tile + 1
     }
 
-    sets.push(PlainSet { tiles, width: if is_texture { width } else { 0 } })
+    sets.push(SlowSet { tiles, width: if is_texture { width } else { 0 } })
   }
 
   sets
 }
 
-fn read_varied(edit bits: Bits, set: PlainSet, edit levels: [PlainLevel]) {
+fn read_varied(edit bits: Bits, set: SlowSet, edit levels: [SlowLevel]) {
   for edit found in levels {
     for edit tile in found.level.tiles {
       if set.tiles.has(tile) { tile = i32(set.tiles.sorted()[0]) }
@@ -200,7 +200,7 @@ fn read_varied(edit bits: Bits, set: PlainSet, edit levels: [PlainLevel]) {
   }
 }
 
-fn texture_tile(set: PlainSet, start: Int, x: Int, y: Int) -> Int {
+fn texture_tile(set: SlowSet, start: Int, x: Int, y: Int) -> Int {
   rows = set.tiles.chunks(set.width).list()
   rows[(y + start / set.width) % rows.size][(x + start) % set.width]
 }
@@ -208,12 +208,12 @@ fn texture_tile(set: PlainSet, start: Int, x: Int, y: Int) -> Int {
 fn read_level(
   edit body: Bits,
   blank: Level,
-  pack: PlainPack,
+  pack: SlowPack,
   palette: [Int],
   kind_order: Int,
-) -> PlainLevel {
+) -> SlowLevel {
   cells = blank.tiles.size
-  var found = PlainLevel { level: blank, kinds: [] }
+  var found = SlowLevel { level: blank, kinds: [] }
   while found.kinds.size < cells {
     kind = body.number(kind_order)
     found.kinds.grow_by(body.number(2) + 1, kind)
@@ -221,7 +221,7 @@ fn read_level(
 
   for at in 0..cells {
     pattern = found.pattern(at)
-    tile = pack.exact_rules.get(pattern) else pack.shape_rules[pattern[4]][plain_shape(pattern)]
+    tile = pack.exact_rules.get(pattern) else pack.shape_rules[pattern[4]][slow_shape(pattern)]
     found.level.tiles[at] = i32(tile)
   }
 

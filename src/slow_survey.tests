@@ -1,9 +1,9 @@
-// The survey as it was before it was tuned, to check the real one against.
+// A slow model of the survey, to check the real one against.
 import ./level { Level, Tile }
 import ./pattern { center, outside }
 import ./survey { Survey, SurveyedLevel, TileId, Window }
 
-pub fn plain_survey(levels: [Level]) -> Survey {
+pub fn slow_survey(levels: [Level]) -> Survey {
   var used = Set<Tile>()
   for level in levels { used.extend(level.tiles) }
 
