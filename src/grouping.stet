@@ -60,13 +60,6 @@ pub fn join(edit kinds: [Kind], from: Kind, into: Kind) {
   }
 }
 
-// Returns this grouping with the given tiles in another kind.
-pub fn Grouping.with_moved(self, tiles: [TileId], into: Kind) -> Grouping {
-  var kinds = @kinds
-  for tile in tiles { kinds[tile] = into }
-  Grouping { kinds }
-}
-
 pub spec fn are_members(tiles: [TileId], kinds: [Kind], kind: Int) -> Bool {
   (every later in 0..tiles.size {
     every at in 0..later { tiles[at] < tiles[later] }
@@ -108,11 +101,4 @@ pub inline fn Grouping.pattern_of(self, window: Window) -> Pattern {
   var pattern = [outside; 9]
   for place in 0..9 { pattern[place] = @kind_of(window.tiles[place]) }
   pattern
-}
-
-test "moving tiles changes their kind wherever they appear" {
-  grouping = Grouping.apart(4).with_moved([0, 3], 2)
-  window = Window { tiles: [outside, 0, 1, outside, 2, 3, outside, 1, 0], cells: 1, id: 0 }
-  expect grouping.members() == [[], [1], [0, 2, 3], []]
-  expect grouping.pattern_of(window) == [outside, 2, 1, outside, 2, 2, outside, 1, 2]
 }

@@ -1,10 +1,11 @@
 import ./level { Level }
 import ./pattern { outside }
+import ./samples { with_moved }
 import ./survey { Survey }
 
 fn rules_for(tiles: [TileId], row: List<i32>) -> KindRules {
   survey = Survey.of([Level { name: "a", width: row.size, height: 1, tiles: row }])
-  grouping = Grouping.apart(survey.palette.size).with_moved(tiles, tiles[0])
+  grouping = with_moved(Grouping.apart(survey.palette.size), tiles, tiles[0])
   learn(uses_of(tiles, survey.windows_of, grouping))
 }
 
@@ -37,7 +38,7 @@ type FewTiles = i32 where 0 <= it < 4
 test "misses are the cells that the rules get wrong" (row: List<FewTiles>, times: u8) {
   tiles = ([i32(0), 1, 2, 3] + row.map(tile => i32(tile))).repeat(1 + times % 4)
   survey = Survey.of([Level { name: "a", width: tiles.size, height: 1, tiles }])
-  kind = uses_of([2, 3], survey.windows_of, Grouping.apart(4).with_moved([3], 2))
+  kind = uses_of([2, 3], survey.windows_of, with_moved(Grouping.apart(4), [3], 2))
   rules = learn(kind)
   expect rules.misses == kind.sum(uses => {
     uses.sightings.sum(seen => if rules.tile_for(seen) == uses.tile { 0 } else { seen.cells })

@@ -3,7 +3,7 @@ import ./encode { encode }
 import ./grouping { Grouping }
 import ./groups { number_windows }
 import ./level { Level }
-import ./samples { scribbles, touching }
+import ./samples { scribbles, touching, with_moved }
 import ./worlds { Style, paint_world }
 
 // Makes merges at random, good or bad, until `count` have been made or there's one kind.
@@ -16,10 +16,8 @@ fn check_sizes(levels: [Level], count: Int, edit rng: random.Rng) {
   expect ledger.size == encode(survey, Grouping.apart(survey.palette.size)).size
   for _ in 0..count {
     (first, second) = rng.choice(touching(census)) else return
-    merged = Grouping { kinds: census.standings.kind_of }.with_moved(
-      census.standings.kinds[second].tiles,
-      first,
-    )
+    grouping = Grouping { kinds: census.standings.kind_of }
+    merged = with_moved(grouping, census.standings.kinds[second].tiles, first)
     size = encode(survey, merged).size
     _ = trial.begin(census, first, second)
     _ = trial.weigh(census)

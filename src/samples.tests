@@ -9,6 +9,7 @@ import ./grouping { Grouping }
 import ./level { Level, Side }
 import ./pack { Pack }
 import ./pattern { Kind }
+import ./survey { TileId }
 import ./tile_sets { Texture, TileSets }
 import ./unpack { spare_size, unpack }
 
@@ -90,6 +91,13 @@ pub fn levels_of(doodles: [Doodle]) -> List<Level> {
 // Any grouping of a palette of doodle tiles.
 pub fn grouping_of(choices: [DoodleTile; 6], tile_count: Size) -> Grouping {
   Grouping { kinds: List.filled_by(tile_count, tile => u16(choices[tile] % tile_count)) }
+}
+
+// Returns the grouping with some tiles in another kind.
+pub fn with_moved(grouping: Grouping, tiles: [TileId], into: Kind) -> Grouping {
+  var kinds = grouping.kinds
+  for tile in tiles { kinds[tile] = into }
+  Grouping { kinds }
 }
 
 // Small levels of blocks, each with a left edge, and stray tiles. Patterns repeat, often with

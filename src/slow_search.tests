@@ -6,6 +6,7 @@ import ./encode { count_runs, encode }
 import ./grouping { Grouping }
 import ./learn { uses_of }
 import ./pattern { Pattern, center, east, outside, south }
+import ./samples { with_moved }
 import ./slow_estimate { Prices, estimate_bits }
 import ./survey { Survey, TileId, Window }
 
@@ -236,7 +237,7 @@ fn Round.attempt(self, merge: Merge) -> Attempt {
 }
 
 fn Round.merged(self, merge: Merge) -> Grouping {
-  @grouping.with_moved(@members[@grouping.kind_of(merge.second)], @grouping.kind_of(merge.first))
+  with_moved(@grouping, @members[@grouping.kind_of(merge.second)], @grouping.kind_of(merge.first))
 }
 
 // Estimates how many bits the merge would save.

@@ -2,7 +2,7 @@ import random
 import ./grouping { Grouping }
 import ./groups { number_windows }
 import ./prices { RunPrices }
-import ./samples { scribbles, touching }
+import ./samples { scribbles, touching, with_moved }
 import ./slow_estimate { Prices, estimate_bits }
 import ./survey { Survey }
 
@@ -20,7 +20,7 @@ test "through any merges, trials and the census agree with learning afresh" (see
   var trial = Trial.new(survey.palette.size)
   while rng.choice(touching(census)) is some((first, second)) {
     grouping = Grouping { kinds: census.standings.kind_of }
-    merged = grouping.with_moved(census.standings.kinds[second].tiles, first)
+    merged = with_moved(grouping, census.standings.kinds[second].tiles, first)
     floors = [trial.begin(census, first, second), trial.least_cost(census)]
     cost = trial.weigh(census)
     expect floors.all(floor => floor.rule_bits <= cost.rule_bits and floor.runs == cost.runs)
