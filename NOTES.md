@@ -39,7 +39,7 @@ These are the ones that neither SPEC.md nor README.md gives.
   eight neighbors share that kind, as in the usual 47-tile sets, and a neighbor beyond the border
   counts as sharing it. An exact pattern is all nine kinds, and there the outside is a kind apart.
   Every shape has a rule, but an exact pattern's rule wins over it.
-- Only kinds that touch are tried for a merge, and its size is counted in whole bytes.
+- Only kinds that touch are tried. A merge that leaves the size in bytes the same isn't made.
 - The same levels and sets, in the same order, always give the same pack.
 
 ### Files

@@ -37,7 +37,7 @@ test "the search finds the terrain beneath the edges and corners" {
   expect largest.sum(entry => entry.value) * 100 >= levels.sum(level => level.tiles.size) * 99
 }
 
-// The search may miss, so these are the same games every time.
+// One small level may miss the 5%, as some of 40 by 30 do, so these are the same games every time.
 test "caves pack within 5% of their true kinds' size, whatever their tiles' numbers" {
   set_time_limit(120s)
   (style, level_count) = (each(Style.sides, Style.corners), each(1, 3, 12))
