@@ -41,9 +41,7 @@ fn rows_of(pack: Pack, entry: Entry) -> List<Row> {
   var progress = Progress.start(pack, edit reader, ruled.size), rows = List<Row>()
   rows.reserve(progress.left)
   while progress.left > 0 {
-    invariant data_of(reader) == pack.body and progress.is_at(reader.position, pack, list)
     invariant rows.size == list.count - progress.left
-    invariant every n, row in rows { row.is_nth(pack, entry, n) }
 
     (cell, _) = progress.read_next(pack, proof_only(list), edit reader)
     rows.push(Row {

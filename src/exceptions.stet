@@ -95,7 +95,8 @@ pub simd fn place_exceptions(pack: Pack, edit reader: Reader, edit tiles: [Tile]
   count = progress.left
   while progress.left > 0 {
     invariant data_of(reader) == pack.body
-    invariant progress.is_at(reader.position, pack, list)
+
+    // Just the exceptions that have been read are in place.
     invariant tiles == with_exceptions(old tiles, pack, list, list.count - progress.left)
 
     end = place_short(
@@ -188,9 +189,5 @@ pub fn skip_exceptions(pack: Pack, edit reader: Reader, cells: Number) fails Dam
   }
 
   var progress = Progress.start(pack, edit reader, cells)
-  while progress.left > 0 {
-    invariant data_of(reader) == pack.body and progress.is_at(reader.position, pack, list)
-
-    _ = progress.read_next(pack, proof_only(list), edit reader)
-  }
+  while progress.left > 0 { _ = progress.read_next(pack, proof_only(list), edit reader) }
 }

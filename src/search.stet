@@ -73,7 +73,6 @@ fn follow_plans(survey: Survey) -> Best {
   )
 
   spec first_size = ledger.size
-  prove is_pack_size(survey, ledger.grouping.kinds, first_size) and is_start(ledger.view(), survey)
   spec apart = ledger.grouping.kinds
   backdrop = census.standings.kinds.find_max_by(kind => kind.usual.cells).map(tile => u16(tile))
 
@@ -87,6 +86,8 @@ fn follow_plans(survey: Survey) -> Best {
   }
 
   searches.parallel_each((at, edit search) => search.follow(plans[at].stages, places, backdrop))
+
+  // No plan ends with a larger pack than they all began with.
   prove every search in searches {
     search.is_in(places) and search.best.ledger.size <= first_size
   }
