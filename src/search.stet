@@ -6,7 +6,7 @@ import ./encode { encode }
 import ./grouping { Grouping, Merge, are_apart }
 import ./groups { number_windows }
 import ./ledger { Ledger }
-import ./marks { have_one_survey, is_start }
+import ./marks { have_one_survey }
 import ./pattern { Kind }
 import ./places { Places }
 import ./prices { Cost, RunPrices }
